@@ -1,0 +1,18 @@
+# Notes
+
+## Open questions about the spec
+- **May a patch be empty?** We say no. When no score is positive, the first patch is the node that loses least, and only a network with no nodes has no patch.
+- **When does the search stop short of the best?** The spec has an upper bound, but names no limit. The problem is NP-hard, so each patch gets a budget of steps, which the caller can change.
+- **What does a further patch's bound cover?** We take it to cover the connected sets that avoid all the earlier patches. The node that must be included applies to the first patch alone, since patches don't overlap.
+- **Are scores whole numbers?** We say yes, since a score has to be exactly a sum and exactly meet a bound. Callers scale fractions.
+
+## Rules that must always hold
+1. Every patch is connected.
+2. A patch's score is exactly the sum over its nodes, each counted once.
+3. No node with a positive score is left touching the first patch.
+4. A patch is called best only when its score meets its bound.
+5. No patch that could have been chosen scores more than the bound, however early the search stopped.
+6. The node that I asked for is in the first patch.
+7. No node is in two patches.
+
+## Other rules
