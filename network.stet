@@ -1,0 +1,54 @@
+// The caller's graph, checked once so that the rest of the package can rely on it.
+
+// The most nodes that the `graph` library holds. It holds as many arcs, and an edge takes two.
+const max_nodes = 1 << 30
+const max_edges = 1 << 29
+
+// An undirected graph with a score on each node. A node's number is its position in `scores`.
+pub type Network {
+  pub readonly scores: List<Int>,
+  pub readonly edges: List<(Int, Int)>,
+  pub readonly neighbors: List<List<Int>>,
+}
+
+pub type NetworkError = bad_edge(Int) | scores_too_large | too_many_nodes | too_many_edges
+
+pub NetworkError is Shown {
+  fn text(self) -> Text {
+    match self {
+      :bad_edge(position) => "edge {position} names a node that isn't in the network"
+      :scores_too_large => "the scores, without their signs, add up to more than an Int holds"
+      :too_many_nodes => "the network has more than {max_nodes} nodes"
+      :too_many_edges => "the network has more than {max_edges} edges"
+    }
+  }
+}
+
+// An edge joins its two nodes both ways. Repeated edges, and edges from a node to itself, are
+// allowed and change nothing.
+pub fn Network.new(take scores: List<Int>, take edges: List<(Int, Int)>) -> Network
+    fails NetworkError {
+  if scores.size > max_nodes { fail :too_many_nodes }
+  if edges.size > max_edges { fail :too_many_edges }
+  if not magnitudes_fit(scores) { fail :scores_too_large }
+
+  var neighbors = List.filled(scores.size, List<Int>())
+  for position, (a, b) in edges {
+    if not (0 <= a < scores.size and 0 <= b < scores.size) { fail :bad_edge(position) }
+    neighbors[a].push(b)
+    neighbors[b].push(a)
+  }
+
+  Network { scores, edges, neighbors }
+}
+
+// If this holds, then any total of scores fits in an Int, as does the gap between two totals.
+fn magnitudes_fit(scores: [Int]) -> Bool {
+  var room = Int.max_value()
+  for score in scores {
+    if score > room or score < -room { return false }
+    room -= score.abs()
+  }
+
+  true
+}
