@@ -4,6 +4,8 @@
 pub module
 
 import ./network
+import ./patch
 
 pub type Network = network.Network
 pub type NetworkError = network.NetworkError
+pub type Patch = patch.Patch

@@ -1,0 +1,22 @@
+fn path() -> Network {
+  Network.new([4, -1, 3, 2, -5, 9], [(0, 1), (1, 2), (2, 3), (3, 4), (4, 5)])
+}
+
+fn flags(nodes: [Int]) -> List<Bool> { List.filled_by(6, node => nodes.has(node)) }
+
+test "a patch takes in the gains that touch it, and no proposed node that it can't reach" {
+  var is_taken = flags([])
+  patch = grow(path(), 1, flags([1, 5]), edit is_taken, 12)
+  expect patch.nodes == [0, 1, 2, 3] and patch.score == 8
+  expect is_taken == flags([0, 1, 2, 3])
+}
+
+test "a patch doesn't spread through a node that's taken" {
+  var is_taken = flags([2])
+  expect grow(path(), 0, flags([0, 1, 2, 3]), edit is_taken, 4).nodes == [0, 1]
+}
+
+test "a patch is best only when its score meets its bound" {
+  expect Patch { nodes: [5], score: 9, upper_bound: 9 }.is_best()
+  expect not Patch { nodes: [5], score: 9, upper_bound: 10 }.is_best()
+}
