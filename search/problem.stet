@@ -1,0 +1,105 @@
+// What's left to decide at one point of the search: a graph whose nodes each stand for a connected
+// group of the caller's nodes. A solution is a connected set that has every required node.
+
+import graph { Graph }
+
+pub data Node { score: Int, bundle: Int, is_required: Bool = false }
+
+// Whether a solution that touches this node may as well have it.
+pub fn Node.is_wanted(self) -> Bool { @is_required or @score >= 0 }
+
+// What a solution gives up by leaving this node out, or pays to have it. A required node has
+// neither, since there's no choice to make.
+pub fn Node.gain(self) -> Int {
+  if @is_required { 0 } else { max(@score, 0) }
+}
+
+pub fn Node.loss(self) -> Int {
+  if @is_required { 0 } else { max(-@score, 0) }
+}
+
+// Whether this node is a reason for a solution to reach it.
+pub fn Node.is_goal(self) -> Bool { @is_required or @score > 0 }
+
+// The most that this node can add to a solution.
+pub fn Node.ceiling(self) -> Int {
+  if @is_required { @score } else { @gain() }
+}
+
+// Each edge is in `links` as two arcs, one each way. A node's neighbors are in ascending order,
+// with no repeats, and don't include itself.
+pub data Problem { nodes: List<Node>, links: Graph }
+
+// The problem of finding a patch among the nodes that aren't taken.
+pub fn Problem.of(scores: [Int], neighbors: [List<Int>], is_taken: [Bool], root: Int?) -> Problem {
+  var nodes = List<Node>(), groups = List<Int?>()
+  for node, score in scores {
+    groups.push(if is_taken[node] { none } else { nodes.size })
+    if not is_taken[node] {
+      nodes.push(Node { score, bundle: node, is_required: root == node })
+    }
+  }
+
+  links = contracted(Graph.of_lists(neighbors), groups, nodes.size)
+  Problem { nodes, links }
+}
+
+// A measure of the work that one pass over the problem takes.
+pub fn Problem.size(self) -> Int { @nodes.size + @links.targets.size }
+
+// The score that a solution would have if it reached every gain for free.
+pub fn Problem.ceiling(self) -> Int { @nodes.sum(node => node.ceiling()) }
+
+pub fn Problem.required_count(self) -> Int { @nodes.count(node => node.is_required) }
+
+// Merges the nodes that have the same group, and drops those that have none.
+pub fn contracted(links: Graph, groups: [Int?], group_count: Size) -> Graph {
+  // Each group's members are chained together.
+  var first = List<Int?>.filled(group_count, none), next = List<Int?>.filled(groups.size, none)
+  for node, group in groups {
+    if group is some(at) { next[node] = replace(edit first[at], node) }
+  }
+
+  var result = Graph.new(), neighbors = List<Int>()
+  for group in 0..group_count {
+    neighbors.clear()
+    var member = first[group]
+    while member is some(node) {
+      for neighbor in links.successors(node) {
+        if groups[neighbor] is some(other) and other != group { neighbors.push(other) }
+      }
+
+      member = next[node]
+    }
+
+    neighbors.sort()
+    neighbors.dedup()
+    result.add_all(neighbors)
+    result.end_node()
+  }
+
+  result
+}
+
+// The connected parts that have all the required nodes, and enough gains to beat `floor`.
+pub fn Problem.parts_above(self, floor: Int) -> List<Problem> {
+  components = @links.connected_components()
+  required_count = @required_count()
+  var parts = List<Problem>(), position = List.filled(@nodes.size, 0)
+  for component in 0..components.count {
+    members = components.members(component)
+    if members.count(node => @nodes[node].is_required) < required_count { continue }
+    if members.sum(node => @nodes[node].ceiling()) <= floor { continue }
+
+    for at, node in members { position[node] = at }
+    var links = Graph.new()
+    for node in members {
+      for neighbor in @links.successors(node) { links.add(position[neighbor]) }
+      links.end_node()
+    }
+
+    parts.push(Problem { nodes: members.map(node => @nodes[node]), links })
+  }
+
+  parts
+}

@@ -1,0 +1,12 @@
+import ../network { Network }
+import ./problem { Problem }
+
+pub fn problem_of(scores: [Int], edges: [(Int, Int)], root: Int? = none) -> Problem {
+  network = Network.new(scores, edges)
+  Problem.of(scores, network.neighbors, List.filled(scores.size, false), root)
+}
+
+// The edges of a ring of nodes.
+pub fn ring(size: Size) -> List<(Int, Int)> {
+  List.filled_by(size, node => (node, (node + 1) % size))
+}
