@@ -27,3 +27,8 @@ pub fn Bundles.unpack(self, take pending: List<Int>) -> List<Int> {
 
   nodes
 }
+
+pub fn Bundles.checkpoint(self) -> Size { @pairs.size }
+
+// Forgets the bundles that were made since a checkpoint.
+pub fn Bundles.roll_back(edit self, checkpoint: Size) { @pairs.truncate(checkpoint) }

@@ -52,6 +52,25 @@ pub fn Problem.ceiling(self) -> Int { @nodes.sum(node => node.ceiling()) }
 
 pub fn Problem.required_count(self) -> Int { @nodes.count(node => node.is_required) }
 
+// The solutions that have this node.
+pub fn Problem.requiring(take self, node: Int) -> Problem {
+  @nodes[node].is_required = true
+  self
+}
+
+// The solutions that lack this node, apart from those that would plainly gain by adding it.
+pub fn Problem.without(self, node: Int) -> Problem {
+  var is_dropped = List.filled(@nodes.size, false)
+  is_dropped[node] = true
+  if @nodes[node].is_wanted() {
+    for neighbor in @links.successors(node) { is_dropped[neighbor] = true }
+  }
+
+  // A dropped node only loses its edges, and `simplify` does the rest.
+  links = @links.filter_edges((from, edge) => not is_dropped[from] and not is_dropped[edge.target])
+  Problem { nodes: @nodes, links }
+}
+
 // Merges the nodes that have the same group, and drops those that have none.
 pub fn contracted(links: Graph, groups: [Int?], group_count: Size) -> Graph {
   // Each group's members are chained together.

@@ -1,0 +1,34 @@
+fn path_of(scores: [Int]) -> Network {
+  Network.new(scores, List.filled_by(scores.size - 1, node => (node, node + 1)))
+}
+
+fn best_nodes(graph: Network, must_include: Int? = none) -> List<Int> {
+  found = find_patch(graph, Options { must_include }) else panic("there are nodes")
+  expect found.is_best()
+  found.nodes
+}
+
+test "a costly stretch is crossed only if what's beyond it pays for that" {
+  expect best_nodes(path_of([9, -2, -3, 6])) == [0, 1, 2, 3]
+  expect best_nodes(path_of([9, -2, -3, 4])) == [0]
+}
+
+test "gains share the cost of a junction that none of them could pay for alone" {
+  star = Network.new([-7, 5, 4, 4], [(0, 1), (0, 2), (0, 3)])
+  expect best_nodes(star) == [0, 1, 2, 3]
+}
+
+test "the node that must be included is, whatever it costs" {
+  expect best_nodes(path_of([9, -20, -1, 3, -5]), must_include: 4) == [3, 4]
+}
+
+test "with no gains, the patch is the node that loses least" {
+  expect best_nodes(path_of([-4, -2, -3])) == [1]
+}
+
+test "a network with no nodes has no patch" { expect find_patch(Network.new([], [])) is none }
+
+test "the node that must be included has to exist" {
+  node = each(-1, 2)
+  expect find_patch(path_of([1, 2]), Options { must_include: node }) fails NoSuchNode { .. }
+}

@@ -1,0 +1,108 @@
+// The branch and bound. Each branch splits a problem into the solutions that have some node and
+// those that lack it, and a problem is dropped once its bound can't beat the best patch so far.
+//
+// It goes depth first, so its memory doesn't grow with the time that it's given.
+
+import ../network { Network }
+import ./budget { Budget }
+import ./bundles { Bundles }
+import ./problem { Problem }
+import ./simplify { simplify }
+
+pub data Proposal { nodes: List<Int>, score: Int, upper_bound: Int }
+
+type Search {
+  best_nodes: List<Int>,
+  best_score: Int,
+  bundles: Bundles,
+  budget: Budget,
+  // Every solution that beats the best so far is matched or beaten by one in these branches.
+  open: List<OpenBranch> = [],
+}
+
+// A connected problem that has been simplified and bounded, and the node to split it on.
+data Branch { problem: Problem, upper_bound: Int, pivot: Int }
+
+// Bundles that were made after the checkpoint are of no more use once this branch has its turn.
+data OpenBranch { branch: Branch, checkpoint: Size }
+
+// Searches the nodes that aren't taken. `start` is the node that has to be included, if
+// `is_start_required`, and otherwise the free node with the highest score.
+pub fn propose(
+  network: Network,
+  is_taken: [Bool],
+  start: Int,
+  is_start_required: Bool,
+  max_steps: Int,
+) -> Proposal {
+  var search = Search {
+    best_nodes: [start],
+    best_score: network.scores[start],
+    bundles: Bundles.new(network.scores.size),
+    budget: Budget.new(max_steps),
+  }
+
+  root: Int? = if is_start_required { start } else { none }
+  whole = Problem.of(network.scores, network.neighbors, is_taken, root)
+  search.open_branches([whole], Int.max_value())
+  while not search.budget.is_spent()
+      and search.open.pop() is some(OpenBranch { branch, checkpoint }) {
+    search.bundles.roll_back(checkpoint)
+    search.split(branch)
+  }
+
+  var upper_bound = search.best_score
+  for open in search.open { upper_bound = max(upper_bound, open.branch.upper_bound) }
+  Proposal { nodes: search.best_nodes, score: search.best_score, upper_bound }
+}
+
+fn Search.split(edit self, take branch: Branch) {
+  Branch { problem, upper_bound, pivot } = take branch
+  if upper_bound <= @best_score { return }
+  lacking = problem.without(pivot)
+  @open_branches([lacking, problem.requiring(pivot)], upper_bound)
+}
+
+// Bounds the problems, and opens a branch for each part that may still beat the best so far.
+fn Search.open_branches(edit self, take problems: List<Problem>, known_bound: Int) {
+  var branches = List<Branch>()
+  for problem in take problems {
+    for part in @parts_of(problem) {
+      upper_bound = min(known_bound, part.ceiling())
+      branches.push(Branch { pivot: pivot_of(part), problem: part, upper_bound })
+    }
+  }
+
+  // The branch with the highest bound goes on top.
+  branches.sort_by(branch => branch.upper_bound)
+  for branch in take branches {
+    @open.push(OpenBranch { branch, checkpoint: @bundles.checkpoint() })
+  }
+}
+
+// Simplifies a problem, and returns the connected parts that still need a search.
+fn Search.parts_of(edit self, take problem: Problem) -> List<Problem> {
+  @budget.spend(problem.size())
+  simplified = simplify(problem, edit @bundles)
+  if simplified.best_lone_node is some(node) { @offer([node.bundle], node.score) }
+
+  var parts = simplified.problem.parts_above(@best_score)
+  for part in parts {
+    if part.nodes is [node] { @offer([node.bundle], node.score) }
+  }
+
+  parts.retain(part => part.nodes.size > 1)
+  parts
+}
+
+fn Search.offer(edit self, take bundles: List<Int>, score: Int) {
+  if score <= @best_score { return }
+  @best_nodes = @bundles.unpack(bundles)
+  @best_score = score
+}
+
+// The undecided node with the highest score.
+fn pivot_of(problem: Problem) -> Int {
+  problem.nodes.find_max_by(node => (not node.is_required, node.score))
+    else panic("a part has nodes")
+}

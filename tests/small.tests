@@ -1,0 +1,63 @@
+// Compares the package with the model, on networks small enough to try every set of nodes.
+
+import bestpatch { Network, Options, find_patch }
+import random
+import ./model { Case, bits_of }
+
+fn check(case: Case, must_include: Int?, max_steps: Int) {
+  network = Network.new(case.scores, case.edges)
+  needed = if must_include is some(node) { bits_of([node]) } else { 0 }
+  best = case.best_score(needed, 0) else panic("the case has nodes")
+  patch = find_patch(network, Options { must_include, max_steps }) else panic("no patch")
+  set = bits_of(patch.nodes)
+  expect case.is_connected(set) and set & needed == needed
+  expect patch.score == patch.nodes.sum(node => case.scores[node])
+  expect not case.has_gain_touching(set)
+  expect patch.score <= best <= patch.upper_bound
+  expect patch.is_best() == (patch.score == patch.upper_bound)
+  if max_steps == Int.max_value() { expect patch.is_best() }
+}
+
+// Gains are seldom joined to each other, since merging would leave little to search.
+fn random_case(edit rng: random.Rng, size: Size) -> Case {
+  scale = rng.choice([2, 10, 1000]) else panic("there are scales")
+  scores = List.filled_by(size, _ => {
+    if rng.chance(0.4) { rng.below(2 * scale) } else { -rng.below(scale + 1) }
+  })
+
+  var edges = List<(Int, Int)>()
+  for _ in 0..size + rng.below(2 * size) {
+    (a, b) = (rng.below(size), rng.below(size))
+    if scores[a] < 0 or scores[b] < 0 or rng.chance(0.1) { edges.push((a, b)) }
+  }
+
+  Case { scores, edges }
+}
+
+test "random networks agree with the model, wherever the search is stopped" (seed: u32) {
+  var rng = random.new(seed)
+  case = random_case(edit rng, 1 + rng.below(12))
+  for must_include in [none, some(rng.below(case.scores.size))] {
+    for max_steps in [0, rng.below(1000), Int.max_value()] { check(case, must_include, max_steps) }
+  }
+}
+
+test "every network of four nodes with small scores agrees with the model" {
+  pairs = [(0, 1), (0, 2), (0, 3), (1, 2), (1, 3), (2, 3)]
+  for chosen in 0..1 << pairs.size {
+    var edges = List<(Int, Int)>()
+    for at, pair in pairs {
+      if (chosen >> at) & 1 == 1 { edges.push(pair) }
+    }
+
+    for digits in 0..256 {
+      case = Case {
+        scores: List.filled_by(4, node => [-2, -1, 0, 2][(digits >> (2 * node)) & 3]),
+        edges,
+      }
+
+      check(case, none, Int.max_value())
+      check(case, 0, Int.max_value())
+    }
+  }
+}
