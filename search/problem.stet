@@ -3,6 +3,9 @@
 
 import graph { Graph }
 
+// The distance of a node that hasn't been reached. No total of a network's losses is larger.
+pub const far = Int.max_value()
+
 pub data Node { score: Int, bundle: Int, is_required: Bool = false }
 
 // Whether a solution that touches this node may as well have it.

@@ -4,6 +4,7 @@
 // It goes depth first, so its memory doesn't grow with the time that it's given.
 
 import ../network { Network }
+import ./ascent { ascend }
 import ./budget { Budget }
 import ./bundles { Bundles }
 import ./problem { Problem }
@@ -68,7 +69,8 @@ fn Search.open_branches(edit self, take problems: List<Problem>, known_bound: In
   var branches = List<Branch>()
   for problem in take problems {
     for part in @parts_of(problem) {
-      upper_bound = min(known_bound, part.ceiling())
+      ascent = ascend(part, part.nodes.find_where(node => node.is_required), edit @budget)
+      upper_bound = min(known_bound, ascent.upper_bound)
       branches.push(Branch { pivot: pivot_of(part), problem: part, upper_bound })
     }
   }

@@ -1,0 +1,251 @@
+// Bounds a problem by dual ascent, after Wong (1984) and Leitner and others (2018).
+//
+// Think of a solution as a tree that grows out from a root, where an arc costs the loss of the node
+// that it enters. Take any region that holds a gain but not the root. A solution either misses that
+// gain, or pays for an arc into the region. So we can take an equal amount off the gain and off
+// each of those arcs, and every solution falls short of the problem's ceiling by that much. Each
+// goal widens such a region around itself, until it meets the root or has spent its gain.
+//
+// If nothing is required there's no fixed root. A solution may then be rooted at any of its goals,
+// and escapes the charges of the regions around that one.
+
+import ./budget { Budget }
+import ./problem { Problem, far }
+
+// A solution's score is at most `upper_bound`, less what's left of the costs of its root and its
+// arcs, and less what's left of each gain that it misses.
+pub data Ascent {
+  upper_bound: Int,
+  // This is none for a node that can't be the root.
+  root_costs: List<Int?>,
+  // An arc's position in a node's successors stands for entering that node from the neighbor.
+  arc_costs: List<Int>,
+  // This means nothing for a required node, which no solution misses.
+  gains_left: List<Int>,
+}
+
+// A goal waits while another one's region lies inside its own, since charges on the smaller region
+// use up fewer arcs.
+type Status = idle | active | waiting | rooted
+
+type Ending = paused | spent | met_root | met_active(Int)
+
+type Climb {
+  arc_costs: List<Int>,
+  // What each goal can still be charged. A required node can be charged any amount.
+  funds: List<Int>,
+  total_charge: Int = 0,
+  // The total charge of the regions that hold each node.
+  loads: List<Int>,
+  statuses: List<Status>,
+  waiters: List<List<Int>>,
+  // The active goals, each with the size that its region last had.
+  turns: Heap<(Int, Int)> = Heap(),
+  region: Region,
+}
+
+// The region that's being widened, by Dijkstra's algorithm run backward from its goal. Its lists
+// are kept from turn to turn, so that a turn takes no longer than its region is large.
+type Region {
+  radius: Int = 0,
+  // The radius at which each node joined, or will join unless a cheaper arc turns up.
+  distances: List<Int>,
+  is_member: List<Bool>,
+  members: List<Int> = [],
+  border: Heap<(Int, Int)> = Heap(),
+  // The goals in the region that have funds left. The last one pays first.
+  payers: List<Int> = [],
+  // The number of nodes and arcs that have been looked at.
+  size: Int = 0,
+}
+
+// The problem has to be connected, and the root has to be a required node if there are any. The
+// bound still holds if the budget runs out partway.
+pub fn ascend(problem: Problem, root: Int?, edit budget: Budget) -> Ascent {
+  var climb = Climb.new(problem, root)
+  while not budget.is_spent() and climb.turns.pop(comes_first) is some((size, goal)) {
+    climb.take_turn(problem, goal, size)
+    budget.spend(climb.region.size)
+    climb.region.clear()
+  }
+
+  climb.finish(problem, root)
+}
+
+fn comes_first(a: (Int, Int), b: (Int, Int)) -> Bool { a.0 < b.0 }
+
+fn Climb.new(problem: Problem, root: Int?) -> Climb {
+  count = problem.nodes.size
+  var climb = Climb {
+    arc_costs: [],
+    funds: problem.nodes.map(node => if node.is_required { far } else { node.gain() }),
+    loads: List.filled(count, 0),
+    statuses: List.filled(count, Status.idle),
+    waiters: List.filled(count, List<Int>()),
+    region: Region { distances: List.filled(count, far), is_member: List.filled(count, false) },
+  }
+
+  for at, node in problem.nodes {
+    degree = problem.links.successors(at).size
+    climb.arc_costs.grow_by(degree, node.loss())
+    if root == at {
+      climb.statuses[at] = :rooted
+    } else if node.is_goal() {
+      climb.activate(at, degree)
+    }
+  }
+
+  climb
+}
+
+fn Climb.activate(edit self, goal: Int, size: Int) {
+  @statuses[goal] = :active
+  @turns.push((size, goal), comes_first)
+}
+
+fn Climb.take_turn(edit self, problem: Problem, goal: Int, last_size: Int) {
+  ending = @widen(problem, goal, last_size)
+  @charge_region(problem)
+  match ending {
+    :paused => @activate(goal, @region.size)
+    :met_active(other) => {
+      @statuses[goal] = :waiting
+      @waiters[other].push(goal)
+    }
+    :spent | :met_root => @retire(goal, ending)
+  }
+}
+
+// A turn pauses once the region has grown by a fixed share, so that small regions go first, yet a
+// large one is only rebuilt a few times.
+fn Climb.widen(edit self, problem: Problem, goal: Int, last_size: Int) -> Ending {
+  @region.admit(goal)
+  @region.payers.push(goal)
+  var scanned = 0
+  loop {
+    while @region.members.get(scanned) is some(node) {
+      match @statuses[node] {
+        :rooted => return :met_root
+        :active => if node != goal { return :met_active(node) }
+        :waiting => if @funds[node] > 0 { @region.payers.push(node) }
+        :idle => {}
+      }
+
+      @region.scan(problem, @arc_costs, node)
+      scanned += 1
+    }
+
+    // A region with no border holds every node, and so it holds the root, whichever that is.
+    next = @region.nearest() else return :met_root
+    distance = @region.distances[next]
+    has_grown = @region.radius > 0 and @region.size > last_size + last_size / 2
+    if has_grown and distance > @region.radius { return :paused }
+    if not @pay_to_reach(distance) { return :spent }
+    @region.admit(next)
+  }
+}
+
+// Widens the region as far toward the distance as its funds go, and says whether any are left.
+fn Climb.pay_to_reach(edit self, distance: Int) -> Bool {
+  while @region.payers.last() is some(payer) {
+    payment = min(distance - @region.radius, @funds[payer])
+    @region.radius += payment
+    @funds[payer] -= payment
+    if @funds[payer] > 0 { return true }
+    _ = @region.payers.pop()
+  }
+
+  false
+}
+
+// Each arc is charged for as long as it led into the region from outside.
+fn Climb.charge_region(edit self, problem: Problem) {
+  radius = @region.radius
+  @total_charge += radius
+  for node in @region.members {
+    joined = @region.distances[node]
+    if joined == radius { break }
+    @loads[node] += radius - joined
+    first_arc = problem.links.first_edge(node)
+    for at, neighbor in problem.links.successors(node) {
+      @arc_costs[first_arc + at] -= max(min(@region.distances[neighbor], radius) - joined, 0)
+    }
+  }
+}
+
+// The goals that waited for this one share its way to the root. If it has none, they carry on.
+fn Climb.retire(edit self, goal: Int, ending: Ending) {
+  var pending: List<Int> = [goal]
+  while pending.pop() is some(node) {
+    if ending is :spent and @funds[node] > 0 {
+      @activate(node, @region.size)
+    } else {
+      @statuses[node] = if ending is :spent { :idle } else { :rooted }
+      pending.append(replace(edit @waiters[node], []))
+    }
+  }
+}
+
+fn Climb.finish(take self, problem: Problem, root: Int?) -> Ascent {
+  var refunds = List<Int?>.filled(problem.nodes.size, none), best_refund = 0
+  for at, node in problem.nodes {
+    if root == at or (root is none and node.is_goal()) {
+      refunds[at] = @loads[at]
+      best_refund = max(best_refund, @loads[at])
+    }
+  }
+
+  Ascent {
+    upper_bound: problem.ceiling() - @total_charge + best_refund,
+    root_costs: refunds.map(refund => refund.map(amount => best_refund - amount)),
+    arc_costs: take @arc_costs,
+    gains_left: take @funds,
+  }
+}
+
+fn Region.admit(edit self, node: Int) {
+  @distances[node] = @radius
+  @is_member[node] = true
+  @members.push(node)
+}
+
+// Admits the neighbors that can enter a member for free, and puts the others on the border.
+fn Region.scan(edit self, problem: Problem, arc_costs: [Int], node: Int) {
+  first_arc = problem.links.first_edge(node)
+  neighbors = problem.links.successors(node)
+  @size += 1 + neighbors.size
+  for at, neighbor in neighbors {
+    if @is_member[neighbor] { continue }
+    cost = arc_costs[first_arc + at]
+    if cost == 0 {
+      @admit(neighbor)
+    } else if cost < @distances[neighbor] - @radius {
+      @distances[neighbor] = @radius + cost
+      @border.push((@radius + cost, neighbor), comes_first)
+    }
+  }
+}
+
+// The node that's next to join. It stays on the border until it has.
+fn Region.nearest(edit self) -> Int? {
+  while @border.peek() is some((_, node)) {
+    if not @is_member[node] { return node }
+    @border.pop(comes_first)
+  }
+
+  none
+}
+
+fn Region.clear(edit self) {
+  for node in @members {
+    @distances[node] = far
+    @is_member[node] = false
+  }
+
+  for (_, node) in @border.unordered() { @distances[node] = far }
+  @members.clear()
+  @border.clear()
+  @payers.clear()
+  @radius = 0
+  @size = 0
+}
