@@ -18,8 +18,9 @@ pub data Ascent {
   upper_bound: Int,
   // This is none for a node that can't be the root.
   root_costs: List<Int?>,
-  // An arc's position in a node's successors stands for entering that node from the neighbor.
-  arc_costs: List<Int>,
+  // For each of a node's edges, the costs of entering the node by it and of leaving by it.
+  entry_costs: List<Int>,
+  exit_costs: List<Int>,
   // This means nothing for a required node, which no solution misses.
   gains_left: List<Int>,
 }
@@ -31,6 +32,7 @@ type Status = idle | active | waiting | rooted
 type Ending = paused | spent | met_root | met_active(Int)
 
 type Climb {
+  // For each of a node's edges, the cost of entering the node by it.
   arc_costs: List<Int>,
   // What each goal can still be charged. A required node can be charged any amount.
   funds: List<Int>,
@@ -198,7 +200,8 @@ fn Climb.finish(take self, problem: Problem, root: Int?) -> Ascent {
   Ascent {
     upper_bound: problem.ceiling() - @total_charge + best_refund,
     root_costs: refunds.map(refund => refund.map(amount => best_refund - amount)),
-    arc_costs: take @arc_costs,
+    exit_costs: problem.opposite_arcs().map(arc => @arc_costs[arc]),
+    entry_costs: take @arc_costs,
     gains_left: take @funds,
   }
 }

@@ -55,6 +55,19 @@ pub fn Problem.ceiling(self) -> Int { @nodes.sum(node => node.ceiling()) }
 
 pub fn Problem.required_count(self) -> Int { @nodes.count(node => node.is_required) }
 
+// For each arc, the position of the one that goes back.
+pub fn Problem.opposite_arcs(self) -> List<Int> {
+  // Neighbors are in order, so the arcs into a node are met in the order of the arcs out of it.
+  var next_arcs = List.filled_by(@nodes.size, node => Int(@links.first_edge(node)))
+  var opposites = List<Int>()
+  for target in @links.targets {
+    opposites.push(next_arcs[target])
+    next_arcs[target] += 1
+  }
+
+  opposites
+}
+
 // The solutions that have this node.
 pub fn Problem.requiring(take self, node: Int) -> Problem {
   @nodes[node].is_required = true

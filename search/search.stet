@@ -4,11 +4,12 @@
 // It goes depth first, so its memory doesn't grow with the time that it's given.
 
 import ../network { Network }
-import ./ascent { ascend }
+import ./ascent { Ascent, ascend }
 import ./budget { Budget }
 import ./bundles { Bundles }
 import ./problem { Problem }
 import ./simplify { simplify }
+import ./trees { grow_solution }
 
 pub data Proposal { nodes: List<Int>, score: Int, upper_bound: Int }
 
@@ -70,6 +71,7 @@ fn Search.open_branches(edit self, take problems: List<Problem>, known_bound: In
   for problem in take problems {
     for part in @parts_of(problem) {
       ascent = ascend(part, part.nodes.find_where(node => node.is_required), edit @budget)
+      @try_trees(part, ascent)
       upper_bound = min(known_bound, ascent.upper_bound)
       branches.push(Branch { pivot: pivot_of(part), problem: part, upper_bound })
     }
@@ -93,8 +95,24 @@ fn Search.parts_of(edit self, take problem: Problem) -> List<Problem> {
     if part.nodes is [node] { @offer([node.bundle], node.score) }
   }
 
-  parts.retain(part => part.nodes.size > 1)
+  // A part with no goal can't beat the single node that the search started with.
+  parts.retain(part => part.nodes.size > 1 and part.nodes.any(node => node.is_goal()))
   parts
+}
+
+// The arcs that the ascent charged in full are the likeliest to be in a best solution, so one tree
+// keeps to those. An ascent that was cut short has few of them, so the other may use any arc.
+fn Search.try_trees(edit self, problem: Problem, ascent: Ascent) {
+  root = ascent.root_costs.find(0) else panic("some root has the highest bound")
+  for is_guided in [true, false] {
+    found = grow_solution(problem, root, edit @budget, (arc, node) => {
+      if is_guided and ascent.exit_costs[arc] > 0 { none } else { problem.nodes[node].loss() }
+    })
+
+    if found is some(solution) {
+      @offer(solution.nodes.map(node => problem.nodes[node].bundle), solution.score)
+    }
+  }
 }
 
 fn Search.offer(edit self, take bundles: List<Int>, score: Int) {

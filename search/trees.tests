@@ -1,0 +1,30 @@
+import ./samples { problem_of, ring }
+
+fn solution_of(problem: Problem, root: Int, closed_node: Int? = none) -> (List<Int>, Int)? {
+  var budget = Budget.new(0)
+  solution = try grow_solution(problem, root, edit budget, (_, node) => {
+    if closed_node == node { none } else { problem.nodes[node].loss() }
+  })
+
+  (solution.nodes.sorted(), solution.score)
+}
+
+test "a goal is joined by its cheapest path that's open" {
+  problem = problem_of([5, -3, 9, -4], ring(4))
+  expect solution_of(problem, 0) == ([0, 1, 2], 11)
+  expect solution_of(problem, 0, closed_node: 1) == ([0, 2, 3], 10)
+}
+
+test "a path may start from any node of an earlier one" {
+  edges = [(0, 1), (1, 2), (1, 3), (3, 4), (0, 5), (5, 4)]
+  expect solution_of(problem_of([9, -5, 9, -2, 9, -6], edges), 0) == ([0, 1, 2, 3, 4], 20)
+}
+
+test "the root is cut off with any limb that doesn't pay, unless it's required" {
+  expect solution_of(problem_of([1, -3, 9, -4], ring(4)), 0) == ([2], 9)
+  expect solution_of(problem_of([1, -3, 9, -4], ring(4), root: 0), 0) == ([0, 1, 2], 7)
+}
+
+test "there's no solution if a required node can't be reached" {
+  expect solution_of(problem_of([1, -3, 9], [(0, 1), (1, 2)], root: 2), 0, closed_node: 1) is none
+}
