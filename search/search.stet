@@ -7,6 +7,7 @@ import ../network { Network }
 import ./ascent { Ascent, ascend }
 import ./budget { Budget }
 import ./bundles { Bundles }
+import ./narrow { narrowed }
 import ./problem { Problem }
 import ./simplify { simplify }
 import ./trees { grow_solution }
@@ -22,7 +23,7 @@ type Search {
   open: List<OpenBranch> = [],
 }
 
-// A connected problem that has been simplified and bounded, and the node to split it on.
+// A problem that has been bounded and narrowed, and the node to split it on.
 data Branch { problem: Problem, upper_bound: Int, pivot: Int }
 
 // Bundles that were made after the checkpoint are of no more use once this branch has its turn.
@@ -67,13 +68,22 @@ fn Search.split(edit self, take branch: Branch) {
 
 // Bounds the problems, and opens a branch for each part that may still beat the best so far.
 fn Search.open_branches(edit self, take problems: List<Problem>, known_bound: Int) {
-  var branches = List<Branch>()
-  for problem in take problems {
+  var pending = problems.map(problem => (problem, known_bound)), branches = List<Branch>()
+  while pending.pop() is some((problem, bound)) {
     for part in @parts_of(problem) {
-      ascent = ascend(part, part.nodes.find_where(node => node.is_required), edit @budget)
+      ascent = ascend(part, root_of(part, @budget.spent), edit @budget)
+      upper_bound = min(bound, ascent.upper_bound)
+      if upper_bound <= @best_score { continue }
       @try_trees(part, ascent)
-      upper_bound = min(known_bound, ascent.upper_bound)
-      branches.push(Branch { pivot: pivot_of(part), problem: part, upper_bound })
+      if upper_bound <= @best_score { continue }
+
+      narrower = narrowed(part, ascent, @best_score)
+      @budget.spend(3 * part.size())
+      if not @budget.is_spent() and is_much_narrower(narrower, part) {
+        pending.push((narrower, upper_bound))
+      } else {
+        branches.push(Branch { pivot: pivot_of(part, ascent), problem: narrower, upper_bound })
+      }
     }
   }
 
@@ -121,8 +131,33 @@ fn Search.offer(edit self, take bundles: List<Int>, score: Int) {
   @best_score = score
 }
 
-// The undecided node with the highest score.
-fn pivot_of(problem: Problem) -> Int {
-  problem.nodes.find_max_by(node => (not node.is_required, node.score))
-    else panic("a part has nodes")
+// Each root gives a different bound and rules out different edges, so we vary the choice.
+fn root_of(problem: Problem, turn: Int) -> Int? {
+  var required = List<Int>()
+  for at, node in problem.nodes {
+    if node.is_required { required.push(at) }
+  }
+
+  if required.is_empty() { none } else { required[turn % required.size] }
+}
+
+// Whether another ascent is likely to pay for itself before we branch.
+fn is_much_narrower(after: Problem, before: Problem) -> Bool {
+  before.size() - after.size() > before.size() / 32
+    or after.required_count() > before.required_count()
+}
+
+// With no root yet, we split on the likeliest one. Otherwise it's the node that the most fully
+// charged arcs leave, since the bound leans on that junction most.
+fn pivot_of(problem: Problem, ascent: Ascent) -> Int {
+  is_rooted = problem.required_count() > 0
+  ranks = List.filled_by(problem.nodes.size, at => {
+    node = problem.nodes[at]
+    exits = ascent.exit_costs[problem.links.first_edge(at)..problem.links.first_edge(at + 1)]
+    if node.is_required { return (-1, 0) }
+    if not is_rooted { return (Int(ascent.root_costs[at] == 0), node.score) }
+    (Int(exits.count(cost => cost == 0)), node.loss())
+  })
+
+  ranks.find_max_by(rank => rank) else panic("a part has nodes")
 }
