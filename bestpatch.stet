@@ -16,7 +16,7 @@ pub data Options {
   must_include: Int? = none,
   // The search stops after about this many looks at a node or an edge, and returns the best patch
   // that it has found.
-  max_steps: Int = 1_000_000_000,
+  max_steps: Int = 200_000_000,
 }
 
 pub data NoSuchNode { node: Int }

@@ -6,7 +6,13 @@ import graph { Graph }
 // The distance of a node that hasn't been reached. No total of a network's losses is larger.
 pub const far = Int.max_value()
 
-pub data Node { score: Int, bundle: Int, is_required: Bool = false }
+pub data Node {
+  score: Int,
+  bundle: Int,
+  is_required: Bool = false,
+  // Whether the last good solution that was found on this branch used the node. It's only a hint.
+  is_favored: Bool = false,
+}
 
 // Whether a solution that touches this node may as well have it.
 pub fn Node.is_wanted(self) -> Bool { @is_required or @score >= 0 }
@@ -35,16 +41,12 @@ pub data Problem { nodes: List<Node>, links: Graph }
 
 // The problem of finding a patch among the nodes that aren't taken.
 pub fn Problem.of(scores: [Int], neighbors: [List<Int>], is_taken: [Bool], root: Int?) -> Problem {
-  var nodes = List<Node>(), groups = List<Int?>()
-  for node, score in scores {
-    groups.push(if is_taken[node] { none } else { nodes.size })
-    if not is_taken[node] {
-      nodes.push(Node { score, bundle: node, is_required: root == node })
-    }
-  }
+  nodes = List.filled_by(scores.size, at => {
+    Node { score: scores[at], bundle: at, is_required: root == at }
+  })
 
-  links = contracted(Graph.of_lists(neighbors), groups, nodes.size)
-  Problem { nodes, links }
+  // Restricting it also puts the neighbors in order.
+  Problem { nodes, links: Graph.of_lists(neighbors) }.restricted(is_taken.map(taken => not taken))
 }
 
 // A measure of the work that one pass over the problem takes.
@@ -54,6 +56,23 @@ pub fn Problem.size(self) -> Int { @nodes.size + @links.targets.size }
 pub fn Problem.ceiling(self) -> Int { @nodes.sum(node => node.ceiling()) }
 
 pub fn Problem.required_count(self) -> Int { @nodes.count(node => node.is_required) }
+
+pub fn Problem.favor(edit self, solution: [Int]) {
+  for edit node in @nodes { node.is_favored = false }
+  for node in solution { @nodes[node].is_favored = true }
+}
+
+// The problem on just these nodes. Each has its position in this problem as its bundle.
+pub fn Problem.restricted(self, is_kept: [Bool]) -> Problem {
+  var nodes = List<Node>(), groups = List<Int?>()
+  for at, node in @nodes {
+    groups.push(if is_kept[at] { nodes.size } else { none })
+    if is_kept[at] { nodes.push(Node { ..node, bundle: at }) }
+  }
+
+  links = contracted(@links, groups, nodes.size)
+  Problem { nodes, links }
+}
 
 // For each arc, the position of the one that goes back.
 pub fn Problem.opposite_arcs(self) -> List<Int> {

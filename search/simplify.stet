@@ -102,4 +102,5 @@ fn absorb(edit node: Node, other: Node, edit bundles: Bundles) {
   node.score += other.score
   node.bundle = bundles.join(node.bundle, other.bundle)
   node.is_required = node.is_required or other.is_required
+  node.is_favored = node.is_favored or other.is_favored
 }

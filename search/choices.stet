@@ -1,0 +1,37 @@
+// The search's rules of thumb. They decide how fast it is, and never whether it's right.
+
+import ./ascent { Ascent }
+import ./problem { Problem }
+
+// Each root gives a different bound and rules out different edges, so we vary the choice.
+pub fn root_of(problem: Problem, turn: Int) -> Int? {
+  var required = List<Int>()
+  for at, node in problem.nodes {
+    if node.is_required { required.push(at) }
+  }
+
+  if required.is_empty() { none } else { required[turn % required.size] }
+}
+
+// Whether another ascent is likely to pay for itself before we branch.
+pub fn is_much_narrower(after: Problem, before: Problem) -> Bool {
+  before.size() - after.size() > before.size() / 32
+    or after.required_count() > before.required_count()
+}
+
+// With no root yet, we split on the likeliest one. Otherwise it's the favored node that the most
+// fully charged arcs leave, since the bound leans on that junction most.
+pub fn pivot_of(problem: Problem, ascent: Ascent) -> Int {
+  is_rooted = problem.required_count() > 0
+  ranks = List.filled_by(problem.nodes.size, at => {
+    node = problem.nodes[at]
+    exits = ascent.exit_costs[problem.links.first_edge(at)..problem.links.first_edge(at + 1)]
+    if is_rooted {
+      (not node.is_required, node.is_favored, Int(exits.count(cost => cost == 0)), node.loss())
+    } else {
+      (true, ascent.root_costs[at] == 0, node.score, 0)
+    }
+  })
+
+  ranks.find_max_by(rank => rank) else panic("a part has nodes")
+}

@@ -1,0 +1,15 @@
+// Checks how far the search gets on networks that are too large for the model.
+
+import bestpatch { Options, find_patch }
+import ../bench/networks { Kind, make }
+
+test "each kind of network is solved at 400 nodes, in a small share of the usual steps" {
+  network = make(each(Kind.all), 400, each(1, 2))
+  expect find_patch(network, Options { max_steps: 2_000_000 })?.is_best() == true
+}
+
+test "a short search of a hard network ends within 2% of its bound" {
+  network = make(:noise, 2500, 1)
+  patch = find_patch(network, Options { max_steps: 1_000_000 }) else panic("there are nodes")
+  expect not patch.is_best() and patch.upper_bound - patch.score <= patch.score / 50
+}
