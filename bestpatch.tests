@@ -32,3 +32,15 @@ test "the node that must be included has to exist" {
   node = each(-1, 2)
   expect find_patch(path_of([1, 2]), Options { must_include: node }) fails NoSuchNode { .. }
 }
+
+test "further patches come best first, until there are enough or no gain is left" {
+  graph = path_of([3, -9, 5, -1, 4, -9, 6, -9])
+  expect find_patches(graph, 9).map(found => found.nodes) == [[2, 3, 4], [6], [0]]
+  expect find_patches(graph, 2).map(found => found.score) == [8, 6]
+  expect find_patches(graph, 0).is_empty()
+}
+
+test "only the first patch has the node that must be included, so a further one may beat it" {
+  found = find_patches(path_of([3, -9, 5]), 9, Options { must_include: 0 })
+  expect found.map(each_one => (each_one.nodes, each_one.upper_bound)) == [([0], 3), ([2], 5)]
+}

@@ -1,21 +1,32 @@
 // Compares the package with the model, on networks small enough to try every set of nodes.
 
-import bestpatch { Network, Options, find_patch }
+import bestpatch { Network, Options, find_patch, find_patches }
 import random
 import ./model { Case, bits_of }
 
 fn check(case: Case, must_include: Int?, max_steps: Int) {
   network = Network.new(case.scores, case.edges)
-  needed = if must_include is some(node) { bits_of([node]) } else { 0 }
-  best = case.best_score(needed, 0) else panic("the case has nodes")
-  patch = find_patch(network, Options { must_include, max_steps }) else panic("no patch")
-  set = bits_of(patch.nodes)
-  expect case.is_connected(set) and set & needed == needed
-  expect patch.score == patch.nodes.sum(node => case.scores[node])
-  expect not case.has_gain_touching(set)
-  expect patch.score <= best <= patch.upper_bound
-  expect patch.is_best() == (patch.score == patch.upper_bound)
-  if max_steps == Int.max_value() { expect patch.is_best() }
+  options = Options { must_include, max_steps }
+  patches = find_patches(network, Int.max_value(), options)
+  expect find_patch(network, options)?.nodes == patches[0].nodes
+  expect not case.has_gain_touching(bits_of(patches[0].nodes))
+
+  var taken = 0
+  for at, patch in patches {
+    needed = if at == 0 and must_include is some(node) { bits_of([node]) } else { 0 }
+    best = case.best_score(needed, taken) else panic("a patch was found, so there's a best one")
+    set = bits_of(patch.nodes)
+    expect patch.nodes == Set.of(patch.nodes).keys().sorted()
+    expect case.is_connected(set) and set & needed == needed and set & taken == 0
+    expect patch.score == patch.nodes.sum(node => case.scores[node])
+    expect patch.score <= best <= patch.upper_bound
+    expect patch.is_best() == (patch.score == patch.upper_bound)
+    if max_steps == Int.max_value() { expect patch.is_best() }
+    if at > 0 { expect patch.score > 0 }
+    taken |= set
+  }
+
+  expect case.best_score(0, taken) is not some(left) or left <= 0
 }
 
 // Gains are seldom joined to each other, since merging would leave little to search.
