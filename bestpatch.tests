@@ -44,3 +44,11 @@ test "only the first patch has the node that must be included, so a further one 
   found = find_patches(path_of([3, -9, 5]), 9, Options { must_include: 0 })
   expect found.map(each_one => (each_one.nodes, each_one.upper_bound)) == [([0], 3), ([2], 5)]
 }
+
+test "a node that scores 0 is only in a patch to join other nodes" {
+  ring = List.filled_by(8, node => (node, (node + 1) % 8))
+  graph = Network.new([5, 0, 4, 0, 0, 0, 0, 0], ring)
+  expect best_nodes(graph) == [0, 1, 2]
+  expect best_nodes(graph, must_include: 7) == [0, 1, 2, 7]
+  expect best_nodes(Network.new(List.filled(8, 0), ring)) == [0]
+}

@@ -54,7 +54,22 @@ pub fn propose(
 
   var upper_bound = search.best.score
   for open in search.open { upper_bound = max(upper_bound, open.branch.upper_bound) }
-  Proposal { nodes: search.best.nodes, score: search.best.score, upper_bound }
+  Solution { nodes, score } = trimmed(network, search.best.nodes, root)
+  Proposal { nodes, score, upper_bound }
+}
+
+// Merging sweeps up nodes that score 0, which would bury a hot spot in its neutral surroundings. So
+// this joins the solution's goals again, by as few of its other nodes as it readily can.
+fn trimmed(network: Network, nodes: [Int], root: Int?) -> Solution {
+  var is_outside = List.filled(network.scores.size, true), budget = Budget.new(0)
+  for node in nodes { is_outside[node] = false }
+  problem = Problem.of(network.scores, network.neighbors, is_outside, root)
+  start = problem.nodes.find_max_by(node => (node.is_required, node.score))
+    else panic("a solution has nodes")
+  tree =
+    grow_solution(problem, start, edit budget, (_, node) => Int(not problem.nodes[node].is_goal()))
+  solution = tree else panic("a solution is connected")
+  Solution { nodes: solution.nodes.map(node => problem.nodes[node].bundle), score: solution.score }
 }
 
 // allow(may-not-terminate): only a blend calls this again, and a blend starts no others.
