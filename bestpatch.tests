@@ -52,3 +52,13 @@ test "a node that scores 0 is only in a patch to join other nodes" {
   expect best_nodes(graph, must_include: 7) == [0, 1, 2, 7]
   expect best_nodes(Network.new(List.filled(8, 0), ring)) == [0]
 }
+
+// The ring doesn't shrink, so simplifying stops as soon as the triangle is one node.
+test "an island that merges into one node is still a patch" {
+  ring = List.filled_by(100, node => (node, (node + 1) % 100))
+  scores = List.filled_by(100, node => if node % 2 == 0 { 5 } else { -9 }) + [2, 2, 2]
+  graph = Network.new(scores, ring + [(100, 101), (101, 102), (102, 100)])
+  expect best_nodes(graph) == [100, 101, 102]
+}
+
+expect "{NoSuchNode { node: 7 }}" == "node 7 has to be included, but isn't in the network"
