@@ -12,9 +12,14 @@
 import ./budget { Budget }
 import ./problem { Problem, far }
 
+// The steps that an ascent may take, for each node and arc. About ten is usual, but a hub that many
+// small gains reach is scanned once for each, and then it's quicker to branch on the hub.
+const max_effort = 64
+
 // A solution's score is at most `upper_bound`, less what's left of the costs of its root and its
 // arcs, and less what's left of each gain that it misses.
 pub data Ascent {
+  is_complete: Bool,
   upper_bound: Int,
   // This is none for a node that can't be the root.
   root_costs: List<Int?>,
@@ -62,10 +67,12 @@ type Region {
 }
 
 // The problem has to be connected, and the root has to be a required node if there are any. The
-// bound still holds if the budget runs out partway.
+// bound still holds if the ascent is cut short.
 pub fn ascend(problem: Problem, root: Int?, edit budget: Budget) -> Ascent {
   var climb = Climb.new(problem, root)
-  while not budget.is_spent() and climb.turns.pop(comes_first) is some((size, goal)) {
+  max_spent = budget.spent + max_effort * problem.size()
+  while not budget.is_spent() and budget.spent < max_spent {
+    (size, goal) = climb.turns.pop(comes_first) else break
     climb.take_turn(problem, goal, size)
     budget.spend(climb.region.size)
     climb.region.clear()
@@ -198,6 +205,7 @@ fn Climb.finish(take self, problem: Problem, root: Int?) -> Ascent {
   }
 
   Ascent {
+    is_complete: @turns.is_empty(),
     upper_bound: problem.ceiling() - @total_charge + best_refund,
     root_costs: refunds.map(refund => refund.map(amount => best_refund - amount)),
     exit_costs: problem.opposite_arcs().map(arc => @arc_costs[arc]),

@@ -138,13 +138,16 @@ fn Search.parts_of(edit self, take problem: Problem) -> List<Problem> {
 // keeps to those. An ascent that was cut short has too few of them.
 fn Search.look_for_solution(edit self, edit problem: Problem, ascent: Ascent) {
   root = ascent.root_costs.find(0) else panic("some root has the highest bound")
-  is_cut_short = @budget.is_spent()
   tree = grow_solution(problem, root, edit @budget, (arc, node) => {
-    if is_cut_short or ascent.exit_costs[arc] == 0 { problem.nodes[node].loss() } else { none }
+    if ascent.is_complete and ascent.exit_costs[arc] > 0 {
+      none
+    } else {
+      problem.nodes[node].loss()
+    }
   })
 
   var solution = tree else return
-  if not @is_blend and not is_cut_short { solution = @blend(problem, solution) }
+  if not @is_blend and not @budget.is_spent() { solution = @blend(problem, solution) }
   problem.favor(solution.nodes)
   @offer(solution.nodes.map(node => problem.nodes[node].bundle), solution.score)
 }

@@ -5,6 +5,11 @@ import ./budget { Budget }
 import ./frontier { Frontier }
 import ./problem { Problem }
 
+// Each new path brings nodes nearer to the tree, so they're visited again, which could take
+// quadratic time. After this many steps for each node and arc, paths are measured from the tree as
+// it was then.
+const max_effort = 32
+
 pub data Solution { nodes: List<Int>, score: Int }
 
 // Each node is in `order` after its parent. The root is its own parent.
@@ -44,7 +49,7 @@ fn grow_tree(
       while not is_in_tree[at] {
         is_in_tree[at] = true
         tree.order.push(at)
-        _ = frontier.reach(at, 0, 0)
+        if steps < max_effort * problem.size() { _ = frontier.reach(at, 0, 0) }
         at = tree.parents[at]
       }
 
@@ -54,6 +59,7 @@ fn grow_tree(
     first_arc = problem.links.first_edge(node)
     for at, neighbor in problem.links.successors(node) {
       steps += 1
+      if is_in_tree[neighbor] { continue }
       length = length_of(first_arc + at, neighbor) else continue
       if frontier.reach(neighbor, frontier.distances[node], length) {
         tree.parents[neighbor] = node

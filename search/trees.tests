@@ -28,3 +28,25 @@ test "the root is cut off with any limb that doesn't pay, unless it's required" 
 test "there's no solution if a required node can't be reached" {
   expect solution_of(problem_of([1, -3, 9], [(0, 1), (1, 2)], root: 2), 0, closed_node: 1) is none
 }
+
+// A row of goals, each of which brings the hub, node 0, a little nearer. Its own arcs are closed,
+// so it offers no short cuts, but they are looked at on each visit.
+test "a hub that keeps coming nearer doesn't take quadratic time" {
+  goal_count = 500
+  var scores: List<Int> = [-1], edges = List<(Int, Int)>()
+  for at in 0..goal_count {
+    goal = scores.size
+    scores.extend([2000, -1000, at - 2 - goal_count, -5000])
+    edges.extend([(goal, goal + 1), (goal, goal + 2), (goal + 2, 0), (goal + 3, 0)])
+    if at > 0 { edges.push((goal - 3, goal)) }
+  }
+
+  problem = problem_of(scores, edges)
+  var budget = Budget.new(0)
+  solution = grow_solution(problem, 1, edit budget, (arc, node) => {
+    if problem.links.first_edge(1) > arc { none } else { problem.nodes[node].loss() }
+  })
+
+  expect solution?.score == 2000 * goal_count - 1000 * (goal_count - 1)
+  expect budget.spent <= (max_effort + 2) * problem.size()
+}

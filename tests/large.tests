@@ -1,6 +1,6 @@
 // Checks how far the search gets on networks that are too large for the model.
 
-import bestpatch { Options, find_patch }
+import bestpatch { Network, Options, find_patch }
 import ../bench/networks { Kind, make }
 
 test "each kind of network is solved at 400 nodes, in a small share of the usual steps" {
@@ -12,4 +12,16 @@ test "a short search of a hard network ends within 2% of its bound" {
   network = make(:noise, 2500, 1)
   patch = find_patch(network, Options { max_steps: 1_000_000 }) else panic("there are nodes")
   expect not patch.is_best() and patch.upper_bound - patch.score <= patch.score / 50
+}
+
+test "thousands of small gains around two hubs don't use up the steps" {
+  var scores: List<Int> = [each(-1000, -100_000), -200_000], edges = List<(Int, Int)>()
+  for node in 2..4002 {
+    scores.push(1)
+    edges.extend([(0, node), (1, node)])
+  }
+
+  patch = find_patch(Network.new(scores, edges), Options { max_steps: 10_000_000 })
+    else panic("there are nodes")
+  expect patch.is_best() and patch.score == max(4000 + scores[0], 1)
 }
