@@ -1,5 +1,7 @@
 // The caller's graph, checked once so that the rest of the package can rely on it.
 
+import ./rules { are_joined }
+
 // The most nodes that the `graph` library holds. It holds as many arcs, and an edge takes two.
 const max_nodes = 1 << 30
 const max_edges = 1 << 29
@@ -10,6 +12,8 @@ pub type Network {
   pub readonly edges: List<(Int, Int)>,
   pub readonly neighbors: List<List<Int>>,
 }
+  claim @neighbors.size == @scores.size
+  claim lists_only(@neighbors, @edges) and lists_all(@neighbors, @edges)
 
 pub type NetworkError = bad_edge(Int) | scores_too_large | too_many_nodes | too_many_edges
 
@@ -28,12 +32,17 @@ pub NetworkError is Shown {
 // allowed and change nothing.
 pub fn Network.new(take scores: List<Int>, take edges: List<(Int, Int)>) -> Network
     fails NetworkError {
+  claim if succeeds { result.scores == old scores and result.edges == old edges }
+
   if scores.size > max_nodes { fail :too_many_nodes }
   if edges.size > max_edges { fail :too_many_edges }
   if not magnitudes_fit(scores) { fail :scores_too_large }
 
   var neighbors = List.filled(scores.size, List<Int>())
   for position, (a, b) in edges {
+    invariant neighbors.size == scores.size
+    invariant lists_only(neighbors, edges) and lists_all(neighbors, edges[..position])
+
     if not (0 <= a < scores.size and 0 <= b < scores.size) { fail :bad_edge(position) }
     neighbors[a].push(b)
     neighbors[b].push(a)
@@ -51,4 +60,19 @@ fn magnitudes_fit(scores: [Int]) -> Bool {
   }
 
   true
+}
+
+pub spec fn lists_only(neighbors: [List<Int>], edges: [(Int, Int)]) -> Bool {
+  every a in 0..neighbors.size {
+    every b in neighbors[a] { 0 <= b < neighbors.size and are_joined(edges, a, b) }
+  }
+}
+
+pub spec fn lists_all(neighbors: [List<Int>], edges: [(Int, Int)]) -> Bool {
+  every (a, b) in edges {
+    0 <= a < neighbors.size
+      and 0 <= b < neighbors.size
+      and neighbors[a].has(b)
+      and neighbors[b].has(a)
+  }
 }

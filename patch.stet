@@ -3,6 +3,10 @@
 // proposed.
 
 import ./network { Network }
+import ./rules {
+  is_connected, is_node_set, joining_keeps_connected, reordering_keeps_connected, score_of, total,
+  touches_no_gain,
+}
 
 pub type Patch {
   // In ascending order, and never empty.
@@ -14,7 +18,18 @@ pub type Patch {
 
 // Whether no other patch can beat this one. If not, it may still be the best, but the search
 // stopped before it could tell.
-pub fn Patch.is_best(self) -> Bool { @score == @upper_bound }
+pub fn Patch.is_best(self) -> Bool {
+  claim result == (@score >= @upper_bound)
+
+  @score == @upper_bound
+}
+
+// The patch is a connected set of the network's nodes, and has the sum of their scores.
+pub spec fn Patch.is_sound(self, network: Network) -> Bool {
+  is_node_set(network.scores, @nodes)
+    and is_connected(network.edges, @nodes)
+    and @score == total(network.scores, @nodes)
+}
 
 // Spreads from the seed through the free nodes that are proposed or have a positive score, and
 // marks them as taken.
@@ -25,11 +40,56 @@ internal fn grow(
   edit is_taken: [Bool],
   upper_bound: Int,
 ) -> Patch {
+  require is_taken.size == network.scores.size, 0 <= seed < is_taken.size, not is_taken[seed]
+  claim result.is_sound(network) and result.nodes.has(seed)
+  claim takes_just(result.nodes, old is_taken, is_taken)
+  claim if not (old is_taken).has(true) {
+    touches_no_gain(network.scores, network.edges, result.nodes)
+  }
+
+  var nodes = spread(network, seed, is_proposed, edit is_taken)
+  spec unsorted = nodes
+  nodes.sort()
+  proof reordering_keeps_connected(network.edges, unsorted, nodes)
+  score = nodes.sum(node => network.scores[node])
+  Patch { nodes, score, upper_bound }
+}
+
+fn spread(network: Network, seed: Int, is_proposed: [Bool], edit is_taken: [Bool]) -> List<Int> {
+  proved require is_taken.size == network.scores.size, 0 <= seed < is_taken.size, not is_taken[seed]
+  claim result.has(seed) and is_connected(network.edges, result) and has_no_repeats(result)
+  claim takes_just(result, old is_taken, is_taken)
+  claim every node in result {
+    are_gains_taken(network.scores, network.neighbors[node], is_taken)
+  }
+
   var nodes: List<Int> = [seed], visited = 0
   is_taken[seed] = true
   while visited < nodes.size {
-    for neighbor in network.neighbors[nodes[visited]] {
+    invariant 0 <= visited <= nodes.size
+    invariant nodes.has(seed) and is_connected(network.edges, nodes) and has_no_repeats(nodes)
+    invariant takes_just(nodes, old is_taken, is_taken)
+    invariant every i in 0..visited {
+      are_gains_taken(network.scores, network.neighbors[nodes[i]], is_taken)
+    }
+
+    decreases is_taken.count(taken => not taken) + nodes.size - visited
+
+    node = nodes[visited]
+    spec before = is_taken.count(taken => not taken) + nodes.size
+    for at, neighbor in network.neighbors[node] {
+      invariant visited < nodes.size and nodes[visited] == node
+      invariant is_taken.count(taken => not taken) + nodes.size == before
+      invariant nodes.has(seed) and is_connected(network.edges, nodes) and has_no_repeats(nodes)
+      invariant takes_just(nodes, old is_taken, is_taken)
+      invariant every i in 0..visited {
+        are_gains_taken(network.scores, network.neighbors[nodes[i]], is_taken)
+      }
+
+      invariant are_gains_taken(network.scores, network.neighbors[node][..at], is_taken)
+
       if not is_taken[neighbor] and (is_proposed[neighbor] or network.scores[neighbor] > 0) {
+        proof joining_keeps_connected(network.edges, nodes, node, neighbor)
         is_taken[neighbor] = true
         nodes.push(neighbor)
       }
@@ -38,7 +98,24 @@ internal fn grow(
     visited += 1
   }
 
-  nodes.sort()
-  score = nodes.sum(node => network.scores[node])
-  Patch { nodes, score, upper_bound }
+  nodes
+}
+
+// These nodes were all free before, and they're the only ones that have been taken since.
+internal spec fn takes_just(nodes: [Int], before: [Bool], after: [Bool]) -> Bool {
+  after.size == before.size
+    and (every node in nodes { 0 <= node < before.size and not before[node] })
+    and every node in 0..after.size { after[node] == (before[node] or nodes.has(node)) }
+}
+
+spec fn are_gains_taken(scores: [Int], nodes: [Int], is_taken: [Bool]) -> Bool {
+  every node in nodes {
+    if score_of(scores, node) > 0 { is_taken.get(node) == true }
+  }
+}
+
+spec fn has_no_repeats(nodes: [Int]) -> Bool {
+  every j in 0..nodes.size {
+    every i in 0..j { nodes[i] != nodes[j] }
+  }
 }
