@@ -5,6 +5,7 @@ pub module
 
 import ./network
 import ./patch
+import ./rules { touches_no_gain }
 import ./search/search
 
 pub type Network = network.Network
@@ -27,6 +28,12 @@ pub NoSuchNode is Shown {
 
 // Returns the best patch that the search finds, or none if the network has no nodes.
 pub fn find_patch(graph: Network, options: Options = Options {}) -> Patch? fails NoSuchNode {
+  claim fails == names_no_node(graph, options)
+  claim if succeeds { (result is none) == graph.scores.is_empty() }
+  claim if succeeds and result is some(first) {
+    first.is_sound(graph) and is_fit_to_lead(graph, options, first)
+  }
+
   var found = find_patches(graph, 1, options)
   found.pop()
 }
@@ -36,12 +43,28 @@ pub fn find_patch(graph: Network, options: Options = Options {}) -> Patch? fails
 // of those has a positive score.
 pub fn find_patches(graph: Network, count: Int, options: Options = Options {}) -> List<Patch>
     fails NoSuchNode {
+  claim fails == names_no_node(graph, options)
+  claim if succeeds { are_sound(graph, result) and are_apart(result) }
+  claim if succeeds and result.size > 0 { is_fit_to_lead(graph, options, result[0]) }
+
+  // There's no shortage of patches: one at least, and then more for as long as a gain is left.
+  claim if succeeds { result.size <= max(count, 0) }
+  claim if succeeds and count > 0 and graph.scores.size > 0 { result.size > 0 }
+  claim if succeeds and result.size < count {
+    every node, score in graph.scores { score <= 0 or is_in_any(result, node) }
+  }
+
   if options.must_include is some(node) and not 0 <= node < graph.scores.size {
     fail NoSuchNode { node }
   }
 
   var patches = List<Patch>(), is_taken = List.filled(graph.scores.size, false)
   while patches.size < count and highest_free_node(graph.scores, is_taken) is some(highest) {
+    invariant patches.size <= max(count, 0) and is_taken.size == graph.scores.size
+    invariant every node in 0..is_taken.size { is_taken[node] == is_in_any(patches, node) }
+    invariant are_sound(graph, patches) and are_apart(patches)
+    invariant if patches.size > 0 { is_fit_to_lead(graph, options, patches[0]) }
+
     if patches.size > 0 and graph.scores[highest] <= 0 { break }
     root = if patches.is_empty() { options.must_include } else { none }
     proposal =
@@ -53,6 +76,12 @@ pub fn find_patches(graph: Network, count: Int, options: Options = Options {}) -
 }
 
 fn highest_free_node(scores: [Int], is_taken: [Bool]) -> Int? {
+  proved require is_taken.size == scores.size
+  claim if result is some(node) { 0 <= node < scores.size }
+  claim every node, score in scores {
+    is_taken[node] or (result is some(highest) and score <= scores[highest])
+  }
+
   var highest: Int? = none
   for node, score in scores {
     if not is_taken[node] and (highest is not some(other) or score > scores[other]) {
@@ -74,4 +103,31 @@ fn take_patch(
   grown = patch.grow(graph, seed, is_proposed, edit is_taken, proposal.upper_bound)
   if grown.score < proposal.score { panic("the search proposes connected nodes, rightly scored") }
   grown
+}
+
+// The claims above are written in these terms, and those of rules.stet.
+
+spec fn names_no_node(graph: Network, options: Options) -> Bool {
+  options.must_include is some(node) and (node < 0 or node >= graph.scores.size)
+}
+
+spec fn is_fit_to_lead(graph: Network, options: Options, first: Patch) -> Bool {
+  touches_no_gain(graph.scores, graph.edges, first.nodes)
+    and if options.must_include is some(node) { first.nodes.has(node) }
+}
+
+spec fn are_sound(graph: Network, patches: [Patch]) -> Bool {
+  every found in patches { found.is_sound(graph) }
+}
+
+spec fn are_apart(patches: [Patch]) -> Bool {
+  every j in 0..patches.size {
+    every i in 0..j {
+      every node in patches[j].nodes { not patches[i].nodes.has(node) }
+    }
+  }
+}
+
+spec fn is_in_any(patches: [Patch], node: Int) -> Bool {
+  any found in patches { found.nodes.has(node) }
 }
