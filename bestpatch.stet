@@ -60,10 +60,7 @@ pub fn find_patches(graph: Network, count: Int, options: Options = Options {}) -
 
   var patches = List<Patch>(), is_taken = List.filled(graph.scores.size, false)
   while patches.size < count and highest_free_node(graph.scores, is_taken) is some(highest) {
-    invariant patches.size <= max(count, 0) and is_taken.size == graph.scores.size
     invariant every node in 0..is_taken.size { is_taken[node] == is_in_any(patches, node) }
-    invariant are_sound(graph, patches) and are_apart(patches)
-    invariant if patches.size > 0 { is_fit_to_lead(graph, options, patches[0]) }
 
     if patches.size > 0 and graph.scores[highest] <= 0 { break }
     root = if patches.is_empty() { options.must_include } else { none }

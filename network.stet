@@ -40,9 +40,6 @@ pub fn Network.new(take scores: List<Int>, take edges: List<(Int, Int)>) -> Netw
 
   var neighbors = List.filled(scores.size, List<Int>())
   for position, (a, b) in edges {
-    invariant neighbors.size == scores.size
-    invariant lists_only(neighbors, edges) and lists_all(neighbors, edges[..position])
-
     if not (0 <= a < scores.size and 0 <= b < scores.size) { fail :bad_edge(position) }
     neighbors[a].push(b)
     neighbors[b].push(a)

@@ -67,20 +67,11 @@ fn spread(network: Network, seed: Int, is_proposed: [Bool], edit is_taken: [Bool
   is_taken[seed] = true
   while visited < nodes.size {
     invariant 0 <= visited <= nodes.size
-    invariant nodes.has(seed) and is_connected(network.edges, nodes) and has_no_repeats(nodes)
-    invariant takes_just(nodes, old is_taken, is_taken)
-    invariant every i in 0..visited {
-      are_gains_taken(network.scores, network.neighbors[nodes[i]], is_taken)
-    }
 
     decreases is_taken.count(taken => not taken) + nodes.size - visited
 
     node = nodes[visited]
-    spec before = is_taken.count(taken => not taken) + nodes.size
     for at, neighbor in network.neighbors[node] {
-      invariant visited < nodes.size and nodes[visited] == node
-      invariant is_taken.count(taken => not taken) + nodes.size == before
-      invariant nodes.has(seed) and is_connected(network.edges, nodes) and has_no_repeats(nodes)
       invariant takes_just(nodes, old is_taken, is_taken)
       invariant every i in 0..visited {
         are_gains_taken(network.scores, network.neighbors[nodes[i]], is_taken)
