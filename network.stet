@@ -10,7 +10,7 @@ const max_edges = 1 << 29
 pub type Network {
   pub readonly scores: List<Int>,
   pub readonly edges: List<(Int, Int)>,
-  pub readonly neighbors: List<List<Int>>,
+  internal readonly neighbors: List<List<Int>>,
 }
   claim @neighbors.size == @scores.size
   claim lists_only(@neighbors, @edges) and lists_all(@neighbors, @edges)
