@@ -82,8 +82,9 @@ fn best_subtree(problem: Problem, tree: Tree) -> Solution {
     }
   }
 
+  // Of two limbs that tie, the one that hangs lower has fewer needless nodes.
   root = tree.order[0]
-  highest = tree.order.max_by(node => limbs[node].score) else panic("a tree has a root")
+  highest = tree.order.reversed().max_by(node => limbs[node].score) else panic("a tree has a root")
   top = if limbs[root].is_required { root } else { highest }
   var nodes: List<Int> = [top], is_kept = List.filled(limbs.size, false)
   is_kept[top] = true

@@ -50,3 +50,7 @@ test "a hub that keeps coming nearer doesn't take quadratic time" {
   expect solution?.score == 2000 * goal_count - 1000 * (goal_count - 1)
   expect budget.spent <= (max_effort + 2) * problem.size()
 }
+
+test "a neutral node isn't left at the top when the root is cut off" {
+  expect solution_of(problem_of([1, -3, 0, 9], [(0, 1), (1, 2), (2, 3)]), 0) == ([3], 9)
+}
