@@ -16,3 +16,9 @@
 7. No node is in two patches.
 
 ## Other rules
+- The same network and options always give the same patches, on any machine. Which of two patches with equal scores is chosen isn't specified.
+- Repeated edges, and edges from a node to itself, are accepted and make no difference to a patch.
+- A node that scores 0 is in a patch only to join other nodes, because it must be included, or because it's the whole patch.
+- A further patch always scores above 0. It may beat an earlier one that had a node to include or ran out of steps, and patches stay in the order that they were found.
+- One pass over the network is made for each patch, even if `max_steps` is 0 or less.
+- A `count` of 0 or less gives no patches.
