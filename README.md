@@ -49,8 +49,8 @@ bench/main.stet times it on grids with hot spots, grids of noise, random graphs 
 
 | Nodes | Time | The bound is above the score by |
 |-:|-|-|
-| 1,000 | under 20 ms | nothing |
-| 10,000 | 0.2 to 4 s | nothing for hot spots, and about 1% for the others |
+| 1,000 | under 40 ms | nothing |
+| 10,000 | 0.2 to 5 s | nothing for hot spots, and about 1% for the others |
 | 100,000 | 4 to 8 s | 0.3% to 2.3% |
 | 1,000,000 | 7 to 16 s, in 600 MB | 0.3% to 7.5% |
 
