@@ -34,6 +34,22 @@ pub fn Network.new(take scores: List<Int>, take edges: List<(Int, Int)>) -> Netw
     fails NetworkError {
   claim if succeeds { result.scores == old scores and result.edges == old edges }
 
+  // It's refused for these reasons and no others, and the failure names one that's true.
+  spec has_too_many_nodes = (old scores).size > 1 << 30
+  spec has_too_many_edges = (old edges).size > 1 << 29
+  spec are_scores_too_large = magnitude(old scores) >= 1 << 63
+  claim fails
+    == (has_too_many_nodes
+      or has_too_many_edges
+      or are_scores_too_large
+      or any edge in edges { is_stray(edge, scores.size) })
+  claim if fails :too_many_nodes { has_too_many_nodes }
+  claim if fails :too_many_edges { has_too_many_edges }
+  claim if fails :scores_too_large { are_scores_too_large }
+  claim if fails :bad_edge(at) { edges.get(at) is some(edge) and is_stray(edge, scores.size) }
+  claim never panics
+  claim terminates
+
   if scores.size > max_nodes { fail :too_many_nodes }
   if edges.size > max_edges { fail :too_many_edges }
   if not magnitudes_fit(scores) { fail :scores_too_large }
@@ -50,13 +66,23 @@ pub fn Network.new(take scores: List<Int>, take edges: List<(Int, Int)>) -> Netw
 
 // If this holds, then any total of scores fits in an Int, as does the gap between two totals.
 fn magnitudes_fit(scores: [Int]) -> Bool {
+  claim result == (magnitude(scores) <= Int.max_value())
+
   var room = Int.max_value()
-  for score in scores {
+  for at, score in scores {
+    invariant 0 <= room == Int.max_value() - magnitude(scores[..at])
+
     if score > room or score < -room { return false }
     room -= score.abs()
   }
 
   true
+}
+
+spec fn magnitude(scores: [Int]) -> Int { scores.sum(score => max(score, -score)) }
+
+spec fn is_stray(edge: (Int, Int), node_count: Int) -> Bool {
+  min(edge.0, edge.1) < 0 or max(edge.0, edge.1) >= node_count
 }
 
 pub spec fn lists_only(neighbors: [List<Int>], edges: [(Int, Int)]) -> Bool {
