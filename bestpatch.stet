@@ -66,7 +66,10 @@ pub fn find_patches(graph: Network, count: Int, options: Options = Options {}) -
     root = if patches.is_empty() { options.must_include } else { none }
     proposal =
       search.propose(graph, is_taken, root else highest, root is not none, options.max_steps)
-    patches.push(take_patch(graph, proposal, root else proposal.nodes[0], edit is_taken))
+
+    // A patch always keeps its seed, so that mustn't be a neutral node that it could do without.
+    seed = root else proposal.nodes.first_where(node => graph.scores[node] > 0) else highest
+    patches.push(take_patch(graph, proposal, seed, edit is_taken))
   }
 
   patches

@@ -53,6 +53,11 @@ test "a node that scores 0 is only in a patch to join other nodes" {
   expect best_nodes(Network.new(List.filled(8, 0), ring)) == [0]
 }
 
+test "a node that scores 0 is left out when a later path makes it needless" {
+  edges = [(0, 1), (2, 3), (4, 5), (0, 2), (1, 3), (2, 4), (3, 5)]
+  expect best_nodes(Network.new([0, 38, 0, 0, -1, 37], edges), must_include: 2) == [1, 2, 3, 5]
+}
+
 // The ring doesn't shrink, so simplifying stops as soon as the triangle is one node.
 test "an island that merges into one node is still a patch" {
   ring = List.filled_by(100, node => (node, (node + 1) % 100))

@@ -3,6 +3,7 @@
 // proposed.
 
 import ./network { Network }
+import ./neutral { needed_nodes }
 import ./rules {
   is_connected, is_node_set, joining_keeps_connected, reordering_keeps_connected, score_of, total,
   touches_no_gain,
@@ -32,7 +33,7 @@ pub spec fn Patch.is_sound(self, network: Network) -> Bool {
 }
 
 // Spreads from the seed through the free nodes that are proposed or have a positive score, and
-// marks them as taken.
+// marks them as taken. It leaves out any that scores 0 and isn't needed to join the others.
 internal fn grow(
   network: Network,
   seed: Int,
@@ -48,6 +49,13 @@ internal fn grow(
   }
 
   var nodes = spread(network, seed, is_proposed, edit is_taken)
+  if nodes.any(node => network.scores[node] == 0) {
+    is_needed = needed_nodes(network, nodes)
+    release(nodes, edit is_taken)
+    prove is_taken == old is_taken
+    nodes = spread(network, seed, is_needed, edit is_taken)
+  }
+
   spec unsorted = nodes
   nodes.sort()
   proof reordering_keeps_connected(network.edges, unsorted, nodes)
@@ -90,6 +98,14 @@ fn spread(network: Network, seed: Int, is_proposed: [Bool], edit is_taken: [Bool
   }
 
   nodes
+}
+
+fn release(nodes: [Int], edit is_taken: [Bool]) {
+  claim every node in 0..is_taken.size {
+    is_taken[node] == ((old is_taken)[node] and not nodes.has(node))
+  }
+
+  for node in nodes { is_taken[node] = false }
 }
 
 // These nodes were all free before, and they're the only ones that have been taken since.

@@ -20,3 +20,16 @@ test "a patch is best only when its score meets its bound" {
   expect Patch { nodes: [5], score: 9, upper_bound: 9 }.is_best()
   expect not Patch { nodes: [5], score: 9, upper_bound: 10 }.is_best()
 }
+
+test "a gain that's taken in can make a proposed neutral node needless" {
+  square = Network.new([4, 0, 3, 2], [(0, 1), (1, 2), (2, 3), (3, 0)])
+  var is_taken = List.filled(4, false)
+  expect grow(square, 0, [true, true, true, false], edit is_taken, 9).nodes == [0, 2, 3]
+  expect is_taken == [true, false, true, true]
+}
+
+test "of two neutral nodes that could each go, one stays" {
+  square = Network.new([4, 0, 3, 0], [(0, 1), (1, 2), (2, 3), (3, 0)])
+  var is_taken = List.filled(4, false)
+  expect grow(square, 0, List.filled(4, true), edit is_taken, 7).nodes == [0, 1, 2]
+}

@@ -45,4 +45,16 @@ pub fn Case.has_gain_touching(self, set: Bits) -> Bool {
   })
 }
 
+// Whether a node that scores 0, and isn't `needed`, could go and leave the others connected.
+pub fn Case.has_needless_node(self, set: Bits, needed: Bits) -> Bool {
+  for node, score in @scores {
+    others = set & ~(1 << node)
+    if score == 0 and has(set & ~needed, node) and others != 0 and @is_connected(others) {
+      return true
+    }
+  }
+
+  false
+}
+
 fn has(set: Bits, node: Int) -> Bool { (set >> node) & 1 == 1 }

@@ -18,6 +18,7 @@ fn check(case: Case, must_include: Int?, max_steps: Int) {
     set = bits_of(patch.nodes)
     expect patch.nodes == Set.of(patch.nodes).keys().sorted()
     expect case.is_connected(set) and set & needed == needed and set & taken == 0
+    expect not case.has_needless_node(set, needed)
     expect patch.score == patch.nodes.sum(node => case.scores[node])
     expect patch.score <= best <= patch.upper_bound
     expect patch.is_best() == (patch.score == patch.upper_bound)
@@ -50,6 +51,20 @@ test "random networks agree with the model, wherever the search is stopped" (see
   case = random_case(edit rng, 1 + rng.below(12))
   for must_include in [none, some(rng.below(case.scores.size))] {
     for max_steps in [0, rng.below(1000), Int.max_value()] { check(case, must_include, max_steps) }
+  }
+}
+
+test "so do those where half of the nodes score 0" (seed: u32) {
+  var rng = random.new(seed)
+  for _ in 0..10 {
+    var case = random_case(edit rng, 6 + rng.below(5))
+    for edit score in case.scores {
+      if rng.chance(0.5) { score = 0 }
+    }
+
+    for must_include in [none, some(rng.below(case.scores.size))] {
+      for max_steps in [0, Int.max_value()] { check(case, must_include, max_steps) }
+    }
   }
 }
 
