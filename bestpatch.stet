@@ -5,7 +5,7 @@ pub module
 
 import ./network
 import ./patch
-import ./rules { touches_no_gain }
+import ./rules { needs_its_zeros, touches_no_gain }
 import ./search/search
 
 pub type Network = network.Network
@@ -46,6 +46,9 @@ pub fn find_patches(graph: Network, count: Int, options: Options = Options {}) -
   claim fails == names_no_node(graph, options)
   claim if succeeds { are_sound(graph, result) and are_apart(result) }
   claim if succeeds and result.size > 0 { is_fit_to_lead(graph, options, result[0]) }
+  claim if succeeds {
+    every at in 1..result.size { is_fit_to_follow(graph, result[at]) }
+  }
 
   // There's no shortage of patches: one at least, and then more for as long as a gain is left.
   claim if succeeds { result.size <= max(count, 0) }
@@ -61,6 +64,8 @@ pub fn find_patches(graph: Network, count: Int, options: Options = Options {}) -
   var patches = List<Patch>(), is_taken = List.filled(graph.scores.size, false)
   while patches.size < count and highest_free_node(graph.scores, is_taken) is some(highest) {
     invariant every node in 0..is_taken.size { is_taken[node] == is_in_any(patches, node) }
+    invariant if patches.size > 0 { is_fit_to_lead(graph, options, patches[0]) }
+    invariant every at in 1..patches.size { is_fit_to_follow(graph, patches[at]) }
 
     if patches.size > 0 and graph.scores[highest] <= 0 { break }
     root = if patches.is_empty() { options.must_include } else { none }
@@ -69,7 +74,13 @@ pub fn find_patches(graph: Network, count: Int, options: Options = Options {}) -
 
     // A patch always keeps its seed, so that mustn't be a neutral node that it could do without.
     seed = root else proposal.nodes.first_where(node => graph.scores[node] > 0) else highest
-    patches.push(take_patch(graph, proposal, seed, edit is_taken))
+    found = take_patch(graph, proposal, seed, edit is_taken)
+    prove if root is none and graph.scores[seed] == 0 {
+      every node in found.nodes { node == seed }
+    }
+
+    prove needs_its_zeros(graph.scores, graph.edges, found.nodes, root)
+    patches.push(found)
   }
 
   patches
@@ -98,8 +109,25 @@ fn take_patch(
   seed: Int,
   edit is_taken: [Bool],
 ) -> Patch {
+  claim result.score >= proposal.score, result.upper_bound == proposal.upper_bound
+  claim result.is_sound(graph) and result.nodes.has(seed)
+  claim patch.takes_just(result.nodes, old is_taken, is_taken)
+  claim needs_its_zeros(graph.scores, graph.edges, result.nodes, seed)
+  claim every node in result.nodes {
+    node == seed or proposal.nodes.has(node) or graph.scores[node] > 0
+  }
+
+  claim if not (old is_taken).has(true) { touches_no_gain(graph.scores, graph.edges, result.nodes) }
+
   var is_proposed = List.filled(graph.scores.size, false)
-  for node in proposal.nodes { is_proposed[node] = true }
+  for node in proposal.nodes {
+    invariant every other in 0..is_proposed.size {
+      if is_proposed[other] { proposal.nodes.has(other) }
+    }
+
+    is_proposed[node] = true
+  }
+
   grown = patch.grow(graph, seed, is_proposed, edit is_taken, proposal.upper_bound)
   if grown.score < proposal.score { panic("the search proposes connected nodes, rightly scored") }
   grown
@@ -113,7 +141,12 @@ spec fn names_no_node(graph: Network, options: Options) -> Bool {
 
 spec fn is_fit_to_lead(graph: Network, options: Options, first: Patch) -> Bool {
   touches_no_gain(graph.scores, graph.edges, first.nodes)
+    and needs_its_zeros(graph.scores, graph.edges, first.nodes, options.must_include)
     and if options.must_include is some(node) { first.nodes.has(node) }
+}
+
+spec fn is_fit_to_follow(graph: Network, further: Patch) -> Bool {
+  further.score > 0 and needs_its_zeros(graph.scores, graph.edges, further.nodes, none)
 }
 
 spec fn are_sound(graph: Network, patches: [Patch]) -> Bool {

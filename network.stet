@@ -99,3 +99,12 @@ pub spec fn lists_all(neighbors: [List<Int>], edges: [(Int, Int)]) -> Bool {
       and neighbors[b].has(a)
   }
 }
+
+// The neighbor lists name only nodes, and each edge is in them both ways.
+internal spec fn is_two_way(neighbors: [List<Int>]) -> Bool {
+  every a in 0..neighbors.size {
+    every b in neighbors[a] { 0 <= b < neighbors.size and neighbors[b].has(a) }
+  }
+}
+
+internal proof fn has_two_way_lists(network: Network) { claim is_two_way(network.neighbors) }

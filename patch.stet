@@ -3,9 +3,10 @@
 // proposed.
 
 import ./network { Network }
-import ./neutral { needed_nodes }
+import ./neutral { cut_off_falls_apart, cuts_off, needed_nodes }
 import ./rules {
-  is_connected, is_node_set, joining_keeps_connected, reordering_keeps_connected, score_of, total,
+  NodeSet, holds_together, needs_its_zeros, reordering_keeps_zeros_needed, is_connected,
+  is_node_set, joining_keeps_connected, reordering_keeps_connected, score_of, total,
   touches_no_gain,
 }
 
@@ -44,6 +45,12 @@ internal fn grow(
   require is_taken.size == network.scores.size, 0 <= seed < is_taken.size, not is_taken[seed]
   claim result.is_sound(network) and result.nodes.has(seed)
   claim takes_just(result.nodes, old is_taken, is_taken)
+  claim needs_its_zeros(network.scores, network.edges, result.nodes, seed)
+  claim every node in result.nodes {
+    node == seed or is_proposed.get(node) == true or network.scores[node] > 0
+  }
+
+  claim result.upper_bound == upper_bound
   claim if not (old is_taken).has(true) {
     touches_no_gain(network.scores, network.edges, result.nodes)
   }
@@ -53,22 +60,51 @@ internal fn grow(
     is_needed = needed_nodes(network, nodes)
     release(nodes, edit is_taken)
     prove is_taken == old is_taken
+    spec grown = nodes
     nodes = spread(network, seed, is_needed, edit is_taken)
+    prove is_closed(network, is_needed, old is_taken, grown)
+    prove every node in nodes { grown.has(node) }
+    prove every node in nodes { node == seed or is_needed[node] }
+    prove every node in nodes {
+      if node != seed and network.scores[node] == 0 {
+        any side: NodeSet {
+          cuts_off(network.neighbors, is_needed, node, side) and not side.has(seed)
+        }
+      }
+    }
+
+    prove every node in nodes {
+      every side: NodeSet {
+        if node != seed
+            and cuts_off(network.neighbors, is_needed, node, side)
+            and not side.has(seed) {
+          holds_together(network.edges, nodes, node)
+        }
+      }
+    } by {
+      cut_off_falls_apart(network, is_needed, nodes, node, seed, side)
+    }
   }
 
   spec unsorted = nodes
   nodes.sort()
   proof reordering_keeps_connected(network.edges, unsorted, nodes)
+  proof reordering_keeps_zeros_needed(network.scores, network.edges, unsorted, nodes, seed)
   score = nodes.sum(node => network.scores[node])
   Patch { nodes, score, upper_bound }
 }
 
 fn spread(network: Network, seed: Int, is_proposed: [Bool], edit is_taken: [Bool]) -> List<Int> {
   proved require is_taken.size == network.scores.size, 0 <= seed < is_taken.size, not is_taken[seed]
-  claim result.has(seed) and is_connected(network.edges, result) and has_no_repeats(result)
+  claim result.first() == seed and is_connected(network.edges, result) and has_no_repeats(result)
+  claim every node in result {
+    node == seed or is_welcome(network.scores, is_proposed, node)
+  }
+
+  claim is_within_every_closed(network, is_proposed, old is_taken, seed, result)
   claim takes_just(result, old is_taken, is_taken)
   claim every node in result {
-    are_gains_taken(network.scores, network.neighbors[node], is_taken)
+    are_welcome_taken(network.scores, is_proposed, network.neighbors[node], is_taken)
   }
 
   var nodes: List<Int> = [seed], visited = 0
@@ -81,11 +117,17 @@ fn spread(network: Network, seed: Int, is_proposed: [Bool], edit is_taken: [Bool
     node = nodes[visited]
     for at, neighbor in network.neighbors[node] {
       invariant takes_just(nodes, old is_taken, is_taken)
+      invariant is_within_every_closed(network, is_proposed, old is_taken, seed, nodes)
       invariant every i in 0..visited {
-        are_gains_taken(network.scores, network.neighbors[nodes[i]], is_taken)
+        are_welcome_taken(network.scores, is_proposed, network.neighbors[nodes[i]], is_taken)
       }
 
-      invariant are_gains_taken(network.scores, network.neighbors[node][..at], is_taken)
+      invariant are_welcome_taken(
+        network.scores,
+        is_proposed,
+        network.neighbors[node][..at],
+        is_taken,
+      )
 
       if not is_taken[neighbor] and (is_proposed[neighbor] or network.scores[neighbor] > 0) {
         proof joining_keeps_connected(network.edges, nodes, node, neighbor)
@@ -115,9 +157,43 @@ internal spec fn takes_just(nodes: [Int], before: [Bool], after: [Bool]) -> Bool
     and every node in 0..after.size { after[node] == (before[node] or nodes.has(node)) }
 }
 
-spec fn are_gains_taken(scores: [Int], nodes: [Int], is_taken: [Bool]) -> Bool {
+spec fn is_welcome(scores: [Int], is_proposed: [Bool], node: Int) -> Bool {
+  is_proposed.get(node) == true or score_of(scores, node) > 0
+}
+
+spec fn are_welcome_taken(
+  scores: [Int],
+  is_proposed: [Bool],
+  nodes: [Int],
+  is_taken: [Bool],
+) -> Bool {
   every node in nodes {
-    if score_of(scores, node) > 0 { is_taken.get(node) == true }
+    if is_welcome(scores, is_proposed, node) { is_taken.get(node) == true }
+  }
+}
+
+// A spread that's inside these nodes can't leave them.
+spec fn is_closed(network: Network, is_proposed: [Bool], is_taken: [Bool], nodes: [Int]) -> Bool {
+  every node in nodes {
+    0 <= node < network.neighbors.size and every other in network.neighbors[node] {
+      if is_taken.get(other) == false and is_welcome(network.scores, is_proposed, other) {
+        nodes.has(other)
+      }
+    }
+  }
+}
+
+spec fn is_within_every_closed(
+  network: Network,
+  is_proposed: [Bool],
+  is_taken: [Bool],
+  seed: Int,
+  nodes: [Int],
+) -> Bool {
+  every closed: List<Int> {
+    if closed.has(seed) and is_closed(network, is_proposed, is_taken, closed) {
+      every node in nodes { closed.has(node) }
+    }
   }
 }
 

@@ -1,17 +1,37 @@
 // The terms that the claims use. They speak only of the caller's own scores and edges.
 
+// Any set of nodes, as a flag for each.
+pub spec data NodeSet { flags: List<Bool> }
+
+pub spec fn NodeSet.has(self, node: Int) -> Bool {
+  opaque
+
+  claim if result { 0 <= node < @flags.size }
+
+  @flags.get(node) == true
+}
+
+pub spec fn nodes_where(count: Int, is_member: fn(Int) -> Bool) -> NodeSet {
+  opaque
+
+  claim result.flags.size == max(count, 0)
+  claim every node in 0..count { result.has(node) == is_member(node) }
+
+  NodeSet { flags: range_list(0, count).map(is_member) }
+}
+
 pub spec fn are_joined(edges: [(Int, Int)], a: Int, b: Int) -> Bool {
   edges.has((a, b)) or edges.has((b, a))
 }
 
 // However the nodes are split into two sides, some edge between two of them crosses the split.
 pub spec fn is_connected(edges: [(Int, Int)], nodes: [Int]) -> Bool {
-  nodes.size > 0 and every side: Set<Int> {
+  nodes.size > 0 and every side: NodeSet {
     is_crossed(edges, nodes, side) or every node in nodes { side.has(node) == side.has(nodes[0]) }
   }
 }
 
-pub spec fn is_crossed(edges: [(Int, Int)], nodes: [Int], side: Set<Int>) -> Bool {
+pub spec fn is_crossed(edges: [(Int, Int)], nodes: [Int], side: NodeSet) -> Bool {
   any a in nodes {
     any b in nodes { are_joined(edges, a, b) and side.has(a) != side.has(b) }
   }
@@ -36,6 +56,23 @@ pub spec fn touches_no_gain(scores: [Int], edges: [(Int, Int)], nodes: [Int]) ->
   }
 }
 
+// Without this node, the others fall apart or there are none.
+pub spec fn holds_together(edges: [(Int, Int)], nodes: [Int], node: Int) -> Bool {
+  not is_connected(edges, nodes.filter(other => other != node))
+}
+
+// Each node that scores 0 holds the others together, unless it's the one that's excused.
+pub spec fn needs_its_zeros(
+  scores: [Int],
+  edges: [(Int, Int)],
+  nodes: [Int],
+  excused: Int?,
+) -> Bool {
+  every node in nodes {
+    if score_of(scores, node) == 0 and excused != node { holds_together(edges, nodes, node) }
+  }
+}
+
 pub proof fn joining_keeps_connected(edges: [(Int, Int)], nodes: [Int], inside: Int, added: Int) {
   require is_connected(edges, nodes), nodes.has(inside), are_joined(edges, inside, added)
   claim is_connected(edges, nodes + [added])
@@ -44,4 +81,27 @@ pub proof fn joining_keeps_connected(edges: [(Int, Int)], nodes: [Int], inside: 
 pub proof fn reordering_keeps_connected(edges: [(Int, Int)], before: [Int], after: [Int]) {
   require is_connected(edges, before), is_permutation(before, after)
   claim is_connected(edges, after)
+}
+
+pub proof fn reordering_keeps_zeros_needed(
+  scores: [Int],
+  edges: [(Int, Int)],
+  before: [Int],
+  after: [Int],
+  excused: Int,
+) {
+  require needs_its_zeros(scores, edges, before, excused), is_permutation(before, after)
+  claim needs_its_zeros(scores, edges, after, excused)
+
+  prove every node in after {
+    if holds_together(edges, before, node) { holds_together(edges, after, node) }
+  } by {
+    if not holds_together(edges, after, node) {
+      reordering_keeps_connected(
+        edges,
+        after.filter(other => other != node),
+        before.filter(other => other != node),
+      )
+    }
+  }
 }

@@ -43,8 +43,18 @@ pub fn propose(
   is_start_required: Bool,
   max_steps: Int,
 ) -> Proposal {
+  proved require 0 <= start < network.scores.size
+  claim result.score >= network.scores[start]
+  claim if not is_start_required and network.scores[start] <= 0 { result.nodes == [start] }
+
+  // With nothing to gain and nothing required, every further node only takes away.
+  start_score = network.scores[start]
+  if not is_start_required and start_score <= 0 {
+    return Proposal { nodes: [start], score: start_score, upper_bound: start_score }
+  }
+
   var search = Search {
-    best: Solution { nodes: [start], score: network.scores[start] },
+    best: Solution { nodes: [start], score: start_score },
     bundles: Bundles.new(network.scores.size),
     budget: Budget.new(max_steps),
   }
@@ -55,7 +65,7 @@ pub fn propose(
   var upper_bound = search.best.score
   for open in search.open { upper_bound = max(upper_bound, open.branch.upper_bound) }
   Solution { nodes, score } = trimmed(network, search.best.nodes, root)
-  Proposal { nodes, score, upper_bound }
+  Proposal { nodes, score: max(score, search.best.score), upper_bound }
 }
 
 // Merging sweeps up nodes that score 0, which would bury a hot spot in its neutral surroundings. So
@@ -74,6 +84,8 @@ fn trimmed(network: Network, nodes: [Int], root: Int?) -> Solution {
 
 // allow(may-not-terminate): only a blend calls this again, and a blend starts no others.
 fn Search.run(edit self, take problem: Problem) {
+  claim @best.score >= old @best.score
+
   @open_branches([problem], Int.max_value())
   while not @budget.is_spent() and @open.pop() is some(OpenBranch { branch, checkpoint }) {
     @bundles.roll_back(checkpoint)
@@ -91,6 +103,8 @@ fn Search.split(edit self, take branch: Branch) {
 // Bounds the problems, and opens a branch for each part that may still beat the best so far. Every
 // part gets one look even if the budget is spent, so that none is left without a bound.
 fn Search.open_branches(edit self, take problems: List<Problem>, known_bound: Int) {
+  claim @best.score >= old @best.score
+
   var pending = problems.map(problem => (problem, known_bound)), branches = List<Branch>()
   while pending.pop() is some((problem, bound)) {
     var parts = @parts_of(problem)
@@ -137,6 +151,8 @@ fn Search.parts_of(edit self, take problem: Problem) -> List<Problem> {
 // The arcs that an ascent charged in full are the likeliest to be in a best solution, so the tree
 // keeps to those. An ascent that was cut short has too few of them.
 fn Search.look_for_solution(edit self, edit problem: Problem, ascent: Ascent) {
+  claim @best.score >= old @best.score
+
   root = ascent.root_costs.find(0) else panic("some root has the highest bound")
   tree = grow_solution(problem, root, edit @budget, (arc, node) => {
     if ascent.is_complete and ascent.exit_costs[arc] > 0 {

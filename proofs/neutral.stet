@@ -1,0 +1,138 @@
+// Why each neutral node that's kept is needed.
+
+part of neutral
+
+// The node cuts off this side, which is after it and touches nothing before it.
+spec fn strands(
+  neighbors: [List<Int>],
+  is_kept: [Bool],
+  positions: [Int],
+  node: Int,
+  side: NodeSet,
+) -> Bool {
+  cuts_off(neighbors, is_kept, node, side)
+    and positions.size == neighbors.size
+    and every a in 0..neighbors.size {
+      if side.has(a) {
+        positions[a] > positions[node]
+          and every b in neighbors[a] { b == node or (positions.get(b) else 0) > positions[node] }
+      }
+    }
+}
+
+spec fn strands_some(neighbors: [List<Int>], is_kept: [Bool], positions: [Int], node: Int) -> Bool {
+  any side: NodeSet { strands(neighbors, is_kept, positions, node, side) }
+}
+
+spec fn Groups.reach_of(self, node: Int) -> Int { @reaches.get(@sets.smallest_in_set(node)) else 0 }
+
+spec fn Groups.are_together(self, a: Int, b: Int) -> Bool {
+  @sets.smallest_in_set(a) == @sets.smallest_in_set(b)
+}
+
+// Groups only merge, and reach further back.
+spec fn Groups.extends(self, earlier: Groups) -> Bool {
+  @reaches.size == earlier.reaches.size and every a in 0..@reaches.size {
+    @reach_of(a) <= earlier.reach_of(a) and every b in 0..@reaches.size {
+      if earlier.are_together(a, b) { @are_together(a, b) }
+    }
+  }
+}
+
+spec fn Groups.covers(self, a: Int, b: Int, is_kept: [Bool], positions: [Int]) -> Bool {
+  0 <= b < min(positions.size, is_kept.size)
+    and @reach_of(a) <= positions[b]
+    and if is_kept[b] { @are_together(a, b) }
+}
+
+spec fn Groups.is_right(self, neighbors: [List<Int>], is_kept: [Bool], positions: [Int]) -> Bool {
+  every a in 0..neighbors.size {
+    every b in neighbors[a] {
+      if is_kept.get(a) == true { @covers(a, b, is_kept, positions) }
+    }
+  }
+}
+
+proof fn finds_stranded(
+  groups: Groups,
+  neighbors: [List<Int>],
+  is_kept: [Bool],
+  positions: [Int],
+  node: Int,
+) {
+  require neighbors.size == is_kept.size == positions.size,
+    0 <= node < neighbors.size,
+    is_two_way(neighbors)
+  require groups.is_right(neighbors, is_kept, positions)
+  require every other in 0..is_kept.size {
+    if is_kept[other] { positions[other] > positions[node] }
+  }
+
+  require every other in 0..is_kept.size {
+    if positions[other] == positions[node] { other == node }
+  }
+
+  require any other in neighbors[node] {
+    is_kept[other] and groups.reach_of(other) >= positions[node]
+  }
+
+  claim strands_some(neighbors, is_kept, positions, node)
+
+  if neighbors[node].first_where(
+    other => is_kept[other] and groups.reach_of(other) >= positions[node]
+  ) is some(member) {
+    side = nodes_where(
+      neighbors.size,
+      other => is_kept.get(other) == true and groups.are_together(other, member),
+    )
+    prove strands(neighbors, is_kept, positions, node, side)
+  }
+}
+
+proof fn stays_stranded(
+  neighbors: [List<Int>],
+  is_kept: [Bool],
+  positions: [Int],
+  node: Int,
+  added: Int,
+) {
+  require neighbors.size == is_kept.size == positions.size,
+    0 <= node < neighbors.size,
+    0 <= added < neighbors.size
+  claim if strands_some(neighbors, is_kept, positions, node)
+      and positions[added] <= positions[node] {
+    strands_some(neighbors, is_kept.with_item_at(added, true), positions, node)
+  }
+
+  prove every side: NodeSet {
+    if strands(neighbors, is_kept, positions, node, side) and positions[added] <= positions[node] {
+      strands(neighbors, is_kept.with_item_at(added, true), positions, node, side)
+    }
+  }
+}
+
+// Takes a side that's cut off in the neighbor lists, and shows that the caller's edges don't cross
+// it.
+internal proof fn cut_off_falls_apart(
+  network: Network,
+  is_kept: [Bool],
+  nodes: [Int],
+  node: Int,
+  seed: Int,
+  side: NodeSet,
+) {
+  require cuts_off(network.neighbors, is_kept, node, side),
+    nodes.has(seed),
+    not side.has(seed),
+    seed != node
+  require every other in nodes { is_kept.get(other) == true }
+  require every other in network.neighbors[node] {
+    if is_kept.get(other) == true { nodes.has(other) }
+  }
+
+  claim holds_together(network.edges, nodes, node)
+
+  others = nodes.filter(other => other != node)
+  prove not is_crossed(network.edges, others, side)
+  prove others.has(seed), any other in others { side.has(other) }
+}
