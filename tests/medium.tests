@@ -1,7 +1,7 @@
 // Compares the package with a second exact method, on networks that have few gains but are large
 // and tangled enough to make the search branch.
 
-import bestpatch { Network, Options, find_patch }
+import bestpatch { Network, Options, find_patch, find_patches }
 import random
 import ./model { Case }
 
@@ -76,6 +76,23 @@ test "tangled networks agree with Dreyfus and Wagner's method" (seed: u32) {
   var rng = random.new(seed)
   case = tangled_case(edit rng, 8, price: [1, 4, 100][seed % 3])
   check(case, 8, if rng.chance(0.5) { rng.below(case.scores.size) } else { none })
+}
+
+// A taken node is cut off and scores 0, so it beats no patch that gains.
+test "so do their further patches" (seed: u32) {
+  var rng = random.new(seed), case = tangled_case(edit rng, 8, price: 4)
+  for edit score in case.scores[..8] { score = 1 + score / 3 }
+  max_steps = if rng.chance(0.5) { rng.below(1000) } else { Int.max_value() }
+  options = Options { must_include: rng.below(case.scores.size), max_steps }
+  for at, patch in find_patches(Network.new(case.scores, case.edges), 4, options) {
+    if at > 0 {
+      expect patch.score <= best_score(case, 8, none) <= patch.upper_bound
+    }
+
+    if max_steps == Int.max_value() { expect patch.is_best() }
+    for node in patch.nodes { case.scores[node] = 0 }
+    case.edges.retain(((a, b)) => not patch.nodes.has(a) and not patch.nodes.has(b))
+  }
 }
 
 // The islands are searched side by side, so their merges are interleaved.

@@ -1,0 +1,106 @@
+// Compares every patch with a third exact method, on long grids that have dozens of gains.
+
+import bestpatch { Network, Options, find_patches }
+import random
+import ./model { Case }
+
+// For each of the last few nodes, 0 if it's out of the set, and otherwise the number of its piece.
+type Front = List<Int>
+
+// Sweeps along the nodes, and keeps the best score for each way that a set can cross the front. No
+// edge may join nodes that are more than `width` apart.
+fn swept_best(case: Case, width: Size, needed: Int?, is_banned: [Bool]) -> Int? {
+  var bests = Map.of_pairs([(List.filled(width, 0), 0)]), best: Int? = none
+  for node, score in case.scores {
+    joined = case.edges
+      .filter(((a, b)) => max(a, b) == node and a != b)
+      .map(((a, b)) => min(a, b) - node + width)
+    var next = Map<Front, Int>()
+    for front, so_far in bests {
+      if needed != node { keep(edit next, front + [0], so_far) }
+      if is_banned[node] { continue }
+
+      pieces = joined.map(at => front[at])
+      grown = front.map(piece => if piece > 0 and pieces.has(piece) { -1 } else { piece }) + [-1]
+      keep(edit next, grown, so_far + score)
+      is_whole = grown.all(piece => piece <= 0) and (needed else 0) <= node
+      if is_whole { best = max(best else Int.min_value(), so_far + score) }
+    }
+
+    bests = next
+  }
+
+  best
+}
+
+// Moves the front on by one node, unless that would leave a piece behind that nothing can join.
+fn keep(edit bests: Map<Front, Int>, pieces: [Int], score: Int) {
+  if pieces[0] != 0 and not pieces[1..].has(pieces[0]) { return }
+  var seen: List<Int> = [0], front = Front()
+  for piece in pieces[1..] {
+    seen.push_unique(piece)
+    front.push(seen.find(piece) else panic("it was just added"))
+  }
+
+  edit best = bests.get_or_insert(front, score)
+  best = max(best, score)
+}
+
+type Kind = noise | checkered | ties | tangled
+
+fn grid(edit rng: random.Rng, kind: Kind, width: Size, length: Size) -> Case {
+  scores = List.filled_by(width * length, node => {
+    is_light = (node % width + node / width) % 2 == 0
+    match kind {
+      :noise => rng.between(-140, 70)
+      :checkered | :tangled => if is_light { rng.between(1, 30) } else { -rng.between(25, 45) }
+      :ties => if is_light { rng.between(0, 2) } else { -2 }
+    }
+  })
+
+  var edges = List<(Int, Int)>()
+  for node in 0..scores.size {
+    if node % width > 0 { edges.push((node - 1, node)) }
+    if node >= width { edges.push((node - width, node)) }
+    if kind is :tangled and node >= 3 and rng.chance(0.3) { edges.push((node - 3, node)) }
+  }
+
+  Case { scores, edges }
+}
+
+fn check(case: Case, width: Size, must_include: Int?, max_steps: Int) {
+  var is_taken = List.filled(case.scores.size, false), needed = must_include
+  network = Network.new(case.scores, case.edges)
+  for patch in find_patches(network, 3, Options { must_include, max_steps }) {
+    best = swept_best(case, width, needed, is_taken) else panic("a patch was found")
+    expect patch.score <= best <= patch.upper_bound
+    if max_steps == Int.max_value() { expect patch.is_best() }
+    for node in patch.nodes { is_taken[node] = true }
+    needed = none
+  }
+}
+
+test "the sweep agrees with trying every set" (seed: u32, kind: Kind) {
+  var rng = random.new(seed)
+  case = grid(edit rng, kind, 3, 3)
+  (needed, banned) = (rng.below(9), rng.below(1 << 9))
+  is_banned = List.filled_by(9, node => (banned >> node) & 1 == 1)
+  expect swept_best(case, 3, none, is_banned) == case.best_score(0, banned)
+  expect swept_best(case, 3, needed, is_banned) == case.best_score(1 << needed, banned)
+}
+
+test "each patch of a grid of 100 nodes agrees with the sweep" (seed: u32, kind: Kind) {
+  set_time_limit(120s)
+  var rng = random.new(seed)
+  case = grid(edit rng, kind, 5, 20)
+  must_include = if rng.chance(0.5) { some(rng.below(100)) } else { none }
+  for max_steps in [rng.below(10_000), Int.max_value()] { check(case, 5, must_include, max_steps) }
+}
+
+test "so does each patch of a wider grid, with over 80 gains" {
+  set_time_limit(120s)
+  var rng = random.new(1)
+  case = grid(edit rng, each(Kind.checkered, :tangled), 6, 28)
+  expect case.scores.count(score => score > 0) > 80
+  check(case, 6, none, each(20_000, Int.max_value()))
+}
