@@ -208,7 +208,7 @@ fn Climb.finish(take self, problem: Problem, root: Int?) -> Ascent {
     is_complete: @turns.is_empty(),
     upper_bound: problem.ceiling() - @total_charge + best_refund,
     root_costs: refunds.map(refund => refund.map(amount => best_refund - amount)),
-    exit_costs: problem.opposite_arcs().map(arc => @arc_costs[arc]),
+    exit_costs: problem.links.opposite_arcs().map(arc => @arc_costs[arc]),
     entry_costs: take @arc_costs,
     gains_left: take @funds,
   }

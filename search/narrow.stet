@@ -13,9 +13,9 @@ pub fn narrowed(problem: Problem, ascent: Ascent, floor: Int) -> Problem {
   to_goal = distances(problem, goals, ascent.entry_costs)
 
   // A best solution needs no dead ends, so each of its edges is on a path from its root to a goal.
-  links = problem.links.filter_edges((node, edge) => {
-    is_below(lead, from_root[node], ascent.exit_costs[edge.index], to_goal[edge.target])
-      or is_below(lead, from_root[edge.target], ascent.entry_costs[edge.index], to_goal[node])
+  links = problem.links.filter_edges((node, other, arc) => {
+    is_below(lead, from_root[node], ascent.exit_costs[arc], to_goal[other])
+      or is_below(lead, from_root[other], ascent.entry_costs[arc], to_goal[node])
   })
 
   var nodes = copy problem.nodes

@@ -1,6 +1,6 @@
 import ./ascent { ascend }
 import ./budget { Budget }
-import ./samples { problem_of, ring }
+import ./samples { lists_of, problem_of, ring }
 
 // The best solution is 0, 1 and 2, for 11. Going round by 3 scores 8.
 fn narrowed_ring(floor: Int) -> Problem {
@@ -10,8 +10,8 @@ fn narrowed_ring(floor: Int) -> Problem {
 }
 
 test "a detour is ruled out once it can't beat the floor" {
-  expect narrowed_ring(7).links.to_lists() == [[1, 3], [0, 2], [1, 3], [0, 2]]
-  expect narrowed_ring(8).links.to_lists() == [[1], [0, 2], [1], []]
+  expect lists_of(narrowed_ring(7).links) == [[1, 3], [0, 2], [1, 3], [0, 2]]
+  expect lists_of(narrowed_ring(8).links) == [[1], [0, 2], [1], []]
 }
 
 test "a gain is required once a solution can't beat the floor without it" {

@@ -1,7 +1,8 @@
 // What's left to decide at one point of the search: a graph whose nodes each stand for a connected
 // group of the caller's nodes. A solution is a connected set that has every required node.
 
-import graph { Graph }
+import ./groups { Groups }
+import ./links { Links }
 
 // The distance of a node that hasn't been reached. No total of a network's losses is larger.
 pub const far = Int.max_value()
@@ -35,9 +36,8 @@ pub fn Node.ceiling(self) -> Int {
   if @is_required { @score } else { @gain() }
 }
 
-// Each edge is in `links` as two arcs, one each way. A node's neighbors are in ascending order,
-// with no repeats, and don't include itself.
-pub data Problem { nodes: List<Node>, links: Graph }
+// A node's neighbors are in ascending order, with no repeats, and don't include itself.
+pub data Problem { nodes: List<Node>, links: Links }
 
 // The problem of finding a patch among the nodes that aren't taken.
 pub fn Problem.of(scores: [Int], neighbors: [List<Int>], is_taken: [Bool], root: Int?) -> Problem {
@@ -46,7 +46,7 @@ pub fn Problem.of(scores: [Int], neighbors: [List<Int>], is_taken: [Bool], root:
   })
 
   // Restricting it also puts the neighbors in order.
-  Problem { nodes, links: Graph.of_lists(neighbors) }.restricted(is_taken.map(taken => not taken))
+  restrict(nodes, Links.of_lists(neighbors), is_taken.map(taken => not taken))
 }
 
 // A measure of the work that one pass over the problem takes.
@@ -63,28 +63,17 @@ pub fn Problem.favor(edit self, solution: [Int]) {
 }
 
 // The problem on just these nodes. Each has its position in this problem as its bundle.
-pub fn Problem.restricted(self, is_kept: [Bool]) -> Problem {
-  var nodes = List<Node>(), groups = List<Int?>()
-  for at, node in @nodes {
-    groups.push(if is_kept[at] { nodes.size } else { none })
-    if is_kept[at] { nodes.push(Node { ..node, bundle: at }) }
+pub fn Problem.restricted(self, is_kept: [Bool]) -> Problem { restrict(@nodes, @links, is_kept) }
+
+fn restrict(nodes: [Node], links: Links, is_kept: [Bool]) -> Problem {
+  var kept = List<Node>(), labels = List<Int?>()
+  for at, node in nodes {
+    labels.push(if is_kept[at] { kept.size } else { none })
+    if is_kept[at] { kept.push(Node { ..node, bundle: at }) }
   }
 
-  links = contracted(@links, groups, nodes.size)
-  Problem { nodes, links }
-}
-
-// For each arc, the position of the one that goes back.
-pub fn Problem.opposite_arcs(self) -> List<Int> {
-  // Neighbors are in order, so the arcs into a node are met in the order of the arcs out of it.
-  var next_arcs = List.filled_by(@nodes.size, node => Int(@links.first_edge(node)))
-  var opposites = List<Int>()
-  for target in @links.targets {
-    opposites.push(next_arcs[target])
-    next_arcs[target] += 1
-  }
-
-  opposites
+  groups = Groups.new(labels, kept.size)
+  Problem { nodes: kept, links: links.contracted(groups) }
 }
 
 // The solutions that have this node.
@@ -102,56 +91,23 @@ pub fn Problem.without(self, node: Int) -> Problem {
   }
 
   // A dropped node only loses its edges, and `simplify` does the rest.
-  links = @links.filter_edges((from, edge) => not is_dropped[from] and not is_dropped[edge.target])
+  links = @links.filter_edges((from, to, _) => not is_dropped[from] and not is_dropped[to])
   Problem { nodes: @nodes, links }
-}
-
-// Merges the nodes that have the same group, and drops those that have none.
-pub fn contracted(links: Graph, groups: [Int?], group_count: Size) -> Graph {
-  // Each group's members are chained together.
-  var first = List<Int?>.filled(group_count, none), next = List<Int?>.filled(groups.size, none)
-  for node, group in groups {
-    if group is some(at) { next[node] = replace(edit first[at], node) }
-  }
-
-  var result = Graph.new(), neighbors = List<Int>()
-  for group in 0..group_count {
-    neighbors.clear()
-    var member = first[group]
-    while member is some(node) {
-      for neighbor in links.successors(node) {
-        if groups[neighbor] is some(other) and other != group { neighbors.push(other) }
-      }
-
-      member = next[node]
-    }
-
-    neighbors.sort()
-    neighbors.dedup()
-    result.add_all(neighbors)
-    result.end_node()
-  }
-
-  result
 }
 
 // The connected parts that have all the required nodes, and enough gains to beat `floor`.
 pub fn Problem.parts_above(self, floor: Int) -> List<Problem> {
-  components = @links.connected_components()
+  components = @links.components()
   required_count = @required_count()
-  var parts = List<Problem>(), position = List.filled(@nodes.size, 0)
-  for component in 0..components.count {
-    members = components.members(component)
+  var parts = List<Problem>(), members = List<Int>(), positions = List.filled(@nodes.size, 0)
+  for component in 0..components.count() {
+    components.list_members(component, edit members)
+    if members.is_empty() { continue }
     if members.count(node => @nodes[node].is_required) < required_count { continue }
     if members.sum(node => @nodes[node].ceiling()) <= floor { continue }
 
-    for at, node in members { position[node] = at }
-    var links = Graph.new()
-    for node in members {
-      for neighbor in @links.successors(node) { links.add(position[neighbor]) }
-      links.end_node()
-    }
-
+    for at, node in members { positions[node] = at }
+    links = @links.among(members, positions)
     parts.push(Problem { nodes: members.map(node => @nodes[node]), links })
   }
 

@@ -1,4 +1,4 @@
-import ./samples { problem_of, ring }
+import ./samples { lists_of, problem_of }
 
 fn scores_of(parts: [Problem]) -> List<List<Int>> {
   parts.map(part => part.nodes.map(node => node.score))
@@ -8,19 +8,14 @@ test "a problem leaves out taken nodes, repeated edges and loops" {
   problem = Problem.of([1, 2, 3], [[2, 1, 0, 2], [0], [0, 0]], [false, true, false], 2)
   expect problem.nodes
     == [Node { score: 1, bundle: 0 }, Node { score: 3, bundle: 2, is_required: true }]
-  expect problem.links.to_lists() == [[1], [0]]
-}
-
-test "a merged node has the neighbors of all its members" {
-  links = problem_of([0, 0, 0, 0, 0], ring(5)).links
-  expect contracted(links, [0, 0, 1, none, 2], 3).to_lists() == [[1, 2], [0], [0]]
+  expect lists_of(problem.links) == [[1], [0]]
 }
 
 test "a part is kept only if its gains could beat the floor" {
   problem = problem_of([4, 9, -7, -1, 3], [(0, 2), (2, 4), (1, 3)])
   expect scores_of(problem.parts_above(6)) == [[4, -7, 3], [9, -1]]
   expect scores_of(problem.parts_above(7)) == [[9, -1]]
-  expect problem.parts_above(6)[0].links.to_lists() == [[1], [0, 2], [1]]
+  expect lists_of(problem.parts_above(6)[0].links) == [[1], [0, 2], [1]]
 }
 
 test "a part is kept only if it has every required node" {

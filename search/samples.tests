@@ -1,4 +1,5 @@
 import ../network { Network }
+import ./links { Links }
 import ./problem { Problem }
 
 pub fn problem_of(scores: [Int], edges: [(Int, Int)], root: Int? = none) -> Problem {
@@ -9,4 +10,8 @@ pub fn problem_of(scores: [Int], edges: [(Int, Int)], root: Int? = none) -> Prob
 // The edges of a ring of nodes.
 pub fn ring(size: Size) -> List<(Int, Int)> {
   List.filled_by(size, node => (node, (node + 1) % size))
+}
+
+pub fn lists_of(links: Links) -> List<List<Int>> {
+  List.filled_by(links.node_count(), node => links.successors(node).map(other => Int(other)))
 }

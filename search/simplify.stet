@@ -6,7 +6,8 @@
 
 import graph { UnionFind }
 import ./bundles { Bundles }
-import ./problem { Node, Problem, contracted }
+import ./groups { Groups }
+import ./problem { Node, Problem }
 
 pub data Simplified { problem: Problem, best_lone_node: Node? }
 
@@ -94,7 +95,7 @@ fn merged(problem: Problem, is_gone: [Bool], edit bundles: Bundles) -> Problem {
     }
   }
 
-  links = contracted(problem.links, groups, nodes.size)
+  links = problem.links.contracted(Groups.new(groups, nodes.size))
   Problem { nodes, links }
 }
 
