@@ -8,10 +8,28 @@ pub type Groups {
   first: List<Int>,
   next: List<Int>,
 }
+  claim @next.size == @labels.size
+  claim every label in @labels {
+    if label is some(group) { 0 <= group < @first.size }
+  }
+  claim every group, member in @first { is_next_member(@labels, group, 0, member) }
+  claim every node, label in @labels {
+    if label is some(group) { is_next_member(@labels, group, node + 1, @next[node]) }
+  }
 
 pub fn Groups.new(take labels: List<Int?>, count: Size) -> Groups {
+  claim result.labels == old labels and result.count() == count
+
   var first = List.filled(count, Int(labels.size)), next = List.filled(labels.size, 0)
   for node, label in reverse labels {
+    invariant first.size == count, next.size == labels.size
+    invariant every group in 0..count { is_next_member(labels, group, node, first[group]) }
+    invariant every later in node..labels.size {
+      if labels[later] is some(group) {
+        0 <= group < count and is_next_member(labels, group, later + 1, next[later])
+      }
+    }
+
     if label is some(group) { next[node] = replace(edit first[group], node) }
   }
 
@@ -22,10 +40,46 @@ pub inline fn Groups.count(self) -> Size { @first.size }
 
 // Replaces what's in `members`, so that one list can serve for every group.
 pub fn Groups.list_members(self, group: Int, edit members: List<Int>) {
+  claim are_members(members, @labels, group)
+
   members.clear()
   var node = @first[group]
   while node < @labels.size {
+    invariant 0 <= node <= @labels.size, node == @labels.size or @labels[node] == group
+    invariant is_ascending(members),
+      every member in members { 0 <= member < node and @labels[member] == group }
+    invariant every earlier in 0..node {
+      if @labels[earlier] == group { members.has(earlier) }
+    }
+
+    decreases @labels.size - node
+
     members.push(node)
     node = @next[node]
   }
+}
+
+pub spec fn is_ascending(nodes: [Int]) -> Bool {
+  every j in 0..nodes.size {
+    every i in 0..j { nodes[i] < nodes[j] }
+  }
+}
+
+pub spec fn are_members(members: [Int], labels: [Int?], group: Int) -> Bool {
+  is_ascending(members)
+    and (every member in members {
+      0 <= member < labels.size and is_label(labels[member], group)
+    })
+    and every node, label in labels {
+      if is_label(label, group) { members.has(node) }
+    }
+}
+
+pub spec fn is_label(label: Int?, group: Int) -> Bool { label is some(own) and own == group }
+
+// This is the group's first member from `start` on, or else just past the last node.
+spec fn is_next_member(labels: [Int?], group: Int, start: Int, member: Int) -> Bool {
+  0 <= start <= member <= labels.size
+    and (member == labels.size or is_label(labels[member], group))
+    and every node in start..member { not is_label(labels[node], group) }
 }
