@@ -23,7 +23,7 @@ pub fn narrowed(problem: Problem, ascent: Ascent, floor: Int) -> Problem {
     if gain >= lead { nodes[at].is_required = true }
   }
 
-  Problem { nodes, links }
+  Problem.new(nodes, links)
 }
 
 // The three parts of a path may overlap, so their total may not fit in an Int.

@@ -1,8 +1,18 @@
 // What's left to decide at one point of the search: a graph whose nodes each stand for a connected
 // group of the caller's nodes. A solution is a connected set that has every required node.
 
-import ./groups { Groups }
-import ./links { Links }
+part proofs/problem
+
+import ../network { Network, has_two_way_lists }
+import ../rules {
+  NodeSet, are_joined, is_connected, is_crossed, is_node_set, nodes_where, score_of, total,
+}
+import ./connected {
+  changed, is_joined_up, is_on_one_side, is_sealed, keeps_to_one_side, may_take_neighbor,
+  needs_only_its_edges,
+}
+import ./groups { Groups, are_members, is_ascending, is_label }
+import ./links { Links, is_renumbering, selection_is_simple }
 
 // The distance of a node that hasn't been reached. No total of a network's losses is larger.
 pub const far = Int.max_value()
@@ -36,17 +46,47 @@ pub fn Node.ceiling(self) -> Int {
   if @is_required { @score } else { @gain() }
 }
 
-// A node's neighbors are in ascending order, with no repeats, and don't include itself.
-pub data Problem { nodes: List<Node>, links: Links }
+pub type Problem { pub nodes: List<Node>, pub readonly links: Links }
+  where nodes.size == links.node_count()
+  claim @links.is_simple()
+
+pub inline fn Problem.new(take nodes: List<Node>, take links: Links) -> Problem {
+  proved require links.is_simple()
+  claim result.nodes == old nodes, identical(result.links, old links)
+
+  Problem { nodes, links }
+}
 
 // The problem of finding a patch among the nodes that aren't taken.
-pub fn Problem.of(scores: [Int], neighbors: [List<Int>], is_taken: [Bool], root: Int?) -> Problem {
-  nodes = List.filled_by(scores.size, at => {
-    Node { score: scores[at], bundle: at, is_required: root == at }
+pub fn Problem.of(network: Network, is_taken: [Bool], root: Int?) -> Problem {
+  claim every floor: Int {
+    if has_rival(network, is_taken, root, floor) and (floor >= 0 or root is not none) {
+      result.beats(floor)
+    }
+  }
+
+  nodes = List.filled_by(network.scores.size, at => {
+    Node { score: network.scores[at], bundle: at, is_required: root == at }
   })
 
   // Restricting it also puts the neighbors in order.
-  restrict(nodes, Links.of_lists(neighbors), is_taken.map(taken => not taken))
+  links = Links.of_lists(network.neighbors)
+  is_free = is_taken.map(taken => not taken)
+  proof has_two_way_lists(network)
+  prove stand_for(nodes, links, network, root)
+  problem = restrict(nodes, links, is_free)
+  prove every floor: Int {
+    every rival: List<Int> {
+      if is_rival(network, is_taken, root, rival, floor) and (floor >= 0 or root is not none) {
+        problem.beats(floor)
+      }
+    }
+  } by {
+    rival_wins(network, is_taken, root, rival, floor, nodes, links)
+    prove is_within(nodes_where(nodes.size, at => rival.has(at)), nodes.size, is_free)
+  }
+
+  problem
 }
 
 // A measure of the work that one pass over the problem takes.
@@ -66,50 +106,199 @@ pub fn Problem.favor(edit self, solution: [Int]) {
 pub fn Problem.restricted(self, is_kept: [Bool]) -> Problem { restrict(@nodes, @links, is_kept) }
 
 fn restrict(nodes: [Node], links: Links, is_kept: [Bool]) -> Problem {
+  proved require links.is_two_way(), links.node_count() == nodes.size
+  claim every floor: Int {
+    every set: NodeSet {
+      if wins(nodes, links, set, floor) and is_within(set, nodes.size, is_kept) {
+        result.beats(floor)
+      }
+    }
+  }
+
   var kept = List<Node>(), labels = List<Int?>()
   for at, node in nodes {
-    labels.push(if is_kept[at] { kept.size } else { none })
+    invariant labels.size == at,
+      is_merger(kept, nodes, labels),
+      labels_each(labels, is_kept, kept.size)
+
+    label: Int? = if is_kept[at] { kept.size } else { none }
+    spec so_far = kept
     if is_kept[at] { kept.push(Node { ..node, bundle: at }) }
+    proof merger_grows(kept, so_far, nodes, labels, label)
+    labels.push(label)
   }
 
   groups = Groups.new(labels, kept.size)
-  Problem { nodes: kept, links: links.contracted(groups) }
+  problem = Problem { nodes: kept, links: links.contracted(groups) }
+  prove every floor: Int {
+    every set: NodeSet {
+      if wins(nodes, links, set, floor) and is_within(set, nodes.size, is_kept) {
+        problem.beats(floor)
+      }
+    }
+  } by {
+    win_survives_merger(nodes, links, problem, groups.labels, set, floor)
+  }
+
+  problem
 }
 
 // The solutions that have this node.
 pub fn Problem.requiring(take self, node: Int) -> Problem {
+  claim every floor: Int {
+    if (old self).beats_with(node, floor) { result.beats(floor) }
+  }
+
   @nodes[node].is_required = true
+  prove every floor: Int {
+    every set: NodeSet {
+      if set.has(node) and (old self).is_won_by(set, floor) { @beats(floor) }
+    }
+  } by {
+    win_carries_over(old self, self, set, floor)
+  }
+
   self
 }
 
 // The solutions that lack this node, apart from those that would plainly gain by adding it.
 pub fn Problem.without(self, node: Int) -> Problem {
+  claim every floor: Int {
+    if @beats(floor) { result.beats(floor) or @beats_with(node, floor) }
+  }
+
   var is_dropped = List.filled(@nodes.size, false)
   is_dropped[node] = true
   if @nodes[node].is_wanted() {
-    for neighbor in @links.successors(node) { is_dropped[neighbor] = true }
+    for neighbor in @links.successors(node) {
+      invariant is_dropped.size == @nodes.size,
+        every at in 0..is_dropped.size {
+          if is_dropped[at] { at == node or @links.joins(node, at) }
+        }
+
+      is_dropped[neighbor] = true
+    }
   }
 
   // A dropped node only loses its edges, and `simplify` does the rest.
   links = @links.filter_edges((from, to, _) => not is_dropped[from] and not is_dropped[to])
-  Problem { nodes: @nodes, links }
+  prove every a in 0..@nodes.size {
+    every b in 0..@nodes.size {
+      links.joins(a, b) == (@links.joins(a, b) and not is_dropped[a] and not is_dropped[b])
+    }
+  }
+
+  proof selection_is_simple(@links, links)
+  lacking = Problem { nodes: @nodes, links }
+  prove every floor: Int {
+    every set: NodeSet {
+      if @is_won_by(set, floor) { lacking.beats(floor) or @beats_with(node, floor) }
+    }
+  } by {
+    win_survives_dropping(self, lacking, node, is_dropped, set, floor)
+  }
+
+  lacking
 }
 
 // The connected parts that have all the required nodes, and enough gains to beat `floor`.
 pub fn Problem.parts_above(self, floor: Int) -> List<Problem> {
+  claim every higher: Int {
+    if higher >= floor and @beats(higher) {
+      any part in result { part.beats(higher) }
+    }
+  }
+
   components = @links.components()
   required_count = @required_count()
   var parts = List<Problem>(), members = List<Int>(), positions = List.filled(@nodes.size, 0)
   for component in 0..components.count() {
-    components.list_members(component, edit members)
-    if members.is_empty() { continue }
-    if members.count(node => @nodes[node].is_required) < required_count { continue }
-    if members.sum(node => @nodes[node].ceiling()) <= floor { continue }
+    invariant positions.size == @nodes.size
+    invariant every higher: Int {
+      every earlier in 0..component {
+        if higher >= floor and @beats_in(components.labels, earlier, higher) {
+          any part in parts { part.beats(higher) }
+        }
+      }
+    }
 
-    for at, node in members { positions[node] = at }
-    links = @links.among(members, positions)
-    parts.push(Problem { nodes: members.map(node => @nodes[node]), links })
+    components.list_members(component, edit members)
+    if @may_beat(members, required_count, floor) {
+      part = @part(members, edit positions)
+      prove every higher: Int {
+        if @beats_in(components.labels, component, higher) { part.beats(higher) }
+      }
+
+      parts.push(part)
+    } else {
+      prove every higher: Int {
+        every set: NodeSet {
+          if higher >= floor {
+            not (@is_won_by(set, higher) and is_inside(set, components.labels, component))
+          }
+        }
+      } by {
+        winning_part_passes(self, components.labels, component, members, set, higher)
+      }
+    }
+  }
+
+  prove every higher: Int {
+    every set: NodeSet {
+      if @is_won_by(set, higher) {
+        any group in 0..components.count() { @beats_in(components.labels, group, higher) }
+      }
+    }
+  } by {
+    winner_is_in_one_part(self, components, set, higher)
   }
 
   parts
+}
+
+inline fn Problem.may_beat(self, members: [Int], required_count: Int, floor: Int) -> Bool {
+  proved require every node in members { 0 <= node < @nodes.size }
+  claim result
+    == (members.size > 0
+      and members.sum(at => required_at(@nodes, at)) >= required_count
+      and members.sum(at => ceiling_at(@nodes, at)) > floor)
+
+  not members.is_empty()
+    and members.count(node => @nodes[node].is_required) >= required_count
+    and members.sum(node => @nodes[node].ceiling()) > floor
+}
+
+// The problem on one connected part. `positions` is scratch space, with an item for each node.
+fn Problem.part(self, members: [Int], edit positions: [Int]) -> Problem {
+  proved require positions.size == @nodes.size, is_ascending(members)
+  proved require every node in members {
+    0 <= node < @nodes.size and every other in @links.row(node) { members.has(other) }
+  }
+
+  claim every floor: Int {
+    every set: NodeSet {
+      if @is_won_by(set, floor) and is_among(set, @nodes.size, members) { result.beats(floor) }
+    }
+  }
+
+  for at, node in members {
+    invariant every i in 0..at { positions[members[i]] == i }
+
+    positions[node] = at
+  }
+
+  part = Problem {
+    nodes: members.map(node => @nodes[node]),
+    links: @links.among(members, positions),
+  }
+
+  prove every floor: Int {
+    every set: NodeSet {
+      if @is_won_by(set, floor) and is_among(set, @nodes.size, members) { part.beats(floor) }
+    }
+  } by {
+    winning_part_wins(self, part, members, positions, set, floor)
+  }
+
+  part
 }

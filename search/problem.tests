@@ -5,7 +5,8 @@ fn scores_of(parts: [Problem]) -> List<List<Int>> {
 }
 
 test "a problem leaves out taken nodes, repeated edges and loops" {
-  problem = Problem.of([1, 2, 3], [[2, 1, 0, 2], [0], [0, 0]], [false, true, false], 2)
+  network = Network.new([1, 2, 3], [(0, 2), (0, 1), (0, 0), (0, 2)])
+  problem = Problem.of(network, [false, true, false], 2)
   expect problem.nodes
     == [Node { score: 1, bundle: 0 }, Node { score: 3, bundle: 2, is_required: true }]
   expect lists_of(problem.links) == [[1], [0]]

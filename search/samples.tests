@@ -4,7 +4,7 @@ import ./problem { Problem }
 
 pub fn problem_of(scores: [Int], edges: [(Int, Int)], root: Int? = none) -> Problem {
   network = Network.new(scores, edges)
-  Problem.of(scores, network.neighbors, List.filled(scores.size, false), root)
+  Problem.of(network, List.filled(scores.size, false), root)
 }
 
 // The edges of a ring of nodes.

@@ -60,7 +60,7 @@ pub fn propose(
   }
 
   root: Int? = if is_start_required { start } else { none }
-  search.run(Problem.of(network.scores, network.neighbors, is_taken, root))
+  search.run(Problem.of(network, is_taken, root))
 
   var upper_bound = search.best.score
   for open in search.open { upper_bound = max(upper_bound, open.branch.upper_bound) }
@@ -73,7 +73,7 @@ pub fn propose(
 fn trimmed(network: Network, nodes: [Int], root: Int?) -> Solution {
   var is_outside = List.filled(network.scores.size, true), budget = Budget.new(0)
   for node in nodes { is_outside[node] = false }
-  problem = Problem.of(network.scores, network.neighbors, is_outside, root)
+  problem = Problem.of(network, is_outside, root)
   start = problem.nodes.find_max_by(node => (node.is_required, node.score))
     else panic("a solution has nodes")
   tree =

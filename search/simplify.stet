@@ -96,7 +96,7 @@ fn merged(problem: Problem, is_gone: [Bool], edit bundles: Bundles) -> Problem {
   }
 
   links = problem.links.contracted(Groups.new(groups, nodes.size))
-  Problem { nodes, links }
+  Problem.new(nodes, links)
 }
 
 fn absorb(edit node: Node, other: Node, edit bundles: Bundles) {
