@@ -4,18 +4,40 @@
 // on the way. The exception is when nothing is required and nothing gains, so the search has to
 // start out with a patch that's as good as any single node.
 
+part proofs/simplify
+
 import graph { UnionFind }
+import ../rules { NodeSet, nodes_where }
 import ./bundles { Bundles }
+import ./connected { changed, is_alone, needs_no_dead_end }
 import ./groups { Groups }
-import ./problem { Node, Problem }
+import ./links { Links }
+import ./problem {
+  Node, Problem, has_required, is_merger, merger_grows, score, score_changes, scores_alone,
+  survives, win_survives_merger,
+}
 
 pub data Simplified { problem: Problem, best_lone_node: Node? }
 
 pub fn simplify(take problem: Problem, edit bundles: Bundles) -> Simplified {
+  claim every floor: Int {
+    if (old problem).beats(floor) {
+      result.problem.beats(floor) or lone_beats(result.best_lone_node, floor)
+    }
+  }
+
   var best_lone_node: Node? = none
   loop {
+    invariant every floor: Int {
+      if (old problem).beats(floor) { problem.beats(floor) or lone_beats(best_lone_node, floor) }
+    }
+
     size_before = problem.size()
     var is_gone = List.filled(problem.nodes.size, false)
+    prove every floor: Int {
+      if problem.beats(floor) { beats_without(problem, is_gone, floor) }
+    }
+
     peel_dead_ends(edit problem, edit is_gone, edit best_lone_node, edit bundles)
     problem = merged(problem, is_gone, edit bundles)
 
@@ -34,29 +56,90 @@ fn peel_dead_ends(
   edit best_lone_node: Node?,
   edit bundles: Bundles,
 ) {
+  proved require is_gone.size == problem.nodes.size, not is_gone.has(true)
+  claim is_gone.size == problem.nodes.size
+  claim keeps_wins(old problem, old is_gone, old best_lone_node, problem, is_gone, best_lone_node)
+
   var degrees = List.filled_by(is_gone.size, node => Int(problem.links.successors(node).size))
+  prove every node in 0..is_gone.size {
+    degrees[node] == degree_left(problem.links, is_gone, node)
+  } by {
+    degree_starts_full(problem.links, is_gone, node)
+  }
+
   var required_count = problem.required_count(), dead_ends = List<Int>()
   for node, degree in degrees {
+    invariant are_dead_ends(dead_ends, degrees, is_gone), every end in dead_ends { end < node }
+
     if degree <= 1 { dead_ends.push(node) }
   }
 
   while dead_ends.pop() is some(at) {
-    end = problem.nodes[at]
-    is_solution = required_count == Int(end.is_required)
-    if is_solution and (best_lone_node is not some(best) or end.score > best.score) {
-      best_lone_node = end
-    }
+    invariant identical(problem.links, old problem.links),
+      degrees.size == is_gone.size == problem.nodes.size
+    invariant required_count == problem.nodes.count(node => node.is_required)
+    invariant are_degrees(degrees, problem.links, is_gone),
+      are_dead_ends(dead_ends, degrees, is_gone)
+    invariant keeps_wins(
+      old problem,
+      old is_gone,
+      old best_lone_node,
+      problem,
+      is_gone,
+      best_lone_node,
+    )
 
-    neighbor = problem.links.successors(at).first_where(other => not is_gone[other]) else {
+    note_lone_node(problem, at, required_count, edit best_lone_node)
+    neighbor = neighbor_left(problem.links, is_gone, at) else {
+      prove every node in 0..is_gone.size {
+        degree_left(problem.links, is_gone.with_item_at(at, true), node)
+          == degree_left(problem.links, is_gone, node) - Int(problem.links.joins(at, node))
+      } by {
+        degree_falls(problem.links, is_gone, at, node)
+      }
+
+      prove every floor: Int {
+        if beats_without(problem, is_gone, floor) {
+          lone_beats(best_lone_node, floor)
+            or beats_without(problem, is_gone.with_item_at(at, true), floor)
+        }
+      } by {
+        win_survives_cutting_off(problem, is_gone, best_lone_node, at, floor)
+      }
+
       // A required node that's cut off stays, to show that the other nodes hold no solution.
-      is_gone[at] = not end.is_required
+      if not problem.nodes[at].is_required { is_gone[at] = true }
       continue
     }
 
+    proof dead_end_has_one_neighbor(problem.links, is_gone, at, neighbor)
+    prove every node in 0..is_gone.size {
+      degree_left(problem.links, is_gone.with_item_at(at, true), node)
+        == degree_left(problem.links, is_gone, node) - Int(problem.links.joins(at, node))
+    } by {
+      degree_falls(problem.links, is_gone, at, node)
+    }
+
+    spec before = problem
+    spec was_gone = is_gone
+    if problem.nodes[at].is_required and problem.nodes[neighbor].is_required { required_count -= 1 }
+    prove neighbor != at by { unfold problem.links.is_simple() }
+    fold(edit problem, at, neighbor, edit bundles)
     is_gone[at] = true
-    if end.is_goal() {
-      if end.is_required and problem.nodes[neighbor].is_required { required_count -= 1 }
-      absorb(edit problem.nodes[neighbor], end, edit bundles)
+    prove every floor: Int {
+      every set: NodeSet {
+        if before.is_won_by(set, floor) and avoids(set, was_gone) {
+          lone_beats(best_lone_node, floor) or beats_without(problem, is_gone, floor)
+        }
+      }
+    } by {
+      win_survives_folding(before, problem, was_gone, best_lone_node, at, neighbor, set, floor)
+    }
+
+    prove every floor: Int {
+      if beats_without(before, was_gone, floor) {
+        lone_beats(best_lone_node, floor) or beats_without(problem, is_gone, floor)
+      }
     }
 
     degrees[neighbor] -= 1
@@ -64,39 +147,148 @@ fn peel_dead_ends(
   }
 }
 
+inline fn note_lone_node(problem: Problem, at: Int, required_count: Int, edit best: Node?) {
+  proved require required_count == problem.nodes.count(node => node.is_required)
+  claim has_noted(best, problem.nodes, at)
+  claim every floor: Int {
+    if lone_beats(old best, floor) { lone_beats(best, floor) }
+  }
+
+  end = problem.nodes[at]
+  is_solution = required_count == Int(end.is_required)
+  prove problem.nodes.with_item_at(at, Node { score: 0, bundle: 0 }).count(node => node.is_required)
+    == required_count - Int(end.is_required)
+  if is_solution and (best is not some(other) or end.score > other.score) { best = end }
+}
+
+inline fn neighbor_left(links: Links, is_gone: [Bool], at: Int) -> Int? {
+  claim if result is some(neighbor) {
+    links.joins(at, neighbor) and is_gone.get(neighbor) == false
+  } else {
+    every other in links.row(at) { is_gone.get(other) == true }
+  }
+
+  for other in links.successors(at) {
+    if not is_gone[other] { return other }
+  }
+
+  none
+}
+
+inline fn fold(edit problem: Problem, at: Int, neighbor: Int, edit bundles: Bundles) {
+  proved require at != neighbor, 0 <= neighbor < problem.nodes.size
+  claim identical(problem.links, old problem.links),
+    is_folded(problem.nodes, old problem.nodes, at, neighbor)
+  claim problem.nodes.count(node => node.is_required)
+    == (old problem.nodes).count(node => node.is_required)
+      - Int((old problem.nodes)[at].is_required and (old problem.nodes)[neighbor].is_required)
+
+  end = problem.nodes[at]
+  if end.is_goal() { absorb(edit problem.nodes[neighbor], end, edit bundles) }
+  problem.nodes[at].is_required = false
+}
+
 // Merges neighbors that a best solution has both or neither of: two that are wanted, or two losses
 // on a stretch with no side turnings, which is only worth entering to cross it.
 fn merged(problem: Problem, is_gone: [Bool], edit bundles: Bundles) -> Problem {
-  is_on_stretch = List.filled_by(is_gone.size, at => {
-    not problem.nodes[at].is_wanted()
-      and problem.links.successors(at).count(other => not is_gone[other]) == 2
-  })
+  proved require is_gone.size == problem.nodes.size
+  claim every floor: Int {
+    if beats_without(problem, is_gone, floor) { result.beats(floor) }
+  }
+
+  is_on_stretch = stretches(problem, is_gone)
+  var sets = sets_to_merge(problem, is_gone, is_on_stretch)
+
+  // A set's root is its lowest member, so it gets its group before the others need it.
+  var nodes = List<Node>(), labels = List<Int?>()
+  for at, node in problem.nodes {
+    invariant labels.size == at, is_merger(nodes, problem.nodes, labels)
+    invariant are_sets_tied(problem, is_gone, is_on_stretch, sets),
+      are_groups_tied(problem, is_gone, is_on_stretch, labels)
+
+    spec so_far = nodes
+    var label: Int? = none
+    if not is_gone[at] {
+      root = sets.find(at)
+      if root < at and labels[root] is some(group) {
+        label = group
+        absorb(edit nodes[group], node, edit bundles)
+      } else {
+        label = nodes.size
+        nodes.push(node)
+      }
+    }
+
+    proof merger_grows(nodes, so_far, problem.nodes, labels, label)
+    labels.push(label)
+  }
+
+  groups = Groups.new(labels, nodes.size)
+  smaller = Problem.new(nodes, problem.links.contracted(groups))
+  prove every floor: Int {
+    if beats_without(problem, is_gone, floor) { smaller.beats(floor) }
+  } by {
+    win_survives_merging(problem, smaller, is_gone, is_on_stretch, groups.labels, floor)
+  }
+
+  smaller
+}
+
+fn stretches(problem: Problem, is_gone: [Bool]) -> List<Bool> {
+  proved require is_gone.size == problem.nodes.size
+  claim are_stretches(problem, is_gone, result)
+
+  var flags = List<Bool>()
+  for at, node in problem.nodes {
+    invariant flags.size == at,
+      every i in 0..at {
+        if flags[i] {
+          not problem.nodes[i].is_wanted() and degree_left(problem.links, is_gone, i) == 2
+        }
+      }
+
+    flags.push(not node.is_wanted() and count_left(problem.links, is_gone, at) == 2)
+  }
+
+  flags
+}
+
+inline fn count_left(links: Links, is_gone: [Bool], node: Int) -> Int {
+  claim result == degree_left(links, is_gone, node)
+
+  var count = 0
+  for at, other in links.successors(node) {
+    invariant count == links.row(node)[..at].count(other_one => is_gone.get(other_one) == false)
+
+    count += Int(not is_gone[other])
+  }
+
+  proof unfold degree_left(links, is_gone, node)
+  count
+}
+
+fn sets_to_merge(problem: Problem, is_gone: [Bool], is_on_stretch: [Bool]) -> UnionFind {
+  proved require is_gone.size == problem.nodes.size
+  claim are_sets_tied(problem, is_gone, is_on_stretch, result)
 
   var sets = UnionFind.new()
   for at, node in problem.nodes {
+    invariant are_sets_tied(problem, is_gone, is_on_stretch, sets)
+
     if is_gone[at] { continue }
     for other in problem.links.successors(at) {
+      invariant are_sets_tied(problem, is_gone, is_on_stretch, sets)
+
       if other > at or is_gone[other] { continue }
       are_wanted = node.is_wanted() and problem.nodes[other].is_wanted()
-      if are_wanted or (is_on_stretch[at] and is_on_stretch[other]) { _ = sets.union(at, other) }
+      if are_wanted or (is_on_stretch[at] and is_on_stretch[other]) {
+        prove may_merge(problem, is_gone, is_on_stretch, at, other)
+        _ = sets.union(at, other)
+      }
     }
   }
 
-  // A set's root is its lowest member, so it gets its group before the others need it.
-  var nodes = List<Node>(), groups = List<Int?>.filled(is_gone.size, none)
-  for at, node in problem.nodes {
-    if is_gone[at] { continue }
-    if groups[sets.find(at)] is some(group) {
-      groups[at] = group
-      absorb(edit nodes[group], node, edit bundles)
-    } else {
-      groups[at] = nodes.size
-      nodes.push(node)
-    }
-  }
-
-  links = problem.links.contracted(Groups.new(groups, nodes.size))
-  Problem.new(nodes, links)
+  sets
 }
 
 fn absorb(edit node: Node, other: Node, edit bundles: Bundles) {
