@@ -9,7 +9,11 @@
 // If nothing is required there's no fixed root. A solution may then be rooted at any of its goals,
 // and escapes the charges of the regions around that one.
 
+part proofs/region
+
+import ../rules { NodeSet }
 import ./budget { Budget }
+import ./links { Links }
 import ./problem { Problem, far }
 
 // The steps that an ascent may take, for each node and arc. About ten is usual, but a hub that many
@@ -113,6 +117,10 @@ fn Climb.activate(edit self, goal: Int, size: Int) {
 }
 
 fn Climb.take_turn(edit self, problem: Problem, goal: Int, last_size: Int) {
+  proved require @region.is_clear(problem.nodes.size),
+    are_costs(@arc_costs, problem.links.targets.size),
+    are_costs(@funds, problem.nodes.size)
+
   ending = @widen(problem, goal, last_size)
   @charge_region(problem)
   match ending {
@@ -128,11 +136,31 @@ fn Climb.take_turn(edit self, problem: Problem, goal: Int, last_size: Int) {
 // A turn pauses once the region has grown by a fixed share, so that small regions go first, yet a
 // large one is only rebuilt a few times.
 fn Climb.widen(edit self, problem: Problem, goal: Int, last_size: Int) -> Ending {
+  spec count = problem.nodes.size
+  spec links = problem.links
+  proved require @region.is_clear(count),
+    are_costs(@arc_costs, links.targets.size),
+    are_costs(@funds, count)
+  claim @region.is_sound(count), @region.is_settled(links, @arc_costs)
+  claim are_costs(@funds, count), @region.is_paid_for(old @funds, @funds)
+  claim identical(self, Climb { ..old self, region: @region, funds: @funds })
+
   @region.admit(goal)
   @region.payers.push(goal)
   var scanned = 0
   loop {
+    invariant @region.is_sound(count),
+      @region.is_scanned(links, @arc_costs, scanned),
+      @region.has_payers_inside()
+    invariant are_costs(@funds, count), @region.is_paid_for(old @funds, @funds)
+    invariant identical(self, Climb { ..old self, region: @region, funds: @funds })
+
     while @region.members.get(scanned) is some(node) {
+      invariant @region.is_sound(count),
+        @region.is_scanned(links, @arc_costs, scanned),
+        @region.has_payers_inside()
+      invariant @region.is_paid_for(old @funds, @funds)
+
       match @statuses[node] {
         :rooted => return :met_root
         :active => if node != goal { return :met_active(node) }
@@ -140,7 +168,10 @@ fn Climb.widen(edit self, problem: Problem, goal: Int, last_size: Int) -> Ending
         :idle => {}
       }
 
+      spec unscanned = @region
       @region.scan(problem, @arc_costs, node)
+      proof stays_scanned(unscanned, @region, links, @arc_costs, scanned)
+      proof stays_paid_for(unscanned, @region, old @funds, @funds)
       scanned += 1
     }
 
@@ -149,19 +180,55 @@ fn Climb.widen(edit self, problem: Problem, goal: Int, last_size: Int) -> Ending
     distance = @region.distances[next]
     has_grown = @region.radius > 0 and @region.size > last_size + last_size / 2
     if has_grown and distance > @region.radius { return :paused }
-    if not @pay_to_reach(distance) { return :spent }
+    has_funds = @region.pay_to_reach(distance, edit @funds, proof_only(old @funds))
+    prove @region.is_scanned(links, @arc_costs, scanned)
+    if not has_funds { return :spent }
+    spec widened = @region
     @region.admit(next)
+    proof stays_scanned(widened, @region, links, @arc_costs, scanned)
+    proof stays_paid_for(widened, @region, old @funds, @funds)
   }
 }
 
 // Widens the region as far toward the distance as its funds go, and says whether any are left.
-fn Climb.pay_to_reach(edit self, distance: Int) -> Bool {
-  while @region.payers.last() is some(payer) {
-    payment = min(distance - @region.radius, @funds[payer])
-    @region.radius += payment
-    @funds[payer] -= payment
-    if @funds[payer] > 0 { return true }
-    _ = @region.payers.pop()
+fn Region.pay_to_reach(
+  edit self,
+  distance: Int,
+  edit funds: [Int],
+  at_start: ProofOnly<List<Int>>,
+) -> Bool {
+  spec count = old @distances.size
+  proved require @is_sound(count),
+    @has_payers_inside(),
+    @radius <= distance,
+    @has_none_nearer(distance)
+  proved require are_costs(funds, count), @is_paid_for(at_start, funds)
+  claim @is_sound(count),
+    @has_payers_inside(),
+    are_costs(funds, count),
+    @is_paid_for(at_start, funds)
+  claim identical(self, Region { ..old self, radius: @radius, payers: @payers })
+
+  while @payers.last() is some(payer) {
+    invariant old @radius <= @radius <= distance,
+      @has_payers_inside(),
+      are_costs(funds, count),
+      @is_paid_for(at_start, funds)
+
+    payment = min(distance - @radius, funds[payer])
+    spec before = funds
+    spec narrower = self
+    @radius += payment
+    funds[payer] -= payment
+    prove every set: NodeSet {
+      @is_met_within(set, missed(at_start, set) - missed(funds, set))
+    } by {
+      payment_is_missed(before, payer, payment, set)
+      prove narrower.is_met_within(set, missed(at_start, set) - missed(before, set))
+    }
+
+    if funds[payer] > 0 { return true }
+    _ = @payers.pop()
   }
 
   false
@@ -215,6 +282,9 @@ fn Climb.finish(take self, problem: Problem, root: Int?) -> Ascent {
 }
 
 fn Region.admit(edit self, node: Int) {
+  proved require @is_sound(@distances.size), @is_member.get(node) != true
+  claim @is_sound(@distances.size), @extends(old self), @members == old @members + [node]
+
   @distances[node] = @radius
   @is_member[node] = true
   @members.push(node)
@@ -222,38 +292,92 @@ fn Region.admit(edit self, node: Int) {
 
 // Admits the neighbors that can enter a member for free, and puts the others on the border.
 fn Region.scan(edit self, problem: Problem, arc_costs: [Int], node: Int) {
+  spec links = problem.links
+  proved require @is_sound(problem.nodes.size), are_costs(arc_costs, links.targets.size)
+  proved require @is_member.get(node) == true, @distance(node) == @radius
+  claim @is_sound(problem.nodes.size), @extends(old self)
+  claim @is_relaxed(links, arc_costs, node, links.row(node).size)
+
   first_arc = problem.links.first_edge(node)
   neighbors = problem.links.successors(node)
   @size += 1 + neighbors.size
   for at, neighbor in neighbors {
+    invariant @is_sound(problem.nodes.size),
+      @extends(old self),
+      @is_relaxed(links, arc_costs, node, at)
+
     if @is_member[neighbor] { continue }
     cost = arc_costs[first_arc + at]
     if cost == 0 {
       @admit(neighbor)
     } else if cost < @distances[neighbor] - @radius {
-      @distances[neighbor] = @radius + cost
-      @border.push((@radius + cost, neighbor), comes_first)
+      @approach(neighbor, @radius + cost)
     }
   }
 }
 
+inline fn Region.approach(edit self, node: Int, distance: Int) {
+  proved require @is_sound(@distances.size),
+    @is_member.get(node) == false,
+    @radius <= distance < @distance(node)
+  claim @is_sound(@distances.size), @extends(old self), @distance(node) == distance
+
+  @distances[node] = distance
+  @border.push((distance, node), comes_first)
+  prove every entry in old @border.items() { @border.items().has(entry) }
+}
+
 // The node that's next to join. It stays on the border until it has.
 fn Region.nearest(edit self) -> Int? {
+  proved require @is_sound(@distances.size)
+  claim @is_sound(@distances.size), identical(self, Region { ..old self, border: @border })
+  claim if result is some(node) {
+    @is_member.get(node) == false and @has_none_nearer(@distance(node))
+  }
+
   while @border.peek() is some((_, node)) {
+    invariant @is_sound(@distances.size)
+
+    prove is_minimum(@border.items()[0], @border.items(), comes_first)
     if not @is_member[node] { return node }
+    spec before = @border.items()
     @border.pop(comes_first)
+    prove every entry in before { entry == before[0] or @border.items().has(entry) }
   }
 
   none
 }
 
 fn Region.clear(edit self) {
-  for node in @members {
+  proved require @is_sound(@distances.size)
+  claim @is_clear(old @distances.size)
+
+  for at, node in @members {
+    invariant @distances.size == old @distances.size, @is_member.size == old @is_member.size
+    invariant every i in 0..at {
+      @distance(@members[i]) == far and @is_member.get(@members[i]) == false
+    }
+
+    invariant every other in 0..@distances.size {
+      (@distances[other] == far and not @is_member[other])
+        or (@distances[other] == (old @distances)[other]
+          and @is_member[other] == (old @is_member)[other])
+    }
+
     @distances[node] = far
     @is_member[node] = false
   }
 
-  for (_, node) in @border.unordered() { @distances[node] = far }
+  for at, (_, node) in @border.unordered() {
+    invariant @distances.size == old @distances.size
+    invariant every other in 0..@distances.size {
+      @distances[other] == far
+        or any i in at..@border.items().size { @border.items()[i].1 == other }
+    }
+
+    @distances[node] = far
+  }
+
   @members.clear()
   @border.clear()
   @payers.clear()
