@@ -9,12 +9,15 @@
 // If nothing is required there's no fixed root. A solution may then be rooted at any of its goals,
 // and escapes the charges of the regions around that one.
 
-part proofs/region
+part proofs/ascent, proofs/region
 
 import ../rules { NodeSet }
 import ./budget { Budget }
 import ./links { Links }
-import ./problem { Problem, far }
+import ./problem { Node, Problem, far, has_required, score, winner_has_goal }
+import ./spanning {
+  Spanning, covers_descents, descent_is_covered, has_branches, has_spanning_tree, tree_is_joined_up,
+}
 
 // The steps that an ascent may take, for each node and arc. About ten is usual, but a hub that many
 // small gains reach is scanned once for each, and then it's quicker to branch on the hub.
@@ -73,9 +76,14 @@ type Region {
 // The problem has to be connected, and the root has to be a required node if there are any. The
 // bound still holds if the ascent is cut short.
 pub fn ascend(problem: Problem, root: Int?, edit budget: Budget) -> Ascent {
+  proved require names_a_required(problem.nodes, root)
+  claim result.is_right_for(problem.nodes, problem.links)
+
   var climb = Climb.new(problem, root)
   max_spent = budget.spent + max_effort * problem.size()
   while not budget.is_spent() and budget.spent < max_spent {
+    invariant climb.is_right_for(problem), climb.region.is_clear(problem.nodes.size)
+
     (size, goal) = climb.turns.pop(comes_first) else break
     climb.take_turn(problem, goal, size)
     budget.spend(climb.region.size)
@@ -88,6 +96,8 @@ pub fn ascend(problem: Problem, root: Int?, edit budget: Budget) -> Ascent {
 fn comes_first(a: (Int, Int), b: (Int, Int)) -> Bool { a.0 < b.0 }
 
 fn Climb.new(problem: Problem, root: Int?) -> Climb {
+  claim result.is_right_for(problem), result.region.is_clear(problem.nodes.size)
+
   count = problem.nodes.size
   var climb = Climb {
     arc_costs: [],
@@ -99,6 +109,8 @@ fn Climb.new(problem: Problem, root: Int?) -> Climb {
   }
 
   for at, node in problem.nodes {
+    invariant cost_losses(problem, climb.arc_costs, at), every cost in climb.arc_costs { cost >= 0 }
+
     degree = problem.links.successors(at).size
     climb.arc_costs.grow_by(degree, node.loss())
     if root == at {
@@ -108,6 +120,7 @@ fn Climb.new(problem: Problem, root: Int?) -> Climb {
     }
   }
 
+  proof starts_fairly(problem, climb.arc_costs, climb.funds, climb.loads)
   climb
 }
 
@@ -117,12 +130,12 @@ fn Climb.activate(edit self, goal: Int, size: Int) {
 }
 
 fn Climb.take_turn(edit self, problem: Problem, goal: Int, last_size: Int) {
-  proved require @region.is_clear(problem.nodes.size),
-    are_costs(@arc_costs, problem.links.targets.size),
-    are_costs(@funds, problem.nodes.size)
+  proved require @is_right_for(problem), @region.is_clear(problem.nodes.size)
+  claim @is_right_for(problem), @region.is_sound(problem.nodes.size)
 
   ending = @widen(problem, goal, last_size)
   @charge_region(problem)
+  proof turn_is_fair(problem, old self, self)
   match ending {
     :paused => @activate(goal, @region.size)
     :met_active(other) => {
@@ -236,21 +249,85 @@ fn Region.pay_to_reach(
 
 // Each arc is charged for as long as it led into the region from outside.
 fn Climb.charge_region(edit self, problem: Problem) {
+  spec count = problem.nodes.size
+  spec links = problem.links
+  proved require @region.is_sound(count), @region.is_settled(links, @arc_costs)
+  proved require are_costs(@arc_costs, links.targets.size), @loads.size == count
+  claim identical(@region, old @region),
+    @funds == old @funds,
+    @total_charge == old @total_charge + @region.radius
+  claim are_costs(@arc_costs, links.targets.size), @loads.size == count
+  claim every node in 0..count { @region.has_charged(links, old @arc_costs, @arc_costs, node) }
+  claim every node in 0..count {
+    @loads[node] == (old @loads)[node] + @region.radius - @region.level(node)
+  }
+
   radius = @region.radius
   @total_charge += radius
-  for node in @region.members {
-    joined = @region.distances[node]
-    if joined == radius { break }
-    @loads[node] += radius - joined
-    first_arc = problem.links.first_edge(node)
-    for at, neighbor in problem.links.successors(node) {
-      @arc_costs[first_arc + at] -= max(min(@region.distances[neighbor], radius) - joined, 0)
+  for done, node in @region.members {
+    invariant are_costs(@arc_costs, links.targets.size), @loads.size == count
+    invariant every other in 0..count {
+      if @region.members[..done].has(other) {
+        @region.has_charged(links, old @arc_costs, @arc_costs, other)
+      } else {
+        is_uncharged(links, old @arc_costs, @arc_costs, other)
+      }
     }
+
+    invariant every other in 0..count {
+      @loads[other]
+        == (old @loads)[other]
+          + if @region.members[..done].has(other) { radius - @region.level(other) } else { 0 }
+    }
+
+    joined = @region.distances[node]
+    if joined == radius {
+      prove every other in 0..count {
+        @region.members[..done].has(other) or @region.level(other) == radius
+      }
+
+      break
+    }
+
+    prove not @region.members[..done].has(node)
+    prove @region.is_relaxed(links, @arc_costs, node, links.row(node).size)
+    @loads[node] += radius - joined
+    @region.charge_arcs(problem.links, node, edit @arc_costs)
+  }
+}
+
+inline fn Region.charge_arcs(self, links: Links, node: Int, edit costs: List<Int>) {
+  proved require are_costs(costs, links.targets.size),
+    @distances.size == links.node_count(),
+    @distance(node) <= @radius
+  proved require @is_relaxed(links, costs, node, links.row(node).size)
+  claim are_costs(costs, links.targets.size), @has_charged(links, old costs, costs, node)
+  claim every other in 0..links.node_count() {
+    other == node or is_uncharged(links, old costs, costs, other)
+  }
+
+  joined = @distances[node]
+  first_arc = links.first_edge(node)
+  for at, neighbor in links.successors(node) {
+    invariant are_costs(costs, links.targets.size)
+    invariant every arc in 0..costs.size {
+      costs[arc]
+        == (old costs)[arc]
+          - if first_arc <= arc < first_arc + at {
+            max(@level(links.targets[arc]) - joined, 0)
+          } else {
+            0
+          }
+    }
+
+    costs[first_arc + at] -= max(min(@distances[neighbor], @radius) - joined, 0)
   }
 }
 
 // The goals that waited for this one share its way to the root. If it has none, they carry on.
 fn Climb.retire(edit self, goal: Int, ending: Ending) {
+  claim identical(self, Climb { ..old self, statuses: @statuses, waiters: @waiters, turns: @turns })
+
   var pending: List<Int> = [goal]
   while pending.pop() is some(node) {
     if ending is :spent and @funds[node] > 0 {
@@ -263,19 +340,41 @@ fn Climb.retire(edit self, goal: Int, ending: Ending) {
 }
 
 fn Climb.finish(take self, problem: Problem, root: Int?) -> Ascent {
+  proved require @is_right_for(problem), names_a_required(problem.nodes, root)
+  claim result.is_right_for(problem.nodes, problem.links)
+
   var refunds = List<Int?>.filled(problem.nodes.size, none), best_refund = 0
   for at, node in problem.nodes {
+    invariant refunds.size == problem.nodes.size
+    invariant every other, refund in refunds {
+      if refund is some(amount) { amount == @loads[other] and amount <= best_refund }
+    }
+
+    invariant every other in 0..at {
+      if root == other or (root is none and problem.nodes[other].is_goal()) {
+        refunds[other] is not none
+      }
+    }
+
     if root == at or (root is none and node.is_goal()) {
       refunds[at] = @loads[at]
       best_refund = max(best_refund, @loads[at])
     }
   }
 
+  root_costs = refunds.map(refund => refund.map(amount => best_refund - amount))
+  opposites = problem.links.opposite_arcs()
+  exit_costs = opposites.map(arc => @arc_costs[arc])
+  ceiling = problem.ceiling()
+  prove ceiling == ceiling_of(problem.nodes)
+  prove are_root_costs(root_costs, problem.nodes)
+  proof opposites_mirror(problem.links, opposites, @arc_costs, exit_costs)
+  proof unfold is_charged_fairly(problem, @arc_costs, @funds, @loads, @total_charge)
   Ascent {
     is_complete: @turns.is_empty(),
-    upper_bound: problem.ceiling() - @total_charge + best_refund,
-    root_costs: refunds.map(refund => refund.map(amount => best_refund - amount)),
-    exit_costs: problem.links.opposite_arcs().map(arc => @arc_costs[arc]),
+    upper_bound: ceiling - @total_charge + best_refund,
+    root_costs,
+    exit_costs,
     entry_costs: take @arc_costs,
     gains_left: take @funds,
   }

@@ -1,10 +1,12 @@
 // The search's rules of thumb. They decide how fast it is, and never whether it's right.
 
-import ./ascent { Ascent }
+import ./ascent { Ascent, names_a_required }
 import ./problem { Problem }
 
 // Each root gives a different bound and rules out different edges, so we vary the choice.
 pub fn root_of(problem: Problem, turn: Int) -> Int? {
+  claim names_a_required(problem.nodes, result)
+
   var required = List<Int>()
   for at, node in problem.nodes {
     if node.is_required { required.push(at) }

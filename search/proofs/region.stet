@@ -2,7 +2,7 @@
 
 part of ascent
 
-spec fn are_costs(costs: [Int], count: Int) -> Bool {
+pub spec fn are_costs(costs: [Int], count: Int) -> Bool {
   costs.size == count and every cost in costs { cost >= 0 }
 }
 
@@ -115,7 +115,7 @@ spec fn Region.is_settled(self, links: Links, costs: [Int]) -> Bool {
 
 // ### Who paid for the radius
 
-spec fn missed(funds: [Int], set: NodeSet) -> Int {
+pub spec fn missed(funds: [Int], set: NodeSet) -> Int {
   opaque
 
   range_list(0, funds.size).sum(node => if set.has(node) { 0 } else { funds[node] })

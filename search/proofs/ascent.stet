@@ -1,0 +1,306 @@
+// Why no solution scores more than an ascent's bound.
+
+part of ascent
+
+// All that an Ascent promises about the problem that it was made for.
+pub spec fn Ascent.is_right_for(self, nodes: [Node], links: Links) -> Bool {
+  are_costs(@entry_costs, links.targets.size)
+    and are_costs(@exit_costs, links.targets.size)
+    and are_mirrored(links, @entry_costs, @exit_costs)
+    and are_costs(@gains_left, nodes.size)
+    and are_root_costs(@root_costs, nodes)
+    and every tree: Spanning {
+      if tree.is_tree(links)
+          and has_required(nodes, tree.set)
+          and @root_costs.get(tree.root) is some(some(cost)) {
+        score(nodes, tree.set)
+            + cost
+            + tree.cost(links, @entry_costs)
+            + missed(@gains_left, tree.set)
+          <= @upper_bound
+      }
+    }
+}
+
+// Leaving a node for its neighbor costs what entering that neighbor from it does.
+pub spec fn are_mirrored(links: Links, entry_costs: [Int], exit_costs: [Int]) -> Bool {
+  opaque
+
+  every a in 0..links.node_count() {
+    every i, b in links.row(a) {
+      every j in 0..links.row(b).size {
+        if links.row(b)[j] == a {
+          exit_costs.get(links.start(a) + i) == entry_costs.get(links.start(b) + j)
+        }
+      }
+    }
+  }
+}
+
+// Every solution has a node that may be its root.
+pub spec fn are_root_costs(costs: [Int?], nodes: [Node]) -> Bool {
+  costs.size == nodes.size
+    and (every cost in costs { (cost else 0) >= 0 })
+    and ((any at, node in nodes { node.is_required and costs[at] is not none })
+      or every at, node in nodes {
+        if node.is_goal() { costs[at] is not none }
+      })
+}
+
+pub spec fn names_a_required(nodes: [Node], root: Int?) -> Bool {
+  if root is some(at) { 0 <= at < nodes.size and nodes[at].is_required }
+}
+
+pub spec fn are_alike(after: [Node], before: [Node]) -> Bool {
+  after.size == before.size and every at in 0..before.size {
+    after[at].score == before[at].score and after[at].is_required == before[at].is_required
+  }
+}
+
+pub proof fn ascent_carries_over(ascent: Ascent, before: [Node], after: [Node], links: Links) {
+  require ascent.is_right_for(before, links), are_alike(after, before)
+  claim ascent.is_right_for(after, links)
+
+  prove every set: NodeSet { score(after, set) == score(before, set) }
+  prove every set: NodeSet { has_required(after, set) == has_required(before, set) }
+}
+
+pub spec fn Ascent.has_tree(self, problem: Problem, floor: Int) -> Bool {
+  any tree: Spanning {
+    tree.is_tree(problem.links)
+      and problem.is_won_by(tree.set, floor)
+      and @root_costs.get(tree.root) is some(some(_))
+  }
+}
+
+pub proof fn winner_has_tree(problem: Problem, ascent: Ascent, floor: Int) {
+  require are_root_costs(ascent.root_costs, problem.nodes), problem.beats(floor)
+  claim ascent.has_tree(problem, floor)
+
+  links = problem.links
+  unfold problem.beats(floor)
+  prove every set: NodeSet {
+    if problem.is_won_by(set, floor) { ascent.has_tree(problem, floor) }
+  } by {
+    winner_has_goal(problem, set, floor)
+    prove every root in 0..problem.nodes.size {
+      if set.has(root) and ascent.root_costs[root] is not none { ascent.has_tree(problem, floor) }
+    } by {
+      has_spanning_tree(links, set, root)
+      prove every tree: Spanning {
+        if tree.is_tree(links)
+            and (every node in 0..problem.nodes.size { tree.set.has(node) == set.has(node) }) {
+          problem.is_won_by(tree.set, floor)
+        }
+      } by {
+        prove has_branches(links, tree, links)
+        tree_is_joined_up(links, tree, links)
+        prove score(problem.nodes, tree.set) == score(problem.nodes, set)
+      }
+    }
+  }
+}
+
+pub proof fn costs_are_not_negative(links: Links, tree: Spanning, costs: [Int], funds: [Int]) {
+  require every cost in costs { cost >= 0 }, every fund in funds { fund >= 0 }
+  claim tree.cost(links, costs) >= 0, missed(funds, tree.set) >= 0
+
+  unfold missed(funds, tree.set)
+}
+
+pub proof fn bound_holds(problem: Problem, ascent: Ascent, floor: Int) {
+  require ascent.is_right_for(problem.nodes, problem.links), problem.beats(floor)
+  claim floor < ascent.upper_bound
+
+  winner_has_tree(problem, ascent, floor)
+  prove every tree: Spanning {
+    tree.cost(problem.links, ascent.entry_costs) >= 0 and missed(ascent.gains_left, tree.set) >= 0
+  } by {
+    costs_are_not_negative(problem.links, tree, ascent.entry_costs, ascent.gains_left)
+  }
+}
+
+// ### The climb
+
+spec fn ceiling_of(nodes: [Node]) -> Int {
+  range_list(0, nodes.size)
+    .sum(at => if nodes[at].is_required { nodes[at].score } else { max(nodes[at].score, 0) })
+}
+
+// A solution falls short of the ceiling by the charges that its root doesn't escape, and by what's
+// still uncharged of its arcs and of the gains that it misses.
+spec fn is_charged_fairly(
+  problem: Problem,
+  costs: [Int],
+  funds: [Int],
+  loads: [Int],
+  total_charge: Int,
+) -> Bool {
+  opaque
+
+  every tree: Spanning {
+    if tree.is_tree(problem.links) and has_required(problem.nodes, tree.set) {
+      score(problem.nodes, tree.set)
+          + tree.cost(problem.links, costs)
+          + missed(funds, tree.set)
+          + total_charge
+          - (loads.get(tree.root) else 0)
+        <= ceiling_of(problem.nodes)
+    }
+  }
+}
+
+spec fn Climb.is_right_for(self, problem: Problem) -> Bool {
+  are_costs(@arc_costs, problem.links.targets.size)
+    and are_costs(@funds, problem.nodes.size)
+    and @loads.size == problem.nodes.size
+    and is_charged_fairly(problem, @arc_costs, @funds, @loads, @total_charge)
+}
+
+// Each arc into one of the first `count` nodes costs that node's loss.
+spec fn cost_losses(problem: Problem, costs: [Int], count: Int) -> Bool {
+  0 <= count <= problem.nodes.size
+    and costs.size == problem.links.start(count)
+    and every node in 0..count {
+      every arc in problem.links.start(node)..problem.links.start(node + 1) {
+        costs.get(arc) == problem.nodes[node].loss()
+      }
+    }
+}
+
+proof fn starts_fairly(problem: Problem, costs: [Int], funds: [Int], loads: [Int]) {
+  require cost_losses(problem, costs, problem.nodes.size),
+    funds.size == problem.nodes.size,
+    every load in loads { load == 0 }
+  require every at, node in problem.nodes { node.is_required or funds[at] == max(node.score, 0) }
+  claim is_charged_fairly(problem, costs, funds, loads, 0)
+
+  nodes = problem.nodes
+  links = problem.links
+  prove every tree: Spanning {
+    if tree.is_tree(links) and has_required(nodes, tree.set) {
+      score(nodes, tree.set) + tree.cost(links, costs) + missed(funds, tree.set)
+        <= ceiling_of(nodes)
+    }
+  } by {
+    unfold missed(funds, tree.set)
+    prove every at in 0..nodes.size {
+      tree.entry_cost(links, costs, at) == if tree.is_child(at) { nodes[at].loss() } else { 0 }
+    }
+  }
+
+  unfold is_charged_fairly(problem, costs, funds, loads, 0)
+}
+
+// An arc is charged for the radius that the region gained between taking in one end and the other.
+spec fn Region.has_charged(self, links: Links, before: [Int], after: [Int], node: Int) -> Bool {
+  every arc in links.start(node)..links.start(node + 1) {
+    arc < min(before.size, after.size)
+      and after[arc] == before[arc] - max(@level(links.targets[arc]) - @level(node), 0)
+  }
+}
+
+spec fn is_uncharged(links: Links, before: [Int], after: [Int], node: Int) -> Bool {
+  every arc in links.start(node)..links.start(node + 1) {
+    arc < min(before.size, after.size) and after[arc] == before[arc]
+  }
+}
+
+proof fn tree_pays_its_way(
+  links: Links,
+  region: Region,
+  before: [Int],
+  after: [Int],
+  tree: Spanning,
+  node: Int,
+) {
+  require every other in 0..links.node_count() { region.has_charged(links, before, after, other) }
+  require tree.is_tree(links), 0 <= node < links.node_count(), tree.set.has(node)
+  claim tree.cost(links, before) - tree.cost(links, after)
+    >= region.level(tree.root) - region.level(node)
+
+  all = range_list(0, links.node_count())
+  heights = all.map(other => region.level(other))
+  weights =
+    all.map(other => tree.entry_cost(links, before, other) - tree.entry_cost(links, after, other))
+  prove every other in 0..all.size {
+    if tree.is_child(other) {
+      weights[other] == max(region.level(tree.parent(links, other)) - region.level(other), 0)
+    }
+  }
+
+  prove covers_descents(links, tree, heights, weights)
+  descent_is_covered(links, tree, heights, weights, node)
+  prove range_list(0, weights.size).sum(other => weights[other])
+    == tree.cost(links, before) - tree.cost(links, after)
+}
+
+proof fn turn_is_fair(problem: Problem, before: Climb, after: Climb) {
+  spec region = after.region
+  spec count = problem.nodes.size
+
+  require before.is_right_for(problem), region.distances.size == count, after.loads.size == count
+  require region.is_paid_for(before.funds, after.funds),
+    after.total_charge == before.total_charge + region.radius
+  require every node in 0..count {
+    region.has_charged(problem.links, before.arc_costs, after.arc_costs, node)
+  }
+
+  require every node in 0..count {
+    after.loads[node] == before.loads[node] + region.radius - region.level(node)
+  }
+
+  claim is_charged_fairly(problem, after.arc_costs, after.funds, after.loads, after.total_charge)
+
+  links = problem.links
+  prove every tree: Spanning {
+    if tree.is_tree(links) {
+      tree.cost(links, before.arc_costs)
+          - tree.cost(links, after.arc_costs)
+          + missed(before.funds, tree.set)
+          - missed(after.funds, tree.set)
+        >= region.level(tree.root)
+    }
+  } by {
+    prove every node in 0..count {
+      if tree.set.has(node) {
+        tree.cost(links, before.arc_costs) - tree.cost(links, after.arc_costs)
+          >= region.level(tree.root) - region.level(node)
+      }
+    } by {
+      tree_pays_its_way(links, region, before.arc_costs, after.arc_costs, tree, node)
+    }
+
+    prove region.is_met_within(
+      tree.set,
+      missed(before.funds, tree.set) - missed(after.funds, tree.set),
+    )
+  }
+
+  unfold is_charged_fairly(
+    problem, before.arc_costs, before.funds, before.loads, before.total_charge,
+  )
+  unfold is_charged_fairly(problem, after.arc_costs, after.funds, after.loads, after.total_charge)
+}
+
+proof fn opposites_mirror(links: Links, opposites: [Int], entry_costs: [Int], exit_costs: [Int]) {
+  require links.is_simple(),
+    every node in 0..links.node_count() {
+      links.are_opposites(opposites, node, links.row(node).size)
+    }
+
+  require exit_costs.size == opposites.size,
+    every arc, opposite in opposites { entry_costs.get(opposite) == exit_costs[arc] }
+  claim are_mirrored(links, entry_costs, exit_costs)
+
+  unfold links.is_simple()
+  prove every a in 0..links.node_count() {
+    every i, b in links.row(a) {
+      every j in 0..links.row(b).size {
+        if links.row(b)[j] == a { opposites.get(links.start(a) + i) == links.start(b) + j }
+      }
+    }
+  }
+
+  unfold are_mirrored(links, entry_costs, exit_costs)
+}
