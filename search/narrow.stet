@@ -1,12 +1,22 @@
 // Uses what an ascent left uncharged to rule out edges and to require nodes, wherever doing
 // otherwise would cost a solution its whole lead over the best patch so far.
 
-import ./ascent { Ascent }
+part proofs/narrow
+
+import ../rules { nodes_where }
+import ./ascent { Ascent, are_costs, are_mirrored, costs_are_not_negative, missed, winner_has_tree }
 import ./frontier { Frontier }
-import ./problem { Problem }
+import ./links { Links, selection_is_simple }
+import ./problem { Problem, is_as_strict, win_carries_over }
+import ./spanning { Spanning, covers_descents, descent_is_covered, has_branches, tree_is_joined_up }
 
 // Returns a problem that has a best solution of this one, if that scores more than `floor`.
 pub fn narrowed(problem: Problem, ascent: Ascent, floor: Int) -> Problem {
+  proved require ascent.is_right_for(problem.nodes, problem.links)
+  claim every higher: Int {
+    if higher >= floor and problem.beats(higher) { result.beats(higher) }
+  }
+
   lead = ascent.upper_bound - floor
   from_root = distances(problem, ascent.root_costs, ascent.exit_costs)
   goals = problem.nodes.map(node => if node.is_goal() { some(0) } else { none })
@@ -18,12 +28,40 @@ pub fn narrowed(problem: Problem, ascent: Ascent, floor: Int) -> Problem {
       or is_below(lead, from_root[other], ascent.entry_costs[arc], to_goal[node])
   })
 
+  spec paths = Paths { ascent, from_root, to_goal, lead }
+  prove paths.are_right_for(problem)
+  prove paths.select(problem.links, links)
+  proof keeps_both_ways(paths, problem.links, links)
+
   var nodes = copy problem.nodes
   for at, gain in ascent.gains_left {
+    invariant is_as_strict(nodes, problem.nodes)
+    invariant every other, node in nodes {
+      if node.is_required {
+        problem.nodes[other].is_required or ascent.gains_left[other] >= lead
+      }
+    }
+
     if gain >= lead { nodes[at].is_required = true }
   }
 
-  Problem.new(nodes, links)
+  narrower = Problem.new(nodes, links)
+  prove every higher: Int {
+    if higher >= floor and problem.beats(higher) { narrower.beats(higher) }
+  } by {
+    winner_has_tree(problem, ascent, higher)
+    prove every tree: Spanning {
+      if tree.is_tree(problem.links)
+          and problem.is_won_by(tree.set, higher)
+          and ascent.root_costs.get(tree.root) is some(some(_)) {
+        narrower.beats(higher)
+      }
+    } by {
+      win_survives_narrowing(paths, problem, narrower, tree, higher)
+    }
+  }
+
+  narrower
 }
 
 // The three parts of a path may overlap, so their total may not fit in an Int.
@@ -33,14 +71,42 @@ fn is_below(limit: Int, before: Int, arc: Int, after: Int) -> Bool {
 
 // How far each node is from the nearest start, where a start may begin at a distance of its own.
 fn distances(problem: Problem, starts: [Int?], lengths: [Int]) -> List<Int> {
+  spec count = problem.nodes.size
+  spec links = problem.links
+  proved require starts.size == count, are_costs(lengths, links.targets.size)
+  claim understate(result, links, starts, lengths)
+
   var frontier = Frontier.new(problem.nodes.size)
   for node, start in starts {
+    invariant frontier.distances.size == count, are_within(frontier.distances, starts, node)
+    invariant every other in 0..count {
+      frontier.is_queued(other) or frontier.distances[other] == Int.max_value()
+    }
+
     if start is some(distance) { _ = frontier.reach(node, 0, distance) }
   }
 
   while frontier.pop() is some(node) {
+    invariant frontier.distances.size == count, are_within(frontier.distances, starts, count)
+    invariant every other in 0..count {
+      frontier.is_queued(other)
+        or is_relaxed(links, lengths, frontier.distances, other, links.row(other).size)
+    }
+
     first_arc = problem.links.first_edge(node)
     for at, neighbor in problem.links.successors(node) {
+      invariant frontier.distances.size == count, are_within(frontier.distances, starts, count)
+      invariant every other in 0..count {
+        frontier.is_queued(other)
+          or is_relaxed(
+            links,
+            lengths,
+            frontier.distances,
+            other,
+            if other == node { at } else { links.row(other).size },
+          )
+      }
+
       _ = frontier.reach(neighbor, frontier.distances[node], lengths[first_arc + at])
     }
   }
