@@ -5,7 +5,8 @@ pub module
 
 import ./network
 import ./patch
-import ./rules { needs_its_zeros, touches_no_gain }
+import ./rules { is_connected, is_node_set, needs_its_zeros, total, touches_no_gain }
+import ./search/problem { is_rival }
 import ./search/search
 
 pub type Network = network.Network
@@ -34,6 +35,11 @@ pub fn find_patch(graph: Network, options: Options = Options {}) -> Patch? fails
     first.is_sound(graph) and is_fit_to_lead(graph, options, first)
   }
 
+  // No connected set that has the node to be included scores more than the bound.
+  claim if succeeds and result is some(first) {
+    is_bound(graph, options.must_include, [], first.upper_bound)
+  }
+
   var found = find_patches(graph, 1, options)
   found.pop()
 }
@@ -49,6 +55,9 @@ pub fn find_patches(graph: Network, count: Int, options: Options = Options {}) -
   claim if succeeds {
     every at in 1..result.size { is_fit_to_follow(graph, result[at]) }
   }
+
+  // No connected set that could have been chosen in a patch's place scores more than its bound.
+  claim if succeeds { are_bounded(graph, options, result) }
 
   // There's no shortage of patches: one at least, and then more for as long as a gain is left.
   claim if succeeds { result.size <= max(count, 0) }
@@ -66,11 +75,17 @@ pub fn find_patches(graph: Network, count: Int, options: Options = Options {}) -
     invariant every node in 0..is_taken.size { is_taken[node] == is_in_any(patches, node) }
     invariant if patches.size > 0 { is_fit_to_lead(graph, options, patches[0]) }
     invariant every at in 1..patches.size { is_fit_to_follow(graph, patches[at]) }
+    invariant are_bounded(graph, options, patches)
 
     if patches.size > 0 and graph.scores[highest] <= 0 { break }
     root = if patches.is_empty() { options.must_include } else { none }
     proposal =
       search.propose(graph, is_taken, root else highest, root is not none, options.max_steps)
+    prove every nodes: List<Int> {
+      not is_rival(graph, is_taken, root, nodes, proposal.upper_bound)
+    }
+
+    prove is_bound(graph, root, patches, proposal.upper_bound)
 
     // A patch always keeps its seed, so that mustn't be a neutral node that it could do without.
     seed = root else proposal.nodes.first_where(node => graph.scores[node] > 0) else highest
@@ -80,7 +95,10 @@ pub fn find_patches(graph: Network, count: Int, options: Options = Options {}) -
     }
 
     prove needs_its_zeros(graph.scores, graph.edges, found.nodes, root)
+    spec earlier = patches
     patches.push(found)
+    prove every at in 0..earlier.size { patches[..at] == earlier[..at] },
+      patches[..earlier.size] == earlier
   }
 
   patches
@@ -147,6 +165,29 @@ spec fn is_fit_to_lead(graph: Network, options: Options, first: Patch) -> Bool {
 
 spec fn is_fit_to_follow(graph: Network, further: Patch) -> Bool {
   further.score > 0 and needs_its_zeros(graph.scores, graph.edges, further.nodes, none)
+}
+
+// No connected set that has the needed node, and avoids the earlier patches, scores more.
+spec fn is_bound(graph: Network, needed: Int?, earlier: [Patch], bound: Int) -> Bool {
+  every nodes: List<Int> {
+    if is_node_set(graph.scores, nodes)
+        and is_connected(graph.edges, nodes)
+        and (if needed is some(node) { nodes.has(node) })
+        and (every node in nodes { not is_in_any(earlier, node) }) {
+      total(graph.scores, nodes) <= bound
+    }
+  }
+}
+
+spec fn are_bounded(graph: Network, options: Options, patches: [Patch]) -> Bool {
+  every at, found in patches {
+    is_bound(
+      graph,
+      if at == 0 { options.must_include } else { none },
+      patches[..at],
+      found.upper_bound,
+    )
+  }
 }
 
 spec fn are_sound(graph: Network, patches: [Patch]) -> Bool {

@@ -3,13 +3,16 @@
 //
 // It goes depth first, so it only holds the problems that lie beside one line of choices.
 
+part proofs/search
+
 import ../network { Network }
-import ./ascent { Ascent, ascend }
+import ../rules { NodeSet, total }
+import ./ascent { Ascent, are_alike, ascend, ascent_carries_over, bound_holds }
 import ./budget { Budget }
 import ./bundles { Bundles }
 import ./choices { is_much_narrower, pivot_of, root_of }
 import ./narrow { narrowed }
-import ./problem { Problem }
+import ./problem { Problem, has_rival, is_rival, scores_alone, win_carries_over, winner_has_goal }
 import ./simplify { simplify }
 import ./trees { Solution, grow_solution }
 
@@ -44,12 +47,26 @@ pub fn propose(
   max_steps: Int,
 ) -> Proposal {
   proved require 0 <= start < network.scores.size
+  proved require is_start_required or every node, score in network.scores {
+    is_taken.get(node) != false or score <= network.scores[start]
+  }
+
+  claim not has_rival(
+    network,
+    is_taken,
+    if is_start_required { some(start) } else { none },
+    result.upper_bound,
+  )
   claim result.score >= network.scores[start]
   claim if not is_start_required and network.scores[start] <= 0 { result.nodes == [start] }
 
   // With nothing to gain and nothing required, every further node only takes away.
   start_score = network.scores[start]
   if not is_start_required and start_score <= 0 {
+    prove every nodes: List<Int> { not is_rival(network, is_taken, none, nodes, start_score) } by {
+      losses_only_take_away(network, is_taken, nodes, start_score)
+    }
+
     return Proposal { nodes: [start], score: start_score, upper_bound: start_score }
   }
 
@@ -63,7 +80,13 @@ pub fn propose(
   search.run(Problem.of(network, is_taken, root))
 
   var upper_bound = search.best.score
-  for open in search.open { upper_bound = max(upper_bound, open.branch.upper_bound) }
+  for at, open in search.open {
+    invariant upper_bound >= search.best.score,
+      every i in 0..at { search.open[i].branch.upper_bound <= upper_bound }
+
+    upper_bound = max(upper_bound, open.branch.upper_bound)
+  }
+
   Solution { nodes, score } = trimmed(network, search.best.nodes, root)
   Proposal { nodes, score: max(score, search.best.score), upper_bound }
 }
@@ -85,15 +108,30 @@ fn trimmed(network: Network, nodes: [Int], root: Int?) -> Solution {
 // allow(may-not-terminate): only a blend calls this again, and a blend starts no others.
 fn Search.run(edit self, take problem: Problem) {
   claim @best.score >= old @best.score
+  claim every floor: Int {
+    if floor >= @best.score and (old problem).beats(floor) { is_open(@open, floor) }
+  }
 
   @open_branches([problem], Int.max_value())
   while not @budget.is_spent() and @open.pop() is some(OpenBranch { branch, checkpoint }) {
+    invariant @best.score >= old @best.score
+    invariant every floor: Int {
+      if floor >= @best.score and (old problem).beats(floor) { is_open(@open, floor) }
+    }
+
     @bundles.roll_back(checkpoint)
     @split(branch)
   }
 }
 
 fn Search.split(edit self, take branch: Branch) {
+  claim @best.score >= old @best.score
+  claim every floor: Int {
+    if floor >= @best.score and ((old branch).covers(floor) or is_open(old @open, floor)) {
+      is_open(@open, floor)
+    }
+  }
+
   Branch { problem, upper_bound, pivot } = take branch
   if upper_bound <= @best.score { return }
   lacking = problem.without(pivot)
@@ -104,54 +142,163 @@ fn Search.split(edit self, take branch: Branch) {
 // part gets one look even if the budget is spent, so that none is left without a bound.
 fn Search.open_branches(edit self, take problems: List<Problem>, known_bound: Int) {
   claim @best.score >= old @best.score
+  claim every floor: Int {
+    if is_open(old @open, floor) { is_open(@open, floor) }
+  }
+
+  claim every floor: Int {
+    if floor >= @best.score and is_under(floor, known_bound) and any_beats(old problems, floor) {
+      is_open(@open, floor)
+    }
+  }
 
   var pending = problems.map(problem => (problem, known_bound)), branches = List<Branch>()
-  while pending.pop() is some((problem, bound)) {
-    var parts = @parts_of(problem)
-    for edit part in parts {
-      ascent = ascend(part, root_of(part, @budget.spent), edit @budget)
-      upper_bound = min(bound, ascent.upper_bound)
-      if upper_bound > @best.score { @look_for_solution(edit part, ascent) }
-      if upper_bound <= @best.score { continue }
+  spec at_start = pending
+  prove every floor: Int {
+    if is_under(floor, known_bound) and any_beats(old problems, floor) {
+      is_pending(at_start, floor)
+    }
+  }
 
-      narrower = narrowed(part, ascent, @best.score)
-      @budget.spend(3 * part.size())
-      if not @budget.is_spent() and is_much_narrower(narrower, part) {
-        pending.push((narrower, upper_bound))
-      } else {
-        branches.push(Branch { problem: narrower, upper_bound, pivot: pivot_of(part, ascent) })
+  while pending.pop() is some((problem, bound)) {
+    invariant @best.score >= old @best.score, identical(@open, old @open)
+    invariant every floor: Int {
+      if floor >= @best.score and is_pending(at_start, floor) {
+        is_pending(pending, floor) or any_covers(branches, floor)
       }
+    }
+
+    var parts = @parts_of(problem)
+    spec all_parts = parts
+    for at, part in take parts {
+      invariant @best.score >= old @best.score, identical(@open, old @open)
+      invariant every floor: Int {
+        if floor >= @best.score and is_pending(at_start, floor) {
+          is_pending(pending, floor)
+            or any_covers(branches, floor)
+            or (is_under(floor, bound)
+              and any i in at..all_parts.size { all_parts[i].beats(floor) })
+        }
+      }
+
+      @bound_part(part, bound, edit pending, edit branches)
     }
   }
 
   // The branch with the highest bound goes on top.
+  spec unsorted = branches
   branches.sort_by(branch => branch.upper_bound)
-  for branch in take branches {
+  spec sorted = branches
+  prove every floor: Int {
+    if any_covers(unsorted, floor) { any_covers(sorted, floor) }
+  }
+
+  for at, branch in take branches {
+    invariant every floor: Int {
+      if is_open(old @open, floor) or any i in 0..at { sorted[i].covers(floor) } {
+        is_open(@open, floor)
+      }
+    }
+
     @open.push(OpenBranch { branch, checkpoint: @bundles.checkpoint() })
+  }
+}
+
+// Drops a part that can't beat the best so far. Any other is narrowed, and then either waits for
+// another look or becomes a branch.
+fn Search.bound_part(
+  edit self,
+  take part: Problem,
+  bound: Int,
+  edit pending: List<(Problem, Int)>,
+  edit branches: List<Branch>,
+) {
+  claim @best.score >= old @best.score, identical(@open, old @open)
+  claim every floor: Int {
+    if is_pending(old pending, floor)
+        or any_covers(old branches, floor)
+        or (floor >= @best.score and is_under(floor, bound) and (old part).beats(floor)) {
+      is_pending(pending, floor) or any_covers(branches, floor)
+    }
+  }
+
+  ascent = ascend(part, root_of(part, @budget.spent), edit @budget)
+  prove every floor: Int {
+    if part.beats(floor) { floor < ascent.upper_bound }
+  } by {
+    bound_holds(part, ascent, floor)
+  }
+
+  upper_bound = min(bound, ascent.upper_bound)
+  if upper_bound > @best.score { @look_for_solution(edit part, ascent) }
+  if upper_bound <= @best.score { return }
+
+  proof ascent_carries_over(ascent, (old part).nodes, part.nodes, part.links)
+  prove every floor: Int {
+    if (old part).beats(floor) { part.beats(floor) }
+  } by {
+    hints_change_nothing(old part, part, floor)
+  }
+
+  narrower = narrowed(part, ascent, @best.score)
+  @budget.spend(3 * part.size())
+  if not @budget.is_spent() and is_much_narrower(narrower, part) {
+    pending.push((narrower, upper_bound))
+  } else {
+    branches.push(Branch { problem: narrower, upper_bound, pivot: pivot_of(part, ascent) })
   }
 }
 
 // Simplifies a problem, and returns the connected parts that still need a search, richest first.
 fn Search.parts_of(edit self, take problem: Problem) -> List<Problem> {
+  claim @best.score >= old @best.score, identical(@open, old @open)
+  claim every floor: Int {
+    if floor >= @best.score and (old problem).beats(floor) { any_beats(result, floor) }
+  }
+
   @budget.spend(problem.size())
   simplified = simplify(problem, edit @bundles)
   if simplified.best_lone_node is some(node) { @offer([node.bundle], node.score) }
 
   var parts = simplified.problem.parts_above(@best.score)
+  spec unsorted = parts
+  spec lowest = @best.score
   parts.sort_by_int(part => -part.ceiling())
-  for part in parts {
+  prove every floor: Int {
+    if any_beats(unsorted, floor) { any_beats(parts, floor) }
+  }
+
+  for at, part in parts {
+    invariant @best.score >= lowest, identical(@open, old @open)
+    invariant every i in 0..at {
+      if parts[i].nodes.size == 1 { parts[i].nodes[0].score <= @best.score }
+    }
+
     if part.nodes is [node] { @offer([node.bundle], node.score) }
   }
 
   // A part with no goal can't beat the single node that the search started with.
-  parts.retain(part => part.nodes.size > 1 and part.nodes.any(node => node.is_goal()))
+  prove every floor: Int {
+    every part in parts {
+      if floor >= @best.score and part.beats(floor) { needs_search(part) }
+    }
+  } by {
+    small_part_is_settled(part, floor)
+  }
+
+  parts.retain(needs_search)
   parts
+}
+
+fn needs_search(part: Problem) -> Bool {
+  part.nodes.size > 1 and part.nodes.any(node => node.is_goal())
 }
 
 // The arcs that an ascent charged in full are the likeliest to be in a best solution, so the tree
 // keeps to those. An ascent that was cut short has too few of them.
 fn Search.look_for_solution(edit self, edit problem: Problem, ascent: Ascent) {
-  claim @best.score >= old @best.score
+  claim @best.score >= old @best.score, identical(@open, old @open)
+  claim identical(problem.links, old problem.links), are_alike(problem.nodes, old problem.nodes)
 
   root = ascent.root_costs.find(0) else panic("some root has the highest bound")
   tree = grow_solution(problem, root, edit @budget, (arc, node) => {
@@ -171,6 +318,8 @@ fn Search.look_for_solution(edit self, edit problem: Problem, ascent: Ascent) {
 // Two good solutions each go wrong in different places, so a short search among just their nodes
 // usually beats both.
 fn Search.blend(edit self, problem: Problem, take solution: Solution) -> Solution {
+  claim identical(self, Search { ..old self, budget: @budget })
+
   var is_kept = problem.nodes.map(node => node.is_favored or node.is_goal())
   for node in solution.nodes { is_kept[node] = true }
   core = problem.restricted(is_kept)
