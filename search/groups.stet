@@ -18,7 +18,13 @@ pub type Groups {
   }
 
 pub fn Groups.new(take labels: List<Int?>, count: Size) -> Groups {
+  proved require every label in labels {
+    if label is some(group) { 0 <= group < count }
+  }
+
   claim result.labels == old labels and result.count() == count
+  claim never panics
+  claim terminates
 
   var first = List.filled(count, Int(labels.size)), next = List.filled(labels.size, 0)
   for node, label in reverse labels {
@@ -40,7 +46,10 @@ pub inline fn Groups.count(self) -> Size { @first.size }
 
 // Replaces what's in `members`, so that one list can serve for every group.
 pub fn Groups.list_members(self, group: Int, edit members: List<Int>) {
+  proved require 0 <= group < @count()
   claim are_members(members, @labels, group)
+  claim never panics
+  claim terminates
 
   members.clear()
   var node = @first[group]
@@ -54,6 +63,7 @@ pub fn Groups.list_members(self, group: Int, edit members: List<Int>) {
 
     decreases @labels.size - node
 
+    prove @next.size == @labels.size
     members.push(node)
     node = @next[node]
   }
@@ -63,6 +73,13 @@ pub spec fn is_ascending(nodes: [Int]) -> Bool {
   every j in 0..nodes.size {
     every i in 0..j { nodes[i] < nodes[j] }
   }
+}
+
+pub proof fn ascending_list_is_short(nodes: [Int], count: Int) {
+  require is_ascending(nodes), count >= 0, every node in nodes { 0 <= node < count }
+  claim nodes.size <= count
+
+  prove every at in 0..nodes.size { nodes[at] >= at }
 }
 
 pub spec fn are_members(members: [Int], labels: [Int?], group: Int) -> Bool {

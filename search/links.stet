@@ -4,16 +4,24 @@
 part proofs/links
 
 import graph { UnionFind }
-import ./groups { Groups, are_members, is_ascending, is_label }
+import ./groups { Groups, ascending_list_is_short, are_members, is_ascending, is_label }
+
+// As many as a network may have.
+pub const max_nodes = 1 << 30
 
 // The arcs of node n lead to `targets[starts[n]..starts[n + 1]]`.
-pub type Links { starts: List<u32> = [0], pub readonly targets: List<u32> = [] }
-  claim @starts.size > 0 and @starts[0] == 0 and @starts[@starts.size - 1] == @targets.size
+pub type Links { starts: List<Size> = [0], pub readonly targets: List<u32> = [] }
+  claim 0 < @starts.size <= max_nodes + 1
+    and @starts[0] == 0
+    and @starts[@starts.size - 1] == @targets.size
   claim are_in_order(@starts)
 
 pub fn Links.of_lists(neighbors: [List<Int>]) -> Links {
+  proved require neighbors.size <= max_nodes, every list in neighbors { are_nodes(list) }
   claim result.node_count() == neighbors.size
   claim every node in 0..neighbors.size { result.row(node) == neighbors[node] }
+  claim never panics
+  claim terminates
 
   var links = Links {}
   for node, list in neighbors {
@@ -43,9 +51,12 @@ pub inline fn Links.successors(self, node: Int) -> [u32] {
 }
 
 fn Links.add_node(edit self, neighbors: [Int]) {
+  proved require @node_count() < max_nodes, are_nodes(neighbors)
   spec added = (old self).node_count()
   claim @node_count() == added + 1, @row(added) == neighbors
   claim every node in 0..added { @row(node) == (old self).row(node) }
+  claim never panics
+  claim terminates
 
   for at, neighbor in neighbors {
     invariant @targets.size == old @targets.size + at, @starts == old @starts
@@ -61,12 +72,13 @@ fn Links.add_node(edit self, neighbors: [Int]) {
     @targets.push(u32(neighbor))
   }
 
-  @starts.push(u32(@targets.size))
+  @starts.push(@targets.size)
 }
 
 // `should_keep` is given an arc's source, its target and its position. It has to say the same of
 // an edge's two arcs.
 pub fn Links.filter_edges(self, should_keep: fn(Int, Int, Int) -> Bool) -> Links {
+  proved require @is_two_way()
   claim result.node_count() == @node_count()
   claim every node in 0..@node_count() {
     @is_selection(result.row(node), node, @row(node).size, should_keep)
@@ -95,8 +107,11 @@ pub fn Links.filter_edges(self, should_keep: fn(Int, Int, Int) -> Bool) -> Links
 
 // Merges the nodes that have the same group, and drops those that have none.
 pub fn Links.contracted(self, groups: Groups) -> Links {
+  proved require groups.count() <= max_nodes
   proved require @is_two_way(), groups.labels.size == @node_count()
   claim result.node_count() == groups.count(), result.is_simple(), @maps_into(result, groups.labels)
+  claim never panics
+  claim terminates
 
   var merged = Links {}, members = List<Int>(), neighbors = List<Int>()
   for group in 0..groups.count() {
@@ -118,7 +133,7 @@ inline fn Links.list_neighbors(
   edit members: List<Int>,
   edit neighbors: List<Int>,
 ) {
-  proved require groups.labels.size == @node_count()
+  proved require @is_two_way(), groups.labels.size == @node_count(), 0 <= group < groups.count()
   claim @is_row_of(neighbors, groups.labels, group)
 
   groups.list_members(group, edit members)
@@ -153,6 +168,8 @@ inline fn Links.list_neighbors(
 pub fn Links.components(self) -> Groups {
   proved require @is_two_way()
   claim result.labels.size == @node_count(), @is_split_by(result.labels)
+  claim never panics
+  claim terminates
 
   var sets = UnionFind.new(), labels = List<Int?>()
   for node in 0..@node_count() {
@@ -196,7 +213,10 @@ pub fn Links.among(self, members: [Int], positions: [Int]) -> Links {
   proved require @is_simple(), @is_part(members, positions)
   claim result.node_count() == members.size, result.is_simple()
   claim every i in 0..members.size { is_renumbering(result.row(i), @row(members[i]), positions) }
+  claim never panics
+  claim terminates
 
+  proof ascending_list_is_short(members, @node_count())
   var part = Links {}, neighbors = List<Int>()
   for done, node in members {
     invariant part.node_count() == done
@@ -209,6 +229,10 @@ pub fn Links.among(self, members: [Int], positions: [Int]) -> Links {
       neighbors.push(positions[neighbor])
     }
 
+    prove every at in 0..neighbors.size {
+      members.has(@row(node)[at]) and 0 <= neighbors[at] < members.size
+    }
+
     part.add_node(neighbors)
   }
 
@@ -219,13 +243,16 @@ pub fn Links.among(self, members: [Int], positions: [Int]) -> Links {
 // For each arc, the position of the one that goes back.
 pub fn Links.opposite_arcs(self) -> List<Int> {
   proved require @is_simple()
-  claim result.size == @targets.size
+  claim result.size == @targets.size, every arc in result { 0 <= arc < result.size }
   claim every node in 0..@node_count() { @are_opposites(result, node, @row(node).size) }
+  claim never panics
+  claim terminates
 
   // Neighbors are in order, so the arcs into a node are met in the order of the arcs out of it.
   var next_arcs = List.filled_by(@node_count(), node => @first_edge(node))
   var opposites = List<Int>()
   for node in 0..@node_count() {
+    invariant every arc in opposites { 0 <= arc < @targets.size }
     invariant opposites.size == @start(node), next_arcs.size == @node_count()
     invariant every earlier in 0..node { @are_opposites(opposites, earlier, @row(earlier).size) }
     invariant every other in 0..@node_count() {
@@ -233,6 +260,7 @@ pub fn Links.opposite_arcs(self) -> List<Int> {
     }
 
     for at, target in @successors(node) {
+      invariant every arc in opposites { 0 <= arc < @targets.size }
       invariant opposites.size == @start(node) + at, next_arcs.size == @node_count()
       invariant every earlier in 0..node { @are_opposites(opposites, earlier, @row(earlier).size) }
       invariant @are_opposites(opposites, node, at)
@@ -254,6 +282,10 @@ pub fn Links.opposite_arcs(self) -> List<Int> {
 }
 
 // The claims are written in these terms.
+
+pub spec fn are_nodes(nodes: [Int]) -> Bool {
+  every node in nodes { 0 <= node < max_nodes }
+}
 
 pub spec fn Links.start(self, node: Int) -> Int {
   claim 0 <= result <= @targets.size

@@ -2,7 +2,7 @@
 
 part of links
 
-spec fn are_in_order(starts: [u32]) -> Bool {
+spec fn are_in_order(starts: [Size]) -> Bool {
   every j in 0..starts.size {
     every i in 0..j { starts[i] <= starts[j] }
   }
