@@ -2,8 +2,8 @@
 
 import ./rules { are_joined }
 
-// The most nodes that the `graph` library holds. It holds as many arcs, and an edge takes two.
-const max_nodes = 1 << 30
+// The search keeps each node's number in 32 bits.
+pub const max_nodes = 1 << 30
 const max_edges = 1 << 29
 
 // An undirected graph with a score on each node. A node's number is its position in `scores`.
@@ -12,7 +12,7 @@ pub type Network {
   pub readonly edges: List<(Int, Int)>,
   internal readonly neighbors: List<List<Int>>,
 }
-  claim @neighbors.size == @scores.size
+  claim @neighbors.size == @scores.size <= max_nodes, magnitude(@scores) <= Int.max_value()
   claim lists_only(@neighbors, @edges) and lists_all(@neighbors, @edges)
 
 pub type NetworkError = bad_edge(Int) | scores_too_large | too_many_nodes | too_many_edges
@@ -79,7 +79,7 @@ fn magnitudes_fit(scores: [Int]) -> Bool {
   true
 }
 
-spec fn magnitude(scores: [Int]) -> Int { scores.sum(score => max(score, -score)) }
+pub spec fn magnitude(scores: [Int]) -> Int { scores.sum(score => max(score, -score)) }
 
 spec fn is_stray(edge: (Int, Int), node_count: Int) -> Bool {
   min(edge.0, edge.1) < 0 or max(edge.0, edge.1) >= node_count

@@ -14,7 +14,7 @@ part proofs/ascent, proofs/region
 import ../rules { NodeSet }
 import ./budget { Budget }
 import ./links { Links }
-import ./problem { Node, Problem, far, has_required, score, winner_has_goal }
+import ./problem { Node, Problem, are_alike, ceiling_of, far, has_required, score, winner_has_goal }
 import ./spanning {
   Spanning, covers_descents, descent_is_covered, has_branches, has_spanning_tree, tree_is_joined_up,
 }
@@ -366,7 +366,6 @@ fn Climb.finish(take self, problem: Problem, root: Int?) -> Ascent {
   opposites = problem.links.opposite_arcs()
   exit_costs = opposites.map(arc => @arc_costs[arc])
   ceiling = problem.ceiling()
-  prove ceiling == ceiling_of(problem.nodes)
   prove are_root_costs(root_costs, problem.nodes)
   proof opposites_mirror(problem.links, opposites, @arc_costs, exit_costs)
   proof unfold is_charged_fairly(problem, @arc_costs, @funds, @loads, @total_charge)

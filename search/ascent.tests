@@ -19,8 +19,8 @@ test "gains that share a junction are charged for it once between them" {
 }
 
 test "a required node is charged in full, though it gains nothing" {
-  var problem = problem_of([5, -30, -1, -40], ring(4), 0), budget = Budget.new(1000)
-  problem.nodes[2].is_required = true
+  problem = problem_of([5, -30, -1, -40], ring(4), 0).requiring(2)
+  var budget = Budget.new(1000)
   expect ascend(problem, 0, edit budget).upper_bound == -26
 }
 

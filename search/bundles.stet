@@ -55,3 +55,7 @@ spec fn Bundles.weight(self, bundle: Int) -> Int {
 
   if @pairs.get(bundle - @node_count) is some((a, b)) { 1 + @weight(a) + @weight(b) } else { 1 }
 }
+
+pub spec fn Bundles.extends(self, earlier: Bundles) -> Bool {
+  @node_count == earlier.node_count and @count() >= earlier.count()
+}

@@ -63,7 +63,7 @@ pub fn Groups.list_members(self, group: Int, edit members: List<Int>) {
 
     decreases @labels.size - node
 
-    prove @next.size == @labels.size
+    prove 0 <= node < @next.size, members.size <= node
     members.push(node)
     node = @next[node]
   }

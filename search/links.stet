@@ -4,10 +4,8 @@
 part proofs/links
 
 import graph { UnionFind }
+import ../network { max_nodes }
 import ./groups { Groups, ascending_list_is_short, are_members, is_ascending, is_label }
-
-// As many as a network may have.
-pub const max_nodes = 1 << 30
 
 // The arcs of node n lead to `targets[starts[n]..starts[n + 1]]`.
 pub type Links { starts: List<Size> = [0], pub readonly targets: List<u32> = [] }

@@ -1,12 +1,13 @@
 // What's left to decide at one point of the search: a graph whose nodes each stand for a connected
 // group of the caller's nodes. A solution is a connected set that has every required node.
 
-part proofs/problem
+part proofs/problem, proofs/sizes
 
-import ../network { Network, has_two_way_lists }
+import ../network { Network, has_two_way_lists, magnitude, max_nodes }
 import ../rules {
   NodeSet, are_joined, is_connected, is_crossed, is_node_set, nodes_where, score_of, total,
 }
+import ./bundles { Bundles }
 import ./connected {
   changed, is_joined_up, is_on_one_side, is_sealed, keeps_to_one_side, may_take_neighbor,
   needs_only_its_edges,
@@ -46,12 +47,21 @@ pub fn Node.ceiling(self) -> Int {
   if @is_required { @score } else { @gain() }
 }
 
-pub type Problem { pub nodes: List<Node>, pub readonly links: Links }
+pub fn Node.absorb(edit self, other: Node, edit bundles: Bundles) {
+  proved require 0 <= @bundle < bundles.count(), 0 <= other.bundle < bundles.count()
+
+  @score += other.score
+  @bundle = bundles.join(@bundle, other.bundle)
+  @is_required = @is_required or other.is_required
+  @is_favored = @is_favored or other.is_favored
+}
+
+pub type Problem { pub readonly nodes: List<Node>, pub readonly links: Links }
   where nodes.size == links.node_count()
-  claim @links.is_simple()
+  claim @links.is_simple(), fit(@nodes)
 
 pub inline fn Problem.new(take nodes: List<Node>, take links: Links) -> Problem {
-  proved require links.is_simple()
+  proved require links.is_simple(), fit(nodes), nodes.size == links.node_count()
   claim result.nodes == old nodes, identical(result.links, old links)
 
   Problem { nodes, links }
@@ -59,11 +69,16 @@ pub inline fn Problem.new(take nodes: List<Node>, take links: Links) -> Problem 
 
 // The problem of finding a patch among the nodes that aren't taken.
 pub fn Problem.of(network: Network, is_taken: [Bool], root: Int?) -> Problem {
+  proved require is_taken.size == network.scores.size
+  claim are_bundled(result.nodes, network.scores.size)
   claim every floor: Int {
     if has_rival(network, is_taken, root, floor) and (floor >= 0 or root is not none) {
       result.beats(floor)
     }
   }
+
+  claim never panics
+  claim terminates
 
   nodes = List.filled_by(network.scores.size, at => {
     Node { score: network.scores[at], bundle: at, is_required: root == at }
@@ -74,6 +89,8 @@ pub fn Problem.of(network: Network, is_taken: [Bool], root: Int?) -> Problem {
   is_free = is_taken.map(taken => not taken)
   proof has_two_way_lists(network)
   prove stand_for(nodes, links, network, root)
+  prove size_of(nodes) == magnitude(network.scores)
+  proof unfold fit(nodes)
   problem = restrict(nodes, links, is_free)
   prove every floor: Int {
     every rival: List<Int> {
@@ -93,19 +110,64 @@ pub fn Problem.of(network: Network, is_taken: [Bool], root: Int?) -> Problem {
 pub fn Problem.size(self) -> Int { @nodes.size + @links.targets.size }
 
 // The score that a solution would have if it reached every gain for free.
-pub fn Problem.ceiling(self) -> Int { @nodes.sum(node => node.ceiling()) }
+pub fn Problem.ceiling(self) -> Int {
+  claim result == ceiling_of(@nodes), result > Int.min_value()
+  claim never panics
+
+  proof unfold fit(@nodes)
+  var ceiling = 0
+  for at, node in @nodes {
+    invariant ceiling == ceiling_of(@nodes[..at]), max(ceiling, -ceiling) <= size_of(@nodes[..at])
+
+    prove size_of(@nodes[..at + 1]) <= size_of(@nodes)
+    ceiling += node.ceiling()
+  }
+
+  ceiling
+}
 
 pub fn Problem.required_count(self) -> Int { @nodes.count(node => node.is_required) }
 
 pub fn Problem.favor(edit self, solution: [Int]) {
+  proved require every node in solution { 0 <= node < @nodes.size }
+  claim identical(@links, old @links), are_alike(@nodes, old @nodes)
+  claim never panics
+
   for edit node in @nodes { node.is_favored = false }
   for node in solution { @nodes[node].is_favored = true }
+  proof same_scores_fit(@nodes, old @nodes)
+}
+
+// Adds a dead end to its neighbor, if it's worth having, and leaves it with nothing.
+pub inline fn Problem.fold(edit self, at: Int, neighbor: Int, edit bundles: Bundles) {
+  proved require at != neighbor, 0 <= at < @nodes.size, 0 <= neighbor < @nodes.size
+  proved require are_bundled(@nodes, bundles.count())
+  claim identical(@links, old @links), is_folded(@nodes, old @nodes, at, neighbor)
+  claim @nodes.count(node => node.is_required)
+    == (old @nodes).count(node => node.is_required)
+      - Int((old @nodes)[at].is_required and (old @nodes)[neighbor].is_required)
+  claim are_bundled(@nodes, bundles.count()), bundles.extends(old bundles)
+  claim never panics
+
+  proof unfold fit(@nodes)
+  end = @nodes[at]
+  @nodes[at] = Node { ..end, score: 0, is_required: false }
+  proof node_is_within_size(@nodes, neighbor)
+  if end.is_goal() { @nodes[neighbor].absorb(end, edit bundles) }
+  proof unfold fit(@nodes)
 }
 
 // The problem on just these nodes. Each has its position in this problem as its bundle.
-pub fn Problem.restricted(self, is_kept: [Bool]) -> Problem { restrict(@nodes, @links, is_kept) }
+pub fn Problem.restricted(self, is_kept: [Bool]) -> Problem {
+  proved require is_kept.size == @nodes.size
+  claim are_bundled(result.nodes, @nodes.size)
+
+  restrict(@nodes, @links, is_kept)
+}
 
 fn restrict(nodes: [Node], links: Links, is_kept: [Bool]) -> Problem {
+  proved require fit(nodes), is_kept.size == nodes.size
+  claim are_bundled(result.nodes, nodes.size)
   proved require links.is_two_way(), links.node_count() == nodes.size
   claim every floor: Int {
     every set: NodeSet {
@@ -115,11 +177,15 @@ fn restrict(nodes: [Node], links: Links, is_kept: [Bool]) -> Problem {
     }
   }
 
+  claim never panics
+  claim terminates
+
   var kept = List<Node>(), labels = List<Int?>()
   for at, node in nodes {
     invariant labels.size == at,
       is_merger(kept, nodes, labels),
       labels_each(labels, is_kept, kept.size)
+    invariant kept.size <= at, size_of(kept) <= size_of(nodes[..at]), are_bundled(kept, nodes.size)
 
     label: Int? = if is_kept[at] { kept.size } else { none }
     spec so_far = kept
@@ -128,6 +194,7 @@ fn restrict(nodes: [Node], links: Links, is_kept: [Bool]) -> Problem {
     labels.push(label)
   }
 
+  proof smaller_fit(kept, nodes)
   groups = Groups.new(labels, kept.size)
   problem = Problem { nodes: kept, links: links.contracted(groups) }
   prove every floor: Int {
@@ -145,11 +212,17 @@ fn restrict(nodes: [Node], links: Links, is_kept: [Bool]) -> Problem {
 
 // The solutions that have this node.
 pub fn Problem.requiring(take self, node: Int) -> Problem {
+  proved require 0 <= node < @nodes.size
+  claim has_bundles_of(result.nodes, old @nodes)
   claim every floor: Int {
     if (old self).beats_with(node, floor) { result.beats(floor) }
   }
 
+  claim never panics
+  claim terminates
+
   @nodes[node].is_required = true
+  proof same_scores_fit(@nodes, old @nodes)
   prove every floor: Int {
     every set: NodeSet {
       if set.has(node) and (old self).is_won_by(set, floor) { @beats(floor) }
@@ -163,9 +236,14 @@ pub fn Problem.requiring(take self, node: Int) -> Problem {
 
 // The solutions that lack this node, apart from those that would plainly gain by adding it.
 pub fn Problem.without(self, node: Int) -> Problem {
+  proved require 0 <= node < @nodes.size
+  claim result.nodes == @nodes
   claim every floor: Int {
     if @beats(floor) { result.beats(floor) or @beats_with(node, floor) }
   }
+
+  claim never panics
+  claim terminates
 
   var is_dropped = List.filled(@nodes.size, false)
   is_dropped[node] = true
@@ -203,17 +281,22 @@ pub fn Problem.without(self, node: Int) -> Problem {
 
 // The connected parts that have all the required nodes, and enough gains to beat `floor`.
 pub fn Problem.parts_above(self, floor: Int) -> List<Problem> {
+  claim every part in result { has_bundles_of(part.nodes, @nodes) }
   claim every higher: Int {
     if higher >= floor and @beats(higher) {
       any part in result { part.beats(higher) }
     }
   }
 
+  claim never panics
+  claim terminates
+
   components = @links.components()
   required_count = @required_count()
   var parts = List<Problem>(), members = List<Int>(), positions = List.filled(@nodes.size, 0)
   for component in 0..components.count() {
-    invariant positions.size == @nodes.size
+    invariant positions.size == @nodes.size,
+      every part in parts { has_bundles_of(part.nodes, @nodes) }
     invariant every higher: Int {
       every earlier in 0..component {
         if higher >= floor and @beats_in(components.labels, earlier, higher) {
@@ -257,19 +340,30 @@ pub fn Problem.parts_above(self, floor: Int) -> List<Problem> {
 }
 
 inline fn Problem.may_beat(self, members: [Int], required_count: Int, floor: Int) -> Bool {
-  proved require every node in members { 0 <= node < @nodes.size }
+  proved require is_ascending(members), every node in members { 0 <= node < @nodes.size }
+  claim never panics
   claim result
     == (members.size > 0
       and members.sum(at => required_at(@nodes, at)) >= required_count
       and members.sum(at => ceiling_at(@nodes, at)) > floor)
 
-  not members.is_empty()
-    and members.count(node => @nodes[node].is_required) >= required_count
-    and members.sum(node => @nodes[node].ceiling()) > floor
+  var required = 0, ceiling = 0
+  for at, node in members {
+    invariant 0 <= required <= at,
+      required == members[..at].sum(other => required_at(@nodes, other))
+    invariant ceiling == members[..at].sum(other => ceiling_at(@nodes, other))
+
+    proof part_fits(@nodes, members[..at + 1])
+    required += Int(@nodes[node].is_required)
+    ceiling += @nodes[node].ceiling()
+  }
+
+  not members.is_empty() and required >= required_count and ceiling > floor
 }
 
 // The problem on one connected part. `positions` is scratch space, with an item for each node.
 fn Problem.part(self, members: [Int], edit positions: [Int]) -> Problem {
+  claim has_bundles_of(result.nodes, @nodes)
   proved require positions.size == @nodes.size, is_ascending(members)
   proved require every node in members {
     0 <= node < @nodes.size and every other in @links.row(node) { members.has(other) }
@@ -281,17 +375,20 @@ fn Problem.part(self, members: [Int], edit positions: [Int]) -> Problem {
     }
   }
 
+  claim never panics
+  claim terminates
+
   for at, node in members {
     invariant every i in 0..at { positions[members[i]] == i }
 
     positions[node] = at
   }
 
-  part = Problem {
-    nodes: members.map(node => @nodes[node]),
-    links: @links.among(members, positions),
-  }
-
+  nodes = members.map(node => @nodes[node])
+  proof part_fits(@nodes, members)
+  prove size_of(nodes) == members.sum(at => size_at(@nodes, at))
+  proof unfold fit(nodes)
+  part = Problem { nodes, links: @links.among(members, positions) }
   prove every floor: Int {
     every set: NodeSet {
       if @is_won_by(set, floor) and is_among(set, @nodes.size, members) { part.beats(floor) }

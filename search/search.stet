@@ -7,12 +7,14 @@ part proofs/search
 
 import ../network { Network }
 import ../rules { NodeSet, total }
-import ./ascent { Ascent, are_alike, ascend, ascent_carries_over, bound_holds }
+import ./ascent { Ascent, ascend, ascent_carries_over, bound_holds }
 import ./budget { Budget }
 import ./bundles { Bundles }
 import ./choices { is_much_narrower, pivot_of, root_of }
 import ./narrow { narrowed }
-import ./problem { Problem, has_rival, is_rival, scores_alone, win_carries_over, winner_has_goal }
+import ./problem {
+  Problem, are_alike, has_rival, is_rival, scores_alone, win_carries_over, winner_has_goal,
+}
 import ./simplify { simplify }
 import ./trees { Solution, grow_solution }
 

@@ -13,24 +13,33 @@ import ./connected { changed, is_alone, needs_no_dead_end }
 import ./groups { Groups }
 import ./links { Links }
 import ./problem {
-  Node, Problem, has_required, is_merger, merger_grows, score, score_changes, scores_alone,
-  survives, win_survives_merger,
+  Node, Problem, are_bundled, fit, is_folded, node_is_within_size, size_of, smaller_fit,
+  has_required, is_merger, merger_grows, score, score_changes, scores_alone, survives,
+  win_survives_merger,
 }
 
 pub data Simplified { problem: Problem, best_lone_node: Node? }
 
 pub fn simplify(take problem: Problem, edit bundles: Bundles) -> Simplified {
+  proved require are_bundled(problem.nodes, bundles.count())
+  claim bundles.extends(old bundles), are_in(bundles, result.problem, result.best_lone_node)
   claim every floor: Int {
     if (old problem).beats(floor) {
       result.problem.beats(floor) or lone_beats(result.best_lone_node, floor)
     }
   }
 
+  claim never panics
+  claim terminates
+
   var best_lone_node: Node? = none
   loop {
     invariant every floor: Int {
       if (old problem).beats(floor) { problem.beats(floor) or lone_beats(best_lone_node, floor) }
     }
+
+    invariant bundles.extends(old bundles), are_in(bundles, problem, best_lone_node)
+    decreases problem.size()
 
     size_before = problem.size()
     var is_gone = List.filled(problem.nodes.size, false)
@@ -56,9 +65,13 @@ fn peel_dead_ends(
   edit best_lone_node: Node?,
   edit bundles: Bundles,
 ) {
+  proved require are_in(bundles, problem, best_lone_node)
+  claim bundles.extends(old bundles), are_in(bundles, problem, best_lone_node)
   proved require is_gone.size == problem.nodes.size, not is_gone.has(true)
   claim is_gone.size == problem.nodes.size
   claim keeps_wins(old problem, old is_gone, old best_lone_node, problem, is_gone, best_lone_node)
+  claim never panics
+  claim terminates
 
   var degrees = List.filled_by(is_gone.size, node => Int(problem.links.successors(node).size))
   prove every node in 0..is_gone.size {
@@ -88,6 +101,8 @@ fn peel_dead_ends(
       is_gone,
       best_lone_node,
     )
+    invariant bundles.extends(old bundles), are_in(bundles, problem, best_lone_node)
+    decreases (is_gone.count(gone => not gone), dead_ends.size)
 
     note_lone_node(problem, at, required_count, edit best_lone_node)
     neighbor = neighbor_left(problem.links, is_gone, at) else {
@@ -124,7 +139,7 @@ fn peel_dead_ends(
     spec was_gone = is_gone
     if problem.nodes[at].is_required and problem.nodes[neighbor].is_required { required_count -= 1 }
     prove neighbor != at by { unfold problem.links.is_simple() }
-    fold(edit problem, at, neighbor, edit bundles)
+    problem.fold(at, neighbor, edit bundles)
     is_gone[at] = true
     prove every floor: Int {
       every set: NodeSet {
@@ -149,7 +164,8 @@ fn peel_dead_ends(
 
 inline fn note_lone_node(problem: Problem, at: Int, required_count: Int, edit best: Node?) {
   proved require required_count == problem.nodes.count(node => node.is_required)
-  claim has_noted(best, problem.nodes, at)
+  proved require 0 <= at < problem.nodes.size
+  claim has_noted(best, problem.nodes, at), best == old best or best == problem.nodes[at]
   claim every floor: Int {
     if lone_beats(old best, floor) { lone_beats(best, floor) }
   }
@@ -175,26 +191,18 @@ inline fn neighbor_left(links: Links, is_gone: [Bool], at: Int) -> Int? {
   none
 }
 
-inline fn fold(edit problem: Problem, at: Int, neighbor: Int, edit bundles: Bundles) {
-  proved require at != neighbor, 0 <= neighbor < problem.nodes.size
-  claim identical(problem.links, old problem.links),
-    is_folded(problem.nodes, old problem.nodes, at, neighbor)
-  claim problem.nodes.count(node => node.is_required)
-    == (old problem.nodes).count(node => node.is_required)
-      - Int((old problem.nodes)[at].is_required and (old problem.nodes)[neighbor].is_required)
-
-  end = problem.nodes[at]
-  if end.is_goal() { absorb(edit problem.nodes[neighbor], end, edit bundles) }
-  problem.nodes[at].is_required = false
-}
-
 // Merges neighbors that a best solution has both or neither of: two that are wanted, or two losses
 // on a stretch with no side turnings, which is only worth entering to cross it.
 fn merged(problem: Problem, is_gone: [Bool], edit bundles: Bundles) -> Problem {
+  proved require are_bundled(problem.nodes, bundles.count())
+  claim bundles.extends(old bundles), are_bundled(result.nodes, bundles.count())
   proved require is_gone.size == problem.nodes.size
   claim every floor: Int {
     if beats_without(problem, is_gone, floor) { result.beats(floor) }
   }
+
+  claim never panics
+  claim terminates
 
   is_on_stretch = stretches(problem, is_gone)
   var sets = sets_to_merge(problem, is_gone, is_on_stretch)
@@ -205,14 +213,18 @@ fn merged(problem: Problem, is_gone: [Bool], edit bundles: Bundles) -> Problem {
     invariant labels.size == at, is_merger(nodes, problem.nodes, labels)
     invariant are_sets_tied(problem, is_gone, is_on_stretch, sets),
       are_groups_tied(problem, is_gone, is_on_stretch, labels)
+    invariant nodes.size <= at, size_of(nodes) <= size_of(problem.nodes[..at])
+    invariant bundles.extends(old bundles), are_bundled(nodes, bundles.count())
 
+    prove size_of(problem.nodes[..at + 1]) <= Int.max_value() by { unfold fit(problem.nodes) }
     spec so_far = nodes
     var label: Int? = none
     if not is_gone[at] {
       root = sets.find(at)
       if root < at and labels[root] is some(group) {
         label = group
-        absorb(edit nodes[group], node, edit bundles)
+        proof node_is_within_size(nodes, group)
+        nodes[group].absorb(node, edit bundles)
       } else {
         label = nodes.size
         nodes.push(node)
@@ -223,6 +235,7 @@ fn merged(problem: Problem, is_gone: [Bool], edit bundles: Bundles) -> Problem {
     labels.push(label)
   }
 
+  proof smaller_fit(nodes, problem.nodes)
   groups = Groups.new(labels, nodes.size)
   smaller = Problem.new(nodes, problem.links.contracted(groups))
   prove every floor: Int {
@@ -237,6 +250,8 @@ fn merged(problem: Problem, is_gone: [Bool], edit bundles: Bundles) -> Problem {
 fn stretches(problem: Problem, is_gone: [Bool]) -> List<Bool> {
   proved require is_gone.size == problem.nodes.size
   claim are_stretches(problem, is_gone, result)
+  claim never panics
+  claim terminates
 
   var flags = List<Bool>()
   for at, node in problem.nodes {
@@ -268,8 +283,11 @@ inline fn count_left(links: Links, is_gone: [Bool], node: Int) -> Int {
 }
 
 fn sets_to_merge(problem: Problem, is_gone: [Bool], is_on_stretch: [Bool]) -> UnionFind {
+  proved require is_on_stretch.size == is_gone.size
   proved require is_gone.size == problem.nodes.size
   claim are_sets_tied(problem, is_gone, is_on_stretch, result)
+  claim never panics
+  claim terminates
 
   var sets = UnionFind.new()
   for at, node in problem.nodes {
@@ -289,11 +307,4 @@ fn sets_to_merge(problem: Problem, is_gone: [Bool], is_on_stretch: [Bool]) -> Un
   }
 
   sets
-}
-
-fn absorb(edit node: Node, other: Node, edit bundles: Bundles) {
-  node.score += other.score
-  node.bundle = bundles.join(node.bundle, other.bundle)
-  node.is_required = node.is_required or other.is_required
-  node.is_favored = node.is_favored or other.is_favored
 }

@@ -41,8 +41,7 @@ test "a required dead end is kept though it loses" {
 
 test "required nodes that are folded together count as a patch before they're folded further" {
   scores = [-1, -1, -1, -9, 4, -1, 3]
-  var problem = problem_of(scores, ring(3) + [(2, 3), (3, 4), (4, 5), (5, 6)], root: 6)
-  problem.nodes[4].is_required = true
+  problem = problem_of(scores, ring(3) + [(2, 3), (3, 4), (4, 5), (5, 6)], root: 6)
   var bundles = Bundles.new(scores.size)
-  expect simplify(problem, edit bundles).best_lone_node?.score == 6
+  expect simplify(problem.requiring(4), edit bundles).best_lone_node?.score == 6
 }

@@ -51,12 +51,6 @@ pub spec fn names_a_required(nodes: [Node], root: Int?) -> Bool {
   if root is some(at) { 0 <= at < nodes.size and nodes[at].is_required }
 }
 
-pub spec fn are_alike(after: [Node], before: [Node]) -> Bool {
-  after.size == before.size and every at in 0..before.size {
-    after[at].score == before[at].score and after[at].is_required == before[at].is_required
-  }
-}
-
 pub proof fn ascent_carries_over(ascent: Ascent, before: [Node], after: [Node], links: Links) {
   require ascent.is_right_for(before, links), are_alike(after, before)
   claim ascent.is_right_for(after, links)
@@ -122,11 +116,6 @@ pub proof fn bound_holds(problem: Problem, ascent: Ascent, floor: Int) {
 
 // ### The climb
 
-spec fn ceiling_of(nodes: [Node]) -> Int {
-  range_list(0, nodes.size)
-    .sum(at => if nodes[at].is_required { nodes[at].score } else { max(nodes[at].score, 0) })
-}
-
 // A solution falls short of the ceiling by the charges that its root doesn't escape, and by what's
 // still uncharged of its arcs and of the gains that it misses.
 spec fn is_charged_fairly(
@@ -184,6 +173,8 @@ proof fn starts_fairly(problem: Problem, costs: [Int], funds: [Int], loads: [Int
     }
   } by {
     unfold missed(funds, tree.set)
+    prove ceiling_of(nodes) == range_list(0, nodes.size)
+      .sum(at => if nodes[at].is_required { nodes[at].score } else { max(nodes[at].score, 0) })
     prove every at in 0..nodes.size {
       tree.entry_cost(links, costs, at) == if tree.is_child(at) { nodes[at].loss() } else { 0 }
     }

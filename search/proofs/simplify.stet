@@ -17,6 +17,11 @@ pub spec fn lone_beats(node: Node?, floor: Int) -> Bool {
   node is some(lone) and lone.score > floor
 }
 
+pub spec fn are_in(bundles: Bundles, problem: Problem, lone: Node?) -> Bool {
+  are_bundled(problem.nodes, bundles.count())
+    and if lone is some(node) { 0 <= node.bundle < bundles.count() }
+}
+
 // ### Dead ends
 
 spec fn degree_left(links: Links, is_gone: [Bool], node: Int) -> Int {
@@ -158,19 +163,6 @@ proof fn win_survives_cutting_off(
   }
 }
 
-// The neighbor has all that the dead end had to offer.
-spec fn is_folded(after: [Node], before: [Node], end: Int, neighbor: Int) -> Bool {
-  after.size == before.size
-    and 0 <= end < before.size
-    and 0 <= neighbor < before.size
-    and not after[end].is_required
-    and after[end].score == before[end].score
-    and after[neighbor].is_required == (before[neighbor].is_required or before[end].is_required)
-    and after[neighbor].score
-      == before[neighbor].score + (if before[end].is_goal() { before[end].score } else { 0 })
-    and every at in 0..before.size { at == end or at == neighbor or after[at] == before[at] }
-}
-
 proof fn win_survives_folding(
   before: Problem,
   after: Problem,
@@ -232,7 +224,7 @@ spec fn crosses_stretches(
   }
 }
 
-spec fn size_of(set: NodeSet, count: Int) -> Int {
+spec fn member_count(set: NodeSet, count: Int) -> Int {
   claim result >= 0
 
   range_list(0, count).count(at => set.has(at))
@@ -254,7 +246,8 @@ proof fn drops_half_stretch(
   require not problem.nodes[end].is_wanted(), degree_left(problem.links, is_gone, end) == 2
 
   spec rest = changed(set, is_gone.size, end, false)
-  claim problem.is_won_by(rest, floor), size_of(rest, is_gone.size) < size_of(set, is_gone.size)
+  claim problem.is_won_by(rest, floor),
+    member_count(rest, is_gone.size) < member_count(set, is_gone.size)
 
   links = problem.links
   fewer = is_gone.with_item_at(missed, true)
@@ -293,7 +286,7 @@ proof fn some_winner_crosses(
   require problem.is_won_by(set, floor),
     avoids(set, is_gone),
     are_stretches(problem, is_gone, is_on_stretch)
-  decreases size_of(set, is_gone.size)
+  decreases member_count(set, is_gone.size)
   claim beats_by_crossing(problem, is_gone, is_on_stretch, floor)
 
   prove every at in 0..is_gone.size {
