@@ -11,8 +11,8 @@
 
 part proofs/ascent, proofs/region
 
-import ../rules { NodeSet }
-import ./budget { Budget }
+import ../rules { NodeSet, nodes_where }
+import ./budget { Budget, Steps }
 import ./links { Links }
 import ./problem { Node, Problem, are_alike, ceiling_of, far, has_required, score, winner_has_goal }
 import ./spanning {
@@ -27,7 +27,7 @@ const max_effort = 64
 // arcs, and less what's left of each gain that it misses.
 pub data Ascent {
   is_complete: Bool,
-  upper_bound: Int,
+  upper_bound: i128,
   // This is none for a node that can't be the root.
   root_costs: List<Int?>,
   // For each of a node's edges, the costs of entering the node by it and of leaving by it.
@@ -48,9 +48,9 @@ type Climb {
   arc_costs: List<Int>,
   // What each goal can still be charged. A required node can be charged any amount.
   funds: List<Int>,
-  total_charge: Int = 0,
+  total_charge: i128 = 0,
   // The total charge of the regions that hold each node.
-  loads: List<Int>,
+  loads: List<i128>,
   statuses: List<Status>,
   waiters: List<List<Int>>,
   // The active goals, each with the size that its region last had.
@@ -70,19 +70,24 @@ type Region {
   // The goals in the region that have funds left. The last one pays first.
   payers: List<Int> = [],
   // The number of nodes and arcs that have been looked at.
-  size: Int = 0,
+  size: Steps = 0,
 }
 
 // The problem has to be connected, and the root has to be a required node if there are any. The
 // bound still holds if the ascent is cut short.
 pub fn ascend(problem: Problem, root: Int?, edit budget: Budget) -> Ascent {
   proved require names_a_required(problem.nodes, root)
-  claim result.is_right_for(problem.nodes, problem.links)
+  claim result.is_right_for(problem.nodes, problem.links), budget.is_after(old budget)
+  claim if any node in problem.nodes { node.is_goal() } { result.root_costs.has(0) }
+  claim never panics
+  claim terminates
 
   var climb = Climb.new(problem, root)
-  max_spent = budget.spent + max_effort * problem.size()
+  max_spent = budget.spent.saturating_add(max_effort * problem.size())
   while not budget.is_spent() and budget.spent < max_spent {
     invariant climb.is_right_for(problem), climb.region.is_clear(problem.nodes.size)
+    invariant climb.is_in_range(problem.nodes.size), budget.is_after(old budget)
+    decreases budget.left()
 
     (size, goal) = climb.turns.pop(comes_first) else break
     climb.take_turn(problem, goal, size)
@@ -96,13 +101,16 @@ pub fn ascend(problem: Problem, root: Int?, edit budget: Budget) -> Ascent {
 fn comes_first(a: (Int, Int), b: (Int, Int)) -> Bool { a.0 < b.0 }
 
 fn Climb.new(problem: Problem, root: Int?) -> Climb {
+  claim result.is_in_range(problem.nodes.size)
   claim result.is_right_for(problem), result.region.is_clear(problem.nodes.size)
+  claim never panics
+  claim terminates
 
   count = problem.nodes.size
   var climb = Climb {
     arc_costs: [],
     funds: problem.nodes.map(node => if node.is_required { far } else { node.gain() }),
-    loads: List.filled(count, 0),
+    loads: List.filled(count, i128(0)),
     statuses: List.filled(count, Status.idle),
     waiters: List.filled(count, List<Int>()),
     region: Region { distances: List.filled(count, far), is_member: List.filled(count, false) },
@@ -110,6 +118,7 @@ fn Climb.new(problem: Problem, root: Int?) -> Climb {
 
   for at, node in problem.nodes {
     invariant cost_losses(problem, climb.arc_costs, at), every cost in climb.arc_costs { cost >= 0 }
+    invariant climb.queues_only(count)
 
     degree = problem.links.successors(at).size
     climb.arc_costs.grow_by(degree, node.loss())
@@ -121,19 +130,29 @@ fn Climb.new(problem: Problem, root: Int?) -> Climb {
   }
 
   proof starts_fairly(problem, climb.arc_costs, climb.funds, climb.loads)
+  prove climb.funds.sum() <= count * far
   climb
 }
 
 fn Climb.activate(edit self, goal: Int, size: Int) {
+  proved require @queues_only(@statuses.size), 0 <= goal < @statuses.size
+  claim @queues_only(old @statuses.size),
+    identical(self, Climb { ..old self, statuses: @statuses, turns: @turns })
+
   @statuses[goal] = :active
   @turns.push((size, goal), comes_first)
 }
 
 fn Climb.take_turn(edit self, problem: Problem, goal: Int, last_size: Int) {
+  proved require @is_in_range(problem.nodes.size), 0 <= goal < problem.nodes.size
+  claim @is_in_range(problem.nodes.size)
   proved require @is_right_for(problem), @region.is_clear(problem.nodes.size)
   claim @is_right_for(problem), @region.is_sound(problem.nodes.size)
+  claim never panics
+  claim terminates
 
   ending = @widen(problem, goal, last_size)
+  proof radius_is_paid(@region, old @funds, @funds)
   @charge_region(problem)
   proof turn_is_fair(problem, old self, self)
   match ending {
@@ -154,9 +173,13 @@ fn Climb.widen(edit self, problem: Problem, goal: Int, last_size: Int) -> Ending
   proved require @region.is_clear(count),
     are_costs(@arc_costs, links.targets.size),
     are_costs(@funds, count)
+  proved require @statuses.size == count, 0 <= goal < count
+  claim if result is :met_active(other) { 0 <= other < count }
   claim @region.is_sound(count), @region.is_settled(links, @arc_costs)
   claim are_costs(@funds, count), @region.is_paid_for(old @funds, @funds)
   claim identical(self, Climb { ..old self, region: @region, funds: @funds })
+  claim never panics
+  claim terminates
 
   @region.admit(goal)
   @region.payers.push(goal)
@@ -167,12 +190,15 @@ fn Climb.widen(edit self, problem: Problem, goal: Int, last_size: Int) -> Ending
       @region.has_payers_inside()
     invariant are_costs(@funds, count), @region.is_paid_for(old @funds, @funds)
     invariant identical(self, Climb { ..old self, region: @region, funds: @funds })
+    decreases count - @region.members.size
 
+    spec size_before = @region.members.size
     while @region.members.get(scanned) is some(node) {
       invariant @region.is_sound(count),
         @region.is_scanned(links, @arc_costs, scanned),
         @region.has_payers_inside()
-      invariant @region.is_paid_for(old @funds, @funds)
+      invariant @region.is_paid_for(old @funds, @funds), @region.members.size >= size_before
+      decreases count - scanned
 
       match @statuses[node] {
         :rooted => return :met_root
@@ -191,7 +217,7 @@ fn Climb.widen(edit self, problem: Problem, goal: Int, last_size: Int) -> Ending
     // A region with no border holds every node, and so it holds the root, whichever that is.
     next = @region.nearest() else return :met_root
     distance = @region.distances[next]
-    has_grown = @region.radius > 0 and @region.size > last_size + last_size / 2
+    has_grown = @region.radius > 0 and @region.size > last_size.saturating_add(last_size / 2)
     if has_grown and distance > @region.radius { return :paused }
     has_funds = @region.pay_to_reach(distance, edit @funds, proof_only(old @funds))
     prove @region.is_scanned(links, @arc_costs, scanned)
@@ -221,12 +247,15 @@ fn Region.pay_to_reach(
     are_costs(funds, count),
     @is_paid_for(at_start, funds)
   claim identical(self, Region { ..old self, radius: @radius, payers: @payers })
+  claim never panics
+  claim terminates
 
   while @payers.last() is some(payer) {
     invariant old @radius <= @radius <= distance,
       @has_payers_inside(),
       are_costs(funds, count),
       @is_paid_for(at_start, funds)
+    decreases @payers.size
 
     payment = min(distance - @radius, funds[payer])
     spec before = funds
@@ -253,14 +282,23 @@ fn Climb.charge_region(edit self, problem: Problem) {
   spec links = problem.links
   proved require @region.is_sound(count), @region.is_settled(links, @arc_costs)
   proved require are_costs(@arc_costs, links.targets.size), @loads.size == count
-  claim identical(@region, old @region),
-    @funds == old @funds,
-    @total_charge == old @total_charge + @region.radius
+  proved require @has_room()
+  claim identical(self, Climb {
+    ..old self,
+    arc_costs: @arc_costs,
+    loads: @loads,
+    total_charge: @total_charge,
+  })
+
+  claim @total_charge == old @total_charge + @region.radius
   claim are_costs(@arc_costs, links.targets.size), @loads.size == count
   claim every node in 0..count { @region.has_charged(links, old @arc_costs, @arc_costs, node) }
   claim every node in 0..count {
     @loads[node] == (old @loads)[node] + @region.radius - @region.level(node)
   }
+
+  claim never panics
+  claim terminates
 
   radius = @region.radius
   @total_charge += radius
@@ -326,10 +364,24 @@ inline fn Region.charge_arcs(self, links: Links, node: Int, edit costs: List<Int
 
 // The goals that waited for this one share its way to the root. If it has none, they carry on.
 fn Climb.retire(edit self, goal: Int, ending: Ending) {
+  proved require @queues_only(@funds.size), 0 <= goal < @funds.size
+  claim @queues_only(@funds.size)
   claim identical(self, Climb { ..old self, statuses: @statuses, waiters: @waiters, turns: @turns })
+  claim never panics
+  claim terminates
 
   var pending: List<Int> = [goal]
   while pending.pop() is some(node) {
+    invariant @queues_only(@funds.size), every other in pending { 0 <= other < @funds.size }
+    invariant identical(self, Climb {
+      ..old self,
+      statuses: @statuses,
+      waiters: @waiters,
+      turns: @turns,
+    })
+
+    decreases pending.size + @waiters.sum(others => others.size)
+
     if ending is :spent and @funds[node] > 0 {
       @activate(node, @region.size)
     } else {
@@ -340,12 +392,18 @@ fn Climb.retire(edit self, goal: Int, ending: Ending) {
 }
 
 fn Climb.finish(take self, problem: Problem, root: Int?) -> Ascent {
+  proved require @has_room()
+  claim if any node in problem.nodes { node.is_goal() } { result.root_costs.has(0) }
   proved require @is_right_for(problem), names_a_required(problem.nodes, root)
   claim result.is_right_for(problem.nodes, problem.links)
+  claim never panics
+  claim terminates
 
-  var refunds = List<Int?>.filled(problem.nodes.size, none), best_refund = 0
+  var refunds = List<i128?>.filled(problem.nodes.size, none), best_refund = i128(0)
   for at, node in problem.nodes {
-    invariant refunds.size == problem.nodes.size
+    invariant refunds.size == problem.nodes.size, 0 <= best_refund <= @total_charge
+    invariant (any other in 0..at { refunds[other] == best_refund })
+      or (best_refund == 0 and every refund in refunds { refund is none })
     invariant every other, refund in refunds {
       if refund is some(amount) { amount == @loads[other] and amount <= best_refund }
     }
@@ -362,7 +420,12 @@ fn Climb.finish(take self, problem: Problem, root: Int?) -> Ascent {
     }
   }
 
-  root_costs = refunds.map(refund => refund.map(amount => best_refund - amount))
+  // A cost is a distance, and none is counted beyond `far`.
+  root_costs = refunds.map(refund => refund.map(amount => Int(min(best_refund - amount, far))))
+  prove every at, refund in refunds {
+    if refund == best_refund { root_costs[at] == 0 }
+  }
+
   opposites = problem.links.opposite_arcs()
   exit_costs = opposites.map(arc => @arc_costs[arc])
   ceiling = problem.ceiling()
@@ -371,7 +434,7 @@ fn Climb.finish(take self, problem: Problem, root: Int?) -> Ascent {
   proof unfold is_charged_fairly(problem, @arc_costs, @funds, @loads, @total_charge)
   Ascent {
     is_complete: @turns.is_empty(),
-    upper_bound: ceiling - @total_charge + best_refund,
+    upper_bound: i128(ceiling) - @total_charge + best_refund,
     root_costs,
     exit_costs,
     entry_costs: take @arc_costs,
@@ -380,7 +443,7 @@ fn Climb.finish(take self, problem: Problem, root: Int?) -> Ascent {
 }
 
 fn Region.admit(edit self, node: Int) {
-  proved require @is_sound(@distances.size), @is_member.get(node) != true
+  proved require @is_sound(@distances.size), @is_member.get(node) == false
   claim @is_sound(@distances.size), @extends(old self), @members == old @members + [node]
 
   @distances[node] = @radius
@@ -395,10 +458,12 @@ fn Region.scan(edit self, problem: Problem, arc_costs: [Int], node: Int) {
   proved require @is_member.get(node) == true, @distance(node) == @radius
   claim @is_sound(problem.nodes.size), @extends(old self)
   claim @is_relaxed(links, arc_costs, node, links.row(node).size)
+  claim never panics
+  claim terminates
 
   first_arc = problem.links.first_edge(node)
   neighbors = problem.links.successors(node)
-  @size += 1 + neighbors.size
+  @size = @size.saturating_add(1 + neighbors.size)
   for at, neighbor in neighbors {
     invariant @is_sound(problem.nodes.size),
       @extends(old self),
@@ -433,8 +498,12 @@ fn Region.nearest(edit self) -> Int? {
     @is_member.get(node) == false and @has_none_nearer(@distance(node))
   }
 
+  claim never panics
+  claim terminates
+
   while @border.peek() is some((_, node)) {
     invariant @is_sound(@distances.size)
+    decreases @border.items().size
 
     prove is_minimum(@border.items()[0], @border.items(), comes_first)
     if not @is_member[node] { return node }
@@ -449,6 +518,8 @@ fn Region.nearest(edit self) -> Int? {
 fn Region.clear(edit self) {
   proved require @is_sound(@distances.size)
   claim @is_clear(old @distances.size)
+  claim never panics
+  claim terminates
 
   for at, node in @members {
     invariant @distances.size == old @distances.size, @is_member.size == old @is_member.size

@@ -1,6 +1,6 @@
 import ./samples { problem_of, ring }
 
-fn bound_of(scores: [Int], edges: [(Int, Int)], root: Int?, max_steps: Int = 1000) -> Int {
+fn bound_of(scores: [Int], edges: [(Int, Int)], root: Int?, max_steps: Int = 1000) -> i128 {
   var budget = Budget.new(max_steps)
   ascend(problem_of(scores, edges, root), root, edit budget).upper_bound
 }

@@ -1,11 +1,14 @@
 // The search's rules of thumb. They decide how fast it is, and never whether it's right.
 
 import ./ascent { Ascent, names_a_required }
+import ./budget { Steps }
 import ./problem { Problem }
 
 // Each root gives a different bound and rules out different edges, so we vary the choice.
-pub fn root_of(problem: Problem, turn: Int) -> Int? {
+pub fn root_of(problem: Problem, turn: Steps) -> Int? {
   claim names_a_required(problem.nodes, result)
+  claim never panics
+  claim terminates
 
   var required = List<Int>()
   for at, node in problem.nodes {
@@ -24,6 +27,11 @@ pub fn is_much_narrower(after: Problem, before: Problem) -> Bool {
 // With no root yet, we split on the likeliest one. Otherwise it's the favored node that the most
 // fully charged arcs leave, since the bound leans on that junction most.
 pub fn pivot_of(problem: Problem, ascent: Ascent) -> Int {
+  proved require problem.nodes.size > 0, ascent.is_right_for(problem.nodes, problem.links)
+  claim 0 <= result < problem.nodes.size
+  claim never panics
+  claim terminates
+
   is_rooted = problem.required_count() > 0
   ranks = List.filled_by(problem.nodes.size, at => {
     node = problem.nodes[at]

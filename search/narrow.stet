@@ -7,15 +7,19 @@ import ../rules { nodes_where }
 import ./ascent { Ascent, are_costs, are_mirrored, costs_are_not_negative, missed, winner_has_tree }
 import ./frontier { Frontier }
 import ./links { Links, selection_is_simple }
-import ./problem { Problem, is_as_strict, win_carries_over }
+import ./problem { Problem, has_bundles_of, same_scores_fit, is_as_strict, win_carries_over }
 import ./spanning { Spanning, covers_descents, descent_is_covered, has_branches, tree_is_joined_up }
 
 // Returns a problem that has a best solution of this one, if that scores more than `floor`.
 pub fn narrowed(problem: Problem, ascent: Ascent, floor: Int) -> Problem {
+  claim has_bundles_of(result.nodes, problem.nodes), result.nodes.size == problem.nodes.size
   proved require ascent.is_right_for(problem.nodes, problem.links)
   claim every higher: Int {
     if higher >= floor and problem.beats(higher) { result.beats(higher) }
   }
+
+  claim never panics
+  claim terminates
 
   lead = ascent.upper_bound - floor
   from_root = distances(problem, ascent.root_costs, ascent.exit_costs)
@@ -35,7 +39,8 @@ pub fn narrowed(problem: Problem, ascent: Ascent, floor: Int) -> Problem {
 
   var nodes = copy problem.nodes
   for at, gain in ascent.gains_left {
-    invariant is_as_strict(nodes, problem.nodes)
+    invariant is_as_strict(nodes, problem.nodes),
+      every other, node in nodes { node.bundle == problem.nodes[other].bundle }
     invariant every other, node in nodes {
       if node.is_required {
         problem.nodes[other].is_required or ascent.gains_left[other] >= lead
@@ -45,6 +50,7 @@ pub fn narrowed(problem: Problem, ascent: Ascent, floor: Int) -> Problem {
     if gain >= lead { nodes[at].is_required = true }
   }
 
+  proof same_scores_fit(nodes, problem.nodes)
   narrower = Problem.new(nodes, links)
   prove every higher: Int {
     if higher >= floor and problem.beats(higher) { narrower.beats(higher) }
@@ -65,7 +71,7 @@ pub fn narrowed(problem: Problem, ascent: Ascent, floor: Int) -> Problem {
 }
 
 // The three parts of a path may overlap, so their total may not fit in an Int.
-fn is_below(limit: Int, before: Int, arc: Int, after: Int) -> Bool {
+fn is_below(limit: i128, before: Int, arc: Int, after: Int) -> Bool {
   i128(before) + i128(arc) + i128(after) < limit
 }
 
@@ -74,7 +80,10 @@ fn distances(problem: Problem, starts: [Int?], lengths: [Int]) -> List<Int> {
   spec count = problem.nodes.size
   spec links = problem.links
   proved require starts.size == count, are_costs(lengths, links.targets.size)
+  proved require every start in starts { (start else 0) >= 0 }
   claim understate(result, links, starts, lengths)
+  claim never panics
+  claim terminates
 
   var frontier = Frontier.new(problem.nodes.size)
   for node, start in starts {
@@ -93,9 +102,14 @@ fn distances(problem: Problem, starts: [Int?], lengths: [Int]) -> List<Int> {
         or is_relaxed(links, lengths, frontier.distances, other, links.row(other).size)
     }
 
+    decreases frontier.work_left()
+
+    spec work_before = frontier.work_left()
     first_arc = problem.links.first_edge(node)
     for at, neighbor in problem.links.successors(node) {
-      invariant frontier.distances.size == count, are_within(frontier.distances, starts, count)
+      invariant frontier.distances.size == count,
+        are_within(frontier.distances, starts, count),
+        frontier.work_left() <= work_before
       invariant every other in 0..count {
         frontier.is_queued(other)
           or is_relaxed(

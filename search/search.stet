@@ -231,8 +231,9 @@ fn Search.bound_part(
     bound_holds(part, ascent, floor)
   }
 
-  upper_bound = min(bound, ascent.upper_bound)
-  if upper_bound > @best.score { @look_for_solution(edit part, ascent) }
+  if min(bound, ascent.upper_bound) <= @best.score { return }
+  upper_bound = Int(min(bound, ascent.upper_bound))
+  @look_for_solution(edit part, ascent)
   if upper_bound <= @best.score { return }
 
   proof ascent_carries_over(ascent, (old part).nodes, part.nodes, part.links)

@@ -8,6 +8,7 @@ pub spec fn Ascent.is_right_for(self, nodes: [Node], links: Links) -> Bool {
     and are_costs(@exit_costs, links.targets.size)
     and are_mirrored(links, @entry_costs, @exit_costs)
     and are_costs(@gains_left, nodes.size)
+    and -(1 << 100) <= @upper_bound <= 1 << 100
     and are_root_costs(@root_costs, nodes)
     and every tree: Spanning {
       if tree.is_tree(links)
@@ -122,7 +123,7 @@ spec fn is_charged_fairly(
   problem: Problem,
   costs: [Int],
   funds: [Int],
-  loads: [Int],
+  loads: [i128],
   total_charge: Int,
 ) -> Bool {
   opaque
@@ -146,6 +147,24 @@ spec fn Climb.is_right_for(self, problem: Problem) -> Bool {
     and is_charged_fairly(problem, @arc_costs, @funds, @loads, @total_charge)
 }
 
+spec fn Climb.queues_only(self, count: Int) -> Bool {
+  @statuses.size == count
+    and @waiters.size == count
+    and (every turn in @turns.items() { 0 <= turn.1 < count })
+    and every others in @waiters {
+      every other in others { 0 <= other < count }
+    }
+}
+
+spec fn Climb.has_room(self) -> Bool {
+  0 <= @total_charge <= 1 << 93 and every load in @loads { 0 <= load <= @total_charge }
+}
+
+// Each charge comes out of the funds, which start at no more than an Int for each of 2^30 nodes.
+spec fn Climb.is_in_range(self, count: Int) -> Bool {
+  @queues_only(count) and @has_room() and @total_charge + @funds.sum() <= 1 << 93
+}
+
 // Each arc into one of the first `count` nodes costs that node's loss.
 spec fn cost_losses(problem: Problem, costs: [Int], count: Int) -> Bool {
   0 <= count <= problem.nodes.size
@@ -157,7 +176,7 @@ spec fn cost_losses(problem: Problem, costs: [Int], count: Int) -> Bool {
     }
 }
 
-proof fn starts_fairly(problem: Problem, costs: [Int], funds: [Int], loads: [Int]) {
+proof fn starts_fairly(problem: Problem, costs: [Int], funds: [Int], loads: [i128]) {
   require cost_losses(problem, costs, problem.nodes.size),
     funds.size == problem.nodes.size,
     every load in loads { load == 0 }
