@@ -1,8 +1,9 @@
 // The search's rules of thumb. They decide how fast it is, and never whether it's right.
 
-import ./ascent { Ascent, names_a_required }
+import ./ascent { Ascent, are_costs, names_a_required }
 import ./budget { Steps }
-import ./problem { Problem }
+import ./links { targets_are_nodes }
+import ./problem { Problem, far }
 
 // Each root gives a different bound and rules out different edges, so we vary the choice.
 pub fn root_of(problem: Problem, turn: Steps) -> Int? {
@@ -22,6 +23,20 @@ pub fn root_of(problem: Problem, turn: Steps) -> Int? {
 pub fn is_much_narrower(after: Problem, before: Problem) -> Bool {
   before.size() - after.size() > before.size() / 32
     or after.required_count() > before.required_count()
+}
+
+// The arcs that an ascent charged in full are the likeliest to be in a best solution, so a tree
+// keeps to those. An ascent that was cut short has too few of them.
+pub fn lengths_of(problem: Problem, ascent: Ascent) -> List<Int> {
+  proved require ascent.exit_costs.size == problem.links.targets.size
+  claim are_costs(result, problem.links.targets.size)
+  claim never panics
+
+  proof targets_are_nodes(problem.links)
+  List.filled_by(ascent.exit_costs.size, arc => {
+    is_closed = ascent.is_complete and ascent.exit_costs[arc] > 0
+    if is_closed { far } else { problem.nodes[problem.links.targets[arc]].loss() }
+  })
 }
 
 // With no root yet, we split on the likeliest one. Otherwise it's the favored node that the most

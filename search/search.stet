@@ -10,7 +10,7 @@ import ../rules { NodeSet, total }
 import ./ascent { Ascent, ascend, ascent_carries_over, bound_holds }
 import ./budget { Budget }
 import ./bundles { Bundles }
-import ./choices { is_much_narrower, pivot_of, root_of }
+import ./choices { is_much_narrower, lengths_of, pivot_of, root_of }
 import ./narrow { narrowed }
 import ./problem {
   Problem, are_alike, has_rival, is_rival, scores_alone, win_carries_over, winner_has_goal,
@@ -101,8 +101,8 @@ fn trimmed(network: Network, nodes: [Int], root: Int?) -> Solution {
   problem = Problem.of(network, is_outside, root)
   start = problem.nodes.find_max_by(node => (node.is_required, node.score))
     else panic("a solution has nodes")
-  tree =
-    grow_solution(problem, start, edit budget, (_, node) => Int(not problem.nodes[node].is_goal()))
+  lengths = problem.links.targets.map(node => Int(not problem.nodes[node].is_goal()))
+  tree = grow_solution(problem, start, edit budget, lengths)
   solution = tree else panic("a solution is connected")
   Solution { nodes: solution.nodes.map(node => problem.nodes[node].bundle), score: solution.score }
 }
@@ -297,21 +297,12 @@ fn needs_search(part: Problem) -> Bool {
   part.nodes.size > 1 and part.nodes.any(node => node.is_goal())
 }
 
-// The arcs that an ascent charged in full are the likeliest to be in a best solution, so the tree
-// keeps to those. An ascent that was cut short has too few of them.
 fn Search.look_for_solution(edit self, edit problem: Problem, ascent: Ascent) {
   claim @best.score >= old @best.score, identical(@open, old @open)
   claim identical(problem.links, old problem.links), are_alike(problem.nodes, old problem.nodes)
 
   root = ascent.root_costs.find(0) else panic("some root has the highest bound")
-  tree = grow_solution(problem, root, edit @budget, (arc, node) => {
-    if ascent.is_complete and ascent.exit_costs[arc] > 0 {
-      none
-    } else {
-      problem.nodes[node].loss()
-    }
-  })
-
+  tree = grow_solution(problem, root, edit @budget, lengths_of(problem, ascent))
   var solution = tree else return
   if not @is_blend and not @budget.is_spent() { solution = @blend(problem, solution) }
   problem.favor(solution.nodes)

@@ -1,11 +1,13 @@
+import ./problem { far }
 import ./samples { problem_of, ring }
 
 fn solution_of(problem: Problem, root: Int, closed_node: Int? = none) -> (List<Int>, Int)? {
   var budget = Budget.new(0)
-  solution = try grow_solution(problem, root, edit budget, (_, node) => {
-    if closed_node == node { none } else { problem.nodes[node].loss() }
+  lengths = problem.links.targets.map(node => {
+    if closed_node == Int(node) { far } else { problem.nodes[node].loss() }
   })
 
+  solution = try grow_solution(problem, root, edit budget, lengths)
   (solution.nodes.sorted(), solution.score)
 }
 
@@ -43,10 +45,9 @@ test "a hub that keeps coming nearer doesn't take quadratic time" {
 
   problem = problem_of(scores, edges)
   var budget = Budget.new(0)
-  solution = grow_solution(problem, 1, edit budget, (arc, node) => {
-    if problem.links.first_edge(1) > arc { none } else { problem.nodes[node].loss() }
-  })
-
+  var lengths = problem.links.targets.map(node => problem.nodes[node].loss())
+  for arc in 0..problem.links.first_edge(1) { lengths[arc] = far }
+  solution = grow_solution(problem, 1, edit budget, lengths)
   expect solution?.score == 2000 * goal_count - 1000 * (goal_count - 1)
   expect budget.spent <= (max_effort + 2) * problem.size()
 }

@@ -110,3 +110,23 @@ pub proof fn selection_is_simple(links: Links, kept: Links) {
   unfold links.is_simple()
   unfold kept.is_simple()
 }
+
+pub proof fn targets_are_nodes(links: Links) {
+  require links.is_two_way()
+  claim every target in links.targets { target < links.node_count() }
+
+  first_targets_are_nodes(links, links.node_count())
+}
+
+proof fn first_targets_are_nodes(links: Links, count: Int) {
+  require links.is_two_way(), 0 <= count <= links.node_count()
+  decreases count
+  claim every arc in 0..links.start(count) { links.targets[arc] < links.node_count() }
+
+  if count > 0 {
+    first_targets_are_nodes(links, count - 1)
+    prove every arc in links.start(count - 1)..links.start(count) {
+      links.targets[arc] == links.row(count - 1)[arc - links.start(count - 1)]
+    }
+  }
+}
