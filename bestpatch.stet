@@ -3,10 +3,9 @@
 
 pub module
 
-import ./network
+import ./network { has_rival, is_rival }
 import ./patch
 import ./rules { is_connected, is_node_set, needs_its_zeros, total, touches_no_gain }
-import ./search/problem { is_rival }
 import ./search/search
 
 pub type Network = network.Network
@@ -35,6 +34,9 @@ pub fn find_patch(graph: Network, options: Options = Options {}) -> Patch? fails
     first.is_sound(graph) and is_fit_to_lead(graph, options, first)
   }
 
+  claim never panics except [search.wrong_proposal, "deep recursion"]
+  claim terminates
+
   // No connected set that has the node to be included scores more than the bound.
   claim if succeeds and result is some(first) {
     is_bound(graph, options.must_include, [], first.upper_bound)
@@ -55,6 +57,10 @@ pub fn find_patches(graph: Network, count: Int, options: Options = Options {}) -
   claim if succeeds {
     every at in 1..result.size { is_fit_to_follow(graph, result[at]) }
   }
+
+  // It ends, and only panics if the search fails its own check. The recursion is two levels deep.
+  claim never panics except [search.wrong_proposal, "deep recursion"]
+  claim terminates
 
   // No connected set that could have been chosen in a patch's place scores more than its bound.
   claim if succeeds { are_bounded(graph, options, result) }
@@ -88,7 +94,7 @@ pub fn find_patches(graph: Network, count: Int, options: Options = Options {}) -
     prove is_bound(graph, root, patches, proposal.upper_bound)
 
     // A patch always keeps its seed, so that mustn't be a neutral node that it could do without.
-    seed = root else proposal.nodes.first_where(node => graph.scores[node] > 0) else highest
+    seed = root else first_free_gain(graph, is_taken, proposal.nodes) else highest
     found = take_patch(graph, proposal, seed, edit is_taken)
     prove if root is none and graph.scores[seed] == 0 {
       every node in found.nodes { node == seed }
@@ -121,12 +127,19 @@ fn highest_free_node(scores: [Int], is_taken: [Bool]) -> Int? {
   highest
 }
 
+fn first_free_gain(graph: Network, is_taken: [Bool], nodes: [Int]) -> Int? {
+  nodes.first_where(node => not is_taken[node] and graph.scores[node] > 0)
+}
+
 fn take_patch(
   graph: Network,
   proposal: search.Proposal,
   seed: Int,
   edit is_taken: [Bool],
 ) -> Patch {
+  proved require is_taken.size == graph.scores.size, 0 <= seed < is_taken.size, not is_taken[seed]
+  proved require every node in proposal.nodes { 0 <= node < is_taken.size }
+  proved require not has_rival(graph, is_taken, seed, proposal.upper_bound)
   claim result.score >= proposal.score, result.upper_bound == proposal.upper_bound
   claim result.is_sound(graph) and result.nodes.has(seed)
   claim patch.takes_just(result.nodes, old is_taken, is_taken)
@@ -136,6 +149,8 @@ fn take_patch(
   }
 
   claim if not (old is_taken).has(true) { touches_no_gain(graph.scores, graph.edges, result.nodes) }
+  claim never panics except [search.wrong_proposal]
+  claim terminates
 
   var is_proposed = List.filled(graph.scores.size, false)
   for node in proposal.nodes {
@@ -147,7 +162,7 @@ fn take_patch(
   }
 
   grown = patch.grow(graph, seed, is_proposed, edit is_taken, proposal.upper_bound)
-  if grown.score < proposal.score { panic("the search proposes connected nodes, rightly scored") }
+  if grown.score < proposal.score { search.wrong_proposal() }
   grown
 }
 

@@ -1,6 +1,6 @@
 // The caller's graph, checked once so that the rest of the package can rely on it.
 
-import ./rules { are_joined }
+import ./rules { are_joined, is_connected, is_node_set, score_of, sums_as_set, total }
 
 // The search keeps each node's number in 32 bits.
 pub const max_nodes = 1 << 30
@@ -108,3 +108,33 @@ internal spec fn is_two_way(neighbors: [List<Int>]) -> Bool {
 }
 
 internal proof fn has_two_way_lists(network: Network) { claim is_two_way(network.neighbors) }
+
+// These nodes could be chosen as a patch, and score more than the floor.
+pub spec fn is_rival(
+  network: Network,
+  is_taken: [Bool],
+  root: Int?,
+  nodes: [Int],
+  floor: Int,
+) -> Bool {
+  is_node_set(network.scores, nodes)
+    and is_connected(network.edges, nodes)
+    and (every node in nodes { is_taken.get(node) == false })
+    and (if root is some(node) { nodes.has(node) })
+    and total(network.scores, nodes) > floor
+}
+
+pub spec fn has_rival(network: Network, is_taken: [Bool], root: Int?, floor: Int) -> Bool {
+  any nodes: List<Int> { is_rival(network, is_taken, root, nodes, floor) }
+}
+
+internal proof fn total_fits(network: Network, nodes: [Int]) {
+  require is_node_set(network.scores, nodes)
+  claim -Int.max_value() <= total(network.scores, nodes) <= Int.max_value()
+
+  scores = network.scores
+  sums_as_set(nodes, scores.size, node => score_of(scores, node))
+  prove magnitude(scores)
+    == range_list(0, scores.size).sum(node => max(scores[node], -scores[node]))
+  prove total(scores, nodes) <= magnitude(scores), total(scores, nodes) + magnitude(scores) >= 0
+}

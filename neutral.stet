@@ -37,6 +37,9 @@ internal fn needed_nodes(network: Network, nodes: [Int]) -> List<Bool> {
     }
   }
 
+  claim never panics
+  claim terminates
+
   proof has_two_way_lists(network)
   count = network.scores.size
   var positions = List.filled(count, Int(nodes.size))

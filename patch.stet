@@ -2,7 +2,7 @@
 // proposal along the caller's own edges, so it's connected and rightly scored whatever was
 // proposed.
 
-import ./network { Network }
+import ./network { Network, has_rival, is_rival, total_fits }
 import ./neutral { cut_off_falls_apart, cuts_off, needed_nodes }
 import ./rules {
   NodeSet, holds_together, needs_its_zeros, reordering_keeps_zeros_needed, is_connected,
@@ -42,7 +42,9 @@ internal fn grow(
   edit is_taken: [Bool],
   upper_bound: Int,
 ) -> Patch {
-  require is_taken.size == network.scores.size, 0 <= seed < is_taken.size, not is_taken[seed]
+  proved require is_proposed.size == is_taken.size,
+    not has_rival(network, is_taken, seed, upper_bound)
+  proved require is_taken.size == network.scores.size, 0 <= seed < is_taken.size, not is_taken[seed]
   claim result.is_sound(network) and result.nodes.has(seed)
   claim takes_just(result.nodes, old is_taken, is_taken)
   claim needs_its_zeros(network.scores, network.edges, result.nodes, seed)
@@ -54,6 +56,9 @@ internal fn grow(
   claim if not (old is_taken).has(true) {
     touches_no_gain(network.scores, network.edges, result.nodes)
   }
+
+  claim never panics
+  claim terminates
 
   var nodes = spread(network, seed, is_proposed, edit is_taken)
   if nodes.any(node => network.scores[node] == 0) {
@@ -90,11 +95,29 @@ internal fn grow(
   nodes.sort()
   proof reordering_keeps_connected(network.edges, unsorted, nodes)
   proof reordering_keeps_zeros_needed(network.scores, network.edges, unsorted, nodes, seed)
-  score = nodes.sum(node => network.scores[node])
+  score = score_for(network, nodes)
+  prove not is_rival(network, old is_taken, seed, nodes, upper_bound)
   Patch { nodes, score, upper_bound }
 }
 
+fn score_for(network: Network, nodes: [Int]) -> Int {
+  proved require is_node_set(network.scores, nodes)
+  claim result == total(network.scores, nodes)
+  claim never panics
+
+  var score = 0
+  for at, node in nodes {
+    invariant score == total(network.scores, nodes[..at])
+
+    proof total_fits(network, nodes[..at + 1])
+    score += network.scores[node]
+  }
+
+  score
+}
+
 fn spread(network: Network, seed: Int, is_proposed: [Bool], edit is_taken: [Bool]) -> List<Int> {
+  proved require is_proposed.size == is_taken.size
   proved require is_taken.size == network.scores.size, 0 <= seed < is_taken.size, not is_taken[seed]
   claim result.first() == seed and is_connected(network.edges, result) and has_no_repeats(result)
   claim every node in result {
@@ -107,6 +130,9 @@ fn spread(network: Network, seed: Int, is_proposed: [Bool], edit is_taken: [Bool
     are_welcome_taken(network.scores, is_proposed, network.neighbors[node], is_taken)
   }
 
+  claim never panics
+  claim terminates
+
   var nodes: List<Int> = [seed], visited = 0
   is_taken[seed] = true
   while visited < nodes.size {
@@ -114,8 +140,10 @@ fn spread(network: Network, seed: Int, is_proposed: [Bool], edit is_taken: [Bool
 
     decreases is_taken.count(taken => not taken) + nodes.size - visited
 
+    spec work = is_taken.count(taken => not taken) + nodes.size
     node = nodes[visited]
     for at, neighbor in network.neighbors[node] {
+      invariant is_taken.count(taken => not taken) + nodes.size == work
       invariant takes_just(nodes, old is_taken, is_taken)
       invariant is_within_every_closed(network, is_proposed, old is_taken, seed, nodes)
       invariant every i in 0..visited {
@@ -143,9 +171,13 @@ fn spread(network: Network, seed: Int, is_proposed: [Bool], edit is_taken: [Bool
 }
 
 fn release(nodes: [Int], edit is_taken: [Bool]) {
+  proved require every node in nodes { 0 <= node < is_taken.size }
   claim every node in 0..is_taken.size {
     is_taken[node] == ((old is_taken)[node] and not nodes.has(node))
   }
+
+  claim never panics
+  claim terminates
 
   for node in nodes { is_taken[node] = false }
 }

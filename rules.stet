@@ -105,3 +105,25 @@ pub proof fn reordering_keeps_zeros_needed(
     }
   }
 }
+
+pub proof fn sums_as_set(members: [Int], count: Int, weight: fn(Int) -> Int) {
+  require (every j in 0..members.size {
+    every i in 0..j { members[i] < members[j] }
+  }),
+    every member in members { 0 <= member < count }
+  decreases members.size
+  claim members.sum(weight)
+    == range_list(0, count).sum(at => if members.has(at) { weight(at) } else { 0 })
+
+  if members.last() is some(last) {
+    rest = members[..members.size - 1]
+    sums_as_set(rest, count, weight)
+    prove not rest.has(last), every at in 0..count { at == last or members.has(at) == rest.has(at) }
+    sum_differs_at(
+      range_list(0, count),
+      last,
+      at => if members.has(at) { weight(at) } else { 0 },
+      at => if rest.has(at) { weight(at) } else { 0 },
+    )
+  }
+}

@@ -3,10 +3,8 @@
 
 part proofs/problem, proofs/sizes
 
-import ../network { Network, has_two_way_lists, magnitude, max_nodes }
-import ../rules {
-  NodeSet, are_joined, is_connected, is_crossed, is_node_set, nodes_where, score_of, total,
-}
+import ../network { Network, has_rival, is_rival, has_two_way_lists, magnitude, max_nodes }
+import ../rules { NodeSet, are_joined, is_crossed, sums_as_set, nodes_where, score_of, total }
 import ./bundles { Bundles }
 import ./connected {
   changed, is_joined_up, is_on_one_side, is_sealed, keeps_to_one_side, may_take_neighbor,

@@ -5,18 +5,19 @@
 
 part proofs/search
 
-import ../network { Network }
+import ../network { Network, has_rival, is_rival }
 import ../rules { NodeSet, total }
 import ./ascent { Ascent, ascend, ascent_carries_over, bound_holds }
 import ./budget { Budget }
 import ./bundles { Bundles }
 import ./choices { is_much_narrower, lengths_of, pivot_of, root_of }
+import ./links { targets_are_nodes }
 import ./narrow { narrowed }
 import ./problem {
-  Problem, are_alike, has_rival, is_rival, scores_alone, win_carries_over, winner_has_goal,
+  Problem, are_alike, are_bundled, scores_alone, win_carries_over, winner_has_goal,
 }
 import ./simplify { simplify }
-import ./trees { Solution, grow_solution }
+import ./trees { Solution, are_below, grow_solution }
 
 // The steps that a blend may take, for each of its nodes and arcs.
 const blend_effort = 40
@@ -48,6 +49,8 @@ pub fn propose(
   is_start_required: Bool,
   max_steps: Int,
 ) -> Proposal {
+  proved require is_taken.size == network.scores.size
+  claim are_below(result.nodes, network.scores.size)
   proved require 0 <= start < network.scores.size
   proved require is_start_required or every node, score in network.scores {
     is_taken.get(node) != false or score <= network.scores[start]
@@ -61,6 +64,8 @@ pub fn propose(
   )
   claim result.score >= network.scores[start]
   claim if not is_start_required and network.scores[start] <= 0 { result.nodes == [start] }
+  claim never panics except [wrong_proposal, "deep recursion"]
+  claim terminates
 
   // With nothing to gain and nothing required, every further node only takes away.
   start_score = network.scores[start]
@@ -96,23 +101,37 @@ pub fn propose(
 // Merging sweeps up nodes that score 0, which would bury a hot spot in its neutral surroundings. So
 // this joins the solution's goals again, by as few of its other nodes as it readily can.
 fn trimmed(network: Network, nodes: [Int], root: Int?) -> Solution {
+  proved require are_below(nodes, network.scores.size)
+  claim are_below(result.nodes, network.scores.size)
+  claim never panics except [wrong_proposal]
+  claim terminates
+
   var is_outside = List.filled(network.scores.size, true), budget = Budget.new(0)
   for node in nodes { is_outside[node] = false }
   problem = Problem.of(network, is_outside, root)
-  start = problem.nodes.find_max_by(node => (node.is_required, node.score))
-    else panic("a solution has nodes")
+  start = problem.nodes.find_max_by(node => (node.is_required, node.score)) else wrong_proposal()
+  proof targets_are_nodes(problem.links)
   lengths = problem.links.targets.map(node => Int(not problem.nodes[node].is_goal()))
   tree = grow_solution(problem, start, edit budget, lengths)
-  solution = tree else panic("a solution is connected")
+  solution = tree else wrong_proposal()
   Solution { nodes: solution.nodes.map(node => problem.nodes[node].bundle), score: solution.score }
 }
 
-// allow(may-not-terminate): only a blend calls this again, and a blend starts no others.
+// The bound is proved, but the nodes that the search proposes are only checked.
+pub fn wrong_proposal() -> never { panic("the search proposes connected nodes, rightly scored") }
+
+// allow(deep-input): only a blend calls this again, and a blend starts no others.
 fn Search.run(edit self, take problem: Problem) {
+  proved require @is_in_range(), are_bundled(problem.nodes, @bundles.count())
+  decreases (Int(not @is_blend), 6)
+  claim @is_in_range(), @bundles.node_count == old @bundles.node_count
   claim @best.score >= old @best.score
   claim every floor: Int {
     if floor >= @best.score and (old problem).beats(floor) { is_open(@open, floor) }
   }
+
+  claim never panics except ["deep recursion"]
+  claim terminates
 
   @open_branches([problem], Int.max_value())
   while not @budget.is_spent() and @open.pop() is some(OpenBranch { branch, checkpoint }) {
@@ -121,18 +140,31 @@ fn Search.run(edit self, take problem: Problem) {
       if floor >= @best.score and (old problem).beats(floor) { is_open(@open, floor) }
     }
 
+    invariant @is_in_range(),
+      @bundles.node_count == old @bundles.node_count,
+      @is_blend == old @is_blend
+    decreases (@budget.left(), @open.size)
+
     @bundles.roll_back(checkpoint)
     @split(branch)
   }
 }
 
 fn Search.split(edit self, take branch: Branch) {
+  proved require branch.is_in_range(@bundles.count())
+  decreases (Int(not @is_blend), 5)
+  proved require @is_in_range()
+  claim @is_in_range(), @is_after(old self)
+  claim @has_spent_since(old self) or @open.size == old @open.size
   claim @best.score >= old @best.score
   claim every floor: Int {
     if floor >= @best.score and ((old branch).covers(floor) or is_open(old @open, floor)) {
       is_open(@open, floor)
     }
   }
+
+  claim never panics except ["deep recursion"]
+  claim terminates
 
   Branch { problem, upper_bound, pivot } = take branch
   if upper_bound <= @best.score { return }
@@ -143,6 +175,12 @@ fn Search.split(edit self, take branch: Branch) {
 // Bounds the problems, and opens a branch for each part that may still beat the best so far. Every
 // part gets one look even if the budget is spent, so that none is left without a bound.
 fn Search.open_branches(edit self, take problems: List<Problem>, known_bound: Int) {
+  proved require problems.size > 0,
+    every problem in problems { are_bundled(problem.nodes, @bundles.count()) }
+  decreases (Int(not @is_blend), 4)
+  proved require @is_in_range()
+  claim @is_in_range(), @is_after(old self)
+  claim @has_spent_since(old self)
   claim @best.score >= old @best.score
   claim every floor: Int {
     if is_open(old @open, floor) { is_open(@open, floor) }
@@ -153,6 +191,9 @@ fn Search.open_branches(edit self, take problems: List<Problem>, known_bound: In
       is_open(@open, floor)
     }
   }
+
+  claim never panics except ["deep recursion"]
+  claim terminates
 
   var pending = problems.map(problem => (problem, known_bound)), branches = List<Branch>()
   spec at_start = pending
@@ -170,7 +211,14 @@ fn Search.open_branches(edit self, take problems: List<Problem>, known_bound: In
       }
     }
 
+    invariant @is_in_range(), @is_after(old self), are_in_range(pending, branches, @bundles.count())
+    invariant pending.size > 0 or @has_spent_since(old self)
+    decreases (@budget.left(), pending.size)
+
+    spec before = self
+    spec pending_count = pending.size
     var parts = @parts_of(problem)
+    spec simplified = self
     spec all_parts = parts
     for at, part in take parts {
       invariant @best.score >= old @best.score, identical(@open, old @open)
@@ -182,6 +230,11 @@ fn Search.open_branches(edit self, take problems: List<Problem>, known_bound: In
               and any i in at..all_parts.size { all_parts[i].beats(floor) })
         }
       }
+
+      invariant @is_in_range(),
+        @is_after(simplified),
+        are_in_range(pending, branches, @bundles.count())
+      invariant before.budget.left() > 0 or pending.size == pending_count
 
       @bound_part(part, bound, edit pending, edit branches)
     }
@@ -202,6 +255,8 @@ fn Search.open_branches(edit self, take problems: List<Problem>, known_bound: In
       }
     }
 
+    invariant @is_in_range(), every one in sorted { one.is_in_range(@bundles.count()) }
+
     @open.push(OpenBranch { branch, checkpoint: @bundles.checkpoint() })
   }
 }
@@ -215,6 +270,13 @@ fn Search.bound_part(
   edit pending: List<(Problem, Int)>,
   edit branches: List<Branch>,
 ) {
+  proved require needs_search(part), are_bundled(part.nodes, @bundles.count())
+  proved require are_in_range(pending, branches, @bundles.count())
+  decreases (Int(not @is_blend), 3)
+  proved require @is_in_range()
+  claim @is_in_range(), @is_after(old self)
+  claim are_in_range(pending, branches, @bundles.count())
+  claim (old @budget).left() > 0 or pending.size == old pending.size
   claim @best.score >= old @best.score, identical(@open, old @open)
   claim every floor: Int {
     if is_pending(old pending, floor)
@@ -223,6 +285,9 @@ fn Search.bound_part(
       is_pending(pending, floor) or any_covers(branches, floor)
     }
   }
+
+  claim never panics except ["deep recursion"]
+  claim terminates
 
   ascent = ascend(part, root_of(part, @budget.spent), edit @budget)
   prove every floor: Int {
@@ -254,10 +319,21 @@ fn Search.bound_part(
 
 // Simplifies a problem, and returns the connected parts that still need a search, richest first.
 fn Search.parts_of(edit self, take problem: Problem) -> List<Problem> {
+  proved require are_bundled(problem.nodes, @bundles.count())
+  proved require @is_in_range()
+  claim @is_in_range(), @is_after(old self)
+  claim @has_spent_since(old self)
+  claim every part in result {
+    needs_search(part) and are_bundled(part.nodes, @bundles.count())
+  }
+
   claim @best.score >= old @best.score, identical(@open, old @open)
   claim every floor: Int {
     if floor >= @best.score and (old problem).beats(floor) { any_beats(result, floor) }
   }
+
+  claim never panics
+  claim terminates
 
   @budget.spend(problem.size())
   simplified = simplify(problem, edit @bundles)
@@ -265,14 +341,16 @@ fn Search.parts_of(edit self, take problem: Problem) -> List<Problem> {
 
   var parts = simplified.problem.parts_above(@best.score)
   spec unsorted = parts
-  spec lowest = @best.score
+  spec before = self
   parts.sort_by_int(part => -part.ceiling())
   prove every floor: Int {
     if any_beats(unsorted, floor) { any_beats(parts, floor) }
   }
 
   for at, part in parts {
-    invariant @best.score >= lowest, identical(@open, old @open)
+    invariant @best.score >= before.best.score,
+      identical(self, Search { ..before, best: @best }),
+      @is_in_range()
     invariant every i in 0..at {
       if parts[i].nodes.size == 1 { parts[i].nodes[0].score <= @best.score }
     }
@@ -298,8 +376,15 @@ fn needs_search(part: Problem) -> Bool {
 }
 
 fn Search.look_for_solution(edit self, edit problem: Problem, ascent: Ascent) {
+  proved require ascent.is_right_for(problem.nodes, problem.links), ascent.root_costs.has(0)
+  proved require are_bundled(problem.nodes, @bundles.count())
+  decreases (Int(not @is_blend), 2)
+  proved require @is_in_range()
+  claim @is_in_range(), @is_after(old self)
   claim @best.score >= old @best.score, identical(@open, old @open)
   claim identical(problem.links, old problem.links), are_alike(problem.nodes, old problem.nodes)
+  claim never panics except ["deep recursion"]
+  claim terminates
 
   root = ascent.root_costs.find(0) else panic("some root has the highest bound")
   tree = grow_solution(problem, root, edit @budget, lengths_of(problem, ascent))
@@ -312,7 +397,12 @@ fn Search.look_for_solution(edit self, edit problem: Problem, ascent: Ascent) {
 // Two good solutions each go wrong in different places, so a short search among just their nodes
 // usually beats both.
 fn Search.blend(edit self, problem: Problem, take solution: Solution) -> Solution {
+  proved require not @is_blend, are_below(solution.nodes, problem.nodes.size)
+  decreases (Int(not @is_blend), 1)
+  claim are_below(result.nodes, problem.nodes.size), @budget.is_after(old @budget)
   claim identical(self, Search { ..old self, budget: @budget })
+  claim never panics except ["deep recursion"]
+  claim terminates
 
   var is_kept = problem.nodes.map(node => node.is_favored or node.is_goal())
   for node in solution.nodes { is_kept[node] = true }
@@ -330,5 +420,9 @@ fn Search.blend(edit self, problem: Problem, take solution: Solution) -> Solutio
 }
 
 fn Search.offer(edit self, take bundles: List<Int>, score: Int) {
+  proved require @is_in_range(), are_below(bundles, @bundles.count())
+  claim @is_in_range(), identical(self, Search { ..old self, best: @best })
+  claim @best.score == max(score, old @best.score)
+
   if score > @best.score { @best = Solution { nodes: @bundles.unpack(bundles), score } }
 }

@@ -302,44 +302,6 @@ spec fn labels_each(labels: [Int?], is_kept: [Bool], count: Int) -> Bool {
 
 // ### From the caller's network
 
-proof fn sums_as_set(members: [Int], count: Int, weight: fn(Int) -> Int) {
-  require is_ascending(members), every member in members { 0 <= member < count }
-  decreases members.size
-  claim members.sum(weight)
-    == range_list(0, count).sum(at => if members.has(at) { weight(at) } else { 0 })
-
-  if members.last() is some(last) {
-    rest = members[..members.size - 1]
-    sums_as_set(rest, count, weight)
-    prove not rest.has(last), every at in 0..count { at == last or members.has(at) == rest.has(at) }
-    sum_differs_at(
-      range_list(0, count),
-      last,
-      at => if members.has(at) { weight(at) } else { 0 },
-      at => if rest.has(at) { weight(at) } else { 0 },
-    )
-  }
-}
-
-// These nodes could be chosen as a patch, and score more than the floor.
-pub spec fn is_rival(
-  network: Network,
-  is_taken: [Bool],
-  root: Int?,
-  nodes: [Int],
-  floor: Int,
-) -> Bool {
-  is_node_set(network.scores, nodes)
-    and is_connected(network.edges, nodes)
-    and (every node in nodes { is_taken.get(node) == false })
-    and (if root is some(node) { nodes.has(node) })
-    and total(network.scores, nodes) > floor
-}
-
-pub spec fn has_rival(network: Network, is_taken: [Bool], root: Int?, floor: Int) -> Bool {
-  any nodes: List<Int> { is_rival(network, is_taken, root, nodes, floor) }
-}
-
 spec fn stand_for(nodes: [Node], links: Links, network: Network, root: Int?) -> Bool {
   nodes.size == network.scores.size == links.node_count()
     and (every at, node in nodes {

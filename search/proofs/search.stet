@@ -66,3 +66,33 @@ proof fn losses_only_take_away(network: Network, is_taken: [Bool], nodes: [Int],
       == network.scores[nodes[0]] + total(network.scores, nodes[1..])
   }
 }
+
+// ### Why it ends without a panic
+
+spec fn Branch.is_in_range(self, bundle_count: Int) -> Bool {
+  0 <= @pivot < @problem.nodes.size and are_bundled(@problem.nodes, bundle_count)
+}
+
+spec fn are_in_range(pending: [(Problem, Int)], branches: [Branch], bundle_count: Int) -> Bool {
+  (every one in pending { are_bundled(one.0.nodes, bundle_count) })
+    and every branch in branches { branch.is_in_range(bundle_count) }
+}
+
+// Rolling back to a branch's checkpoint keeps its bundles, and those of the branches below it.
+spec fn Search.is_in_range(self) -> Bool {
+  are_below(@best.nodes, @bundles.node_count) and every j, one in @open {
+    @bundles.node_count + one.checkpoint <= @bundles.count()
+      and one.branch.is_in_range(@bundles.node_count + one.checkpoint)
+      and every i in 0..j { @open[i].checkpoint <= one.checkpoint }
+  }
+}
+
+spec fn Search.is_after(self, earlier: Search) -> Bool {
+  @is_blend == earlier.is_blend
+    and @budget.is_after(earlier.budget)
+    and @bundles.extends(earlier.bundles)
+}
+
+spec fn Search.has_spent_since(self, earlier: Search) -> Bool {
+  @budget.left() < earlier.budget.left() or @budget.left() == 0
+}
