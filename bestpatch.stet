@@ -34,13 +34,18 @@ pub fn find_patch(graph: Network, options: Options = Options {}) -> Patch? fails
     first.is_sound(graph) and is_fit_to_lead(graph, options, first)
   }
 
-  claim never panics except [search.wrong_proposal, "deep recursion"]
-  claim terminates
-
   // No connected set that has the node to be included scores more than the bound.
   claim if succeeds and result is some(first) {
     is_bound(graph, options.must_include, [], first.upper_bound)
   }
+
+  // So nothing beats a patch that's called best.
+  claim if succeeds and result is some(first) and first.is_best() {
+    is_bound(graph, options.must_include, [], first.score)
+  }
+
+  claim never panics except [search.wrong_proposal, "deep recursion"]
+  claim terminates
 
   var found = find_patches(graph, 1, options)
   found.pop()
@@ -58,10 +63,6 @@ pub fn find_patches(graph: Network, count: Int, options: Options = Options {}) -
     every at in 1..result.size { is_fit_to_follow(graph, result[at]) }
   }
 
-  // It ends, and only panics if the search fails its own check. The recursion is two levels deep.
-  claim never panics except [search.wrong_proposal, "deep recursion"]
-  claim terminates
-
   // No connected set that could have been chosen in a patch's place scores more than its bound.
   claim if succeeds { are_bounded(graph, options, result) }
 
@@ -71,6 +72,10 @@ pub fn find_patches(graph: Network, count: Int, options: Options = Options {}) -
   claim if succeeds and result.size < count {
     every node, score in graph.scores { score <= 0 or is_in_any(result, node) }
   }
+
+  // It ends, and only panics if the search fails its own check. The recursion is two levels deep.
+  claim never panics except [search.wrong_proposal, "deep recursion"]
+  claim terminates
 
   if options.must_include is some(node) and not 0 <= node < graph.scores.size {
     fail NoSuchNode { node }

@@ -257,7 +257,9 @@ pub fn Problem.without(self, node: Int) -> Problem {
   }
 
   // A dropped node only loses its edges, and `simplify` does the rest.
-  links = @links.filter_edges((from, to, _) => not is_dropped[from] and not is_dropped[to])
+  links = @links.filter_edges(
+    (from, to, _) => is_dropped.get(from) == false and is_dropped.get(to) == false
+  )
   prove every a in 0..@nodes.size {
     every b in 0..@nodes.size {
       links.joins(a, b) == (@links.joins(a, b) and not is_dropped[a] and not is_dropped[b])

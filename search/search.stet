@@ -358,7 +358,7 @@ fn Search.parts_of(edit self, take problem: Problem) -> List<Problem> {
     if part.nodes is [node] { @offer([node.bundle], node.score) }
   }
 
-  // A part with no goal can't beat the single node that the search started with.
+  // A part with no goal gains nothing, and the search started with a patch that does.
   prove every floor: Int {
     every part in parts {
       if floor >= @best.score and part.beats(floor) { needs_search(part) }

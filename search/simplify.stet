@@ -1,8 +1,8 @@
 // Shrinks a problem by merging adjacent gains and discarding dead ends.
 //
 // The best solution is then either a solution of the smaller problem, or a lone node that was met
-// on the way. The exception is when nothing is required and nothing gains, so the search has to
-// start out with a patch that's as good as any single node.
+// on the way. The exception is when nothing is required and nothing gains, which is answered
+// without a search.
 
 part proofs/simplify
 
