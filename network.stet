@@ -134,7 +134,5 @@ internal proof fn total_fits(network: Network, nodes: [Int]) {
 
   scores = network.scores
   sums_as_set(nodes, scores.size, node => score_of(scores, node))
-  prove magnitude(scores)
-    == range_list(0, scores.size).sum(node => max(scores[node], -scores[node]))
   prove total(scores, nodes) <= magnitude(scores), total(scores, nodes) + magnitude(scores) >= 0
 }

@@ -55,12 +55,10 @@ internal fn needed_nodes(network: Network, nodes: [Int]) -> List<Bool> {
   var is_kept = List.filled(count, false)
   var groups = Groups { sets: UnionFind.new(), reaches: List.filled(count, Int(nodes.size)) }
   for at, node in reverse nodes {
-    invariant is_kept.size == count, groups.reaches.size == count
     invariant every other in 0..count {
       if is_kept[other] { at <= positions[other] < nodes.size }
     }
 
-    invariant every i in at..nodes.size { is_kept[nodes[i]] or network.scores[nodes[i]] == 0 }
     invariant groups.is_right(network.neighbors, is_kept, positions)
     invariant every i in max(at, 1)..nodes.size {
       if is_kept[nodes[i]] and network.scores[nodes[i]] == 0 {
@@ -79,16 +77,8 @@ internal fn needed_nodes(network: Network, nodes: [Int]) -> List<Bool> {
       finds_stranded(groups, network.neighbors, is_kept, positions, node)
     }
 
-    spec before = is_kept
     groups.add(node, neighbors, is_kept, positions)
     is_kept[node] = true
-    prove every i in max(at, 1)..nodes.size {
-      if is_kept[nodes[i]] and network.scores[nodes[i]] == 0 {
-        strands_some(network.neighbors, is_kept, positions, nodes[i])
-      }
-    } by {
-      stays_stranded(network.neighbors, before, positions, nodes[i], node)
-    }
   }
 
   is_kept
@@ -120,10 +110,7 @@ fn Groups.add(edit self, node: Int, neighbors: [Int], is_kept: [Bool], positions
   claim @extends(old self)
   claim every other in neighbors { @covers(node, other, is_kept, positions) }
 
-  for at, neighbor in neighbors {
-    invariant @extends(old self)
-    invariant every i in 0..at { @covers(node, neighbors[i], is_kept, positions) }
-
+  for neighbor in neighbors {
     @touch(node, positions[neighbor])
     if is_kept[neighbor] { @join(node, neighbor) }
   }

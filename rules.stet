@@ -118,7 +118,6 @@ pub proof fn sums_as_set(members: [Int], count: Int, weight: fn(Int) -> Int) {
   if members.last() is some(last) {
     rest = members[..members.size - 1]
     sums_as_set(rest, count, weight)
-    prove not rest.has(last), every at in 0..count { at == last or members.has(at) == rest.has(at) }
     sum_differs_at(
       range_list(0, count),
       last,

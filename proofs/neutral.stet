@@ -89,28 +89,6 @@ proof fn finds_stranded(
   }
 }
 
-proof fn stays_stranded(
-  neighbors: [List<Int>],
-  is_kept: [Bool],
-  positions: [Int],
-  node: Int,
-  added: Int,
-) {
-  require neighbors.size == is_kept.size == positions.size,
-    0 <= node < neighbors.size,
-    0 <= added < neighbors.size
-  claim if strands_some(neighbors, is_kept, positions, node)
-      and positions[added] <= positions[node] {
-    strands_some(neighbors, is_kept.with_item_at(added, true), positions, node)
-  }
-
-  prove every side: NodeSet {
-    if strands(neighbors, is_kept, positions, node, side) and positions[added] <= positions[node] {
-      strands(neighbors, is_kept.with_item_at(added, true), positions, node, side)
-    }
-  }
-}
-
 // Takes a side that's cut off in the neighbor lists, and shows that the caller's edges don't cross
 // it.
 internal proof fn cut_off_falls_apart(
@@ -134,5 +112,4 @@ internal proof fn cut_off_falls_apart(
 
   others = nodes.filter(other => other != node)
   prove not is_crossed(network.edges, others, side)
-  prove others.has(seed), any other in others { side.has(other) }
 }

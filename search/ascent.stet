@@ -189,15 +189,12 @@ fn Climb.widen(edit self, problem: Problem, goal: Int, last_size: Int) -> Ending
       @region.is_scanned(links, @arc_costs, scanned),
       @region.has_payers_inside()
     invariant are_costs(@funds, count), @region.is_paid_for(old @funds, @funds)
-    invariant identical(self, Climb { ..old self, region: @region, funds: @funds })
     decreases count - @region.members.size
 
-    spec size_before = @region.members.size
     while @region.members.get(scanned) is some(node) {
       invariant @region.is_sound(count),
         @region.is_scanned(links, @arc_costs, scanned),
         @region.has_payers_inside()
-      invariant @region.is_paid_for(old @funds, @funds), @region.members.size >= size_before
       decreases count - scanned
 
       match @statuses[node] {
@@ -207,10 +204,7 @@ fn Climb.widen(edit self, problem: Problem, goal: Int, last_size: Int) -> Ending
         :idle => {}
       }
 
-      spec unscanned = @region
       @region.scan(problem, @arc_costs, node)
-      proof stays_scanned(unscanned, @region, links, @arc_costs, scanned)
-      proof stays_paid_for(unscanned, @region, old @funds, @funds)
       scanned += 1
     }
 
@@ -220,12 +214,10 @@ fn Climb.widen(edit self, problem: Problem, goal: Int, last_size: Int) -> Ending
     has_grown = @region.radius > 0 and @region.size > last_size.saturating_add(last_size / 2)
     if has_grown and distance > @region.radius { return :paused }
     has_funds = @region.pay_to_reach(distance, edit @funds, proof_only(old @funds))
-    prove @region.is_scanned(links, @arc_costs, scanned)
     if not has_funds { return :spent }
     spec widened = @region
     @region.admit(next)
     proof stays_scanned(widened, @region, links, @arc_costs, scanned)
-    proof stays_paid_for(widened, @region, old @funds, @funds)
   }
 }
 
@@ -259,14 +251,12 @@ fn Region.pay_to_reach(
 
     payment = min(distance - @radius, funds[payer])
     spec before = funds
-    spec narrower = self
     @radius += payment
     funds[payer] -= payment
     prove every set: NodeSet {
       @is_met_within(set, missed(at_start, set) - missed(funds, set))
     } by {
       payment_is_missed(before, payer, payment, set)
-      prove narrower.is_met_within(set, missed(at_start, set) - missed(before, set))
     }
 
     if funds[payer] > 0 { return true }
@@ -373,12 +363,6 @@ fn Climb.retire(edit self, goal: Int, ending: Ending) {
   var pending: List<Int> = [goal]
   while pending.pop() is some(node) {
     invariant @queues_only(@funds.size), every other in pending { 0 <= other < @funds.size }
-    invariant identical(self, Climb {
-      ..old self,
-      statuses: @statuses,
-      waiters: @waiters,
-      turns: @turns,
-    })
 
     decreases pending.size + @waiters.sum(others => others.size)
 
@@ -465,10 +449,6 @@ fn Region.scan(edit self, problem: Problem, arc_costs: [Int], node: Int) {
   neighbors = problem.links.successors(node)
   @size = @size.saturating_add(1 + neighbors.size)
   for at, neighbor in neighbors {
-    invariant @is_sound(problem.nodes.size),
-      @extends(old self),
-      @is_relaxed(links, arc_costs, node, at)
-
     if @is_member[neighbor] { continue }
     cost = arc_costs[first_arc + at]
     if cost == 0 {
@@ -487,7 +467,6 @@ inline fn Region.approach(edit self, node: Int, distance: Int) {
 
   @distances[node] = distance
   @border.push((distance, node), comes_first)
-  prove every entry in old @border.items() { @border.items().has(entry) }
 }
 
 // The node that's next to join. It stays on the border until it has.
@@ -502,7 +481,6 @@ fn Region.nearest(edit self) -> Int? {
   claim terminates
 
   while @border.peek() is some((_, node)) {
-    invariant @is_sound(@distances.size)
     decreases @border.items().size
 
     prove is_minimum(@border.items()[0], @border.items(), comes_first)

@@ -26,7 +26,6 @@ pub fn Bundles.unpack(self, take pending: List<Int>) -> List<Int> {
   var nodes = List<Int>()
   while pending.pop() is some(bundle) {
     invariant every other in pending { 0 <= other < @count() }
-    invariant every node in nodes { 0 <= node < @node_count }
     decreases pending.sum(other => @weight(other))
 
     if bundle < @node_count {

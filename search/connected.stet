@@ -42,8 +42,6 @@ pub spec fn changed(set: NodeSet, count: Int, node: Int, is_in: Bool) -> NodeSet
 pub proof fn keeps_to_one_side(links: Links, set: NodeSet, side: NodeSet) {
   require is_joined_up(links, set)
   claim if is_sealed(links, set, side) { is_on_one_side(links.node_count(), set, side) }
-
-  unfold is_joined_up(links, set)
 }
 
 pub proof fn is_alone(links: Links, set: NodeSet, node: Int) {
@@ -74,10 +72,7 @@ pub proof fn needs_no_dead_end(links: Links, set: NodeSet, end: Int) {
   } by {
     wider = changed(side, count, end, side.has(neighbor))
     prove is_sealed(links, set, wider)
-    keeps_to_one_side(links, set, wider)
   }
-
-  unfold is_joined_up(links, rest)
 }
 
 pub proof fn may_take_neighbor(links: Links, set: NodeSet, added: Int, neighbor: Int) {
@@ -89,16 +84,6 @@ pub proof fn may_take_neighbor(links: Links, set: NodeSet, added: Int, neighbor:
   spec count = links.node_count()
   spec more = changed(set, count, added, true)
   claim is_joined_up(links, more)
-
-  prove every side: NodeSet {
-    if is_sealed(links, more, side) { is_on_one_side(count, more, side) }
-  } by {
-    prove is_sealed(links, set, side)
-    keeps_to_one_side(links, set, side)
-    prove side.has(added) == side.has(neighbor)
-  }
-
-  unfold is_joined_up(links, more)
 }
 
 // The other links have every edge between two of the set's nodes.
@@ -113,13 +98,4 @@ pub spec fn keeps_edges(before: Links, after: Links, set: NodeSet) -> Bool {
 pub proof fn needs_only_its_edges(before: Links, after: Links, set: NodeSet) {
   require is_joined_up(before, set), keeps_edges(before, after, set)
   claim is_joined_up(after, set)
-
-  prove every side: NodeSet {
-    if is_sealed(after, set, side) { is_on_one_side(after.node_count(), set, side) }
-  } by {
-    prove is_sealed(before, set, side)
-    keeps_to_one_side(before, set, side)
-  }
-
-  unfold is_joined_up(after, set)
 }

@@ -28,13 +28,7 @@ pub fn Groups.new(take labels: List<Int?>, count: Size) -> Groups {
 
   var first = List.filled(count, Int(labels.size)), next = List.filled(labels.size, 0)
   for node, label in reverse labels {
-    invariant first.size == count, next.size == labels.size
     invariant every group in 0..count { is_next_member(labels, group, node, first[group]) }
-    invariant every later in node..labels.size {
-      if labels[later] is some(group) {
-        0 <= group < count and is_next_member(labels, group, later + 1, next[later])
-      }
-    }
 
     if label is some(group) { next[node] = replace(edit first[group], node) }
   }
@@ -55,11 +49,6 @@ pub fn Groups.list_members(self, group: Int, edit members: List<Int>) {
   var node = @first[group]
   while node < @labels.size {
     invariant 0 <= node <= @labels.size, node == @labels.size or @labels[node] == group
-    invariant is_ascending(members),
-      every member in members { 0 <= member < node and @labels[member] == group }
-    invariant every earlier in 0..node {
-      if @labels[earlier] == group { members.has(earlier) }
-    }
 
     decreases @labels.size - node
 

@@ -56,19 +56,7 @@ fn Links.add_node(edit self, neighbors: [Int]) {
   claim never panics
   claim terminates
 
-  for at, neighbor in neighbors {
-    invariant @targets.size == old @targets.size + at, @starts == old @starts
-    invariant every arc in 0..@targets.size {
-      @targets[arc]
-        == if arc < old @targets.size {
-          Int((old @targets)[arc])
-        } else {
-          neighbors[arc - old @targets.size]
-        }
-    }
-
-    @targets.push(u32(neighbor))
-  }
+  for neighbor in neighbors { @targets.push(u32(neighbor)) }
 
   @starts.push(@targets.size)
 }
@@ -114,7 +102,6 @@ pub fn Links.contracted(self, groups: Groups) -> Links {
   var merged = Links {}, members = List<Int>(), neighbors = List<Int>()
   for group in 0..groups.count() {
     invariant merged.node_count() == group
-    invariant every earlier in 0..group { @is_row_of(merged.row(earlier), groups.labels, earlier) }
 
     @list_neighbors(groups, group, edit members, edit neighbors)
     merged.add_node(neighbors)
@@ -143,14 +130,8 @@ inline fn Links.list_neighbors(
     }
 
     for at, neighbor in @successors(node) {
-      invariant every other in neighbors { other != group and @touch(groups.labels, group, other) }
-      invariant every i in 0..done {
-        are_listed(@row(members[i]), groups.labels, group, neighbors)
-      }
-
       invariant are_listed(@row(node)[..at], groups.labels, group, neighbors)
 
-      prove @joins(node, neighbor)
       if groups.labels[neighbor] is some(other) and other != group { neighbors.push(other) }
     }
   }
@@ -171,22 +152,10 @@ pub fn Links.components(self) -> Groups {
 
   var sets = UnionFind.new(), labels = List<Int?>()
   for node in 0..@node_count() {
-    invariant every a in 0..node {
-      every b in @row(a) {
-        if b < a { sets.smallest_in_set(a) == sets.smallest_in_set(b) }
-      }
-    }
-
-    for at, other in @successors(node) {
+    for other in @successors(node) {
       invariant every a in 0..node {
         every b in @row(a) {
           if b < a { sets.smallest_in_set(a) == sets.smallest_in_set(b) }
-        }
-      }
-
-      invariant every i in 0..at {
-        if @row(node)[i] < node {
-          sets.smallest_in_set(node) == sets.smallest_in_set(@row(node)[i])
         }
       }
 
@@ -218,17 +187,12 @@ pub fn Links.among(self, members: [Int], positions: [Int]) -> Links {
   var part = Links {}, neighbors = List<Int>()
   for done, node in members {
     invariant part.node_count() == done
-    invariant every i in 0..done { is_renumbering(part.row(i), @row(members[i]), positions) }
 
     neighbors.clear()
     for at, neighbor in @successors(node) {
       invariant is_renumbering(neighbors, @row(node)[..at], positions)
 
       neighbors.push(positions[neighbor])
-    }
-
-    prove every at in 0..neighbors.size {
-      members.has(@row(node)[at]) and 0 <= neighbors[at] < members.size
     }
 
     part.add_node(neighbors)

@@ -85,10 +85,6 @@ pub fn Problem.of(network: Network, is_taken: [Bool], root: Int?) -> Problem {
   // Restricting it also puts the neighbors in order.
   links = Links.of_lists(network.neighbors)
   is_free = is_taken.map(taken => not taken)
-  proof has_two_way_lists(network)
-  prove stand_for(nodes, links, network, root)
-  prove size_of(nodes) == magnitude(network.scores)
-  proof unfold fit(nodes)
   problem = restrict(nodes, links, is_free)
   prove every floor: Int {
     every rival: List<Int> {
@@ -98,7 +94,6 @@ pub fn Problem.of(network: Network, is_taken: [Bool], root: Int?) -> Problem {
     }
   } by {
     rival_wins(network, is_taken, root, rival, floor, nodes, links)
-    prove is_within(nodes_where(nodes.size, at => rival.has(at)), nodes.size, is_free)
   }
 
   problem
@@ -112,12 +107,10 @@ pub fn Problem.ceiling(self) -> Int {
   claim result == ceiling_of(@nodes), result > Int.min_value()
   claim never panics
 
-  proof unfold fit(@nodes)
   var ceiling = 0
   for at, node in @nodes {
     invariant ceiling == ceiling_of(@nodes[..at]), max(ceiling, -ceiling) <= size_of(@nodes[..at])
 
-    prove size_of(@nodes[..at + 1]) <= size_of(@nodes)
     ceiling += node.ceiling()
   }
 
@@ -133,7 +126,6 @@ pub fn Problem.favor(edit self, solution: [Int]) {
 
   for edit node in @nodes { node.is_favored = false }
   for node in solution { @nodes[node].is_favored = true }
-  proof same_scores_fit(@nodes, old @nodes)
 }
 
 // Adds a dead end to its neighbor, if it's worth having, and leaves it with nothing.
@@ -147,12 +139,9 @@ pub inline fn Problem.fold(edit self, at: Int, neighbor: Int, edit bundles: Bund
   claim are_bundled(@nodes, bundles.count()), bundles.extends(old bundles)
   claim never panics
 
-  proof unfold fit(@nodes)
   end = @nodes[at]
   @nodes[at] = Node { ..end, score: 0, is_required: false }
-  proof node_is_within_size(@nodes, neighbor)
   if end.is_goal() { @nodes[neighbor].absorb(end, edit bundles) }
-  proof unfold fit(@nodes)
 }
 
 // The problem on just these nodes. Each has its position in this problem as its bundle.
@@ -220,14 +209,6 @@ pub fn Problem.requiring(take self, node: Int) -> Problem {
   claim terminates
 
   @nodes[node].is_required = true
-  proof same_scores_fit(@nodes, old @nodes)
-  prove every floor: Int {
-    every set: NodeSet {
-      if set.has(node) and (old self).is_won_by(set, floor) { @beats(floor) }
-    }
-  } by {
-    win_carries_over(old self, self, set, floor)
-  }
 
   self
 }
@@ -246,14 +227,7 @@ pub fn Problem.without(self, node: Int) -> Problem {
   var is_dropped = List.filled(@nodes.size, false)
   is_dropped[node] = true
   if @nodes[node].is_wanted() {
-    for neighbor in @links.successors(node) {
-      invariant is_dropped.size == @nodes.size,
-        every at in 0..is_dropped.size {
-          if is_dropped[at] { at == node or @links.joins(node, at) }
-        }
-
-      is_dropped[neighbor] = true
-    }
+    for neighbor in @links.successors(node) { is_dropped[neighbor] = true }
   }
 
   // A dropped node only loses its edges, and `simplify` does the rest.
@@ -266,7 +240,6 @@ pub fn Problem.without(self, node: Int) -> Problem {
     }
   }
 
-  proof selection_is_simple(@links, links)
   lacking = Problem { nodes: @nodes, links }
   prove every floor: Int {
     every set: NodeSet {
@@ -295,8 +268,6 @@ pub fn Problem.parts_above(self, floor: Int) -> List<Problem> {
   required_count = @required_count()
   var parts = List<Problem>(), members = List<Int>(), positions = List.filled(@nodes.size, 0)
   for component in 0..components.count() {
-    invariant positions.size == @nodes.size,
-      every part in parts { has_bundles_of(part.nodes, @nodes) }
     invariant every higher: Int {
       every earlier in 0..component {
         if higher >= floor and @beats_in(components.labels, earlier, higher) {
@@ -349,8 +320,6 @@ inline fn Problem.may_beat(self, members: [Int], required_count: Int, floor: Int
 
   var required = 0, ceiling = 0
   for at, node in members {
-    invariant 0 <= required <= at,
-      required == members[..at].sum(other => required_at(@nodes, other))
     invariant ceiling == members[..at].sum(other => ceiling_at(@nodes, other))
 
     proof part_fits(@nodes, members[..at + 1])
@@ -386,8 +355,6 @@ fn Problem.part(self, members: [Int], edit positions: [Int]) -> Problem {
 
   nodes = members.map(node => @nodes[node])
   proof part_fits(@nodes, members)
-  prove size_of(nodes) == members.sum(at => size_at(@nodes, at))
-  proof unfold fit(nodes)
   part = Problem { nodes, links: @links.among(members, positions) }
   prove every floor: Int {
     every set: NodeSet {

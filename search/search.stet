@@ -135,7 +135,6 @@ fn Search.run(edit self, take problem: Problem) {
 
   @open_branches([problem], Int.max_value())
   while not @budget.is_spent() and @open.pop() is some(OpenBranch { branch, checkpoint }) {
-    invariant @best.score >= old @best.score
     invariant every floor: Int {
       if floor >= @best.score and (old problem).beats(floor) { is_open(@open, floor) }
     }
@@ -204,7 +203,6 @@ fn Search.open_branches(edit self, take problems: List<Problem>, known_bound: In
   }
 
   while pending.pop() is some((problem, bound)) {
-    invariant @best.score >= old @best.score, identical(@open, old @open)
     invariant every floor: Int {
       if floor >= @best.score and is_pending(at_start, floor) {
         is_pending(pending, floor) or any_covers(branches, floor)
@@ -221,7 +219,6 @@ fn Search.open_branches(edit self, take problems: List<Problem>, known_bound: In
     spec simplified = self
     spec all_parts = parts
     for at, part in take parts {
-      invariant @best.score >= old @best.score, identical(@open, old @open)
       invariant every floor: Int {
         if floor >= @best.score and is_pending(at_start, floor) {
           is_pending(pending, floor)
@@ -340,20 +337,13 @@ fn Search.parts_of(edit self, take problem: Problem) -> List<Problem> {
   if simplified.best_lone_node is some(node) { @offer([node.bundle], node.score) }
 
   var parts = simplified.problem.parts_above(@best.score)
-  spec unsorted = parts
   spec before = self
   parts.sort_by_int(part => -part.ceiling())
-  prove every floor: Int {
-    if any_beats(unsorted, floor) { any_beats(parts, floor) }
-  }
 
-  for at, part in parts {
+  for part in parts {
     invariant @best.score >= before.best.score,
       identical(self, Search { ..before, best: @best }),
       @is_in_range()
-    invariant every i in 0..at {
-      if parts[i].nodes.size == 1 { parts[i].nodes[0].score <= @best.score }
-    }
 
     if part.nodes is [node] { @offer([node.bundle], node.score) }
   }

@@ -34,11 +34,6 @@ pub fn simplify(take problem: Problem, edit bundles: Bundles) -> Simplified {
 
   var best_lone_node: Node? = none
   loop {
-    invariant every floor: Int {
-      if (old problem).beats(floor) { problem.beats(floor) or lone_beats(best_lone_node, floor) }
-    }
-
-    invariant bundles.extends(old bundles), are_in(bundles, problem, best_lone_node)
     decreases problem.size()
 
     size_before = problem.size()
@@ -172,8 +167,6 @@ inline fn note_lone_node(problem: Problem, at: Int, required_count: Int, edit be
 
   end = problem.nodes[at]
   is_solution = required_count == Int(end.is_required)
-  prove problem.nodes.with_item_at(at, Node { score: 0, bundle: 0 }).count(node => node.is_required)
-    == required_count - Int(end.is_required)
   if is_solution and (best is not some(other) or end.score > other.score) { best = end }
 }
 
@@ -216,14 +209,13 @@ fn merged(problem: Problem, is_gone: [Bool], edit bundles: Bundles) -> Problem {
     invariant nodes.size <= at, size_of(nodes) <= size_of(problem.nodes[..at])
     invariant bundles.extends(old bundles), are_bundled(nodes, bundles.count())
 
-    prove size_of(problem.nodes[..at + 1]) <= Int.max_value() by { unfold fit(problem.nodes) }
+    prove size_of(problem.nodes[..at + 1]) <= Int.max_value()
     spec so_far = nodes
     var label: Int? = none
     if not is_gone[at] {
       root = sets.find(at)
       if root < at and labels[root] is some(group) {
         label = group
-        proof node_is_within_size(nodes, group)
         nodes[group].absorb(node, edit bundles)
       } else {
         label = nodes.size
@@ -235,7 +227,6 @@ fn merged(problem: Problem, is_gone: [Bool], edit bundles: Bundles) -> Problem {
     labels.push(label)
   }
 
-  proof smaller_fit(nodes, problem.nodes)
   groups = Groups.new(labels, nodes.size)
   smaller = Problem.new(nodes, problem.links.contracted(groups))
   prove every floor: Int {
@@ -255,13 +246,6 @@ fn stretches(problem: Problem, is_gone: [Bool]) -> List<Bool> {
 
   var flags = List<Bool>()
   for at, node in problem.nodes {
-    invariant flags.size == at,
-      every i in 0..at {
-        if flags[i] {
-          not problem.nodes[i].is_wanted() and degree_left(problem.links, is_gone, i) == 2
-        }
-      }
-
     flags.push(not node.is_wanted() and count_left(problem.links, is_gone, at) == 2)
   }
 
@@ -278,7 +262,6 @@ inline fn count_left(links: Links, is_gone: [Bool], node: Int) -> Int {
     count += Int(not is_gone[other])
   }
 
-  proof unfold degree_left(links, is_gone, node)
   count
 }
 
@@ -295,14 +278,9 @@ fn sets_to_merge(problem: Problem, is_gone: [Bool], is_on_stretch: [Bool]) -> Un
 
     if is_gone[at] { continue }
     for other in problem.links.successors(at) {
-      invariant are_sets_tied(problem, is_gone, is_on_stretch, sets)
-
       if other > at or is_gone[other] { continue }
       are_wanted = node.is_wanted() and problem.nodes[other].is_wanted()
-      if are_wanted or (is_on_stretch[at] and is_on_stretch[other]) {
-        prove may_merge(problem, is_gone, is_on_stretch, at, other)
-        _ = sets.union(at, other)
-      }
+      if are_wanted or (is_on_stretch[at] and is_on_stretch[other]) { _ = sets.union(at, other) }
     }
   }
 

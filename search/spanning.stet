@@ -104,30 +104,10 @@ proof fn grows_to_span(links: Links, set: NodeSet, tree: Spanning) {
       ranks: tree.ranks.with_item_at(node, tree.rank(links.row(node)[slot]) + 1),
     }
 
-    prove every other in 0..count {
-      if tree.is_child(other) { larger.parent(links, other) == tree.parent(links, other) }
-    }
-
-    prove larger.is_tree(links)
-    count_differs_at(
-      range_list(0, count),
-      node,
-      other => not larger.set.has(other),
-      other => not tree.set.has(other),
-    )
     grows_to_span(links, set, larger)
   }
 
-  if not is_spanned(links, set, tree.root) {
-    prove every a in 0..count {
-      every b in links.row(a) {
-        if set.has(a) and tree.set.has(b) { tree.set.has(a) }
-      }
-    }
-
-    prove is_sealed(links, set, tree.set)
-    keeps_to_one_side(links, set, tree.set)
-  }
+  if not is_spanned(links, set, tree.root) { prove is_sealed(links, set, tree.set) }
 }
 
 proof fn is_on_side_of_root(links: Links, tree: Spanning, other: Links, side: NodeSet, node: Int) {
@@ -137,7 +117,6 @@ proof fn is_on_side_of_root(links: Links, tree: Spanning, other: Links, side: No
   claim side.has(node) == side.has(tree.root)
 
   if node != tree.root {
-    prove other.joins(node, tree.parent(links, node))
     is_on_side_of_root(links, tree, other, side, tree.parent(links, node))
   }
 }
@@ -162,8 +141,6 @@ pub proof fn tree_is_joined_up(links: Links, tree: Spanning, other: Links) {
   } by {
     is_on_side_of_root(links, tree, other, side, node)
   }
-
-  unfold is_joined_up(other, tree.set)
 }
 
 // Going down an arc lowers the height by no more than the child's weight.
@@ -192,11 +169,6 @@ pub proof fn descent_is_covered(
     <= range_list(0, weights.size).sum(other => weights[other])
 
   descent_is_covered_above(links, tree, heights, weights, node)
-  sum_le(
-    range_list(0, weights.size),
-    other => if tree.rank(other) <= tree.rank(node) { weights[other] } else { 0 },
-    other => weights[other],
-  )
 }
 
 spec fn weight_up_to(tree: Spanning, weights: [Int], rank: Int) -> Int {

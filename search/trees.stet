@@ -102,7 +102,6 @@ fn best_subtree(problem: Problem, tree: Tree) -> Solution {
   // Each node becomes the best limb that hangs from it. Its total is then moved up to its parent,
   // so that no score is counted in two of these.
   var limbs = copy problem.nodes, totals = problem.nodes.map(node => node.score)
-  prove magnitude(totals) <= Int.max_value() by { unfold fit(problem.nodes) }
   for node in reverse tree.order[1..] {
     invariant limbs.size == problem.nodes.size,
       totals.size == limbs.size,
@@ -111,7 +110,6 @@ fn best_subtree(problem: Problem, tree: Tree) -> Solution {
     limbs[node].score = replace(edit totals[node], 0)
     if limbs[node].is_goal() {
       parent = tree.parents[node]
-      prove max(totals[parent], -totals[parent]) <= magnitude(totals)
       totals[parent] += limbs[node].score
       limbs[parent].is_required |= limbs[node].is_required
     }
@@ -126,8 +124,6 @@ fn best_subtree(problem: Problem, tree: Tree) -> Solution {
   var nodes: List<Int> = [top], is_kept = List.filled(limbs.size, false)
   is_kept[top] = true
   for node in tree.order[1..] {
-    invariant is_kept.size == limbs.size, are_below(nodes, limbs.size)
-
     if is_kept[tree.parents[node]] and limbs[node].is_goal() {
       is_kept[node] = true
       nodes.push(node)

@@ -55,9 +55,6 @@ pub spec fn names_a_required(nodes: [Node], root: Int?) -> Bool {
 pub proof fn ascent_carries_over(ascent: Ascent, before: [Node], after: [Node], links: Links) {
   require ascent.is_right_for(before, links), are_alike(after, before)
   claim ascent.is_right_for(after, links)
-
-  prove every set: NodeSet { score(after, set) == score(before, set) }
-  prove every set: NodeSet { has_required(after, set) == has_required(before, set) }
 }
 
 pub spec fn Ascent.has_tree(self, problem: Problem, floor: Int) -> Bool {
@@ -73,10 +70,10 @@ pub proof fn winner_has_tree(problem: Problem, ascent: Ascent, floor: Int) {
   claim ascent.has_tree(problem, floor)
 
   links = problem.links
-  unfold problem.beats(floor)
   prove every set: NodeSet {
     if problem.is_won_by(set, floor) { ascent.has_tree(problem, floor) }
   } by {
+    // A winner has a goal, and so it has a node that may be the root.
     winner_has_goal(problem, set, floor)
     prove every root in 0..problem.nodes.size {
       if set.has(root) and ascent.root_costs[root] is not none { ascent.has_tree(problem, floor) }
@@ -88,9 +85,7 @@ pub proof fn winner_has_tree(problem: Problem, ascent: Ascent, floor: Int) {
           problem.is_won_by(tree.set, floor)
         }
       } by {
-        prove has_branches(links, tree, links)
         tree_is_joined_up(links, tree, links)
-        prove score(problem.nodes, tree.set) == score(problem.nodes, set)
       }
     }
   }
@@ -99,8 +94,6 @@ pub proof fn winner_has_tree(problem: Problem, ascent: Ascent, floor: Int) {
 pub proof fn costs_are_not_negative(links: Links, tree: Spanning, costs: [Int], funds: [Int]) {
   require every cost in costs { cost >= 0 }, every fund in funds { fund >= 0 }
   claim tree.cost(links, costs) >= 0, missed(funds, tree.set) >= 0
-
-  unfold missed(funds, tree.set)
 }
 
 pub proof fn bound_holds(problem: Problem, ascent: Ascent, floor: Int) {
@@ -110,8 +103,6 @@ pub proof fn bound_holds(problem: Problem, ascent: Ascent, floor: Int) {
   winner_has_tree(problem, ascent, floor)
   prove every tree: Spanning {
     tree.cost(problem.links, ascent.entry_costs) >= 0 and missed(ascent.gains_left, tree.set) >= 0
-  } by {
-    costs_are_not_negative(problem.links, tree, ascent.entry_costs, ascent.gains_left)
   }
 }
 
@@ -191,15 +182,10 @@ proof fn starts_fairly(problem: Problem, costs: [Int], funds: [Int], loads: [i12
         <= ceiling_of(nodes)
     }
   } by {
-    unfold missed(funds, tree.set)
-    prove ceiling_of(nodes) == range_list(0, nodes.size)
-      .sum(at => if nodes[at].is_required { nodes[at].score } else { max(nodes[at].score, 0) })
     prove every at in 0..nodes.size {
       tree.entry_cost(links, costs, at) == if tree.is_child(at) { nodes[at].loss() } else { 0 }
     }
   }
-
-  unfold is_charged_fairly(problem, costs, funds, loads, 0)
 }
 
 // An arc is charged for the radius that the region gained between taking in one end and the other.
@@ -233,16 +219,8 @@ proof fn tree_pays_its_way(
   heights = all.map(other => region.level(other))
   weights =
     all.map(other => tree.entry_cost(links, before, other) - tree.entry_cost(links, after, other))
-  prove every other in 0..all.size {
-    if tree.is_child(other) {
-      weights[other] == max(region.level(tree.parent(links, other)) - region.level(other), 0)
-    }
-  }
 
-  prove covers_descents(links, tree, heights, weights)
   descent_is_covered(links, tree, heights, weights, node)
-  prove range_list(0, weights.size).sum(other => weights[other])
-    == tree.cost(links, before) - tree.cost(links, after)
 }
 
 proof fn turn_is_fair(problem: Problem, before: Climb, after: Climb) {
@@ -281,16 +259,13 @@ proof fn turn_is_fair(problem: Problem, before: Climb, after: Climb) {
       tree_pays_its_way(links, region, before.arc_costs, after.arc_costs, tree, node)
     }
 
+    // The tree's arcs pay from its root in to its innermost node, and the goals that it misses pay
+    // for the rest of the way in.
     prove region.is_met_within(
       tree.set,
       missed(before.funds, tree.set) - missed(after.funds, tree.set),
     )
   }
-
-  unfold is_charged_fairly(
-    problem, before.arc_costs, before.funds, before.loads, before.total_charge,
-  )
-  unfold is_charged_fairly(problem, after.arc_costs, after.funds, after.loads, after.total_charge)
 }
 
 proof fn opposites_mirror(links: Links, opposites: [Int], entry_costs: [Int], exit_costs: [Int]) {
@@ -302,15 +277,4 @@ proof fn opposites_mirror(links: Links, opposites: [Int], entry_costs: [Int], ex
   require exit_costs.size == opposites.size,
     every arc, opposite in opposites { entry_costs.get(opposite) == exit_costs[arc] }
   claim are_mirrored(links, entry_costs, exit_costs)
-
-  unfold links.is_simple()
-  prove every a in 0..links.node_count() {
-    every i, b in links.row(a) {
-      every j in 0..links.row(b).size {
-        if links.row(b)[j] == a { opposites.get(links.start(a) + i) == links.start(b) + j }
-      }
-    }
-  }
-
-  unfold are_mirrored(links, entry_costs, exit_costs)
 }

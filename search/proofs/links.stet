@@ -43,11 +43,6 @@ proof fn contraction_is_simple(links: Links, merged: Links, labels: [Int?]) {
   }
 
   claim merged.is_simple(), links.maps_into(merged, labels)
-
-  prove links.maps_into(merged, labels)
-  prove merged.is_two_way()
-
-  unfold merged.is_simple()
 }
 
 proof fn part_is_simple(links: Links, part: Links, members: [Int], positions: [Int]) {
@@ -58,21 +53,15 @@ proof fn part_is_simple(links: Links, part: Links, members: [Int], positions: [I
 
   claim part.is_simple()
 
-  unfold links.is_simple()
   prove every i in 0..members.size {
     every at in 0..part.row(i).size {
       0 <= part.row(i)[at] < members.size and members[part.row(i)[at]] == links.row(members[i])[at]
     }
   }
 
-  prove every i in 0..members.size { is_ascending(part.row(i)) }
-  prove every i in 0..members.size { not part.joins(i, i) }
   prove every i in 0..members.size {
     every j in 0..members.size { part.joins(i, j) == links.joins(members[i], members[j]) }
   }
-
-  prove part.is_two_way()
-  unfold part.is_simple()
 }
 
 // Just the first `count` of the row are below the limit.
@@ -90,9 +79,6 @@ proof fn finds_next_arc(links: Links, node: Int, at: Int, count: Int) {
       and links.row(target)[count] == node
       and is_split_at(links.row(target), count + 1, node + 1)
   }
-
-  unfold links.is_simple()
-  prove links.joins(target, node), is_ascending(links.row(target))
 }
 
 pub proof fn selection_is_simple(links: Links, kept: Links) {
@@ -106,9 +92,6 @@ pub proof fn selection_is_simple(links: Links, kept: Links) {
   }
 
   claim kept.is_simple()
-
-  unfold links.is_simple()
-  unfold kept.is_simple()
 }
 
 pub proof fn targets_are_nodes(links: Links) {
@@ -123,10 +106,5 @@ proof fn first_targets_are_nodes(links: Links, count: Int) {
   decreases count
   claim every arc in 0..links.start(count) { links.targets[arc] < links.node_count() }
 
-  if count > 0 {
-    first_targets_are_nodes(links, count - 1)
-    prove every arc in links.start(count - 1)..links.start(count) {
-      links.targets[arc] == links.row(count - 1)[arc - links.start(count - 1)]
-    }
-  }
+  if count > 0 { first_targets_are_nodes(links, count - 1) }
 }

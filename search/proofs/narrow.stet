@@ -47,9 +47,7 @@ proof fn depth_is_within_cost(links: Links, costs: [Int], tree: Spanning, node: 
   all = range_list(0, links.node_count())
   heights = all.map(other => -depth(links, costs, tree, other))
   weights = all.map(other => tree.entry_cost(links, costs, other))
-  prove covers_descents(links, tree, heights, weights)
   descent_is_covered(links, tree, heights, weights, node)
-  prove range_list(0, weights.size).sum(other => weights[other]) == tree.cost(links, costs)
 }
 
 proof fn is_no_farther_than_depth(
@@ -71,25 +69,7 @@ proof fn is_no_farther_than_depth(
   if node != tree.root {
     parent = tree.parent(links, node)
     is_no_farther_than_depth(links, ascent, from_root, tree, parent)
-    prove links.joins(parent, node)
-    if links.row(parent).find(node) is some(at) {
-      arcs_mirror(links, ascent, parent, at, tree.slot(node))
-      prove is_relaxed(links, ascent.exit_costs, from_root, parent, links.row(parent).size)
-    }
   }
-}
-
-proof fn arcs_mirror(links: Links, ascent: Ascent, a: Int, i: Int, j: Int) {
-  require are_mirrored(links, ascent.entry_costs, ascent.exit_costs), 0 <= i < links.row(a).size
-
-  spec b = links.row(a)[i]
-
-  require 0 <= j < links.row(b).size, links.row(b)[j] == a
-
-  claim ascent.exit_costs.get(links.start(a) + i) == ascent.entry_costs.get(links.start(b) + j)
-  claim ascent.exit_costs.get(links.start(b) + j) == ascent.entry_costs.get(links.start(a) + i)
-
-  unfold are_mirrored(links, ascent.entry_costs, ascent.exit_costs)
 }
 
 // What an ascent's distances say about each edge.
@@ -127,13 +107,7 @@ proof fn keeps_both_ways(paths: Paths, before: Links, after: Links) {
     }
   } by {
     prove before.joins(b, a)
-    if before.row(b).find(a) is some(j) {
-      arcs_mirror(before, paths.ascent, a, i, j)
-      prove paths.keeps(b, a, before.start(b) + j)
-    }
   }
-
-  selection_is_simple(before, after)
 }
 
 spec fn Paths.are_right_for(self, problem: Problem) -> Bool {
@@ -181,6 +155,7 @@ proof fn win_survives_narrowing(
   costs_are_not_negative(links, tree, costs, ascent.gains_left)
   prove paths.from_root[tree.root] + limit < paths.lead
 
+  // Every goal is within the limit, and so is the parent of any node that is.
   useful = nodes_where(
     count,
     node => tree.set.has(node)

@@ -34,17 +34,11 @@ pub spec fn Problem.beats(self, floor: Int) -> Bool {
 pub proof fn shows_win(problem: Problem, set: NodeSet, floor: Int) {
   require problem.is_won_by(set, floor)
   claim problem.beats(floor)
-
-  unfold problem.beats(floor)
 }
 
 pub proof fn winner_has_goal(problem: Problem, set: NodeSet, floor: Int) {
   require problem.is_won_by(set, floor)
   claim any at in 0..problem.nodes.size { set.has(at) and problem.nodes[at].is_goal() }
-
-  if every at in 0..problem.nodes.size { not (set.has(at) and problem.nodes[at].is_goal()) } {
-    prove score(problem.nodes, set) <= 0
-  }
 }
 
 pub proof fn score_changes(nodes: [Node], set: NodeSet, at: Int, is_in: Bool) {
@@ -60,7 +54,6 @@ pub proof fn scores_alone(nodes: [Node], set: NodeSet, at: Int) {
   claim score(nodes, set) == nodes[at].score
 
   score_changes(nodes, set, at, false)
-  prove score(nodes, changed(set, nodes.size, at, false)) == 0
 }
 
 // The scores are the same, and what was required still is.
@@ -74,10 +67,6 @@ pub proof fn win_carries_over(before: Problem, after: Problem, set: NodeSet, flo
   require before.is_won_by(set, floor), is_as_strict(after.nodes, before.nodes)
   require has_required(after.nodes, set), is_joined_up(after.links, set)
   claim after.beats(floor)
-
-  prove score(after.nodes, set) == score(before.nodes, set)
-
-  shows_win(after, set, floor)
 }
 
 // ### Merging and dropping nodes
@@ -139,15 +128,11 @@ pub proof fn merger_grows(
   require is_next_merger(after, so_far, before[labels.size], label)
   claim is_merger(after, before, labels + [label])
 
-  prove group_score(before, labels, so_far.size) == 0
   prove every group in 0..after.size {
     after[group].score == group_score(before, labels + [label], group)
   } by {
     group_score_grows(before, labels, label, group)
   }
-
-  prove (labels + [label])[labels.size] == label,
-    every at in 0..labels.size { (labels + [label])[at] == labels[at] }
 }
 
 pub spec fn is_in_group_of(labels: [Int?], at: Int, groups: NodeSet) -> Bool {
@@ -229,10 +214,7 @@ proof fn image_is_joined_up(before: Links, after: Links, labels: [Int?], set: No
     }
 
     prove is_sealed(before, set, members)
-    keeps_to_one_side(before, set, members)
   }
-
-  unfold is_joined_up(after, groups)
 }
 
 proof fn image_scores_as_much(after: [Node], before: [Node], labels: [Int?], set: NodeSet) {
@@ -242,8 +224,6 @@ proof fn image_scores_as_much(after: [Node], before: [Node], labels: [Int?], set
   claim score(after, groups) >= score(before, set)
 
   adds_up_by_groups(before, labels, groups, after.size)
-  prove score(after, groups) == range_list(0, after.size)
-    .sum(group => if groups.has(group) { group_score(before, labels, group) } else { 0 })
   prove every at in 0..before.size {
     if set.has(at) {
       is_in_group_of(labels, at, groups) and (labels[at] else 0) < after.size
@@ -253,16 +233,6 @@ proof fn image_scores_as_much(after: [Node], before: [Node], labels: [Int?], set
   prove every at in 0..before.size {
     if is_in_group_of(labels, at, groups) { set.has(at) or before[at].score >= 0 }
   }
-
-  sum_le(
-    range_list(0, before.size),
-    at => if set.has(at) { before[at].score } else { 0 },
-    at => if is_in_group_of(labels, at, groups) and (labels[at] else 0) < after.size {
-      before[at].score
-    } else {
-      0
-    },
-  )
 }
 
 pub proof fn win_survives_merger(
@@ -277,11 +247,8 @@ pub proof fn win_survives_merger(
   require is_merger(after.nodes, nodes, labels), links.maps_into(after.links, labels)
   claim after.beats(floor)
 
-  groups = image(set, labels, after.nodes.size)
   image_is_joined_up(links, after.links, labels, set)
   image_scores_as_much(after.nodes, nodes, labels, set)
-  prove has_required(after.nodes, groups)
-  shows_win(after, groups, floor)
 }
 
 spec fn is_within(set: NodeSet, count: Int, is_kept: [Bool]) -> Bool {
@@ -337,7 +304,6 @@ proof fn rival_wins(
     prove not is_crossed(network.edges, rival, side)
   }
 
-  unfold is_joined_up(links, set)
   sums_as_set(rival, nodes.size, at => score_of(network.scores, at))
   prove score(nodes, set) == total(network.scores, rival)
   prove if root is some(at) { nodes[at].is_required }
@@ -371,20 +337,14 @@ proof fn win_survives_dropping(
 
   claim after.beats(floor) or problem.beats_with(node, floor)
 
-  if set.has(node) {
-    prove problem.beats_with(node, floor)
-  } else if range_list(0, is_dropped.size).first_where(at => is_dropped[at] and set.has(at))
+  if set.has(node) {} else if range_list(0, is_dropped.size)
+        .first_where(at => is_dropped[at] and set.has(at))
       is some(neighbor) {
     may_take_neighbor(problem.links, set, node, neighbor)
-    score_changes(problem.nodes, set, node, true)
-    prove problem.is_won_by(changed(set, problem.nodes.size, node, true), floor)
   } else {
-    prove every at in 0..is_dropped.size { not (is_dropped[at] and set.has(at)) } by {
-      prove range_list(0, is_dropped.size)[at] == at
-    }
+    prove every at in 0..is_dropped.size { not (is_dropped[at] and set.has(at)) }
 
     needs_only_its_edges(problem.links, after.links, set)
-    win_carries_over(problem, after, set, floor)
   }
 }
 
@@ -417,14 +377,11 @@ proof fn winner_is_in_one_part(problem: Problem, components: Groups, set: NodeSe
   claim any group in 0..components.count() { problem.beats_in(components.labels, group, floor) }
 
   labels = components.labels
-  winner_has_goal(problem, set, floor)
   prove every at in 0..labels.size {
     if set.has(at) and labels[at] is some(group) { problem.beats_in(labels, group, floor) }
   } by {
     side = nodes_where(labels.size, other => labels.get(other) == labels.get(at))
     prove is_sealed(problem.links, set, side)
-    keeps_to_one_side(problem.links, set, side)
-    prove is_inside(set, labels, labels[at] else 0)
   }
 }
 
@@ -466,19 +423,6 @@ proof fn winning_part_passes(
   )
 }
 
-proof fn lone_member_scores(nodes: [Node], labels: [Int?], group: Int, member: Int) {
-  require labels.size == nodes.size, 0 <= member < nodes.size
-  require every at, label in labels { is_label(label, group) == (at == member) }
-  claim group_score(nodes, labels, group) == nodes[member].score
-
-  sum_differs_at(
-    range_list(0, nodes.size),
-    member,
-    at => if is_label(labels[at], group) { nodes[at].score } else { 0 },
-    _ => 0,
-  )
-}
-
 proof fn winning_part_wins(
   problem: Problem,
   part: Problem,
@@ -507,14 +451,8 @@ proof fn winning_part_wins(
   }
 
   prove every i in 0..members.size { is_label(labels[members[i]], i) }
-  prove every i in 0..members.size {
-    part.nodes[i].score == group_score(problem.nodes, labels, i)
-  } by {
-    lone_member_scores(problem.nodes, labels, i, members[i])
-  }
+  prove every i in 0..members.size { part.nodes[i].score == group_score(problem.nodes, labels, i) }
 
   prove is_merger(part.nodes, problem.nodes, labels)
-  prove survives(set, problem.nodes, labels)
-  prove problem.links.maps_into(part.links, labels)
   win_survives_merger(problem.nodes, problem.links, part, labels, set, floor)
 }

@@ -147,18 +147,7 @@ proof fn payment_is_missed(funds: [Int], payer: Int, payment: Int, set: NodeSet)
   unfold missed(funds, set)
 }
 
-proof fn stays_paid_for(earlier: Region, later: Region, before: [Int], after: [Int]) {
-  require later.extends(earlier), earlier.is_paid_for(before, after)
-  claim later.is_paid_for(before, after)
-}
-
 proof fn radius_is_paid(region: Region, before: [Int], after: [Int]) {
   require region.is_paid_for(before, after)
   claim before.sum() - after.sum() >= region.radius
-
-  empty = nodes_where(0, _ => false)
-  prove region.is_met_within(empty, missed(before, empty) - missed(after, empty))
-  unfold missed(before, empty)
-  unfold missed(after, empty)
-  prove missed(before, empty) == before.sum(), missed(after, empty) == after.sum()
 }

@@ -27,17 +27,6 @@ proof fn small_part_is_settled(part: Problem, floor: Int) {
   require part.beats(floor)
   claim any node in part.nodes { node.is_goal() }
   claim if part.nodes.size == 1 { part.nodes[0].score > floor }
-
-  unfold part.beats(floor)
-  prove every set: NodeSet {
-    if part.is_won_by(set, floor) {
-      (any node in part.nodes { node.is_goal() })
-        and if part.nodes.size == 1 { part.nodes[0].score > floor }
-    }
-  } by {
-    winner_has_goal(part, set, floor)
-    if part.nodes.size == 1 { scores_alone(part.nodes, set, 0) }
-  }
 }
 
 proof fn hints_change_nothing(before: Problem, after: Problem, floor: Int) {
@@ -47,11 +36,6 @@ proof fn hints_change_nothing(before: Problem, after: Problem, floor: Int) {
   claim after.beats(floor)
 
   unfold before.beats(floor)
-  prove every set: NodeSet {
-    if before.is_won_by(set, floor) { after.beats(floor) }
-  } by {
-    win_carries_over(before, after, set, floor)
-  }
 }
 
 // With no gain to be had, a set scores no more than any one of its nodes.
@@ -59,12 +43,6 @@ proof fn losses_only_take_away(network: Network, is_taken: [Bool], nodes: [Int],
   require highest <= 0,
     every node, score in network.scores { is_taken.get(node) != false or score <= highest }
   claim not is_rival(network, is_taken, none, nodes, highest)
-
-  if is_rival(network, is_taken, none, nodes, highest) {
-    prove total(network.scores, nodes[1..]) <= 0
-    prove total(network.scores, nodes)
-      == network.scores[nodes[0]] + total(network.scores, nodes[1..])
-  }
 }
 
 // ### Why it ends without a panic

@@ -33,8 +33,6 @@ spec fn degree_left(links: Links, is_gone: [Bool], node: Int) -> Int {
 proof fn degree_starts_full(links: Links, is_gone: [Bool], node: Int) {
   require links.is_two_way(), is_gone.size == links.node_count(), not is_gone.has(true)
   claim degree_left(links, is_gone, node) == links.row(node).size
-
-  unfold degree_left(links, is_gone, node)
 }
 
 spec fn are_degrees(degrees: [Int], links: Links, is_gone: [Bool]) -> Bool {
@@ -71,29 +69,12 @@ spec fn has_at_most(links: Links, is_gone: [Bool], node: Int, neighbor: Int) -> 
   every other in links.row(node) { other == neighbor or is_gone.get(other) == true }
 }
 
-proof fn counts_at_most_one(items: [Int], passes: fn(Int) -> Bool, i: Int, j: Int) {
-  require 0 <= i < j < items.size, passes(items[i]), passes(items[j])
-  claim items.count(passes) >= 2
-
-  prove items[..j].count(passes) >= 1, items[j..].count(passes) >= 1
-}
-
 proof fn dead_end_has_one_neighbor(links: Links, is_gone: [Bool], node: Int, neighbor: Int) {
   require links.is_two_way(),
     is_gone.size == links.node_count(),
     degree_left(links, is_gone, node) <= 1
   require links.joins(node, neighbor), is_gone.get(neighbor) == false
   claim has_at_most(links, is_gone, node, neighbor)
-
-  row = links.row(node)
-  unfold degree_left(links, is_gone, node)
-  prove every j in 0..row.size {
-    every i in 0..j {
-      not (is_gone.get(row[i]) == false and is_gone.get(row[j]) == false)
-    }
-  } by {
-    counts_at_most_one(row, other => is_gone.get(other) == false, i, j)
-  }
 }
 
 proof fn degree_falls(links: Links, is_gone: [Bool], end: Int, node: Int) {
@@ -105,22 +86,6 @@ proof fn degree_falls(links: Links, is_gone: [Bool], end: Int, node: Int) {
   spec after = is_gone.with_item_at(end, true)
   claim degree_left(links, after, node)
     == degree_left(links, is_gone, node) - Int(links.joins(end, node))
-
-  unfold links.is_simple()
-  unfold degree_left(links, after, node)
-  unfold degree_left(links, is_gone, node)
-  row = links.row(node)
-  prove links.joins(end, node) == row.has(end)
-  if row.find(end) is some(at) {
-    count_differs_at(
-      row,
-      at,
-      other => after.get(other) == false,
-      other => is_gone.get(other) == false,
-    )
-  } else {
-    count_same(row, other => after.get(other) == false, other => is_gone.get(other) == false)
-  }
 }
 
 // The lone node is at least as good as the dead end, if that's a solution by itself.
@@ -136,7 +101,6 @@ proof fn lone_end_wins(problem: Problem, lone: Node?, end: Int, set: NodeSet, fl
   claim lone_beats(lone, floor)
 
   is_alone(problem.links, set, end)
-  scores_alone(problem.nodes, set, end)
 }
 
 proof fn win_survives_cutting_off(
@@ -152,8 +116,6 @@ proof fn win_survives_cutting_off(
     lone_beats(lone, floor) or beats_without(problem, is_gone.with_item_at(end, true), floor)
   }
 
-  unfold beats_without(problem, is_gone, floor)
-  unfold beats_without(problem, is_gone.with_item_at(end, true), floor)
   prove every set: NodeSet {
     if problem.is_won_by(set, floor) and avoids(set, is_gone) and set.has(end) {
       lone_beats(lone, floor)
@@ -195,8 +157,6 @@ proof fn win_survives_folding(
     )
     prove score(after.nodes, rest) >= score(before.nodes, set)
     prove has_required(after.nodes, rest)
-    prove after.is_won_by(rest, floor), avoids(rest, is_gone.with_item_at(end, true))
-    unfold beats_without(after, is_gone.with_item_at(end, true), floor)
   }
 }
 
@@ -250,17 +210,10 @@ proof fn drops_half_stretch(
     member_count(rest, is_gone.size) < member_count(set, is_gone.size)
 
   links = problem.links
-  fewer = is_gone.with_item_at(missed, true)
   degree_falls(links, is_gone, missed, end)
-  prove every neighbor in links.row(end) {
-    if set.has(neighbor) { has_at_most(links, fewer, end, neighbor) }
-  } by {
-    dead_end_has_one_neighbor(links, fewer, end, neighbor)
-  }
 
   needs_no_dead_end(links, set, end)
   score_changes(problem.nodes, set, end, false)
-  count_differs_at(range_list(0, is_gone.size), end, at => rest.has(at), at => set.has(at))
 }
 
 spec fn beats_by_crossing(
@@ -403,7 +356,6 @@ proof fn win_survives_merging(
     problem.links.maps_into(after.links, labels)
   claim after.beats(floor)
 
-  unfold beats_without(problem, is_gone, floor)
   prove every set: NodeSet {
     if problem.is_won_by(set, floor) and avoids(set, is_gone) {
       beats_by_crossing(problem, is_gone, is_on_stretch, floor)

@@ -27,9 +27,6 @@ pub proof fn node_is_within_size(nodes: [Node], at: Int) {
 pub proof fn smaller_fit(after: [Node], before: [Node]) {
   require fit(before), size_of(after) <= size_of(before)
   claim fit(after)
-
-  unfold fit(before)
-  unfold fit(after)
 }
 
 pub proof fn same_scores_fit(after: [Node], before: [Node]) {
@@ -37,10 +34,6 @@ pub proof fn same_scores_fit(after: [Node], before: [Node]) {
     after.size == before.size,
     every at in 0..after.size { after[at].score == before[at].score }
   claim fit(after)
-
-  prove size_of(after) == size_of(before)
-
-  smaller_fit(after, before)
 }
 
 spec fn size_at(nodes: [Node], at: Int) -> Int {
@@ -52,10 +45,8 @@ proof fn part_fits(nodes: [Node], members: [Int]) {
   claim members.sum(at => size_at(nodes, at)) <= Int.max_value()
   claim -Int.max_value() <= members.sum(at => ceiling_at(nodes, at)) <= Int.max_value()
 
-  unfold fit(nodes)
   sums_as_set(members, nodes.size, at => size_at(nodes, at))
   prove size_of(nodes) == range_list(0, nodes.size).sum(at => size_at(nodes, at))
-  prove members.sum(at => size_at(nodes, at)) <= size_of(nodes)
   prove members.sum(at => size_at(nodes, at)) + members.sum(at => ceiling_at(nodes, at)) >= 0
 }
 
