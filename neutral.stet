@@ -4,7 +4,7 @@ part proofs/neutral
 
 import graph { UnionFind }
 import ./network { Network, has_two_way_lists, is_two_way }
-import ./rules { NodeSet, holds_together, is_crossed, nodes_where }
+import ./rules { NodeSet, holds_together, needs_its_zeros, is_crossed, nodes_where }
 
 // The connected groups of the nodes that have been kept so far.
 type Groups {
@@ -23,20 +23,13 @@ internal fn needed_nodes(network: Network, nodes: [Int]) -> List<Bool> {
     every i in 0..j { nodes[i] != nodes[j] }
   }
 
-  claim result.size == network.scores.size
+  claim result.size == network.scores.size, result[nodes[0]]
   claim every node in 0..result.size {
     if result[node] { nodes.has(node) }
   }
 
   claim every node in nodes { result[node] or network.scores[node] == 0 }
-  claim every at in 1..nodes.size {
-    if result[nodes[at]] and network.scores[nodes[at]] == 0 {
-      any side: NodeSet {
-        cuts_off(network.neighbors, result, nodes[at], side) and not side.has(nodes[0])
-      }
-    }
-  }
-
+  claim are_zeros_cuts(network, result, nodes)
   claim never panics
   claim terminates
 
@@ -131,6 +124,17 @@ fn Groups.join(edit self, a: Int, b: Int) {
   (root_a, root_b) = (@sets.find(a), @sets.find(b))
   _ = @sets.union(a, b)
   @reaches[min(root_a, root_b)] = min(@reaches[root_a], @reaches[root_b])
+}
+
+// Each neutral node that's kept, other than the first, cuts some side off from the first.
+internal spec fn are_zeros_cuts(network: Network, is_kept: [Bool], nodes: [Int]) -> Bool {
+  every at in 1..nodes.size {
+    if is_kept.get(nodes[at]) == true and network.scores.get(nodes[at]) == 0 {
+      any side: NodeSet {
+        cuts_off(network.neighbors, is_kept, nodes[at], side) and not side.has(nodes[0])
+      }
+    }
+  }
 }
 
 // The node has a kept neighbor on this side, and is the only kept node off it that the side

@@ -3,7 +3,7 @@
 // proposed.
 
 import ./network { Network, has_rival, is_rival, total_fits }
-import ./neutral { cut_off_falls_apart, cuts_off, needed_nodes }
+import ./neutral { kept_zeros_are_needed, needed_nodes }
 import ./rules {
   NodeSet, holds_together, needs_its_zeros, reordering_keeps_zeros_needed, is_connected,
   is_node_set, joining_keeps_connected, reordering_keeps_connected, score_of, total,
@@ -70,25 +70,7 @@ internal fn grow(
     prove is_closed(network, is_needed, old is_taken, grown)
     prove every node in nodes { grown.has(node) }
     prove every node in nodes { node == seed or is_needed[node] }
-    prove every node in nodes {
-      if node != seed and network.scores[node] == 0 {
-        any side: NodeSet {
-          cuts_off(network.neighbors, is_needed, node, side) and not side.has(seed)
-        }
-      }
-    }
-
-    prove every node in nodes {
-      every side: NodeSet {
-        if node != seed
-            and cuts_off(network.neighbors, is_needed, node, side)
-            and not side.has(seed) {
-          holds_together(network.edges, nodes, node)
-        }
-      }
-    } by {
-      cut_off_falls_apart(network, is_needed, nodes, node, seed, side)
-    }
+    proof kept_zeros_are_needed(network, is_needed, grown, nodes)
   }
 
   spec unsorted = nodes

@@ -91,7 +91,7 @@ proof fn finds_stranded(
 
 // Takes a side that's cut off in the neighbor lists, and shows that the caller's edges don't cross
 // it.
-internal proof fn cut_off_falls_apart(
+proof fn cut_off_falls_apart(
   network: Network,
   is_kept: [Bool],
   nodes: [Int],
@@ -112,4 +112,36 @@ internal proof fn cut_off_falls_apart(
 
   others = nodes.filter(other => other != node)
   prove not is_crossed(network.edges, others, side)
+}
+
+// `nodes` are what's reached from the first of `grown`, through those that are kept.
+internal proof fn kept_zeros_are_needed(
+  network: Network,
+  is_kept: [Bool],
+  grown: [Int],
+  nodes: [Int],
+) {
+  require grown.size > 0,
+    are_zeros_cuts(network, is_kept, grown),
+    nodes.has(grown[0]),
+    is_kept.size == network.scores.size
+  require every node in nodes { grown.has(node) and is_kept.get(node) == true }
+  require every node in nodes {
+    every other in network.neighbors[node] {
+      if is_kept[other] { nodes.has(other) }
+    }
+  }
+
+  spec seed = grown[0]
+  claim needs_its_zeros(network.scores, network.edges, nodes, seed)
+
+  prove every node in nodes {
+    every side: NodeSet {
+      if node != seed and cuts_off(network.neighbors, is_kept, node, side) and not side.has(seed) {
+        holds_together(network.edges, nodes, node)
+      }
+    }
+  } by {
+    cut_off_falls_apart(network, is_kept, nodes, node, seed, side)
+  }
 }

@@ -78,6 +78,10 @@ type Region {
 pub fn ascend(problem: Problem, root: Int?, edit budget: Budget) -> Ascent {
   proved require names_a_required(problem.nodes, root)
   claim result.is_right_for(problem.nodes, problem.links), budget.is_after(old budget)
+  claim every floor: Int {
+    if problem.beats(floor) { floor < result.upper_bound }
+  }
+
   claim if any node in problem.nodes { node.is_goal() } { result.root_costs.has(0) }
   claim never panics
   claim terminates
@@ -95,7 +99,9 @@ pub fn ascend(problem: Problem, root: Int?, edit budget: Budget) -> Ascent {
     climb.region.clear()
   }
 
-  climb.finish(problem, root)
+  ascent = climb.finish(problem, root)
+  proof bound_holds(problem, ascent)
+  ascent
 }
 
 fn comes_first(a: (Int, Int), b: (Int, Int)) -> Bool { a.0 < b.0 }
@@ -145,8 +151,8 @@ fn Climb.activate(edit self, goal: Int, size: Int) {
 
 fn Climb.take_turn(edit self, problem: Problem, goal: Int, last_size: Int) {
   proved require @is_in_range(problem.nodes.size), 0 <= goal < problem.nodes.size
-  claim @is_in_range(problem.nodes.size)
   proved require @is_right_for(problem), @region.is_clear(problem.nodes.size)
+  claim @is_in_range(problem.nodes.size)
   claim @is_right_for(problem), @region.is_sound(problem.nodes.size)
   claim never panics
   claim terminates
@@ -377,8 +383,8 @@ fn Climb.retire(edit self, goal: Int, ending: Ending) {
 
 fn Climb.finish(take self, problem: Problem, root: Int?) -> Ascent {
   proved require @has_room()
-  claim if any node in problem.nodes { node.is_goal() } { result.root_costs.has(0) }
   proved require @is_right_for(problem), names_a_required(problem.nodes, root)
+  claim if any node in problem.nodes { node.is_goal() } { result.root_costs.has(0) }
   claim result.is_right_for(problem.nodes, problem.links)
   claim never panics
   claim terminates

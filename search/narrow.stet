@@ -12,8 +12,8 @@ import ./spanning { Spanning, covers_descents, descent_is_covered, has_branches,
 
 // Returns a problem that has a best solution of this one, if that scores more than `floor`.
 pub fn narrowed(problem: Problem, ascent: Ascent, floor: Int) -> Problem {
-  claim has_bundles_of(result.nodes, problem.nodes), result.nodes.size == problem.nodes.size
   proved require ascent.is_right_for(problem.nodes, problem.links)
+  claim has_bundles_of(result.nodes, problem.nodes), result.nodes.size == problem.nodes.size
   claim every higher: Int {
     if higher >= floor and problem.beats(higher) { result.beats(higher) }
   }
@@ -52,21 +52,7 @@ pub fn narrowed(problem: Problem, ascent: Ascent, floor: Int) -> Problem {
 
   proof same_scores_fit(nodes, problem.nodes)
   narrower = Problem.new(nodes, links)
-  prove every higher: Int {
-    if higher >= floor and problem.beats(higher) { narrower.beats(higher) }
-  } by {
-    winner_has_tree(problem, ascent, higher)
-    prove every tree: Spanning {
-      if tree.is_tree(problem.links)
-          and problem.is_won_by(tree.set, higher)
-          and ascent.root_costs.get(tree.root) is some(some(_)) {
-        narrower.beats(higher)
-      }
-    } by {
-      win_survives_narrowing(paths, problem, narrower, tree, higher)
-    }
-  }
-
+  proof wins_survive_narrowing(paths, problem, narrower, floor)
   narrower
 }
 

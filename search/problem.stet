@@ -85,18 +85,8 @@ pub fn Problem.of(network: Network, is_taken: [Bool], root: Int?) -> Problem {
   // Restricting it also puts the neighbors in order.
   links = Links.of_lists(network.neighbors)
   is_free = is_taken.map(taken => not taken)
-  problem = restrict(nodes, links, is_free)
-  prove every floor: Int {
-    every rival: List<Int> {
-      if is_rival(network, is_taken, root, rival, floor) and (floor >= 0 or root is not none) {
-        problem.beats(floor)
-      }
-    }
-  } by {
-    rival_wins(network, is_taken, root, rival, floor, nodes, links)
-  }
-
-  problem
+  proof rivals_win(network, is_taken, root, nodes, links, is_free)
+  restrict(nodes, links, is_free)
 }
 
 // A measure of the work that one pass over the problem takes.
@@ -154,14 +144,10 @@ pub fn Problem.restricted(self, is_kept: [Bool]) -> Problem {
 
 fn restrict(nodes: [Node], links: Links, is_kept: [Bool]) -> Problem {
   proved require fit(nodes), is_kept.size == nodes.size
-  claim are_bundled(result.nodes, nodes.size)
   proved require links.is_two_way(), links.node_count() == nodes.size
+  claim are_bundled(result.nodes, nodes.size)
   claim every floor: Int {
-    every set: NodeSet {
-      if wins(nodes, links, set, floor) and is_within(set, nodes.size, is_kept) {
-        result.beats(floor)
-      }
-    }
+    if beats_within(nodes, links, is_kept, floor) { result.beats(floor) }
   }
 
   claim never panics
@@ -184,16 +170,7 @@ fn restrict(nodes: [Node], links: Links, is_kept: [Bool]) -> Problem {
   proof smaller_fit(kept, nodes)
   groups = Groups.new(labels, kept.size)
   problem = Problem { nodes: kept, links: links.contracted(groups) }
-  prove every floor: Int {
-    every set: NodeSet {
-      if wins(nodes, links, set, floor) and is_within(set, nodes.size, is_kept) {
-        problem.beats(floor)
-      }
-    }
-  } by {
-    win_survives_merger(nodes, links, problem, groups.labels, set, floor)
-  }
-
+  proof wins_survive_restricting(nodes, links, is_kept, problem, groups.labels)
   problem
 }
 
@@ -209,7 +186,6 @@ pub fn Problem.requiring(take self, node: Int) -> Problem {
   claim terminates
 
   @nodes[node].is_required = true
-
   self
 }
 
@@ -241,14 +217,7 @@ pub fn Problem.without(self, node: Int) -> Problem {
   }
 
   lacking = Problem { nodes: @nodes, links }
-  prove every floor: Int {
-    every set: NodeSet {
-      if @is_won_by(set, floor) { lacking.beats(floor) or @beats_with(node, floor) }
-    }
-  } by {
-    win_survives_dropping(self, lacking, node, is_dropped, set, floor)
-  }
-
+  proof wins_survive_dropping(self, lacking, node, is_dropped)
   lacking
 }
 
@@ -277,6 +246,7 @@ pub fn Problem.parts_above(self, floor: Int) -> List<Problem> {
     }
 
     components.list_members(component, edit members)
+    proof winning_parts_pass(self, components.labels, component, members)
     if @may_beat(members, required_count, floor) {
       part = @part(members, edit positions)
       prove every higher: Int {
@@ -284,39 +254,17 @@ pub fn Problem.parts_above(self, floor: Int) -> List<Problem> {
       }
 
       parts.push(part)
-    } else {
-      prove every higher: Int {
-        every set: NodeSet {
-          if higher >= floor {
-            not (@is_won_by(set, higher) and is_inside(set, components.labels, component))
-          }
-        }
-      } by {
-        winning_part_passes(self, components.labels, component, members, set, higher)
-      }
     }
   }
 
-  prove every higher: Int {
-    every set: NodeSet {
-      if @is_won_by(set, higher) {
-        any group in 0..components.count() { @beats_in(components.labels, group, higher) }
-      }
-    }
-  } by {
-    winner_is_in_one_part(self, components, set, higher)
-  }
-
+  proof winners_are_in_parts(self, components)
   parts
 }
 
 inline fn Problem.may_beat(self, members: [Int], required_count: Int, floor: Int) -> Bool {
   proved require is_ascending(members), every node in members { 0 <= node < @nodes.size }
   claim never panics
-  claim result
-    == (members.size > 0
-      and members.sum(at => required_at(@nodes, at)) >= required_count
-      and members.sum(at => ceiling_at(@nodes, at)) > floor)
+  claim result == is_promising(@nodes, members, required_count, floor)
 
   var required = 0, ceiling = 0
   for at, node in members {
@@ -332,12 +280,12 @@ inline fn Problem.may_beat(self, members: [Int], required_count: Int, floor: Int
 
 // The problem on one connected part. `positions` is scratch space, with an item for each node.
 fn Problem.part(self, members: [Int], edit positions: [Int]) -> Problem {
-  claim has_bundles_of(result.nodes, @nodes)
   proved require positions.size == @nodes.size, is_ascending(members)
   proved require every node in members {
     0 <= node < @nodes.size and every other in @links.row(node) { members.has(other) }
   }
 
+  claim has_bundles_of(result.nodes, @nodes)
   claim every floor: Int {
     every set: NodeSet {
       if @is_won_by(set, floor) and is_among(set, @nodes.size, members) { result.beats(floor) }
@@ -356,13 +304,6 @@ fn Problem.part(self, members: [Int], edit positions: [Int]) -> Problem {
   nodes = members.map(node => @nodes[node])
   proof part_fits(@nodes, members)
   part = Problem { nodes, links: @links.among(members, positions) }
-  prove every floor: Int {
-    every set: NodeSet {
-      if @is_won_by(set, floor) and is_among(set, @nodes.size, members) { part.beats(floor) }
-    }
-  } by {
-    winning_part_wins(self, part, members, positions, set, floor)
-  }
-
+  proof winning_parts_win(self, part, members, positions)
   part
 }

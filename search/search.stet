@@ -7,7 +7,7 @@ part proofs/search
 
 import ../network { Network, has_rival, is_rival }
 import ../rules { NodeSet, total }
-import ./ascent { Ascent, ascend, ascent_carries_over, bound_holds }
+import ./ascent { Ascent, ascend, ascent_carries_over }
 import ./budget { Budget }
 import ./bundles { Bundles }
 import ./choices { is_much_narrower, lengths_of, pivot_of, root_of }
@@ -50,12 +50,12 @@ pub fn propose(
   max_steps: Int,
 ) -> Proposal {
   proved require is_taken.size == network.scores.size
-  claim are_below(result.nodes, network.scores.size)
   proved require 0 <= start < network.scores.size
   proved require is_start_required or every node, score in network.scores {
     is_taken.get(node) != false or score <= network.scores[start]
   }
 
+  claim are_below(result.nodes, network.scores.size)
   claim not has_rival(
     network,
     is_taken,
@@ -151,8 +151,8 @@ fn Search.run(edit self, take problem: Problem) {
 
 fn Search.split(edit self, take branch: Branch) {
   proved require branch.is_in_range(@bundles.count())
-  decreases (Int(not @is_blend), 5)
   proved require @is_in_range()
+  decreases (Int(not @is_blend), 5)
   claim @is_in_range(), @is_after(old self)
   claim @has_spent_since(old self) or @open.size == old @open.size
   claim @best.score >= old @best.score
@@ -176,8 +176,8 @@ fn Search.split(edit self, take branch: Branch) {
 fn Search.open_branches(edit self, take problems: List<Problem>, known_bound: Int) {
   proved require problems.size > 0,
     every problem in problems { are_bundled(problem.nodes, @bundles.count()) }
-  decreases (Int(not @is_blend), 4)
   proved require @is_in_range()
+  decreases (Int(not @is_blend), 4)
   claim @is_in_range(), @is_after(old self)
   claim @has_spent_since(old self)
   claim @best.score >= old @best.score
@@ -269,8 +269,8 @@ fn Search.bound_part(
 ) {
   proved require needs_search(part), are_bundled(part.nodes, @bundles.count())
   proved require are_in_range(pending, branches, @bundles.count())
-  decreases (Int(not @is_blend), 3)
   proved require @is_in_range()
+  decreases (Int(not @is_blend), 3)
   claim @is_in_range(), @is_after(old self)
   claim are_in_range(pending, branches, @bundles.count())
   claim (old @budget).left() > 0 or pending.size == old pending.size
@@ -287,24 +287,13 @@ fn Search.bound_part(
   claim terminates
 
   ascent = ascend(part, root_of(part, @budget.spent), edit @budget)
-  prove every floor: Int {
-    if part.beats(floor) { floor < ascent.upper_bound }
-  } by {
-    bound_holds(part, ascent, floor)
-  }
-
   if min(bound, ascent.upper_bound) <= @best.score { return }
   upper_bound = Int(min(bound, ascent.upper_bound))
   @look_for_solution(edit part, ascent)
   if upper_bound <= @best.score { return }
 
   proof ascent_carries_over(ascent, (old part).nodes, part.nodes, part.links)
-  prove every floor: Int {
-    if (old part).beats(floor) { part.beats(floor) }
-  } by {
-    hints_change_nothing(old part, part, floor)
-  }
-
+  proof hints_change_nothing(old part, part)
   narrower = narrowed(part, ascent, @best.score)
   @budget.spend(3 * part.size())
   if not @budget.is_spent() and is_much_narrower(narrower, part) {
@@ -368,8 +357,8 @@ fn needs_search(part: Problem) -> Bool {
 fn Search.look_for_solution(edit self, edit problem: Problem, ascent: Ascent) {
   proved require ascent.is_right_for(problem.nodes, problem.links), ascent.root_costs.has(0)
   proved require are_bundled(problem.nodes, @bundles.count())
-  decreases (Int(not @is_blend), 2)
   proved require @is_in_range()
+  decreases (Int(not @is_blend), 2)
   claim @is_in_range(), @is_after(old self)
   claim @best.score >= old @best.score, identical(@open, old @open)
   claim identical(problem.links, old problem.links), are_alike(problem.nodes, old problem.nodes)

@@ -38,10 +38,7 @@ pub fn simplify(take problem: Problem, edit bundles: Bundles) -> Simplified {
 
     size_before = problem.size()
     var is_gone = List.filled(problem.nodes.size, false)
-    prove every floor: Int {
-      if problem.beats(floor) { beats_without(problem, is_gone, floor) }
-    }
-
+    proof none_is_gone(problem, is_gone)
     peel_dead_ends(edit problem, edit is_gone, edit best_lone_node, edit bundles)
     problem = merged(problem, is_gone, edit bundles)
 
@@ -61,20 +58,15 @@ fn peel_dead_ends(
   edit bundles: Bundles,
 ) {
   proved require are_in(bundles, problem, best_lone_node)
-  claim bundles.extends(old bundles), are_in(bundles, problem, best_lone_node)
   proved require is_gone.size == problem.nodes.size, not is_gone.has(true)
+  claim bundles.extends(old bundles), are_in(bundles, problem, best_lone_node)
   claim is_gone.size == problem.nodes.size
   claim keeps_wins(old problem, old is_gone, old best_lone_node, problem, is_gone, best_lone_node)
   claim never panics
   claim terminates
 
   var degrees = List.filled_by(is_gone.size, node => Int(problem.links.successors(node).size))
-  prove every node in 0..is_gone.size {
-    degrees[node] == degree_left(problem.links, is_gone, node)
-  } by {
-    degree_starts_full(problem.links, is_gone, node)
-  }
-
+  proof degrees_start_full(problem.links, is_gone)
   var required_count = problem.required_count(), dead_ends = List<Int>()
   for node, degree in degrees {
     invariant are_dead_ends(dead_ends, degrees, is_gone), every end in dead_ends { end < node }
@@ -99,23 +91,10 @@ fn peel_dead_ends(
     invariant bundles.extends(old bundles), are_in(bundles, problem, best_lone_node)
     decreases (is_gone.count(gone => not gone), dead_ends.size)
 
+    proof degrees_fall(problem.links, is_gone, at)
     note_lone_node(problem, at, required_count, edit best_lone_node)
     neighbor = neighbor_left(problem.links, is_gone, at) else {
-      prove every node in 0..is_gone.size {
-        degree_left(problem.links, is_gone.with_item_at(at, true), node)
-          == degree_left(problem.links, is_gone, node) - Int(problem.links.joins(at, node))
-      } by {
-        degree_falls(problem.links, is_gone, at, node)
-      }
-
-      prove every floor: Int {
-        if beats_without(problem, is_gone, floor) {
-          lone_beats(best_lone_node, floor)
-            or beats_without(problem, is_gone.with_item_at(at, true), floor)
-        }
-      } by {
-        win_survives_cutting_off(problem, is_gone, best_lone_node, at, floor)
-      }
+      proof wins_survive_cutting_off(problem, is_gone, best_lone_node, at)
 
       // A required node that's cut off stays, to show that the other nodes hold no solution.
       if not problem.nodes[at].is_required { is_gone[at] = true }
@@ -123,35 +102,12 @@ fn peel_dead_ends(
     }
 
     proof dead_end_has_one_neighbor(problem.links, is_gone, at, neighbor)
-    prove every node in 0..is_gone.size {
-      degree_left(problem.links, is_gone.with_item_at(at, true), node)
-        == degree_left(problem.links, is_gone, node) - Int(problem.links.joins(at, node))
-    } by {
-      degree_falls(problem.links, is_gone, at, node)
-    }
-
     spec before = problem
-    spec was_gone = is_gone
     if problem.nodes[at].is_required and problem.nodes[neighbor].is_required { required_count -= 1 }
     prove neighbor != at by { unfold problem.links.is_simple() }
     problem.fold(at, neighbor, edit bundles)
+    proof wins_survive_folding(before, problem, is_gone, best_lone_node, at, neighbor)
     is_gone[at] = true
-    prove every floor: Int {
-      every set: NodeSet {
-        if before.is_won_by(set, floor) and avoids(set, was_gone) {
-          lone_beats(best_lone_node, floor) or beats_without(problem, is_gone, floor)
-        }
-      }
-    } by {
-      win_survives_folding(before, problem, was_gone, best_lone_node, at, neighbor, set, floor)
-    }
-
-    prove every floor: Int {
-      if beats_without(before, was_gone, floor) {
-        lone_beats(best_lone_node, floor) or beats_without(problem, is_gone, floor)
-      }
-    }
-
     degrees[neighbor] -= 1
     if degrees[neighbor] == 1 { dead_ends.push(neighbor) }
   }
@@ -188,8 +144,8 @@ inline fn neighbor_left(links: Links, is_gone: [Bool], at: Int) -> Int? {
 // on a stretch with no side turnings, which is only worth entering to cross it.
 fn merged(problem: Problem, is_gone: [Bool], edit bundles: Bundles) -> Problem {
   proved require are_bundled(problem.nodes, bundles.count())
-  claim bundles.extends(old bundles), are_bundled(result.nodes, bundles.count())
   proved require is_gone.size == problem.nodes.size
+  claim bundles.extends(old bundles), are_bundled(result.nodes, bundles.count())
   claim every floor: Int {
     if beats_without(problem, is_gone, floor) { result.beats(floor) }
   }

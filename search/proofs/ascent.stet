@@ -96,13 +96,15 @@ pub proof fn costs_are_not_negative(links: Links, tree: Spanning, costs: [Int], 
   claim tree.cost(links, costs) >= 0, missed(funds, tree.set) >= 0
 }
 
-pub proof fn bound_holds(problem: Problem, ascent: Ascent, floor: Int) {
-  require ascent.is_right_for(problem.nodes, problem.links), problem.beats(floor)
-  claim floor < ascent.upper_bound
-
-  winner_has_tree(problem, ascent, floor)
-  prove every tree: Spanning {
-    tree.cost(problem.links, ascent.entry_costs) >= 0 and missed(ascent.gains_left, tree.set) >= 0
+proof fn bound_holds(problem: Problem, ascent: Ascent) {
+  require ascent.is_right_for(problem.nodes, problem.links)
+  claim every floor: Int {
+    if problem.beats(floor) { floor < ascent.upper_bound }
+  } by {
+    winner_has_tree(problem, ascent, floor)
+    prove every tree: Spanning {
+      tree.cost(problem.links, ascent.entry_costs) >= 0 and missed(ascent.gains_left, tree.set) >= 0
+    }
   }
 }
 

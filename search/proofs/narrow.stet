@@ -209,3 +209,30 @@ proof fn win_survives_narrowing(
 
   win_carries_over(problem, after, useful, floor)
 }
+
+proof fn wins_survive_narrowing(paths: Paths, problem: Problem, narrower: Problem, floor: Int) {
+  require paths.are_right_for(problem),
+    paths.select(problem.links, narrower.links),
+    paths.lead == paths.ascent.upper_bound - floor
+  require is_as_strict(narrower.nodes, problem.nodes)
+  require every at, node in narrower.nodes {
+    if node.is_required {
+      problem.nodes[at].is_required or paths.ascent.gains_left[at] >= paths.lead
+    }
+  }
+
+  claim every higher: Int {
+    if higher >= floor and problem.beats(higher) { narrower.beats(higher) }
+  } by {
+    winner_has_tree(problem, paths.ascent, higher)
+    prove every tree: Spanning {
+      if tree.is_tree(problem.links)
+          and problem.is_won_by(tree.set, higher)
+          and paths.ascent.root_costs.get(tree.root) is some(some(_)) {
+        narrower.beats(higher)
+      }
+    } by {
+      win_survives_narrowing(paths, problem, narrower, tree, higher)
+    }
+  }
+}

@@ -257,6 +257,12 @@ spec fn is_within(set: NodeSet, count: Int, is_kept: [Bool]) -> Bool {
   }
 }
 
+spec fn beats_within(nodes: [Node], links: Links, is_kept: [Bool], floor: Int) -> Bool {
+  any set: NodeSet {
+    wins(nodes, links, set, floor) and is_within(set, nodes.size, is_kept)
+  }
+}
+
 // Each kept node has a label of its own.
 spec fn labels_each(labels: [Int?], is_kept: [Bool], count: Int) -> Bool {
   every at, label in labels {
@@ -395,6 +401,12 @@ spec fn ceiling_at(nodes: [Node], at: Int) -> Int {
 
 spec fn required_at(nodes: [Node], at: Int) -> Int { Int(nodes.get(at)?.is_required == true) }
 
+spec fn is_promising(nodes: [Node], members: [Int], required_count: Int, floor: Int) -> Bool {
+  members.size > 0
+    and members.sum(at => required_at(nodes, at)) >= required_count
+    and members.sum(at => ceiling_at(nodes, at)) > floor
+}
+
 proof fn winning_part_passes(
   problem: Problem,
   labels: [Int?],
@@ -455,4 +467,123 @@ proof fn winning_part_wins(
 
   prove is_merger(part.nodes, problem.nodes, labels)
   win_survives_merger(problem.nodes, problem.links, part, labels, set, floor)
+}
+
+// ### The same, for every set and floor at once
+
+proof fn rivals_win(
+  network: Network,
+  is_taken: [Bool],
+  root: Int?,
+  nodes: [Node],
+  links: Links,
+  is_free: [Bool],
+) {
+  require stand_for(nodes, links, network, root), is_free == is_taken.map(taken => not taken)
+  claim every floor: Int {
+    if has_rival(network, is_taken, root, floor) and (floor >= 0 or root is not none) {
+      beats_within(nodes, links, is_free, floor)
+    }
+  }
+
+  prove every floor: Int {
+    every rival: List<Int> {
+      if is_rival(network, is_taken, root, rival, floor) and (floor >= 0 or root is not none) {
+        beats_within(nodes, links, is_free, floor)
+      }
+    }
+  } by {
+    rival_wins(network, is_taken, root, rival, floor, nodes, links)
+  }
+}
+
+proof fn wins_survive_restricting(
+  nodes: [Node],
+  links: Links,
+  is_kept: [Bool],
+  problem: Problem,
+  labels: [Int?],
+) {
+  require links.is_two_way(),
+    labels.size == nodes.size,
+    labels_each(labels, is_kept, problem.nodes.size)
+  require is_merger(problem.nodes, nodes, labels), links.maps_into(problem.links, labels)
+  claim every floor: Int {
+    every set: NodeSet {
+      if wins(nodes, links, set, floor) and is_within(set, nodes.size, is_kept) {
+        problem.beats(floor)
+      }
+    }
+  } by {
+    win_survives_merger(nodes, links, problem, labels, set, floor)
+  }
+}
+
+proof fn wins_survive_dropping(problem: Problem, lacking: Problem, node: Int, is_dropped: [Bool]) {
+  require lacking.nodes == problem.nodes,
+    0 <= node < problem.nodes.size,
+    is_dropped.size == problem.nodes.size
+  require every at in 0..is_dropped.size {
+    if is_dropped[at] {
+      at == node or (problem.nodes[node].is_wanted() and problem.links.joins(node, at))
+    }
+  }
+
+  require every a in 0..is_dropped.size {
+    every b in problem.links.row(a) {
+      is_dropped[a] or is_dropped.get(b) == true or lacking.links.joins(a, b)
+    }
+  }
+
+  claim every floor: Int {
+    every set: NodeSet {
+      if problem.is_won_by(set, floor) { lacking.beats(floor) or problem.beats_with(node, floor) }
+    }
+  } by {
+    win_survives_dropping(problem, lacking, node, is_dropped, set, floor)
+  }
+}
+
+proof fn winning_parts_pass(problem: Problem, labels: [Int?], group: Int, members: [Int]) {
+  require labels.size == problem.nodes.size, are_members(members, labels, group)
+  claim every floor: Int {
+    every set: NodeSet {
+      if problem.is_won_by(set, floor) and is_inside(set, labels, group) {
+        is_promising(problem.nodes, members, problem.nodes.count(node => node.is_required), floor)
+      }
+    }
+  } by {
+    winning_part_passes(problem, labels, group, members, set, floor)
+  }
+}
+
+proof fn winners_are_in_parts(problem: Problem, components: Groups) {
+  require components.labels.size == problem.nodes.size, problem.links.is_split_by(components.labels)
+  claim every floor: Int {
+    every set: NodeSet {
+      if problem.is_won_by(set, floor) {
+        any group in 0..components.count() { problem.beats_in(components.labels, group, floor) }
+      }
+    }
+  } by {
+    winner_is_in_one_part(problem, components, set, floor)
+  }
+}
+
+proof fn winning_parts_win(problem: Problem, part: Problem, members: [Int], positions: [Int]) {
+  require problem.links.is_part(members, positions), part.nodes.size == members.size
+  require every i in 0..members.size {
+    part.nodes[i] == problem.nodes[members[i]]
+      and is_renumbering(part.links.row(i), problem.links.row(members[i]), positions)
+  }
+
+  claim every floor: Int {
+    every set: NodeSet {
+      if problem.is_won_by(set, floor) and is_among(set, problem.nodes.size, members) {
+        part.beats(floor)
+      }
+    }
+  } by {
+    winning_part_wins(problem, part, members, positions, set, floor)
+  }
 }

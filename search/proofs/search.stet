@@ -29,13 +29,19 @@ proof fn small_part_is_settled(part: Problem, floor: Int) {
   claim if part.nodes.size == 1 { part.nodes[0].score > floor }
 }
 
-proof fn hints_change_nothing(before: Problem, after: Problem, floor: Int) {
-  require identical(after.links, before.links),
-    are_alike(after.nodes, before.nodes),
-    before.beats(floor)
-  claim after.beats(floor)
+proof fn hints_change_nothing(before: Problem, after: Problem) {
+  require identical(after.links, before.links), are_alike(after.nodes, before.nodes)
+  claim every floor: Int {
+    if before.beats(floor) { after.beats(floor) }
+  }
 
-  unfold before.beats(floor)
+  prove every floor: Int {
+    every set: NodeSet {
+      if before.is_won_by(set, floor) { after.beats(floor) }
+    }
+  } by {
+    win_carries_over(before, after, set, floor)
+  }
 }
 
 // With no gain to be had, a set scores no more than any one of its nodes.

@@ -375,3 +375,71 @@ proof fn win_survives_merging(
     win_survives_merger(problem.nodes, problem.links, after, labels, set, floor)
   }
 }
+
+// ### The same, for every node or floor at once
+
+proof fn none_is_gone(problem: Problem, is_gone: [Bool]) {
+  require not is_gone.has(true)
+  claim every floor: Int {
+    if problem.beats(floor) { beats_without(problem, is_gone, floor) }
+  }
+}
+
+proof fn degrees_start_full(links: Links, is_gone: [Bool]) {
+  require links.is_two_way(), is_gone.size == links.node_count(), not is_gone.has(true)
+  claim every node in 0..is_gone.size {
+    links.row(node).size == degree_left(links, is_gone, node)
+  } by {
+    degree_starts_full(links, is_gone, node)
+  }
+}
+
+proof fn degrees_fall(links: Links, is_gone: [Bool], at: Int) {
+  require links.is_simple(), is_gone.size == links.node_count(), is_gone.get(at) == false
+  claim every node in 0..is_gone.size {
+    degree_left(links, is_gone.with_item_at(at, true), node)
+      == degree_left(links, is_gone, node) - Int(links.joins(at, node))
+  } by {
+    degree_falls(links, is_gone, at, node)
+  }
+}
+
+proof fn wins_survive_cutting_off(problem: Problem, is_gone: [Bool], lone: Node?, at: Int) {
+  require is_gone.size == problem.nodes.size, has_noted(lone, problem.nodes, at)
+  require every other in problem.links.row(at) { is_gone.get(other) == true }
+  claim every floor: Int {
+    if beats_without(problem, is_gone, floor) {
+      lone_beats(lone, floor) or beats_without(problem, is_gone.with_item_at(at, true), floor)
+    }
+  } by {
+    win_survives_cutting_off(problem, is_gone, lone, at, floor)
+  }
+}
+
+proof fn wins_survive_folding(
+  before: Problem,
+  after: Problem,
+  was_gone: [Bool],
+  lone: Node?,
+  at: Int,
+  neighbor: Int,
+) {
+  require was_gone.size == before.nodes.size, identical(after.links, before.links), at != neighbor
+  require is_folded(after.nodes, before.nodes, at, neighbor)
+  require has_noted(lone, before.nodes, at), has_at_most(before.links, was_gone, at, neighbor)
+  claim every floor: Int {
+    if beats_without(before, was_gone, floor) {
+      lone_beats(lone, floor) or beats_without(after, was_gone.with_item_at(at, true), floor)
+    }
+  }
+
+  prove every floor: Int {
+    every set: NodeSet {
+      if before.is_won_by(set, floor) and avoids(set, was_gone) {
+        lone_beats(lone, floor) or beats_without(after, was_gone.with_item_at(at, true), floor)
+      }
+    }
+  } by {
+    win_survives_folding(before, after, was_gone, lone, at, neighbor, set, floor)
+  }
+}
