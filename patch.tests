@@ -28,8 +28,9 @@ test "a gain that's taken in can make a proposed neutral node needless" {
   expect is_taken == [true, false, true, true]
 }
 
-test "of two neutral nodes that could each go, one stays" {
-  square = Network.new([4, 0, 3, 0], [(0, 1), (1, 2), (2, 3), (3, 0)])
+test "of two neutral nodes that could each go, the same one stays whatever the order of the edges" {
+  edges = [(0, 1), (1, 2), (2, 3), (3, 0)]
+  square = Network.new([4, 0, 3, 0], if each(true, false) { edges.reversed() } else { edges })
   var is_taken = List.filled(4, false)
   expect grow(square, 0, List.filled(4, true), edit is_taken, 7).nodes == [0, 1, 2]
 }

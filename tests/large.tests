@@ -25,3 +25,16 @@ test "thousands of small gains around two hubs don't use up the steps" {
     else panic("there are nodes")
   expect patch.is_best() and patch.score == max(4000 + scores[0], 1)
 }
+
+test "two gains in a neutral plain are joined by one shortest path" {
+  side = 150
+  var scores = List.filled(side * side, 0), edges = List<(Int, Int)>()
+  for node in 0..scores.size {
+    if node % side > 0 { edges.push((node - 1, node)) }
+    if node >= side { edges.push((node - side, node)) }
+  }
+
+  (scores[0], scores[side * side - 1]) = (5, 7)
+  patch = find_patch(Network.new(scores, edges)) else panic("there are nodes")
+  expect patch.is_best() and patch.score == 12 and patch.nodes.size == 2 * side - 1
+}

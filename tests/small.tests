@@ -68,6 +68,26 @@ test "so do those where half of the nodes score 0" (seed: u32) {
   }
 }
 
+test "repeated edges, loops and the order of the edges make no difference" (seed: u32) {
+  var rng = random.new(seed)
+  for _ in 0..100 {
+    var case = random_case(edit rng, 20)
+    for edit score in case.scores {
+      if rng.chance(0.6) { score = 0 }
+    }
+
+    var edges = case.edges + case.edges.map(((a, b)) => (b, a)) + case.edges.map(((a, _)) => (a, a))
+    rng.shuffle(edit edges)
+    options = Options { must_include: rng.below(20), max_steps: rng.below(2000) }
+    expect outcome(case.scores, edges, options) == outcome(case.scores, case.edges, options)
+  }
+}
+
+fn outcome(scores: [Int], edges: [(Int, Int)], options: Options) -> List<(List<Int>, Int)> {
+  find_patches(Network.new(scores, edges), 9, options)
+    .map(patch => (patch.nodes, patch.upper_bound))
+}
+
 test "every network of four nodes with small scores agrees with the model" {
   pairs = [(0, 1), (0, 2), (0, 3), (1, 2), (1, 3), (2, 3)]
   for chosen in 0..1 << pairs.size {
