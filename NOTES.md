@@ -14,11 +14,13 @@
 5. No patch that could have been chosen scores more than the bound, however early the search stopped.
 6. The node that I asked for is in the first patch.
 7. No node is in two patches.
+8. A further patch scores above 0.
+9. A node that scores 0 is in a patch only to join other nodes, because it must be included, or because it's the whole patch. It joins them if they aren't connected without it.
+10. A valid network is never refused, and a search of one ends without a panic.
 
 ## Other rules
 - The same network and options always give the same patches, on any machine. Which of two patches with equal scores is chosen isn't specified.
-- Repeated edges, and edges from a node to itself, are accepted and make no difference to a patch.
-- A node that scores 0 is in a patch only to join other nodes, because it must be included, or because it's the whole patch.
-- A further patch always scores above 0. It may beat an earlier one that had a node to include or ran out of steps, and patches stay in the order that they were found.
+- Repeated edges, and edges from a node to itself, are accepted and make no difference to a patch. Nor does the order of the edges.
+- A further patch may beat an earlier one that had a node to include or ran out of steps, and patches stay in the order that they were found.
 - One pass over the network is made for each patch, even if `max_steps` is 0 or less.
 - A `count` of 0 or less gives no patches.

@@ -43,7 +43,7 @@ The options may be left out.
 **Look at `is_best()`.** The problem is NP-hard, so a large or tangled network can use up its steps. You then get the best patch that was found, and the bound says how much more there could be.
 
 ## How it works
-It merges adjacent gains and discards dead ends, which solves a tree outright. The rest is searched by branch and bound. Dual ascent gives each bound, rules out edges, and guides a quick search for good patches. That code is in search/, and only proposes nodes. patch.stet then grows the patch along your own edges.
+It merges adjacent gains and discards dead ends, which solves a tree outright. The rest is searched by branch and bound. Dual ascent gives each bound, rules out edges, and guides a quick search for good patches. That code is in search/, and only proposes nodes. patch.stet then grows the patch along your own edges, and drops the nodes that score 0 and join nothing.
 
 bench/main.stet times it on grids with hot spots, grids of noise, random graphs and graphs with hubs. These are its results for the first patch, on one core with the default steps.
 
@@ -55,13 +55,24 @@ bench/main.stet times it on grids with hot spots, grids of noise, random graphs 
 | 1,000,000 | 7 to 16 s, in 600 MB | 0.3% to 7.5% |
 
 ## What's proved, checked and tested
-These are proved of every call that returns, however early its search stopped. The claims are in bestpatch.stet, and their terms in rules.stet.
+These are **proved** for every network, however early the search stopped. The claims are in bestpatch.stet and network.stet, and their terms in rules.stet.
 - Every patch is connected by your edges, has no node twice, and scores exactly the sum over its nodes.
+- No connected set that could have been chosen in a patch's place scores more than its bound. For the first patch, those are the sets that have the node that must be included. For a further one, they're the sets that avoid the earlier patches.
+- A patch is called best exactly when its score meets its bound, and so none of those sets beats it.
 - No node with a positive score is left touching the first patch.
 - The first patch has the node that must be included, and a search fails only if there's no such node.
 - No node is in two patches. You get fewer patches than you asked for only if every positive node is in one of them.
-- A patch is called best exactly when its score meets its bound.
+- A node that scores 0 is in a patch only if the rest would fall apart without it, it must be included, or it's the whole patch.
+- `Network.new` fails for the reasons in the table above and no others, and its failure names one that's true. It always ends, and never panics.
+- A search always ends. No index in it is out of range, and no number overflows. It can only panic by failing the check below, or by running out of memory or stack. Its one recursion is two levels deep.
 
-It's checked on every call that no score is above its bound, and that a patch is grown from a free node and scores as much as the search said. A bug there would panic.
+One thing is **checked on every call**: that the nodes which the search proposes are connected, and score as much as it said. A bug there would panic, and it's only tested that this never happens. That a further patch scores above 0 rests on this check.
 
-**That the bound is right is only tested,** and so it's only tested that a patch which is called best really is. The same goes for the search ending without a panic. The tests compare it with trying every set on up to 12 nodes, and with Dreyfus and Wagner's method on up to about 140, with the search stopped at various points and with the largest scores allowed.
+These are **only tested**:
+- That the patch is good and the bound is close. The proofs would allow a bound that's far too high.
+- That a search with no limit on its steps finds the best patch and says so, and how long any search takes. The proof that it ends only shows that the steps run out.
+- That repeated edges, loops and the order of the edges make no difference.
+
+The tests compare the first and further patches with three exact methods, with the search stopped at various points: trying every set on up to 12 nodes, Dreyfus and Wagner's method on tangled networks with up to 8 gains in a connected part, and a sweep along grids of up to 168 nodes with over 80 gains. They also try the largest scores allowed.
+
+The proof of the bound follows the search. Each step that changes a problem claims that if some solution beat a given score, one still does, and the ascent claims that none beats its bound. The lemmas are in search/proofs/, search/connected.stet and search/spanning.stet. They rely on the claims that Stet's own libraries make, such as those of its heap and its union-find.
