@@ -62,13 +62,7 @@ pub fn Network.new(take scores: List<Int>, take edges: List<(Int, Int)>) -> Netw
   }
 
   // Ties are settled by the order of these, which mustn't depend on that of the edges.
-  spec unsorted = neighbors
-  for node in 0..neighbors.size {
-    invariant neighbors.size == unsorted.size,
-      every a in 0..neighbors.size { has_same_items(neighbors[a], unsorted[a]) }
-
-    neighbors[node].sort()
-  }
+  for edit list in neighbors { list.sort() }
 
   Network { scores, edges, neighbors }
 }
@@ -89,10 +83,6 @@ fn magnitudes_fit(scores: [Int]) -> Bool {
 }
 
 pub spec fn magnitude(scores: [Int]) -> Int { scores.sum(score => max(score, -score)) }
-
-spec fn has_same_items(a: [Int], b: [Int]) -> Bool {
-  (every item in a { b.has(item) }) and every item in b { a.has(item) }
-}
 
 spec fn is_stray(edge: (Int, Int), node_count: Int) -> Bool {
   min(edge.0, edge.1) < 0 or max(edge.0, edge.1) >= node_count

@@ -4,7 +4,7 @@ part proofs/neutral
 
 import graph { UnionFind }
 import ./network { Network, has_two_way_lists, is_two_way }
-import ./rules { NodeSet, holds_together, needs_its_zeros, is_crossed, nodes_where }
+import ./rules { NodeSet, holds_together, needs_its_zeros, nodes_where }
 
 // The connected groups of the nodes that have been kept so far.
 type Groups {

@@ -2,12 +2,11 @@
 // proposal along the caller's own edges, so it's connected and rightly scored whatever was
 // proposed.
 
-import ./network { Network, has_rival, is_rival, total_fits }
+import ./network { Network, has_rival, total_fits }
 import ./neutral { kept_zeros_are_needed, needed_nodes }
 import ./rules {
-  NodeSet, holds_together, needs_its_zeros, reordering_keeps_zeros_needed, is_connected,
-  is_node_set, joining_keeps_connected, reordering_keeps_connected, score_of, total,
-  touches_no_gain,
+  is_connected, is_node_set, joining_keeps_connected, needs_its_zeros, reordering_keeps_connected,
+  reordering_keeps_zeros_needed, score_of, total, touches_no_gain,
 }
 
 pub type Patch {
@@ -68,8 +67,6 @@ internal fn grow(
     spec grown = nodes
     nodes = spread(network, seed, is_needed, edit is_taken)
     prove is_closed(network, is_needed, old is_taken, grown)
-    prove every node in nodes { grown.has(node) }
-    prove every node in nodes { node == seed or is_needed[node] }
     proof kept_zeros_are_needed(network, is_needed, grown, nodes)
   }
 
@@ -78,7 +75,6 @@ internal fn grow(
   proof reordering_keeps_connected(network.edges, unsorted, nodes)
   proof reordering_keeps_zeros_needed(network.scores, network.edges, unsorted, nodes, seed)
   score = score_for(network, nodes)
-  prove not is_rival(network, old is_taken, seed, nodes, upper_bound)
   Patch { nodes, score, upper_bound }
 }
 
@@ -118,8 +114,6 @@ fn spread(network: Network, seed: Int, is_proposed: [Bool], edit is_taken: [Bool
   var nodes: List<Int> = [seed], visited = 0
   is_taken[seed] = true
   while visited < nodes.size {
-    invariant 0 <= visited <= nodes.size
-
     decreases is_taken.count(taken => not taken) + nodes.size - visited
 
     spec work = is_taken.count(taken => not taken) + nodes.size
@@ -128,9 +122,6 @@ fn spread(network: Network, seed: Int, is_proposed: [Bool], edit is_taken: [Bool
       invariant is_taken.count(taken => not taken) + nodes.size == work
       invariant takes_just(nodes, old is_taken, is_taken)
       invariant is_within_every_closed(network, is_proposed, old is_taken, seed, nodes)
-      invariant every i in 0..visited {
-        are_welcome_taken(network.scores, is_proposed, network.neighbors[nodes[i]], is_taken)
-      }
 
       invariant are_welcome_taken(
         network.scores,

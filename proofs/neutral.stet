@@ -89,31 +89,6 @@ proof fn finds_stranded(
   }
 }
 
-// Takes a side that's cut off in the neighbor lists, and shows that the caller's edges don't cross
-// it.
-proof fn cut_off_falls_apart(
-  network: Network,
-  is_kept: [Bool],
-  nodes: [Int],
-  node: Int,
-  seed: Int,
-  side: NodeSet,
-) {
-  require cuts_off(network.neighbors, is_kept, node, side),
-    nodes.has(seed),
-    not side.has(seed),
-    seed != node
-  require every other in nodes { is_kept.get(other) == true }
-  require every other in network.neighbors[node] {
-    if is_kept.get(other) == true { nodes.has(other) }
-  }
-
-  claim holds_together(network.edges, nodes, node)
-
-  others = nodes.filter(other => other != node)
-  prove not is_crossed(network.edges, others, side)
-}
-
 // `nodes` are what's reached from the first of `grown`, through those that are kept.
 internal proof fn kept_zeros_are_needed(
   network: Network,
@@ -141,7 +116,5 @@ internal proof fn kept_zeros_are_needed(
         holds_together(network.edges, nodes, node)
       }
     }
-  } by {
-    cut_off_falls_apart(network, is_kept, nodes, node, seed, side)
   }
 }

@@ -11,13 +11,11 @@
 
 part proofs/ascent, proofs/region
 
-import ../rules { NodeSet, nodes_where }
+import ../rules { NodeSet }
 import ./budget { Budget, Steps }
 import ./links { Links }
 import ./problem { Node, Problem, are_alike, ceiling_of, far, has_required, score, winner_has_goal }
-import ./spanning {
-  Spanning, covers_descents, descent_is_covered, has_branches, has_spanning_tree, tree_is_joined_up,
-}
+import ./spanning { Spanning, descent_is_covered, has_spanning_tree, tree_is_joined_up }
 
 // The steps that an ascent may take, for each node and arc. About ten is usual, but a hub that many
 // small gains reach is scanned once for each, and then it's quicker to branch on the hub.
@@ -221,9 +219,7 @@ fn Climb.widen(edit self, problem: Problem, goal: Int, last_size: Int) -> Ending
     if has_grown and distance > @region.radius { return :paused }
     has_funds = @region.pay_to_reach(distance, edit @funds, proof_only(old @funds))
     if not has_funds { return :spent }
-    spec widened = @region
     @region.admit(next)
-    proof stays_scanned(widened, @region, links, @arc_costs, scanned)
   }
 }
 
@@ -491,9 +487,7 @@ fn Region.nearest(edit self) -> Int? {
 
     prove is_minimum(@border.items()[0], @border.items(), comes_first)
     if not @is_member[node] { return node }
-    spec before = @border.items()
     @border.pop(comes_first)
-    prove every entry in before { entry == before[0] or @border.items().has(entry) }
   }
 
   none
@@ -506,7 +500,6 @@ fn Region.clear(edit self) {
   claim terminates
 
   for at, node in @members {
-    invariant @distances.size == old @distances.size, @is_member.size == old @is_member.size
     invariant every i in 0..at {
       @distance(@members[i]) == far and @is_member.get(@members[i]) == false
     }
@@ -522,7 +515,6 @@ fn Region.clear(edit self) {
   }
 
   for at, (_, node) in @border.unordered() {
-    invariant @distances.size == old @distances.size
     invariant every other in 0..@distances.size {
       @distances[other] == far
         or any i in at..@border.items().size { @border.items()[i].1 == other }

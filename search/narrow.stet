@@ -6,9 +6,9 @@ part proofs/narrow
 import ../rules { nodes_where }
 import ./ascent { Ascent, are_costs, are_mirrored, costs_are_not_negative, missed, winner_has_tree }
 import ./frontier { Frontier }
-import ./links { Links, selection_is_simple }
-import ./problem { Problem, has_bundles_of, same_scores_fit, is_as_strict, win_carries_over }
-import ./spanning { Spanning, covers_descents, descent_is_covered, has_branches, tree_is_joined_up }
+import ./links { Links }
+import ./problem { Problem, has_bundles_of, is_as_strict, same_scores_fit, win_carries_over }
+import ./spanning { Spanning, descent_is_covered, has_branches, tree_is_joined_up }
 
 // Returns a problem that has a best solution of this one, if that scores more than `floor`.
 pub fn narrowed(problem: Problem, ascent: Ascent, floor: Int) -> Problem {

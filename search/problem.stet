@@ -3,15 +3,14 @@
 
 part proofs/problem, proofs/sizes
 
-import ../network { Network, has_rival, is_rival, has_two_way_lists, magnitude, max_nodes }
-import ../rules { NodeSet, are_joined, is_crossed, sums_as_set, nodes_where, score_of, total }
+import ../network { Network, has_rival, is_rival }
+import ../rules { NodeSet, are_joined, is_crossed, nodes_where, score_of, sums_as_set, total }
 import ./bundles { Bundles }
 import ./connected {
-  changed, is_joined_up, is_on_one_side, is_sealed, keeps_to_one_side, may_take_neighbor,
-  needs_only_its_edges,
+  changed, is_joined_up, is_on_one_side, is_sealed, may_take_neighbor, needs_only_its_edges,
 }
 import ./groups { Groups, are_members, is_ascending, is_label }
-import ./links { Links, is_renumbering, selection_is_simple }
+import ./links { Links, is_renumbering }
 
 // The distance of a node that hasn't been reached. No total of a network's losses is larger.
 pub const far = Int.max_value()
@@ -167,7 +166,6 @@ fn restrict(nodes: [Node], links: Links, is_kept: [Bool]) -> Problem {
     labels.push(label)
   }
 
-  proof smaller_fit(kept, nodes)
   groups = Groups.new(labels, kept.size)
   problem = Problem { nodes: kept, links: links.contracted(groups) }
   proof wins_survive_restricting(nodes, links, is_kept, problem, groups.labels)

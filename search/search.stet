@@ -6,16 +6,14 @@
 part proofs/search
 
 import ../network { Network, has_rival, is_rival }
-import ../rules { NodeSet, total }
+import ../rules { NodeSet }
 import ./ascent { Ascent, ascend, ascent_carries_over }
 import ./budget { Budget }
 import ./bundles { Bundles }
 import ./choices { is_much_narrower, lengths_of, pivot_of, root_of }
 import ./links { targets_are_nodes }
 import ./narrow { narrowed }
-import ./problem {
-  Problem, are_alike, are_bundled, scores_alone, win_carries_over, winner_has_goal,
-}
+import ./problem { Problem, are_alike, are_bundled }
 import ./simplify { simplify }
 import ./trees { Solution, are_below, grow_solution }
 
@@ -135,10 +133,6 @@ fn Search.run(edit self, take problem: Problem) {
 
   @open_branches([problem], Int.max_value())
   while not @budget.is_spent() and @open.pop() is some(OpenBranch { branch, checkpoint }) {
-    invariant every floor: Int {
-      if floor >= @best.score and (old problem).beats(floor) { is_open(@open, floor) }
-    }
-
     invariant @is_in_range(),
       @bundles.node_count == old @bundles.node_count,
       @is_blend == old @is_blend
@@ -238,12 +232,8 @@ fn Search.open_branches(edit self, take problems: List<Problem>, known_bound: In
   }
 
   // The branch with the highest bound goes on top.
-  spec unsorted = branches
   branches.sort_by(branch => branch.upper_bound)
   spec sorted = branches
-  prove every floor: Int {
-    if any_covers(unsorted, floor) { any_covers(sorted, floor) }
-  }
 
   for at, branch in take branches {
     invariant every floor: Int {
@@ -251,8 +241,6 @@ fn Search.open_branches(edit self, take problems: List<Problem>, known_bound: In
         is_open(@open, floor)
       }
     }
-
-    invariant @is_in_range(), every one in sorted { one.is_in_range(@bundles.count()) }
 
     @open.push(OpenBranch { branch, checkpoint: @bundles.checkpoint() })
   }
@@ -342,8 +330,6 @@ fn Search.parts_of(edit self, take problem: Problem) -> List<Problem> {
     every part in parts {
       if floor >= @best.score and part.beats(floor) { needs_search(part) }
     }
-  } by {
-    small_part_is_settled(part, floor)
   }
 
   parts.retain(needs_search)

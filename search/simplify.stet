@@ -13,9 +13,8 @@ import ./connected { changed, is_alone, needs_no_dead_end }
 import ./groups { Groups }
 import ./links { Links }
 import ./problem {
-  Node, Problem, are_bundled, fit, is_folded, node_is_within_size, size_of, smaller_fit,
-  has_required, is_merger, merger_grows, score, score_changes, scores_alone, survives,
-  win_survives_merger,
+  Node, Problem, are_bundled, has_required, is_folded, is_merger, merger_grows, score,
+  score_changes, size_of, survives, win_survives_merger,
 }
 
 pub data Simplified { problem: Problem, best_lone_node: Node? }
@@ -212,11 +211,7 @@ inline fn count_left(links: Links, is_gone: [Bool], node: Int) -> Int {
   claim result == degree_left(links, is_gone, node)
 
   var count = 0
-  for at, other in links.successors(node) {
-    invariant count == links.row(node)[..at].count(other_one => is_gone.get(other_one) == false)
-
-    count += Int(not is_gone[other])
-  }
+  for other in links.successors(node) { count += Int(not is_gone[other]) }
 
   count
 }
@@ -230,8 +225,6 @@ fn sets_to_merge(problem: Problem, is_gone: [Bool], is_on_stretch: [Bool]) -> Un
 
   var sets = UnionFind.new()
   for at, node in problem.nodes {
-    invariant are_sets_tied(problem, is_gone, is_on_stretch, sets)
-
     if is_gone[at] { continue }
     for other in problem.links.successors(at) {
       if other > at or is_gone[other] { continue }

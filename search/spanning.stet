@@ -1,7 +1,7 @@
 // A connected set, seen as a tree that grows out from a root. The bounds are argued in these terms.
 
 import ../rules { NodeSet, nodes_where }
-import ./connected { changed, is_joined_up, is_on_one_side, is_sealed, keeps_to_one_side }
+import ./connected { changed, is_joined_up, is_sealed }
 import ./links { Links }
 
 // Each node but the root has a parent of lower rank. Its slot says which of its neighbors that is.

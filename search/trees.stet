@@ -5,7 +5,7 @@ import ../network { magnitude }
 import ./ascent { are_costs }
 import ./budget { Budget, Steps }
 import ./frontier { Frontier }
-import ./problem { Problem, fit }
+import ./problem { Problem }
 
 // Each new path brings nodes nearer to the tree, so they're visited again, which could take
 // quadratic time. After this many steps for each node and arc, paths are measured from the tree as

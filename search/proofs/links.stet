@@ -81,19 +81,6 @@ proof fn finds_next_arc(links: Links, node: Int, at: Int, count: Int) {
   }
 }
 
-pub proof fn selection_is_simple(links: Links, kept: Links) {
-  require links.is_simple(), kept.node_count() == links.node_count()
-  require every a in 0..links.node_count() {
-    if is_ascending(links.row(a)) { is_ascending(kept.row(a)) }
-  }
-
-  require every a in 0..links.node_count() {
-    every b in kept.row(a) { links.joins(a, b) and kept.joins(b, a) }
-  }
-
-  claim kept.is_simple()
-}
-
 pub proof fn targets_are_nodes(links: Links) {
   require links.is_two_way()
   claim every target in links.targets { target < links.node_count() }

@@ -105,8 +105,6 @@ proof fn keeps_both_ways(paths: Paths, before: Links, after: Links) {
     every i, b in before.row(a) {
       if paths.keeps(a, b, before.start(a) + i) { after.joins(b, a) }
     }
-  } by {
-    prove before.joins(b, a)
   }
 }
 

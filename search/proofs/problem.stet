@@ -31,11 +31,6 @@ pub spec fn Problem.beats(self, floor: Int) -> Bool {
   any set: NodeSet { @is_won_by(set, floor) }
 }
 
-pub proof fn shows_win(problem: Problem, set: NodeSet, floor: Int) {
-  require problem.is_won_by(set, floor)
-  claim problem.beats(floor)
-}
-
 pub proof fn winner_has_goal(problem: Problem, set: NodeSet, floor: Int) {
   require problem.is_won_by(set, floor)
   claim any at in 0..problem.nodes.size { set.has(at) and problem.nodes[at].is_goal() }
@@ -47,13 +42,6 @@ pub proof fn score_changes(nodes: [Node], set: NodeSet, at: Int, is_in: Bool) {
     == score(nodes, set)
       + (if is_in { nodes[at].score } else { 0 })
       - (if set.has(at) { nodes[at].score } else { 0 })
-}
-
-pub proof fn scores_alone(nodes: [Node], set: NodeSet, at: Int) {
-  require 0 <= at < nodes.size, every other in 0..nodes.size { set.has(other) == (other == at) }
-  claim score(nodes, set) == nodes[at].score
-
-  score_changes(nodes, set, at, false)
 }
 
 // The scores are the same, and what was required still is.
@@ -224,15 +212,6 @@ proof fn image_scores_as_much(after: [Node], before: [Node], labels: [Int?], set
   claim score(after, groups) >= score(before, set)
 
   adds_up_by_groups(before, labels, groups, after.size)
-  prove every at in 0..before.size {
-    if set.has(at) {
-      is_in_group_of(labels, at, groups) and (labels[at] else 0) < after.size
-    }
-  }
-
-  prove every at in 0..before.size {
-    if is_in_group_of(labels, at, groups) { set.has(at) or before[at].score >= 0 }
-  }
 }
 
 pub proof fn win_survives_merger(

@@ -93,13 +93,6 @@ spec fn Region.is_scanned(self, links: Links, costs: [Int], count: Int) -> Bool 
   }
 }
 
-proof fn stays_scanned(earlier: Region, later: Region, links: Links, costs: [Int], count: Int) {
-  require earlier.is_sound(links.node_count()),
-    later.extends(earlier),
-    earlier.is_scanned(links, costs, count)
-  claim later.is_scanned(links, costs, count)
-}
-
 spec fn Region.has_none_nearer(self, distance: Int) -> Bool {
   every node, own in @distances { @is_member.get(node) == true or own >= distance }
 }

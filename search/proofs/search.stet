@@ -23,12 +23,6 @@ spec fn any_beats(problems: [Problem], floor: Int) -> Bool {
   any problem in problems { problem.beats(floor) }
 }
 
-proof fn small_part_is_settled(part: Problem, floor: Int) {
-  require part.beats(floor)
-  claim any node in part.nodes { node.is_goal() }
-  claim if part.nodes.size == 1 { part.nodes[0].score > floor }
-}
-
 proof fn hints_change_nothing(before: Problem, after: Problem) {
   require identical(after.links, before.links), are_alike(after.nodes, before.nodes)
   claim every floor: Int {
@@ -39,8 +33,6 @@ proof fn hints_change_nothing(before: Problem, after: Problem) {
     every set: NodeSet {
       if before.is_won_by(set, floor) { after.beats(floor) }
     }
-  } by {
-    win_carries_over(before, after, set, floor)
   }
 }
 

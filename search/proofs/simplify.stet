@@ -30,11 +30,6 @@ spec fn degree_left(links: Links, is_gone: [Bool], node: Int) -> Int {
   links.row(node).count(other => is_gone.get(other) == false)
 }
 
-proof fn degree_starts_full(links: Links, is_gone: [Bool], node: Int) {
-  require links.is_two_way(), is_gone.size == links.node_count(), not is_gone.has(true)
-  claim degree_left(links, is_gone, node) == links.row(node).size
-}
-
 spec fn are_degrees(degrees: [Int], links: Links, is_gone: [Bool]) -> Bool {
   every node, degree in degrees {
     if is_gone.get(node) == false { degree == degree_left(links, is_gone, node) }
@@ -387,11 +382,7 @@ proof fn none_is_gone(problem: Problem, is_gone: [Bool]) {
 
 proof fn degrees_start_full(links: Links, is_gone: [Bool]) {
   require links.is_two_way(), is_gone.size == links.node_count(), not is_gone.has(true)
-  claim every node in 0..is_gone.size {
-    links.row(node).size == degree_left(links, is_gone, node)
-  } by {
-    degree_starts_full(links, is_gone, node)
-  }
+  claim every node in 0..is_gone.size { links.row(node).size == degree_left(links, is_gone, node) }
 }
 
 proof fn degrees_fall(links: Links, is_gone: [Bool], at: Int) {
@@ -399,8 +390,6 @@ proof fn degrees_fall(links: Links, is_gone: [Bool], at: Int) {
   claim every node in 0..is_gone.size {
     degree_left(links, is_gone.with_item_at(at, true), node)
       == degree_left(links, is_gone, node) - Int(links.joins(at, node))
-  } by {
-    degree_falls(links, is_gone, at, node)
   }
 }
 

@@ -19,16 +19,6 @@ pub spec fn ceiling_of(nodes: [Node]) -> Int {
   nodes.sum(node => if node.is_required { node.score } else { max(node.score, 0) })
 }
 
-pub proof fn node_is_within_size(nodes: [Node], at: Int) {
-  require 0 <= at < nodes.size
-  claim max(nodes[at].score, -nodes[at].score) <= size_of(nodes)
-}
-
-pub proof fn smaller_fit(after: [Node], before: [Node]) {
-  require fit(before), size_of(after) <= size_of(before)
-  claim fit(after)
-}
-
 pub proof fn same_scores_fit(after: [Node], before: [Node]) {
   require fit(before),
     after.size == before.size,
