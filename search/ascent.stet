@@ -73,7 +73,7 @@ type Region {
 
 // The problem has to be connected, and the root has to be a required node if there are any. The
 // bound still holds if the ascent is cut short.
-pub fn ascend(problem: Problem, root: Int?, edit budget: Budget) -> Ascent {
+internal fn ascend(problem: Problem, root: Int?, edit budget: Budget) -> Ascent {
   proved require names_a_required(problem.nodes, root)
   claim result.is_right_for(problem.nodes, problem.links), budget.is_after(old budget)
   claim every floor: Int {

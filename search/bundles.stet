@@ -8,7 +8,7 @@ pub type Bundles { pub readonly node_count: Size, pairs: List<(Int, Int)> = [] }
 
 pub fn Bundles.new(node_count: Size) -> Bundles { Bundles { node_count } }
 
-pub fn Bundles.join(edit self, a: Int, b: Int) -> Int {
+internal fn Bundles.join(edit self, a: Int, b: Int) -> Int {
   proved require 0 <= a < @count(), 0 <= b < @count()
   claim result == (old self).count(), @count() == result + 1, @node_count == old @node_count
 
@@ -17,7 +17,7 @@ pub fn Bundles.join(edit self, a: Int, b: Int) -> Int {
 }
 
 // The caller's nodes that are in these bundles.
-pub fn Bundles.unpack(self, take pending: List<Int>) -> List<Int> {
+internal fn Bundles.unpack(self, take pending: List<Int>) -> List<Int> {
   proved require every bundle in pending { 0 <= bundle < @count() }
   claim every node in result { 0 <= node < @node_count }
   claim never panics

@@ -27,7 +27,7 @@ pub fn is_much_narrower(after: Problem, before: Problem) -> Bool {
 
 // The arcs that an ascent charged in full are the likeliest to be in a best solution, so a tree
 // keeps to those. An ascent that was cut short has too few of them.
-pub fn lengths_of(problem: Problem, ascent: Ascent) -> List<Int> {
+internal fn lengths_of(problem: Problem, ascent: Ascent) -> List<Int> {
   proved require ascent.exit_costs.size == problem.links.targets.size
   claim are_costs(result, problem.links.targets.size)
   claim never panics
@@ -41,7 +41,7 @@ pub fn lengths_of(problem: Problem, ascent: Ascent) -> List<Int> {
 
 // With no root yet, we split on the likeliest one. Otherwise it's the favored node that the most
 // fully charged arcs leave, since the bound leans on that junction most.
-pub fn pivot_of(problem: Problem, ascent: Ascent) -> Int {
+internal fn pivot_of(problem: Problem, ascent: Ascent) -> Int {
   proved require problem.nodes.size > 0, ascent.is_right_for(problem.nodes, problem.links)
   claim 0 <= result < problem.nodes.size
   claim never panics

@@ -15,7 +15,7 @@ pub fn Frontier.new(node_count: Size) -> Frontier {
 
 // Queues a node at a distance of `start + length`, if that's nearer than it was, and says whether
 // it is.
-pub fn Frontier.reach(edit self, node: Int, start: Int, length: Int) -> Bool {
+internal fn Frontier.reach(edit self, node: Int, start: Int, length: Int) -> Bool {
   proved require 0 <= node < @distances.size, start >= 0, length >= 0
   claim @work_left() <= (old self).work_left()
   claim result == (start + length < (old @distances)[node])

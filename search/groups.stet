@@ -17,7 +17,7 @@ pub type Groups {
     if label is some(group) { is_next_member(@labels, group, node + 1, @next[node]) }
   }
 
-pub fn Groups.new(take labels: List<Int?>, count: Size) -> Groups {
+internal fn Groups.new(take labels: List<Int?>, count: Size) -> Groups {
   proved require every label in labels {
     if label is some(group) { 0 <= group < count }
   }
@@ -39,7 +39,7 @@ pub fn Groups.new(take labels: List<Int?>, count: Size) -> Groups {
 pub inline fn Groups.count(self) -> Size { @first.size }
 
 // Replaces what's in `members`, so that one list can serve for every group.
-pub fn Groups.list_members(self, group: Int, edit members: List<Int>) {
+internal fn Groups.list_members(self, group: Int, edit members: List<Int>) {
   proved require 0 <= group < @count()
   claim are_members(members, @labels, group)
   claim never panics

@@ -14,7 +14,7 @@ pub type Links { starts: List<Size> = [0], pub readonly targets: List<u32> = [] 
     and @starts[@starts.size - 1] == @targets.size
   claim are_in_order(@starts)
 
-pub fn Links.of_lists(neighbors: [List<Int>]) -> Links {
+internal fn Links.of_lists(neighbors: [List<Int>]) -> Links {
   proved require neighbors.size <= max_nodes, every list in neighbors { are_nodes(list) }
   claim result.node_count() == neighbors.size
   claim every node in 0..neighbors.size { result.row(node) == neighbors[node] }
@@ -63,7 +63,7 @@ fn Links.add_node(edit self, neighbors: [Int]) {
 
 // `should_keep` is given an arc's source, its target and its position. It has to say the same of
 // an edge's two arcs.
-pub fn Links.filter_edges(self, should_keep: fn(Int, Int, Int) -> Bool) -> Links {
+internal fn Links.filter_edges(self, should_keep: fn(Int, Int, Int) -> Bool) -> Links {
   proved require @is_two_way()
   claim result.node_count() == @node_count()
   claim every node in 0..@node_count() {
@@ -92,7 +92,7 @@ pub fn Links.filter_edges(self, should_keep: fn(Int, Int, Int) -> Bool) -> Links
 }
 
 // Merges the nodes that have the same group, and drops those that have none.
-pub fn Links.contracted(self, groups: Groups) -> Links {
+internal fn Links.contracted(self, groups: Groups) -> Links {
   proved require groups.count() <= max_nodes
   proved require @is_two_way(), groups.labels.size == @node_count()
   claim result.node_count() == groups.count(), result.is_simple(), @maps_into(result, groups.labels)
@@ -144,7 +144,7 @@ inline fn Links.list_neighbors(
 }
 
 // The connected parts. Each has the number of its lowest node, and the other groups are empty.
-pub fn Links.components(self) -> Groups {
+internal fn Links.components(self) -> Groups {
   proved require @is_two_way()
   claim result.labels.size == @node_count(), @is_split_by(result.labels)
   claim never panics
@@ -176,7 +176,7 @@ pub fn Links.components(self) -> Groups {
 }
 
 // The links of one connected part. `positions` says where each of its members is in that list.
-pub fn Links.among(self, members: [Int], positions: [Int]) -> Links {
+internal fn Links.among(self, members: [Int], positions: [Int]) -> Links {
   proved require @is_simple(), @is_part(members, positions)
   claim result.node_count() == members.size, result.is_simple()
   claim every i in 0..members.size { is_renumbering(result.row(i), @row(members[i]), positions) }
@@ -203,7 +203,7 @@ pub fn Links.among(self, members: [Int], positions: [Int]) -> Links {
 }
 
 // For each arc, the position of the one that goes back.
-pub fn Links.opposite_arcs(self) -> List<Int> {
+internal fn Links.opposite_arcs(self) -> List<Int> {
   proved require @is_simple()
   claim result.size == @targets.size, every arc in result { 0 <= arc < result.size }
   claim every node in 0..@node_count() { @are_opposites(result, node, @row(node).size) }

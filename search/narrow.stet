@@ -11,7 +11,7 @@ import ./problem { Problem, has_bundles_of, is_as_strict, same_scores_fit, win_c
 import ./spanning { Spanning, descent_is_covered, has_branches, tree_is_joined_up }
 
 // Returns a problem that has a best solution of this one, if that scores more than `floor`.
-pub fn narrowed(problem: Problem, ascent: Ascent, floor: Int) -> Problem {
+internal fn narrowed(problem: Problem, ascent: Ascent, floor: Int) -> Problem {
   proved require ascent.is_right_for(problem.nodes, problem.links)
   claim has_bundles_of(result.nodes, problem.nodes), result.nodes.size == problem.nodes.size
   claim every higher: Int {

@@ -44,7 +44,7 @@ pub fn Node.ceiling(self) -> Int {
   if @is_required { @score } else { @gain() }
 }
 
-pub fn Node.absorb(edit self, other: Node, edit bundles: Bundles) {
+internal fn Node.absorb(edit self, other: Node, edit bundles: Bundles) {
   proved require 0 <= @bundle < bundles.count(), 0 <= other.bundle < bundles.count()
 
   @score += other.score
@@ -57,7 +57,7 @@ pub type Problem { pub readonly nodes: List<Node>, pub readonly links: Links }
   where nodes.size == links.node_count()
   claim @links.is_simple(), fit(@nodes)
 
-pub inline fn Problem.new(take nodes: List<Node>, take links: Links) -> Problem {
+internal inline fn Problem.new(take nodes: List<Node>, take links: Links) -> Problem {
   proved require links.is_simple(), fit(nodes), nodes.size == links.node_count()
   claim result.nodes == old nodes, identical(result.links, old links)
 
@@ -65,7 +65,7 @@ pub inline fn Problem.new(take nodes: List<Node>, take links: Links) -> Problem 
 }
 
 // The problem of finding a patch among the nodes that aren't taken.
-pub fn Problem.of(network: Network, is_taken: [Bool], root: Int?) -> Problem {
+internal fn Problem.of(network: Network, is_taken: [Bool], root: Int?) -> Problem {
   proved require is_taken.size == network.scores.size
   claim are_bundled(result.nodes, network.scores.size)
   claim every floor: Int {
@@ -108,7 +108,7 @@ pub fn Problem.ceiling(self) -> Int {
 
 pub fn Problem.required_count(self) -> Int { @nodes.count(node => node.is_required) }
 
-pub fn Problem.favor(edit self, solution: [Int]) {
+internal fn Problem.favor(edit self, solution: [Int]) {
   proved require every node in solution { 0 <= node < @nodes.size }
   claim identical(@links, old @links), are_alike(@nodes, old @nodes)
   claim never panics
@@ -118,7 +118,7 @@ pub fn Problem.favor(edit self, solution: [Int]) {
 }
 
 // Adds a dead end to its neighbor, if it's worth having, and leaves it with nothing.
-pub inline fn Problem.fold(edit self, at: Int, neighbor: Int, edit bundles: Bundles) {
+internal inline fn Problem.fold(edit self, at: Int, neighbor: Int, edit bundles: Bundles) {
   proved require at != neighbor, 0 <= at < @nodes.size, 0 <= neighbor < @nodes.size
   proved require are_bundled(@nodes, bundles.count())
   claim identical(@links, old @links), is_folded(@nodes, old @nodes, at, neighbor)
@@ -134,7 +134,7 @@ pub inline fn Problem.fold(edit self, at: Int, neighbor: Int, edit bundles: Bund
 }
 
 // The problem on just these nodes. Each has its position in this problem as its bundle.
-pub fn Problem.restricted(self, is_kept: [Bool]) -> Problem {
+internal fn Problem.restricted(self, is_kept: [Bool]) -> Problem {
   proved require is_kept.size == @nodes.size
   claim are_bundled(result.nodes, @nodes.size)
 
@@ -173,7 +173,7 @@ fn restrict(nodes: [Node], links: Links, is_kept: [Bool]) -> Problem {
 }
 
 // The solutions that have this node.
-pub fn Problem.requiring(take self, node: Int) -> Problem {
+internal fn Problem.requiring(take self, node: Int) -> Problem {
   proved require 0 <= node < @nodes.size
   claim has_bundles_of(result.nodes, old @nodes)
   claim every floor: Int {
@@ -188,7 +188,7 @@ pub fn Problem.requiring(take self, node: Int) -> Problem {
 }
 
 // The solutions that lack this node, apart from those that would plainly gain by adding it.
-pub fn Problem.without(self, node: Int) -> Problem {
+internal fn Problem.without(self, node: Int) -> Problem {
   proved require 0 <= node < @nodes.size
   claim result.nodes == @nodes
   claim every floor: Int {

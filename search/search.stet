@@ -6,7 +6,7 @@
 part proofs/search
 
 import ../network { Network, has_rival, is_rival }
-import ../rules { NodeSet }
+import ../rules { NodeSet, total }
 import ./ascent { Ascent, ascend, ascent_carries_over }
 import ./budget { Budget }
 import ./bundles { Bundles }
@@ -47,19 +47,17 @@ pub fn propose(
   is_start_required: Bool,
   max_steps: Int,
 ) -> Proposal {
-  proved require is_taken.size == network.scores.size
-  proved require 0 <= start < network.scores.size
-  proved require is_start_required or every node, score in network.scores {
-    is_taken.get(node) != false or score <= network.scores[start]
+  require is_taken.size == network.scores.size, 0 <= start < network.scores.size
+  claim are_below(result.nodes, network.scores.size)
+  claim if is_start_required or is_highest(network.scores, is_taken, start) {
+    not has_rival(
+      network,
+      is_taken,
+      if is_start_required { some(start) } else { none },
+      result.upper_bound,
+    )
   }
 
-  claim are_below(result.nodes, network.scores.size)
-  claim not has_rival(
-    network,
-    is_taken,
-    if is_start_required { some(start) } else { none },
-    result.upper_bound,
-  )
   claim result.score >= network.scores[start]
   claim if not is_start_required and network.scores[start] <= 0 { result.nodes == [start] }
   claim never panics except [wrong_proposal, "deep recursion"]
@@ -68,10 +66,7 @@ pub fn propose(
   // With nothing to gain and nothing required, every further node only takes away.
   start_score = network.scores[start]
   if not is_start_required and start_score <= 0 {
-    prove every nodes: List<Int> { not is_rival(network, is_taken, none, nodes, start_score) } by {
-      losses_only_take_away(network, is_taken, nodes, start_score)
-    }
-
+    proof losses_only_take_away(network, is_taken, start)
     return Proposal { nodes: [start], score: start_score, upper_bound: start_score }
   }
 
@@ -133,6 +128,11 @@ fn Search.run(edit self, take problem: Problem) {
 
   @open_branches([problem], Int.max_value())
   while not @budget.is_spent() and @open.pop() is some(OpenBranch { branch, checkpoint }) {
+    // Whatever could still beat the best so far is under the bound of an open branch.
+    invariant every floor: Int {
+      if floor >= @best.score and (old problem).beats(floor) { is_open(@open, floor) }
+    }
+
     invariant @is_in_range(),
       @bundles.node_count == old @bundles.node_count,
       @is_blend == old @is_blend
@@ -390,4 +390,10 @@ fn Search.offer(edit self, take bundles: List<Int>, score: Int) {
   claim @best.score == max(score, old @best.score)
 
   if score > @best.score { @best = Solution { nodes: @bundles.unpack(bundles), score } }
+}
+
+// No free node scores more than this one.
+spec fn is_highest(scores: [Int], is_taken: [Bool], highest: Int) -> Bool {
+  0 <= highest < scores.size
+    and every node, score in scores { is_taken.get(node) != false or score <= scores[highest] }
 }

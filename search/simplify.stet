@@ -19,7 +19,7 @@ import ./problem {
 
 pub data Simplified { problem: Problem, best_lone_node: Node? }
 
-pub fn simplify(take problem: Problem, edit bundles: Bundles) -> Simplified {
+internal fn simplify(take problem: Problem, edit bundles: Bundles) -> Simplified {
   proved require are_bundled(problem.nodes, bundles.count())
   claim bundles.extends(old bundles), are_in(bundles, result.problem, result.best_lone_node)
   claim every floor: Int {

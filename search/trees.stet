@@ -19,7 +19,7 @@ data Tree { order: List<Int>, parents: List<Int> }
 
 // `lengths` has one for each arc, which is `far` if it mustn't be used. There's no solution if that
 // cuts off a required node.
-pub fn grow_solution(
+internal fn grow_solution(
   problem: Problem,
   root: Int,
   edit budget: Budget,

@@ -37,10 +37,20 @@ proof fn hints_change_nothing(before: Problem, after: Problem) {
 }
 
 // With no gain to be had, a set scores no more than any one of its nodes.
-proof fn losses_only_take_away(network: Network, is_taken: [Bool], nodes: [Int], highest: Int) {
-  require highest <= 0,
-    every node, score in network.scores { is_taken.get(node) != false or score <= highest }
-  claim not is_rival(network, is_taken, none, nodes, highest)
+proof fn losses_only_take_away(network: Network, is_taken: [Bool], start: Int) {
+  require 0 <= start < network.scores.size, network.scores[start] <= 0
+  claim if is_highest(network.scores, is_taken, start) {
+    not has_rival(network, is_taken, none, network.scores[start])
+  }
+
+  prove every nodes: List<Int> {
+    if is_highest(network.scores, is_taken, start)
+        and is_rival(network, is_taken, none, nodes, network.scores[start]) {
+      total(network.scores, nodes[1..]) <= 0
+        and total(network.scores, nodes)
+          == network.scores[nodes[0]] + total(network.scores, nodes[1..])
+    }
+  }
 }
 
 // ### Why it ends without a panic
