@@ -283,11 +283,22 @@ fn Search.bound_part(
   proof ascent_carries_over(ascent, (old part).nodes, part.nodes, part.links)
   proof hints_change_nothing(old part, part)
   narrower = narrowed(part, ascent, @best.score)
+
+  // The narrower problem stands in for the part, under the same bound.
+  prove every floor: Int {
+    if floor >= @best.score and is_under(floor, bound) and (old part).beats(floor) {
+      narrower.beats(floor) and floor < upper_bound
+    }
+  }
+
   @budget.spend(3 * part.size())
   if not @budget.is_spent() and is_much_narrower(narrower, part) {
+    proof pushing_adds_pending(pending, narrower, upper_bound)
     pending.push((narrower, upper_bound))
   } else {
-    branches.push(Branch { problem: narrower, upper_bound, pivot: pivot_of(part, ascent) })
+    branch = Branch { problem: narrower, upper_bound, pivot: pivot_of(part, ascent) }
+    proof pushing_adds_cover(branches, branch)
+    branches.push(branch)
   }
 }
 

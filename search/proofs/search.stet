@@ -23,6 +23,22 @@ spec fn any_beats(problems: [Problem], floor: Int) -> Bool {
   any problem in problems { problem.beats(floor) }
 }
 
+proof fn pushing_adds_pending(pending: [(Problem, Int)], problem: Problem, bound: Int) {
+  claim every floor: Int {
+    if is_pending(pending, floor) or (problem.beats(floor) and floor < bound) {
+      is_pending(pending + [(problem, bound)], floor)
+    }
+  }
+}
+
+proof fn pushing_adds_cover(branches: [Branch], branch: Branch) {
+  claim every floor: Int {
+    if any_covers(branches, floor) or branch.covers(floor) {
+      any_covers(branches + [branch], floor)
+    }
+  }
+}
+
 proof fn hints_change_nothing(before: Problem, after: Problem) {
   require identical(after.links, before.links), are_alike(after.nodes, before.nodes)
   claim every floor: Int {
