@@ -275,6 +275,12 @@ fn Search.bound_part(
   claim terminates
 
   ascent = ascend(part, root_of(part, @budget.spent), edit @budget)
+
+  // Whatever the part can beat is under both bounds.
+  prove every floor: Int {
+    if is_under(floor, bound) and (old part).beats(floor) { floor < min(bound, ascent.upper_bound) }
+  }
+
   if min(bound, ascent.upper_bound) <= @best.score { return }
   upper_bound = Int(min(bound, ascent.upper_bound))
   @look_for_solution(edit part, ascent)
