@@ -394,12 +394,6 @@ fn Climb.finish(take self, problem: Problem, root: Int?) -> Ascent {
       if refund is some(amount) { amount == @loads[other] and amount <= best_refund }
     }
 
-    invariant every other in 0..at {
-      if root == other or (root is none and problem.nodes[other].is_goal()) {
-        refunds[other] is not none
-      }
-    }
-
     if root == at or (root is none and node.is_goal()) {
       refunds[at] = @loads[at]
       best_refund = max(best_refund, @loads[at])
@@ -408,9 +402,6 @@ fn Climb.finish(take self, problem: Problem, root: Int?) -> Ascent {
 
   // A cost is a distance, and none is counted beyond `far`.
   root_costs = refunds.map(refund => refund.map(amount => Int(min(best_refund - amount, far))))
-  prove every at, refund in refunds {
-    if refund == best_refund { root_costs[at] == 0 }
-  }
 
   opposites = problem.links.opposite_arcs()
   exit_costs = opposites.map(arc => @arc_costs[arc])

@@ -6,7 +6,7 @@
 part proofs/search
 
 import ../network { Network, has_rival, is_rival }
-import ../rules { NodeSet, total }
+import ../rules { NodeSet }
 import ./ascent { Ascent, ascend, ascent_carries_over }
 import ./budget { Budget }
 import ./bundles { Bundles }

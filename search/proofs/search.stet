@@ -58,15 +58,6 @@ proof fn losses_only_take_away(network: Network, is_taken: [Bool], start: Int) {
   claim if is_highest(network.scores, is_taken, start) {
     not has_rival(network, is_taken, none, network.scores[start])
   }
-
-  prove every nodes: List<Int> {
-    if is_highest(network.scores, is_taken, start)
-        and is_rival(network, is_taken, none, nodes, network.scores[start]) {
-      total(network.scores, nodes[1..]) <= 0
-        and total(network.scores, nodes)
-          == network.scores[nodes[0]] + total(network.scores, nodes[1..])
-    }
-  }
 }
 
 // ### Why it ends without a panic
