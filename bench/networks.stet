@@ -3,13 +3,14 @@
 import bestpatch { Network }
 import random
 
-pub type Kind = hot_spots | noise | sparse | hubs
+pub type Kind = hot_spots | noise | faint | sparse | hubs
 
 pub fn make(kind: Kind, node_count: Size, seed: Int) -> Network {
   var rng = random.new(seed)
   match kind {
     :hot_spots => hot_spots(node_count.isqrt(), edit rng)
     :noise => noise(node_count.isqrt(), edit rng)
+    :faint => faint(node_count.isqrt(), edit rng)
     :sparse => sparse(node_count, edit rng)
     :hubs => hubs(node_count, edit rng)
   }
@@ -31,6 +32,11 @@ fn hot_spots(side: Size, edit rng: random.Rng) -> Network {
 // A map with gains all over, so that the best patch sprawls and has many near ties. This is hard.
 fn noise(side: Size, edit rng: random.Rng) -> Network {
   Network.new(List.filled_by(side * side, _ => rng.between(-140, 70)), grid_edges(side))
+}
+
+// The same with deeper losses, so that the gains barely pay for the paths between them.
+fn faint(side: Size, edit rng: random.Rng) -> Network {
+  Network.new(List.filled_by(side * side, _ => rng.between(-300, 70)), grid_edges(side))
 }
 
 fn grid_edges(side: Size) -> List<(Int, Int)> {

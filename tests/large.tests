@@ -14,6 +14,17 @@ test "a short search of a hard network ends within 2% of its bound" {
   expect not patch.is_best() and patch.upper_bound - patch.score <= patch.score / 50
 }
 
+// The default steps come to 50 a node on a map of 2,000 by 2,000.
+test "a map that's large for its steps gets most of the score that a long search finds" {
+  network = make(:faint, 40_000, 1)
+  must_include = each(none, some(0))
+  short = find_patch(network, Options { must_include, max_steps: 50 * 40_000 })
+    else panic("there are nodes")
+  long = find_patch(network, Options { must_include, max_steps: 500 * 40_000 })
+    else panic("there are nodes")
+  expect short.score >= long.score * 3 / 4
+}
+
 test "thousands of small gains around two hubs don't use up the steps" {
   var scores: List<Int> = [each(-1000, -100_000), -200_000], edges = List<(Int, Int)>()
   for node in 2..4002 {
