@@ -1,6 +1,7 @@
 // Checks how far the search gets on networks that are too large for the model.
 
 import bestpatch { Network, Options, find_patch }
+import random
 import ../bench/networks { Kind, make }
 
 test "each kind of network is solved at 400 nodes, in a small share of the usual steps" {
@@ -23,6 +24,21 @@ test "a map that's large for its steps gets most of the score that a long search
   long = find_patch(network, Options { must_include, max_steps: 500 * 40_000 })
     else panic("there are nodes")
   expect short.score >= long.score * 3 / 4
+}
+
+// A search that learned nothing would have the sum of the gains as its bound.
+test "however few the steps, the gap to the bound is under a tenth of the gains" (
+  seed: u32,
+  kind: Kind,
+) {
+  var rng = random.new(seed)
+  network = make(kind, 4900, seed)
+  must_include = if rng.chance(0.5) { some(rng.below(4900)) } else { none }
+  gains = network.scores.sum(score => max(score, 0))
+  for max_steps in [0, rng.below(100 * 4900)] {
+    patch = find_patch(network, Options { must_include, max_steps }) else panic("there are nodes")
+    expect patch.upper_bound - patch.score < gains / 10
+  }
 }
 
 test "thousands of small gains around two hubs don't use up the steps" {
