@@ -22,5 +22,5 @@
 - The same network and options always give the same patches, on any machine. Which of two patches with equal scores is chosen isn't specified.
 - Repeated edges, and edges from a node to itself, are accepted and make no difference to a patch. Nor does the order of the edges.
 - A further patch may beat an earlier one that had a node to include or ran out of steps, and patches stay in the order that they were found.
-- One pass over the network is made for each patch, even if `max_steps` is 0 or less.
+- The search for each patch finishes its first round, which bounds the whole network and grows one good patch, even if that takes more than `max_steps`, or `max_steps` is 0 or less.
 - A `count` of 0 or less gives no patches.

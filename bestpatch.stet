@@ -16,7 +16,8 @@ pub data Options {
   // A node that the first patch has to have, whatever it costs.
   must_include: Int? = none,
   // The search for each patch stops after about this many looks at a node or an edge, and settles
-  // for the best that it has found. One pass over the network is made however low this is.
+  // for the best that it has found. However low this is, it finishes its first round, which takes
+  // some tens of steps for each node and edge.
   max_steps: Int = 200_000_000,
 }
 

@@ -72,8 +72,14 @@ type Region {
 }
 
 // The problem has to be connected, and the root has to be a required node if there are any. The
-// bound still holds if the ascent is cut short.
-internal fn ascend(problem: Problem, root: Int?, edit budget: Budget) -> Ascent {
+// bound still holds if the ascent is cut short. One that may overspend is only cut short by
+// `max_effort`.
+internal fn ascend(
+  problem: Problem,
+  root: Int?,
+  edit budget: Budget,
+  may_overspend: Bool = false,
+) -> Ascent {
   proved require names_a_required(problem.nodes, root)
   claim result.is_right_for(problem.nodes, problem.links), budget.is_after(old budget)
   claim every floor: Int {
@@ -86,10 +92,10 @@ internal fn ascend(problem: Problem, root: Int?, edit budget: Budget) -> Ascent 
 
   var climb = Climb.new(problem, root)
   max_spent = budget.spent.saturating_add(max_effort * problem.size())
-  while not budget.is_spent() and budget.spent < max_spent {
+  while (may_overspend or not budget.is_spent()) and budget.spent < max_spent {
     invariant climb.is_right_for(problem), climb.region.is_clear(problem.nodes.size)
     invariant climb.is_in_range(problem.nodes.size), budget.is_after(old budget)
-    decreases budget.left()
+    decreases max_spent - budget.spent
 
     (size, goal) = climb.turns.pop(comes_first) else break
     climb.take_turn(problem, goal, size)

@@ -274,7 +274,10 @@ fn Search.bound_part(
   claim never panics except ["deep recursion"]
   claim terminates
 
-  ascent = ascend(part, root_of(part, @budget.spent), edit @budget)
+  // An ascent that's cut short gives a loose bound and is no guide to a good tree. That's only
+  // bearable when there are earlier ones to fall back on, as there always are for a blend.
+  is_first_look = bound == Int.max_value() and not @is_blend
+  ascent = ascend(part, root_of(part, @budget.spent), edit @budget, may_overspend: is_first_look)
 
   // Whatever the part can beat is under both bounds.
   prove every floor: Int {
