@@ -53,6 +53,24 @@ test "thousands of small gains around two hubs don't use up the steps" {
   expect patch.is_best() and patch.score == max(4000 + scores[0], 1)
 }
 
+// Adds a hub as the last node, and joins it to one in every `stride` of the others.
+fn with_hub(map: Network, loss: Int, stride: Int) -> Network {
+  hub = map.scores.size
+  spokes = List.filled_by(hub / stride, spoke => (hub, spoke * stride))
+  Network.new(map.scores + [-loss], map.edges + spokes)
+}
+
+test "a costly hub is taken when only thousands of gains together pay for it" {
+  network = with_hub(make(:faint, 10_000, each(3, 1)), loss: 5000, stride: 2)
+  best = find_patch(network, Options { must_include: 10_000 }) else panic("there are nodes")
+  found = find_patch(network, Options { max_steps: 20_000_000 }) else panic("there are nodes")
+  expect found.score == best.score
+  expect found.is_best()
+
+  hasty = find_patch(network, Options { max_steps: 0 }) else panic("there are nodes")
+  expect hasty.score >= best.score * 9 / 10
+}
+
 test "two gains in a neutral plain are joined by one shortest path" {
   side = 150
   var scores = List.filled(side * side, 0), edges = List<(Int, Int)>()
