@@ -71,6 +71,20 @@ test "a costly hub is taken when only thousands of gains together pay for it" {
   expect hasty.score >= best.score * 9 / 10
 }
 
+test "hubs of any cost leave a gap of under a tenth of the gains" (seed: u32, kind: Kind) {
+  set_time_limit(120s)
+  var rng = random.new(seed), network = make(kind, 10_000, seed)
+  gains = network.scores.sum(score => max(score, 0))
+  for _ in 0..1 + rng.below(3) {
+    network = with_hub(network, loss: rng.below(gains / 2), stride: 1 + rng.below(5))
+  }
+
+  must_include = if rng.chance(0.5) { some(rng.below(10_000)) } else { none }
+  patch = find_patch(network, Options { must_include, max_steps: 40_000_000 })
+    else panic("there are nodes")
+  expect patch.upper_bound - patch.score < gains / 10
+}
+
 test "two gains in a neutral plain are joined by one shortest path" {
   side = 150
   var scores = List.filled(side * side, 0), edges = List<(Int, Int)>()
