@@ -39,14 +39,31 @@ internal fn lengths_of(problem: Problem, ascent: Ascent) -> List<Int> {
   })
 }
 
-// With no root yet, we split on the likeliest one. Otherwise it's the favored node that the most
-// fully charged arcs leave, since the bound leans on that junction most.
+// The node with the most edges, of those that aren't required. It's the likeliest to have stalled
+// an ascent.
+internal fn hub_of(problem: Problem) -> Int {
+  proved require problem.nodes.size > 0
+  claim 0 <= result < problem.nodes.size
+  claim never panics
+  claim terminates
+
+  ranks = List.filled_by(problem.nodes.size, at => {
+    (not problem.nodes[at].is_required, problem.links.successors(at).size)
+  })
+
+  ranks.find_max_by(rank => rank) else panic("a part has nodes")
+}
+
+// If the ascent stalled we split on the hub, since it would stall the later ones too. With no root
+// yet, we split on the likeliest one. Otherwise it's the favored node that the most fully charged
+// arcs leave, since the bound leans on that junction most.
 internal fn pivot_of(problem: Problem, ascent: Ascent) -> Int {
   proved require problem.nodes.size > 0, ascent.is_right_for(problem.nodes, problem.links)
   claim 0 <= result < problem.nodes.size
   claim never panics
   claim terminates
 
+  if not ascent.is_complete { return hub_of(problem) }
   is_rooted = problem.required_count() > 0
   ranks = List.filled_by(problem.nodes.size, at => {
     node = problem.nodes[at]

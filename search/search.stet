@@ -10,7 +10,7 @@ import ../rules { NodeSet }
 import ./ascent { Ascent, ascend, ascent_carries_over }
 import ./budget { Budget }
 import ./bundles { Bundles }
-import ./choices { is_much_narrower, lengths_of, pivot_of, root_of }
+import ./choices { hub_of, is_much_narrower, lengths_of, pivot_of, root_of }
 import ./links { targets_are_nodes }
 import ./narrow { narrowed }
 import ./problem { Problem, are_alike, are_bundled }
@@ -374,6 +374,14 @@ fn Search.look_for_solution(edit self, edit problem: Problem, ascent: Ascent) {
   root = ascent.root_costs.find(0) else panic("some root has the highest bound")
   tree = grow_solution(problem, root, edit @budget, lengths_of(problem, ascent))
   var solution = tree else return
+
+  // A hub may pay only if many gains share it, so that no cheapest path goes through it. An ascent
+  // that finishes would have shown that.
+  if not ascent.is_complete {
+    hub_tree = grow_solution(problem, hub_of(problem), edit @budget, ascent.exit_costs)
+    if hub_tree is some(other) and other.score > solution.score { solution = other }
+  }
+
   if not @is_blend and not @budget.is_spent() { solution = @blend(problem, solution) }
   problem.favor(solution.nodes)
   @offer(solution.nodes.map(node => problem.nodes[node].bundle), solution.score)
