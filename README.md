@@ -38,21 +38,23 @@ demo/main.stet is a larger example, which draws the patches of an orchard.
 
 The options may be left out.
 - `must_include` is a node that the first patch has to have, whatever it costs. The call fails if there's no such node.
-- `max_steps` limits the search for each patch. The default of 200 million is a few seconds' work, and `Int.max_value()` searches until the patch is the best.
+- `max_steps` limits the search for each patch. The default of 200 million is a few seconds' work. The first round is always finished, however low the limit. `Int.max_value()` searches until the patch is the best, which on a hard network may be until memory runs out.
 
-**Look at `is_best()`.** The problem is NP-hard, so a large or tangled network can use up its steps. You then get the best patch that was found, and the bound says how much more there could be.
+**Look at `is_best()`.** The problem is NP-hard, so a large or tangled network can use up its steps. You then get the best patch that was found, and the bound says how much more there could be. That can happen at any size: a tangle of 128 nodes was left at 66 with a bound of 115. A million nodes with a costly hub may need ten times the default steps to get a good patch.
+
+**Ask for only the patches that you need.** Each one searches the whole network again, which takes at least 10 ms for every 100,000 nodes. So listing thousands of patches of a large network takes minutes or hours.
 
 ## How it works
 It merges adjacent gains and discards dead ends, which solves a tree outright. The rest is searched by branch and bound. Dual ascent gives each bound, rules out edges, and guides a quick search for good patches. That code is in search/, and only proposes nodes. patch.stet then grows the patch along your own edges, and drops the nodes that score 0 and join nothing.
 
-bench/main.stet times it on grids with hot spots, grids of noise, random graphs and graphs with hubs. These are its results for the first patch, on one core with the default steps.
+bench/main.stet times it on grids with hot spots, grids of noise, grids whose gains are faint, random graphs and graphs with hubs. These are its results for the first patch of two networks of each kind, on one core with the default steps.
 
-| Nodes | Time | The bound is above the score by |
-|-:|-|-|
-| 1,000 | under 40 ms | nothing |
-| 10,000 | 0.2 to 5 s | nothing for hot spots, and about 1% for the others |
-| 100,000 | 4 to 8 s | 0.3% to 2.3% |
-| 1,000,000 | 7 to 16 s, in 600 MB | 0.3% to 7.5% |
+| Nodes | Time | The bound is above the score by | With faint gains, by |
+|-:|-|-|-|
+| 1,000 | under 40 ms | nothing | nothing |
+| 10,000 | up to 5 s | nothing for hot spots, and about 1% for the others | nothing |
+| 100,000 | 3 to 8 s | 0.3% to 2.3% | 14% to 33% |
+| 1,000,000 | 6 to 16 s, in 650 MB | 0.3% to 2.9% | 25% |
 
 ## What's proved, checked and tested
 These are **proved** for every network, however early the search stopped. The claims are in bestpatch.stet and network.stet, and their terms in rules.stet.
@@ -66,13 +68,13 @@ These are **proved** for every network, however early the search stopped. The cl
 - `Network.new` fails for the reasons in the table above and no others, and its failure names one that's true. It always ends, and never panics.
 - A search always ends. No index in it is out of range, and no number overflows. It can only panic by failing the check below, or by running out of memory or stack. Its one recursion is two levels deep.
 
-One thing is **checked on every call**: that the nodes which the search proposes are connected, and score as much as it said. A bug there would panic, and it's only tested that this never happens. That a further patch scores above 0 rests on this check.
+One thing is **checked on every call**: that the patch, grown from the nodes that the search proposes, scores at least as much as the search said. If it didn't, the call would panic, and it's only tested that this never happens. That a further patch scores above 0 rests on this check.
 
 These are **only tested**:
-- That the patch is good and the bound is close. The proofs would allow a bound that's far too high.
+- That the patch is good and the bound is close. The proofs would allow a patch that's far too poor, and a bound that's far too high.
 - That a search with no limit on its steps finds the best patch and says so, and how long any search takes. The proof that it ends only shows that the steps run out.
 - That repeated edges, loops and the order of the edges make no difference.
 
-The tests compare the first and further patches with three exact methods, with the search stopped at various points: trying every set on up to 12 nodes, Dreyfus and Wagner's method on tangled networks with up to 8 gains in a connected part, and a sweep along grids of up to 168 nodes with over 80 gains. They also try the largest scores allowed.
+The tests compare the first and further patches with three exact methods, with the search stopped at various points: trying every set on up to 12 nodes, Dreyfus and Wagner's method on tangled networks with up to 8 gains in a connected part, and a sweep along grids of up to 168 nodes with over 80 gains. They also try the largest scores allowed. On networks of thousands of nodes, with few steps or with costly hubs, they check that the gap between the score and the bound is under a tenth of all the gains.
 
 The proof of the bound follows the search. Each step that changes a problem claims that if some solution beat a given score, one still does, and the ascent claims that none beats its bound. The lemmas are in search/proofs/, search/connected.stet and search/spanning.stet. They rely on the claims that Stet's own libraries make, such as those of its heap and its union-find.
