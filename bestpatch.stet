@@ -10,6 +10,7 @@ import ./search/search
 
 pub type Network = network.Network
 pub type NetworkError = network.NetworkError
+pub type CostError = network.CostError
 pub type Patch = patch.Patch
 
 pub data Options {

@@ -66,4 +66,12 @@ test "an island that merges into one node is still a patch" {
   expect best_nodes(graph) == [100, 101, 102]
 }
 
+test "a patch reports its cost, which is never taken off its score" {
+  graph = Network.new([10, -1, -4, 9], [(0, 1), (1, 3), (0, 2), (2, 3)])
+  expect find_patch(graph)?.cost == 3
+
+  found = find_patches(graph.with_costs([1, 5, 2, 1]), 5)
+  expect found.map(one => (one.nodes, one.score, one.cost)) == [([0, 1, 3], 18, 7)]
+}
+
 expect "{NoSuchNode { node: 7 }}" == "node 7 has to be included, but isn't in the network"

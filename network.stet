@@ -6,14 +6,18 @@ import ./rules { are_joined, is_connected, is_node_set, score_of, sums_as_set, t
 pub const max_nodes = 1 << 30
 const max_edges = 1 << 29
 
-// An undirected graph with a score on each node. A node's number is its position in `scores`.
+// An undirected graph with a score and a cost on each node. A node's number is its position in
+// `scores`.
 pub type Network {
   pub readonly scores: List<Int>,
+  pub readonly costs: List<Int>,
   pub readonly edges: List<(Int, Int)>,
   internal readonly neighbors: List<List<Int>>,
 }
   claim @neighbors.size == @scores.size <= max_nodes, magnitude(@scores) <= Int.max_value()
   claim lists_only(@neighbors, @edges) and lists_all(@neighbors, @edges)
+  claim @costs.size == @scores.size, @costs.sum() <= Int.max_value()
+  claim every cost in @costs { cost >= 0 }
 
 pub type NetworkError = bad_edge(Int) | scores_too_large | too_many_nodes | too_many_edges
 
@@ -28,11 +32,27 @@ pub NetworkError is Shown {
   }
 }
 
+// These aren't cases of NetworkError, since callers of `Network.new` match on all of those.
+pub type CostError = wrong_count | negative_cost(Int) | costs_too_large
+
+pub CostError is Shown {
+  fn text(self) -> Text {
+    match self {
+      :wrong_count => "the number of costs isn't the number of nodes"
+      :negative_cost(node) => "node {node} has a negative cost"
+      :costs_too_large => "the costs add up to more than an Int holds"
+    }
+  }
+}
+
 // An edge joins its two nodes both ways. Repeated edges, and edges from a node to itself, are
-// allowed and change nothing.
+// allowed and change nothing. Every node costs 1.
 pub fn Network.new(take scores: List<Int>, take edges: List<(Int, Int)>) -> Network
     fails NetworkError {
   claim if succeeds { result.scores == old scores and result.edges == old edges }
+  claim if succeeds {
+    every cost in result.costs { cost == 1 }
+  }
 
   // It's refused for these reasons and no others, and the failure names one that's true.
   spec has_too_many_nodes = (old scores).size > 1 << 30
@@ -64,7 +84,30 @@ pub fn Network.new(take scores: List<Int>, take edges: List<(Int, Int)>) -> Netw
   // Ties are settled by the order of these, which mustn't depend on that of the edges.
   for edit list in neighbors { list.sort() }
 
-  Network { scores, edges, neighbors }
+  costs = List.filled(scores.size, 1)
+  Network { scores, costs, edges, neighbors }
+}
+
+// The same network with a cost for each node, such as its price or its area.
+pub fn Network.with_costs(take self, take costs: List<Int>) -> Network fails CostError {
+  claim if succeeds {
+    result.costs == old costs and result.scores == old @scores and result.edges == old @edges
+  }
+
+  // It's refused for these reasons and no others, and the failure names one that's true.
+  spec is_count_wrong = (old costs).size != (old @scores).size
+  spec are_costs_too_large = (old costs).sum() >= 1 << 63
+  claim fails == (is_count_wrong or are_costs_too_large or any cost in old costs { cost < 0 })
+  claim if fails :wrong_count { is_count_wrong }
+  claim if fails :costs_too_large { are_costs_too_large }
+  claim if fails :negative_cost(node) { (old costs).get(node) is some(cost) and cost < 0 }
+  claim never panics
+  claim terminates
+
+  if costs.size != @scores.size { fail :wrong_count }
+  if costs.find_where(cost => cost < 0) is some(node) { fail :negative_cost(node) }
+  if not magnitudes_fit(costs) { fail :costs_too_large }
+  Network { ..self, costs }
 }
 
 // If this holds, then any total of scores fits in an Int, as does the gap between two totals.
@@ -131,11 +174,11 @@ pub spec fn has_rival(network: Network, is_taken: [Bool], root: Int?, floor: Int
   any nodes: List<Int> { is_rival(network, is_taken, root, nodes, floor) }
 }
 
-internal proof fn total_fits(network: Network, nodes: [Int]) {
-  require is_node_set(network.scores, nodes)
-  claim -Int.max_value() <= total(network.scores, nodes) <= Int.max_value()
+// The amounts are a network's scores or its costs.
+internal proof fn total_fits(amounts: [Int], nodes: [Int]) {
+  require is_node_set(amounts, nodes)
+  claim -magnitude(amounts) <= total(amounts, nodes) <= magnitude(amounts)
 
-  scores = network.scores
-  sums_as_set(nodes, scores.size, node => score_of(scores, node))
-  prove total(scores, nodes) <= magnitude(scores), total(scores, nodes) + magnitude(scores) >= 0
+  sums_as_set(nodes, amounts.size, node => score_of(amounts, node))
+  prove total(amounts, nodes) <= magnitude(amounts), total(amounts, nodes) + magnitude(amounts) >= 0
 }

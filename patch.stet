@@ -2,7 +2,7 @@
 // proposal along the caller's own edges, so it's connected and rightly scored whatever was
 // proposed.
 
-import ./network { Network, has_rival, total_fits }
+import ./network { Network, has_rival, magnitude, total_fits }
 import ./neutral { kept_zeros_are_needed, needed_nodes }
 import ./rules {
   is_connected, is_node_set, joining_keeps_connected, needs_its_zeros, reordering_keeps_connected,
@@ -13,6 +13,7 @@ pub type Patch {
   // In ascending order, and never empty.
   pub readonly nodes: List<Int>,
   pub readonly score: Int,
+  pub readonly cost: Int,
   // No patch that could have been chosen in this one's place scores more than this.
   pub readonly upper_bound: Int,
 } where score <= upper_bound
@@ -25,11 +26,12 @@ pub fn Patch.is_best(self) -> Bool {
   @score == @upper_bound
 }
 
-// The patch is a connected set of the network's nodes, and has the sum of their scores.
+// The patch is a connected set of the network's nodes, and has the sums of their scores and costs.
 pub spec fn Patch.is_sound(self, network: Network) -> Bool {
   is_node_set(network.scores, @nodes)
     and is_connected(network.edges, @nodes)
     and @score == total(network.scores, @nodes)
+    and @cost == total(network.costs, @nodes)
 }
 
 // Spreads from the seed through the free nodes that are proposed or have a positive score, and
@@ -74,24 +76,24 @@ internal fn grow(
   nodes.sort()
   proof reordering_keeps_connected(network.edges, unsorted, nodes)
   proof reordering_keeps_zeros_needed(network.scores, network.edges, unsorted, nodes, seed)
-  score = score_for(network, nodes)
-  Patch { nodes, score, upper_bound }
+  (score, cost) = (sum_over(network.scores, nodes), sum_over(network.costs, nodes))
+  Patch { nodes, score, cost, upper_bound }
 }
 
-fn score_for(network: Network, nodes: [Int]) -> Int {
-  proved require is_node_set(network.scores, nodes)
-  claim result == total(network.scores, nodes)
+fn sum_over(amounts: [Int], nodes: [Int]) -> Int {
+  proved require is_node_set(amounts, nodes), magnitude(amounts) <= Int.max_value()
+  claim result == total(amounts, nodes)
   claim never panics
 
-  var score = 0
+  var sum = 0
   for at, node in nodes {
-    invariant score == total(network.scores, nodes[..at])
+    invariant sum == total(amounts, nodes[..at])
 
-    proof total_fits(network, nodes[..at + 1])
-    score += network.scores[node]
+    proof total_fits(amounts, nodes[..at + 1])
+    sum += amounts[node]
   }
 
-  score
+  sum
 }
 
 fn spread(network: Network, seed: Int, is_proposed: [Bool], edit is_taken: [Bool]) -> List<Int> {

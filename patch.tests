@@ -17,8 +17,8 @@ test "a patch doesn't spread through a node that's taken" {
 }
 
 test "a patch is best only when its score meets its bound" {
-  expect Patch { nodes: [5], score: 9, upper_bound: 9 }.is_best()
-  expect not Patch { nodes: [5], score: 9, upper_bound: 10 }.is_best()
+  expect Patch { nodes: [5], score: 9, cost: 1, upper_bound: 9 }.is_best()
+  expect not Patch { nodes: [5], score: 9, cost: 1, upper_bound: 10 }.is_best()
 }
 
 test "a gain that's taken in can make a proposed neutral node needless" {
