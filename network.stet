@@ -174,6 +174,19 @@ pub spec fn has_rival(network: Network, is_taken: [Bool], root: Int?, floor: Int
   any nodes: List<Int> { is_rival(network, is_taken, root, nodes, floor) }
 }
 
+// One of those rivals costs no more than the limit.
+pub spec fn has_rival_within(
+  network: Network,
+  is_taken: [Bool],
+  root: Int?,
+  max_cost: Int,
+  floor: Int,
+) -> Bool {
+  any nodes: List<Int> {
+    is_rival(network, is_taken, root, nodes, floor) and total(network.costs, nodes) <= max_cost
+  }
+}
+
 // The amounts are a network's scores or its costs.
 internal proof fn total_fits(amounts: [Int], nodes: [Int]) {
   require is_node_set(amounts, nodes)
