@@ -3,9 +3,13 @@
 
 pub module
 
-import ./network { has_rival, is_rival }
+import ./afford
+import ./network { has_rival, has_rival_within, is_rival }
 import ./patch
-import ./rules { is_connected, is_node_set, needs_its_zeros, total, touches_no_gain }
+import ./rules {
+  is_connected, is_node_set, needs_its_zeros, total, touches_no_gain, touches_no_gain_within,
+}
+import ./search/limited
 import ./search/search
 
 pub type Network = network.Network
@@ -28,22 +32,33 @@ pub NoSuchNode is Shown {
   fn text(self) -> Text { "node {@node} has to be included, but isn't in the network" }
 }
 
+pub type LimitError = negative_limit | too_costly(Int)
+
+pub LimitError is Shown {
+  fn text(self) -> Text {
+    match self {
+      :negative_limit => "the limit on a patch's cost is negative"
+      :too_costly(node) => "node {node} has to be included, but costs more than the limit"
+    }
+  }
+}
+
 // Returns the best patch that the search finds, or none if the network has no nodes.
 pub fn find_patch(graph: Network, options: Options = Options {}) -> Patch? fails NoSuchNode {
   claim fails == names_no_node(graph, options)
   claim if succeeds { (result is none) == graph.scores.is_empty() }
   claim if succeeds and result is some(first) {
-    first.is_sound(graph) and is_fit_to_lead(graph, options, first)
+    first.is_sound(graph) and is_fit_to_lead(graph, options, first, none)
   }
 
   // No connected set that has the node to be included scores more than the bound.
   claim if succeeds and result is some(first) {
-    is_bound(graph, options.must_include, [], first.upper_bound)
+    is_bound(graph, options.must_include, [], first.upper_bound, none)
   }
 
   // So nothing beats a patch that's called best.
   claim if succeeds and result is some(first) and first.is_best() {
-    is_bound(graph, options.must_include, [], first.score)
+    is_bound(graph, options.must_include, [], first.score, none)
   }
 
   claim never panics except [search.wrong_proposal, "deep recursion"]
@@ -60,13 +75,13 @@ pub fn find_patches(graph: Network, count: Int, options: Options = Options {}) -
     fails NoSuchNode {
   claim fails == names_no_node(graph, options)
   claim if succeeds { are_sound(graph, result) and are_apart(result) }
-  claim if succeeds and result.size > 0 { is_fit_to_lead(graph, options, result[0]) }
+  claim if succeeds and result.size > 0 { is_fit_to_lead(graph, options, result[0], none) }
   claim if succeeds {
     every at in 1..result.size { is_fit_to_follow(graph, result[at]) }
   }
 
   // No connected set that could have been chosen in a patch's place scores more than its bound.
-  claim if succeeds { are_bounded(graph, options, result) }
+  claim if succeeds { are_bounded(graph, options, result, none) }
 
   // There's no shortage of patches: one at least, and then more for as long as a gain is left.
   claim if succeeds { result.size <= max(count, 0) }
@@ -79,30 +94,159 @@ pub fn find_patches(graph: Network, count: Int, options: Options = Options {}) -
   claim never panics except [search.wrong_proposal, "deep recursion"]
   claim terminates
 
+  check_included(graph, options)
+  list_patches(graph, count, options, none)
+}
+
+// Returns the best patch that the search finds among those that cost `max_cost` or less, or none if
+// no node does.
+pub fn find_patch_within(graph: Network, max_cost: Int, options: Options = Options {}) -> Patch?
+    fails NoSuchNode | LimitError {
+  claim fails
+    == (max_cost < 0 or names_no_node(graph, options) or is_too_costly(graph, options, max_cost))
+  claim if succeeds {
+    (result is none) == every cost in graph.costs { cost > max_cost }
+  }
+
+  claim if succeeds and result is some(first) {
+    first.is_sound(graph)
+      and first.cost <= max_cost
+      and is_fit_to_lead(graph, options, first, max_cost)
+  }
+
+  // No connected set that fits, and has the node to be included, scores more than the bound.
+  claim if succeeds and result is some(first) {
+    is_bound(graph, options.must_include, [], first.upper_bound, max_cost)
+  }
+
+  claim never panics except [search.wrong_proposal, "deep recursion"]
+  claim terminates
+
+  var found = find_patches_within(graph, 1, max_cost, options)
+  found.pop()
+}
+
+// Like `find_patches`, but each patch costs `max_cost` or less. It stops early once no gain that
+// fits is left.
+pub fn find_patches_within(
+  graph: Network,
+  count: Int,
+  max_cost: Int,
+  options: Options = Options {},
+) -> List<Patch> fails NoSuchNode | LimitError {
+  claim fails
+    == (max_cost < 0 or names_no_node(graph, options) or is_too_costly(graph, options, max_cost))
+  claim if fails :negative_limit { max_cost < 0 }
+  claim if fails :too_costly(node) {
+    options.must_include == node and is_too_costly(graph, options, max_cost)
+  }
+
+  claim if fails NoSuchNode { node } {
+    options.must_include == node and names_no_node(graph, options)
+  }
+
+  claim if succeeds { are_sound(graph, result) and are_apart(result) }
+
+  // No patch costs more than the limit.
+  claim if succeeds {
+    every found in result { total(graph.costs, found.nodes) <= max_cost }
+  }
+
+  // No gain that would still fit is left touching the first patch.
+  claim if succeeds and result.size > 0 { is_fit_to_lead(graph, options, result[0], max_cost) }
+  claim if succeeds {
+    every at in 1..result.size { is_fit_to_follow(graph, result[at]) }
+  }
+
+  // No connected set that fits, and could have been chosen in a patch's place, scores more than its
+  // bound.
+  claim if succeeds { are_bounded(graph, options, result, max_cost) }
+
+  // There's no shortage of patches: one if any node fits, and more while a gain that fits is left.
+  claim if succeeds { result.size <= max(count, 0) }
+  claim if succeeds and count > 0 and any cost in graph.costs { cost <= max_cost } {
+    result.size > 0
+  }
+
+  claim if succeeds and result.size < count {
+    every node, score in graph.scores {
+      score <= 0 or graph.costs[node] > max_cost or is_in_any(result, node)
+    }
+  }
+
+  claim never panics except [search.wrong_proposal, "deep recursion"]
+  claim terminates
+
+  if max_cost < 0 { fail LimitError.negative_limit }
+  check_included(graph, options)
+  if options.must_include is some(node) and graph.costs[node] > max_cost {
+    fail LimitError.too_costly(node)
+  }
+
+  // A limit that the whole network fits rules nothing out, so the quicker search will do.
+  list_patches(graph, count, options, if graph.costs.sum() > max_cost { max_cost } else { none })
+}
+
+fn check_included(graph: Network, options: Options) fails NoSuchNode {
   if options.must_include is some(node) and not 0 <= node < graph.scores.size {
     fail NoSuchNode { node }
   }
+}
 
-  var patches = List<Patch>(), is_taken = List.filled(graph.scores.size, false)
+fn list_patches(graph: Network, count: Int, options: Options, max_cost: Int?) -> List<Patch> {
+  proved require not names_no_node(graph, options)
+  proved require if max_cost is some(limit) {
+    limit >= 0 and not is_too_costly(graph, options, limit)
+  }
+
+  claim are_sound(graph, result) and are_apart(result)
+  claim every found in result { fits(found.cost, max_cost) }
+  claim if result.size > 0 { is_fit_to_lead(graph, options, result[0], max_cost) }
+  claim every at in 1..result.size { is_fit_to_follow(graph, result[at]) }
+  claim are_bounded(graph, options, result, max_cost)
+  claim result.size <= max(count, 0)
+  claim if count > 0 and any cost in graph.costs { fits(cost, max_cost) } { result.size > 0 }
+  claim if result.size < count {
+    every node, score in graph.scores {
+      score <= 0 or not fits(graph.costs[node], max_cost) or is_in_any(result, node)
+    }
+  }
+
+  claim never panics except [search.wrong_proposal, "deep recursion"]
+  claim terminates
+
+  // A node that doesn't fit by itself is as good as taken.
+  var is_taken = graph.costs.map(cost => max_cost is some(limit) and cost > limit)
+  var patches = List<Patch>()
   while patches.size < count and highest_free_node(graph.scores, is_taken) is some(highest) {
-    invariant every node in 0..is_taken.size { is_taken[node] == is_in_any(patches, node) }
-    invariant if patches.size > 0 { is_fit_to_lead(graph, options, patches[0]) }
+    invariant is_taken.size == graph.scores.size,
+      every node in 0..is_taken.size {
+        is_taken[node] == (is_in_any(patches, node) or not fits(graph.costs[node], max_cost))
+      }
+
+    invariant if patches.size > 0 { is_fit_to_lead(graph, options, patches[0], max_cost) }
     invariant every at in 1..patches.size { is_fit_to_follow(graph, patches[at]) }
-    invariant are_bounded(graph, options, patches)
+    invariant are_bounded(graph, options, patches, max_cost)
 
     if patches.size > 0 and graph.scores[highest] <= 0 { break }
     root = if patches.is_empty() { options.must_include } else { none }
-    proposal =
-      search.propose(graph, is_taken, root else highest, root is not none, options.max_steps)
-    prove every nodes: List<Int> {
-      not is_rival(graph, is_taken, root, nodes, proposal.upper_bound)
+    (start, steps) = (root else highest, options.max_steps)
+    proposal = if max_cost is some(limit) {
+      limited.propose(graph, is_taken, start, root is not none, limit, steps)
+    } else {
+      search.propose(graph, is_taken, start, root is not none, steps)
     }
 
-    prove is_bound(graph, root, patches, proposal.upper_bound)
+    prove every nodes: List<Int> {
+      not (is_rival(graph, is_taken, root, nodes, proposal.upper_bound)
+        and fits(total(graph.costs, nodes), max_cost))
+    }
+
+    prove is_bound(graph, root, patches, proposal.upper_bound, max_cost)
 
     // A patch always keeps its seed, so that mustn't be a neutral node that it could do without.
     seed = root else first_free_gain(graph, is_taken, proposal.nodes) else highest
-    found = take_patch(graph, proposal, seed, edit is_taken)
+    found = take_patch(graph, proposal, seed, edit is_taken, max_cost)
     prove if root is none and graph.scores[seed] == 0 {
       every node in found.nodes { node == seed }
     }
@@ -143,10 +287,18 @@ fn take_patch(
   proposal: search.Proposal,
   seed: Int,
   edit is_taken: [Bool],
+  max_cost: Int?,
 ) -> Patch {
   proved require is_taken.size == graph.scores.size, 0 <= seed < is_taken.size, not is_taken[seed]
   proved require every node in proposal.nodes { 0 <= node < is_taken.size }
-  proved require not has_rival(graph, is_taken, seed, proposal.upper_bound)
+  proved require if max_cost is some(limit) {
+    graph.costs[seed] <= limit
+      and not has_rival_within(graph, is_taken, seed, limit, proposal.upper_bound)
+  } else {
+    not has_rival(graph, is_taken, seed, proposal.upper_bound)
+  }
+
+  claim fits(result.cost, max_cost)
   claim result.score >= proposal.score, result.upper_bound == proposal.upper_bound
   claim result.is_sound(graph) and result.nodes.has(seed)
   claim patch.takes_just(result.nodes, old is_taken, is_taken)
@@ -155,7 +307,12 @@ fn take_patch(
     node == seed or proposal.nodes.has(node) or graph.scores[node] > 0
   }
 
-  claim if not (old is_taken).has(true) { touches_no_gain(graph.scores, graph.edges, result.nodes) }
+  claim if every node in 0..is_taken.size {
+    (old is_taken)[node] == not fits(graph.costs[node], max_cost)
+  } {
+    leaves_no_gain(graph, result, max_cost)
+  }
+
   claim never panics except [search.wrong_proposal]
   claim terminates
 
@@ -168,7 +325,12 @@ fn take_patch(
     is_proposed[node] = true
   }
 
-  grown = patch.grow(graph, seed, is_proposed, edit is_taken, proposal.upper_bound)
+  grown = if max_cost is some(limit) {
+    afford.grow(graph, seed, is_proposed, edit is_taken, limit, proposal.upper_bound)
+  } else {
+    patch.grow(graph, seed, is_proposed, edit is_taken, proposal.upper_bound)
+  }
+
   if grown.score < proposal.score { search.wrong_proposal() }
   grown
 }
@@ -179,8 +341,24 @@ spec fn names_no_node(graph: Network, options: Options) -> Bool {
   options.must_include is some(node) and (node < 0 or node >= graph.scores.size)
 }
 
-spec fn is_fit_to_lead(graph: Network, options: Options, first: Patch) -> Bool {
-  touches_no_gain(graph.scores, graph.edges, first.nodes)
+spec fn is_too_costly(graph: Network, options: Options, max_cost: Int) -> Bool {
+  options.must_include is some(node) and graph.costs.get(node) is some(cost) and cost > max_cost
+}
+
+spec fn fits(cost: Int, max_cost: Int?) -> Bool {
+  if max_cost is some(limit) { cost <= limit }
+}
+
+spec fn leaves_no_gain(graph: Network, found: Patch, max_cost: Int?) -> Bool {
+  if max_cost is some(limit) {
+    touches_no_gain_within(graph.scores, graph.costs, graph.edges, found.nodes, limit)
+  } else {
+    touches_no_gain(graph.scores, graph.edges, found.nodes)
+  }
+}
+
+spec fn is_fit_to_lead(graph: Network, options: Options, first: Patch, max_cost: Int?) -> Bool {
+  leaves_no_gain(graph, first, max_cost)
     and needs_its_zeros(graph.scores, graph.edges, first.nodes, options.must_include)
     and if options.must_include is some(node) { first.nodes.has(node) }
 }
@@ -189,11 +367,18 @@ spec fn is_fit_to_follow(graph: Network, further: Patch) -> Bool {
   further.score > 0 and needs_its_zeros(graph.scores, graph.edges, further.nodes, none)
 }
 
-// No connected set that has the needed node, and avoids the earlier patches, scores more.
-spec fn is_bound(graph: Network, needed: Int?, earlier: [Patch], bound: Int) -> Bool {
+// No connected set that fits, has the needed node and avoids the earlier patches scores more.
+spec fn is_bound(
+  graph: Network,
+  needed: Int?,
+  earlier: [Patch],
+  bound: Int,
+  max_cost: Int?,
+) -> Bool {
   every nodes: List<Int> {
     if is_node_set(graph.scores, nodes)
         and is_connected(graph.edges, nodes)
+        and fits(total(graph.costs, nodes), max_cost)
         and (if needed is some(node) { nodes.has(node) })
         and (every node in nodes { not is_in_any(earlier, node) }) {
       total(graph.scores, nodes) <= bound
@@ -201,13 +386,14 @@ spec fn is_bound(graph: Network, needed: Int?, earlier: [Patch], bound: Int) -> 
   }
 }
 
-spec fn are_bounded(graph: Network, options: Options, patches: [Patch]) -> Bool {
+spec fn are_bounded(graph: Network, options: Options, patches: [Patch], max_cost: Int?) -> Bool {
   every at, found in patches {
     is_bound(
       graph,
       if at == 0 { options.must_include } else { none },
       patches[..at],
       found.upper_bound,
+      max_cost,
     )
   }
 }

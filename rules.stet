@@ -56,6 +56,23 @@ pub spec fn touches_no_gain(scores: [Int], edges: [(Int, Int)], nodes: [Int]) ->
   }
 }
 
+// Any gain that an edge leads to from one of the nodes is one of them, or would pass the limit.
+pub spec fn touches_no_gain_within(
+  scores: [Int],
+  costs: [Int],
+  edges: [(Int, Int)],
+  nodes: [Int],
+  max_cost: Int,
+) -> Bool {
+  every a in nodes {
+    every b in 0..scores.size {
+      if are_joined(edges, a, b) and scores[b] > 0 {
+        nodes.has(b) or total(costs, nodes) + score_of(costs, b) > max_cost
+      }
+    }
+  }
+}
+
 // Without this node, the others fall apart or there are none.
 pub spec fn holds_together(edges: [(Int, Int)], nodes: [Int], node: Int) -> Bool {
   not is_connected(edges, nodes.filter(other => other != node))

@@ -62,7 +62,7 @@ fn is_below(limit: i128, before: Int, arc: Int, after: Int) -> Bool {
 }
 
 // How far each node is from the nearest start, where a start may begin at a distance of its own.
-fn distances(problem: Problem, starts: [Int?], lengths: [Int]) -> List<Int> {
+internal fn distances(problem: Problem, starts: [Int?], lengths: [Int]) -> List<Int> {
   spec count = problem.nodes.size
   spec links = problem.links
   proved require starts.size == count, are_costs(lengths, links.targets.size)

@@ -1,10 +1,22 @@
 import ../network { Network }
+import ./capped { Capped }
 import ./links { Links }
 import ./problem { Problem }
 
 pub fn problem_of(scores: [Int], edges: [(Int, Int)], root: Int? = none) -> Problem {
   network = Network.new(scores, edges)
   Problem.of(network, List.filled(scores.size, false), root)
+}
+
+pub fn capped_of(
+  scores: [Int],
+  edges: [(Int, Int)],
+  costs: [Int],
+  max_cost: Int,
+  root: Int? = none,
+) -> Capped {
+  network = Network.new(scores, edges).with_costs(costs)
+  Capped.of(network, List.filled(scores.size, false), root, max_cost)
 }
 
 // The edges of a ring of nodes.

@@ -7,9 +7,21 @@ pub type Bits = Int
 
 pub fn bits_of(nodes: [Int]) -> Bits { nodes.sum(node => 1 << node) }
 
-// The highest score of any connected set that has all of `needed` and none of `banned`, found by
-// trying every set.
-pub fn Case.best_score(self, needed: Bits, banned: Bits) -> Int? {
+// A cost for each node, and the most that a patch may cost.
+pub data Limit { costs: List<Int>, max_cost: Int }
+
+pub fn Limit.fits(self, set: Bits) -> Bool {
+  var cost = 0
+  for node, each_cost in @costs {
+    if has(set, node) { cost += each_cost }
+  }
+
+  cost <= @max_cost
+}
+
+// The highest score of any connected set that fits, and has all of `needed` and none of `banned`,
+// found by trying every set.
+pub fn Case.best_score(self, needed: Bits, banned: Bits, limit: Limit? = none) -> Int? {
   var best: Int? = none
   for set in 1..1 << @scores.size {
     if set & needed != needed or set & banned != 0 { continue }
@@ -18,7 +30,8 @@ pub fn Case.best_score(self, needed: Bits, banned: Bits) -> Int? {
       if has(set, node) { score += each_score }
     }
 
-    if (best is not some(highest) or score > highest) and @is_connected(set) { best = score }
+    if best is some(highest) and score <= highest { continue }
+    if limit?.fits(set) != false and @is_connected(set) { best = score }
   }
 
   best
@@ -43,6 +56,15 @@ pub fn Case.has_gain_touching(self, set: Bits) -> Bool {
     (has(set, a) and not has(set, b) and @scores[b] > 0)
       or (has(set, b) and not has(set, a) and @scores[a] > 0)
   })
+}
+
+pub fn Case.has_gain_touching_that_fits(self, set: Bits, limit: Limit) -> Bool {
+  for node, score in @scores {
+    larger = set | (1 << node)
+    if score > 0 and larger != set and limit.fits(larger) and @is_connected(larger) { return true }
+  }
+
+  false
 }
 
 // Whether a node that scores 0, and isn't `needed`, could go and leave the others connected.

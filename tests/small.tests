@@ -31,7 +31,7 @@ fn check(case: Case, must_include: Int?, max_steps: Int) {
 }
 
 // Gains are seldom joined to each other, since merging would leave little to search.
-fn random_case(edit rng: random.Rng, size: Size) -> Case {
+pub fn random_case(edit rng: random.Rng, size: Size) -> Case {
   scale = rng.choice([2, 10, 1000]) else panic("there are scales")
   scores = List.filled_by(size, _ => {
     if rng.chance(0.4) { rng.below(2 * scale) } else { -rng.below(scale + 1) }
