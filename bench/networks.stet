@@ -39,7 +39,7 @@ fn faint(side: Size, edit rng: random.Rng) -> Network {
   Network.new(List.filled_by(side * side, _ => rng.between(-300, 70)), grid_edges(side))
 }
 
-fn grid_edges(side: Size) -> List<(Int, Int)> {
+pub fn grid_edges(side: Size) -> List<(Int, Int)> {
   var edges = List<(Int, Int)>()
   for node in 0..side * side {
     if node % side > 0 { edges.push((node - 1, node)) }

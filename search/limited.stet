@@ -5,9 +5,16 @@
 
 import ../network { Network }
 import ./budget { Budget }
-import ./capped { Capped }
-import ./search { Proposal }
+import ./capped { Capped, Pick }
+import ./prices { Haggle, first_price }
+import ./search { Proposal, wrong_proposal }
 import ./trees { Solution }
+
+// The most prices that are tried on one visit to a branch.
+const max_rounds = 12
+
+// A branch is split once its bound has had this many steps for each node and arc.
+const max_effort = 1000
 
 type Search {
   // In the caller's numbers.
@@ -17,7 +24,8 @@ type Search {
   open: Heap<Branch> = Heap(),
 }
 
-data Branch { capped: Capped, upper_bound: Int }
+// The price and the effort are what the branch's bound starts from.
+data Branch { capped: Capped, upper_bound: Int, price: F64, effort: Int = 0 }
 
 // Searches the nodes that aren't taken, each of which has to fit by itself. `start` is the node
 // that has to be included, if `is_start_required`, and otherwise the one with the highest score.
@@ -46,8 +54,7 @@ pub fn propose(
 }
 
 fn Search.run(edit self, take capped: Capped) {
-  upper_bound = capped.problem.ceiling()
-  @explore(Branch { capped, upper_bound })
+  @explore(Branch { upper_bound: capped.problem.ceiling(), price: first_price(capped), capped })
   while not @budget.is_spent() and @open.pop(is_higher) is some(branch) {
     decreases (@budget.left(), @open.size)
 
@@ -61,15 +68,38 @@ fn is_higher(a: Branch, b: Branch) -> Bool { a.upper_bound > b.upper_bound }
 fn Search.explore(edit self, take branch: Branch) {
   @budget.spend(4 * branch.capped.problem.size())
   capped = branch.capped.within_reach() else return
-  upper_bound = min(branch.upper_bound, capped.problem.ceiling())
+  var upper_bound = min(branch.upper_bound, capped.problem.ceiling())
   if upper_bound <= @best.score { return }
 
-  pivot = capped.problem.nodes.find_max_by(node => (not node.is_required, node.score)) else return
-  if capped.problem.nodes[pivot].is_required {
-    @best = Solution { nodes: capped.names, score: capped.problem.ceiling() }
+  var haggle = Haggle.new(branch.price)
+  for _ in 0..max_rounds {
+    quote = prices.quote(capped, haggle.price, branch.effort, edit @budget)
+    @offer(capped, quote.pick)
+    if min(quote.upper_bound, upper_bound) <= @best.score { return }
+    upper_bound = Int(min(quote.upper_bound, upper_bound))
+    haggle.note(quote, capped.room, @best.score)
+    if haggle.is_settled { break }
+  }
+
+  price = haggle.best_price
+  if haggle.needs_more_effort(@best.score) and branch.effort < max_effort {
+    @open.push(Branch { capped, upper_bound, price, effort: 4 * branch.effort + 100 }, is_higher)
     return
   }
 
-  @open.push(Branch { capped: capped.without(pivot), upper_bound }, is_higher)
-  @open.push(Branch { capped: capped.requiring(pivot), upper_bound }, is_higher)
+  pivot = haggle.pivot(capped) else {
+    @offer(capped, capped.pick(List.filled_by(capped.costs.size, node => node)))
+    return
+  }
+
+  @open.push(Branch { capped: capped.without(pivot), upper_bound, price }, is_higher)
+  if capped.requiring(pivot) is some(having) {
+    @open.push(Branch { capped: having, upper_bound, price }, is_higher)
+  }
+}
+
+fn Search.offer(edit self, capped: Capped, pick: Pick) {
+  if pick.nodes.is_empty() or pick.cost > capped.room or pick.score <= @best.score { return }
+  score = Int.of(pick.score) else wrong_proposal()
+  @best = Solution { nodes: pick.nodes.map(node => capped.names[node]), score }
 }

@@ -79,16 +79,51 @@ pub fn propose(
   root: Int? = if is_start_required { start } else { none }
   search.run(Problem.of(network, is_taken, root))
 
-  var upper_bound = search.best.score
-  for at, open in search.open {
-    invariant upper_bound >= search.best.score,
-      every i in 0..at { search.open[i].branch.upper_bound <= upper_bound }
+  Solution { nodes, score } = trimmed(network, search.best.nodes, root)
+  Proposal { nodes, score: max(score, search.best.score), upper_bound: search.upper_bound() }
+}
+
+// Searches a problem whose bundles are its own nodes. If it finds nothing that scores more than the
+// floor, it proposes no nodes.
+internal fn solve(
+  take problem: Problem,
+  floor: Int,
+  max_steps: Int,
+  edit budget: Budget,
+) -> Proposal {
+  proved require are_bundled(problem.nodes, problem.nodes.size)
+  claim are_below(result.nodes, old problem.nodes.size), budget.is_after(old budget)
+  claim result.upper_bound >= floor
+  claim every higher: Int {
+    if higher >= result.upper_bound { not (old problem).beats(higher) }
+  }
+
+  claim never panics except ["deep recursion"]
+  claim terminates
+
+  var search = Search {
+    best: Solution { nodes: [], score: floor },
+    bundles: Bundles.new(problem.nodes.size),
+    budget: Budget.new(max_steps),
+  }
+
+  search.run(problem)
+  budget.spend(search.budget.spent)
+  Proposal { upper_bound: search.upper_bound(), nodes: search.best.nodes, score: search.best.score }
+}
+
+fn Search.upper_bound(self) -> Int {
+  claim result >= @best.score, every open in @open { open.branch.upper_bound <= result }
+
+  var upper_bound = @best.score
+  for at, open in @open {
+    invariant upper_bound >= @best.score,
+      every i in 0..at { @open[i].branch.upper_bound <= upper_bound }
 
     upper_bound = max(upper_bound, open.branch.upper_bound)
   }
 
-  Solution { nodes, score } = trimmed(network, search.best.nodes, root)
-  Proposal { nodes, score: max(score, search.best.score), upper_bound }
+  upper_bound
 }
 
 // Merging sweeps up nodes that score 0, which would bury a hot spot in its neutral surroundings. So

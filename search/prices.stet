@@ -1,0 +1,115 @@
+// Looks for the price of a unit of cost that gives the lowest bound. Too low a price picks a set
+// that passes the limit, and too high a one picks a set that leaves room, so it closes in between
+// the last of each.
+
+import ./budget { Budget }
+import ./capped { Capped, Pick }
+import ./search { solve }
+import ./tolls { Tolls }
+
+// The best set that was found at one price, and the bound that the price gives.
+pub data Quote { pick: Pick, upper_bound: i128 }
+
+// The search has `effort` steps for each node and arc, beyond which it only finishes its first
+// round.
+internal fn quote(capped: Capped, price: F64, effort: Int, edit budget: Budget) -> Quote {
+  tolls = Tolls.new(capped, price)
+  floor = if capped.problem.required_count() > 0 { -Int.max_value() } else { 0 }
+  steps = effort.saturating_mul(capped.problem.size())
+  proposal = solve(tolls.charge(capped), floor, steps, edit budget)
+  Quote { upper_bound: tolls.upper_bound(proposal.upper_bound), pick: capped.pick(proposal.nodes) }
+}
+
+// The price that would be right if a set didn't have to be connected.
+pub fn first_price(capped: Capped) -> F64 {
+  var gains = List<(F64, Int)>(), room = capped.room
+  for at, node in capped.problem.nodes {
+    cost = capped.costs[at]
+    if node.score > 0 and cost > 0 { gains.push((F64(node.score) / F64(cost), cost)) }
+  }
+
+  gains.sort_by(((worth, _)) => -worth)
+  for (worth, cost) in gains {
+    if cost > room { return worth }
+    room -= cost
+  }
+
+  0.0
+}
+
+pub type Haggle {
+  // The one to try next.
+  pub readonly price: F64,
+  pub readonly is_settled: Bool = false,
+  // The last picks that passed the limit and that fitted.
+  over: Pick? = none,
+  under: Pick? = none,
+  // The lowest bound so far, its price, and what it would be if its pick were the best there is.
+  lowest: F64 = F64.infinity(),
+  pub readonly best_price: F64,
+  promise: F64 = 0.0,
+  // While every pick is on one side, the price moves by this factor, which grows.
+  stride: F64 = 1.25,
+}
+
+pub fn Haggle.new(price: F64) -> Haggle { Haggle { price, best_price: price } }
+
+// Takes in the quote for the price, and chooses the next.
+pub fn Haggle.note(edit self, quote: Quote, room: Int, best_score: Int) {
+  pick = quote.pick
+  worth = worth_of(pick, @price, room)
+  if F64(quote.upper_bound) < @lowest {
+    (@lowest, @best_price, @promise) = (F64(quote.upper_bound), @price, worth)
+  }
+
+  if pick.cost > room { @over = pick } else { @under = pick }
+  if @over is some(over) and @under is some(under) {
+    // No price gives a bound below the worth of these two, at the price where they tie.
+    last_price = @price
+    @price = max(F64(over.score - under.score) / F64(over.cost - under.cost), 0.0)
+    least = worth_of(under, @price, room)
+    @is_settled = @price == last_price or @promise - least <= (@lowest - F64(best_score)) / 32.0
+  } else if pick.cost > room {
+    @price = if @price > 0.0 {
+      @price * @stride
+    } else {
+      F64(pick.score).abs() / F64(pick.cost) / 4.0
+    }
+  } else {
+    @is_settled = @price == 0.0 or pick.cost == room
+    @price = if @stride > 4.0 { 0.0 } else { @price / @stride }
+  }
+
+  @stride *= @stride.sqrt()
+}
+
+// A pick's score, with the room that it leaves sold at the price, or what it lacks bought.
+fn worth_of(pick: Pick, price: F64, room: Int) -> F64 {
+  F64(pick.score) + price * F64(room - pick.cost)
+}
+
+// Whether most of the gap is there because the searches stopped short, and not for the limit.
+pub fn Haggle.needs_more_effort(self, best_score: Int) -> Bool {
+  @lowest - @promise > max(@promise - F64(best_score), 0.5)
+}
+
+// The node to split on, or none if all are required. The bound is a mix of two picks, so it's best
+// to part them.
+pub fn Haggle.pivot(self, capped: Capped) -> Int? {
+  var uses = List.filled(capped.costs.size, 0)
+  if @over is some(over) {
+    for node in over.nodes { uses[node] += 2 }
+  }
+
+  if @under is some(under) {
+    for node in under.nodes { uses[node] += 1 }
+  }
+
+  ranks = List.filled_by(uses.size, at => {
+    node = capped.problem.nodes[at]
+    (not node.is_required, uses[at] == 2, uses[at] == 1, uses[at] == 3, node.score)
+  })
+
+  pivot = try ranks.find_max_by(rank => rank)
+  if capped.problem.nodes[pivot].is_required { none } else { pivot }
+}

@@ -1,0 +1,49 @@
+// Checks how far the search under a limit gets on networks that are too large for the model.
+
+import bestpatch { Network, find_patch_within, find_patches, find_patches_within }
+import ../bench/networks { grid_edges }
+
+test "three squares that a long row joins are listed one by one" {
+  scores = List.filled_by(300 * 300, node => match (node / 300, node % 300) {
+    (50..=59, 20..=29) => 9
+    (50..=59, 140..=149) => 7
+    (50..=59, 260..=269) => 5
+    (50, _) => 1
+    else => -3
+  })
+
+  network = Network.new(scores, grid_edges(300))
+  expect find_patches(network, 5).map(patch => (patch.nodes.size, patch.score)) == [(570, 2370)]
+
+  patches = find_patches_within(network, 3, max_cost: 100)
+  expect patches.map(patch => (patch.score, patch.upper_bound))
+    == [(900, 900), (700, 700), (500, 500)]
+  for at, patch in patches {
+    corner = 50 * 300 + 20 + 120 * at
+    expect patch.nodes == List.filled_by(100, cell => corner + cell / 10 * 300 + cell % 10)
+  }
+}
+
+fn four_hot_spots() -> Network {
+  var x = 1, scores = List<Int>()
+  for node in 0..200 * 200 {
+    x = 48271 * x % 2147483647
+    is_hot = 20 <= node / 200 % 100 < 50 and 20 <= node % 100 < 50
+    scores.push(x % 301 - 200 + if is_hot { 100 } else { 0 })
+  }
+
+  expect scores[..3] == [-89, 31, -62]
+  Network.new(scores, grid_edges(200))
+}
+
+test "a noisy map's patch and bound are close, with a limit of 300" {
+  set_time_limit(120s)
+  patch = find_patch_within(four_hot_spots(), 300) else panic("every node fits")
+  expect patch.cost <= 300 and patch.score >= 40_000 and 40_698 <= patch.upper_bound <= 42_000
+}
+
+test "and with a limit of 500, which is too much for one hot spot and too little for two" {
+  set_time_limit(120s)
+  patch = find_patch_within(four_hot_spots(), 500) else panic("every node fits")
+  expect patch.cost <= 500 and patch.score >= 54_000 and 54_957 <= patch.upper_bound <= 64_000
+}
