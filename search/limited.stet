@@ -6,6 +6,7 @@
 import ../network { Network }
 import ./budget { Budget }
 import ./capped { Capped, Pick }
+import ./knapsack { best_fit }
 import ./prices { Haggle, first_price }
 import ./search { Proposal, wrong_proposal }
 import ./trees { Solution }
@@ -82,6 +83,13 @@ fn Search.explore(edit self, take branch: Branch) {
   }
 
   price = haggle.best_price
+  for side in [haggle.over, haggle.under] {
+    if side is some(pick) {
+      @offer(capped, capped.pick(best_fit(capped, pick.nodes, price, edit @budget)))
+    }
+  }
+
+  if upper_bound <= @best.score { return }
   if haggle.needs_more_effort(@best.score) and branch.effort < max_effort {
     @open.push(Branch { capped, upper_bound, price, effort: 4 * branch.effort + 100 }, is_higher)
     return

@@ -42,8 +42,8 @@ pub type Haggle {
   pub readonly price: F64,
   pub readonly is_settled: Bool = false,
   // The last picks that passed the limit and that fitted.
-  over: Pick? = none,
-  under: Pick? = none,
+  pub readonly over: Pick? = none,
+  pub readonly under: Pick? = none,
   // The lowest bound so far, its price, and what it would be if its pick were the best there is.
   lowest: F64 = F64.infinity(),
   pub readonly best_price: F64,

@@ -1,7 +1,7 @@
 // Checks how far the search under a limit gets on networks that are too large for the model.
 
-import bestpatch { Network, find_patch_within, find_patches, find_patches_within }
-import ../bench/networks { grid_edges }
+import bestpatch { Network, Options, find_patch_within, find_patches, find_patches_within }
+import ../bench/networks { grid_edges, make }
 
 test "three squares that a long row joins are listed one by one" {
   scores = List.filled_by(300 * 300, node => match (node / 300, node % 300) {
@@ -46,4 +46,12 @@ test "and with a limit of 500, which is too much for one hot spot and too little
   set_time_limit(120s)
   patch = find_patch_within(four_hot_spots(), 500) else panic("every node fits")
   expect patch.cost <= 500 and patch.score >= 54_000 and 54_957 <= patch.upper_bound <= 64_000
+}
+
+// On such a map, each price picks either a small patch or one that sprawls far past the limit.
+test "a patch of a map with gains all over uses its limit, and ends within 5% of its bound" {
+  max_cost = each(500, 2000)
+  patch = find_patch_within(make(:noise, 40_000, 1), max_cost, Options { max_steps: 0 })
+    else panic("every node fits")
+  expect patch.cost == max_cost and patch.upper_bound - patch.score <= patch.score / 20
 }
