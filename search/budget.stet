@@ -22,6 +22,18 @@ pub fn Budget.is_spent(self) -> Bool {
   @spent >= @max_steps
 }
 
+// The steps for a smaller search: `effort` for each node and arc, but no more than one `share` of
+// those that are left.
+pub fn Budget.allow(self, effort: Int, size: Int, share: Int) -> Int {
+  require share > 0
+
+  if @is_spent() {
+    0
+  } else {
+    min(effort.saturating_mul(size), (@max_steps - @spent) / share)
+  }
+}
+
 pub spec fn Budget.left(self) -> Int { max(@max_steps - @spent, 0) }
 
 pub spec fn Budget.is_after(self, earlier: Budget) -> Bool {

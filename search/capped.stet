@@ -2,10 +2,14 @@
 // since the best solution may have only a part of a stretch of gains.
 
 import ../network { Network }
+import ./budget { Budget }
 import ./choices { root_of }
 import ./links { targets_are_nodes }
 import ./narrow { distances }
 import ./problem { Problem }
+
+// How many edges away a patch's surroundings reach.
+const radius = 4
 
 pub type Capped {
   pub readonly problem: Problem,
@@ -66,6 +70,28 @@ internal fn Capped.within_reach(take self) -> Capped? {
   is_near = distances(@problem, starts, lengths).map(distance => distance <= @room)
   for at, node in @problem.nodes {
     if node.is_required and not is_near[at] { return none }
+  }
+
+  @restricted(is_near)
+}
+
+// The problem on a solution, given in the caller's numbers, and its surroundings. These are cut
+// short at a quarter of the nodes, and it's none if even the nearest are too many.
+internal fn Capped.around(self, solution: [Int], edit budget: Budget) -> Capped? {
+  members = Set.of(solution)
+  var is_near = @names.map(name => members.has(name))
+  for distance in 0..radius {
+    budget.spend(@problem.size())
+    wider = List.filled_by(is_near.size, at => {
+      is_near[at] or @problem.links.successors(at).any(other => is_near[other])
+    })
+
+    if wider.count(near => near) > wider.size / 4 {
+      if distance == 0 { return none }
+      break
+    }
+
+    is_near = wider
   }
 
   @restricted(is_near)

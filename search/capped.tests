@@ -14,3 +14,13 @@ test "there's no solution if the required nodes don't fit, or can't be joined" {
   capped = capped_of([1, 1, 1, 1, 1, 1], ring(6), [1, 1, 1, 1, 1, 1], each(1, 3), root: 0)
   expect capped.requiring(3)?.within_reach() is none
 }
+
+test "a patch's surroundings reach four edges out, or as far as a quarter of the nodes" {
+  var budget = Budget.new(0)
+  large = capped_of(List.filled(99, 1), ring(99), List.filled(99, 1), max_cost: 5)
+  expect large.around([10, 11], edit budget)?.names == [6, 7, 8, 9, 10, 11, 12, 13, 14, 15]
+
+  small = capped_of(List.filled(20, 1), ring(20), List.filled(20, 1), max_cost: 5)
+  expect small.around([10, 11], edit budget)?.names == [9, 10, 11, 12]
+  expect small.around([10, 11, 12, 13], edit budget) is none
+}

@@ -14,8 +14,10 @@ import ./trees { Solution }
 // The most prices that are tried on one visit to a branch.
 const max_rounds = 12
 
-// A branch is split once its bound has had this many steps for each node and arc.
-const max_effort = 1000
+// A patch is polished while it gets better, up to this many times, and each has this many steps for
+// each node and arc around it.
+const max_polishes = 4
+const polish_effort = 1000
 
 type Search {
   // In the caller's numbers.
@@ -47,15 +49,48 @@ pub fn propose(
   best = Solution { nodes: [start], score: start_score }
   var state = Search { best, budget: Budget.new(max_steps) }
   root: Int? = if is_start_required { start } else { none }
-  state.run(Capped.of(network, is_taken, root, max_cost))
+  whole = Capped.of(network, is_taken, root, max_cost)
+  state.start(whole)
+  if state.open.peek()?.price is some(price) {
+    state.survey(whole, price)
+    state.polish(whole)
+  }
+
+  state.run()
 
   var upper_bound = state.best.score
   for branch in state.open.unordered() { upper_bound = max(upper_bound, branch.upper_bound) }
   Proposal { nodes: state.best.nodes, score: state.best.score, upper_bound }
 }
 
-fn Search.run(edit self, take capped: Capped) {
+fn Search.start(edit self, take capped: Capped) {
   @explore(Branch { upper_bound: capped.problem.ceiling(), price: first_price(capped), capped })
+}
+
+// A price picks the gains that pay best in the long run, which may be too far off for the limit. So
+// this looks through a tree that reaches every gain.
+fn Search.survey(edit self, whole: Capped, price: F64) {
+  capped = whole.within_reach() else return
+  @offer_best_fit(capped, prices.join_every_gain(capped, price, edit @budget), price)
+}
+
+// A short search of the best patch's surroundings finds the price that suits them, and can afford
+// many more branches than one of the whole network.
+fn Search.polish(edit self, whole: Capped) {
+  for _ in 0..max_polishes {
+    if @budget.is_spent() { return }
+    core = whole.around(@best.nodes, edit @budget) else return
+    steps = @budget.allow(polish_effort, core.problem.size(), share: 4)
+    var local = Search { best: @best, budget: Budget.new(steps) }
+    local.start(core)
+    local.run()
+    @budget.spend(local.budget.spent)
+    if local.best.score <= @best.score { return }
+    @best = local.best
+  }
+}
+
+fn Search.run(edit self) {
   while not @budget.is_spent() and @open.pop(is_higher) is some(branch) {
     decreases (@budget.left(), @open.size)
 
@@ -83,15 +118,12 @@ fn Search.explore(edit self, take branch: Branch) {
   }
 
   price = haggle.best_price
-  for side in [haggle.over, haggle.under] {
-    if side is some(pick) {
-      @offer(capped, capped.pick(best_fit(capped, pick.nodes, price, edit @budget)))
-    }
-  }
-
+  if haggle.over is some(pick) { @offer_best_fit(capped, pick.nodes, price) }
+  if haggle.under is some(pick) { @offer_best_fit(capped, pick.nodes, price) }
   if upper_bound <= @best.score { return }
-  if haggle.needs_more_effort(@best.score) and branch.effort < max_effort {
-    @open.push(Branch { capped, upper_bound, price, effort: 4 * branch.effort + 100 }, is_higher)
+  if haggle.needs_more_effort(@best.score) {
+    effort = max(branch.effort.saturating_mul(5), 100)
+    @open.push(Branch { capped, upper_bound, price, effort }, is_higher)
     return
   }
 
@@ -104,6 +136,11 @@ fn Search.explore(edit self, take branch: Branch) {
   if capped.requiring(pivot) is some(having) {
     @open.push(Branch { capped: having, upper_bound, price }, is_higher)
   }
+}
+
+fn Search.offer_best_fit(edit self, capped: Capped, nodes: [Int], price: F64) {
+  fitted = best_fit(capped, nodes, price, edit @budget)
+  @offer(capped, capped.pick(fitted))
 }
 
 fn Search.offer(edit self, capped: Capped, pick: Pick) {

@@ -4,20 +4,36 @@
 
 import ./budget { Budget }
 import ./capped { Capped, Pick }
+import ./links { targets_are_nodes }
 import ./search { solve }
 import ./tolls { Tolls }
+import ./trees { grow_tree }
 
 // The best set that was found at one price, and the bound that the price gives.
-pub data Quote { pick: Pick, upper_bound: i128 }
+pub data Quote { pick: Pick, upper_bound: i128, is_cut_short: Bool }
 
 // The search has `effort` steps for each node and arc, beyond which it only finishes its first
 // round.
 internal fn quote(capped: Capped, price: F64, effort: Int, edit budget: Budget) -> Quote {
   tolls = Tolls.new(capped, price)
   floor = if capped.problem.required_count() > 0 { -Int.max_value() } else { 0 }
-  steps = effort.saturating_mul(capped.problem.size())
+  steps = budget.allow(effort, capped.problem.size(), share: 1)
   proposal = solve(tolls.charge(capped), floor, steps, edit budget)
-  Quote { upper_bound: tolls.upper_bound(proposal.upper_bound), pick: capped.pick(proposal.nodes) }
+  Quote {
+    upper_bound: tolls.upper_bound(proposal.upper_bound),
+    pick: capped.pick(proposal.nodes),
+    is_cut_short: proposal.score < proposal.upper_bound,
+  }
+}
+
+// A connected set with every node that gains at this price, of those that can be reached from a
+// required one, or else from the richest.
+internal fn join_every_gain(capped: Capped, price: F64, edit budget: Budget) -> List<Int> {
+  priced = Tolls.new(capped, price).charge(capped)
+  root = priced.nodes.find_max_by(node => (node.is_required, node.score)) else return []
+  proof targets_are_nodes(priced.links)
+  lengths = priced.links.targets.map(node => priced.nodes[node].loss())
+  grow_tree(priced, root, edit budget, lengths).order
 }
 
 // The price that would be right if a set didn't have to be connected.
@@ -48,6 +64,7 @@ pub type Haggle {
   lowest: F64 = F64.infinity(),
   pub readonly best_price: F64,
   promise: F64 = 0.0,
+  was_cut_short: Bool = false,
   // While every pick is on one side, the price moves by this factor, which grows.
   stride: F64 = 1.25,
 }
@@ -60,6 +77,7 @@ pub fn Haggle.note(edit self, quote: Quote, room: Int, best_score: Int) {
   worth = worth_of(pick, @price, room)
   if F64(quote.upper_bound) < @lowest {
     (@lowest, @best_price, @promise) = (F64(quote.upper_bound), @price, worth)
+    @was_cut_short = quote.is_cut_short
   }
 
   if pick.cost > room { @over = pick } else { @under = pick }
@@ -90,26 +108,31 @@ fn worth_of(pick: Pick, price: F64, room: Int) -> F64 {
 
 // Whether most of the gap is there because the searches stopped short, and not for the limit.
 pub fn Haggle.needs_more_effort(self, best_score: Int) -> Bool {
-  @lowest - @promise > max(@promise - F64(best_score), 0.5)
+  @was_cut_short and @lowest - @promise > max(@promise - F64(best_score), 0.5)
 }
 
 // The node to split on, or none if all are required. The bound is a mix of two picks, so it's best
-// to part them.
+// to part them, at a junction. With no root yet, any node of the larger pick will give one.
 pub fn Haggle.pivot(self, capped: Capped) -> Int? {
-  var uses = List.filled(capped.costs.size, 0)
-  if @over is some(over) {
-    for node in over.nodes { uses[node] += 2 }
-  }
-
-  if @under is some(under) {
-    for node in under.nodes { uses[node] += 1 }
-  }
-
-  ranks = List.filled_by(uses.size, at => {
+  is_over = members_of(@over, capped.costs.size)
+  is_under = members_of(@under, capped.costs.size)
+  is_rooted = capped.problem.required_count() > 0
+  ranks = List.filled_by(is_over.size, at => {
     node = capped.problem.nodes[at]
-    (not node.is_required, uses[at] == 2, uses[at] == 1, uses[at] == 3, node.score)
+    ways = capped.problem.links.successors(at).count(other => is_over[other] or is_under[other])
+    is_added = is_over[at] and not (is_rooted and is_under[at])
+    (not node.is_required, is_added, is_under[at] and not is_over[at], Int(ways), node.score)
   })
 
   pivot = try ranks.find_max_by(rank => rank)
   if capped.problem.nodes[pivot].is_required { none } else { pivot }
+}
+
+fn members_of(pick: Pick?, count: Size) -> List<Bool> {
+  var is_member = List.filled(count, false)
+  if pick is some(Pick { nodes, .. }) {
+    for node in nodes { is_member[node] = true }
+  }
+
+  is_member
 }

@@ -15,7 +15,7 @@ const max_effort = 32
 pub data Solution { nodes: List<Int>, score: Int }
 
 // Each node is in `order` after its parent. The root is its own parent.
-data Tree { order: List<Int>, parents: List<Int> }
+pub data Tree { order: List<Int>, parents: List<Int> }
 
 // `lengths` has one for each arc, which is `far` if it mustn't be used. There's no solution if that
 // cuts off a required node.
@@ -39,7 +39,7 @@ internal fn grow_solution(
   best_subtree(problem, tree)
 }
 
-fn grow_tree(problem: Problem, root: Int, edit budget: Budget, lengths: [Int]) -> Tree {
+internal fn grow_tree(problem: Problem, root: Int, edit budget: Budget, lengths: [Int]) -> Tree {
   proved require 0 <= root < problem.nodes.size, are_costs(lengths, problem.links.targets.size)
   claim result.is_within(problem.nodes.size), budget.is_after(old budget)
   claim never panics

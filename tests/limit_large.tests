@@ -1,7 +1,7 @@
 // Checks how far the search under a limit gets on networks that are too large for the model.
 
 import bestpatch { Network, Options, find_patch_within, find_patches, find_patches_within }
-import ../bench/networks { grid_edges, make }
+import ../bench/networks { Kind, grid_edges, make }
 
 test "three squares that a long row joins are listed one by one" {
   scores = List.filled_by(300 * 300, node => match (node / 300, node % 300) {
@@ -54,4 +54,20 @@ test "a patch of a map with gains all over uses its limit, and ends within 5% of
   patch = find_patch_within(make(:noise, 40_000, 1), max_cost, Options { max_steps: 0 })
     else panic("every node fits")
   expect patch.cost == max_cost and patch.upper_bound - patch.score <= patch.score / 20
+}
+
+// Twenty times the steps, with no survey or polish, found 5,493.
+test "a patch that has to start far from the hot spots heads for one that it can afford" {
+  set_time_limit(120s)
+  options = Options { must_include: 33_292, max_steps: 80_000_000 }
+  patch =
+    find_patch_within(make(:hot_spots, 100_000, 1), 200, options) else panic("every node fits")
+  expect patch.score >= 5000
+}
+
+test "a limit that the best patch is well within doesn't stop it from being called best" {
+  network = make(each(Kind.all), 900, 1)
+  best = find_patches(network, 1)[0]
+  patch = find_patch_within(network, 899) else panic("every node fits")
+  expect best.is_best() and patch.is_best() and patch.score == best.score
 }
