@@ -1,28 +1,35 @@
 // Compares every patch with a third exact method, on long grids that have dozens of gains.
 
-import bestpatch { Network, Options, find_patches }
+import bestpatch { Network, Options, find_patches, find_patches_within }
 import random
-import ./model { Case }
+import ./model { Case, Limit }
 
 // For each of the last few nodes, 0 if it's out of the set, and otherwise the number of its piece.
 type Front = List<Int>
 
-// Sweeps along the nodes, and keeps the best score for each way that a set can cross the front. No
-// edge may join nodes that are more than `width` apart.
-fn swept_best(case: Case, width: Size, needed: Int?, is_banned: [Bool]) -> Int? {
-  var bests = Map.of_pairs([(List.filled(width, 0), 0)]), best: Int? = none
+// Sweeps along the nodes, and keeps the best score for each way that a set can cross the front, at
+// each cost. No edge may join nodes that are more than `width` apart.
+fn swept_best(
+  case: Case,
+  width: Size,
+  needed: Int?,
+  is_banned: [Bool],
+  limit: Limit? = none,
+) -> Int? {
+  var bests = Map.of_pairs([((List.filled(width, 0), 0), 0)]), best: Int? = none
   for node, score in case.scores {
     joined = case.edges
       .filter(((a, b)) => max(a, b) == node and a != b)
       .map(((a, b)) => min(a, b) - node + width)
-    var next = Map<Front, Int>()
-    for front, so_far in bests {
-      if needed != node { keep(edit next, front + [0], so_far) }
-      if is_banned[node] { continue }
+    var next = Map<(Front, Int), Int>()
+    for (front, spent), so_far in bests {
+      if needed != node { keep(edit next, front + [0], spent, so_far) }
+      cost = if limit is some(Limit { costs, .. }) { spent + costs[node] } else { 0 }
+      if is_banned[node] or cost > (limit?.max_cost else 0) { continue }
 
       pieces = joined.map(at => front[at])
       grown = front.map(piece => if piece > 0 and pieces.has(piece) { -1 } else { piece }) + [-1]
-      keep(edit next, grown, so_far + score)
+      keep(edit next, grown, cost, so_far + score)
       is_whole = grown.all(piece => piece <= 0) and (needed else 0) <= node
       if is_whole { best = max(best else Int.min_value(), so_far + score) }
     }
@@ -34,7 +41,7 @@ fn swept_best(case: Case, width: Size, needed: Int?, is_banned: [Bool]) -> Int? 
 }
 
 // Moves the front on by one node, unless that would leave a piece behind that nothing can join.
-fn keep(edit bests: Map<Front, Int>, pieces: [Int], score: Int) {
+fn keep(edit bests: Map<(Front, Int), Int>, pieces: [Int], cost: Int, score: Int) {
   if pieces[0] != 0 and not pieces[1..].has(pieces[0]) { return }
   var seen: List<Int> = [0], front = Front()
   for piece in pieces[1..] {
@@ -42,7 +49,7 @@ fn keep(edit bests: Map<Front, Int>, pieces: [Int], score: Int) {
     front.push(seen.find(piece) else panic("it was just added"))
   }
 
-  edit best = bests.get_or_insert(front, score)
+  edit best = bests.get_or_insert((front, cost), score)
   best = max(best, score)
 }
 
@@ -87,6 +94,11 @@ test "the sweep agrees with trying every set" (seed: u32, kind: Kind) {
   is_banned = List.filled_by(9, node => (banned >> node) & 1 == 1)
   expect swept_best(case, 3, none, is_banned) == case.best_score(0, banned)
   expect swept_best(case, 3, needed, is_banned) == case.best_score(1 << needed, banned)
+
+  limit = Limit { costs: List.filled_by(9, _ => rng.below(4)), max_cost: rng.below(12) }
+  expect swept_best(case, 3, none, is_banned, limit) == case.best_score(0, banned, limit)
+  expect swept_best(case, 3, needed, is_banned, limit)
+    == case.best_score(1 << needed, banned, limit)
 }
 
 test "each patch of a grid of 100 nodes agrees with the sweep" (seed: u32, kind: Kind) {
@@ -103,4 +115,30 @@ test "so does each patch of a wider grid, with over 80 gains" {
   case = grid(edit rng, each(Kind.checkered, :tangled), 6, 28)
   expect case.scores.count(score => score > 0) > 80
   check(case, 6, none, each(20_000, Int.max_value()))
+}
+
+test "each patch of a grid of 60 nodes agrees with the sweep, under a limit" (
+  seed: u32,
+  kind: Kind,
+) {
+  set_time_limit(120s)
+  var rng = random.new(seed)
+  case = grid(edit rng, kind, 3, 20)
+  costs = List.filled_by(60, _ => if seed % 2 == 0 { 1 } else { rng.below(4) })
+  limit = Limit { costs, max_cost: rng.between(3, 20) }
+  network = Network.new(case.scores, case.edges).with_costs(costs)
+  must_include = if rng.chance(0.5) { some(rng.below(60)) } else { none }
+  for max_steps in [rng.below(100_000), Int.max_value()] {
+    var is_taken = List.filled(60, false), needed = must_include
+    for patch in find_patches_within(network, 2, limit.max_cost, Options {
+      must_include,
+      max_steps,
+    }) {
+      best = swept_best(case, 3, needed, is_taken, limit) else panic("a patch was found")
+      expect patch.cost <= limit.max_cost and patch.score <= best <= patch.upper_bound
+      if max_steps == Int.max_value() { expect patch.is_best() }
+      for node in patch.nodes { is_taken[node] = true }
+      needed = none
+    }
+  }
 }
