@@ -1,9 +1,9 @@
 // Builds a patch within a limit on its cost. It only ever adds a node that fits, so the limit is
 // kept whatever was proposed.
 
-import ./network { Network, has_rival_within }
-import ./patch { Patch, takes_just }
-import ./rules { is_connected, needs_its_zeros, total }
+import ./network { Network, has_rival, has_rival_within, is_rival }
+import ./patch { Patch, mark, takes_just }
+import ./rules { is_node_set, needs_its_zeros, score_of, sums_as_set, total }
 import ./search/search { wrong_proposal }
 
 // Spreads from the seed through the free nodes that are proposed, and then through the gains that
@@ -38,20 +38,29 @@ internal fn grow(
 
   is_gain = network.scores.map(score => score > 0)
   proposed = spread(network, [seed], is_proposed, is_taken, max_cost - network.costs[seed])
-  var found = pared(network, seed, proposed, upper_bound)
+  var found = pared(network, seed, proposed, is_taken, max_cost, upper_bound)
 
   // A new gain can make a neutral node needless, and dropping that can make room for another gain.
   loop {
+    invariant found.is_sound(network),
+      found.nodes.has(seed),
+      found.cost <= max_cost,
+      found.upper_bound == upper_bound
+    invariant needs_its_zeros(network.scores, network.edges, found.nodes, seed)
+    invariant every node in found.nodes {
+      not is_taken[node] and (node == seed or is_proposed[node] or network.scores[node] > 0)
+    }
+
     decreases upper_bound - found.score
 
     nodes = spread(network, found.nodes, is_gain, is_taken, max_cost - found.cost)
     if nodes.size == found.nodes.size { break }
-    richer = pared(network, seed, nodes, upper_bound)
+    richer = pared(network, seed, nodes, is_taken, max_cost, upper_bound)
     if richer.score <= found.score { wrong_proposal() }
     found = richer
   }
 
-  for node in found.nodes { is_taken[node] = true }
+  mark(found.nodes, edit is_taken, true)
   found
 }
 
@@ -63,10 +72,61 @@ fn spread(
   is_taken: [Bool],
   room: Int,
 ) -> List<Int> {
+  proved require is_welcome.size == is_taken.size == network.scores.size, room >= 0
+  proved require every node in start { 0 <= node < is_taken.size }
+  claim result.size >= start.size, result[..start.size] == start
+  claim total(network.costs, result) <= total(network.costs, start) + room
+  claim every node in result {
+    start.has(node) or (is_taken.get(node) == false and is_welcome[node])
+  }
+
+  claim if result.size == start.size {
+    every node in start {
+      are_passed_over(network, network.neighbors[node], start, is_welcome, is_taken, room)
+    }
+  }
+
+  claim never panics
+  claim terminates
+
   var nodes = copy start, is_closed = copy is_taken, room_left = room, visited = 0
-  for node in start { is_closed[node] = true }
+  mark(start, edit is_closed, true)
   while visited < nodes.size {
-    for neighbor in network.neighbors[nodes[visited]] {
+    invariant nodes.size >= start.size, nodes[..start.size] == start, 0 <= visited <= nodes.size
+    invariant is_closed.size == is_taken.size,
+      every node in 0..is_closed.size { is_closed[node] == (is_taken[node] or nodes.has(node)) }
+    invariant room_left >= 0,
+      total(network.costs, nodes) + room_left == total(network.costs, start) + room
+    invariant every node in nodes {
+      start.has(node) or (is_taken.get(node) == false and is_welcome[node])
+    }
+
+    invariant if nodes.size == start.size {
+      every i in 0..visited {
+        are_passed_over(network, network.neighbors[start[i]], start, is_welcome, is_taken, room)
+      }
+    }
+
+    decreases is_closed.count(closed => not closed) + nodes.size - visited
+
+    spec work = is_closed.count(closed => not closed) + nodes.size
+    spec size_before = nodes.size
+    neighbors = network.neighbors[nodes[visited]]
+    for at, neighbor in neighbors {
+      invariant is_closed.count(closed => not closed) + nodes.size == work
+      invariant nodes.size >= size_before, nodes[..start.size] == start
+      invariant is_closed.size == is_taken.size,
+        every node in 0..is_closed.size { is_closed[node] == (is_taken[node] or nodes.has(node)) }
+      invariant room_left >= 0,
+        total(network.costs, nodes) + room_left == total(network.costs, start) + room
+      invariant every node in nodes {
+        start.has(node) or (is_taken.get(node) == false and is_welcome[node])
+      }
+
+      invariant if nodes.size == start.size {
+        are_passed_over(network, neighbors[..at], start, is_welcome, is_taken, room)
+      }
+
       if is_welcome[neighbor] and not is_closed[neighbor] and network.costs[neighbor] <= room_left {
         is_closed[neighbor] = true
         room_left -= network.costs[neighbor]
@@ -81,9 +141,67 @@ fn spread(
 }
 
 // The patch of these nodes, less the neutral ones that it can do without.
-fn pared(network: Network, seed: Int, nodes: [Int], upper_bound: Int) -> Patch {
-  var is_outside = List.filled(network.scores.size, true)
-  for node in nodes { is_outside[node] = false }
+fn pared(
+  network: Network,
+  seed: Int,
+  nodes: [Int],
+  is_taken: [Bool],
+  max_cost: Int,
+  upper_bound: Int,
+) -> Patch {
+  proved require is_taken.size == network.scores.size,
+    every node in nodes { is_taken.get(node) == false }
+  proved require nodes.has(seed), total(network.costs, nodes) <= max_cost
+  proved require not has_rival_within(network, is_taken, seed, max_cost, upper_bound)
+  claim result.is_sound(network),
+    result.nodes.has(seed),
+    every node in result.nodes { nodes.has(node) }
+  claim result.cost <= max_cost, result.upper_bound == upper_bound
+  claim needs_its_zeros(network.scores, network.edges, result.nodes, seed)
+  claim never panics
+  claim terminates
+
+  var is_outside = List.filled(is_taken.size, true)
+  mark(nodes, edit is_outside, false)
   is_inside = is_outside.map(outside => not outside)
+  prove every part: List<Int> {
+    if is_node_set(network.scores, part) and every node in part { nodes.has(node) } {
+      total(network.costs, part) <= max_cost
+    }
+  } by {
+    part_costs_no_more(network.costs, part, nodes)
+  }
+
+  prove every part: List<Int> { not is_rival(network, is_outside, seed, part, upper_bound) }
   patch.grow(network, seed, is_inside, edit is_outside, upper_bound)
+}
+
+// Each of these candidates is one of the nodes, or isn't welcome, free and affordable.
+spec fn are_passed_over(
+  network: Network,
+  candidates: [Int],
+  nodes: [Int],
+  is_welcome: [Bool],
+  is_taken: [Bool],
+  room: Int,
+) -> Bool {
+  every node in candidates {
+    nodes.has(node)
+      or is_welcome.get(node) != true
+      or is_taken.get(node) != false
+      or score_of(network.costs, node) > room
+  }
+}
+
+proof fn part_costs_no_more(costs: [Int], part: [Int], nodes: [Int]) {
+  require is_node_set(costs, part),
+    every node in part { nodes.has(node) },
+    every cost in costs { cost >= 0 }
+  decreases part.size
+  claim total(costs, part) <= total(costs, nodes)
+
+  if part.last() is some(last) and nodes.find(last) is some(at) {
+    part_costs_no_more(costs, part[..part.size - 1], nodes.without(at))
+    sum_without(nodes, at, node => score_of(costs, node))
+  }
 }

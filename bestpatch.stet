@@ -4,7 +4,7 @@
 pub module
 
 import ./afford
-import ./network { has_rival, has_rival_within, is_rival }
+import ./network { has_rival, has_rival_within, is_rival, magnitude, total_fits }
 import ./patch
 import ./rules {
   is_connected, is_node_set, needs_its_zeros, total, touches_no_gain, touches_no_gain_within,
@@ -174,6 +174,11 @@ pub fn find_patches_within(
     }
   }
 
+  // A limit that the whole network fits changes nothing.
+  claim if succeeds and graph.costs.sum() <= max_cost {
+    result == find_patches(graph, count, options)
+  }
+
   claim never panics except [search.wrong_proposal, "deep recursion"]
   claim terminates
 
@@ -184,6 +189,13 @@ pub fn find_patches_within(
   }
 
   // A limit that the whole network fits rules nothing out, so the quicker search will do.
+  prove every nodes: List<Int> {
+    if is_node_set(graph.scores, nodes) { total(graph.costs, nodes) <= graph.costs.sum() }
+  } by {
+    total_fits(graph.costs, nodes)
+    prove magnitude(graph.costs) == graph.costs.sum()
+  }
+
   list_patches(graph, count, options, if graph.costs.sum() > max_cost { max_cost } else { none })
 }
 

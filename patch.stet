@@ -64,7 +64,7 @@ internal fn grow(
   var nodes = spread(network, seed, is_proposed, edit is_taken)
   if nodes.any(node => network.scores[node] == 0) {
     is_needed = needed_nodes(network, nodes)
-    release(nodes, edit is_taken)
+    mark(nodes, edit is_taken, false)
     prove is_taken == old is_taken
     spec grown = nodes
     nodes = spread(network, seed, is_needed, edit is_taken)
@@ -145,16 +145,16 @@ fn spread(network: Network, seed: Int, is_proposed: [Bool], edit is_taken: [Bool
   nodes
 }
 
-fn release(nodes: [Int], edit is_taken: [Bool]) {
-  proved require every node in nodes { 0 <= node < is_taken.size }
-  claim every node in 0..is_taken.size {
-    is_taken[node] == ((old is_taken)[node] and not nodes.has(node))
+internal fn mark(nodes: [Int], edit flags: [Bool], value: Bool) {
+  proved require every node in nodes { 0 <= node < flags.size }
+  claim every node in 0..flags.size {
+    flags[node] == if nodes.has(node) { value } else { (old flags)[node] }
   }
 
   claim never panics
   claim terminates
 
-  for node in nodes { is_taken[node] = false }
+  for node in nodes { flags[node] = value }
 }
 
 // These nodes were all free before, and they're the only ones that have been taken since.

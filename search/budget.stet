@@ -26,6 +26,7 @@ pub fn Budget.is_spent(self) -> Bool {
 // those that are left.
 pub fn Budget.allow(self, effort: Int, size: Int, share: Int) -> Int {
   require share > 0
+  claim never panics
 
   if @is_spent() {
     0

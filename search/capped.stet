@@ -1,12 +1,19 @@
 // A problem whose solutions also have to fit a limit on their cost. Its nodes are never merged,
 // since the best solution may have only a part of a stretch of gains.
 
-import ../network { Network }
+part proofs/capped
+
+import ../network { Network, has_rival_within, is_rival }
+import ../rules { NodeSet, score_of, sums_as_set, total }
 import ./budget { Budget }
 import ./choices { root_of }
-import ./links { targets_are_nodes }
-import ./narrow { distances }
-import ./problem { Problem }
+import ./links { Links, targets_are_nodes }
+import ./narrow { distances, is_relaxed, understate }
+import ./problem {
+  Problem, are_bundled, are_traced, ceiling_of, comes_from, is_within, score, set_of,
+}
+import ./spanning { Spanning, descent_is_covered, has_spanning_tree }
+import ./trees { are_below }
 
 // How many edges away a patch's surroundings reach.
 const radius = 4
@@ -24,50 +31,130 @@ pub type Capped {
   claim every cost in @costs { cost >= 0 }
 
 // A connected set of a problem's nodes that has the required ones, but may not fit.
-pub data Pick { nodes: List<Int> = [], score: i128 = 0, cost: i128 = 0 }
+pub data Pick { nodes: List<Int>, score: Total, cost: Total }
+
+// Wide enough for a sum over any list.
+pub type Total = i128 where -(1 << 120) <= it <= 1 << 120
 
 // The problem of finding a patch that fits among the nodes that aren't taken.
 internal fn Capped.of(network: Network, is_taken: [Bool], root: Int?, max_cost: Int) -> Capped {
+  proved require is_taken.size == network.scores.size, max_cost >= 0
+  proved require if root is some(node) {
+    0 <= node < is_taken.size and network.costs[node] <= max_cost
+  }
+
+  claim are_below(result.names, network.scores.size)
+  claim every floor: Int {
+    if has_rival_within(network, is_taken, root, max_cost, floor)
+        and (floor >= 0 or root is not none) {
+      result.beats(floor)
+    }
+  }
+
+  claim never panics
+  claim terminates
+
+  var costs = copy network.costs, room = max_cost
+  if root is some(node) { room -= replace(edit costs[node], 0) }
   problem = Problem.of(network, is_taken, root)
-  names = problem.nodes.map(node => node.bundle)
-  costs = names.map(node => if root == node { 0 } else { network.costs[node] })
-  room = if root is some(node) { max_cost - network.costs[node] } else { max_cost }
-  Capped { problem, costs, names, room }
+  capped = traced(problem, costs, List.filled_by(costs.size, node => node), room)
+  proof rivals_fit(network, is_taken, root, max_cost, costs, room)
+  capped
 }
 
 // The solutions that have only these nodes. Every required node has to be one of them.
-internal fn Capped.restricted(self, is_kept: [Bool]) -> Capped {
-  problem = @problem.restricted(is_kept)
-  Capped {
-    costs: problem.nodes.map(node => @costs[node.bundle]),
-    names: problem.nodes.map(node => @names[node.bundle]),
-    problem,
-    room: @room,
+fn Capped.restricted(self, is_kept: [Bool]) -> Capped {
+  proved require is_kept.size == @costs.size
+  claim result.has_names_of(self)
+  claim every floor: Int {
+    every set: NodeSet {
+      if @is_won_by(set, floor) and is_within(set, @costs.size, is_kept) { result.beats(floor) }
+    }
   }
+
+  claim never panics
+  claim terminates
+
+  traced(@problem.restricted(is_kept), @costs, @names, @room)
+}
+
+// Each of the problem's bundles is a position among these costs and names.
+fn traced(take problem: Problem, costs: [Int], names: [Int], room: Int) -> Capped {
+  proved require are_bundled(problem.nodes, costs.size), are_traced(problem.nodes)
+  proved require names.size == costs.size, room >= 0, every cost in costs { cost >= 0 }
+  claim every name in result.names { names.has(name) }
+  claim every floor: Int {
+    every sources: NodeSet {
+      if (old problem).is_won_among(sources, floor) and amount(costs, sources) <= room {
+        result.beats(floor)
+      }
+    }
+  }
+
+  claim never panics
+  claim terminates
+
+  capped = Capped {
+    costs: problem.nodes.map(node => costs[node.bundle]),
+    names: problem.nodes.map(node => names[node.bundle]),
+    problem,
+    room,
+  }
+
+  proof traced_winners_fit(capped, costs)
+  capped
 }
 
 // The solutions that have this node, or none if it doesn't fit.
 internal fn Capped.requiring(take self, node: Int) -> Capped? {
-  Capped { problem, costs, names, room } = take self
-  if costs[node] > room { return none }
-  var unpaid = costs
-  paid = replace(edit unpaid[node], 0)
-  Capped { problem: problem.requiring(node), costs: unpaid, names, room: room - paid }
+  proved require 0 <= node < @costs.size
+  claim if result is some(having) { having.names == old @names }
+  claim every floor: Int {
+    if (old self).beats_with(node, floor) { result is some(having) and having.beats(floor) }
+  }
+
+  claim never panics
+  claim terminates
+
+  proof node_is_paid_for(self, node)
+  if @costs[node] > @room { return none }
+  @room -= replace(edit @costs[node], 0)
+  @problem = @problem.requiring(node)
+  self
 }
 
 // The solutions that lack this node, which isn't required.
 internal fn Capped.without(self, node: Int) -> Capped {
+  proved require 0 <= node < @costs.size
+  claim result.has_names_of(self)
+  claim every floor: Int {
+    if @beats(floor) { result.beats(floor) or @beats_with(node, floor) }
+  }
+
+  claim never panics
+  claim terminates
+
   @restricted(List.filled_by(@costs.size, other => other != node))
 }
 
 // Drops the nodes that it costs too much to reach from a required one. It's none if there's plainly
 // no solution.
-internal fn Capped.within_reach(take self) -> Capped? {
+internal fn Capped.within_reach(self) -> Capped? {
+  claim if result is some(near) { near.has_names_of(self) }
+  claim every floor: Int {
+    if @beats(floor) { result is some(near) and near.beats(floor) }
+  }
+
+  claim never panics
+  claim terminates
+
   root = root_of(@problem, 0) else return self
   proof targets_are_nodes(@problem.links)
   lengths = @problem.links.targets.map(node => @costs[node])
   starts = List.filled_by(@costs.size, node => if node == root { some(0) } else { none })
-  is_near = distances(@problem, starts, lengths).map(distance => distance <= @room)
+  from_root = distances(@problem, starts, lengths)
+  is_near = from_root.map(distance => distance <= @room)
+  proof winners_are_near(self, root, starts, lengths, from_root, is_near)
   for at, node in @problem.nodes {
     if node.is_required and not is_near[at] { return none }
   }
@@ -78,9 +165,17 @@ internal fn Capped.within_reach(take self) -> Capped? {
 // The problem on a solution, given in the caller's numbers, and its surroundings. These are cut
 // short at a quarter of the nodes, and it's none if even the nearest are too many.
 internal fn Capped.around(self, solution: [Int], edit budget: Budget) -> Capped? {
+  claim if result is some(core) { core.has_names_of(self) }
+  claim budget.is_after(old budget)
+  claim never panics
+  claim terminates
+
+  proof targets_are_nodes(@problem.links)
   members = Set.of(solution)
   var is_near = @names.map(name => members.has(name))
   for distance in 0..radius {
+    invariant is_near.size == @costs.size, budget.is_after(old budget)
+
     budget.spend(@problem.size())
     wider = List.filled_by(is_near.size, at => {
       is_near[at] or @problem.links.successors(at).any(other => is_near[other])
@@ -98,8 +193,15 @@ internal fn Capped.around(self, solution: [Int], edit budget: Budget) -> Capped?
 }
 
 internal fn Capped.pick(self, take nodes: List<Int>) -> Pick {
+  proved require are_below(nodes, @costs.size)
+  claim result.nodes == old nodes
+  claim never panics
+  claim terminates
+
   var score = i128(0), cost = i128(0)
-  for node in nodes {
+  for at, node in nodes {
+    invariant -at * (1 << 63) <= score <= at * (1 << 63), 0 <= cost <= at * (1 << 63)
+
     score += @problem.nodes[node].score
     cost += @costs[node]
   }

@@ -3,13 +3,13 @@
 //
 // The branch with the highest bound goes first, so that the patch's bound falls as the steps go by.
 
-import ../network { Network }
+import ../network { Network, has_rival_within }
 import ./budget { Budget }
-import ./capped { Capped, Pick }
+import ./capped { Capped, Pick, ceiling_holds }
 import ./knapsack { best_fit }
 import ./prices { Haggle, first_price }
-import ./search { Proposal, wrong_proposal }
-import ./trees { Solution }
+import ./search { Proposal, is_highest, wrong_proposal }
+import ./trees { Solution, are_below }
 
 // The most prices that are tried on one visit to a branch.
 const max_rounds = 12
@@ -20,6 +20,7 @@ const max_polishes = 4
 const polish_effort = 1000
 
 type Search {
+  node_count: Size,
   // In the caller's numbers.
   best: Solution,
   budget: Budget,
@@ -40,6 +41,24 @@ pub fn propose(
   max_cost: Int,
   max_steps: Int,
 ) -> Proposal {
+  require is_taken.size == network.scores.size, 0 <= start < network.scores.size
+  require network.costs[start] <= max_cost
+  claim are_below(result.nodes, network.scores.size)
+  claim if is_start_required or is_highest(network.scores, is_taken, start) {
+    not has_rival_within(
+      network,
+      is_taken,
+      if is_start_required { some(start) } else { none },
+      max_cost,
+      result.upper_bound,
+    )
+  }
+
+  claim result.score >= network.scores[start]
+  claim if not is_start_required and network.scores[start] <= 0 { result.nodes == [start] }
+  claim never panics except [wrong_proposal, "deep recursion"]
+  claim terminates
+
   // With nothing to gain and nothing required, the answer is one node, whatever the limit.
   start_score = network.scores[start]
   if not is_start_required and start_score <= 0 {
@@ -47,7 +66,7 @@ pub fn propose(
   }
 
   best = Solution { nodes: [start], score: start_score }
-  var state = Search { best, budget: Budget.new(max_steps) }
+  var state = Search { node_count: is_taken.size, best, budget: Budget.new(max_steps) }
   root: Int? = if is_start_required { start } else { none }
   whole = Capped.of(network, is_taken, root, max_cost)
   state.start(whole)
@@ -59,17 +78,38 @@ pub fn propose(
   state.run()
 
   var upper_bound = state.best.score
-  for branch in state.open.unordered() { upper_bound = max(upper_bound, branch.upper_bound) }
+  for at, branch in state.open.unordered() {
+    invariant upper_bound >= state.best.score,
+      every i in 0..at { state.open.items()[i].upper_bound <= upper_bound }
+
+    upper_bound = max(upper_bound, branch.upper_bound)
+  }
+
   Proposal { nodes: state.best.nodes, score: state.best.score, upper_bound }
 }
 
 fn Search.start(edit self, take capped: Capped) {
+  proved require @is_in_range(), are_below(capped.names, @node_count)
+  claim @is_in_range(), @is_after(old self)
+  claim every floor: Int {
+    if floor >= @best.score and (old capped).beats(floor) { @is_open(floor) }
+  }
+
+  claim never panics except [wrong_proposal, "deep recursion"]
+  claim terminates
+
+  proof ceiling_holds(capped)
   @explore(Branch { upper_bound: capped.problem.ceiling(), price: first_price(capped), capped })
 }
 
 // A price picks the gains that pay best in the long run, which may be too far off for the limit. So
 // this looks through a tree that reaches every gain.
 fn Search.survey(edit self, whole: Capped, price: F64) {
+  proved require @is_in_range(), are_below(whole.names, @node_count)
+  claim @is_in_range(), @is_after(old self), identical(@open, old @open)
+  claim never panics except [wrong_proposal]
+  claim terminates
+
   capped = whole.within_reach() else return
   @offer_best_fit(capped, prices.join_every_gain(capped, price, edit @budget), price)
 }
@@ -77,11 +117,18 @@ fn Search.survey(edit self, whole: Capped, price: F64) {
 // A short search of the best patch's surroundings finds the price that suits them, and can afford
 // many more branches than one of the whole network.
 fn Search.polish(edit self, whole: Capped) {
+  proved require @is_in_range(), are_below(whole.names, @node_count)
+  claim @is_in_range(), @is_after(old self), identical(@open, old @open)
+  claim never panics except [wrong_proposal, "deep recursion"]
+  claim terminates
+
   for _ in 0..max_polishes {
+    invariant @is_in_range(), @is_after(old self), identical(@open, old @open)
+
     if @budget.is_spent() { return }
     core = whole.around(@best.nodes, edit @budget) else return
     steps = @budget.allow(polish_effort, core.problem.size(), share: 4)
-    var local = Search { best: @best, budget: Budget.new(steps) }
+    var local = Search { node_count: @node_count, best: @best, budget: Budget.new(steps) }
     local.start(core)
     local.run()
     @budget.spend(local.budget.spent)
@@ -91,7 +138,22 @@ fn Search.polish(edit self, whole: Capped) {
 }
 
 fn Search.run(edit self) {
+  proved require @is_in_range()
+  claim @is_in_range(), @is_after(old self)
+  claim every floor: Int {
+    if floor >= @best.score and (old self).is_open(floor) { @is_open(floor) }
+  }
+
+  claim never panics except [wrong_proposal, "deep recursion"]
+  claim terminates
+
   while not @budget.is_spent() and @open.pop(is_higher) is some(branch) {
+    // Whatever could still beat the best so far is under the bound of an open branch.
+    invariant every floor: Int {
+      if floor >= @best.score and (old self).is_open(floor) { @is_open(floor) }
+    }
+
+    invariant @is_in_range(), @is_after(old self)
     decreases (@budget.left(), @open.size)
 
     if branch.upper_bound > @best.score { @explore(branch) }
@@ -101,50 +163,144 @@ fn Search.run(edit self) {
 fn is_higher(a: Branch, b: Branch) -> Bool { a.upper_bound > b.upper_bound }
 
 // Bounds a branch, and splits it if it may still beat the best so far.
-fn Search.explore(edit self, take branch: Branch) {
+fn Search.explore(edit self, branch: Branch) {
+  proved require @is_in_range(), are_below(branch.capped.names, @node_count)
+  claim @is_in_range(), @is_after(old self)
+  claim @budget.left() < (old @budget).left() or @budget.left() == 0
+  claim every floor: Int {
+    if floor >= @best.score and (branch.covers(floor) or (old self).is_open(floor)) {
+      @is_open(floor)
+    }
+  }
+
+  claim never panics except [wrong_proposal, "deep recursion"]
+  claim terminates
+
   @budget.spend(4 * branch.capped.problem.size())
   capped = branch.capped.within_reach() else return
-  var upper_bound = min(branch.upper_bound, capped.problem.ceiling())
-  if upper_bound <= @best.score { return }
-
-  var haggle = Haggle.new(branch.price)
-  for _ in 0..max_rounds {
-    quote = prices.quote(capped, haggle.price, branch.effort, edit @budget)
-    @offer(capped, quote.pick)
-    if min(quote.upper_bound, upper_bound) <= @best.score { return }
-    upper_bound = Int(min(quote.upper_bound, upper_bound))
-    haggle.note(quote, capped.room, @best.score)
-    if haggle.is_settled { break }
+  proof ceiling_holds(capped)
+  var narrower = Branch {
+    ..branch,
+    upper_bound: min(branch.upper_bound, capped.problem.ceiling()),
+    capped,
   }
 
-  price = haggle.best_price
-  if haggle.over is some(pick) { @offer_best_fit(capped, pick.nodes, price) }
-  if haggle.under is some(pick) { @offer_best_fit(capped, pick.nodes, price) }
-  if upper_bound <= @best.score { return }
+  haggle = @tighten(edit narrower)
+  if narrower.upper_bound <= @best.score { return }
   if haggle.needs_more_effort(@best.score) {
-    effort = max(branch.effort.saturating_mul(5), 100)
-    @open.push(Branch { capped, upper_bound, price, effort }, is_higher)
-    return
-  }
-
-  pivot = haggle.pivot(capped) else {
-    @offer(capped, capped.pick(List.filled_by(capped.costs.size, node => node)))
-    return
-  }
-
-  @open.push(Branch { capped: capped.without(pivot), upper_bound, price }, is_higher)
-  if capped.requiring(pivot) is some(having) {
-    @open.push(Branch { capped: having, upper_bound, price }, is_higher)
+    narrower.effort = max(narrower.effort.saturating_mul(5), 100)
+    @add(narrower)
+  } else if haggle.pivot(narrower.capped) is some(pivot) {
+    @split(narrower, pivot)
+  } else {
+    // Every node is required and within reach, so together they're the one solution.
+    @best = Solution { nodes: narrower.capped.names, score: narrower.capped.problem.ceiling() }
   }
 }
 
+// Lowers a branch's bound by trying one price after another, and offers what those pick.
+fn Search.tighten(edit self, edit branch: Branch) -> Haggle {
+  proved require @is_in_range(), are_below(branch.capped.names, @node_count)
+  claim @is_in_range(), @is_after(old self), identical(@open, old @open)
+  claim identical(branch.capped, old branch.capped), branch.upper_bound <= old branch.upper_bound
+  claim result.is_within(branch.capped.costs.size)
+  claim every floor: Int {
+    if floor >= @best.score and (old branch).covers(floor) { branch.covers(floor) }
+  }
+
+  claim never panics except [wrong_proposal, "deep recursion"]
+  claim terminates
+
+  var haggle = Haggle.new(branch.price)
+  for _ in 0..max_rounds {
+    invariant @is_in_range(), @is_after(old self), identical(@open, old @open)
+    invariant haggle.is_within(branch.capped.costs.size),
+      branch.upper_bound <= old branch.upper_bound
+    invariant every floor: Int {
+      if floor >= @best.score and (old branch).covers(floor) { floor < branch.upper_bound }
+    }
+
+    if branch.upper_bound <= @best.score or haggle.is_settled { break }
+    quote = prices.quote(branch.capped, haggle.price, branch.effort, edit @budget)
+    @offer(branch.capped, quote.pick)
+    branch.upper_bound = Int(min(max(quote.upper_bound, @best.score), branch.upper_bound))
+    haggle.note(quote, branch.capped.room, @best.score)
+  }
+
+  branch.price = haggle.best_price
+  if branch.upper_bound <= @best.score { return haggle }
+  if haggle.over is some(pick) { @offer_best_fit(branch.capped, pick.nodes, branch.price) }
+  if haggle.under is some(pick) { @offer_best_fit(branch.capped, pick.nodes, branch.price) }
+  haggle
+}
+
+fn Search.split(edit self, take branch: Branch, pivot: Int) {
+  proved require @is_in_range(), are_below(branch.capped.names, @node_count)
+  proved require 0 <= pivot < branch.capped.costs.size
+  claim @is_in_range(), identical(self, Search { ..old self, open: @open })
+  claim every floor: Int {
+    if (old branch).covers(floor) or (old self).is_open(floor) { @is_open(floor) }
+  }
+
+  claim never panics
+  claim terminates
+
+  Branch { capped, upper_bound, price, effort: _ } = take branch
+  @add(Branch { capped: capped.without(pivot), upper_bound, price })
+  if capped.requiring(pivot) is some(having) { @add(Branch { capped: having, upper_bound, price }) }
+}
+
+fn Search.add(edit self, take branch: Branch) {
+  proved require @is_in_range(), are_below(branch.capped.names, @node_count)
+  claim @is_in_range(), identical(self, Search { ..old self, open: @open })
+  claim every floor: Int {
+    if (old branch).covers(floor) or (old self).is_open(floor) { @is_open(floor) }
+  }
+
+  claim never panics
+  claim terminates
+
+  @open.push(branch, is_higher)
+}
+
 fn Search.offer_best_fit(edit self, capped: Capped, nodes: [Int], price: F64) {
+  proved require @is_in_range(), are_below(capped.names, @node_count)
+  proved require are_below(nodes, capped.costs.size)
+  claim @is_in_range(), @is_after(old self), identical(@open, old @open)
+  claim never panics except [wrong_proposal]
+  claim terminates
+
   fitted = best_fit(capped, nodes, price, edit @budget)
   @offer(capped, capped.pick(fitted))
 }
 
 fn Search.offer(edit self, capped: Capped, pick: Pick) {
+  proved require @is_in_range(), are_below(capped.names, @node_count)
+  proved require are_below(pick.nodes, capped.costs.size)
+  claim @is_in_range(), @is_after(old self), identical(@open, old @open)
+  claim never panics except [wrong_proposal]
+  claim terminates
+
   if pick.nodes.is_empty() or pick.cost > capped.room or pick.score <= @best.score { return }
   score = Int.of(pick.score) else wrong_proposal()
   @best = Solution { nodes: pick.nodes.map(node => capped.names[node]), score }
+}
+
+// The claims are written in these terms.
+
+spec fn Branch.covers(self, floor: Int) -> Bool { @capped.beats(floor) and floor < @upper_bound }
+
+spec fn Search.is_open(self, floor: Int) -> Bool {
+  any branch in @open.items() { branch.covers(floor) }
+}
+
+spec fn Search.is_in_range(self) -> Bool {
+  are_below(@best.nodes, @node_count)
+    and every branch in @open.items() { are_below(branch.capped.names, @node_count) }
+}
+
+spec fn Search.is_after(self, earlier: Search) -> Bool {
+  @node_count == earlier.node_count
+    and @best.score >= earlier.best.score
+    and @budget.is_after(earlier.budget)
 }

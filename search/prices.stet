@@ -7,7 +7,7 @@ import ./capped { Capped, Pick }
 import ./links { targets_are_nodes }
 import ./search { solve }
 import ./tolls { Tolls }
-import ./trees { grow_tree }
+import ./trees { are_below, grow_tree }
 
 // The best set that was found at one price, and the bound that the price gives.
 pub data Quote { pick: Pick, upper_bound: i128, is_cut_short: Bool }
@@ -15,10 +15,26 @@ pub data Quote { pick: Pick, upper_bound: i128, is_cut_short: Bool }
 // The search has `effort` steps for each node and arc, beyond which it only finishes its first
 // round.
 internal fn quote(capped: Capped, price: F64, effort: Int, edit budget: Budget) -> Quote {
+  claim are_below(result.pick.nodes, capped.costs.size), budget.is_after(old budget)
+  claim every floor: Int {
+    if capped.beats(floor) { floor < result.upper_bound }
+  }
+
+  claim never panics except ["deep recursion"]
+  claim terminates
+
   tolls = Tolls.new(capped, price)
   floor = if capped.problem.required_count() > 0 { -Int.max_value() } else { 0 }
   steps = budget.allow(effort, capped.problem.size(), share: 1)
-  proposal = solve(tolls.charge(capped), floor, steps, edit budget)
+  charged = tolls.charge(capped)
+  spec solved = charged
+  proposal = solve(charged, floor, steps, edit budget)
+  prove not solved.beats(proposal.upper_bound)
+  prove proposal.upper_bound >= 0 or any node in capped.problem.nodes { node.is_required }
+  prove every score: Int {
+    if capped.beats(score) { tolls.allow(score + 1, proposal.upper_bound) }
+  }
+
   Quote {
     upper_bound: tolls.upper_bound(proposal.upper_bound),
     pick: capped.pick(proposal.nodes),
@@ -29,6 +45,10 @@ internal fn quote(capped: Capped, price: F64, effort: Int, edit budget: Budget) 
 // A connected set with every node that gains at this price, of those that can be reached from a
 // required one, or else from the richest.
 internal fn join_every_gain(capped: Capped, price: F64, edit budget: Budget) -> List<Int> {
+  claim are_below(result, capped.costs.size), budget.is_after(old budget)
+  claim never panics
+  claim terminates
+
   priced = Tolls.new(capped, price).charge(capped)
   root = priced.nodes.find_max_by(node => (node.is_required, node.score)) else return []
   proof targets_are_nodes(priced.links)
@@ -38,6 +58,9 @@ internal fn join_every_gain(capped: Capped, price: F64, edit budget: Budget) -> 
 
 // The price that would be right if a set didn't have to be connected.
 pub fn first_price(capped: Capped) -> F64 {
+  claim never panics
+  claim terminates
+
   var gains = List<(F64, Int)>(), room = capped.room
   for at, node in capped.problem.nodes {
     cost = capped.costs[at]
@@ -73,6 +96,10 @@ pub fn Haggle.new(price: F64) -> Haggle { Haggle { price, best_price: price } }
 
 // Takes in the quote for the price, and chooses the next.
 pub fn Haggle.note(edit self, quote: Quote, room: Int, best_score: Int) {
+  claim @over == old @over or @over == quote.pick, @under == old @under or @under == quote.pick
+  claim never panics
+  claim terminates
+
   pick = quote.pick
   worth = worth_of(pick, @price, room)
   if F64(quote.upper_bound) < @lowest {
@@ -113,7 +140,13 @@ pub fn Haggle.needs_more_effort(self, best_score: Int) -> Bool {
 
 // The node to split on, or none if all are required. The bound is a mix of two picks, so it's best
 // to part them, at a junction. With no root yet, any node of the larger pick will give one.
-pub fn Haggle.pivot(self, capped: Capped) -> Int? {
+internal fn Haggle.pivot(self, capped: Capped) -> Int? {
+  proved require @is_within(capped.costs.size)
+  claim if result is some(node) { 0 <= node < capped.costs.size }
+  claim never panics
+  claim terminates
+
+  proof targets_are_nodes(capped.problem.links)
   is_over = members_of(@over, capped.costs.size)
   is_under = members_of(@under, capped.costs.size)
   is_rooted = capped.problem.required_count() > 0
@@ -135,4 +168,9 @@ fn members_of(pick: Pick?, count: Size) -> List<Bool> {
   }
 
   is_member
+}
+
+pub spec fn Haggle.is_within(self, count: Int) -> Bool {
+  (if @over is some(pick) { are_below(pick.nodes, count) })
+    and if @under is some(pick) { are_below(pick.nodes, count) }
 }

@@ -74,6 +74,15 @@ internal fn Problem.of(network: Network, is_taken: [Bool], root: Int?) -> Proble
     }
   }
 
+  claim are_traced(result.nodes)
+  claim every floor: Int {
+    every rival: List<Int> {
+      if is_rival(network, is_taken, root, rival, floor) and (floor >= 0 or root is not none) {
+        result.is_won_among(set_of(rival, network.scores.size), floor)
+      }
+    }
+  }
+
   claim never panics
   claim terminates
 
@@ -136,7 +145,8 @@ internal inline fn Problem.fold(edit self, at: Int, neighbor: Int, edit bundles:
 // The problem on just these nodes. Each has its position in this problem as its bundle.
 internal fn Problem.restricted(self, is_kept: [Bool]) -> Problem {
   proved require is_kept.size == @nodes.size
-  claim are_bundled(result.nodes, @nodes.size)
+  claim are_bundled(result.nodes, @nodes.size), are_traced(result.nodes)
+  claim keeps_winners(@nodes, @links, is_kept, result)
 
   restrict(@nodes, @links, is_kept)
 }
@@ -144,7 +154,8 @@ internal fn Problem.restricted(self, is_kept: [Bool]) -> Problem {
 fn restrict(nodes: [Node], links: Links, is_kept: [Bool]) -> Problem {
   proved require fit(nodes), is_kept.size == nodes.size
   proved require links.is_two_way(), links.node_count() == nodes.size
-  claim are_bundled(result.nodes, nodes.size)
+  claim are_bundled(result.nodes, nodes.size), are_traced(result.nodes)
+  claim keeps_winners(nodes, links, is_kept, result)
   claim every floor: Int {
     if beats_within(nodes, links, is_kept, floor) { result.beats(floor) }
   }
@@ -157,7 +168,8 @@ fn restrict(nodes: [Node], links: Links, is_kept: [Bool]) -> Problem {
     invariant labels.size == at,
       is_merger(kept, nodes, labels),
       labels_each(labels, is_kept, kept.size)
-    invariant kept.size <= at, size_of(kept) <= size_of(nodes[..at]), are_bundled(kept, nodes.size)
+    invariant kept.size <= at, size_of(kept) <= size_of(nodes[..at]), are_bundled(kept, at)
+    invariant are_traced(kept), name_their_sources(kept, labels)
 
     label: Int? = if is_kept[at] { kept.size } else { none }
     spec so_far = kept
@@ -169,6 +181,7 @@ fn restrict(nodes: [Node], links: Links, is_kept: [Bool]) -> Problem {
   groups = Groups.new(labels, kept.size)
   problem = Problem { nodes: kept, links: links.contracted(groups) }
   proof wins_survive_restricting(nodes, links, is_kept, problem, groups.labels)
+  proof winners_are_traced(nodes, links, is_kept, problem, groups.labels)
   problem
 }
 
@@ -178,6 +191,13 @@ internal fn Problem.requiring(take self, node: Int) -> Problem {
   claim has_bundles_of(result.nodes, old @nodes)
   claim every floor: Int {
     if (old self).beats_with(node, floor) { result.beats(floor) }
+  }
+
+  claim result.nodes.size == old @nodes.size
+  claim every floor: Int {
+    every set: NodeSet {
+      if set.has(node) and (old self).is_won_by(set, floor) { result.is_won_by(set, floor) }
+    }
   }
 
   claim never panics

@@ -456,7 +456,7 @@ fn Search.offer(edit self, take bundles: List<Int>, score: Int) {
 }
 
 // No free node scores more than this one.
-spec fn is_highest(scores: [Int], is_taken: [Bool], highest: Int) -> Bool {
+pub spec fn is_highest(scores: [Int], is_taken: [Bool], highest: Int) -> Bool {
   0 <= highest < scores.size
     and every node, score in scores { is_taken.get(node) != false or score <= scores[highest] }
 }

@@ -3,7 +3,13 @@
 part of narrow
 
 // None of the node's first `count` arcs is a short cut.
-spec fn is_relaxed(links: Links, lengths: [Int], distances: [Int], node: Int, count: Int) -> Bool {
+pub spec fn is_relaxed(
+  links: Links,
+  lengths: [Int],
+  distances: [Int],
+  node: Int,
+  count: Int,
+) -> Bool {
   0 <= count <= links.row(node).size and every at in 0..count {
     (distances.get(links.row(node)[at]) else 0)
       <= (distances.get(node) else 0) + (lengths.get(links.start(node) + at) else 0)
@@ -17,7 +23,7 @@ spec fn are_within(distances: [Int], starts: [Int?], count: Int) -> Bool {
 }
 
 // No path from a start is shorter than the distance of the node that it ends at.
-spec fn understate(distances: [Int], links: Links, starts: [Int?], lengths: [Int]) -> Bool {
+pub spec fn understate(distances: [Int], links: Links, starts: [Int?], lengths: [Int]) -> Bool {
   distances.size == links.node_count()
     and are_within(distances, starts, distances.size)
     and every node in 0..distances.size {

@@ -230,7 +230,7 @@ pub proof fn win_survives_merger(
   image_scores_as_much(after.nodes, nodes, labels, set)
 }
 
-spec fn is_within(set: NodeSet, count: Int, is_kept: [Bool]) -> Bool {
+pub spec fn is_within(set: NodeSet, count: Int, is_kept: [Bool]) -> Bool {
   every at in 0..count {
     if set.has(at) { is_kept.get(at) == true }
   }
@@ -252,7 +252,81 @@ spec fn labels_each(labels: [Int?], is_kept: [Bool], count: Int) -> Bool {
   }
 }
 
+// ### Tracing a winner back to the nodes that it came from
+
+// Each node's bundle is its position in a larger problem, and they're in the same order.
+pub spec fn are_traced(nodes: [Node]) -> Bool {
+  every j in 0..nodes.size {
+    every i in 0..j { nodes[i].bundle < nodes[j].bundle }
+  }
+}
+
+spec fn name_their_sources(kept: [Node], labels: [Int?]) -> Bool {
+  every at, label in labels {
+    if label is some(group) { 0 <= group < kept.size and kept[group].bundle == at }
+  }
+}
+
+// Each of the set's nodes came from one of these.
+pub spec fn comes_from(nodes: [Node], set: NodeSet, sources: NodeSet) -> Bool {
+  every at, node in nodes {
+    if set.has(at) { sources.has(node.bundle) }
+  }
+}
+
+pub spec fn Problem.is_won_among(self, sources: NodeSet, floor: Int) -> Bool {
+  opaque
+
+  any set: NodeSet { @is_won_by(set, floor) and comes_from(@nodes, set, sources) }
+}
+
+pub spec fn keeps_winners(nodes: [Node], links: Links, is_kept: [Bool], after: Problem) -> Bool {
+  every floor: Int {
+    every set: NodeSet {
+      if wins(nodes, links, set, floor) and is_within(set, nodes.size, is_kept) {
+        after.is_won_among(set, floor)
+      }
+    }
+  }
+}
+
+proof fn winners_are_traced(
+  nodes: [Node],
+  links: Links,
+  is_kept: [Bool],
+  after: Problem,
+  labels: [Int?],
+) {
+  require links.is_two_way(),
+    labels.size == nodes.size,
+    labels_each(labels, is_kept, after.nodes.size)
+  require is_merger(after.nodes, nodes, labels), links.maps_into(after.links, labels)
+  require name_their_sources(after.nodes, labels)
+  claim keeps_winners(nodes, links, is_kept, after)
+
+  prove every floor: Int {
+    every set: NodeSet {
+      if wins(nodes, links, set, floor) and is_within(set, nodes.size, is_kept) {
+        after.is_won_among(set, floor)
+      }
+    }
+  } by {
+    groups = image(set, labels, after.nodes.size)
+    image_is_joined_up(links, after.links, labels, set)
+    image_scores_as_much(after.nodes, nodes, labels, set)
+    prove after.is_won_by(groups, floor), comes_from(after.nodes, groups, set)
+  }
+}
+
 // ### From the caller's network
+
+pub spec fn set_of(nodes: [Int], count: Int) -> NodeSet {
+  opaque
+
+  claim every at in 0..count { result.has(at) == nodes.has(at) }
+
+  nodes_where(count, at => nodes.has(at))
+}
 
 spec fn stand_for(nodes: [Node], links: Links, network: Network, root: Int?) -> Bool {
   nodes.size == network.scores.size == links.node_count()
@@ -274,7 +348,7 @@ proof fn rival_wins(
   require is_rival(network, is_taken, root, rival, floor), stand_for(nodes, links, network, root)
   require floor >= 0 or root is not none
 
-  spec set = nodes_where(nodes.size, at => rival.has(at))
+  spec set = set_of(rival, nodes.size)
   claim wins(nodes, links, set, floor)
 
   prove every side: NodeSet {
@@ -460,19 +534,20 @@ proof fn rivals_win(
 ) {
   require stand_for(nodes, links, network, root), is_free == is_taken.map(taken => not taken)
   claim every floor: Int {
-    if has_rival(network, is_taken, root, floor) and (floor >= 0 or root is not none) {
-      beats_within(nodes, links, is_free, floor)
-    }
-  }
-
-  prove every floor: Int {
     every rival: List<Int> {
       if is_rival(network, is_taken, root, rival, floor) and (floor >= 0 or root is not none) {
-        beats_within(nodes, links, is_free, floor)
+        wins(nodes, links, set_of(rival, nodes.size), floor)
+          and is_within(set_of(rival, nodes.size), nodes.size, is_free)
       }
     }
   } by {
     rival_wins(network, is_taken, root, rival, floor, nodes, links)
+  }
+
+  claim every floor: Int {
+    if has_rival(network, is_taken, root, floor) and (floor >= 0 or root is not none) {
+      beats_within(nodes, links, is_free, floor)
+    }
   }
 }
 
