@@ -46,7 +46,6 @@ internal fn grow(
       found.nodes.has(seed),
       found.cost <= max_cost,
       found.upper_bound == upper_bound
-    invariant needs_its_zeros(network.scores, network.edges, found.nodes, seed)
     invariant every node in found.nodes {
       not is_taken[node] and (node == seed or is_proposed[node] or network.scores[node] > 0)
     }
@@ -92,7 +91,6 @@ fn spread(
   var nodes = copy start, is_closed = copy is_taken, room_left = room, visited = 0
   mark(start, edit is_closed, true)
   while visited < nodes.size {
-    invariant nodes.size >= start.size, nodes[..start.size] == start, 0 <= visited <= nodes.size
     invariant is_closed.size == is_taken.size,
       every node in 0..is_closed.size { is_closed[node] == (is_taken[node] or nodes.has(node)) }
     invariant room_left >= 0,
@@ -110,18 +108,11 @@ fn spread(
     decreases is_closed.count(closed => not closed) + nodes.size - visited
 
     spec work = is_closed.count(closed => not closed) + nodes.size
-    spec size_before = nodes.size
     neighbors = network.neighbors[nodes[visited]]
     for at, neighbor in neighbors {
       invariant is_closed.count(closed => not closed) + nodes.size == work
-      invariant nodes.size >= size_before, nodes[..start.size] == start
-      invariant is_closed.size == is_taken.size,
-        every node in 0..is_closed.size { is_closed[node] == (is_taken[node] or nodes.has(node)) }
       invariant room_left >= 0,
         total(network.costs, nodes) + room_left == total(network.costs, start) + room
-      invariant every node in nodes {
-        start.has(node) or (is_taken.get(node) == false and is_welcome[node])
-      }
 
       invariant if nodes.size == start.size {
         are_passed_over(network, neighbors[..at], start, is_welcome, is_taken, room)
@@ -172,7 +163,6 @@ fn pared(
     part_costs_no_more(network.costs, part, nodes)
   }
 
-  prove every part: List<Int> { not is_rival(network, is_outside, seed, part, upper_bound) }
   patch.grow(network, seed, is_inside, edit is_outside, upper_bound)
 }
 
@@ -202,6 +192,5 @@ proof fn part_costs_no_more(costs: [Int], part: [Int], nodes: [Int]) {
 
   if part.last() is some(last) and nodes.find(last) is some(at) {
     part_costs_no_more(costs, part[..part.size - 1], nodes.without(at))
-    sum_without(nodes, at, node => score_of(costs, node))
   }
 }

@@ -193,7 +193,6 @@ pub fn find_patches_within(
     if is_node_set(graph.scores, nodes) { total(graph.costs, nodes) <= graph.costs.sum() }
   } by {
     total_fits(graph.costs, nodes)
-    prove magnitude(graph.costs) == graph.costs.sum()
   }
 
   list_patches(graph, count, options, if graph.costs.sum() > max_cost { max_cost } else { none })

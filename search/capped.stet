@@ -170,7 +170,6 @@ internal fn Capped.around(self, solution: [Int], edit budget: Budget) -> Capped?
   claim never panics
   claim terminates
 
-  proof targets_are_nodes(@problem.links)
   members = Set.of(solution)
   var is_near = @names.map(name => members.has(name))
   for distance in 0..radius {
@@ -199,9 +198,7 @@ internal fn Capped.pick(self, take nodes: List<Int>) -> Pick {
   claim terminates
 
   var score = i128(0), cost = i128(0)
-  for at, node in nodes {
-    invariant -at * (1 << 63) <= score <= at * (1 << 63), 0 <= cost <= at * (1 << 63)
-
+  for node in nodes {
     score += @problem.nodes[node].score
     cost += @costs[node]
   }

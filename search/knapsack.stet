@@ -136,8 +136,6 @@ fn Limb.graft(
 
     if not child.is_required { shelf.offer(own, none) }
     for addition in additions {
-      invariant shelf.is_in_range(room, bundles.count()), shelf.low <= low, shelf.high == high
-
       if addition.cost > room - own.cost { break }
       way = Way { ..own, cost: own.cost + addition.cost, score: own.score + addition.score }
       shelf.offer(way, addition.bundle)
@@ -146,8 +144,6 @@ fn Limb.graft(
 
   @ways.clear()
   for slot in shelf.slots {
-    invariant @is_in_range(room, bundles.count()), bundles.extends(old bundles)
-
     (way, added) = slot else continue
     if @ways.last() is some(last) and way.score <= last.score { continue }
     bundle = if added is some(other) { bundles.join(way.bundle, other) } else { way.bundle }

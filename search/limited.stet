@@ -123,8 +123,6 @@ fn Search.polish(edit self, whole: Capped) {
   claim terminates
 
   for _ in 0..max_polishes {
-    invariant @is_in_range(), @is_after(old self), identical(@open, old @open)
-
     if @budget.is_spent() { return }
     core = whole.around(@best.nodes, edit @budget) else return
     steps = @budget.allow(polish_effort, core.problem.size(), share: 4)
@@ -213,12 +211,8 @@ fn Search.tighten(edit self, edit branch: Branch) -> Haggle {
 
   var haggle = Haggle.new(branch.price)
   for _ in 0..max_rounds {
-    invariant @is_in_range(), @is_after(old self), identical(@open, old @open)
     invariant haggle.is_within(branch.capped.costs.size),
       branch.upper_bound <= old branch.upper_bound
-    invariant every floor: Int {
-      if floor >= @best.score and (old branch).covers(floor) { floor < branch.upper_bound }
-    }
 
     if branch.upper_bound <= @best.score or haggle.is_settled { break }
     quote = prices.quote(branch.capped, haggle.price, branch.effort, edit @budget)

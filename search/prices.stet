@@ -26,11 +26,7 @@ internal fn quote(capped: Capped, price: F64, effort: Int, edit budget: Budget) 
   tolls = Tolls.new(capped, price)
   floor = if capped.problem.required_count() > 0 { -Int.max_value() } else { 0 }
   steps = budget.allow(effort, capped.problem.size(), share: 1)
-  charged = tolls.charge(capped)
-  spec solved = charged
-  proposal = solve(charged, floor, steps, edit budget)
-  prove not solved.beats(proposal.upper_bound)
-  prove proposal.upper_bound >= 0 or any node in capped.problem.nodes { node.is_required }
+  proposal = solve(tolls.charge(capped), floor, steps, edit budget)
   prove every score: Int {
     if capped.beats(score) { tolls.allow(score + 1, proposal.upper_bound) }
   }
@@ -146,7 +142,6 @@ internal fn Haggle.pivot(self, capped: Capped) -> Int? {
   claim never panics
   claim terminates
 
-  proof targets_are_nodes(capped.problem.links)
   is_over = members_of(@over, capped.costs.size)
   is_under = members_of(@under, capped.costs.size)
   is_rooted = capped.problem.required_count() > 0

@@ -169,6 +169,8 @@ fn restrict(nodes: [Node], links: Links, is_kept: [Bool]) -> Problem {
       is_merger(kept, nodes, labels),
       labels_each(labels, is_kept, kept.size)
     invariant kept.size <= at, size_of(kept) <= size_of(nodes[..at]), are_bundled(kept, at)
+
+    // Each kept node remembers where it came from, so a winner can be traced back.
     invariant are_traced(kept), name_their_sources(kept, labels)
 
     label: Int? = if is_kept[at] { kept.size } else { none }

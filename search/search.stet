@@ -116,12 +116,7 @@ fn Search.upper_bound(self) -> Int {
   claim result >= @best.score, every open in @open { open.branch.upper_bound <= result }
 
   var upper_bound = @best.score
-  for at, open in @open {
-    invariant upper_bound >= @best.score,
-      every i in 0..at { @open[i].branch.upper_bound <= upper_bound }
-
-    upper_bound = max(upper_bound, open.branch.upper_bound)
-  }
+  for open in @open { upper_bound = max(upper_bound, open.branch.upper_bound) }
 
   upper_bound
 }

@@ -43,7 +43,6 @@ fn stake_of(problem: Problem) -> Int {
     invariant 0 <= stake <= size_of(problem.nodes[..at]),
       every i in 0..at { problem.nodes[i].score <= stake }
 
-    prove size_of(problem.nodes[..at + 1]) <= Int.max_value()
     stake += node.ceiling().abs()
   }
 

@@ -30,12 +30,6 @@ pub proof fn ceiling_holds(capped: Capped) {
   claim every floor: Int {
     if capped.beats(floor) { floor < ceiling_of(nodes) }
   }
-
-  prove every floor: Int {
-    every set: NodeSet {
-      if capped.is_won_by(set, floor) { score(nodes, set) <= ceiling_of(nodes) }
-    }
-  }
 }
 
 // A set costs the same once a node of it is paid for, less that node's cost.
@@ -43,8 +37,6 @@ proof fn paying_takes_off(costs: [Int], node: Int, set: NodeSet) {
   require 0 <= node < costs.size, set.has(node), every cost in costs { cost >= 0 }
   claim amount(costs.with_item_at(node, 0), set) == amount(costs, set) - costs[node]
   claim amount(costs, set) >= costs[node]
-
-  prove amount(costs.with_item_at(node, 0), set) >= 0
 }
 
 proof fn node_is_paid_for(capped: Capped, node: Int) {
@@ -87,7 +79,6 @@ proof fn rivals_fit(
   } by {
     set = set_of(rival, network.scores.size)
     sums_as_set(rival, costs.size, at => score_of(network.costs, at))
-    prove amount(network.costs, set) == total(network.costs, rival)
     if root is some(node) { paying_takes_off(network.costs, node, set) }
   }
 }
@@ -154,9 +145,6 @@ proof fn tree_pays_for_distance(
   all = range_list(0, costs.size)
   heights = all.map(at => -distances[at])
   weights = all.map(at => if tree.set.has(at) { costs[at] } else { 0 })
-  prove every at in 0..costs.size {
-    if tree.is_child(at) { links.joins(tree.parent(links, at), at) }
-  }
 
   descent_is_covered(links, tree, heights, weights, node)
 }
@@ -186,7 +174,6 @@ proof fn winners_are_near(
       if capped.is_won_by(set, floor) { is_within(set, count, is_near) }
     }
   } by {
-    prove are_within_costs(links, capped.costs, distances)
     has_spanning_tree(links, set, root)
     prove every tree: Spanning {
       every node in 0..count {
@@ -199,7 +186,6 @@ proof fn winners_are_near(
       }
     } by {
       tree_pays_for_distance(links, capped.costs, distances, tree, node)
-      prove amount(capped.costs, tree.set) == amount(capped.costs, set)
     }
   }
 }

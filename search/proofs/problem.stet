@@ -311,6 +311,7 @@ proof fn winners_are_traced(
       }
     }
   } by {
+    // The winner is the set itself, in the new numbers.
     groups = image(set, labels, after.nodes.size)
     image_is_joined_up(links, after.links, labels, set)
     image_scores_as_much(after.nodes, nodes, labels, set)

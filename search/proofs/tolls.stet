@@ -81,8 +81,12 @@ proof fn set_pays_no_more(
   amounts_keep_ratio(max(rates.room, 1), tolls, rates.full_toll, capped.costs, set)
   prove amount(plain, set) == score(capped.problem.nodes, set)
   prove score(charged.nodes, set) == amount(scores, set) - amount(tolls, set)
+
+  // The set fits, so its tolls come to no more than the full toll.
   prove rates.full_toll * amount(capped.costs, set) <= rates.full_toll * max(rates.room, 1)
   prove amount(tolls, set) <= rates.full_toll
+
+  // And its scaled scores are what it has left after them, plus what it paid.
   prove rates.span * total <= rates.span * amount(plain, set)
   prove rates.stake * amount(scores, set) <= rates.stake * (after_tolls + rates.full_toll)
 }
