@@ -1,6 +1,7 @@
 // Times the search on each kind of network, at each number of nodes that's given as an argument.
+// Each network is searched with no limit, and then with limits of 100 and 1,000 nodes.
 
-import bestpatch { find_patch }
+import bestpatch { Network, find_patch, find_patch_within }
 import ./networks { Kind }
 
 fn main() -> u8 {
@@ -11,20 +12,29 @@ fn main() -> u8 {
     }
 
     for kind in Kind.all {
-      for seed in 1..=2 { report(kind, node_count, seed) }
+      for seed in 1..=2 {
+        network = networks.make(kind, node_count, seed)
+        for limit in [none, some(100), some(1000)] {
+          report("{kind.name} {node_count}", network, limit)
+        }
+      }
     }
   }
 
   0
 }
 
-fn report(kind: Kind, node_count: Size, seed: Int) {
-  network = networks.make(kind, node_count, seed)
+fn report(name: Str, network: Network, limit: Int?) {
   start = Clock.monotonic()
-  patch = find_patch(network) else panic("the network has nodes")
+  found = if limit is some(max_cost) {
+    find_patch_within(network, max_cost)
+  } else {
+    find_patch(network)
+  }
+
   ms = (Clock.monotonic() - start).ms()
+  patch = found else panic("every node fits")
+  label = if limit is some(max_cost) { "{name} within {max_cost}" } else { "{name}" }
   verdict = if patch.is_best() { "best" } else { "at most {patch.upper_bound - patch.score} short" }
-  Console.print(
-    "{kind.name} {node_count}: {patch.nodes.size} nodes score {patch.score} ({verdict}) in {ms} ms"
-  )
+  Console.print("{label}: {patch.nodes.size} nodes score {patch.score} ({verdict}) in {ms} ms")
 }

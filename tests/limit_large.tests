@@ -71,3 +71,14 @@ test "a limit that the best patch is well within doesn't stop it from being call
   patch = find_patch_within(network, 899) else panic("every node fits")
   expect best.is_best() and patch.is_best() and patch.score == best.score
 }
+
+test "the patch and bound are as close when the scores and costs are as large as they may be" {
+  plain = four_hot_spots()
+  factor = Int.max_value() / plain.scores.sum(score => score.abs())
+  cost = Int.max_value() / plain.scores.size
+  network = Network.new(plain.scores.map(score => score * factor), plain.edges)
+    .with_costs(plain.costs.map(_ => cost))
+  patch =
+    find_patch_within(network, 300 * cost, Options { max_steps: 0 }) else panic("every node fits")
+  expect patch.score >= 40_000 * factor and 40_698 * factor <= patch.upper_bound <= 42_000 * factor
+}
