@@ -219,6 +219,9 @@ fn Search.tighten(edit self, edit branch: Branch) -> Haggle {
     @offer(branch.capped, quote.pick)
     branch.upper_bound = Int(min(max(quote.upper_bound, @best.score), branch.upper_bound))
     haggle.note(quote, branch.capped.room, @best.score)
+    if branch.effort == 0 and quote.stalling_hub(branch.capped) is some(hub) {
+      haggle.note_hub(hub, quote, @budget)
+    }
   }
 
   branch.price = haggle.best_price

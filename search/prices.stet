@@ -4,13 +4,17 @@
 
 import ./budget { Budget }
 import ./capped { Capped, Pick }
+import ./choices { hub_of }
 import ./links { targets_are_nodes }
 import ./search { solve }
 import ./tolls { Tolls }
 import ./trees { are_below, grow_tree }
 
+// A first round that takes more steps than this, for each node and arc, has probably stalled.
+const usual_effort = 32
+
 // The best set that was found at one price, and the bound that the price gives.
-pub data Quote { pick: Pick, upper_bound: i128, is_cut_short: Bool }
+pub data Quote { pick: Pick, upper_bound: i128, is_cut_short: Bool, steps: Int }
 
 // The search has `effort` steps for each node and arc, beyond which it only finishes its first
 // round.
@@ -26,6 +30,7 @@ internal fn quote(capped: Capped, price: F64, effort: Int, edit budget: Budget) 
   tolls = Tolls.new(capped, price)
   floor = if capped.problem.required_count() > 0 { -Int.max_value() } else { 0 }
   steps = budget.allow(effort, capped.problem.size(), share: 1)
+  spent_before = budget.spent
   proposal = solve(tolls.charge(capped), floor, steps, edit budget)
   prove every score: Int {
     if capped.beats(score) { tolls.allow(score + 1, proposal.upper_bound) }
@@ -35,7 +40,21 @@ internal fn quote(capped: Capped, price: F64, effort: Int, edit budget: Budget) 
     upper_bound: tolls.upper_bound(proposal.upper_bound),
     pick: capped.pick(proposal.nodes),
     is_cut_short: proposal.score < proposal.upper_bound,
+    steps: budget.spent - spent_before,
   }
+}
+
+// The hub that stalled a quote's search, if one did. It would stall those at other prices too.
+pub fn Quote.stalling_hub(self, capped: Capped) -> Int? {
+  claim if result is some(node) { 0 <= node < capped.costs.size }
+  claim never panics
+  claim terminates
+
+  size = capped.problem.size()
+  if not @is_cut_short or capped.costs.is_empty() or @steps / usual_effort <= size { return none }
+  hub = hub_of(capped.problem)
+  is_large = capped.problem.links.successors(hub).size > size.isqrt()
+  if is_large and not capped.problem.nodes[hub].is_required { hub } else { none }
 }
 
 // A connected set with every node that gains at this price, of those that can be reached from a
@@ -84,6 +103,8 @@ pub type Haggle {
   pub readonly best_price: F64,
   promise: F64 = 0.0,
   was_cut_short: Bool = false,
+  // It's split on before any other node.
+  pub readonly hub: Int? = none,
   // While every pick is on one side, the price moves by this factor, which grows.
   stride: F64 = 1.25,
 }
@@ -93,6 +114,7 @@ pub fn Haggle.new(price: F64) -> Haggle { Haggle { price, best_price: price } }
 // Takes in the quote for the price, and chooses the next.
 pub fn Haggle.note(edit self, quote: Quote, room: Int, best_score: Int) {
   claim @over == old @over or @over == quote.pick, @under == old @under or @under == quote.pick
+  claim @hub == old @hub
   claim never panics
   claim terminates
 
@@ -124,6 +146,15 @@ pub fn Haggle.note(edit self, quote: Quote, room: Int, best_score: Int) {
   @stride *= @stride.sqrt()
 }
 
+// Stops for a hub, if the steps that are left are enough for the branches with and without it.
+pub fn Haggle.note_hub(edit self, hub: Int, quote: Quote, budget: Budget) {
+  claim @over == old @over, @under == old @under, @hub == hub
+  claim never panics
+
+  @hub = hub
+  @is_settled |= budget.allow(quote.steps, 1, share: 2) == quote.steps
+}
+
 // A pick's score, with the room that it leaves sold at the price, or what it lacks bought.
 fn worth_of(pick: Pick, price: F64, room: Int) -> F64 {
   F64(pick.score) + price * F64(room - pick.cost)
@@ -131,7 +162,7 @@ fn worth_of(pick: Pick, price: F64, room: Int) -> F64 {
 
 // Whether most of the gap is there because the searches stopped short, and not for the limit.
 pub fn Haggle.needs_more_effort(self, best_score: Int) -> Bool {
-  @was_cut_short and @lowest - @promise > max(@promise - F64(best_score), 0.5)
+  @hub is none and @was_cut_short and @lowest - @promise > max(@promise - F64(best_score), 0.5)
 }
 
 // The node to split on, or none if all are required. The bound is a mix of two picks, so it's best
@@ -142,6 +173,7 @@ internal fn Haggle.pivot(self, capped: Capped) -> Int? {
   claim never panics
   claim terminates
 
+  if @hub is some(hub) { return hub }
   is_over = members_of(@over, capped.costs.size)
   is_under = members_of(@under, capped.costs.size)
   is_rooted = capped.problem.required_count() > 0
@@ -166,6 +198,7 @@ fn members_of(pick: Pick?, count: Size) -> List<Bool> {
 }
 
 pub spec fn Haggle.is_within(self, count: Int) -> Bool {
-  (if @over is some(pick) { are_below(pick.nodes, count) })
+  (if @hub is some(node) { 0 <= node < count })
+    and (if @over is some(pick) { are_below(pick.nodes, count) })
     and if @under is some(pick) { are_below(pick.nodes, count) }
 }

@@ -54,7 +54,7 @@ test "thousands of small gains around two hubs don't use up the steps" {
 }
 
 // Adds a hub as the last node, and joins it to one in every `stride` of the others.
-fn with_hub(map: Network, loss: Int, stride: Int) -> Network {
+pub fn with_hub(map: Network, loss: Int, stride: Int) -> Network {
   hub = map.scores.size
   spokes = List.filled_by(hub / stride, spoke => (hub, spoke * stride))
   Network.new(map.scores + [-loss], map.edges + spokes)
