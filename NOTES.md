@@ -22,7 +22,7 @@
 - The same network and options always give the same patches, on any machine. Which of two patches with equal scores is chosen isn't specified, and it needn't be the cheaper.
 - Repeated edges, and edges from a node to itself, are accepted and make no difference to a patch. Nor does the order of the edges.
 - A further patch may beat an earlier one that had a node to include or ran out of steps, and patches stay in the order that they were found.
-- The search for each patch finishes its first round, which bounds the whole network and grows one good patch, even if that takes more than `max_steps`, or `max_steps` is 0 or less.
+- The search for each patch finishes its first round, which bounds the whole network and grows one good patch, even if that takes more than `max_steps`, or `max_steps` is 0 or less. Under a limit, that round tries up to twelve prices for a unit of cost, so it takes several times as long.
 - More steps usually give a better patch, but can give a worse one if neither is called best.
 - A `count` of 0 or less gives no patches, but a bad limit or node to include still fails the call.
 - If several things are wrong, the failure names the first of these. For costs: their number, a negative one, their total. For a search: a negative limit, a node to include that isn't there, one that doesn't fit.

@@ -1,5 +1,5 @@
 # bestpatch
-Finds the connected set of nodes with the highest total score, in a graph where some scores are negative. A hot spot may be several good areas with a few bad nodes between them, and this package decides which of those are worth crossing. It returns the patch, its score and an upper bound, and then further patches that don't overlap it.
+Finds the connected set of nodes with the highest total score, in a graph where some scores are negative. A hot spot may be several good areas with a few bad nodes between them, and this package decides which of those are worth crossing. It returns the patch, its score and an upper bound, and then further patches that don't overlap it. You can also limit what each patch may cost.
 
 Add it to a Stet program with `stet add PATH_TO_THIS_FOLDER local/bestpatch`. It needs no grants.
 
@@ -26,21 +26,49 @@ with node 5, [4, 5] scores 3
 ```
 demo/main.stet is a larger example, which draws the patches of an orchard.
 
+## Limiting a patch's cost
+Give each node a cost, such as its price or its area, and ask for the best patches that you can pay for. If you give none, every node costs 1. Each patch has the whole limit to itself, and a cost is never taken off a score.
+
+```stet
+import local/bestpatch { Network, find_patches_within }
+
+fn main() {
+  // There are two ways from node 0 to node 3. The one through node 1 loses less, but costs more.
+  edges = [(0, 1), (1, 3), (0, 2), (2, 3)]
+  network = Network.new([10, -1, -4, 9], edges).with_costs([1, 5, 2, 1])
+  for max_cost in [7, 6, 3] {
+    for patch in find_patches_within(network, 5, max_cost) {
+      Console.print("within {max_cost}: {patch.nodes} scores {patch.score} and costs {patch.cost}")
+    }
+  }
+}
+```
+```text
+within 7: [0, 1, 3] scores 18 and costs 7
+within 6: [0, 2, 3] scores 15 and costs 4
+within 3: [0] scores 10 and costs 1
+within 3: [3] scores 9 and costs 1
+```
+
 ## Calls
 | Call | What it does |
 |-|-|
 | `Network.new(scores, edges)` | Makes an undirected graph with an Int score on each node. It fails if an edge names a node that isn't there, if the scores without their signs add up to more than an Int holds, or if there are over 2^30 nodes or 2^29 edges. |
+| `network.with_costs(costs)` | Returns the network with a cost of 0 or more on each node. It fails with a `CostError`, which is `:wrong_count`, `:negative_cost(node)`, or `:costs_too_large` if they add up to more than an Int holds. |
 | `find_patch(network, options)` | Returns the first patch, or none if there are no nodes. |
 | `find_patches(network, count, options)` | Returns up to `count` patches. Each further one comes from a new search of the nodes that are left, until none of those has a positive score. |
-| `patch.nodes`, `patch.score` | The patch's nodes in ascending order, and the sum of their scores. |
-| `patch.upper_bound` | A score that no other choice for this patch beats. For a further patch, the choices are those that avoid the earlier ones. |
+| `find_patch_within(network, max_cost, options)`, `find_patches_within(network, count, max_cost, options)` | The same, among the sets that fit, which are those that cost `max_cost` or less. There's no patch if no node fits, and further ones end when no gain that fits is left. They fail with a `LimitError`, which is `:negative_limit`, or `:too_costly(node)` if the node that must be included doesn't fit. |
+| `patch.nodes`, `patch.score`, `patch.cost` | The patch's nodes in ascending order, and the sums of their scores and of their costs. |
+| `patch.upper_bound` | A score that no other choice for this patch beats. For a further patch, the choices are those that avoid the earlier ones. Under a limit, they're those that fit. |
 | `patch.is_best()` | Whether the score meets the bound. |
 
 The options may be left out.
-- `must_include` is a node that the first patch has to have, whatever it costs. The call fails if there's no such node.
+- `must_include` is a node that the first patch has to have, whatever it loses. Its cost counts toward a limit. The call fails if there's no such node.
 - `max_steps` limits the search for each patch. The default of 200 million is a few seconds' work. The first round is always finished, however low the limit. `Int.max_value()` searches until the patch is the best, which on a hard network may be until memory runs out.
 
 **Look at `is_best()`.** The problem is NP-hard, so a large or tangled network can use up its steps. You then get the best patch that was found, and the bound says how much more there could be. That can happen at any size: a tangle of 128 nodes was left at 66 with a bound of 115. A million nodes with a costly hub may need ten times the default steps to get a good patch.
+
+**A limit can leave a wide gap** when it falls just short of something rich, such as a hot spot that's far from the node that must be included. One such patch scored 2,392 under a bound of 5,460, and twenty times the steps showed the best to be about 2,570.
 
 **Ask for only the patches that you need.** Each one searches the whole network again, which takes at least 10 ms for every 100,000 nodes. So listing thousands of patches of a large network takes minutes or hours.
 
@@ -56,25 +84,40 @@ bench/main.stet times it on grids with hot spots, grids of noise, grids whose ga
 | 100,000 | 3 to 8 s | 0.3% to 2.3% | 14% to 33% |
 | 1,000,000 | 6 to 16 s, in 650 MB | 0.3% to 2.9% | 25% |
 
+Under a limit, nothing is merged at first. Each node is charged a toll for its cost, the search above finds the best set after tolls, and that gives a bound on the sets that fit. The price is moved until the bound is lowest, and a set that passes the limit is cut down to its best part that fits. Branch and bound closes the gap, and afford.stet grows the patch. These are the benchmark's results with limits of 100 and 1,000 nodes.
+
+| Nodes | Time | The bound is above the score by | With faint gains, by |
+|-:|-|-|-|
+| 1,000 | under 40 ms | nothing | nothing |
+| 10,000 | up to 4 s | up to 2.9% | nothing |
+| 100,000 | up to 6 s | up to 5.6% | up to 14% |
+| 1,000,000 | 4 to 27 s, in 870 MB | 0.1% to 6.5% | 2% to 43% |
+
 ## What's proved, checked and tested
-These are **proved** for every network, however early the search stopped. The claims are in bestpatch.stet and network.stet, and their terms in rules.stet.
-- Every patch is connected by your edges, has no node twice, and scores exactly the sum over its nodes.
-- No connected set that could have been chosen in a patch's place scores more than its bound. For the first patch, those are the sets that have the node that must be included. For a further one, they're the sets that avoid the earlier patches.
+These are **proved** for every network and every limit, however early the search stopped. With no limit, every set fits. The claims are in bestpatch.stet and network.stet, and their terms in rules.stet.
+- Every patch is connected by your edges and has no node twice. Its score and its cost are exactly the sums over its nodes.
+- No patch costs more than the limit.
+- No connected set that fits, and could have been chosen in a patch's place, scores more than its bound. For the first patch, those are the sets that have the node that must be included. For a further one, they're the sets that avoid the earlier patches.
 - A patch is called best exactly when its score meets its bound, and so none of those sets beats it.
-- No node with a positive score is left touching the first patch.
-- The first patch has the node that must be included, and a search fails only if there's no such node.
-- No node is in two patches. You get fewer patches than you asked for only if every positive node is in one of them.
+- No node with a positive score is left touching the first patch, unless adding it would pass the limit.
+- The first patch has the node that must be included. A search fails only if there's no such node, it doesn't fit, or the limit is negative.
+- No node is in two patches. You get fewer patches than you asked for only if every positive node that fits is in one of them, and you get a first one if any node fits.
 - A node that scores 0 is in a patch only if the rest would fall apart without it, it must be included, or it's the whole patch.
-- `Network.new` fails for the reasons in the table above and no others, and its failure names one that's true. It always ends, and never panics.
+- With a limit that the whole network fits, `find_patches_within` returns just what `find_patches` does.
+- `Network.new` and `with_costs` fail for the reasons in the table above and no others, and each failure names one that's true. They always end, and never panic.
 - A search always ends. No index in it is out of range, and no number overflows. It can only panic by failing the check below, or by running out of memory or stack. Its one recursion is two levels deep.
 
-One thing is **checked on every call**: that the patch, grown from the nodes that the search proposes, scores at least as much as the search said. If it didn't, the call would panic, and it's only tested that this never happens. That a further patch scores above 0 rests on this check.
+One thing is **checked on every call**: that the patch, grown from the nodes that the search proposes, scores at least as much as the search said. Under a limit, it also checks that taking in the gains beside the patch raises its score. If either didn't, the call would panic, and it's only tested that this never happens. That a further patch scores above 0 rests on this check, and so does the rule on gains that touch a limited patch.
 
 These are **only tested**:
 - That the patch is good and the bound is close. The proofs would allow a patch that's far too poor, and a bound that's far too high.
 - That a search with no limit on its steps finds the best patch and says so, and how long any search takes. The proof that it ends only shows that the steps run out.
+- That when no gain fits and no node must be included, the first patch is the node that loses least among those that fit.
+- That costs make no difference to the patches or their bounds when there's no limit.
 - That repeated edges, loops and the order of the edges make no difference.
 
 The tests compare the first and further patches with three exact methods, with the search stopped at various points: trying every set on up to 12 nodes, Dreyfus and Wagner's method on tangled networks with up to 8 gains in a connected part, and a sweep along grids of up to 168 nodes with over 80 gains. They also try the largest scores allowed. On networks of thousands of nodes, with few steps or with costly hubs, they check that the gap between the score and the bound is under a tenth of all the gains.
 
-The proof of the bound follows the search. Each step that changes a problem claims that if some solution beat a given score, one still does, and the ascent claims that none beats its bound. The lemmas are in search/proofs/, search/connected.stet and search/spanning.stet. They rely on the claims that Stet's own libraries make, such as those of its heap and its union-find.
+Under a limit, they compare with trying every set on up to 12 nodes, including the largest scores and costs, and with the sweep on grids of 60. On maps of 40,000 to 100,000 nodes, they check the score and the bound against set figures.
+
+The proof of the bound follows the search. Each step that changes a problem claims that if some solution beat a given score, one still does, and the ascent claims that none beats its bound. The tolls claim that a set that fits pays no more than the toll on the whole limit. The lemmas are in search/proofs/, search/connected.stet and search/spanning.stet. They rely on the claims that Stet's own libraries make, such as those of its heap and its union-find.

@@ -18,11 +18,11 @@ pub type CostError = network.CostError
 pub type Patch = patch.Patch
 
 pub data Options {
-  // A node that the first patch has to have, whatever it costs.
+  // A node that the first patch has to have, whatever it loses.
   must_include: Int? = none,
   // The search for each patch stops after about this many looks at a node or an edge, and settles
   // for the best that it has found. However low this is, it finishes its first round, which takes
-  // some tens of steps for each node and edge.
+  // some tens of steps for each node and edge, or some hundreds under a limit on the cost.
   max_steps: Int = 200_000_000,
 }
 
