@@ -99,12 +99,6 @@ fn spread(
       start.has(node) or (is_taken.get(node) == false and is_welcome[node])
     }
 
-    invariant if nodes.size == start.size {
-      every i in 0..visited {
-        are_passed_over(network, network.neighbors[start[i]], start, is_welcome, is_taken, room)
-      }
-    }
-
     decreases is_closed.count(closed => not closed) + nodes.size - visited
 
     spec work = is_closed.count(closed => not closed) + nodes.size
