@@ -1,22 +1,24 @@
 # Notes
 
 ## Open questions about the spec
-- **Should the limit be a field of `Options`?** The ticket calls it an option, but also says that today's programs still work and stay proved. A field would give `find_patches` new failures, so a caller's `catch e { e.node }` or `fails NoSuchNode` wouldn't compile, and what a caller has proved for any options would be false. So the limit is an argument of two new calls, `find_patch_within` and `find_patches_within`, which take the same options.
-- **May `Patch` gain a field?** We say yes, since each patch has to report its cost. It's the one change that can stop an older program from compiling: a pattern that lists every field, as in `Patch { nodes, score, upper_bound }`, now needs `..`.
+- **What if the node that must be included is a barrier?** The ticket doesn't say. Rule 6 puts that node in the first patch, no value may be refused, and it's the caller who adds it, not the search. So it's in the first patch, even if every node is a barrier. The patch may grow from it on any side, and so may join what lies on both sides of it, but has no other barrier.
+- **May `Options` gain a field?** We say yes, as for `Patch`, since the ticket puts `max_node_loss` beside the other two options. But it also says that today's programs still compile, and one kind doesn't: a pattern that lists every field, as in `Options { must_include, max_steps } = options`, now needs `..`. Stet has no way to add a field that spares it. The alternative is a last argument on each of the four calls.
 
 ## Rules that must always hold
 1. Every patch is connected.
 2. A patch's score and its cost are exactly the sums over its nodes, each counted once.
 3. No node with a positive score is left touching the first patch, unless adding it would pass the limit.
 4. A patch is called best only when its score meets its bound.
-5. No patch that fits the limit, and could have been chosen, scores more than the bound, however early the search stopped.
-6. The node that I asked for is in the first patch.
+5. No patch that fits the limit, and could have been chosen, scores more than the bound, however early the search stopped. One that needs the search to add a barrier couldn't have been chosen.
+6. The node that I asked for is in the first patch, even if it's a barrier.
 7. No node is in two patches.
 8. A further patch scores above 0.
 9. A node that scores 0 is in a patch only to join other nodes, because it must be included, or because it's the whole patch. It joins them if they aren't connected without it. That holds even if it costs nothing.
 10. A valid network is never refused, and a search of one ends without a panic.
 11. No patch costs more than the limit, and each has the whole limit to itself.
 12. With no limit, or one that the whole network fits, costs make no difference to the patches or their bounds.
+13. The search never adds a barrier to a patch. A barrier is a node whose score is negative, and that loses more than `max_node_loss`.
+14. A `max_node_loss` that makes no node a barrier changes no patch or bound.
 
 ## Other rules
 - The same network and options always give the same patches, on any machine. Which of two patches with equal scores is chosen isn't specified, and it needn't be the cheaper.
@@ -28,10 +30,12 @@
 - If several things are wrong, the failure names the first of these. For costs: their number, a negative one, their total. For a search: a negative limit, a node to include that isn't there, one that doesn't fit.
 
 ### Settled by the owner
-- A patch is never empty. When no gain fits, the first patch is the node that loses least among those that fit, and there's no patch only if no node fits.
+- A patch is never empty. When no gain fits, the first patch is the node that loses least among those that fit and aren't barriers. There's no patch only if there's no such node, and none that must be included.
 - The problem is NP-hard, so each patch gets a budget of steps, which the caller can change.
 - The default steps don't grow with the network, though a million nodes with a costly hub can then get a very poor patch.
 - `max_steps` isn't a hard limit, since the first round is always finished.
 - Callers want a few patches, so the whole network is searched again for each.
 - A further patch's bound covers the connected sets that avoid all the earlier patches. The node that must be included applies to the first patch alone.
 - Scores are whole numbers, and callers scale fractions.
+- The limit on cost is an argument of `find_patch_within` and `find_patches_within`, and not a field of `Options`, so that the calls with no limit keep the failures that they had.
+- `Patch` has a `cost` field, though an older pattern that lists every field needs `..` for it.
