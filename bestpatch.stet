@@ -24,6 +24,9 @@ pub data Options {
   // for the best that it has found. However low this is, it finishes its first round, which takes
   // some tens of steps for each node and edge, or some hundreds under a limit on the cost.
   max_steps: Int = 200_000_000,
+  // The most that a single node may lose. One that loses more is a barrier, which the search never
+  // adds to a patch, though it may be the node that must be included. Below 0, this works as 0.
+  max_node_loss: Int? = none,
 }
 
 pub data NoSuchNode { node: Int }
@@ -43,7 +46,7 @@ pub LimitError is Shown {
   }
 }
 
-// Returns the best patch that the search finds, or none if the network has no nodes.
+// Returns the best patch that the search finds, or none if it has no node to choose.
 pub fn find_patch(graph: Network, options: Options = Options {}) -> Patch? fails NoSuchNode {
   claim fails == names_no_node(graph, options)
   claim if succeeds { (result is none) == graph.scores.is_empty() }
@@ -99,7 +102,7 @@ pub fn find_patches(graph: Network, count: Int, options: Options = Options {}) -
 }
 
 // Returns the best patch that the search finds among those that cost `max_cost` or less, or none if
-// no node does.
+// no node that it may choose does.
 pub fn find_patch_within(graph: Network, max_cost: Int, options: Options = Options {}) -> Patch?
     fails NoSuchNode | LimitError {
   claim fails
@@ -226,8 +229,12 @@ fn list_patches(graph: Network, count: Int, options: Options, max_cost: Int?) ->
   claim never panics except [search.wrong_proposal, "deep recursion"]
   claim terminates
 
-  // A node that doesn't fit by itself is as good as taken.
-  var is_taken = graph.costs.map(cost => max_cost is some(limit) and cost > limit)
+  // A barrier, or a node that doesn't fit by itself, is as good as taken.
+  var is_taken = List.filled_by(graph.scores.size, node => {
+    (loses_too_much(graph.scores[node], options) and options.must_include != node)
+      or (max_cost is some(limit) and graph.costs[node] > limit)
+  })
+
   var patches = List<Patch>()
   while patches.size < count and highest_free_node(graph.scores, is_taken) is some(highest) {
     invariant is_taken.size == graph.scores.size,
@@ -270,6 +277,10 @@ fn list_patches(graph: Network, count: Int, options: Options, max_cost: Int?) ->
   }
 
   patches
+}
+
+fn loses_too_much(score: Int, options: Options) -> Bool {
+  options.max_node_loss is some(most) and score < -max(most, 0)
 }
 
 fn highest_free_node(scores: [Int], is_taken: [Bool]) -> Int? {
