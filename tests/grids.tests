@@ -142,3 +142,30 @@ test "each patch of a grid of 60 nodes agrees with the sweep, under a limit" (
     }
   }
 }
+
+test "each patch of a grid with barriers agrees with the sweep, with or without a limit" (
+  seed: u32,
+  kind: Kind,
+) {
+  set_time_limit(120s)
+  var rng = random.new(seed), case = grid(edit rng, kind, 3, 20)
+  for _ in 0..12 { case.scores[rng.below(60)] = -rng.between(3, 60) }
+  max_node_loss = case.scores[rng.below(60)].abs()
+  max_cost = if rng.chance(0.5) { rng.between(3, 20) } else { 60 }
+  limit: Limit? = if max_cost < 60 { Limit { costs: List.filled(60, 1), max_cost } } else { none }
+  network = Network.new(case.scores, case.edges)
+  must_include = if rng.chance(0.5) { some(rng.below(60)) } else { none }
+  for max_steps in [rng.below(100_000), Int.max_value()] {
+    var is_banned = case.scores.map(score => -score > max_node_loss), needed = must_include
+    if must_include is some(node) { is_banned[node] = false }
+    options = Options { must_include, max_steps, max_node_loss }
+    for patch in find_patches_within(network, 2, max_cost, options) {
+      best = swept_best(case, 3, needed, is_banned, limit) else panic("a patch was found")
+      expect not patch.nodes.any(node => is_banned[node])
+      expect patch.cost <= max_cost and patch.score <= best <= patch.upper_bound
+      if max_steps == Int.max_value() { expect patch.is_best() }
+      for node in patch.nodes { is_banned[node] = true }
+      needed = none
+    }
+  }
+}

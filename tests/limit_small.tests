@@ -48,13 +48,13 @@ fn check_each_way(edit rng: random.Rng, case: Case, limit: Limit) {
 }
 
 // Unlike the search with no limit, this one has to split stretches of gains, so some are added.
-fn joined_case(edit rng: random.Rng, size: Size) -> Case {
+pub fn joined_case(edit rng: random.Rng, size: Size) -> Case {
   var case = random_case(edit rng, size)
   for _ in 0..rng.below(size) { case.edges.push((rng.below(size), rng.below(size))) }
   case
 }
 
-fn random_limit(edit rng: random.Rng, size: Size) -> Limit {
+pub fn random_limit(edit rng: random.Rng, size: Size) -> Limit {
   (low, high) = rng.choice([(1, 1), (0, 2), (1, 5), (0, 1000)]) else panic("there are ranges")
   costs = List.filled_by(size, _ => rng.between(low, high))
   Limit { max_cost: rng.between(0, costs.sum() * 2 / 3), costs }
@@ -82,7 +82,7 @@ test "so do those where half of the nodes score 0" (seed: u32) {
 }
 
 // Makes a few of the amounts far larger than the rest, and then their total as large as it may be.
-fn inflate(edit rng: random.Rng, edit amounts: [Int]) {
+pub fn inflate(edit rng: random.Rng, edit amounts: [Int]) {
   for _ in 0..rng.below(3) { amounts[rng.below(amounts.size)] *= 1_000_000 }
   factor = Int.max_value() / max(amounts.sum(amount => amount.abs()), 1)
   for edit amount in amounts {

@@ -19,6 +19,17 @@ pub fn Limit.fits(self, set: Bits) -> Bool {
   cost <= @max_cost
 }
 
+// The nodes whose score is negative, and that lose more than is allowed.
+pub fn Case.barriers(self, max_node_loss: Int?) -> Bits {
+  allowed = max_node_loss else return 0
+  var set = 0
+  for node, score in @scores {
+    if score < 0 and -score > allowed { set |= 1 << node }
+  }
+
+  set
+}
+
 // The highest score of any connected set that fits, and has all of `needed` and none of `banned`,
 // found by trying every set.
 pub fn Case.best_score(self, needed: Bits, banned: Bits, limit: Limit? = none) -> Int? {
