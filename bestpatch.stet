@@ -7,7 +7,8 @@ import ./afford
 import ./network { has_rival, has_rival_within, is_rival, magnitude, total_fits }
 import ./patch
 import ./rules {
-  is_connected, is_node_set, needs_its_zeros, total, touches_no_gain, touches_no_gain_within,
+  is_connected, is_node_set, needs_its_zeros, score_of, total, touches_no_gain,
+  touches_no_gain_within,
 }
 import ./search/limited
 import ./search/search
@@ -49,19 +50,25 @@ pub LimitError is Shown {
 // Returns the best patch that the search finds, or none if it has no node to choose.
 pub fn find_patch(graph: Network, options: Options = Options {}) -> Patch? fails NoSuchNode {
   claim fails == names_no_node(graph, options)
-  claim if succeeds { (result is none) == graph.scores.is_empty() }
+  claim if succeeds { (result is none) == not has_choice(graph, options, none) }
   claim if succeeds and result is some(first) {
     first.is_sound(graph) and is_fit_to_lead(graph, options, first, none)
   }
 
-  // No connected set that has the node to be included scores more than the bound.
+  // The search adds no barrier.
   claim if succeeds and result is some(first) {
-    is_bound(graph, options.must_include, [], first.upper_bound, none)
+    adds_no_barrier(graph, options, options.must_include, first.nodes)
+  }
+
+  // No connected set that has the node to be included, and no other barrier, scores more than the
+  // bound.
+  claim if succeeds and result is some(first) {
+    is_bound(graph, options, options.must_include, [], first.upper_bound, none)
   }
 
   // So nothing beats a patch that's called best.
   claim if succeeds and result is some(first) and first.is_best() {
-    is_bound(graph, options.must_include, [], first.score, none)
+    is_bound(graph, options, options.must_include, [], first.score, none)
   }
 
   claim never panics except [search.wrong_proposal, "deep recursion"]
@@ -83,12 +90,14 @@ pub fn find_patches(graph: Network, count: Int, options: Options = Options {}) -
     every at in 1..result.size { is_fit_to_follow(graph, result[at]) }
   }
 
+  claim if succeeds { avoid_barriers(graph, options, result) }
+
   // No connected set that could have been chosen in a patch's place scores more than its bound.
   claim if succeeds { are_bounded(graph, options, result, none) }
 
-  // There's no shortage of patches: one at least, and then more for as long as a gain is left.
+  // There's no shortage of patches: one if any node may be chosen, and more while a gain is left.
   claim if succeeds { result.size <= max(count, 0) }
-  claim if succeeds and count > 0 and graph.scores.size > 0 { result.size > 0 }
+  claim if succeeds and count > 0 and has_choice(graph, options, none) { result.size > 0 }
   claim if succeeds and result.size < count {
     every node, score in graph.scores { score <= 0 or is_in_any(result, node) }
   }
@@ -107,19 +116,22 @@ pub fn find_patch_within(graph: Network, max_cost: Int, options: Options = Optio
     fails NoSuchNode | LimitError {
   claim fails
     == (max_cost < 0 or names_no_node(graph, options) or is_too_costly(graph, options, max_cost))
-  claim if succeeds {
-    (result is none) == every cost in graph.costs { cost > max_cost }
-  }
-
+  claim if succeeds { (result is none) == not has_choice(graph, options, max_cost) }
   claim if succeeds and result is some(first) {
     first.is_sound(graph)
       and first.cost <= max_cost
       and is_fit_to_lead(graph, options, first, max_cost)
   }
 
-  // No connected set that fits, and has the node to be included, scores more than the bound.
+  // The search adds no barrier.
   claim if succeeds and result is some(first) {
-    is_bound(graph, options.must_include, [], first.upper_bound, max_cost)
+    adds_no_barrier(graph, options, options.must_include, first.nodes)
+  }
+
+  // No connected set that fits, and has the node to be included and no other barrier, scores more
+  // than the bound.
+  claim if succeeds and result is some(first) {
+    is_bound(graph, options, options.must_include, [], first.upper_bound, max_cost)
   }
 
   claim never panics except [search.wrong_proposal, "deep recursion"]
@@ -161,16 +173,16 @@ pub fn find_patches_within(
     every at in 1..result.size { is_fit_to_follow(graph, result[at]) }
   }
 
+  claim if succeeds { avoid_barriers(graph, options, result) }
+
   // No connected set that fits, and could have been chosen in a patch's place, scores more than its
   // bound.
   claim if succeeds { are_bounded(graph, options, result, max_cost) }
 
-  // There's no shortage of patches: one if any node fits, and more while a gain that fits is left.
+  // There's no shortage of patches: one if any node may be chosen, and more while a gain that fits
+  // is left.
   claim if succeeds { result.size <= max(count, 0) }
-  claim if succeeds and count > 0 and any cost in graph.costs { cost <= max_cost } {
-    result.size > 0
-  }
-
+  claim if succeeds and count > 0 and has_choice(graph, options, max_cost) { result.size > 0 }
   claim if succeeds and result.size < count {
     every node, score in graph.scores {
       score <= 0 or graph.costs[node] > max_cost or is_in_any(result, node)
@@ -217,9 +229,10 @@ fn list_patches(graph: Network, count: Int, options: Options, max_cost: Int?) ->
   claim every found in result { fits(found.cost, max_cost) }
   claim if result.size > 0 { is_fit_to_lead(graph, options, result[0], max_cost) }
   claim every at in 1..result.size { is_fit_to_follow(graph, result[at]) }
+  claim avoid_barriers(graph, options, result)
   claim are_bounded(graph, options, result, max_cost)
   claim result.size <= max(count, 0)
-  claim if count > 0 and any cost in graph.costs { fits(cost, max_cost) } { result.size > 0 }
+  claim if count > 0 and has_choice(graph, options, max_cost) { result.size > 0 }
   claim if result.size < count {
     every node, score in graph.scores {
       score <= 0 or not fits(graph.costs[node], max_cost) or is_in_any(result, node)
@@ -230,20 +243,18 @@ fn list_patches(graph: Network, count: Int, options: Options, max_cost: Int?) ->
   claim terminates
 
   // A barrier, or a node that doesn't fit by itself, is as good as taken.
-  var is_taken = List.filled_by(graph.scores.size, node => {
-    (loses_too_much(graph.scores[node], options) and options.must_include != node)
-      or (max_cost is some(limit) and graph.costs[node] > limit)
-  })
-
+  var is_taken = ruled_out(graph, options, max_cost)
   var patches = List<Patch>()
   while patches.size < count and highest_free_node(graph.scores, is_taken) is some(highest) {
     invariant is_taken.size == graph.scores.size,
       every node in 0..is_taken.size {
-        is_taken[node] == (is_in_any(patches, node) or not fits(graph.costs[node], max_cost))
+        is_taken[node]
+          == (is_in_any(patches, node) or not may_choose(graph, options, node, max_cost))
       }
 
     invariant if patches.size > 0 { is_fit_to_lead(graph, options, patches[0], max_cost) }
     invariant every at in 1..patches.size { is_fit_to_follow(graph, patches[at]) }
+    invariant avoid_barriers(graph, options, patches)
     invariant are_bounded(graph, options, patches, max_cost)
 
     if patches.size > 0 and graph.scores[highest] <= 0 { break }
@@ -260,7 +271,7 @@ fn list_patches(graph: Network, count: Int, options: Options, max_cost: Int?) ->
         and fits(total(graph.costs, nodes), max_cost))
     }
 
-    prove is_bound(graph, root, patches, proposal.upper_bound, max_cost)
+    prove is_bound(graph, options, root, patches, proposal.upper_bound, max_cost)
 
     // A patch always keeps its seed, so that mustn't be a neutral node that it could do without.
     seed = root else first_free_gain(graph, is_taken, proposal.nodes) else highest
@@ -279,13 +290,30 @@ fn list_patches(graph: Network, count: Int, options: Options, max_cost: Int?) ->
   patches
 }
 
+fn ruled_out(graph: Network, options: Options, max_cost: Int?) -> List<Bool> {
+  claim result.size == graph.scores.size
+  claim every node in 0..result.size {
+    result[node] == not may_choose(graph, options, node, max_cost)
+  }
+
+  claim never panics
+  claim terminates
+
+  var is_out = graph.costs.map(cost => max_cost is some(limit) and cost > limit)
+  for node, score in graph.scores {
+    if loses_too_much(score, options) and options.must_include != node { is_out[node] = true }
+  }
+
+  is_out
+}
+
 fn loses_too_much(score: Int, options: Options) -> Bool {
   options.max_node_loss is some(most) and score < -max(most, 0)
 }
 
 fn highest_free_node(scores: [Int], is_taken: [Bool]) -> Int? {
   proved require is_taken.size == scores.size
-  claim if result is some(node) { 0 <= node < scores.size }
+  claim if result is some(node) { 0 <= node < scores.size and not is_taken[node] }
   claim every node, score in scores {
     is_taken[node] or (result is some(highest) and score <= scores[highest])
   }
@@ -330,7 +358,9 @@ fn take_patch(
   }
 
   claim if every node in 0..is_taken.size {
-    (old is_taken)[node] == not fits(graph.costs[node], max_cost)
+    if graph.scores[node] > 0 {
+      (old is_taken)[node] == not fits(graph.costs[node], max_cost)
+    }
   } {
     leaves_no_gain(graph, result, max_cost)
   }
@@ -371,6 +401,32 @@ spec fn fits(cost: Int, max_cost: Int?) -> Bool {
   if max_cost is some(limit) { cost <= limit }
 }
 
+spec fn is_barrier(graph: Network, options: Options, node: Int) -> Bool {
+  score = score_of(graph.scores, node)
+  options.max_node_loss is some(most) and score < 0 and -score > most
+}
+
+spec fn adds_no_barrier(graph: Network, options: Options, needed: Int?, nodes: [Int]) -> Bool {
+  every node in nodes { needed == node or not is_barrier(graph, options, node) }
+}
+
+// The only barrier in any patch is the node that must be included, in the first.
+spec fn avoid_barriers(graph: Network, options: Options, patches: [Patch]) -> Bool {
+  every at, found in patches {
+    adds_no_barrier(graph, options, if at == 0 { options.must_include } else { none }, found.nodes)
+  }
+}
+
+// The node fits by itself, and isn't a barrier unless it must be included.
+spec fn may_choose(graph: Network, options: Options, node: Int, max_cost: Int?) -> Bool {
+  fits(score_of(graph.costs, node), max_cost)
+    and (options.must_include == node or not is_barrier(graph, options, node))
+}
+
+spec fn has_choice(graph: Network, options: Options, max_cost: Int?) -> Bool {
+  any node in 0..graph.scores.size { may_choose(graph, options, node, max_cost) }
+}
+
 spec fn leaves_no_gain(graph: Network, found: Patch, max_cost: Int?) -> Bool {
   if max_cost is some(limit) {
     touches_no_gain_within(graph.scores, graph.costs, graph.edges, found.nodes, limit)
@@ -389,9 +445,11 @@ spec fn is_fit_to_follow(graph: Network, further: Patch) -> Bool {
   further.score > 0 and needs_its_zeros(graph.scores, graph.edges, further.nodes, none)
 }
 
-// No connected set that fits, has the needed node and avoids the earlier patches scores more.
+// No connected set scores more, if it fits, has the needed node and no other barrier, and avoids
+// the earlier patches.
 spec fn is_bound(
   graph: Network,
+  options: Options,
   needed: Int?,
   earlier: [Patch],
   bound: Int,
@@ -402,6 +460,7 @@ spec fn is_bound(
         and is_connected(graph.edges, nodes)
         and fits(total(graph.costs, nodes), max_cost)
         and (if needed is some(node) { nodes.has(node) })
+        and adds_no_barrier(graph, options, needed, nodes)
         and (every node in nodes { not is_in_any(earlier, node) }) {
       total(graph.scores, nodes) <= bound
     }
@@ -412,6 +471,7 @@ spec fn are_bounded(graph: Network, options: Options, patches: [Patch], max_cost
   every at, found in patches {
     is_bound(
       graph,
+      options,
       if at == 0 { options.must_include } else { none },
       patches[..at],
       found.upper_bound,

@@ -54,7 +54,7 @@ internal fn grow(
   }
 
   claim result.upper_bound == upper_bound
-  claim if not (old is_taken).has(true) {
+  claim if every node, score in network.scores { score <= 0 or not (old is_taken)[node] } {
     touches_no_gain(network.scores, network.edges, result.nodes)
   }
 
