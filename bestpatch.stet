@@ -107,7 +107,7 @@ pub fn find_patches(graph: Network, count: Int, options: Options = Options {}) -
   claim terminates
 
   check_included(graph, options)
-  list_patches(graph, count, options, none)
+  list_patches(graph, count, in_effect(graph, options), none)
 }
 
 // Returns the best patch that the search finds among those that cost `max_cost` or less, or none if
@@ -210,7 +210,33 @@ pub fn find_patches_within(
     total_fits(graph.costs, nodes)
   }
 
-  list_patches(graph, count, options, if graph.costs.sum() > max_cost { max_cost } else { none })
+  limit: Int? = if graph.costs.sum() > max_cost { max_cost } else { none }
+  list_patches(graph, count, in_effect(graph, options), limit)
+}
+
+// If `max_node_loss` makes no node a barrier, each call returns what it does with that left out.
+pub proof fn no_barrier_no_change(graph: Network, count: Int, max_cost: Int, options: Options) {
+  require every node in 0..graph.scores.size { not is_barrier(graph, options, node) }
+
+  spec left_out = Options { ..options, max_node_loss: none }
+  claim if find_patch(graph, left_out) returns first { find_patch(graph, options) == first }
+  claim if find_patches(graph, count, left_out) returns patches {
+    find_patches(graph, count, options) == patches
+  }
+
+  claim if find_patch_within(graph, max_cost, left_out) returns first {
+    find_patch_within(graph, max_cost, options) == first
+  }
+
+  claim if find_patches_within(graph, count, max_cost, left_out) returns patches {
+    find_patches_within(graph, count, max_cost, options) == patches
+  }
+}
+
+// A `max_node_loss` that makes no node a barrier is dropped, so the search is the very same one.
+fn in_effect(graph: Network, options: Options) -> Options {
+  if graph.scores.any(score => loses_too_much(score, options)) { return options }
+  Options { ..options, max_node_loss: none }
 }
 
 fn check_included(graph: Network, options: Options) fails NoSuchNode {
