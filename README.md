@@ -1,5 +1,5 @@
 # bestpatch
-Finds the connected set of nodes with the highest total score, in a graph where some scores are negative. A hot spot may be several good areas with a few bad nodes between them, and this package decides which of those are worth crossing. It returns the patch, its score and an upper bound, and then further patches that don't overlap it. You can also limit what each patch may cost.
+Finds the connected set of nodes with the highest total score, in a graph where some scores are negative. A hot spot may be several good areas with a few bad nodes between them, and this package decides which of those are worth crossing. It returns the patch, its score and an upper bound, and then further patches that don't overlap it. You can also limit what each patch may cost, and how much a single node may lose.
 
 Add it to a Stet program with `stet add PATH_TO_THIS_FOLDER local/bestpatch`. It needs no grants.
 
@@ -50,21 +50,46 @@ within 3: [0] scores 10 and costs 1
 within 3: [3] scores 9 and costs 1
 ```
 
+## Keeping out of deep losses
+A patch will cross any loss, even a motorway, if enough lies beyond it. To stop that, set `max_node_loss` to the most that a single node may lose. A node that loses more is a *barrier*, so with 4, a score of -4 is allowed and -5 isn't. The search never adds a barrier to a patch, but may go around one.
+
+```stet
+import local/bestpatch { Network, Options, find_patches }
+
+fn main() {
+  // There are two ways from node 0 to node 4: through one deep loss, or two shallower ones.
+  network = Network.new([10, -4, -3, -3, 9], [(0, 1), (1, 4), (0, 2), (2, 3), (3, 4)])
+  for max_node_loss in [4, 3, 2] {
+    for patch in find_patches(network, 5, Options { max_node_loss }) {
+      Console.print("at {max_node_loss}: {patch.nodes} scores {patch.score}")
+    }
+  }
+}
+```
+```text
+at 4: [0, 1, 4] scores 15
+at 3: [0, 2, 3, 4] scores 13
+at 2: [0] scores 10
+at 2: [4] scores 9
+```
+If the node that must be included is a barrier, the first patch still has it, and may spread from it on any side. It has no other barrier.
+
 ## Calls
 | Call | What it does |
 |-|-|
 | `Network.new(scores, edges)` | Makes an undirected graph with an Int score on each node. It fails if an edge names a node that isn't there, if the scores without their signs add up to more than an Int holds, or if there are over 2^30 nodes or 2^29 edges. |
 | `network.with_costs(costs)` | Returns the network with a cost of 0 or more on each node. It fails with a `CostError`, which is `:wrong_count`, `:negative_cost(node)`, or `:costs_too_large` if they add up to more than an Int holds. |
-| `find_patch(network, options)` | Returns the first patch, or none if there are no nodes. |
+| `find_patch(network, options)` | Returns the first patch, or none if there's no node to choose: the network is empty, or it's all barriers and none must be included. |
 | `find_patches(network, count, options)` | Returns up to `count` patches. Each further one comes from a new search of the nodes that are left, until none of those has a positive score. |
-| `find_patch_within(network, max_cost, options)`, `find_patches_within(network, count, max_cost, options)` | The same, among the sets that fit, which are those that cost `max_cost` or less. There's no patch if no node fits, and further ones end when no gain that fits is left. They fail with a `LimitError`, which is `:negative_limit`, or `:too_costly(node)` if the node that must be included doesn't fit. |
+| `find_patch_within(network, max_cost, options)`, `find_patches_within(network, count, max_cost, options)` | The same, among the sets that fit, which are those that cost `max_cost` or less. There's no patch if no node that may be chosen fits, and further ones end when no gain that fits is left. They fail with a `LimitError`, which is `:negative_limit`, or `:too_costly(node)` if the node that must be included doesn't fit. |
 | `patch.nodes`, `patch.score`, `patch.cost` | The patch's nodes in ascending order, and the sums of their scores and of their costs. |
-| `patch.upper_bound` | A score that no other choice for this patch beats. For a further patch, the choices are those that avoid the earlier ones. Under a limit, they're those that fit. |
+| `patch.upper_bound` | A score that no other choice for this patch beats. For a further patch, the choices are those that avoid the earlier ones. Under a limit, they're those that fit. A set that needs the search to add a barrier is never a choice. |
 | `patch.is_best()` | Whether the score meets the bound. |
 
 The options may be left out.
 - `must_include` is a node that the first patch has to have, whatever it loses. Its cost counts toward a limit. The call fails if there's no such node.
 - `max_steps` limits the search for each patch. The default of 200 million is a few seconds' work. The first round is always finished, however low the limit. `Int.max_value()` searches until the patch is the best, which on a hard network may be until memory runs out.
+- `max_node_loss` makes a barrier of each node whose score is negative and that loses more than this. It works with or without a limit on cost, and changes no node's score or cost. A value below 0 works as 0, and no value is refused. If you leave it out, there are no barriers.
 
 **Look at `is_best()`.** The problem is NP-hard, so a large or tangled network can use up its steps. You then get the best patch that was found, and the bound says how much more there could be. That can happen at any size: a tangle of 128 nodes was left at 66 with a bound of 115. A million nodes with a costly hub may need ten times the default steps to get a good patch.
 
@@ -73,7 +98,7 @@ The options may be left out.
 **Ask for only the patches that you need.** Each one searches the whole network again, which takes at least 10 ms for every 100,000 nodes. So listing thousands of patches of a large network takes minutes or hours.
 
 ## How it works
-It merges adjacent gains and discards dead ends, which solves a tree outright. The rest is searched by branch and bound. Dual ascent gives each bound, rules out edges, and guides a quick search for good patches. That code is in search/, and only proposes nodes. patch.stet then grows the patch along your own edges, and drops the nodes that score 0 and join nothing.
+It sets any barriers aside, merges adjacent gains and discards dead ends, which solves a tree outright. The rest is searched by branch and bound. Dual ascent gives each bound, rules out edges, and guides a quick search for good patches. That code is in search/, and only proposes nodes. patch.stet then grows the patch along your own edges, and drops the nodes that score 0 and join nothing.
 
 bench/main.stet times it on grids with hot spots, grids of noise, grids whose gains are faint, random graphs and graphs with hubs. These are its results for the first patch of two networks of each kind, on one core with the default steps.
 
@@ -94,16 +119,18 @@ Under a limit, nothing is merged at first. Each node is charged a toll for its c
 | 1,000,000 | 4 to 27 s, in 870 MB | 0.1% to 6.5% | 2% to 43% |
 
 ## What's proved, checked and tested
-These are **proved** for every network and every limit, however early the search stopped. With no limit, every set fits. The claims are in bestpatch.stet and network.stet, and their terms in rules.stet.
+These are **proved** for every network, every limit and any options, however early the search stopped. With no limit, every set fits. The claims are in bestpatch.stet and network.stet, and their terms in rules.stet.
 - Every patch is connected by your edges and has no node twice. Its score and its cost are exactly the sums over its nodes.
 - No patch costs more than the limit.
-- No connected set that fits, and could have been chosen in a patch's place, scores more than its bound. For the first patch, those are the sets that have the node that must be included. For a further one, they're the sets that avoid the earlier patches.
+- No patch has a barrier, except that the first has the node that must be included, whatever it loses.
+- No connected set that fits, and could have been chosen in a patch's place, scores more than its bound. For the first patch, those are the sets that have the node that must be included, and no other barrier. For a further one, they're the sets that avoid the earlier patches and every barrier.
 - A patch is called best exactly when its score meets its bound, and so none of those sets beats it.
 - No node with a positive score is left touching the first patch, unless adding it would pass the limit.
 - The first patch has the node that must be included. A search fails only if there's no such node, it doesn't fit, or the limit is negative.
-- No node is in two patches. You get fewer patches than you asked for only if every positive node that fits is in one of them, and you get a first one if any node fits.
+- No node is in two patches. You get fewer patches than you asked for only if every positive node that fits is in one of them, and you get a first one if any node fits that isn't a barrier, or a node must be included.
 - A node that scores 0 is in a patch only if the rest would fall apart without it, it must be included, or it's the whole patch.
 - With a limit that the whole network fits, `find_patches_within` returns just what `find_patches` does.
+- With a `max_node_loss` that makes no node a barrier, each of the four calls returns just what it does with that left out.
 - `Network.new` and `with_costs` fail for the reasons in the table above and no others, and each failure names one that's true. They always end, and never panic.
 - A search always ends. No index in it is out of range, and no number overflows. It can only panic by failing the check below, or by running out of memory or stack. Its one recursion is two levels deep.
 
@@ -112,12 +139,14 @@ One thing is **checked on every call**: that the patch, grown from the nodes tha
 These are **only tested**:
 - That the patch is good and the bound is close. The proofs would allow a patch that's far too poor, and a bound that's far too high.
 - That a search with no limit on its steps finds the best patch and says so, and how long any search takes. The proof that it ends only shows that the steps run out.
-- That when no gain fits and no node must be included, the first patch is the node that loses least among those that fit.
+- That when no gain fits and no node must be included, the first patch is the node that loses least among those that fit and aren't barriers.
 - That costs make no difference to the patches or their bounds when there's no limit.
 - That repeated edges, loops and the order of the edges make no difference.
 
 The tests compare the first and further patches with three exact methods, with the search stopped at various points: trying every set on up to 12 nodes, Dreyfus and Wagner's method on tangled networks with up to 8 gains in a connected part, and a sweep along grids of up to 168 nodes with over 80 gains. They also try the largest scores allowed. On networks of thousands of nodes, with few steps or with costly hubs, they check that the gap between the score and the bound is under a tenth of all the gains.
 
 Under a limit, they compare with trying every set on up to 12 nodes, including the largest scores and costs, and with the sweep on grids of 60. On maps of 40,000 to 100,000 nodes, they check the score and the bound against set figures.
+
+With barriers, they compare with trying every set on up to 12 nodes and with the sweep on grids of 60, both with and without a limit. They also check the patches of a map of 90,000 cells that a motorway splits.
 
 The proof of the bound follows the search. Each step that changes a problem claims that if some solution beat a given score, one still does, and the ascent claims that none beats its bound. The tolls claim that a set that fits pays no more than the toll on the whole limit. The lemmas are in search/proofs/, search/connected.stet and search/spanning.stet. They rely on the claims that Stet's own libraries make, such as those of its heap and its union-find.
