@@ -280,8 +280,10 @@ fn list_patches(graph: Network, count: Int, options: Options, max_cost: Int?) ->
 
     invariant if patches.size > 0 { is_fit_to_lead(graph, options, patches[0], max_cost) }
     invariant every at in 1..patches.size { is_fit_to_follow(graph, patches[at]) }
-    invariant avoid_barriers(graph, options, patches)
     invariant are_bounded(graph, options, patches, max_cost)
+
+    // A patch has only free nodes, and the one barrier that starts free goes to the first patch.
+    invariant avoid_barriers(graph, options, patches)
 
     if patches.size > 0 and graph.scores[highest] <= 0 { break }
     root = if patches.is_empty() { options.must_include } else { none }
