@@ -119,26 +119,27 @@ Under a limit, nothing is merged at first. Each node is charged a toll for its c
 | 1,000,000 | 4 to 27 s, in 870 MB | 0.1% to 6.5% | 2% to 43% |
 
 ## What's proved, checked and tested
-These are **proved** for every network, every limit and any options, however early the search stopped. With no limit, every set fits. The claims are in bestpatch.stet and network.stet, and their terms in rules.stet.
+These are **proved** for every network, every limit and any options, however early the search stopped. A set *fits* if it costs no more than the limit, and with no limit, every set fits. The claims are in bestpatch.stet and network.stet, and their terms in rules.stet.
 - Every patch is connected by your edges and has no node twice. Its score and its cost are exactly the sums over its nodes.
 - No patch costs more than the limit.
-- No patch has a barrier, except that the first has the node that must be included, whatever it loses.
-- No connected set that fits, and could have been chosen in a patch's place, scores more than its bound. For the first patch, those are the sets that have the node that must be included, and no other barrier. For a further one, they're the sets that avoid the earlier patches and every barrier.
-- A patch is called best exactly when its score meets its bound, and so none of those sets beats it.
+- No patch has a barrier, unless that's the node that must be included. The first patch may then lie on both sides of it.
+- No other choice for a patch scores more than its bound. A choice is a connected set that fits and keeps the rule on barriers. For the first patch, it has the node that must be included, if there is one. For a further patch, it avoids the earlier ones.
+- A patch is called best exactly when its score meets its bound, and so no other choice beats it.
 - No node with a positive score is left touching the first patch, unless adding it would pass the limit.
 - The first patch has the node that must be included. A search fails only if there's no such node, it doesn't fit, or the limit is negative.
-- No node is in two patches. You get fewer patches than you asked for only if every positive node that fits is in one of them, and you get a first one if any node fits that isn't a barrier, or a node must be included.
+- No node is in two patches.
+- You get a first patch if a node must be included, or if some node fits and isn't a barrier. You get fewer patches than you asked for only if every positive node that fits is in one of them.
 - A node that scores 0 is in a patch only if the rest would fall apart without it, it must be included, or it's the whole patch.
 - With a limit that the whole network fits, `find_patches_within` returns just what `find_patches` does.
 - With a `max_node_loss` that makes no node a barrier, each of the four calls returns just what it does with that left out.
 - `Network.new` and `with_costs` fail for the reasons in the table above and no others, and each failure names one that's true. They always end, and never panic.
-- A search always ends. No index in it is out of range, and no number overflows. It can only panic by failing the check below, or by running out of memory or stack. Its one recursion is two levels deep.
+- A search always ends, though with unlimited steps that may take longer than anyone can wait, even on 49 nodes under a limit. It can only panic by failing one of the checks below, or by running out of memory or stack. Its one recursion is two levels deep.
 
-One thing is **checked on every call**: that the patch, grown from the nodes that the search proposes, scores at least as much as the search said. Under a limit, it also checks that taking in the gains beside the patch raises its score. If either didn't, the call would panic, and it's only tested that this never happens. That a further patch scores above 0 rests on this check, and so does the rule on gains that touch a limited patch.
+The search's own work is **checked on every call**: that it proposes some nodes, that their score fits in an Int, and that the patch grown from them scores at least as much as the search said. Under a limit, it also checks that taking in the gains beside the patch raises its score. If a check failed, the call would panic, and it's only tested that this never happens. Two rules rest on these checks: that a further patch scores above 0, and that under a limit, no gain that fits is left touching the first patch.
 
 These are **only tested**:
-- That the patch is good and the bound is close. The proofs would allow a patch that's far too poor, and a bound that's far too high.
-- That a search with no limit on its steps finds the best patch and says so, and how long any search takes. The proof that it ends only shows that the steps run out.
+- That the patch is good and the bound is close. The proofs would allow a patch that's far too poor, and a bound that's far too high. REVIEWS.md has a map with a barrier and a limit, where the patch scores 500 and the best scores 900.
+- That a search with no limit on its steps finds the best patch and says so, and how long any search takes.
 - That when no gain fits and no node must be included, the first patch is the node that loses least among those that fit and aren't barriers.
 - That costs make no difference to the patches or their bounds when there's no limit.
 - That repeated edges, loops and the order of the edges make no difference.
