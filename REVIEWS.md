@@ -35,3 +35,42 @@ These are gaps that README.md or NOTES.md names, and that could hurt a user.
 - **One kind of older program no longer compiles,** though the ticket says that they all do. `Options { must_include, max_steps } = options` is refused with `fields-left`.
 - **A limit between two sizes of patch leaves a wide gap.** On a grid of 300 by 300 with four squares of 100 cells that score 9, and 0 elsewhere, a limit of 150 left 900 under a bound of 1,191. A caller can't tell that from bug 1, where the patch really is poor.
 - **Barriers split a map into many patches, and each costs a whole search.** Listing all 11,169 patches of a noisy map of 90,000 cells, with the option at 0, took 18 s.
+
+## 2027-01-09, a second look, at f73a74d
+I found no wrong score, false bound or panic. I found four more bugs, where the patch is far too poor or the search far too slow. In each, `is_best()` is rightly false with the default steps. The code hasn't changed since the review above, so its bugs are still open.
+
+**What I tried,** through a caller of my own:
+- 200,000 random networks of 16 to 400 nodes, with and without a limit. They mixed barriers, a node to include, zero scores and costs, amounts of any size and few steps. None panicked. With no limit, reversing and repeating the edges changed no patch.
+- 240 maps, road networks, trees and graphs with hubs, of up to 40,000 nodes, many with uneven costs. I set the limit to a known patch's cost, raised it, and included a node of a known patch. No answer was 7% short of the known one.
+- Maps of hills and squares with a node to include and a limit, against walking to a cell and growing greedily from there.
+- Many hubs that share their gains, chains of small maps, knapsacks, free nodes, one huge score among small ones, and limits of up to all but one of a million cells.
+- README.md's three examples, in a new project after `stet add`. They print what it says.
+
+Grids are joined and numbered as above, and every node costs 1.
+
+### Bugs, worst first
+**1. With a limit and a node to include, a far hot spot hides a better one that's near.**
+- Input: a grid of 300 by 300 with two hills, where a distance is rows plus columns. A cell scores the highest of -1, 10 × (10 - its distance from row 180, column 110), and 5 × (50 - its distance from row 230, column 240). Call `find_patch_within(map, 150, Options { must_include: 45150 })`, which includes row 150, column 150.
+- Right answer: at least 4,890. With the second hill left out, a patch of 4,890 comes back in 65 ms and is called best. Adding that hill lowers no score, and changes none in that patch.
+- What it did: it headed for the far hill, and returned 2,055 under a bound of 12,376. Twenty times the steps found 4,890 in 26 s, and with unlimited steps I stopped it after 4 minutes.
+- README.md warns of a wide gap here, but in its example the bound is loose and the patch is within 7% of the best. This patch has 42% of it at most. Of 300 random maps with two hills, four were over 20% short.
+
+**2. Under a limit, ten hubs that share their gains leave a patch of one node.**
+- Input: nodes 0 to 9 score -10,000. Nodes 10 to 20,009 score 1, and each is joined to all of the first ten. The limit is 15,000.
+- Right answer: 4,999, from any one hub and 14,999 gains. With eight hubs it finds that and calls it best. With no limit, it takes a hub and every gain in 0.1 s, even with `max_steps: 0`.
+- What it did: after 0.8 s it returned one node, which scores 1, under a bound of 15,000. Nine or twenty hubs do the same, and so does including node 10. With 300 million steps it finds 4,999.
+- The owner accepted a very poor patch for a million nodes with a costly hub, but this is 20,010 nodes.
+
+**3. A limit that's one short of joining two gains stalls the search, and fills memory.**
+- Input: a grid of 15 by 15, where two opposite corners score 1,000 and every other cell scores -1. The limit is 28.
+- Right answer: 1,000, called best, at once, since joining the corners takes 29 cells. Limits of 27 and 29 are each settled in under 1 ms, and so is 28 if either corner must be included.
+- What it did: it used up the default steps, and left 1,000 under a bound of 1,914. With unlimited steps I stopped it after 90 s, when it held 11.7 GB.
+- A grid of 300 by 300 has the same gap at a limit of 100, if its two gains are in row and column 100, and row and column 150.
+
+**4. With no limit, a chain of easy maps takes minutes to solve.**
+- Input: 30 grids of 12 by 12, numbered one after another, where one edge joins each grid's last cell to the next one's first. Start with x = 1. For each cell in turn, set x to 48271 × x mod 2147483647, and score it x mod 211 - 140. Then set each grid's first and last cells to 1,000. The scores begin 1000, -76, 52, -58.
+- Right answer: 88,728, called best, at once. Each grid alone is solved in under 1 ms, each of those patches has both corners, and they add up to that.
+- What it did: the default steps left 88,707 under a bound of 88,902. Unlimited steps took 232 s, where the first 10 grids take 64 ms and the first 20 take 3 s. I stopped 40 grids after 40 s.
+
+### For the owner to decide
+- **A million nodes under a limit can need over twice the memory in README.md's table,** which gives 870 MB for the benchmark's networks. A grid of 1,000 by 1,000 where every cell scores 1 took 2.0 GB at a limit of 1,000, with the default steps. A row of a million nodes with random gains and costs took 2.4 GB.
