@@ -1,8 +1,7 @@
 # Notes
 
 ## Open questions about the spec
-- **What if the node that must be included is a barrier?** The ticket doesn't say. Rule 6 puts that node in the first patch, no value may be refused, and it's the caller who adds it, not the search. So it's in the first patch, even if every node is a barrier. The patch may grow from it on any side, and so may join what lies on both sides of it, but has no other barrier.
-- **May `Options` gain a field?** We say yes, as for `Patch`, since the ticket puts `max_node_loss` beside the other two options. But it also says that today's programs still compile, and one kind doesn't: a pattern that lists every field, as in `Options { must_include, max_steps } = options`, now needs `..`. Stet has no way to add a field that spares it. The alternative is a last argument on each of the four calls.
+None.
 
 ## Rules that must always hold
 1. Every patch is connected.
@@ -39,3 +38,5 @@
 - Scores are whole numbers, and callers scale fractions.
 - The limit on cost is an argument of `find_patch_within` and `find_patches_within`, and not a field of `Options`, so that the calls with no limit keep the failures that they had.
 - `Patch` has a `cost` field, though an older pattern that lists every field needs `..` for it.
+- A barrier that must be included is in the first patch, which may spread from it on any side.
+- `Options` may gain a field, though an older pattern that lists every field needs `..` for it.
