@@ -36,18 +36,26 @@ pub data Pick { nodes: List<Int>, score: Total, cost: Total }
 // Wide enough for a sum over any list.
 pub type Total = i128 where -(1 << 120) <= it <= 1 << 120
 
-// The problem of finding a patch that fits among the nodes that aren't taken.
-internal fn Capped.of(network: Network, is_taken: [Bool], root: Int?, max_cost: Int) -> Capped {
+// The problem of finding a patch that fits among the nodes that aren't taken, for each connected
+// part of them that may beat the floor. The richest is first.
+internal fn Capped.parts_of(
+  network: Network,
+  is_taken: [Bool],
+  root: Int?,
+  max_cost: Int,
+  floor: Int,
+) -> List<Capped> {
   proved require is_taken.size == network.scores.size, max_cost >= 0
   proved require if root is some(node) {
     0 <= node < is_taken.size and network.costs[node] <= max_cost
   }
 
-  claim are_below(result.names, network.scores.size)
-  claim every floor: Int {
-    if has_rival_within(network, is_taken, root, max_cost, floor)
-        and (floor >= 0 or root is not none) {
-      result.beats(floor)
+  claim every part in result { are_below(part.names, network.scores.size) }
+  claim every higher: Int {
+    if has_rival_within(network, is_taken, root, max_cost, higher)
+        and higher >= floor
+        and (higher >= 0 or root is not none) {
+      any part in result { part.beats(higher) }
     }
   }
 
@@ -56,10 +64,15 @@ internal fn Capped.of(network: Network, is_taken: [Bool], root: Int?, max_cost: 
 
   var costs = copy network.costs, room = max_cost
   if root is some(node) { room -= replace(edit costs[node], 0) }
-  problem = Problem.of(network, is_taken, root)
-  capped = traced(problem, costs, List.filled_by(costs.size, node => node), room)
   proof rivals_fit(network, is_taken, root, max_cost, costs, room)
-  capped
+  var problems = Problem.of(network, is_taken, root).parts_above(floor)
+  problems.sort_by_int(problem => -problem.ceiling())
+
+  names = List.filled_by(costs.size, node => node)
+  var parts = List<Capped>()
+  for problem in take problems { parts.push(traced(problem, costs, names, room)) }
+
+  parts
 }
 
 // The solutions that have only these nodes. Every required node has to be one of them.

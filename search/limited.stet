@@ -68,11 +68,13 @@ pub fn propose(
   best = Solution { nodes: [start], score: start_score }
   var state = Search { node_count: is_taken.size, best, budget: Budget.new(max_steps) }
   root: Int? = if is_start_required { start } else { none }
-  whole = Capped.of(network, is_taken, root, max_cost)
-  state.start(whole)
-  if state.open.peek()?.price is some(price) {
-    state.survey(whole, price)
-    state.polish(whole)
+
+  // Each part is searched at its own price, since one that suits a rich part may hide a hot spot in
+  // another.
+  for part in Capped.parts_of(network, is_taken, root, max_cost, start_score) {
+    price = state.start(part) else continue
+    state.survey(part, price)
+    state.polish(part)
   }
 
   state.run()
@@ -88,17 +90,20 @@ pub fn propose(
   Proposal { nodes: state.best.nodes, score: state.best.score, upper_bound }
 }
 
-fn Search.start(edit self, take capped: Capped) {
+fn Search.start(edit self, take capped: Capped) -> ignorable F64? {
   proved require @is_in_range(), are_below(capped.names, @node_count)
   claim @is_in_range(), @is_after(old self)
   claim every floor: Int {
-    if floor >= @best.score and (old capped).beats(floor) { @is_open(floor) }
+    if floor >= @best.score and ((old capped).beats(floor) or (old self).is_open(floor)) {
+      @is_open(floor)
+    }
   }
 
   claim never panics except [wrong_proposal, "deep recursion"]
   claim terminates
 
   proof ceiling_holds(capped)
+  if capped.problem.ceiling() <= @best.score { return none }
   @explore(Branch { upper_bound: capped.problem.ceiling(), price: first_price(capped), capped })
 }
 
@@ -160,8 +165,8 @@ fn Search.run(edit self) {
 
 fn is_higher(a: Branch, b: Branch) -> Bool { a.upper_bound > b.upper_bound }
 
-// Bounds a branch, and splits it if it may still beat the best so far.
-fn Search.explore(edit self, branch: Branch) {
+// Bounds a branch. If it may still beat the best so far, this splits it and returns its price.
+fn Search.explore(edit self, branch: Branch) -> ignorable F64? {
   proved require @is_in_range(), are_below(branch.capped.names, @node_count)
   claim @is_in_range(), @is_after(old self)
   claim @budget.left() < (old @budget).left() or @budget.left() == 0
@@ -175,7 +180,7 @@ fn Search.explore(edit self, branch: Branch) {
   claim terminates
 
   @budget.spend(4 * branch.capped.problem.size())
-  capped = branch.capped.within_reach() else return
+  capped = try branch.capped.within_reach()
   proof ceiling_holds(capped)
   var narrower = Branch {
     ..branch,
@@ -184,7 +189,7 @@ fn Search.explore(edit self, branch: Branch) {
   }
 
   haggle = @tighten(edit narrower)
-  if narrower.upper_bound <= @best.score { return }
+  if narrower.upper_bound <= @best.score { return none }
   if haggle.needs_more_effort(@best.score) {
     narrower.effort = max(narrower.effort.saturating_mul(5), 100)
     @add(narrower)
@@ -193,7 +198,10 @@ fn Search.explore(edit self, branch: Branch) {
   } else {
     // Every node is required and within reach, so together they're the one solution.
     @best = Solution { nodes: narrower.capped.names, score: narrower.capped.problem.ceiling() }
+    return none
   }
+
+  haggle.best_price
 }
 
 // Lowers a branch's bound by trying one price after another, and offers what those pick.

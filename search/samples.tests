@@ -16,7 +16,7 @@ pub fn capped_of(
   root: Int? = none,
 ) -> Capped {
   network = Network.new(scores, edges).with_costs(costs)
-  Capped.of(network, List.filled(scores.size, false), root, max_cost)
+  Capped.parts_of(network, List.filled(scores.size, false), root, max_cost, Int.min_value())[0]
 }
 
 // The edges of a ring of nodes.
