@@ -24,3 +24,27 @@ test "a rich cell beyond a barrier, or on an island, doesn't hide the best hot s
   expect patch.score == 900
   expect patch.nodes == List.filled_by(100, cell => cell / 10 * 300 + 290 + cell % 10)
 }
+
+// The patch has to start between a small hill that's near, and perhaps a large one that's far.
+fn walk_to_hills(max_cost: Int, has_far_hill: Bool = true) -> Patch {
+  scores = List.filled_by(300 * 300, node => {
+    (row, column) = (node / 300, node % 300)
+    near = 10 * (10 - (row - 180).abs() - (column - 110).abs())
+    far = 5 * (50 - (row - 230).abs() - (column - 240).abs())
+    max(max(near, -1), if has_far_hill { far } else { -1 })
+  })
+
+  map = Network.new(scores, grid_edges(300))
+  patch_within(map, max_cost, Options { must_include: 150 * 300 + 150 })
+}
+
+test "a far hot spot doesn't hide a better one that's near the node to include" {
+  set_time_limit(120s)
+  expect walk_to_hills(150, has_far_hill: each(false, true)).score == 4890
+}
+
+test "the far hot spot is taken when it's worth the walk" {
+  set_time_limit(120s)
+  (max_cost, least) = each((200, 13_095), (300, 34_885))
+  expect walk_to_hills(max_cost).score >= least
+}
