@@ -52,3 +52,30 @@ test "a network in parts gets about as good a patch as any of its parts gets alo
     expect patch.score >= patch_within(part, 16, first_round).score * 9 / 10
   }
 }
+
+// The scores of a map of 40 by 40 with one hot spot, this far from the first cell.
+fn hot_spot(edit rng: random.Rng, distance: Int, radius: Int, slope: Int) -> List<Int> {
+  row = rng.between(max(distance - 39, 0), min(distance, 39))
+  is_flat = rng.chance(0.3)
+  List.filled_by(40 * 40, node => {
+    height = radius - (node / 40 - row).abs() - (node % 40 - (distance - row)).abs()
+    if height <= 0 { -1 } else if is_flat { slope * radius / 2 } else { slope * height }
+  })
+}
+
+test "more hot spots never leave a much poorer patch, with a node to include" (seed: u32) {
+  var rng = random.new(seed)
+  max_cost = rng.between(30, 45)
+  var spots: List<List<Int>> = [hot_spot(edit rng, max_cost + rng.between(3, 10), 14, 50)]
+  for _ in 0..1 + rng.below(2) {
+    spots.push(hot_spot(edit rng, rng.between(10, 20), rng.between(3, 5), rng.between(50, 100)))
+  }
+
+  options = Options { ..first_round, must_include: 0 }
+  highest = List.filled_by(40 * 40, node => spots.map(spot => spot[node]).max() else -1)
+  patch = patch_within(Network.new(highest, grid_edges(40)), max_cost, options)
+  for spot in spots {
+    alone = patch_within(Network.new(spot, grid_edges(40)), max_cost, options)
+    expect patch.score >= alone.score * 9 / 10
+  }
+}
