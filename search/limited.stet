@@ -8,6 +8,7 @@ import ./budget { Budget }
 import ./capped { Capped, Pick, ceiling_holds }
 import ./knapsack { best_fit }
 import ./prices { Haggle, first_price }
+import ./scout { scout }
 import ./search { Proposal, is_highest, wrong_proposal }
 import ./trees { Solution, are_below }
 
@@ -74,7 +75,6 @@ pub fn propose(
   for part in Capped.parts_of(network, is_taken, root, max_cost, start_score) {
     price = state.start(part) else continue
     state.survey(part, price)
-    state.polish(part)
   }
 
   state.run()
@@ -108,28 +108,42 @@ fn Search.start(edit self, take capped: Capped) -> ignorable F64? {
 }
 
 // A price picks the gains that pay best in the long run, which may be too far off for the limit. So
-// this looks through a tree that reaches every gain.
-fn Search.survey(edit self, whole: Capped, price: F64) {
-  proved require @is_in_range(), are_below(whole.names, @node_count)
+// this looks for patches in other ways, starting with a tree that reaches every gain.
+fn Search.survey(edit self, part: Capped, price: F64) {
+  proved require @is_in_range(), are_below(part.names, @node_count)
   claim @is_in_range(), @is_after(old self), identical(@open, old @open)
-  claim never panics except [wrong_proposal]
+  claim never panics except [wrong_proposal, "deep recursion"]
   claim terminates
 
-  capped = whole.within_reach() else return
-  @offer_best_fit(capped, prices.join_every_gain(capped, price, edit @budget), price)
+  near = part.within_reach() else return
+  @offer_best_fit(near, prices.join_every_gain(near, price, edit @budget), price)
+  @polish(part, @best.nodes)
+
+  // The best so far may have spent so much on its walk that poorer gains, if nearer, would beat it.
+  par = prices.par_price(near, @best.score)
+  if par < price {
+    joined = @offer_best_fit(near, prices.join_every_gain(near, par, edit @budget), par)
+    @polish(part, joined)
+  }
+
+  // A tree's way to one hot spot may wind through the others, so this goes straight to each.
+  scouted = scout(near, price, @best.score, edit @budget)
+  @offer(near, near.pick(scouted))
+  fitted = @offer_best_fit(near, scouted, price)
+  @polish(part, fitted)
 }
 
-// A short search of the best patch's surroundings finds the price that suits them, and can afford
-// many more branches than one of the whole network.
-fn Search.polish(edit self, whole: Capped) {
-  proved require @is_in_range(), are_below(whole.names, @node_count)
+// A short search of a patch's surroundings finds the price that suits them, and can afford many
+// more branches than one of the whole part. The patch is in the caller's numbers.
+fn Search.polish(edit self, part: Capped, take patch: List<Int>) {
+  proved require @is_in_range(), are_below(part.names, @node_count)
   claim @is_in_range(), @is_after(old self), identical(@open, old @open)
   claim never panics except [wrong_proposal, "deep recursion"]
   claim terminates
 
   for _ in 0..max_polishes {
-    if @budget.is_spent() { return }
-    core = whole.around(@best.nodes, edit @budget) else return
+    if patch.is_empty() or @budget.is_spent() { return }
+    core = part.around(patch, edit @budget) else return
     steps = @budget.allow(polish_effort, core.problem.size(), share: 4)
     var local = Search { node_count: @node_count, best: @best, budget: Budget.new(steps) }
     local.start(core)
@@ -137,6 +151,7 @@ fn Search.polish(edit self, whole: Capped) {
     @budget.spend(local.budget.spent)
     if local.best.score <= @best.score { return }
     @best = local.best
+    patch = @best.nodes
   }
 }
 
@@ -268,7 +283,13 @@ fn Search.add(edit self, take branch: Branch) {
   @open.push(branch, is_higher)
 }
 
-fn Search.offer_best_fit(edit self, capped: Capped, nodes: [Int], price: F64) {
+// Returns what it offered, in the caller's numbers.
+fn Search.offer_best_fit(
+  edit self,
+  capped: Capped,
+  nodes: [Int],
+  price: F64,
+) -> ignorable List<Int> {
   proved require @is_in_range(), are_below(capped.names, @node_count)
   proved require are_below(nodes, capped.costs.size)
   claim @is_in_range(), @is_after(old self), identical(@open, old @open)
@@ -277,6 +298,7 @@ fn Search.offer_best_fit(edit self, capped: Capped, nodes: [Int], price: F64) {
 
   fitted = best_fit(capped, nodes, price, edit @budget)
   @offer(capped, capped.pick(fitted))
+  fitted.map(node => capped.names[node])
 }
 
 fn Search.offer(edit self, capped: Capped, pick: Pick) {

@@ -91,6 +91,15 @@ pub fn first_price(capped: Capped) -> F64 {
   0.0
 }
 
+// A set that fits can only beat this score if it has a node that gains at this price.
+pub fn par_price(capped: Capped, score: Int) -> F64 {
+  claim never panics
+  claim terminates
+
+  required = capped.problem.nodes.sum(node => if node.is_required { F64(node.score) } else { 0.0 })
+  (F64(score) - required) / F64(max(capped.room, 1))
+}
+
 pub type Haggle {
   // The one to try next.
   pub readonly price: F64,

@@ -30,3 +30,8 @@ test "the first price is that of the first gain that wouldn't fit, best value fi
   expect first_price(capped_of([6, 8, 3, -4], ring(4), [3, 2, 3, 1], max_cost: 4)) == 2.0
   expect first_price(capped_of([6, 8, 3, -4], ring(4), [3, 2, 3, 1], max_cost: 8)) == 0.0
 }
+
+test "the par price spreads a score over the room that the required node leaves" {
+  expect par_price(capped_of([6, 8, 3, -4], ring(4), [3, 2, 3, 1], max_cost: 4), 10) == 2.5
+  expect par_price(capped_of([6, 8, 3, -4], ring(4), [3, 2, 3, 1], 5, root: 3), 10) == 3.5
+}

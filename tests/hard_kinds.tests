@@ -79,3 +79,36 @@ test "more hot spots never leave a much poorer patch, with a node to include" (s
     expect patch.score >= alone.score * 9 / 10
   }
 }
+
+// A tree that joined all the small gains would take a long way round to the hill.
+test "small gains here and there don't keep a patch from a hill that it can just reach" (
+  seed: u32,
+) {
+  var rng = random.new(seed)
+  hill = hot_spot(edit rng, distance: 36, radius: 4, slope: 200)
+  far = hot_spot(edit rng, distance: 62, radius: 14, slope: 200)
+  scores = List.filled_by(40 * 40, node => {
+    max(max(hill[node], far[node]), if rng.chance(0.01) { 300 } else { -1 })
+  })
+
+  options = Options { ..first_round, must_include: 0 }
+  patch = patch_within(Network.new(scores, grid_edges(40)), 52, options)
+  alone = patch_within(Network.new(hill, grid_edges(40)), 52, options)
+  expect patch.score >= alone.score * 9 / 10
+}
+
+test "a far hill doesn't hide a near hot spot whose gains don't touch" (seed: u32) {
+  var rng = random.new(seed)
+  far = hot_spot(edit rng, distance: 62, radius: 20, slope: 50)
+  (top, left) = (rng.between(2, 6), rng.between(2, 6))
+  near = List.filled_by(40 * 40, node => match (node / 40 - top, node % 40 - left) {
+    (0 | 2 | 4 | 6, 0 | 2 | 4 | 6) => rng.between(150, 250)
+    else => -rng.between(1, 5)
+  })
+
+  options = Options { ..first_round, must_include: 0 }
+  both = List.filled_by(40 * 40, node => if far[node] > 0 { far[node] } else { near[node] })
+  patch = patch_within(Network.new(both, grid_edges(40)), 50, options)
+  alone = patch_within(Network.new(near, grid_edges(40)), 50, options)
+  expect patch.score >= alone.score * 9 / 10
+}
