@@ -48,3 +48,29 @@ test "the far hot spot is taken when it's worth the walk" {
   (max_cost, least) = each((200, 13_095), (300, 34_885))
   expect walk_to_hills(max_cost).score >= least
 }
+
+// Each hub is joined to each of 20,000 gains, which come after the hubs.
+fn shared_gains(hub_count: Size) -> Network {
+  edges = List.filled_by(hub_count * 20_000, at => (at % hub_count, hub_count + at / hub_count))
+  Network.new(List.filled(hub_count, -10_000) + List.filled(20_000, 1), edges)
+}
+
+test "hubs that share their gains leave a patch of one hub and all the gains that fit" {
+  set_time_limit(120s)
+  (hub_count, has_root) = each((10, false), (10, true), (8, false), (9, false), (20, false))
+  options = Options { must_include: if has_root { 10 } else { none } }
+  patch = patch_within(shared_gains(hub_count), 15_000, options)
+  expect patch.score == 4999 and patch.nodes.size == 15_000
+}
+
+test "they still do if a small loss joins each gain to the next" {
+  set_time_limit(120s)
+  hubs = shared_gains(12)
+  var scores = copy hubs.scores, edges = copy hubs.edges
+  for gain in 13..hubs.scores.size {
+    edges.extend([(gain - 1, scores.size), (gain, scores.size)])
+    scores.push(-2)
+  }
+
+  expect patch_within(Network.new(scores, edges), 15_000).score == 4999
+}
