@@ -112,3 +112,30 @@ test "a far hill doesn't hide a near hot spot whose gains don't touch" (seed: u3
   alone = patch_within(Network.new(near, grid_edges(40)), 50, options)
   expect patch.score >= alone.score * 9 / 10
 }
+
+test "however many hubs share the gains, a patch is about as good as any one hub's" (seed: u32) {
+  var rng = random.new(seed)
+  (hub_count, max_cost, richest) = (rng.between(2, 20), rng.between(60, 250), rng.between(1, 9))
+  var scores = List.filled_by(300, _ => rng.between(1, richest)), edges = List<(Int, Int)>()
+  if rng.chance(0.7) {
+    for gain in 1..300 {
+      edges.extend([(gain - 1, scores.size), (gain, scores.size)])
+      scores.push(-rng.between(richest, 3 * richest))
+    }
+  }
+
+  // Each hub loses a part of what its richest gains bring.
+  var known = 0
+  for _ in 0..hub_count {
+    share = rng.between(3, 10)
+    gains = List.filled_by(300, gain => gain).filter(gain => gain == 0 or rng.below(10) < share)
+    worth = gains[1..].map(gain => scores[gain]).sorted().last_items(max_cost - 2).sum()
+    loss = worth * rng.between(40, 80) / 100
+    edges.extend(gains.map(gain => (gain, scores.size)))
+    scores.push(-loss)
+    known = max(known, scores[0] + worth - loss)
+  }
+
+  options = Options { ..first_round, must_include: if rng.chance(0.5) { 0 } else { none } }
+  expect patch_within(Network.new(scores, edges), max_cost, options).score >= known * 9 / 10
+}
