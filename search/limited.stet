@@ -6,6 +6,7 @@
 import ../network { Network, has_rival_within }
 import ./budget { Budget }
 import ./capped { Capped, Pick, ceiling_holds }
+import ./greedy { filled }
 import ./knapsack { best_fit }
 import ./prices { Haggle, first_price }
 import ./scout { scout }
@@ -250,7 +251,13 @@ fn Search.tighten(edit self, edit branch: Branch) -> Haggle {
   branch.price = haggle.best_price
   if branch.upper_bound <= @best.score { return haggle }
   if haggle.over is some(pick) { @offer_best_fit(branch.capped, pick.nodes, branch.price) }
-  if haggle.under is some(pick) { @offer_best_fit(branch.capped, pick.nodes, branch.price) }
+  if haggle.under is some(pick) {
+    @offer_best_fit(branch.capped, pick.nodes, branch.price)
+
+    // The best fit is rough where thousands of gains hang from one hub.
+    @offer(branch.capped, branch.capped.pick(filled(branch.capped, pick.nodes, edit @budget)))
+  }
+
   haggle
 }
 

@@ -7,6 +7,7 @@ import ./budget { Budget }
 import ./capped { Capped }
 import ./choices { root_of }
 import ./frontier { Frontier }
+import ./greedy { Growth, gains_beside, grow, richness }
 import ./tolls { Tolls }
 import ./trees { are_below }
 
@@ -15,8 +16,6 @@ const max_effort = 8
 
 // The way to a node from the required one. If none is required, it's that node alone.
 data Route { previous: Int?, score: F64, cost: F64 }
-
-data Trial { nodes: List<Int>, score: F64 }
 
 // Returns the best set that it finds that fits, or no nodes if no place seems able to beat the
 // floor. At most one node may be required.
@@ -28,7 +27,13 @@ internal fn scout(capped: Capped, price: F64, floor: Int, edit budget: Budget) -
   routes = routes_of(capped, price)
   budget.spend(capped.problem.size())
 
-  var best = Trial { nodes: [], score: -F64.infinity() }
+  var best = Growth { nodes: [], score: -F64.infinity() }
+  if best_hub(capped, routes) is some(hub) {
+    // Its marks are kept apart, since its route may cross a hot spot that deserves its own trial.
+    var met_by_hub = List<Int?>.filled(routes.size, none)
+    best = grow(capped, nodes_to(hub, routes), hub, edit met_by_hub, edit budget) else best
+  }
+
   var met_by = List<Int?>.filled(routes.size, none)
   max_spent = budget.spent.saturating_add(max_effort * capped.problem.size())
   for (promise, place) in places_of(capped, routes, floor) {
@@ -36,7 +41,7 @@ internal fn scout(capped: Capped, price: F64, floor: Int, edit budget: Budget) -
 
     // A trial that came this near has had its chance of what's here.
     if met_by[place] is not none { continue }
-    trial = try_place(capped, routes, place, edit met_by, edit budget) else continue
+    trial = grow(capped, nodes_to(place, routes), place, edit met_by, edit budget) else continue
     if trial.score > best.score { best = trial }
   }
 
@@ -82,6 +87,40 @@ fn alone(capped: Capped, node: Int) -> Route {
   }
 }
 
+fn nodes_to(place: Int, routes: [Route?]) -> List<Int> {
+  proved require are_routes(routes, routes.size), 0 <= place < routes.size
+  claim are_below(result, routes.size)
+  claim never panics
+  claim terminates
+
+  var nodes: List<Int> = [place], at = place
+  while nodes.size < routes.size and routes[at]?.previous is some(previous) {
+    nodes.push(previous)
+    at = previous
+  }
+
+  nodes
+}
+
+// The loss that scores most with its route and the gains beside it. Many small gains may pay for a
+// hub, though none of them would lead there.
+fn best_hub(capped: Capped, routes: [Route?]) -> Int? {
+  proved require routes.size == capped.costs.size
+  claim if result is some(node) { 0 <= node < routes.size }
+  claim never panics
+  claim terminates
+
+  var hub: Int? = none, best_score = -F64.infinity()
+  for node, found in routes {
+    route = found else continue
+    if capped.problem.nodes[node].score > 0 or route.cost > F64(capped.room) { continue }
+    (gain, _) = gains_beside(capped, node, F64(capped.room) - route.cost, _ => true)
+    if route.score + gain > best_score { (hub, best_score) = (node, route.score + gain) }
+  }
+
+  hub
+}
+
 // The places that promise more than the floor, best first. A place's promise is what it would score
 // if all around it were as rich.
 fn places_of(capped: Capped, routes: [Route?], floor: Int) -> List<(F64, Int)> {
@@ -101,67 +140,6 @@ fn places_of(capped: Capped, routes: [Route?], floor: Int) -> List<(F64, Int)> {
   places.sort_by(((promise, _)) => -promise)
   places
 }
-
-// The score for each unit of cost. A node that's free counts as very cheap.
-fn richness(capped: Capped, node: Int) -> F64 {
-  F64(capped.problem.nodes[node].score) / max(F64(capped.costs[node]), 0.001)
-}
-
-// Takes the route to a place, if that fits, and then the richest neighbor that fits until none
-// does. It keeps the nodes up to where the score was highest, and marks all that it met.
-fn try_place(
-  capped: Capped,
-  routes: [Route?],
-  place: Int,
-  edit met_by: [Int?],
-  edit budget: Budget,
-) -> Trial? {
-  proved require are_routes(routes, capped.costs.size), 0 <= place < met_by.size == routes.size
-  claim if result is some(trial) { are_below(trial.nodes, routes.size) }
-  claim budget.is_after(old budget)
-  claim never panics
-  claim terminates
-
-  var nodes = List<Int>(), room = capped.room, score = 0.0, next: Int? = place
-  while next is some(node) and met_by[node] != place {
-    decreases met_by.count(by => by != place)
-
-    if capped.costs[node] > room { return none }
-    met_by[node] = place
-    nodes.push(node)
-    room -= capped.costs[node]
-    score += F64(capped.problem.nodes[node].score)
-    next = routes[node]?.previous
-  }
-
-  var border = Heap<(F64, Int)>(), scanned = 0, best_score = score, best_size = nodes.size
-  loop {
-    decreases (met_by.count(by => by != place) + border.size, nodes.size - scanned)
-
-    if nodes.get(scanned) is some(node) {
-      neighbors = capped.problem.links.successors(node)
-      budget.spend(1 + neighbors.size)
-      for other in neighbors {
-        if met_by[other] != place { border.push((richness(capped, other), other), is_richer) }
-        met_by[other] = place
-      }
-
-      scanned += 1
-    } else {
-      (_, node) = border.pop(is_richer) else break
-      if capped.costs[node] > room { continue }
-      nodes.push(node)
-      room -= capped.costs[node]
-      score += F64(capped.problem.nodes[node].score)
-      if score > best_score { (best_score, best_size) = (score, nodes.size) }
-    }
-  }
-
-  nodes.truncate(best_size)
-  Trial { nodes, score: best_score }
-}
-
-fn is_richer(a: (F64, Int), b: (F64, Int)) -> Bool { a.0 > b.0 }
 
 spec fn are_routes(routes: [Route?], count: Int) -> Bool {
   routes.size == count and every route in routes {

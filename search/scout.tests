@@ -27,3 +27,9 @@ test "a route that passes the limit by less than a float can tell isn't taken" {
   large = 1 << 60
   expect scouted([0, -1, 9, -5], [0, large, 1, large], large, root: 0, floor: -9) == [0]
 }
+
+test "a hub is judged by the richest of its gains that fit" {
+  edges = [(0, 2), (0, 3), (0, 4), (0, 5), (0, 6), (1, 4), (1, 5), (1, 6)]
+  capped = capped_of([-9, -1, 9, 9, 3, 3, 3], edges, List.filled(7, 1), max_cost: 3)
+  expect best_hub(capped, routes_of(capped, 1.0)) == 0
+}
