@@ -1,8 +1,9 @@
 // The owner's cases of networks that can mislead or stall a search. Unless one says otherwise, it
 // has the default steps.
 
-import bestpatch { Network, Options, Patch, find_patch_within }
+import bestpatch { Network, Options, Patch, find_patch, find_patch_within }
 import ../bench/networks { grid_edges }
+import ./large { with_hub }
 
 pub fn patch_within(network: Network, max_cost: Int, options: Options = Options {}) -> Patch {
   find_patch_within(network, max_cost, options) else panic("some node fits")
@@ -73,4 +74,29 @@ test "they still do if a small loss joins each gain to the next" {
   }
 
   expect patch_within(Network.new(scores, edges), 15_000).score == 4999
+}
+
+fn faint_map_with_ruinous_hub(side: Size) -> Network {
+  var x = 1, scores = List<Int>()
+  for _ in 0..side * side {
+    x = 48271 * x % 2147483647
+    scores.push(x % 371 - 300)
+  }
+
+  expect scores[..4] == [-259, 36, -22, -275]
+  with_hub(Network.new(scores, grid_edges(side)), loss: 1_000_000_000, stride: 10)
+}
+
+test "a hub that's never worth taking doesn't ruin a map's patch" {
+  options = Options { max_steps: 20_000_000 }
+  patch = find_patch(faint_map_with_ruinous_hub(300), options) else panic("there are nodes")
+  expect patch.score >= 13_500 and patch.upper_bound <= 18_000
+}
+
+test "nor that of a map of a million cells" {
+  set_time_limit(120s)
+  map = faint_map_with_ruinous_hub(1000)
+  expect map.scores.sum(score => max(score, 0)) == 6_700_554
+  patch = find_patch(map) else panic("there are nodes")
+  expect patch.score >= 150_000 and patch.upper_bound <= 210_000
 }
