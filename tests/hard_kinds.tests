@@ -1,10 +1,11 @@
 // Draws networks of the kinds in hard_cases.tests. Each patch is compared with one that's known to
 // be there, or with the patch of an easier network that lies inside the hard one.
 
-import bestpatch { Network, Options }
+import bestpatch { Network, Options, find_patches_within }
 import random
-import ../bench/networks { grid_edges }
+import ../bench/networks { Kind, grid_edges, make }
 import ./hard_cases { patch_within }
+import ./large { with_hub }
 
 // A small map can be searched in full, so only the first round shows what a large one would get.
 const first_round = Options { max_steps: 0 }
@@ -138,4 +139,24 @@ test "however many hubs share the gains, a patch is about as good as any one hub
 
   options = Options { ..first_round, must_include: if rng.chance(0.5) { 0 } else { none } }
   expect patch_within(Network.new(scores, edges), max_cost, options).score >= known * 9 / 10
+}
+
+test "nodes that lose more than all the gains together change no patch or bound" (
+  seed: u32,
+  kind: Kind,
+) {
+  var rng = random.new(seed)
+  plain = make(kind, 900, seed)
+  gains = plain.scores.sum(score => max(score, 0))
+  var network = plain
+  for _ in 0..1 + rng.below(3) {
+    loss = gains + if rng.chance(0.5) { 1 } else { rng.between(1, 1 << 60) }
+    network = with_hub(network, loss, stride: 1 + rng.below(10))
+  }
+
+  must_include = if rng.chance(0.5) { some(rng.below(900)) } else { none }
+  options = Options { must_include, max_steps: rng.below(300_000) }
+  max_cost = if rng.chance(0.5) { rng.between(1, 200) } else { Int.max_value() }
+  expect find_patches_within(network, 2, max_cost, options)
+    == find_patches_within(plain, 2, max_cost, options)
 }
