@@ -9,6 +9,7 @@ import ./capped { Capped, Pick, ceiling_holds }
 import ./greedy { filled }
 import ./knapsack { best_fit }
 import ./prices { Haggle, first_price }
+import ./ruin { taken_or_ruinous }
 import ./scout { scout }
 import ./search { Proposal, is_highest, wrong_proposal }
 import ./trees { Solution, are_below }
@@ -70,10 +71,11 @@ pub fn propose(
   best = Solution { nodes: [start], score: start_score }
   var state = Search { node_count: is_taken.size, best, budget: Budget.new(max_steps) }
   root: Int? = if is_start_required { start } else { none }
+  is_out = taken_or_ruinous(network, is_taken, start)
 
   // Each part is searched at its own price, since one that suits a rich part may hide a hot spot in
   // another.
-  for part in Capped.parts_of(network, is_taken, root, max_cost, start_score) {
+  for part in Capped.parts_of(network, is_out, root, max_cost, start_score) {
     price = state.start(part) else continue
     state.survey(part, price)
   }

@@ -14,6 +14,7 @@ import ./choices { hub_of, is_much_narrower, lengths_of, pivot_of, root_of }
 import ./links { targets_are_nodes }
 import ./narrow { narrowed }
 import ./problem { Problem, are_alike, are_bundled }
+import ./ruin { taken_or_ruinous }
 import ./simplify { simplify }
 import ./trees { Solution, are_below, grow_solution }
 
@@ -77,7 +78,7 @@ pub fn propose(
   }
 
   root: Int? = if is_start_required { start } else { none }
-  search.run(Problem.of(network, is_taken, root))
+  search.run(Problem.of(network, taken_or_ruinous(network, is_taken, start), root))
 
   Solution { nodes, score } = trimmed(network, search.best.nodes, root)
   Proposal { nodes, score: max(score, search.best.score), upper_bound: search.upper_bound() }
