@@ -100,3 +100,40 @@ test "nor that of a map of a million cells" {
   patch = find_patch(map) else panic("there are nodes")
   expect patch.score >= 150_000 and patch.upper_bound <= 210_000
 }
+
+// The score and cost of the patch, which has to be called best.
+fn best_within(network: Network, max_cost: Int) -> (Int, Int) {
+  patch = patch_within(network, max_cost)
+  expect patch.is_best()
+  (patch.score, patch.cost)
+}
+
+test "a limit between two multiples of a map's one price gives the patch of the lower one" {
+  set_time_limit(120s)
+  scores = List.filled_by(300 * 300, node => match (node / 300, node % 300) {
+    (_, 100) => -50
+    (50..=59, 20..=29) => 9
+    (50..=59, 140..=149) => 7
+    (50..=59, 260..=269) => 5
+    (50, _) => 1
+    else => -3
+  })
+
+  map = Network.new(scores, grid_edges(300)).with_costs(scores.map(_ => 100))
+  for max_cost in [5050, 5099] {
+    expect patch_within(map, max_cost) == patch_within(map, 5000)
+  }
+
+  expect best_within(map, 5000) == (450, 5000) and best_within(map, 5100) == (459, 5100)
+}
+
+test "such a limit doesn't stall the search of a plateau, with one price or two" {
+  set_time_limit(120s)
+  even = Network.new(List.filled(49, 10), grid_edges(7)).with_costs(List.filled(49, 3))
+  for max_cost in [48, 49, 50] { expect best_within(even, max_cost) == (160, 48) }
+  expect best_within(even, 51) == (170, 51)
+
+  scores = List.filled_by(49, cell => if cell % 2 == 0 { 20 } else { 10 })
+  mixed = Network.new(scores, grid_edges(7)).with_costs(scores.map(score => 10 * score))
+  for max_cost in [2400, 2499] { expect best_within(mixed, max_cost) == (240, 2400) }
+}
