@@ -233,6 +233,27 @@ pub proof fn no_barrier_no_change(graph: Network, count: Int, max_cost: Int, opt
   }
 }
 
+// If every cost is a multiple of some amount, rounding the limit down to a multiple of that amount
+// changes no patch or bound.
+pub proof fn rounded_limit_no_change(
+  graph: Network,
+  count: Int,
+  max_cost: Int,
+  options: Options,
+  amount: Int,
+) {
+  require amount > 0, max_cost >= 0, every cost in graph.costs { cost % amount == 0 }
+
+  spec rounded = max_cost - max_cost % amount
+  claim if find_patch_within(graph, max_cost, options) returns first {
+    find_patch_within(graph, rounded, options) == first
+  }
+
+  claim if find_patches_within(graph, count, max_cost, options) returns patches {
+    find_patches_within(graph, count, rounded, options) == patches
+  }
+}
+
 // A `max_node_loss` that makes no node a barrier is dropped, so the search is the very same one.
 fn in_effect(graph: Network, options: Options) -> Options {
   if graph.scores.any(score => loses_too_much(score, options)) { return options }

@@ -160,3 +160,28 @@ test "nodes that lose more than all the gains together change no patch or bound"
   expect find_patches_within(network, 2, max_cost, options)
     == find_patches_within(plain, 2, max_cost, options)
 }
+
+// The node to include and the barriers may have any price, since the search buys neither.
+test "the part of a limit that no patch can spend changes no patch or bound" (
+  seed: u32,
+  kind: Kind,
+) {
+  var rng = random.new(seed)
+  plain = make(kind, 100, seed)
+  (price, most) = (rng.between(2, 1000), rng.between(1, 3))
+  var costs = plain.costs.map(_ => price * rng.between(1, most))
+  var options = Options { max_steps: rng.below(100_000) }, max_cost = price * rng.between(3, 30)
+  if rng.chance(0.5) {
+    root = rng.below(100)
+    options = Options { ..options, must_include: root, max_node_loss: 130 }
+    for node, score in plain.scores {
+      if score < -130 or node == root { costs[node] = rng.below(price) }
+    }
+
+    max_cost += costs[root]
+  }
+
+  network = plain.with_costs(costs)
+  expect patch_within(network, max_cost + rng.below(price), options)
+    == patch_within(network, max_cost, options)
+}
