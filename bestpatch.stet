@@ -4,6 +4,7 @@
 pub module
 
 import ./afford
+import ./multiples { spendable }
 import ./network { has_rival, has_rival_within, is_rival, magnitude, total_fits }
 import ./patch
 import ./rules {
@@ -210,7 +211,7 @@ pub fn find_patches_within(
     total_fits(graph.costs, nodes)
   }
 
-  limit: Int? = if graph.costs.sum() > max_cost { max_cost } else { none }
+  limit: Int? = if graph.costs.sum() > max_cost { spendable(graph.costs, max_cost) } else { none }
   list_patches(graph, count, in_effect(graph, options), limit)
 }
 

@@ -3,6 +3,7 @@
 
 part proofs/capped
 
+import ../multiples { spendable }
 import ../network { Network, has_rival_within, is_rival }
 import ../rules { NodeSet, score_of, sums_as_set, total }
 import ./budget { Budget }
@@ -24,7 +25,7 @@ pub type Capped {
   pub readonly costs: List<Int>,
   // The caller's number for each node.
   pub readonly names: List<Int>,
-  // What's left of the limit.
+  // What's left of the limit, or as much of that as the costs can add up to.
   pub readonly room: Int,
 }
   claim @costs.size == @names.size == @problem.nodes.size, @room >= 0
@@ -107,11 +108,13 @@ fn traced(take problem: Problem, costs: [Int], names: [Int], room: Int) -> Cappe
   claim never panics
   claim terminates
 
+  // The nodes that are left may share a price, though those that are gone or paid for don't.
+  own_costs = problem.nodes.map(node => costs[node.bundle])
   capped = Capped {
-    costs: problem.nodes.map(node => costs[node.bundle]),
+    room: spendable(own_costs, room),
+    costs: own_costs,
     names: problem.nodes.map(node => names[node.bundle]),
     problem,
-    room,
   }
 
   proof traced_winners_fit(capped, costs)

@@ -175,7 +175,7 @@ test "the part of a limit that no patch can spend changes no patch or bound" (
     root = rng.below(100)
     options = Options { ..options, must_include: root, max_node_loss: 130 }
     for node, score in plain.scores {
-      if score < -130 or node == root { costs[node] = rng.below(price) }
+      if score < -130 or node == root { costs[node] = price + rng.below(price) }
     }
 
     max_cost += costs[root]
