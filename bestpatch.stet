@@ -4,7 +4,7 @@
 pub module
 
 import ./afford
-import ./multiples { spendable }
+import ./multiples { rounds_alike, spendable }
 import ./network { has_rival, has_rival_within, is_rival, magnitude, total_fits }
 import ./patch
 import ./rules {
@@ -253,6 +253,8 @@ pub proof fn rounded_limit_no_change(
   claim if find_patches_within(graph, count, max_cost, options) returns patches {
     find_patches_within(graph, count, rounded, options) == patches
   }
+
+  rounds_alike(graph.costs, max_cost, amount)
 }
 
 // A `max_node_loss` that makes no node a barrier is dropped, so the search is the very same one.

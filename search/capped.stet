@@ -3,7 +3,7 @@
 
 part proofs/capped
 
-import ../multiples { spendable }
+import ../multiples { fit_alike, spendable }
 import ../network { Network, has_rival_within, is_rival }
 import ../rules { NodeSet, score_of, sums_as_set, total }
 import ./budget { Budget }
@@ -71,7 +71,20 @@ internal fn Capped.parts_of(
 
   names = List.filled_by(costs.size, node => node)
   var parts = List<Capped>()
-  for problem in take problems { parts.push(traced(problem, costs, names, room)) }
+  spec all = problems
+  for at, problem in take problems {
+    invariant every part in parts { are_below(part.names, costs.size) }
+    invariant every higher: Int {
+      every sources: NodeSet {
+        if amount(costs, sources) <= room
+            and any i in 0..at { all[i].is_won_among(sources, higher) } {
+          any part in parts { part.beats(higher) }
+        }
+      }
+    }
+
+    parts.push(traced(problem, costs, names, room))
+  }
 
   parts
 }
@@ -117,7 +130,7 @@ fn traced(take problem: Problem, costs: [Int], names: [Int], room: Int) -> Cappe
     problem,
   }
 
-  proof traced_winners_fit(capped, costs)
+  proof traced_winners_fit(capped, costs, room)
   capped
 }
 

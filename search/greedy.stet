@@ -45,12 +45,18 @@ internal fn grow(
 
   var border = Heap<(F64, Int)>(), scanned = 0, best_score = score, best_size = nodes.size
   loop {
+    invariant are_below(nodes, met_by.size),
+      every entry in border.items() { 0 <= entry.1 < met_by.size }
     decreases (met_by.count(by => by != mark) + border.size, nodes.size - scanned)
 
     if nodes.get(scanned) is some(node) {
+      spec work = met_by.count(by => by != mark) + border.size
       neighbors = capped.problem.links.successors(node)
       budget.spend(1 + neighbors.size)
       for other in neighbors {
+        invariant met_by.count(by => by != mark) + border.size == work
+        invariant every entry in border.items() { 0 <= entry.1 < met_by.size }
+
         if met_by[other] == mark { continue }
         met_by[other] = mark
         border.push((appeal(capped, other, room, met_by, edit budget), other), is_richer)

@@ -75,7 +75,17 @@ pub fn propose(
 
   // Each part is searched at its own price, since one that suits a rich part may hide a hot spot in
   // another.
-  for part in Capped.parts_of(network, is_out, root, max_cost, start_score) {
+  parts = Capped.parts_of(network, is_out, root, max_cost, start_score)
+  for at, part in parts {
+    invariant state.is_in_range(),
+      state.node_count == is_taken.size,
+      state.best.score >= start_score
+    invariant every floor: Int {
+      if floor >= state.best.score and any i in 0..at { parts[i].beats(floor) } {
+        state.is_open(floor)
+      }
+    }
+
     price = state.start(part) else continue
     state.survey(part, price)
   }

@@ -250,6 +250,18 @@ pub fn Problem.parts_above(self, floor: Int) -> List<Problem> {
     }
   }
 
+  claim if are_traced(@nodes) {
+    every part in result { are_traced(part.nodes) }
+  }
+
+  claim every higher: Int {
+    every sources: NodeSet {
+      if higher >= floor and @is_won_among(sources, higher) {
+        any part in result { part.is_won_among(sources, higher) }
+      }
+    }
+  }
+
   claim never panics
   claim terminates
 
@@ -257,10 +269,18 @@ pub fn Problem.parts_above(self, floor: Int) -> List<Problem> {
   required_count = @required_count()
   var parts = List<Problem>(), members = List<Int>(), positions = List.filled(@nodes.size, 0)
   for component in 0..components.count() {
+    invariant if are_traced(@nodes) {
+      every part in parts { are_traced(part.nodes) }
+    }
+
     invariant every higher: Int {
-      every earlier in 0..component {
-        if higher >= floor and @beats_in(components.labels, earlier, higher) {
-          any part in parts { part.beats(higher) }
+      every set: NodeSet {
+        every earlier in 0..component {
+          if higher >= floor
+              and @is_won_by(set, higher)
+              and is_inside(set, components.labels, earlier) {
+            any part in parts { part.inherits(@nodes, set, higher) }
+          }
         }
       }
     }
@@ -270,7 +290,11 @@ pub fn Problem.parts_above(self, floor: Int) -> List<Problem> {
     if @may_beat(members, required_count, floor) {
       part = @part(members, edit positions)
       prove every higher: Int {
-        if @beats_in(components.labels, component, higher) { part.beats(higher) }
+        every set: NodeSet {
+          if @is_won_by(set, higher) and is_inside(set, components.labels, component) {
+            part.inherits(@nodes, set, higher)
+          }
+        }
       }
 
       parts.push(part)
@@ -278,6 +302,7 @@ pub fn Problem.parts_above(self, floor: Int) -> List<Problem> {
   }
 
   proof winners_are_in_parts(self, components)
+  proof heirs_win(self, parts, floor)
   parts
 }
 
@@ -305,10 +330,12 @@ fn Problem.part(self, members: [Int], edit positions: [Int]) -> Problem {
     0 <= node < @nodes.size and every other in @links.row(node) { members.has(other) }
   }
 
-  claim has_bundles_of(result.nodes, @nodes)
+  claim has_bundles_of(result.nodes, @nodes), if are_traced(@nodes) { are_traced(result.nodes) }
   claim every floor: Int {
     every set: NodeSet {
-      if @is_won_by(set, floor) and is_among(set, @nodes.size, members) { result.beats(floor) }
+      if @is_won_by(set, floor) and is_among(set, @nodes.size, members) {
+        result.inherits(@nodes, set, floor)
+      }
     }
   }
 

@@ -1,21 +1,109 @@
 // Sets aside the nodes that lose as much as all the gains together. No good patch has one, but one
 // that's a hub would stall the search.
 
-import ../network { Network }
+import ../network { Network, is_rival, magnitude }
+import ../rules { score_of, sums_as_set, total }
 
-// Flags the nodes that are taken or ruinous. No set with a ruinous node beats the start alone.
+// Flags the nodes that are taken or ruinous.
 internal fn taken_or_ruinous(network: Network, is_taken: [Bool], start: Int) -> List<Bool> {
   proved require is_taken.size == network.scores.size, 0 <= start < is_taken.size
   claim result.size == is_taken.size
+
+  // Nothing that beats the start alone is lost.
+  claim every root: Int? {
+    every floor: Int {
+      every nodes: List<Int> {
+        if is_rival(network, is_taken, root, nodes, floor)
+            and floor >= network.scores[start]
+            and (root == start or network.scores[start] >= 0) {
+          is_rival(network, result, root, nodes, floor)
+        }
+      }
+    }
+  } by {
+    prove every node in nodes {
+      network.scores[node] + other_gains(network.scores, is_taken, start, is_taken.size) > 0
+        or node == start
+    } by {
+      if node != start {
+        gains_are_all_it_has(network, is_taken, start, root, nodes, floor, node)
+      }
+    }
+  }
+
   claim never panics
   claim terminates
 
   var gains = 0
   for node, score in network.scores {
+    invariant gains == other_gains(network.scores, is_taken, start, node)
+    invariant 0 <= gains <= magnitude(network.scores[..node])
+
     if node != start and not is_taken[node] { gains += max(score, 0) }
   }
 
   List.filled_by(is_taken.size, node => {
     is_taken[node] or (node != start and network.scores[node] <= -gains)
   })
+}
+
+spec fn other_gain(scores: [Int], is_taken: [Bool], start: Int, node: Int) -> Int {
+  if node != start and is_taken.get(node) == false { max(score_of(scores, node), 0) } else { 0 }
+}
+
+spec fn other_gains(scores: [Int], is_taken: [Bool], start: Int, count: Int) -> Int {
+  range_list(0, count).sum(node => other_gain(scores, is_taken, start, node))
+}
+
+// A set that beats the start has to pay for any one of its losses out of the other gains.
+proof fn gains_are_all_it_has(
+  network: Network,
+  is_taken: [Bool],
+  start: Int,
+  root: Int?,
+  nodes: [Int],
+  floor: Int,
+  node: Int,
+) {
+  spec scores = network.scores
+
+  require is_taken.size == scores.size, 0 <= start < scores.size, nodes.has(node), node != start
+  require is_rival(network, is_taken, root, nodes, floor), floor >= scores[start]
+  require root == start or scores[start] >= 0
+
+  claim score_of(scores, node) + other_gains(scores, is_taken, start, scores.size) > 0
+
+  all = range_list(0, scores.size)
+  sums_as_set(nodes, scores.size, at => score_of(scores, at))
+  sum_differs_at(
+    all,
+    start,
+    at => if at == start { scores[start] } else { other_gain(scores, is_taken, start, at) },
+    at => other_gain(scores, is_taken, start, at),
+  )
+  sum_differs_at(
+    all,
+    node,
+    at => if at == node {
+      score_of(scores, node) + other_gain(scores, is_taken, start, at)
+    } else if at == start {
+      scores[start]
+    } else {
+      other_gain(scores, is_taken, start, at)
+    },
+    at => if at == start { scores[start] } else { other_gain(scores, is_taken, start, at) },
+  )
+  if score_of(scores, node) <= 0 {
+    sum_le(
+      all,
+      at => if nodes.has(at) { score_of(scores, at) } else { 0 },
+      at => if at == node {
+        score_of(scores, node) + other_gain(scores, is_taken, start, at)
+      } else if at == start {
+        scores[start]
+      } else {
+        other_gain(scores, is_taken, start, at)
+      },
+    )
+  }
 }

@@ -100,11 +100,15 @@ proof fn costs_no_more_than_sources(capped: Capped, costs: [Int], set: NodeSet, 
     <= members.sum(at => if sources.has(at) { score_of(costs, at) } else { 0 })
 }
 
-proof fn traced_winners_fit(capped: Capped, costs: [Int]) {
-  require capped.has_costs_from(costs)
+proof fn amount_is_a_total(costs: [Int], set: NodeSet) {
+  claim amount(costs, set) == total(costs, range_list(0, costs.size).filter(at => set.has(at)))
+}
+
+proof fn traced_winners_fit(capped: Capped, costs: [Int], room: Int) {
+  require capped.has_costs_from(costs), fit_alike(capped.costs, room, capped.room)
   claim every floor: Int {
     every sources: NodeSet {
-      if capped.problem.is_won_among(sources, floor) and amount(costs, sources) <= capped.room {
+      if capped.problem.is_won_among(sources, floor) and amount(costs, sources) <= room {
         capped.beats(floor)
       }
     }
@@ -115,6 +119,7 @@ proof fn traced_winners_fit(capped: Capped, costs: [Int]) {
       }
     } by {
       costs_no_more_than_sources(capped, costs, set, sources)
+      amount_is_a_total(capped.costs, set)
     }
   }
 }

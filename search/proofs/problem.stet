@@ -414,9 +414,67 @@ pub spec fn Problem.beats_with(self, node: Int, floor: Int) -> Bool {
 
 // ### Connected parts
 
-// Some winner has a node with this label.
-spec fn Problem.beats_in(self, labels: [Int?], group: Int, floor: Int) -> Bool {
-  any set: NodeSet { @is_won_by(set, floor) and is_inside(set, labels, group) }
+// This problem has a winner that's made of the bundles of a set of these nodes.
+spec fn Problem.inherits(self, nodes: [Node], set: NodeSet, floor: Int) -> Bool {
+  opaque
+
+  any own: NodeSet {
+    @is_won_by(own, floor) and has_bundles_from(@nodes, own, nodes, set)
+  }
+}
+
+spec fn has_bundles_from(after: [Node], own: NodeSet, before: [Node], set: NodeSet) -> Bool {
+  every at, node in after {
+    if own.has(at) {
+      any other in 0..before.size { set.has(other) and before[other].bundle == node.bundle }
+    }
+  }
+}
+
+proof fn heir_wins(problem: Problem, part: Problem, set: NodeSet, floor: Int) {
+  require part.inherits(problem.nodes, set, floor)
+  claim part.beats(floor)
+  claim every sources: NodeSet {
+    if comes_from(problem.nodes, set, sources) { part.is_won_among(sources, floor) }
+  }
+}
+
+proof fn heirs_win(problem: Problem, parts: [Problem], floor: Int) {
+  require every higher: Int {
+    every set: NodeSet {
+      if higher >= floor and problem.is_won_by(set, higher) {
+        any part in parts { part.inherits(problem.nodes, set, higher) }
+      }
+    }
+  }
+
+  claim every higher: Int {
+    if higher >= floor and problem.beats(higher) {
+      any part in parts { part.beats(higher) }
+    }
+  }
+
+  claim every higher: Int {
+    every sources: NodeSet {
+      if higher >= floor and problem.is_won_among(sources, higher) {
+        any part in parts { part.is_won_among(sources, higher) }
+      }
+    }
+  }
+
+  prove every higher: Int {
+    every set: NodeSet {
+      every part in parts {
+        if part.inherits(problem.nodes, set, higher) {
+          part.beats(higher) and every sources: NodeSet {
+            if comes_from(problem.nodes, set, sources) { part.is_won_among(sources, higher) }
+          }
+        }
+      }
+    }
+  } by {
+    heir_wins(problem, part, set, higher)
+  }
 }
 
 spec fn is_inside(set: NodeSet, labels: [Int?], group: Int) -> Bool {
@@ -434,11 +492,11 @@ spec fn is_among(set: NodeSet, count: Int, members: [Int]) -> Bool {
 proof fn winner_is_in_one_part(problem: Problem, components: Groups, set: NodeSet, floor: Int) {
   require problem.is_won_by(set, floor), components.labels.size == problem.nodes.size
   require problem.links.is_split_by(components.labels)
-  claim any group in 0..components.count() { problem.beats_in(components.labels, group, floor) }
+  claim any group in 0..components.count() { is_inside(set, components.labels, group) }
 
   labels = components.labels
   prove every at in 0..labels.size {
-    if set.has(at) and labels[at] is some(group) { problem.beats_in(labels, group, floor) }
+    if set.has(at) and labels[at] is some(group) { is_inside(set, labels, group) }
   } by {
     side = nodes_where(labels.size, other => labels.get(other) == labels.get(at))
     prove is_sealed(problem.links, set, side)
@@ -508,7 +566,7 @@ proof fn winning_part_wins(
       and is_renumbering(part.links.row(i), problem.links.row(members[i]), positions)
   }
 
-  claim part.beats(floor)
+  claim part.inherits(problem.nodes, set, floor)
 
   labels = range_list(0, positions.size)
     .map(at => if members.has(at) { some(positions[at]) } else { none })
@@ -520,7 +578,10 @@ proof fn winning_part_wins(
   prove every i in 0..members.size { part.nodes[i].score == group_score(problem.nodes, labels, i) }
 
   prove is_merger(part.nodes, problem.nodes, labels)
-  win_survives_merger(problem.nodes, problem.links, part, labels, set, floor)
+  own = image(set, labels, members.size)
+  image_is_joined_up(problem.links, part.links, labels, set)
+  image_scores_as_much(part.nodes, problem.nodes, labels, set)
+  prove part.is_won_by(own, floor), has_bundles_from(part.nodes, own, problem.nodes, set)
 }
 
 // ### The same, for every set and floor at once
@@ -617,7 +678,7 @@ proof fn winners_are_in_parts(problem: Problem, components: Groups) {
   claim every floor: Int {
     every set: NodeSet {
       if problem.is_won_by(set, floor) {
-        any group in 0..components.count() { problem.beats_in(components.labels, group, floor) }
+        any group in 0..components.count() { is_inside(set, components.labels, group) }
       }
     }
   } by {
@@ -635,7 +696,7 @@ proof fn winning_parts_win(problem: Problem, part: Problem, members: [Int], posi
   claim every floor: Int {
     every set: NodeSet {
       if problem.is_won_by(set, floor) and is_among(set, problem.nodes.size, members) {
-        part.beats(floor)
+        part.inherits(problem.nodes, set, floor)
       }
     }
   } by {
