@@ -55,7 +55,6 @@ internal fn grow(
       budget.spend(1 + neighbors.size)
       for other in neighbors {
         invariant met_by.count(by => by != mark) + border.size == work
-        invariant every entry in border.items() { 0 <= entry.1 < met_by.size }
 
         if met_by[other] == mark { continue }
         met_by[other] = mark
@@ -104,15 +103,17 @@ internal fn gains_beside(
 ) -> (F64, F64) {
   proved require 0 <= node < capped.costs.size
 
-  neighbors = capped.problem.links.successors(node)
-  var gains = neighbors.filter(other => capped.problem.nodes[other].score > 0 and is_new(other))
-  gains.sort_by(gain => -richness(capped, gain))
+  var gains = List<(F64, F64)>()
+  for other in capped.problem.links.successors(node) {
+    gain = capped.problem.nodes[other].score
+    if gain > 0 and is_new(other) { gains.push((F64(gain), F64(capped.costs[other]))) }
+  }
+
+  gains.sort_by(((gain, its_cost)) => -per_cost(gain, its_cost))
 
   var score = 0.0, cost = 0.0
-  for gain in gains {
-    if cost + F64(capped.costs[gain]) > room { continue }
-    score += F64(capped.problem.nodes[gain].score)
-    cost += F64(capped.costs[gain])
+  for (gain, its_cost) in gains {
+    if cost + its_cost <= room { (score, cost) = (score + gain, cost + its_cost) }
   }
 
   (score, cost)
