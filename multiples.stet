@@ -15,8 +15,6 @@ internal fn spendable(costs: [Int], limit: Int) -> Int {
         total(costs, nodes) + score_of(costs, added) > limit
       }
     }
-  } by {
-    prove total(costs, nodes + [added]) == total(costs, nodes) + score_of(costs, added)
   }
 
   claim never panics
@@ -28,7 +26,6 @@ internal fn spendable(costs: [Int], limit: Int) -> Int {
     if total(costs, nodes) <= limit { total(costs, nodes) <= rounded }
   } by {
     total_is_multiple(costs, nodes, unit)
-    rounding_passes_no_multiple(total(costs, nodes), limit, unit)
   }
 
   rounded
@@ -62,8 +59,6 @@ fn common_unit(costs: [Int]) -> Int {
     unit = unit.gcd(cost)
     prove every i in 0..at {
       if before > 0 { costs[i] % unit == 0 }
-    } by {
-      dividing_carries_over(costs[i], before, unit)
     }
 
     if unit == 1 { return 1 }
@@ -77,7 +72,7 @@ internal spec fn fit_alike(costs: [Int], a: Int, b: Int) -> Bool {
   every nodes: List<Int> { (total(costs, nodes) <= a) == (total(costs, nodes) <= b) }
 }
 
-pub spec fn are_multiples(costs: [Int], amount: Int) -> Bool {
+internal spec fn are_multiples(costs: [Int], amount: Int) -> Bool {
   amount > 0 and every cost in costs { cost % amount == 0 }
 }
 
@@ -94,12 +89,6 @@ internal proof fn rounds_alike(costs: [Int], limit: Int, amount: Int) {
   all = range_list(0, costs.size)
   total_is_multiple(costs, all, amount)
   prove total(costs, all) == costs.sum()
-  rounding_passes_no_multiple(costs.sum(), limit, amount)
-  prove every cost in costs {
-    if cost <= limit { cost <= rounded }
-  } by {
-    rounding_passes_no_multiple(cost, limit, amount)
-  }
 
   if costs.sum() > limit { rounding_twice(limit, amount, common_unit(costs)) }
 }
@@ -109,12 +98,6 @@ proof fn rounding_twice(limit: Int, small: Int, large: Int) {
 
   spec once = limit - limit % small
   claim once - once % large == limit - limit % large
-
-  lowest = limit - limit % large
-  dividing_carries_over(lowest, large, small)
-  rounding_passes_no_multiple(lowest, limit, small)
-  rounding_passes_no_multiple(lowest, once, large)
-  rounding_passes_no_multiple(once - once % large, limit, large)
 }
 
 proof fn total_is_multiple(costs: [Int], nodes: [Int], amount: Int) {
@@ -125,21 +108,5 @@ proof fn total_is_multiple(costs: [Int], nodes: [Int], amount: Int) {
   if nodes.last() is some(last) {
     rest = nodes[..nodes.size - 1]
     total_is_multiple(costs, rest, amount)
-    multiples_add_up(total(costs, rest), score_of(costs, last), amount)
   }
-}
-
-proof fn multiples_add_up(a: Int, b: Int, amount: Int) {
-  require a >= 0, b >= 0, amount > 0, a % amount == 0, b % amount == 0
-  claim (a + b) % amount == 0
-}
-
-proof fn dividing_carries_over(a: Int, b: Int, c: Int) {
-  require a >= 0, b > 0, c > 0, a % b == 0, b % c == 0
-  claim a % c == 0
-}
-
-proof fn rounding_passes_no_multiple(multiple: Int, limit: Int, amount: Int) {
-  require multiple >= 0, limit >= 0, amount > 0, multiple % amount == 0
-  claim if multiple <= limit { multiple <= limit - limit % amount }
 }

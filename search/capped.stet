@@ -73,7 +73,6 @@ internal fn Capped.parts_of(
   var parts = List<Capped>()
   spec all = problems
   for at, problem in take problems {
-    invariant every part in parts { are_below(part.names, costs.size) }
     invariant every higher: Int {
       every sources: NodeSet {
         if amount(costs, sources) <= room

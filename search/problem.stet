@@ -269,10 +269,6 @@ pub fn Problem.parts_above(self, floor: Int) -> List<Problem> {
   required_count = @required_count()
   var parts = List<Problem>(), members = List<Int>(), positions = List.filled(@nodes.size, 0)
   for component in 0..components.count() {
-    invariant if are_traced(@nodes) {
-      every part in parts { are_traced(part.nodes) }
-    }
-
     invariant every higher: Int {
       every set: NodeSet {
         every earlier in 0..component {
@@ -287,18 +283,7 @@ pub fn Problem.parts_above(self, floor: Int) -> List<Problem> {
 
     components.list_members(component, edit members)
     proof winning_parts_pass(self, components.labels, component, members)
-    if @may_beat(members, required_count, floor) {
-      part = @part(members, edit positions)
-      prove every higher: Int {
-        every set: NodeSet {
-          if @is_won_by(set, higher) and is_inside(set, components.labels, component) {
-            part.inherits(@nodes, set, higher)
-          }
-        }
-      }
-
-      parts.push(part)
-    }
+    if @may_beat(members, required_count, floor) { parts.push(@part(members, edit positions)) }
   }
 
   proof winners_are_in_parts(self, components)

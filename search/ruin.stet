@@ -26,7 +26,7 @@ internal fn taken_or_ruinous(network: Network, is_taken: [Bool], start: Int) -> 
         or node == start
     } by {
       if node != start {
-        gains_are_all_it_has(network, is_taken, start, root, nodes, floor, node)
+        gains_pay_for_node(network, is_taken, start, root, nodes, floor, node)
       }
     }
   }
@@ -56,7 +56,7 @@ spec fn other_gains(scores: [Int], is_taken: [Bool], start: Int, count: Int) -> 
 }
 
 // A set that beats the start has to pay for any one of its losses out of the other gains.
-proof fn gains_are_all_it_has(
+proof fn gains_pay_for_node(
   network: Network,
   is_taken: [Bool],
   start: Int,
@@ -73,37 +73,18 @@ proof fn gains_are_all_it_has(
 
   claim score_of(scores, node) + other_gains(scores, is_taken, start, scores.size) > 0
 
+  // Without that node, the set scores at most the start's score and all the other gains.
   all = range_list(0, scores.size)
+  most =
+    all.map(at => if at == start { scores[start] } else { other_gain(scores, is_taken, start, at) })
+  rest = all.map(at => if nodes.has(at) and at != node { scores[at] } else { 0 })
   sums_as_set(nodes, scores.size, at => score_of(scores, at))
   sum_differs_at(
     all,
-    start,
-    at => if at == start { scores[start] } else { other_gain(scores, is_taken, start, at) },
-    at => other_gain(scores, is_taken, start, at),
-  )
-  sum_differs_at(
-    all,
     node,
-    at => if at == node {
-      score_of(scores, node) + other_gain(scores, is_taken, start, at)
-    } else if at == start {
-      scores[start]
-    } else {
-      other_gain(scores, is_taken, start, at)
-    },
-    at => if at == start { scores[start] } else { other_gain(scores, is_taken, start, at) },
+    at => if nodes.has(at) { score_of(scores, at) } else { 0 },
+    at => rest[at],
   )
-  if score_of(scores, node) <= 0 {
-    sum_le(
-      all,
-      at => if nodes.has(at) { score_of(scores, at) } else { 0 },
-      at => if at == node {
-        score_of(scores, node) + other_gain(scores, is_taken, start, at)
-      } else if at == start {
-        scores[start]
-      } else {
-        other_gain(scores, is_taken, start, at)
-      },
-    )
-  }
+  sum_le(all, at => rest[at], at => most[at])
+  sum_differs_at(all, start, at => most[at], at => other_gain(scores, is_taken, start, at))
 }
