@@ -1,8 +1,10 @@
 // Checks how far the search under a limit gets on networks that are too large for the model.
 
 import bestpatch { Network, Options, find_patch_within, find_patches, find_patches_within }
+import random
 import ../bench/networks { Kind, grid_edges, make }
 import ./large { with_hub }
+import ./limit_small { inflate, joined_case, random_limit }
 
 test "three squares that a long row joins are listed one by one" {
   scores = List.filled_by(300 * 300, node => match (node / 300, node % 300) {
@@ -91,4 +93,23 @@ test "a costly hub doesn't use up the steps, whether or not the limit lets it pa
   (max_cost, has_hub) = each((50, false), (500, true))
   patch = find_patch_within(network, max_cost) else panic("every node fits")
   expect patch.is_best() and patch.nodes.has(network.scores.size - 1) == has_hub
+}
+
+// A call panics if the search proposes a set that's not connected, or lacks the node to include.
+// Small networks are settled before the scout or a polish has much to propose.
+test "what the search proposes passes its check, on networks of hundreds of nodes" (seed: u32) {
+  var rng = random.new(seed)
+  size = rng.between(16, 300)
+  var case = joined_case(edit rng, size), costs = random_limit(edit rng, size).costs
+  if rng.chance(0.2) { inflate(edit rng, edit case.scores) }
+  if rng.chance(0.2) { inflate(edit rng, edit costs) }
+  options = Options {
+    must_include: if rng.chance(0.5) { some(0) } else { none },
+    max_steps: rng.below(300_000),
+    max_node_loss: if rng.chance(0.3) { some(case.scores[1].abs()) } else { none },
+  }
+
+  max_cost = costs[..rng.between(1, size / 4)].sum()
+  network = Network.new(case.scores, case.edges).with_costs(costs)
+  for patch in find_patches_within(network, 3, max_cost, options) { expect patch.cost <= max_cost }
 }
