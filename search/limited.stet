@@ -103,6 +103,7 @@ pub fn propose(
   Proposal { nodes: state.best.nodes, score: state.best.score, upper_bound }
 }
 
+// Opens a problem's first branches, and returns their price. It's none if there's nothing to gain.
 fn Search.start(edit self, take capped: Capped) -> ignorable F64? {
   proved require @is_in_range(), are_below(capped.names, @node_count)
   claim @is_in_range(), @is_after(old self)

@@ -17,8 +17,8 @@ const max_effort = 8
 // The way to a node from the required one. If none is required, it's that node alone.
 data Route { previous: Int?, score: F64, cost: F64 }
 
-// Returns the best set that it finds that fits, or no nodes if no place seems able to beat the
-// floor. At most one node may be required.
+// Returns the best set that it finds that fits, or no nodes. Apart from one hub, it only tries the
+// places that seem able to beat the floor. At most one node may be required.
 internal fn scout(capped: Capped, price: F64, floor: Int, edit budget: Budget) -> List<Int> {
   claim are_below(result, capped.costs.size), budget.is_after(old budget)
   claim never panics
