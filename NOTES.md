@@ -18,12 +18,13 @@ None.
 12. With no limit, or one that the whole network fits, costs make no difference to the patches or their bounds.
 13. The search never adds a barrier to a patch. A barrier is a node whose score is negative, and that loses more than `max_node_loss`.
 14. A `max_node_loss` that makes no node a barrier changes no patch or bound.
+15. If every cost is a multiple of some amount, rounding the limit down to a multiple of that amount changes no patch or bound.
 
 ## Other rules
 - The same network and options always give the same patches, on any machine. Which of two patches with equal scores is chosen isn't specified, and it needn't be the cheaper.
 - Repeated edges, and edges from a node to itself, are accepted and make no difference to a patch. Nor does the order of the edges.
 - A further patch may beat an earlier one that had a node to include or ran out of steps, and patches stay in the order that they were found.
-- The search for each patch finishes its first round, which bounds the whole network and grows one good patch, even if that takes more than `max_steps`, or `max_steps` is 0 or less. Under a limit, that round tries up to twelve prices for a unit of cost, so it takes several times as long.
+- The search for each patch finishes its first round, which bounds the whole network and grows one good patch, even if that takes more than `max_steps`, or `max_steps` is 0 or less. Under a limit, that round tries up to twelve prices for a unit of cost and scouts the hot spots, in each connected part that may hold the best patch, so it takes several times as long.
 - More steps usually give a better patch, but can give a worse one if neither is called best.
 - A `count` of 0 or less gives no patches, but a bad limit or node to include still fails the call.
 - If several things are wrong, the failure names the first of these. For costs: their number, a negative one, their total. For a search: a negative limit, a node to include that isn't there, one that doesn't fit.
@@ -31,7 +32,8 @@ None.
 ### Settled by the owner
 - A patch is never empty. When no gain fits, the first patch is the node that loses least among those that fit and aren't barriers. There's no patch only if there's no such node, and none that must be included.
 - The problem is NP-hard, so each patch gets a budget of steps, which the caller can change.
-- The default steps don't grow with the network, though a million nodes with a costly hub can then get a very poor patch.
+- The default steps don't grow with the network, though a million nodes with a costly hub can then get a very poor patch. That isn't accepted for a hub that loses more than all the gains together.
+- A patch needn't be the best on every network, so long as README.md says where it can be poor.
 - `max_steps` isn't a hard limit, since the first round is always finished.
 - Callers want a few patches, so the whole network is searched again for each.
 - A further patch's bound covers the connected sets that avoid all the earlier patches. The node that must be included applies to the first patch alone.
