@@ -1,6 +1,4 @@
-fn path_of(scores: [Int]) -> Network {
-  Network.new(scores, List.filled_by(scores.size - 1, node => (node, node + 1)))
-}
+import ./tests/maps { row_of }
 
 fn best_nodes(graph: Network, must_include: Int? = none) -> List<Int> {
   found = find_patch(graph, Options { must_include }) else panic("there are nodes")
@@ -9,8 +7,8 @@ fn best_nodes(graph: Network, must_include: Int? = none) -> List<Int> {
 }
 
 test "a costly stretch is crossed only if what's beyond it pays for that" {
-  expect best_nodes(path_of([9, -2, -3, 6])) == [0, 1, 2, 3]
-  expect best_nodes(path_of([9, -2, -3, 4])) == [0]
+  expect best_nodes(row_of([9, -2, -3, 6])) == [0, 1, 2, 3]
+  expect best_nodes(row_of([9, -2, -3, 4])) == [0]
 }
 
 test "gains share the cost of a junction that none of them could pay for alone" {
@@ -19,29 +17,29 @@ test "gains share the cost of a junction that none of them could pay for alone" 
 }
 
 test "the node that must be included is, whatever it costs" {
-  expect best_nodes(path_of([9, -20, -1, 3, -5]), must_include: 4) == [3, 4]
+  expect best_nodes(row_of([9, -20, -1, 3, -5]), must_include: 4) == [3, 4]
 }
 
 test "with no gains, the patch is the node that loses least" {
-  expect best_nodes(path_of([-4, -2, -3])) == [1]
+  expect best_nodes(row_of([-4, -2, -3])) == [1]
 }
 
 test "a network with no nodes has no patch" { expect find_patch(Network.new([], [])) is none }
 
 test "the node that must be included has to exist" {
   node = each(-1, 2)
-  expect find_patch(path_of([1, 2]), Options { must_include: node }) fails NoSuchNode { .. }
+  expect find_patch(row_of([1, 2]), Options { must_include: node }) fails NoSuchNode { .. }
 }
 
 test "further patches come best first, until there are enough or no gain is left" {
-  graph = path_of([3, -9, 5, -1, 4, -9, 6, -9])
+  graph = row_of([3, -9, 5, -1, 4, -9, 6, -9])
   expect find_patches(graph, 9).map(found => found.nodes) == [[2, 3, 4], [6], [0]]
   expect find_patches(graph, 2).map(found => found.score) == [8, 6]
   expect find_patches(graph, 0).is_empty()
 }
 
 test "only the first patch has the node that must be included, so a further one may beat it" {
-  found = find_patches(path_of([3, -9, 5]), 9, Options { must_include: 0 })
+  found = find_patches(row_of([3, -9, 5]), 9, Options { must_include: 0 })
   expect found.map(each_one => (each_one.nodes, each_one.upper_bound)) == [([0], 3), ([2], 5)]
 }
 

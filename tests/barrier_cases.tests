@@ -1,13 +1,8 @@
 // The owner's cases for the most that a single node may lose, and the corners that they leave out.
 
-import bestpatch { Network, Options, Patch, find_patch, find_patches, find_patches_within }
-import ../bench/networks { grid_edges }
-
-// The nodes and score of each patch, all of which have to be called best.
-fn summary(patches: [Patch]) -> List<(List<Int>, Int)> {
-  expect patches.all(patch => patch.is_best())
-  patches.map(patch => (patch.nodes, patch.score))
-}
+import bestpatch { Network, Options, find_patch, find_patches, find_patches_within }
+import ./calls { summary }
+import ./maps { row_of, three_squares }
 
 fn listed(
   network: Network,
@@ -15,10 +10,6 @@ fn listed(
   must_include: Int? = none,
 ) -> List<(List<Int>, Int)> {
   summary(find_patches(network, 5, Options { must_include, max_node_loss }))
-}
-
-fn row_of(scores: [Int]) -> Network {
-  Network.new(scores, List.filled_by(scores.size - 1, node => (node, node + 1)))
 }
 
 fn ring() -> Network {
@@ -84,16 +75,7 @@ test "the deepest loss that a network may have is allowed only by the largest va
 }
 
 test "a motorway that's a barrier splits a map's patch in two" {
-  scores = List.filled_by(300 * 300, node => match (node / 300, node % 300) {
-    (_, 100) => -50
-    (50..=59, 20..=29) => 9
-    (50..=59, 140..=149) => 7
-    (50..=59, 260..=269) => 5
-    (50, _) => 1
-    else => -3
-  })
-
-  map = Network.new(scores, grid_edges(300))
+  map = three_squares(has_motorway: true)
   expect listed(map, 50).map(((nodes, score)) => (nodes.size, score)) == [(570, 2319)]
   expect listed(map, 49).map(((nodes, score)) => (nodes.size, score)) == [(379, 1379), (190, 990)]
 }

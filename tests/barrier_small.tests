@@ -4,7 +4,7 @@ import bestpatch {
   Network, Options, Patch, find_patch, find_patch_within, find_patches, find_patches_within,
 }
 import random
-import ./limit_small { inflate, joined_case, random_limit }
+import ./draws { inflate, joined_case, random_limit }
 import ./model { Case, Limit, bits_of }
 
 // These are all the patches that a call with these options gave.

@@ -1,13 +1,10 @@
 // The owner's cases of networks that can mislead or stall a search. Unless one says otherwise, it
 // has the default steps.
 
-import bestpatch { Network, Options, Patch, find_patch, find_patch_within }
+import bestpatch { Network, Options, Patch, find_patch }
 import ../bench/networks { grid_edges }
-import ./large { with_hub }
-
-pub fn patch_within(network: Network, max_cost: Int, options: Options = Options {}) -> Patch {
-  find_patch_within(network, max_cost, options) else panic("some node fits")
-}
+import ./calls { patch_within }
+import ./maps { lehmer_numbers, three_squares, with_hub }
 
 test "a rich cell beyond a barrier, or on an island, doesn't hide the best hot spot" {
   set_time_limit(120s)
@@ -77,12 +74,7 @@ test "they still do if a small loss joins each gain to the next" {
 }
 
 fn faint_map_with_ruinous_hub(side: Size) -> Network {
-  var x = 1, scores = List<Int>()
-  for _ in 0..side * side {
-    x = 48271 * x % 2147483647
-    scores.push(x % 371 - 300)
-  }
-
+  scores = lehmer_numbers(side * side).map(x => x % 371 - 300)
   expect scores[..4] == [-259, 36, -22, -275]
   with_hub(Network.new(scores, grid_edges(side)), loss: 1_000_000_000, stride: 10)
 }
@@ -110,16 +102,7 @@ fn best_within(network: Network, max_cost: Int) -> (Int, Int) {
 
 test "a limit between two multiples of a map's one price gives the patch of the lower one" {
   set_time_limit(120s)
-  scores = List.filled_by(300 * 300, node => match (node / 300, node % 300) {
-    (_, 100) => -50
-    (50..=59, 20..=29) => 9
-    (50..=59, 140..=149) => 7
-    (50..=59, 260..=269) => 5
-    (50, _) => 1
-    else => -3
-  })
-
-  map = Network.new(scores, grid_edges(300)).with_costs(scores.map(_ => 100))
+  map = three_squares(has_motorway: true).with_costs(List.filled(300 * 300, 100))
   for max_cost in [5050, 5099] {
     expect patch_within(map, max_cost) == patch_within(map, 5000)
   }

@@ -4,8 +4,8 @@
 import bestpatch { Network, Options, find_patches_within }
 import random
 import ../bench/networks { Kind, grid_edges, make }
-import ./hard_cases { patch_within }
-import ./large { with_hub }
+import ./calls { patch_within }
+import ./maps { with_hub }
 
 // A small map can be searched in full, so only the first round shows what a large one would get.
 const first_round = Options { max_steps: 0 }

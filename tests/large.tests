@@ -2,7 +2,8 @@
 
 import bestpatch { Network, Options, find_patch }
 import random
-import ../bench/networks { Kind, make }
+import ../bench/networks { Kind, grid_edges, make }
+import ./maps { with_hub }
 
 test "each kind of network is solved at 400 nodes, in a small share of the usual steps" {
   network = make(each(Kind.all), 400, each(1, 2))
@@ -53,13 +54,6 @@ test "thousands of small gains around two hubs don't use up the steps" {
   expect patch.is_best() and patch.score == max(4000 + scores[0], 1)
 }
 
-// Adds a hub as the last node, and joins it to one in every `stride` of the others.
-pub fn with_hub(map: Network, loss: Int, stride: Int) -> Network {
-  hub = map.scores.size
-  spokes = List.filled_by(hub / stride, spoke => (hub, spoke * stride))
-  Network.new(map.scores + [-loss], map.edges + spokes)
-}
-
 test "a costly hub is taken when only thousands of gains together pay for it" {
   network = with_hub(make(:faint, 10_000, each(3, 1)), loss: 5000, stride: 2)
   best = find_patch(network, Options { must_include: 10_000 }) else panic("there are nodes")
@@ -87,13 +81,8 @@ test "hubs of any cost leave a gap of under a tenth of the gains" (seed: u32, ki
 
 test "two gains in a neutral plain are joined by one shortest path" {
   side = 150
-  var scores = List.filled(side * side, 0), edges = List<(Int, Int)>()
-  for node in 0..scores.size {
-    if node % side > 0 { edges.push((node - 1, node)) }
-    if node >= side { edges.push((node - side, node)) }
-  }
-
+  var scores = List.filled(side * side, 0)
   (scores[0], scores[side * side - 1]) = (5, 7)
-  patch = find_patch(Network.new(scores, edges)) else panic("there are nodes")
+  patch = find_patch(Network.new(scores, grid_edges(side))) else panic("there are nodes")
   expect patch.is_best() and patch.score == 12 and patch.nodes.size == 2 * side - 1
 }

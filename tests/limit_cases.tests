@@ -3,6 +3,7 @@
 import bestpatch {
   LimitError, Network, NoSuchNode, Options, find_patch_within, find_patches_within,
 }
+import ./maps { row_of }
 
 // The nodes, score and cost of each patch, all of which have to be called best.
 fn listed(
@@ -13,10 +14,6 @@ fn listed(
   patches = find_patches_within(network, 5, max_cost, Options { must_include })
   expect patches.all(patch => patch.is_best())
   patches.map(patch => (patch.nodes, patch.score, patch.cost))
-}
-
-fn row_of(scores: [Int]) -> Network {
-  Network.new(scores, List.filled_by(scores.size - 1, node => (node, node + 1)))
 }
 
 fn square() -> Network {

@@ -3,19 +3,11 @@
 import bestpatch { Network, Options, find_patch_within, find_patches, find_patches_within }
 import random
 import ../bench/networks { Kind, grid_edges, make }
-import ./large { with_hub }
-import ./limit_small { inflate, joined_case, random_limit }
+import ./draws { inflate, joined_case, random_limit }
+import ./maps { lehmer_numbers, three_squares, with_hub }
 
 test "three squares that a long row joins are listed one by one" {
-  scores = List.filled_by(300 * 300, node => match (node / 300, node % 300) {
-    (50..=59, 20..=29) => 9
-    (50..=59, 140..=149) => 7
-    (50..=59, 260..=269) => 5
-    (50, _) => 1
-    else => -3
-  })
-
-  network = Network.new(scores, grid_edges(300))
+  network = three_squares(has_motorway: false)
   expect find_patches(network, 5).map(patch => (patch.nodes.size, patch.score)) == [(570, 2370)]
 
   patches = find_patches_within(network, 3, max_cost: 100)
@@ -28,9 +20,8 @@ test "three squares that a long row joins are listed one by one" {
 }
 
 fn four_hot_spots() -> Network {
-  var x = 1, scores = List<Int>()
-  for node in 0..200 * 200 {
-    x = 48271 * x % 2147483647
+  var scores = List<Int>()
+  for node, x in lehmer_numbers(200 * 200) {
     is_hot = 20 <= node / 200 % 100 < 50 and 20 <= node % 100 < 50
     scores.push(x % 301 - 200 + if is_hot { 100 } else { 0 })
   }

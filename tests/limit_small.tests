@@ -4,8 +4,8 @@ import bestpatch {
   LimitError, Network, Options, find_patch_within, find_patches, find_patches_within,
 }
 import random
+import ./draws { cluttered, inflate, joined_case, random_limit }
 import ./model { Case, Limit, bits_of }
-import ./small { random_case }
 
 fn check(case: Case, limit: Limit, must_include: Int?, max_steps: Int) {
   network = Network.new(case.scores, case.edges).with_costs(limit.costs)
@@ -47,19 +47,6 @@ fn check_each_way(edit rng: random.Rng, case: Case, limit: Limit) {
   }
 }
 
-// Unlike the search with no limit, this one has to split stretches of gains, so some are added.
-pub fn joined_case(edit rng: random.Rng, size: Size) -> Case {
-  var case = random_case(edit rng, size)
-  for _ in 0..rng.below(size) { case.edges.push((rng.below(size), rng.below(size))) }
-  case
-}
-
-pub fn random_limit(edit rng: random.Rng, size: Size) -> Limit {
-  (low, high) = rng.choice([(1, 1), (0, 2), (1, 5), (0, 1000)]) else panic("there are ranges")
-  costs = List.filled_by(size, _ => rng.between(low, high))
-  Limit { max_cost: rng.between(0, costs.sum() * 2 / 3), costs }
-}
-
 test "random networks agree with the model, wherever the search is stopped" (seed: u32) {
   var rng = random.new(seed)
   size = 1 + rng.below(12)
@@ -78,16 +65,6 @@ test "so do those where half of the nodes score 0" (seed: u32) {
 
     limit = random_limit(edit rng, case.scores.size)
     check_each_way(edit rng, case, limit)
-  }
-}
-
-// Makes a few of the amounts far larger than the rest, and then their total as large as it may be.
-pub fn inflate(edit rng: random.Rng, edit amounts: [Int]) {
-  for _ in 0..rng.below(3) { amounts[rng.below(amounts.size)] *= 1_000_000 }
-  factor = Int.max_value() / max(amounts.sum(amount => amount.abs()), 1)
-  for edit amount in amounts {
-    amount *= factor
-    amount -= amount.sign() * rng.below(2)
   }
 }
 
@@ -119,8 +96,7 @@ test "repeated edges, loops and the order of the edges make no difference" (seed
   var rng = random.new(seed)
   case = joined_case(edit rng, 16)
   limit = random_limit(edit rng, 16)
-  var edges = case.edges + case.edges.map(((a, b)) => (b, a)) + case.edges.map(((a, _)) => (a, a))
-  rng.shuffle(edit edges)
+  edges = cluttered(edit rng, case.edges)
   options = Options { max_steps: rng.below(20_000) }
   outcomes = [edges, case.edges].map(some_edges => {
     network = Network.new(case.scores, some_edges).with_costs(limit.costs)

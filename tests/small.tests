@@ -2,6 +2,7 @@
 
 import bestpatch { Network, Options, find_patch, find_patches }
 import random
+import ./draws { cluttered, random_case }
 import ./model { Case, bits_of }
 
 fn check(case: Case, must_include: Int?, max_steps: Int) {
@@ -28,22 +29,6 @@ fn check(case: Case, must_include: Int?, max_steps: Int) {
   }
 
   expect case.best_score(0, taken) is not some(left) or left <= 0
-}
-
-// Gains are seldom joined to each other, since merging would leave little to search.
-pub fn random_case(edit rng: random.Rng, size: Size) -> Case {
-  scale = rng.choice([2, 10, 1000]) else panic("there are scales")
-  scores = List.filled_by(size, _ => {
-    if rng.chance(0.4) { rng.below(2 * scale) } else { -rng.below(scale + 1) }
-  })
-
-  var edges = List<(Int, Int)>()
-  for _ in 0..size + rng.below(2 * size) {
-    (a, b) = (rng.below(size), rng.below(size))
-    if scores[a] < 0 or scores[b] < 0 or rng.chance(0.1) { edges.push((a, b)) }
-  }
-
-  Case { scores, edges }
 }
 
 test "random networks agree with the model, wherever the search is stopped" (seed: u32) {
@@ -76,8 +61,7 @@ test "repeated edges, loops and the order of the edges make no difference" (seed
       if rng.chance(0.6) { score = 0 }
     }
 
-    var edges = case.edges + case.edges.map(((a, b)) => (b, a)) + case.edges.map(((a, _)) => (a, a))
-    rng.shuffle(edit edges)
+    edges = cluttered(edit rng, case.edges)
     options = Options { must_include: rng.below(20), max_steps: rng.below(2000) }
     expect outcome(case.scores, edges, options) == outcome(case.scores, case.edges, options)
   }
