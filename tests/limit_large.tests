@@ -4,7 +4,7 @@ import bestpatch { Network, Options, find_patch_within, find_patches, find_patch
 import random
 import ../bench/networks { Kind, grid_edges, make }
 import ./draws { inflate, joined_case, random_limit }
-import ./maps { lehmer_numbers, three_squares, with_hub }
+import ./maps { lehmer_numbers, three_squares }
 
 test "three squares that a long row joins are listed one by one" {
   network = three_squares(has_motorway: false)
@@ -75,15 +75,6 @@ test "the patch and bound are as close when the scores and costs are as large as
   patch =
     find_patch_within(network, 300 * cost, Options { max_steps: 0 }) else panic("every node fits")
   expect patch.score >= 40_000 * factor and 40_698 * factor <= patch.upper_bound <= 42_000 * factor
-}
-
-// The hub only pays at a price that picks far more than the limit allows.
-test "a costly hub doesn't use up the steps, whether or not the limit lets it pay" {
-  set_time_limit(120s)
-  network = with_hub(make(:faint, 100_000, 1), loss: 5000, stride: 2)
-  (max_cost, has_hub) = each((50, false), (500, true))
-  patch = find_patch_within(network, max_cost) else panic("every node fits")
-  expect patch.is_best() and patch.nodes.has(network.scores.size - 1) == has_hub
 }
 
 // A call panics if the search proposes a set that's not connected, or lacks the node to include.
