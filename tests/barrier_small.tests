@@ -1,50 +1,10 @@
 // Compares the search among barriers with the model, on networks small enough to try every set.
 
-import bestpatch {
-  Network, Options, Patch, find_patch, find_patch_within, find_patches, find_patches_within,
-}
+import bestpatch { Network, Options, find_patches, find_patches_within }
 import random
+import ./checks { check_unlimited, check_within }
 import ./draws { inflate, joined_case, random_limit }
-import ./model { Case, Limit, bits_of }
-
-// These are all the patches that a call with these options gave.
-fn check(patches: [Patch], case: Case, limit: Limit, options: Options) {
-  var needed = if options.must_include is some(node) { bits_of([node]) } else { 0 }
-  var banned = case.barriers(options.max_node_loss) & ~needed
-  expect patches.is_empty() == (case.best_score(needed, banned, limit) is none)
-
-  for at, patch in patches {
-    best = case.best_score(needed, banned, limit) else panic("a patch was found")
-    set = bits_of(patch.nodes)
-    expect case.is_connected(set) and set & needed == needed and set & banned == 0
-    expect limit.fits(set) and not case.has_needless_node(set, needed)
-    expect patch.score == patch.nodes.sum(node => case.scores[node])
-    expect patch.cost == patch.nodes.sum(node => limit.costs[node])
-    expect patch.score <= best <= patch.upper_bound
-    if options.max_steps == Int.max_value() { expect patch.is_best() }
-    if at == 0 { expect not case.has_gain_touching_that_fits(set, limit) }
-    if at > 0 { expect patch.score > 0 }
-    (needed, banned) = (0, banned | set)
-  }
-
-  expect case.best_score(0, banned, limit) is not some(left) or left <= 0
-}
-
-fn check_each_call(case: Case, limit: Limit, options: Options) {
-  network = Network.new(case.scores, case.edges).with_costs(limit.costs)
-  patches = find_patches(network, Int.max_value(), options)
-  check(patches, case, Limit { ..limit, max_cost: Int.max_value() }, options)
-  expect find_patch(network, options)?.nodes == patches.first()?.nodes
-
-  if options.must_include is some(node) and limit.costs[node] > limit.max_cost {
-    expect find_patch_within(network, limit.max_cost, options) fails :too_costly(node)
-    return
-  }
-
-  within = find_patches_within(network, Int.max_value(), limit.max_cost, options)
-  check(within, case, limit, options)
-  expect find_patch_within(network, limit.max_cost, options)?.nodes == within.first()?.nodes
-}
+import ./model { Case }
 
 // The option just allows some node's loss, or just bars it. If that node gains, it's below 0.
 fn check_each_way(edit rng: random.Rng, case: Case) {
@@ -53,7 +13,9 @@ fn check_each_way(edit rng: random.Rng, case: Case) {
   max_node_loss = -case.scores[rng.below(size)] - rng.below(2)
   for must_include in [none, some(rng.below(size))] {
     for max_steps in [0, rng.below(5000), Int.max_value()] {
-      check_each_call(case, limit, Options { must_include, max_steps, max_node_loss })
+      options = Options { must_include, max_steps, max_node_loss }
+      check_unlimited(case, options, limit.costs)
+      check_within(case, limit, options)
     }
   }
 }

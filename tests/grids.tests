@@ -1,6 +1,6 @@
 // Compares every patch with a third exact method, on long grids that have dozens of gains.
 
-import bestpatch { Network, Options, find_patches, find_patches_within }
+import bestpatch { Network, Options, Patch, find_patches, find_patches_within }
 import random
 import ./model { Case, Limit }
 
@@ -12,7 +12,7 @@ type Front = List<Int>
 fn swept_best(
   case: Case,
   width: Size,
-  needed: Int?,
+  must_include: Int?,
   is_banned: [Bool],
   limit: Limit? = none,
 ) -> Int? {
@@ -23,14 +23,14 @@ fn swept_best(
       .map(((a, b)) => min(a, b) - node + width)
     var next = Map<(Front, Int), Int>()
     for (front, spent), so_far in bests {
-      if needed != node { keep(edit next, front + [0], spent, so_far) }
+      if must_include != node { keep(edit next, front + [0], spent, so_far) }
       cost = if limit is some(Limit { costs, .. }) { spent + costs[node] } else { 0 }
       if is_banned[node] or cost > (limit?.max_cost else 0) { continue }
 
       pieces = joined.map(at => front[at])
       grown = front.map(piece => if piece > 0 and pieces.has(piece) { -1 } else { piece }) + [-1]
       keep(edit next, grown, cost, so_far + score)
-      is_whole = grown.all(piece => piece <= 0) and (needed else 0) <= node
+      is_whole = grown.all(piece => piece <= 0) and (must_include else 0) <= node
       if is_whole { best = max(best else Int.min_value(), so_far + score) }
     }
 
@@ -75,30 +75,35 @@ fn grid(edit rng: random.Rng, kind: Kind, width: Size, length: Size) -> Case {
   Case { scores, edges }
 }
 
-fn check(case: Case, width: Size, must_include: Int?, max_steps: Int) {
-  var is_taken = List.filled(case.scores.size, false), needed = must_include
-  network = Network.new(case.scores, case.edges)
-  for patch in find_patches(network, 3, Options { must_include, max_steps }) {
-    best = swept_best(case, width, needed, is_taken) else panic("a patch was found")
+// Compares the first few patches of a call, which had these options and this limit, with the sweep.
+// If there's no limit, each node has to cost 1.
+fn check(patches: [Patch], case: Case, width: Size, options: Options, limit: Limit? = none) {
+  var must_include = options.must_include
+  var is_banned = case.scores.map(score => options.max_node_loss is some(most) and -score > most)
+  if must_include is some(node) { is_banned[node] = false }
+  for patch in patches {
+    best = swept_best(case, width, must_include, is_banned, limit) else panic("a patch was found")
+    expect not patch.nodes.any(node => is_banned[node])
+    expect patch.cost <= (limit?.max_cost else case.scores.size)
     expect patch.score <= best <= patch.upper_bound
-    if max_steps == Int.max_value() { expect patch.is_best() }
-    for node in patch.nodes { is_taken[node] = true }
-    needed = none
+    if options.max_steps == Int.max_value() { expect patch.is_best() }
+    for node in patch.nodes { is_banned[node] = true }
+    must_include = none
   }
 }
 
 test "the sweep agrees with trying every set" (seed: u32, kind: Kind) {
   var rng = random.new(seed)
   case = grid(edit rng, kind, 3, 3)
-  (needed, banned) = (rng.below(9), rng.below(1 << 9))
+  (must_include, banned) = (rng.below(9), rng.below(1 << 9))
   is_banned = List.filled_by(9, node => (banned >> node) & 1 == 1)
-  expect swept_best(case, 3, none, is_banned) == case.best_score(0, banned)
-  expect swept_best(case, 3, needed, is_banned) == case.best_score(1 << needed, banned)
+  expect swept_best(case, 3, none, is_banned) == case.best_score(none, banned)
+  expect swept_best(case, 3, must_include, is_banned) == case.best_score(must_include, banned)
 
   limit = Limit { costs: List.filled_by(9, _ => rng.below(4)), max_cost: rng.below(12) }
-  expect swept_best(case, 3, none, is_banned, limit) == case.best_score(0, banned, limit)
-  expect swept_best(case, 3, needed, is_banned, limit)
-    == case.best_score(1 << needed, banned, limit)
+  expect swept_best(case, 3, none, is_banned, limit) == case.best_score(none, banned, limit)
+  expect swept_best(case, 3, must_include, is_banned, limit)
+    == case.best_score(must_include, banned, limit)
 }
 
 test "each patch of a grid of 100 nodes agrees with the sweep" (seed: u32, kind: Kind) {
@@ -106,7 +111,10 @@ test "each patch of a grid of 100 nodes agrees with the sweep" (seed: u32, kind:
   var rng = random.new(seed)
   case = grid(edit rng, kind, 5, 20)
   must_include = if rng.chance(0.5) { some(rng.below(100)) } else { none }
-  for max_steps in [rng.below(10_000), Int.max_value()] { check(case, 5, must_include, max_steps) }
+  for max_steps in [rng.below(10_000), Int.max_value()] {
+    options = Options { must_include, max_steps }
+    check(find_patches(Network.new(case.scores, case.edges), 3, options), case, 5, options)
+  }
 }
 
 test "so does each patch of a wider grid, with over 80 gains" {
@@ -114,7 +122,8 @@ test "so does each patch of a wider grid, with over 80 gains" {
   var rng = random.new(1)
   case = grid(edit rng, each(Kind.checkered, :tangled), 6, 28)
   expect case.scores.count(score => score > 0) > 80
-  check(case, 6, none, each(20_000, Int.max_value()))
+  options = Options { max_steps: each(20_000, Int.max_value()) }
+  check(find_patches(Network.new(case.scores, case.edges), 3, options), case, 6, options)
 }
 
 test "each patch of a grid of 60 nodes agrees with the sweep, under a limit" (
@@ -129,17 +138,8 @@ test "each patch of a grid of 60 nodes agrees with the sweep, under a limit" (
   network = Network.new(case.scores, case.edges).with_costs(costs)
   must_include = if rng.chance(0.5) { some(rng.below(60)) } else { none }
   for max_steps in [rng.below(100_000), Int.max_value()] {
-    var is_taken = List.filled(60, false), needed = must_include
-    for patch in find_patches_within(network, 2, limit.max_cost, Options {
-      must_include,
-      max_steps,
-    }) {
-      best = swept_best(case, 3, needed, is_taken, limit) else panic("a patch was found")
-      expect patch.cost <= limit.max_cost and patch.score <= best <= patch.upper_bound
-      if max_steps == Int.max_value() { expect patch.is_best() }
-      for node in patch.nodes { is_taken[node] = true }
-      needed = none
-    }
+    options = Options { must_include, max_steps }
+    check(find_patches_within(network, 2, limit.max_cost, options), case, 3, options, limit)
   }
 }
 
@@ -156,16 +156,7 @@ test "each patch of a grid with barriers agrees with the sweep, with or without 
   network = Network.new(case.scores, case.edges)
   must_include = if rng.chance(0.5) { some(rng.below(60)) } else { none }
   for max_steps in [rng.below(100_000), Int.max_value()] {
-    var is_banned = case.scores.map(score => -score > max_node_loss), needed = must_include
-    if must_include is some(node) { is_banned[node] = false }
     options = Options { must_include, max_steps, max_node_loss }
-    for patch in find_patches_within(network, 2, max_cost, options) {
-      best = swept_best(case, 3, needed, is_banned, limit) else panic("a patch was found")
-      expect not patch.nodes.any(node => is_banned[node])
-      expect patch.cost <= max_cost and patch.score <= best <= patch.upper_bound
-      if max_steps == Int.max_value() { expect patch.is_best() }
-      for node in patch.nodes { is_banned[node] = true }
-      needed = none
-    }
+    check(find_patches_within(network, 2, max_cost, options), case, 3, options, limit)
   }
 }

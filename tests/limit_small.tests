@@ -1,48 +1,15 @@
 // Compares the search under a limit with the model, on networks small enough to try every set.
 
-import bestpatch {
-  LimitError, Network, Options, find_patch_within, find_patches, find_patches_within,
-}
+import bestpatch { Network, Options, find_patches, find_patches_within }
 import random
+import ./checks { check_within }
 import ./draws { cluttered, inflate, joined_case, random_limit }
-import ./model { Case, Limit, bits_of }
-
-fn check(case: Case, limit: Limit, must_include: Int?, max_steps: Int) {
-  network = Network.new(case.scores, case.edges).with_costs(limit.costs)
-  options = Options { must_include, max_steps }
-  if must_include is some(node) and limit.costs[node] > limit.max_cost {
-    expect find_patch_within(network, limit.max_cost, options) fails LimitError.too_costly(node)
-    return
-  }
-
-  patches = find_patches_within(network, Int.max_value(), limit.max_cost, options)
-  expect find_patch_within(network, limit.max_cost, options)?.nodes == patches.first()?.nodes
-  expect patches.is_empty() == limit.costs.all(cost => cost > limit.max_cost)
-
-  var taken = 0
-  for at, patch in patches {
-    needed = if at == 0 and must_include is some(node) { bits_of([node]) } else { 0 }
-    best = case.best_score(needed, taken, limit) else panic("a patch was found")
-    set = bits_of(patch.nodes)
-    expect patch.nodes == Set.of(patch.nodes).keys().sorted()
-    expect case.is_connected(set) and set & needed == needed and set & taken == 0
-    expect limit.fits(set) and not case.has_needless_node(set, needed)
-    expect patch.score == patch.nodes.sum(node => case.scores[node])
-    expect patch.cost == patch.nodes.sum(node => limit.costs[node])
-    expect patch.score <= best <= patch.upper_bound
-    if max_steps == Int.max_value() { expect patch.is_best() }
-    if at == 0 { expect not case.has_gain_touching_that_fits(set, limit) }
-    if at > 0 { expect patch.score > 0 }
-    taken |= set
-  }
-
-  expect case.best_score(0, taken, limit) is not some(left) or left <= 0
-}
+import ./model { Case, Limit }
 
 fn check_each_way(edit rng: random.Rng, case: Case, limit: Limit) {
   for must_include in [none, some(rng.below(case.scores.size))] {
     for max_steps in [0, rng.below(20_000), Int.max_value()] {
-      check(case, limit, must_include, max_steps)
+      check_within(case, limit, Options { must_include, max_steps })
     }
   }
 }

@@ -30,12 +30,12 @@ pub fn Case.barriers(self, max_node_loss: Int?) -> Bits {
   set
 }
 
-// The highest score of any connected set that fits, and has all of `needed` and none of `banned`,
+// The highest score of any connected set that fits, and has `must_include` and none of `banned`,
 // found by trying every set.
-pub fn Case.best_score(self, needed: Bits, banned: Bits, limit: Limit? = none) -> Int? {
+pub fn Case.best_score(self, must_include: Int?, banned: Bits, limit: Limit? = none) -> Int? {
   var best: Int? = none
   for set in 1..1 << @scores.size {
-    if set & needed != needed or set & banned != 0 { continue }
+    if set & banned != 0 or (must_include is some(node) and not has(set, node)) { continue }
     var score = 0
     for node, each_score in @scores {
       if has(set, node) { score += each_score }
@@ -62,13 +62,6 @@ pub fn Case.is_connected(self, set: Bits) -> Bool {
   }
 }
 
-pub fn Case.has_gain_touching(self, set: Bits) -> Bool {
-  @edges.any(((a, b)) => {
-    (has(set, a) and not has(set, b) and @scores[b] > 0)
-      or (has(set, b) and not has(set, a) and @scores[a] > 0)
-  })
-}
-
 pub fn Case.has_gain_touching_that_fits(self, set: Bits, limit: Limit) -> Bool {
   for node, score in @scores {
     larger = set | (1 << node)
@@ -78,11 +71,15 @@ pub fn Case.has_gain_touching_that_fits(self, set: Bits, limit: Limit) -> Bool {
   false
 }
 
-// Whether a node that scores 0, and isn't `needed`, could go and leave the others connected.
-pub fn Case.has_needless_node(self, set: Bits, needed: Bits) -> Bool {
+// Whether a node that scores 0, and needn't be included, could go and leave the others connected.
+pub fn Case.has_needless_node(self, set: Bits, must_include: Int?) -> Bool {
   for node, score in @scores {
     others = set & ~(1 << node)
-    if score == 0 and has(set & ~needed, node) and others != 0 and @is_connected(others) {
+    if score == 0
+        and has(set, node)
+        and must_include != node
+        and others != 0
+        and @is_connected(others) {
       return true
     }
   }

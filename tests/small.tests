@@ -1,41 +1,18 @@
 // Compares the package with the model, on networks small enough to try every set of nodes.
 
-import bestpatch { Network, Options, find_patch, find_patches }
+import bestpatch { Network, Options, find_patches }
 import random
+import ./checks { check_unlimited }
 import ./draws { cluttered, random_case }
-import ./model { Case, bits_of }
-
-fn check(case: Case, must_include: Int?, max_steps: Int) {
-  network = Network.new(case.scores, case.edges)
-  options = Options { must_include, max_steps }
-  patches = find_patches(network, Int.max_value(), options)
-  expect find_patch(network, options)?.nodes == patches[0].nodes
-  expect not case.has_gain_touching(bits_of(patches[0].nodes))
-
-  var taken = 0
-  for at, patch in patches {
-    needed = if at == 0 and must_include is some(node) { bits_of([node]) } else { 0 }
-    best = case.best_score(needed, taken) else panic("a patch was found, so there's a best one")
-    set = bits_of(patch.nodes)
-    expect patch.nodes == Set.of(patch.nodes).keys().sorted()
-    expect case.is_connected(set) and set & needed == needed and set & taken == 0
-    expect not case.has_needless_node(set, needed)
-    expect patch.score == patch.nodes.sum(node => case.scores[node])
-    expect patch.score <= best <= patch.upper_bound
-    expect patch.is_best() == (patch.score == patch.upper_bound)
-    if max_steps == Int.max_value() { expect patch.is_best() }
-    if at > 0 { expect patch.score > 0 }
-    taken |= set
-  }
-
-  expect case.best_score(0, taken) is not some(left) or left <= 0
-}
+import ./model { Case }
 
 test "random networks agree with the model, wherever the search is stopped" (seed: u32) {
   var rng = random.new(seed)
   case = random_case(edit rng, 1 + rng.below(12))
   for must_include in [none, some(rng.below(case.scores.size))] {
-    for max_steps in [0, rng.below(1000), Int.max_value()] { check(case, must_include, max_steps) }
+    for max_steps in [0, rng.below(1000), Int.max_value()] {
+      check_unlimited(case, Options { must_include, max_steps })
+    }
   }
 }
 
@@ -48,7 +25,9 @@ test "so do those where half of the nodes score 0" (seed: u32) {
     }
 
     for must_include in [none, some(rng.below(case.scores.size))] {
-      for max_steps in [0, Int.max_value()] { check(case, must_include, max_steps) }
+      for max_steps in [0, Int.max_value()] {
+        check_unlimited(case, Options { must_include, max_steps })
+      }
     }
   }
 }
@@ -86,8 +65,9 @@ test "every network of four nodes with small scores agrees with the model" {
         edges,
       }
 
-      check(case, none, Int.max_value())
-      check(case, 0, Int.max_value())
+      for must_include in [none, some(0)] {
+        check_unlimited(case, Options { must_include, max_steps: Int.max_value() })
+      }
     }
   }
 }
