@@ -310,29 +310,28 @@ fn list_patches(graph: Network, count: Int, options: Options, max_cost: Int?) ->
     invariant avoid_barriers(graph, options, patches)
 
     if patches.size > 0 and graph.scores[highest] <= 0 { break }
-    root = if patches.is_empty() { options.must_include } else { none }
-    (start, steps) = (root else highest, options.max_steps)
+    must_include = if patches.is_empty() { options.must_include } else { none }
     proposal = if max_cost is some(limit) {
-      limited.propose(graph, is_taken, start, root is not none, limit, steps)
+      limited.propose(graph, is_taken, must_include, highest, limit, options.max_steps)
     } else {
-      search.propose(graph, is_taken, start, root is not none, steps)
+      search.propose(graph, is_taken, must_include, highest, options.max_steps)
     }
 
     prove every nodes: List<Int> {
-      not (is_rival(graph, is_taken, root, nodes, proposal.upper_bound)
+      not (is_rival(graph, is_taken, must_include, nodes, proposal.upper_bound)
         and fits(total(graph.costs, nodes), max_cost))
     }
 
-    prove is_bound(graph, options, root, patches, proposal.upper_bound, max_cost)
+    prove is_bound(graph, options, must_include, patches, proposal.upper_bound, max_cost)
 
     // A patch always keeps its seed, so that mustn't be a neutral node that it could do without.
-    seed = root else first_free_gain(graph, is_taken, proposal.nodes) else highest
+    seed = must_include else first_free_gain(graph, is_taken, proposal.nodes) else highest
     found = take_patch(graph, proposal, seed, edit is_taken, max_cost)
-    prove if root is none and graph.scores[seed] == 0 {
+    prove if must_include is none and graph.scores[seed] == 0 {
       every node in found.nodes { node == seed }
     }
 
-    prove needs_its_zeros(graph.scores, graph.edges, found.nodes, root)
+    prove needs_its_zeros(graph.scores, graph.edges, found.nodes, must_include)
     spec earlier = patches
     patches.push(found)
     prove every at in 0..earlier.size { patches[..at] == earlier[..at] },
@@ -458,8 +457,13 @@ spec fn is_barrier(graph: Network, options: Options, node: Int) -> Bool {
   options.max_node_loss is some(most) and score < 0 and -score > most
 }
 
-spec fn adds_no_barrier(graph: Network, options: Options, needed: Int?, nodes: [Int]) -> Bool {
-  every node in nodes { needed == node or not is_barrier(graph, options, node) }
+spec fn adds_no_barrier(
+  graph: Network,
+  options: Options,
+  must_include: Int?,
+  nodes: [Int],
+) -> Bool {
+  every node in nodes { must_include == node or not is_barrier(graph, options, node) }
 }
 
 // The only barrier in any patch is the node that must be included, in the first.
@@ -497,12 +501,12 @@ spec fn is_fit_to_follow(graph: Network, further: Patch) -> Bool {
   further.score > 0 and needs_its_zeros(graph.scores, graph.edges, further.nodes, none)
 }
 
-// No connected set scores more, if it fits, has the needed node and no other barrier, and avoids
-// the earlier patches.
+// No connected set scores more, if it fits, has the node to include and no other barrier, and
+// avoids the earlier patches.
 spec fn is_bound(
   graph: Network,
   options: Options,
-  needed: Int?,
+  must_include: Int?,
   earlier: [Patch],
   bound: Int,
   max_cost: Int?,
@@ -511,8 +515,8 @@ spec fn is_bound(
     if is_node_set(graph.scores, nodes)
         and is_connected(graph.edges, nodes)
         and fits(total(graph.costs, nodes), max_cost)
-        and (if needed is some(node) { nodes.has(node) })
-        and adds_no_barrier(graph, options, needed, nodes)
+        and (if must_include is some(node) { nodes.has(node) })
+        and adds_no_barrier(graph, options, must_include, nodes)
         and (every node in nodes { not is_in_any(earlier, node) }) {
       total(graph.scores, nodes) <= bound
     }

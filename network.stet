@@ -159,31 +159,32 @@ internal proof fn has_two_way_lists(network: Network) { claim is_two_way(network
 pub spec fn is_rival(
   network: Network,
   is_taken: [Bool],
-  root: Int?,
+  must_include: Int?,
   nodes: [Int],
   floor: Int,
 ) -> Bool {
   is_node_set(network.scores, nodes)
     and is_connected(network.edges, nodes)
     and (every node in nodes { is_taken.get(node) == false })
-    and (if root is some(node) { nodes.has(node) })
+    and (if must_include is some(node) { nodes.has(node) })
     and total(network.scores, nodes) > floor
 }
 
-pub spec fn has_rival(network: Network, is_taken: [Bool], root: Int?, floor: Int) -> Bool {
-  any nodes: List<Int> { is_rival(network, is_taken, root, nodes, floor) }
+pub spec fn has_rival(network: Network, is_taken: [Bool], must_include: Int?, floor: Int) -> Bool {
+  any nodes: List<Int> { is_rival(network, is_taken, must_include, nodes, floor) }
 }
 
 // One of those rivals costs no more than the limit.
 pub spec fn has_rival_within(
   network: Network,
   is_taken: [Bool],
-  root: Int?,
+  must_include: Int?,
   max_cost: Int,
   floor: Int,
 ) -> Bool {
   any nodes: List<Int> {
-    is_rival(network, is_taken, root, nodes, floor) and total(network.costs, nodes) <= max_cost
+    is_rival(network, is_taken, must_include, nodes, floor)
+      and total(network.costs, nodes) <= max_cost
   }
 }
 

@@ -1,8 +1,8 @@
 import ./samples { problem_of, ring }
 
-fn bound_of(scores: [Int], edges: [(Int, Int)], root: Int?, max_steps: Int = 1000) -> i128 {
+fn bound_of(scores: [Int], edges: [(Int, Int)], must_include: Int?, max_steps: Int = 1000) -> i128 {
   var budget = Budget.new(max_steps)
-  ascend(problem_of(scores, edges, root), root, edit budget).upper_bound
+  ascend(problem_of(scores, edges, must_include), must_include, edit budget).upper_bound
 }
 
 test "the bound charges for the cheaper way round to a gain" {

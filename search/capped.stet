@@ -42,20 +42,20 @@ pub type Total = i128 where -(1 << 120) <= it <= 1 << 120
 internal fn Capped.parts_of(
   network: Network,
   is_taken: [Bool],
-  root: Int?,
+  must_include: Int?,
   max_cost: Int,
   floor: Int,
 ) -> List<Capped> {
   proved require is_taken.size == network.scores.size, max_cost >= 0
-  proved require if root is some(node) {
+  proved require if must_include is some(node) {
     0 <= node < is_taken.size and network.costs[node] <= max_cost
   }
 
   claim every part in result { are_below(part.names, network.scores.size) }
   claim every higher: Int {
-    if has_rival_within(network, is_taken, root, max_cost, higher)
+    if has_rival_within(network, is_taken, must_include, max_cost, higher)
         and higher >= floor
-        and (higher >= 0 or root is not none) {
+        and (higher >= 0 or must_include is not none) {
       any part in result { part.beats(higher) }
     }
   }
@@ -64,9 +64,9 @@ internal fn Capped.parts_of(
   claim terminates
 
   var costs = copy network.costs, room = max_cost
-  if root is some(node) { room -= replace(edit costs[node], 0) }
-  proof rivals_fit(network, is_taken, root, max_cost, costs, room)
-  var problems = Problem.of(network, is_taken, root).parts_above(floor)
+  if must_include is some(node) { room -= replace(edit costs[node], 0) }
+  proof rivals_fit(network, is_taken, must_include, max_cost, costs, room)
+  var problems = Problem.of(network, is_taken, must_include).parts_above(floor)
   problems.sort_by_int(problem => -problem.ceiling())
 
   names = List.filled_by(costs.size, node => node)

@@ -19,10 +19,10 @@ test "a pick that leaves room takes in the gains beside it" {
 }
 
 test "the required nodes are kept, or else nothing is" {
-  capped = capped_of([9, 1, -1, -2, -3], path(5), [1, 1, 1, 1, 1], max_cost: 4, root: 2)
+  capped = capped_of([9, 1, -1, -2, -3], path(5), [1, 1, 1, 1, 1], max_cost: 4, must_include: 2)
   expect capped.requiring(4).map(both => fitted(both, [0, 1, 2, 3, 4])) == [1, 2, 3, 4]
 
-  tight = capped_of([9, 1, -1, -2, -3], path(5), [1, 1, 1, 1, 1], max_cost: 2, root: 2)
+  tight = capped_of([9, 1, -1, -2, -3], path(5), [1, 1, 1, 1, 1], max_cost: 2, must_include: 2)
   expect tight.requiring(4).map(both => fitted(both, [0, 1, 2, 3, 4]).size) == 0
 }
 
@@ -30,7 +30,8 @@ test "of thousands of leaves with all kinds of cost, it takes nearly the best" {
   var rng = random.new(1)
   scores = List.filled_by(3000, _ => rng.between(1, 1000))
   costs = List.filled_by(3000, _ => rng.between(1, 1000))
-  capped = capped_of(scores, List.filled_by(2999, leaf => (0, leaf + 1)), costs, 500_000, root: 0)
+  capped =
+    capped_of(scores, List.filled_by(2999, leaf => (0, leaf + 1)), costs, 500_000, must_include: 0)
   pick = capped.pick(fitted(capped, List.filled_by(3000, node => node)))
 
   // No set that fits scores more than this, whatever the price.

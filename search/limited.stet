@@ -34,48 +34,44 @@ type Search {
 // The price and the effort are what the branch's bound starts from.
 data Branch { capped: Capped, upper_bound: Int, price: F64, effort: Int = 0 }
 
-// Searches the nodes that aren't taken, each of which has to fit by itself. `start` is the node
-// that has to be included, if `is_start_required`, and otherwise the one with the highest score.
+// Searches the nodes that aren't taken, each of which has to fit by itself. The best so far starts
+// as the node that must be included, or else as `highest`, the free node with the highest score.
 pub fn propose(
   network: Network,
   is_taken: [Bool],
-  start: Int,
-  is_start_required: Bool,
+  must_include: Int?,
+  highest: Int,
   max_cost: Int,
   max_steps: Int,
 ) -> Proposal {
-  require is_taken.size == network.scores.size, 0 <= start < network.scores.size
-  require network.costs[start] <= max_cost
+  require is_taken.size == network.scores.size,
+    0 <= (must_include else highest) < network.scores.size
+  require network.costs[must_include else highest] <= max_cost
   claim are_below(result.nodes, network.scores.size)
-  claim if is_start_required or is_highest(network.scores, is_taken, start) {
-    not has_rival_within(
-      network,
-      is_taken,
-      if is_start_required { some(start) } else { none },
-      max_cost,
-      result.upper_bound,
-    )
+  claim if must_include is not none or is_highest(network.scores, is_taken, highest) {
+    not has_rival_within(network, is_taken, must_include, max_cost, result.upper_bound)
   }
 
-  claim result.score >= network.scores[start]
-  claim if not is_start_required and network.scores[start] <= 0 { result.nodes == [start] }
+  claim result.score >= network.scores[must_include else highest]
+  claim if must_include is none and network.scores[highest] <= 0 { result.nodes == [highest] }
   claim never panics except [wrong_proposal, "deep recursion"]
   claim terminates
 
-  // With nothing to gain and nothing required, the answer is one node, whatever the limit.
+  start = must_include else highest
   start_score = network.scores[start]
-  if not is_start_required and start_score <= 0 {
-    return search.propose(network, is_taken, start, false, max_steps)
+
+  // With nothing to gain and nothing required, the answer is one node, whatever the limit.
+  if must_include is none and start_score <= 0 {
+    return search.propose(network, is_taken, none, highest, max_steps)
   }
 
   best = Solution { nodes: [start], score: start_score }
   var state = Search { node_count: is_taken.size, best, budget: Budget.new(max_steps) }
-  root: Int? = if is_start_required { start } else { none }
   is_out = taken_or_ruinous(network, is_taken, start)
 
   // Each part is searched at its own price, since one that suits a rich part may hide a hot spot in
   // another.
-  parts = Capped.parts_of(network, is_out, root, max_cost, start_score)
+  parts = Capped.parts_of(network, is_out, must_include, max_cost, start_score)
   for at, part in parts {
     invariant state.is_in_range(),
       state.node_count == is_taken.size,

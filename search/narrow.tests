@@ -4,7 +4,7 @@ import ./samples { lists_of, problem_of, ring }
 
 // The best solution is 0, 1 and 2, for 11. Going round by 3 scores 8.
 fn narrowed_ring(floor: Int) -> Problem {
-  problem = problem_of([5, -3, 9, -6], ring(4), root: 0)
+  problem = problem_of([5, -3, 9, -6], ring(4), must_include: 0)
   var budget = Budget.new(1000)
   narrowed(problem, ascend(problem, 0, edit budget), floor)
 }

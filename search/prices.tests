@@ -1,8 +1,8 @@
 import ./samples { capped_of, ring }
 
-fn bound_at(price: F64, scores: [Int], max_cost: Int, root: Int? = none) -> i128 {
+fn bound_at(price: F64, scores: [Int], max_cost: Int, must_include: Int? = none) -> i128 {
   var budget = Budget.new(1000)
-  capped = capped_of(scores, ring(4), [2, 2, 2, 2], max_cost, root)
+  capped = capped_of(scores, ring(4), [2, 2, 2, 2], max_cost, must_include)
   quote(capped, price, 100, edit budget).upper_bound
 }
 
@@ -23,7 +23,7 @@ test "the whole limit is never priced above all the gains" {
 }
 
 test "a required node pays no toll, and its cost isn't sold again" {
-  expect bound_at(2.6, [5, 7, 1, -4], max_cost: 4, root: 2) == 8
+  expect bound_at(2.6, [5, 7, 1, -4], max_cost: 4, must_include: 2) == 8
 }
 
 test "the first price is that of the first gain that wouldn't fit, best value first" {
@@ -33,5 +33,5 @@ test "the first price is that of the first gain that wouldn't fit, best value fi
 
 test "the par price spreads a score over the room that the required node leaves" {
   expect par_price(capped_of([6, 8, 3, -4], ring(4), [3, 2, 3, 1], max_cost: 4), 10) == 2.5
-  expect par_price(capped_of([6, 8, 3, -4], ring(4), [3, 2, 3, 1], 5, root: 3), 10) == 3.5
+  expect par_price(capped_of([6, 8, 3, -4], ring(4), [3, 2, 3, 1], 5, must_include: 3), 10) == 3.5
 }

@@ -65,11 +65,12 @@ internal inline fn Problem.new(take nodes: List<Node>, take links: Links) -> Pro
 }
 
 // The problem of finding a patch among the nodes that aren't taken.
-internal fn Problem.of(network: Network, is_taken: [Bool], root: Int?) -> Problem {
+internal fn Problem.of(network: Network, is_taken: [Bool], must_include: Int?) -> Problem {
   proved require is_taken.size == network.scores.size
   claim are_bundled(result.nodes, network.scores.size)
   claim every floor: Int {
-    if has_rival(network, is_taken, root, floor) and (floor >= 0 or root is not none) {
+    if has_rival(network, is_taken, must_include, floor)
+        and (floor >= 0 or must_include is not none) {
       result.beats(floor)
     }
   }
@@ -77,7 +78,8 @@ internal fn Problem.of(network: Network, is_taken: [Bool], root: Int?) -> Proble
   claim are_traced(result.nodes)
   claim every floor: Int {
     every rival: List<Int> {
-      if is_rival(network, is_taken, root, rival, floor) and (floor >= 0 or root is not none) {
+      if is_rival(network, is_taken, must_include, rival, floor)
+          and (floor >= 0 or must_include is not none) {
         result.is_won_among(set_of(rival, network.scores.size), floor)
       }
     }
@@ -87,13 +89,13 @@ internal fn Problem.of(network: Network, is_taken: [Bool], root: Int?) -> Proble
   claim terminates
 
   nodes = List.filled_by(network.scores.size, at => {
-    Node { score: network.scores[at], bundle: at, is_required: root == at }
+    Node { score: network.scores[at], bundle: at, is_required: must_include == at }
   })
 
   // Restricting it also puts the neighbors in order.
   links = Links.of_lists(network.neighbors)
   is_free = is_taken.map(taken => not taken)
-  proof rivals_win(network, is_taken, root, nodes, links, is_free)
+  proof rivals_win(network, is_taken, must_include, nodes, links, is_free)
   restrict(nodes, links, is_free)
 }
 

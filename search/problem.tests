@@ -20,7 +20,7 @@ test "a part is kept only if its gains could beat the floor" {
 }
 
 test "a part is kept only if it has every required node" {
-  problem = problem_of([4, 9, -7, -1, 3], [(0, 2), (2, 4), (1, 3)], root: 2)
+  problem = problem_of([4, 9, -7, -1, 3], [(0, 2), (2, 4), (1, 3)], must_include: 2)
   expect scores_of(problem.parts_above(-1)) == [[4, -7, 3]]
   expect problem.requiring(1).parts_above(-100).is_empty()
 }

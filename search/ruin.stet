@@ -4,19 +4,19 @@
 import ../network { Network, is_rival, magnitude }
 import ../rules { score_of, sums_as_set, total }
 
-// Flags the nodes that are taken or ruinous.
+// Flags the nodes that are taken or ruinous. `start` is the lone node that the search has to beat.
 internal fn taken_or_ruinous(network: Network, is_taken: [Bool], start: Int) -> List<Bool> {
   proved require is_taken.size == network.scores.size, 0 <= start < is_taken.size
   claim result.size == is_taken.size
 
   // Nothing that beats the start alone is lost.
-  claim every root: Int? {
+  claim every must_include: Int? {
     every floor: Int {
       every nodes: List<Int> {
-        if is_rival(network, is_taken, root, nodes, floor)
+        if is_rival(network, is_taken, must_include, nodes, floor)
             and floor >= network.scores[start]
-            and (root == start or network.scores[start] >= 0) {
-          is_rival(network, result, root, nodes, floor)
+            and (must_include == start or network.scores[start] >= 0) {
+          is_rival(network, result, must_include, nodes, floor)
         }
       }
     }
@@ -26,7 +26,7 @@ internal fn taken_or_ruinous(network: Network, is_taken: [Bool], start: Int) -> 
         or node == start
     } by {
       if node != start {
-        gains_pay_for_node(network, is_taken, start, root, nodes, floor, node)
+        gains_pay_for_node(network, is_taken, start, must_include, nodes, floor, node)
       }
     }
   }
@@ -60,7 +60,7 @@ proof fn gains_pay_for_node(
   network: Network,
   is_taken: [Bool],
   start: Int,
-  root: Int?,
+  must_include: Int?,
   nodes: [Int],
   floor: Int,
   node: Int,
@@ -68,8 +68,8 @@ proof fn gains_pay_for_node(
   spec scores = network.scores
 
   require is_taken.size == scores.size, 0 <= start < scores.size, nodes.has(node), node != start
-  require is_rival(network, is_taken, root, nodes, floor), floor >= scores[start]
-  require root == start or scores[start] >= 0
+  require is_rival(network, is_taken, must_include, nodes, floor), floor >= scores[start]
+  require must_include == start or scores[start] >= 0
 
   claim score_of(scores, node) + other_gains(scores, is_taken, start, scores.size) > 0
 

@@ -3,9 +3,9 @@ import ./capped { Capped }
 import ./links { Links }
 import ./problem { Problem }
 
-pub fn problem_of(scores: [Int], edges: [(Int, Int)], root: Int? = none) -> Problem {
+pub fn problem_of(scores: [Int], edges: [(Int, Int)], must_include: Int? = none) -> Problem {
   network = Network.new(scores, edges)
-  Problem.of(network, List.filled(scores.size, false), root)
+  Problem.of(network, List.filled(scores.size, false), must_include)
 }
 
 pub fn capped_of(
@@ -13,10 +13,16 @@ pub fn capped_of(
   edges: [(Int, Int)],
   costs: [Int],
   max_cost: Int,
-  root: Int? = none,
+  must_include: Int? = none,
 ) -> Capped {
   network = Network.new(scores, edges).with_costs(costs)
-  Capped.parts_of(network, List.filled(scores.size, false), root, max_cost, Int.min_value())[0]
+  Capped.parts_of(
+    network,
+    List.filled(scores.size, false),
+    must_include,
+    max_cost,
+    Int.min_value(),
+  )[0]
 }
 
 // The edges of a ring of nodes.

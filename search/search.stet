@@ -39,34 +39,32 @@ data Branch { problem: Problem, upper_bound: Int, pivot: Int }
 // Bundles that were made after the checkpoint are of no more use once this branch has its turn.
 data OpenBranch { branch: Branch, checkpoint: Size }
 
-// Searches the nodes that aren't taken. `start` is the node that has to be included, if
-// `is_start_required`, and otherwise the free node with the highest score.
+// Searches the nodes that aren't taken. The best so far starts as the node that must be included,
+// or else as `highest`, the free node with the highest score.
 pub fn propose(
   network: Network,
   is_taken: [Bool],
-  start: Int,
-  is_start_required: Bool,
+  must_include: Int?,
+  highest: Int,
   max_steps: Int,
 ) -> Proposal {
-  require is_taken.size == network.scores.size, 0 <= start < network.scores.size
+  require is_taken.size == network.scores.size,
+    0 <= (must_include else highest) < network.scores.size
   claim are_below(result.nodes, network.scores.size)
-  claim if is_start_required or is_highest(network.scores, is_taken, start) {
-    not has_rival(
-      network,
-      is_taken,
-      if is_start_required { some(start) } else { none },
-      result.upper_bound,
-    )
+  claim if must_include is not none or is_highest(network.scores, is_taken, highest) {
+    not has_rival(network, is_taken, must_include, result.upper_bound)
   }
 
-  claim result.score >= network.scores[start]
-  claim if not is_start_required and network.scores[start] <= 0 { result.nodes == [start] }
+  claim result.score >= network.scores[must_include else highest]
+  claim if must_include is none and network.scores[highest] <= 0 { result.nodes == [highest] }
   claim never panics except [wrong_proposal, "deep recursion"]
   claim terminates
 
-  // With nothing to gain and nothing required, every further node only takes away.
+  start = must_include else highest
   start_score = network.scores[start]
-  if not is_start_required and start_score <= 0 {
+
+  // With nothing to gain and nothing required, every further node only takes away.
+  if must_include is none and start_score <= 0 {
     proof losses_only_take_away(network, is_taken, start)
     return Proposal { nodes: [start], score: start_score, upper_bound: start_score }
   }
@@ -77,10 +75,9 @@ pub fn propose(
     budget: Budget.new(max_steps),
   }
 
-  root: Int? = if is_start_required { start } else { none }
-  search.run(Problem.of(network, taken_or_ruinous(network, is_taken, start), root))
+  search.run(Problem.of(network, taken_or_ruinous(network, is_taken, start), must_include))
 
-  Solution { nodes, score } = trimmed(network, search.best.nodes, root)
+  Solution { nodes, score } = trimmed(network, search.best.nodes, must_include)
   Proposal { nodes, score: max(score, search.best.score), upper_bound: search.upper_bound() }
 }
 
@@ -124,7 +121,7 @@ fn Search.upper_bound(self) -> Int {
 
 // Merging sweeps up nodes that score 0, which would bury a hot spot in its neutral surroundings. So
 // this joins the solution's goals again, by as few of its other nodes as it readily can.
-fn trimmed(network: Network, nodes: [Int], root: Int?) -> Solution {
+fn trimmed(network: Network, nodes: [Int], must_include: Int?) -> Solution {
   proved require are_below(nodes, network.scores.size)
   claim are_below(result.nodes, network.scores.size)
   claim never panics except [wrong_proposal]
@@ -132,11 +129,11 @@ fn trimmed(network: Network, nodes: [Int], root: Int?) -> Solution {
 
   var is_outside = List.filled(network.scores.size, true), budget = Budget.new(0)
   for node in nodes { is_outside[node] = false }
-  problem = Problem.of(network, is_outside, root)
-  start = problem.nodes.find_max_by(node => (node.is_required, node.score)) else wrong_proposal()
+  problem = Problem.of(network, is_outside, must_include)
+  root = problem.nodes.find_max_by(node => (node.is_required, node.score)) else wrong_proposal()
   proof targets_are_nodes(problem.links)
   lengths = problem.links.targets.map(node => Int(not problem.nodes[node].is_goal()))
-  tree = grow_solution(problem, start, edit budget, lengths)
+  tree = grow_solution(problem, root, edit budget, lengths)
   solution = tree else wrong_proposal()
   Solution { nodes: solution.nodes.map(node => problem.nodes[node].bundle), score: solution.score }
 }

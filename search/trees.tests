@@ -24,11 +24,12 @@ test "a path may start from any node of an earlier one" {
 
 test "the root is cut off with any limb that doesn't pay, unless it's required" {
   expect solution_of(problem_of([1, -3, 9, -4], ring(4)), 0) == ([2], 9)
-  expect solution_of(problem_of([1, -3, 9, -4], ring(4), root: 0), 0) == ([0, 1, 2], 7)
+  expect solution_of(problem_of([1, -3, 9, -4], ring(4), must_include: 0), 0) == ([0, 1, 2], 7)
 }
 
 test "there's no solution if a required node can't be reached" {
-  expect solution_of(problem_of([1, -3, 9], [(0, 1), (1, 2)], root: 2), 0, closed_node: 1) is none
+  expect solution_of(problem_of([1, -3, 9], [(0, 1), (1, 2)], must_include: 2), 0, closed_node: 1)
+    is none
 }
 
 // A row of goals, each of which brings the hub, node 0, a little nearer. Its own arcs are closed,

@@ -64,8 +64,8 @@ fn shared_gains(hub_count: Size) -> Network {
 
 test "hubs that share their gains leave a patch of one hub and all the gains that fit" {
   set_time_limit(120s)
-  (hub_count, has_root) = each((10, false), (10, true), (8, false), (9, false), (20, false))
-  options = Options { must_include: if has_root { 10 } else { none } }
+  (hub_count, includes_a_gain) = each((10, false), (10, true), (8, false), (9, false), (20, false))
+  options = Options { must_include: if includes_a_gain { 10 } else { none } }
   patch = patch_within(shared_gains(hub_count), 15_000, options)
   expect patch.score == 4999 and patch.nodes.size == 15_000
 }

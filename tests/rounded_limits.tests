@@ -45,13 +45,13 @@ test "the part of a limit that no patch can spend changes no patch or bound" (
   var costs = plain.costs.map(_ => price * rng.between(1, most))
   var options = Options { max_steps: rng.below(100_000) }, max_cost = price * rng.between(3, 30)
   if rng.chance(0.5) {
-    root = rng.below(100)
-    options = Options { ..options, must_include: root, max_node_loss: 130 }
+    must_include = rng.below(100)
+    options = Options { ..options, must_include, max_node_loss: 130 }
     for node, score in plain.scores {
-      if score < -130 or node == root { costs[node] = price + rng.below(price) }
+      if score < -130 or node == must_include { costs[node] = price + rng.below(price) }
     }
 
-    max_cost += costs[root]
+    max_cost += costs[must_include]
   }
 
   network = plain.with_costs(costs)

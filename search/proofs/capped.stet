@@ -56,12 +56,12 @@ proof fn node_is_paid_for(capped: Capped, node: Int) {
 proof fn rivals_fit(
   network: Network,
   is_taken: [Bool],
-  root: Int?,
+  must_include: Int?,
   max_cost: Int,
   costs: [Int],
   room: Int,
 ) {
-  require if root is some(node) {
+  require if must_include is some(node) {
     0 <= node < network.costs.size
       and costs == network.costs.with_item_at(node, 0)
       and room == max_cost - network.costs[node]
@@ -71,7 +71,7 @@ proof fn rivals_fit(
 
   claim every floor: Int {
     every rival: List<Int> {
-      if is_rival(network, is_taken, root, rival, floor)
+      if is_rival(network, is_taken, must_include, rival, floor)
           and total(network.costs, rival) <= max_cost {
         amount(costs, set_of(rival, network.scores.size)) <= room
       }
@@ -79,7 +79,7 @@ proof fn rivals_fit(
   } by {
     set = set_of(rival, network.scores.size)
     sums_as_set(rival, costs.size, at => score_of(network.costs, at))
-    if root is some(node) { paying_takes_off(network.costs, node, set) }
+    if must_include is some(node) { paying_takes_off(network.costs, node, set) }
   }
 }
 

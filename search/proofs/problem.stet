@@ -329,10 +329,10 @@ pub spec fn set_of(nodes: [Int], count: Int) -> NodeSet {
   nodes_where(count, at => nodes.has(at))
 }
 
-spec fn stand_for(nodes: [Node], links: Links, network: Network, root: Int?) -> Bool {
+spec fn stand_for(nodes: [Node], links: Links, network: Network, must_include: Int?) -> Bool {
   nodes.size == network.scores.size == links.node_count()
     and (every at, node in nodes {
-      node.score == network.scores[at] and node.is_required == is_label(root, at)
+      node.score == network.scores[at] and node.is_required == is_label(must_include, at)
     })
     and every at in 0..nodes.size { links.row(at) == network.neighbors[at] }
 }
@@ -340,14 +340,15 @@ spec fn stand_for(nodes: [Node], links: Links, network: Network, root: Int?) -> 
 proof fn rival_wins(
   network: Network,
   is_taken: [Bool],
-  root: Int?,
+  must_include: Int?,
   rival: [Int],
   floor: Int,
   nodes: [Node],
   links: Links,
 ) {
-  require is_rival(network, is_taken, root, rival, floor), stand_for(nodes, links, network, root)
-  require floor >= 0 or root is not none
+  require is_rival(network, is_taken, must_include, rival, floor),
+    stand_for(nodes, links, network, must_include)
+  require floor >= 0 or must_include is not none
 
   spec set = set_of(rival, nodes.size)
   claim wins(nodes, links, set, floor)
@@ -366,7 +367,7 @@ proof fn rival_wins(
 
   sums_as_set(rival, nodes.size, at => score_of(network.scores, at))
   prove score(nodes, set) == total(network.scores, rival)
-  prove if root is some(at) { nodes[at].is_required }
+  prove if must_include is some(at) { nodes[at].is_required }
 }
 
 // ### Branching
@@ -589,25 +590,28 @@ proof fn winning_part_wins(
 proof fn rivals_win(
   network: Network,
   is_taken: [Bool],
-  root: Int?,
+  must_include: Int?,
   nodes: [Node],
   links: Links,
   is_free: [Bool],
 ) {
-  require stand_for(nodes, links, network, root), is_free == is_taken.map(taken => not taken)
+  require stand_for(nodes, links, network, must_include),
+    is_free == is_taken.map(taken => not taken)
   claim every floor: Int {
     every rival: List<Int> {
-      if is_rival(network, is_taken, root, rival, floor) and (floor >= 0 or root is not none) {
+      if is_rival(network, is_taken, must_include, rival, floor)
+          and (floor >= 0 or must_include is not none) {
         wins(nodes, links, set_of(rival, nodes.size), floor)
           and is_within(set_of(rival, nodes.size), nodes.size, is_free)
       }
     }
   } by {
-    rival_wins(network, is_taken, root, rival, floor, nodes, links)
+    rival_wins(network, is_taken, must_include, rival, floor, nodes, links)
   }
 
   claim every floor: Int {
-    if has_rival(network, is_taken, root, floor) and (floor >= 0 or root is not none) {
+    if has_rival(network, is_taken, must_include, floor)
+        and (floor >= 0 or must_include is not none) {
       beats_within(nodes, links, is_free, floor)
     }
   }
