@@ -2,26 +2,28 @@
 // kept whatever was proposed.
 
 import ./network { Network, has_rival, has_rival_within, is_rival }
-import ./patch { Patch, mark, takes_just }
+import ./patch { Patch, mark, excludes_just }
 import ./rules { is_node_set, needs_its_zeros, score_of, sums_as_set, total }
 import ./search/search { wrong_proposal }
 
 // Spreads from the seed through the free nodes that are proposed, and then through the gains that
-// still fit, and marks them as taken. It leaves out any that scores 0 and joins nothing.
+// still fit, and excludes them. It leaves out any that scores 0 and joins nothing.
 internal fn grow(
   network: Network,
   seed: Int,
   is_proposed: [Bool],
-  edit is_taken: [Bool],
+  edit is_excluded: [Bool],
   max_cost: Int,
   upper_bound: Int,
 ) -> Patch {
-  proved require is_proposed.size == is_taken.size == network.scores.size
-  proved require 0 <= seed < is_taken.size, not is_taken[seed], network.costs[seed] <= max_cost
-  proved require not has_rival_within(network, is_taken, seed, max_cost, upper_bound)
+  proved require is_proposed.size == is_excluded.size == network.scores.size
+  proved require 0 <= seed < is_excluded.size,
+    not is_excluded[seed],
+    network.costs[seed] <= max_cost
+  proved require not has_rival_within(network, is_excluded, seed, max_cost, upper_bound)
   claim result.is_sound(network) and result.nodes.has(seed)
   claim result.cost <= max_cost, result.upper_bound == upper_bound
-  claim takes_just(result.nodes, old is_taken, is_taken)
+  claim excludes_just(result.nodes, old is_excluded, is_excluded)
   claim needs_its_zeros(network.scores, network.edges, result.nodes, seed)
   claim every node in result.nodes {
     node == seed or is_proposed.get(node) == true or network.scores[node] > 0
@@ -29,7 +31,9 @@ internal fn grow(
 
   claim every node in result.nodes {
     every other in network.neighbors[node] {
-      is_taken[other] or network.scores[other] <= 0 or result.cost + network.costs[other] > max_cost
+      is_excluded[other]
+        or network.scores[other] <= 0
+        or result.cost + network.costs[other] > max_cost
     }
   }
 
@@ -37,8 +41,8 @@ internal fn grow(
   claim terminates
 
   is_gain = network.scores.map(score => score > 0)
-  proposed = spread(network, [seed], is_proposed, is_taken, max_cost - network.costs[seed])
-  var found = pared(network, seed, proposed, is_taken, max_cost, upper_bound)
+  proposed = spread(network, [seed], is_proposed, is_excluded, max_cost - network.costs[seed])
+  var found = pared(network, seed, proposed, is_excluded, max_cost, upper_bound)
 
   // A new gain can make a neutral node needless, and dropping that can make room for another gain.
   loop {
@@ -47,19 +51,19 @@ internal fn grow(
       found.cost <= max_cost,
       found.upper_bound == upper_bound
     invariant every node in found.nodes {
-      not is_taken[node] and (node == seed or is_proposed[node] or network.scores[node] > 0)
+      not is_excluded[node] and (node == seed or is_proposed[node] or network.scores[node] > 0)
     }
 
     decreases upper_bound - found.score
 
-    nodes = spread(network, found.nodes, is_gain, is_taken, max_cost - found.cost)
+    nodes = spread(network, found.nodes, is_gain, is_excluded, max_cost - found.cost)
     if nodes.size == found.nodes.size { break }
-    richer = pared(network, seed, nodes, is_taken, max_cost, upper_bound)
+    richer = pared(network, seed, nodes, is_excluded, max_cost, upper_bound)
     if richer.score <= found.score { wrong_proposal() }
     found = richer
   }
 
-  mark(found.nodes, edit is_taken, true)
+  mark(found.nodes, edit is_excluded, true)
   found
 }
 
@@ -68,35 +72,35 @@ fn spread(
   network: Network,
   start: [Int],
   is_welcome: [Bool],
-  is_taken: [Bool],
+  is_excluded: [Bool],
   room: Int,
 ) -> List<Int> {
-  proved require is_welcome.size == is_taken.size == network.scores.size, room >= 0
-  proved require every node in start { 0 <= node < is_taken.size }
+  proved require is_welcome.size == is_excluded.size == network.scores.size, room >= 0
+  proved require every node in start { 0 <= node < is_excluded.size }
   claim result.size >= start.size, result[..start.size] == start
   claim total(network.costs, result) <= total(network.costs, start) + room
   claim every node in result {
-    start.has(node) or (is_taken.get(node) == false and is_welcome[node])
+    start.has(node) or (is_excluded.get(node) == false and is_welcome[node])
   }
 
   claim if result.size == start.size {
     every node in start {
-      are_passed_over(network, network.neighbors[node], start, is_welcome, is_taken, room)
+      are_passed_over(network, network.neighbors[node], start, is_welcome, is_excluded, room)
     }
   }
 
   claim never panics
   claim terminates
 
-  var nodes = copy start, is_closed = copy is_taken, room_left = room, visited = 0
+  var nodes = copy start, is_closed = copy is_excluded, room_left = room, visited = 0
   mark(start, edit is_closed, true)
   while visited < nodes.size {
-    invariant is_closed.size == is_taken.size,
-      every node in 0..is_closed.size { is_closed[node] == (is_taken[node] or nodes.has(node)) }
+    invariant is_closed.size == is_excluded.size,
+      every node in 0..is_closed.size { is_closed[node] == (is_excluded[node] or nodes.has(node)) }
     invariant room_left >= 0,
       total(network.costs, nodes) + room_left == total(network.costs, start) + room
     invariant every node in nodes {
-      start.has(node) or (is_taken.get(node) == false and is_welcome[node])
+      start.has(node) or (is_excluded.get(node) == false and is_welcome[node])
     }
 
     decreases is_closed.count(closed => not closed) + nodes.size - visited
@@ -109,7 +113,7 @@ fn spread(
         total(network.costs, nodes) + room_left == total(network.costs, start) + room
 
       invariant if nodes.size == start.size {
-        are_passed_over(network, neighbors[..at], start, is_welcome, is_taken, room)
+        are_passed_over(network, neighbors[..at], start, is_welcome, is_excluded, room)
       }
 
       if is_welcome[neighbor] and not is_closed[neighbor] and network.costs[neighbor] <= room_left {
@@ -130,14 +134,14 @@ fn pared(
   network: Network,
   seed: Int,
   nodes: [Int],
-  is_taken: [Bool],
+  is_excluded: [Bool],
   max_cost: Int,
   upper_bound: Int,
 ) -> Patch {
-  proved require is_taken.size == network.scores.size,
-    every node in nodes { is_taken.get(node) == false }
+  proved require is_excluded.size == network.scores.size,
+    every node in nodes { is_excluded.get(node) == false }
   proved require nodes.has(seed), total(network.costs, nodes) <= max_cost
-  proved require not has_rival_within(network, is_taken, seed, max_cost, upper_bound)
+  proved require not has_rival_within(network, is_excluded, seed, max_cost, upper_bound)
   claim result.is_sound(network),
     result.nodes.has(seed),
     every node in result.nodes { nodes.has(node) }
@@ -146,7 +150,7 @@ fn pared(
   claim never panics
   claim terminates
 
-  var is_outside = List.filled(is_taken.size, true)
+  var is_outside = List.filled(is_excluded.size, true)
   mark(nodes, edit is_outside, false)
   is_inside = is_outside.map(outside => not outside)
   prove every part: List<Int> {
@@ -166,13 +170,13 @@ spec fn are_passed_over(
   candidates: [Int],
   nodes: [Int],
   is_welcome: [Bool],
-  is_taken: [Bool],
+  is_excluded: [Bool],
   room: Int,
 ) -> Bool {
   every node in candidates {
     nodes.has(node)
       or is_welcome.get(node) != true
-      or is_taken.get(node) != false
+      or is_excluded.get(node) != false
       or score_of(network.costs, node) > room
   }
 }

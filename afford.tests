@@ -1,9 +1,9 @@
 fn grown(network: Network, seed: Int, proposed: [Int], max_cost: Int) -> List<Int> {
   count = network.scores.size
-  var is_taken = List.filled(count, false)
+  var is_excluded = List.filled(count, false)
   is_proposed = List.filled_by(count, node => proposed.has(node))
-  found = grow(network, seed, is_proposed, edit is_taken, max_cost, 1000)
-  expect is_taken == List.filled_by(count, node => found.nodes.has(node))
+  found = grow(network, seed, is_proposed, edit is_excluded, max_cost, 1000)
+  expect is_excluded == List.filled_by(count, node => found.nodes.has(node))
   found.nodes
 }
 

@@ -292,13 +292,14 @@ fn list_patches(graph: Network, count: Int, options: Options, max_cost: Int?) ->
   claim never panics except [search.wrong_proposal, "deep recursion"]
   claim terminates
 
-  // A barrier, or a node that doesn't fit by itself, is as good as taken.
-  var is_taken = ruled_out(graph, options, max_cost)
+  // A node is excluded if it's a barrier, doesn't fit by itself, or is in an earlier patch. Any
+  // other is free.
+  var is_excluded = excluded_at_first(graph, options, max_cost)
   var patches = List<Patch>()
-  while patches.size < count and highest_free_node(graph.scores, is_taken) is some(highest) {
-    invariant is_taken.size == graph.scores.size,
-      every node in 0..is_taken.size {
-        is_taken[node]
+  while patches.size < count and highest_free_node(graph.scores, is_excluded) is some(highest) {
+    invariant is_excluded.size == graph.scores.size,
+      every node in 0..is_excluded.size {
+        is_excluded[node]
           == (is_in_any(patches, node) or not may_choose(graph, options, node, max_cost))
       }
 
@@ -312,21 +313,21 @@ fn list_patches(graph: Network, count: Int, options: Options, max_cost: Int?) ->
     if patches.size > 0 and graph.scores[highest] <= 0 { break }
     must_include = if patches.is_empty() { options.must_include } else { none }
     proposal = if max_cost is some(limit) {
-      limited.propose(graph, is_taken, must_include, highest, limit, options.max_steps)
+      limited.propose(graph, is_excluded, must_include, highest, limit, options.max_steps)
     } else {
-      search.propose(graph, is_taken, must_include, highest, options.max_steps)
+      search.propose(graph, is_excluded, must_include, highest, options.max_steps)
     }
 
     prove every nodes: List<Int> {
-      not (is_rival(graph, is_taken, must_include, nodes, proposal.upper_bound)
+      not (is_rival(graph, is_excluded, must_include, nodes, proposal.upper_bound)
         and fits(total(graph.costs, nodes), max_cost))
     }
 
     prove is_bound(graph, options, must_include, patches, proposal.upper_bound, max_cost)
 
     // A patch always keeps its seed, so that mustn't be a neutral node that it could do without.
-    seed = must_include else first_free_gain(graph, is_taken, proposal.nodes) else highest
-    found = take_patch(graph, proposal, seed, edit is_taken, max_cost)
+    seed = must_include else first_free_gain(graph, is_excluded, proposal.nodes) else highest
+    found = take_patch(graph, proposal, seed, edit is_excluded, max_cost)
     prove if must_include is none and graph.scores[seed] == 0 {
       every node in found.nodes { node == seed }
     }
@@ -341,7 +342,7 @@ fn list_patches(graph: Network, count: Int, options: Options, max_cost: Int?) ->
   patches
 }
 
-fn ruled_out(graph: Network, options: Options, max_cost: Int?) -> List<Bool> {
+fn excluded_at_first(graph: Network, options: Options, max_cost: Int?) -> List<Bool> {
   claim result.size == graph.scores.size
   claim every node in 0..result.size {
     result[node] == not may_choose(graph, options, node, max_cost)
@@ -350,28 +351,28 @@ fn ruled_out(graph: Network, options: Options, max_cost: Int?) -> List<Bool> {
   claim never panics
   claim terminates
 
-  var is_out = graph.costs.map(cost => max_cost is some(limit) and cost > limit)
+  var is_excluded = graph.costs.map(cost => max_cost is some(limit) and cost > limit)
   for node, score in graph.scores {
-    if loses_too_much(score, options) and options.must_include != node { is_out[node] = true }
+    if loses_too_much(score, options) and options.must_include != node { is_excluded[node] = true }
   }
 
-  is_out
+  is_excluded
 }
 
 fn loses_too_much(score: Int, options: Options) -> Bool {
   options.max_node_loss is some(most) and score < -max(most, 0)
 }
 
-fn highest_free_node(scores: [Int], is_taken: [Bool]) -> Int? {
-  proved require is_taken.size == scores.size
-  claim if result is some(node) { 0 <= node < scores.size and not is_taken[node] }
+fn highest_free_node(scores: [Int], is_excluded: [Bool]) -> Int? {
+  proved require is_excluded.size == scores.size
+  claim if result is some(node) { 0 <= node < scores.size and not is_excluded[node] }
   claim every node, score in scores {
-    is_taken[node] or (result is some(highest) and score <= scores[highest])
+    is_excluded[node] or (result is some(highest) and score <= scores[highest])
   }
 
   var highest: Int? = none
   for node, score in scores {
-    if not is_taken[node] and (highest is not some(other) or score > scores[other]) {
+    if not is_excluded[node] and (highest is not some(other) or score > scores[other]) {
       highest = node
     }
   }
@@ -379,38 +380,40 @@ fn highest_free_node(scores: [Int], is_taken: [Bool]) -> Int? {
   highest
 }
 
-fn first_free_gain(graph: Network, is_taken: [Bool], nodes: [Int]) -> Int? {
-  nodes.first_where(node => not is_taken[node] and graph.scores[node] > 0)
+fn first_free_gain(graph: Network, is_excluded: [Bool], nodes: [Int]) -> Int? {
+  nodes.first_where(node => not is_excluded[node] and graph.scores[node] > 0)
 }
 
 fn take_patch(
   graph: Network,
   proposal: search.Proposal,
   seed: Int,
-  edit is_taken: [Bool],
+  edit is_excluded: [Bool],
   max_cost: Int?,
 ) -> Patch {
-  proved require is_taken.size == graph.scores.size, 0 <= seed < is_taken.size, not is_taken[seed]
-  proved require every node in proposal.nodes { 0 <= node < is_taken.size }
+  proved require is_excluded.size == graph.scores.size,
+    0 <= seed < is_excluded.size,
+    not is_excluded[seed]
+  proved require every node in proposal.nodes { 0 <= node < is_excluded.size }
   proved require if max_cost is some(limit) {
     graph.costs[seed] <= limit
-      and not has_rival_within(graph, is_taken, seed, limit, proposal.upper_bound)
+      and not has_rival_within(graph, is_excluded, seed, limit, proposal.upper_bound)
   } else {
-    not has_rival(graph, is_taken, seed, proposal.upper_bound)
+    not has_rival(graph, is_excluded, seed, proposal.upper_bound)
   }
 
   claim fits(result.cost, max_cost)
   claim result.score >= proposal.score, result.upper_bound == proposal.upper_bound
   claim result.is_sound(graph) and result.nodes.has(seed)
-  claim patch.takes_just(result.nodes, old is_taken, is_taken)
+  claim patch.excludes_just(result.nodes, old is_excluded, is_excluded)
   claim needs_its_zeros(graph.scores, graph.edges, result.nodes, seed)
   claim every node in result.nodes {
     node == seed or proposal.nodes.has(node) or graph.scores[node] > 0
   }
 
-  claim if every node in 0..is_taken.size {
+  claim if every node in 0..is_excluded.size {
     if graph.scores[node] > 0 {
-      (old is_taken)[node] == not fits(graph.costs[node], max_cost)
+      (old is_excluded)[node] == not fits(graph.costs[node], max_cost)
     }
   } {
     leaves_no_gain(graph, result, max_cost)
@@ -429,9 +432,9 @@ fn take_patch(
   }
 
   grown = if max_cost is some(limit) {
-    afford.grow(graph, seed, is_proposed, edit is_taken, limit, proposal.upper_bound)
+    afford.grow(graph, seed, is_proposed, edit is_excluded, limit, proposal.upper_bound)
   } else {
-    patch.grow(graph, seed, is_proposed, edit is_taken, proposal.upper_bound)
+    patch.grow(graph, seed, is_proposed, edit is_excluded, proposal.upper_bound)
   }
 
   if grown.score < proposal.score { search.wrong_proposal() }

@@ -158,32 +158,37 @@ internal proof fn has_two_way_lists(network: Network) { claim is_two_way(network
 // These nodes could be chosen as a patch, and score more than the floor.
 pub spec fn is_rival(
   network: Network,
-  is_taken: [Bool],
+  is_excluded: [Bool],
   must_include: Int?,
   nodes: [Int],
   floor: Int,
 ) -> Bool {
   is_node_set(network.scores, nodes)
     and is_connected(network.edges, nodes)
-    and (every node in nodes { is_taken.get(node) == false })
+    and (every node in nodes { is_excluded.get(node) == false })
     and (if must_include is some(node) { nodes.has(node) })
     and total(network.scores, nodes) > floor
 }
 
-pub spec fn has_rival(network: Network, is_taken: [Bool], must_include: Int?, floor: Int) -> Bool {
-  any nodes: List<Int> { is_rival(network, is_taken, must_include, nodes, floor) }
+pub spec fn has_rival(
+  network: Network,
+  is_excluded: [Bool],
+  must_include: Int?,
+  floor: Int,
+) -> Bool {
+  any nodes: List<Int> { is_rival(network, is_excluded, must_include, nodes, floor) }
 }
 
 // One of those rivals costs no more than the limit.
 pub spec fn has_rival_within(
   network: Network,
-  is_taken: [Bool],
+  is_excluded: [Bool],
   must_include: Int?,
   max_cost: Int,
   floor: Int,
 ) -> Bool {
   any nodes: List<Int> {
-    is_rival(network, is_taken, must_include, nodes, floor)
+    is_rival(network, is_excluded, must_include, nodes, floor)
       and total(network.costs, nodes) <= max_cost
   }
 }

@@ -35,40 +35,42 @@ pub spec fn Patch.is_sound(self, network: Network) -> Bool {
 }
 
 // Spreads from the seed through the free nodes that are proposed or have a positive score, and
-// marks them as taken. It leaves out any that scores 0 and isn't needed to join the others.
+// excludes them. It leaves out any that scores 0 and isn't needed to join the others.
 internal fn grow(
   network: Network,
   seed: Int,
   is_proposed: [Bool],
-  edit is_taken: [Bool],
+  edit is_excluded: [Bool],
   upper_bound: Int,
 ) -> Patch {
-  proved require is_proposed.size == is_taken.size,
-    not has_rival(network, is_taken, seed, upper_bound)
-  proved require is_taken.size == network.scores.size, 0 <= seed < is_taken.size, not is_taken[seed]
+  proved require is_proposed.size == is_excluded.size,
+    not has_rival(network, is_excluded, seed, upper_bound)
+  proved require is_excluded.size == network.scores.size,
+    0 <= seed < is_excluded.size,
+    not is_excluded[seed]
   claim result.is_sound(network) and result.nodes.has(seed)
-  claim takes_just(result.nodes, old is_taken, is_taken)
+  claim excludes_just(result.nodes, old is_excluded, is_excluded)
   claim needs_its_zeros(network.scores, network.edges, result.nodes, seed)
   claim every node in result.nodes {
     node == seed or is_proposed.get(node) == true or network.scores[node] > 0
   }
 
   claim result.upper_bound == upper_bound
-  claim if every node, score in network.scores { score <= 0 or not (old is_taken)[node] } {
+  claim if every node, score in network.scores { score <= 0 or not (old is_excluded)[node] } {
     touches_no_gain(network.scores, network.edges, result.nodes)
   }
 
   claim never panics
   claim terminates
 
-  var nodes = spread(network, seed, is_proposed, edit is_taken)
+  var nodes = spread(network, seed, is_proposed, edit is_excluded)
   if nodes.any(node => network.scores[node] == 0) {
     is_needed = needed_nodes(network, nodes)
-    mark(nodes, edit is_taken, false)
-    prove is_taken == old is_taken
+    mark(nodes, edit is_excluded, false)
+    prove is_excluded == old is_excluded
     spec grown = nodes
-    nodes = spread(network, seed, is_needed, edit is_taken)
-    prove is_closed(network, is_needed, old is_taken, grown)
+    nodes = spread(network, seed, is_needed, edit is_excluded)
+    prove is_closed(network, is_needed, old is_excluded, grown)
     proof kept_zeros_are_needed(network, is_needed, grown, nodes)
   }
 
@@ -96,45 +98,47 @@ fn sum_over(amounts: [Int], nodes: [Int]) -> Int {
   sum
 }
 
-fn spread(network: Network, seed: Int, is_proposed: [Bool], edit is_taken: [Bool]) -> List<Int> {
-  proved require is_proposed.size == is_taken.size
-  proved require is_taken.size == network.scores.size, 0 <= seed < is_taken.size, not is_taken[seed]
+fn spread(network: Network, seed: Int, is_proposed: [Bool], edit is_excluded: [Bool]) -> List<Int> {
+  proved require is_proposed.size == is_excluded.size
+  proved require is_excluded.size == network.scores.size,
+    0 <= seed < is_excluded.size,
+    not is_excluded[seed]
   claim result.first() == seed and is_connected(network.edges, result) and has_no_repeats(result)
   claim every node in result {
     node == seed or is_welcome(network.scores, is_proposed, node)
   }
 
-  claim is_within_every_closed(network, is_proposed, old is_taken, seed, result)
-  claim takes_just(result, old is_taken, is_taken)
+  claim is_within_every_closed(network, is_proposed, old is_excluded, seed, result)
+  claim excludes_just(result, old is_excluded, is_excluded)
   claim every node in result {
-    are_welcome_taken(network.scores, is_proposed, network.neighbors[node], is_taken)
+    are_welcome_excluded(network.scores, is_proposed, network.neighbors[node], is_excluded)
   }
 
   claim never panics
   claim terminates
 
   var nodes: List<Int> = [seed], visited = 0
-  is_taken[seed] = true
+  is_excluded[seed] = true
   while visited < nodes.size {
-    decreases is_taken.count(taken => not taken) + nodes.size - visited
+    decreases is_excluded.count(excluded => not excluded) + nodes.size - visited
 
-    spec work = is_taken.count(taken => not taken) + nodes.size
+    spec work = is_excluded.count(excluded => not excluded) + nodes.size
     node = nodes[visited]
     for at, neighbor in network.neighbors[node] {
-      invariant is_taken.count(taken => not taken) + nodes.size == work
-      invariant takes_just(nodes, old is_taken, is_taken)
-      invariant is_within_every_closed(network, is_proposed, old is_taken, seed, nodes)
+      invariant is_excluded.count(excluded => not excluded) + nodes.size == work
+      invariant excludes_just(nodes, old is_excluded, is_excluded)
+      invariant is_within_every_closed(network, is_proposed, old is_excluded, seed, nodes)
 
-      invariant are_welcome_taken(
+      invariant are_welcome_excluded(
         network.scores,
         is_proposed,
         network.neighbors[node][..at],
-        is_taken,
+        is_excluded,
       )
 
-      if not is_taken[neighbor] and (is_proposed[neighbor] or network.scores[neighbor] > 0) {
+      if not is_excluded[neighbor] and (is_proposed[neighbor] or network.scores[neighbor] > 0) {
         proof joining_keeps_connected(network.edges, nodes, node, neighbor)
-        is_taken[neighbor] = true
+        is_excluded[neighbor] = true
         nodes.push(neighbor)
       }
     }
@@ -157,8 +161,8 @@ internal fn mark(nodes: [Int], edit flags: [Bool], value: Bool) {
   for node in nodes { flags[node] = value }
 }
 
-// These nodes were all free before, and they're the only ones that have been taken since.
-internal spec fn takes_just(nodes: [Int], before: [Bool], after: [Bool]) -> Bool {
+// These nodes were all free before, and they're the only ones that have been excluded since.
+internal spec fn excludes_just(nodes: [Int], before: [Bool], after: [Bool]) -> Bool {
   after.size == before.size
     and (every node in nodes { 0 <= node < before.size and not before[node] })
     and every node in 0..after.size { after[node] == (before[node] or nodes.has(node)) }
@@ -168,22 +172,27 @@ spec fn is_welcome(scores: [Int], is_proposed: [Bool], node: Int) -> Bool {
   is_proposed.get(node) == true or score_of(scores, node) > 0
 }
 
-spec fn are_welcome_taken(
+spec fn are_welcome_excluded(
   scores: [Int],
   is_proposed: [Bool],
   nodes: [Int],
-  is_taken: [Bool],
+  is_excluded: [Bool],
 ) -> Bool {
   every node in nodes {
-    if is_welcome(scores, is_proposed, node) { is_taken.get(node) == true }
+    if is_welcome(scores, is_proposed, node) { is_excluded.get(node) == true }
   }
 }
 
 // A spread that's inside these nodes can't leave them.
-spec fn is_closed(network: Network, is_proposed: [Bool], is_taken: [Bool], nodes: [Int]) -> Bool {
+spec fn is_closed(
+  network: Network,
+  is_proposed: [Bool],
+  is_excluded: [Bool],
+  nodes: [Int],
+) -> Bool {
   every node in nodes {
     0 <= node < network.neighbors.size and every other in network.neighbors[node] {
-      if is_taken.get(other) == false and is_welcome(network.scores, is_proposed, other) {
+      if is_excluded.get(other) == false and is_welcome(network.scores, is_proposed, other) {
         nodes.has(other)
       }
     }
@@ -193,12 +202,12 @@ spec fn is_closed(network: Network, is_proposed: [Bool], is_taken: [Bool], nodes
 spec fn is_within_every_closed(
   network: Network,
   is_proposed: [Bool],
-  is_taken: [Bool],
+  is_excluded: [Bool],
   seed: Int,
   nodes: [Int],
 ) -> Bool {
   every closed: List<Int> {
-    if closed.has(seed) and is_closed(network, is_proposed, is_taken, closed) {
+    if closed.has(seed) and is_closed(network, is_proposed, is_excluded, closed) {
       every node in nodes { closed.has(node) }
     }
   }

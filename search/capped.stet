@@ -37,23 +37,23 @@ pub data Pick { nodes: List<Int>, score: Total, cost: Total }
 // Wide enough for a sum over any list.
 pub type Total = i128 where -(1 << 120) <= it <= 1 << 120
 
-// The problem of finding a patch that fits among the nodes that aren't taken, for each connected
+// The problem of finding a patch that fits among the nodes that aren't excluded, for each connected
 // part of them that may beat the floor. The richest is first.
 internal fn Capped.parts_of(
   network: Network,
-  is_taken: [Bool],
+  is_excluded: [Bool],
   must_include: Int?,
   max_cost: Int,
   floor: Int,
 ) -> List<Capped> {
-  proved require is_taken.size == network.scores.size, max_cost >= 0
+  proved require is_excluded.size == network.scores.size, max_cost >= 0
   proved require if must_include is some(node) {
-    0 <= node < is_taken.size and network.costs[node] <= max_cost
+    0 <= node < is_excluded.size and network.costs[node] <= max_cost
   }
 
   claim every part in result { are_below(part.names, network.scores.size) }
   claim every higher: Int {
-    if has_rival_within(network, is_taken, must_include, max_cost, higher)
+    if has_rival_within(network, is_excluded, must_include, max_cost, higher)
         and higher >= floor
         and (higher >= 0 or must_include is not none) {
       any part in result { part.beats(higher) }
@@ -65,8 +65,8 @@ internal fn Capped.parts_of(
 
   var costs = copy network.costs, room = max_cost
   if must_include is some(node) { room -= replace(edit costs[node], 0) }
-  proof rivals_fit(network, is_taken, must_include, max_cost, costs, room)
-  var problems = Problem.of(network, is_taken, must_include).parts_above(floor)
+  proof rivals_fit(network, is_excluded, must_include, max_cost, costs, room)
+  var problems = Problem.of(network, is_excluded, must_include).parts_above(floor)
   problems.sort_by_int(problem => -problem.ceiling())
 
   names = List.filled_by(costs.size, node => node)

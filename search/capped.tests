@@ -27,9 +27,9 @@ test "a patch's surroundings reach four edges out, or as far as a quarter of the
 
 test "a network's parts come richest first, without those that can't beat the floor" {
   network = Network.new([3, 1, -9, 2, 7, 4], [(0, 1), (1, 2), (2, 3), (3, 4)])
-  is_taken = [false, false, true, false, false, false]
-  expect Capped.parts_of(network, is_taken, none, 2, 3).map(part => part.names)
+  is_excluded = [false, false, true, false, false, false]
+  expect Capped.parts_of(network, is_excluded, none, 2, 3).map(part => part.names)
     == [[3, 4], [0, 1], [5]]
-  expect Capped.parts_of(network, is_taken, none, 2, 4).map(part => part.names) == [[3, 4]]
-  expect Capped.parts_of(network, is_taken, 0, 2, 3).map(part => part.names) == [[0, 1]]
+  expect Capped.parts_of(network, is_excluded, none, 2, 4).map(part => part.names) == [[3, 4]]
+  expect Capped.parts_of(network, is_excluded, 0, 2, 3).map(part => part.names) == [[0, 1]]
 }

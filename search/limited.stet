@@ -9,7 +9,7 @@ import ./capped { Capped, Pick, ceiling_holds }
 import ./greedy { filled }
 import ./knapsack { best_fit }
 import ./prices { Haggle, first_price }
-import ./ruin { taken_or_ruinous }
+import ./ruin { excluded_or_ruinous }
 import ./scout { scout }
 import ./search { Proposal, is_highest, wrong_proposal }
 import ./trees { Solution, are_below }
@@ -34,22 +34,23 @@ type Search {
 // The price and the effort are what the branch's bound starts from.
 data Branch { capped: Capped, upper_bound: Int, price: F64, effort: Int = 0 }
 
-// Searches the nodes that aren't taken, each of which has to fit by itself. The best so far starts
-// as the node that must be included, or else as `highest`, the free node with the highest score.
+// Searches the nodes that aren't excluded, each of which has to fit by itself. The best so far
+// starts as the node that must be included, or else as `highest`, the free node with the highest
+// score.
 pub fn propose(
   network: Network,
-  is_taken: [Bool],
+  is_excluded: [Bool],
   must_include: Int?,
   highest: Int,
   max_cost: Int,
   max_steps: Int,
 ) -> Proposal {
-  require is_taken.size == network.scores.size,
+  require is_excluded.size == network.scores.size,
     0 <= (must_include else highest) < network.scores.size
   require network.costs[must_include else highest] <= max_cost
   claim are_below(result.nodes, network.scores.size)
-  claim if must_include is not none or is_highest(network.scores, is_taken, highest) {
-    not has_rival_within(network, is_taken, must_include, max_cost, result.upper_bound)
+  claim if must_include is not none or is_highest(network.scores, is_excluded, highest) {
+    not has_rival_within(network, is_excluded, must_include, max_cost, result.upper_bound)
   }
 
   claim result.score >= network.scores[must_include else highest]
@@ -62,19 +63,19 @@ pub fn propose(
 
   // With nothing to gain and nothing required, the answer is one node, whatever the limit.
   if must_include is none and start_score <= 0 {
-    return search.propose(network, is_taken, none, highest, max_steps)
+    return search.propose(network, is_excluded, none, highest, max_steps)
   }
 
   best = Solution { nodes: [start], score: start_score }
-  var state = Search { node_count: is_taken.size, best, budget: Budget.new(max_steps) }
-  is_out = taken_or_ruinous(network, is_taken, start)
+  var state = Search { node_count: is_excluded.size, best, budget: Budget.new(max_steps) }
+  is_set_aside = excluded_or_ruinous(network, is_excluded, start)
 
   // Each part is searched at its own price, since one that suits a rich part may hide a hot spot in
   // another.
-  parts = Capped.parts_of(network, is_out, must_include, max_cost, start_score)
+  parts = Capped.parts_of(network, is_set_aside, must_include, max_cost, start_score)
   for at, part in parts {
     invariant state.is_in_range(),
-      state.node_count == is_taken.size,
+      state.node_count == is_excluded.size,
       state.best.score >= start_score
     invariant every floor: Int {
       if floor >= state.best.score and any i in 0..at { parts[i].beats(floor) } {

@@ -64,12 +64,12 @@ internal inline fn Problem.new(take nodes: List<Node>, take links: Links) -> Pro
   Problem { nodes, links }
 }
 
-// The problem of finding a patch among the nodes that aren't taken.
-internal fn Problem.of(network: Network, is_taken: [Bool], must_include: Int?) -> Problem {
-  proved require is_taken.size == network.scores.size
+// The problem of finding a patch among the nodes that aren't excluded.
+internal fn Problem.of(network: Network, is_excluded: [Bool], must_include: Int?) -> Problem {
+  proved require is_excluded.size == network.scores.size
   claim are_bundled(result.nodes, network.scores.size)
   claim every floor: Int {
-    if has_rival(network, is_taken, must_include, floor)
+    if has_rival(network, is_excluded, must_include, floor)
         and (floor >= 0 or must_include is not none) {
       result.beats(floor)
     }
@@ -78,7 +78,7 @@ internal fn Problem.of(network: Network, is_taken: [Bool], must_include: Int?) -
   claim are_traced(result.nodes)
   claim every floor: Int {
     every rival: List<Int> {
-      if is_rival(network, is_taken, must_include, rival, floor)
+      if is_rival(network, is_excluded, must_include, rival, floor)
           and (floor >= 0 or must_include is not none) {
         result.is_won_among(set_of(rival, network.scores.size), floor)
       }
@@ -94,8 +94,8 @@ internal fn Problem.of(network: Network, is_taken: [Bool], must_include: Int?) -
 
   // Restricting it also puts the neighbors in order.
   links = Links.of_lists(network.neighbors)
-  is_free = is_taken.map(taken => not taken)
-  proof rivals_win(network, is_taken, must_include, nodes, links, is_free)
+  is_free = is_excluded.map(excluded => not excluded)
+  proof rivals_win(network, is_excluded, must_include, nodes, links, is_free)
   restrict(nodes, links, is_free)
 }
 

@@ -4,7 +4,7 @@ fn scores_of(parts: [Problem]) -> List<List<Int>> {
   parts.map(part => part.nodes.map(node => node.score))
 }
 
-test "a problem leaves out taken nodes, repeated edges and loops" {
+test "a problem leaves out excluded nodes, repeated edges and loops" {
   network = Network.new([1, 2, 3], [(0, 2), (0, 1), (0, 0), (0, 2)])
   problem = Problem.of(network, [false, true, false], 2)
   expect problem.nodes

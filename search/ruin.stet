@@ -4,16 +4,17 @@
 import ../network { Network, is_rival, magnitude }
 import ../rules { score_of, sums_as_set, total }
 
-// Flags the nodes that are taken or ruinous. `start` is the lone node that the search has to beat.
-internal fn taken_or_ruinous(network: Network, is_taken: [Bool], start: Int) -> List<Bool> {
-  proved require is_taken.size == network.scores.size, 0 <= start < is_taken.size
-  claim result.size == is_taken.size
+// Flags the nodes that are excluded or ruinous. `start` is the lone node that the search has to
+// beat.
+internal fn excluded_or_ruinous(network: Network, is_excluded: [Bool], start: Int) -> List<Bool> {
+  proved require is_excluded.size == network.scores.size, 0 <= start < is_excluded.size
+  claim result.size == is_excluded.size
 
   // Nothing that beats the start alone is lost.
   claim every must_include: Int? {
     every floor: Int {
       every nodes: List<Int> {
-        if is_rival(network, is_taken, must_include, nodes, floor)
+        if is_rival(network, is_excluded, must_include, nodes, floor)
             and floor >= network.scores[start]
             and (must_include == start or network.scores[start] >= 0) {
           is_rival(network, result, must_include, nodes, floor)
@@ -22,11 +23,11 @@ internal fn taken_or_ruinous(network: Network, is_taken: [Bool], start: Int) -> 
     }
   } by {
     prove every node in nodes {
-      network.scores[node] + other_gains(network.scores, is_taken, start, is_taken.size) > 0
+      network.scores[node] + other_gains(network.scores, is_excluded, start, is_excluded.size) > 0
         or node == start
     } by {
       if node != start {
-        gains_pay_for_node(network, is_taken, start, must_include, nodes, floor, node)
+        gains_pay_for_node(network, is_excluded, start, must_include, nodes, floor, node)
       }
     }
   }
@@ -36,29 +37,29 @@ internal fn taken_or_ruinous(network: Network, is_taken: [Bool], start: Int) -> 
 
   var gains = 0
   for node, score in network.scores {
-    invariant gains == other_gains(network.scores, is_taken, start, node)
+    invariant gains == other_gains(network.scores, is_excluded, start, node)
     invariant 0 <= gains <= magnitude(network.scores[..node])
 
-    if node != start and not is_taken[node] { gains += max(score, 0) }
+    if node != start and not is_excluded[node] { gains += max(score, 0) }
   }
 
-  List.filled_by(is_taken.size, node => {
-    is_taken[node] or (node != start and network.scores[node] <= -gains)
+  List.filled_by(is_excluded.size, node => {
+    is_excluded[node] or (node != start and network.scores[node] <= -gains)
   })
 }
 
-spec fn other_gain(scores: [Int], is_taken: [Bool], start: Int, node: Int) -> Int {
-  if node != start and is_taken.get(node) == false { max(score_of(scores, node), 0) } else { 0 }
+spec fn other_gain(scores: [Int], is_excluded: [Bool], start: Int, node: Int) -> Int {
+  if node != start and is_excluded.get(node) == false { max(score_of(scores, node), 0) } else { 0 }
 }
 
-spec fn other_gains(scores: [Int], is_taken: [Bool], start: Int, count: Int) -> Int {
-  range_list(0, count).sum(node => other_gain(scores, is_taken, start, node))
+spec fn other_gains(scores: [Int], is_excluded: [Bool], start: Int, count: Int) -> Int {
+  range_list(0, count).sum(node => other_gain(scores, is_excluded, start, node))
 }
 
 // A set that beats the start has to pay for any one of its losses out of the other gains.
 proof fn gains_pay_for_node(
   network: Network,
-  is_taken: [Bool],
+  is_excluded: [Bool],
   start: Int,
   must_include: Int?,
   nodes: [Int],
@@ -67,16 +68,20 @@ proof fn gains_pay_for_node(
 ) {
   spec scores = network.scores
 
-  require is_taken.size == scores.size, 0 <= start < scores.size, nodes.has(node), node != start
-  require is_rival(network, is_taken, must_include, nodes, floor), floor >= scores[start]
+  require is_excluded.size == scores.size, 0 <= start < scores.size, nodes.has(node), node != start
+  require is_rival(network, is_excluded, must_include, nodes, floor), floor >= scores[start]
   require must_include == start or scores[start] >= 0
 
-  claim score_of(scores, node) + other_gains(scores, is_taken, start, scores.size) > 0
+  claim score_of(scores, node) + other_gains(scores, is_excluded, start, scores.size) > 0
 
   // Without that node, the set scores at most the start's score and all the other gains.
   all = range_list(0, scores.size)
-  most =
-    all.map(at => if at == start { scores[start] } else { other_gain(scores, is_taken, start, at) })
+  most = all.map(at => if at == start {
+    scores[start]
+  } else {
+    other_gain(scores, is_excluded, start, at)
+  })
+
   rest = all.map(at => if nodes.has(at) and at != node { scores[at] } else { 0 })
   sums_as_set(nodes, scores.size, at => score_of(scores, at))
   sum_differs_at(
@@ -86,5 +91,5 @@ proof fn gains_pay_for_node(
     at => rest[at],
   )
   sum_le(all, at => rest[at], at => most[at])
-  sum_differs_at(all, start, at => most[at], at => other_gain(scores, is_taken, start, at))
+  sum_differs_at(all, start, at => most[at], at => other_gain(scores, is_excluded, start, at))
 }

@@ -14,7 +14,7 @@ import ./choices { hub_of, is_much_narrower, lengths_of, pivot_of, root_of }
 import ./links { targets_are_nodes }
 import ./narrow { narrowed }
 import ./problem { Problem, are_alike, are_bundled }
-import ./ruin { taken_or_ruinous }
+import ./ruin { excluded_or_ruinous }
 import ./simplify { simplify }
 import ./trees { Solution, are_below, grow_solution }
 
@@ -39,20 +39,20 @@ data Branch { problem: Problem, upper_bound: Int, pivot: Int }
 // Bundles that were made after the checkpoint are of no more use once this branch has its turn.
 data OpenBranch { branch: Branch, checkpoint: Size }
 
-// Searches the nodes that aren't taken. The best so far starts as the node that must be included,
-// or else as `highest`, the free node with the highest score.
+// Searches the nodes that aren't excluded. The best so far starts as the node that must be
+// included, or else as `highest`, the free node with the highest score.
 pub fn propose(
   network: Network,
-  is_taken: [Bool],
+  is_excluded: [Bool],
   must_include: Int?,
   highest: Int,
   max_steps: Int,
 ) -> Proposal {
-  require is_taken.size == network.scores.size,
+  require is_excluded.size == network.scores.size,
     0 <= (must_include else highest) < network.scores.size
   claim are_below(result.nodes, network.scores.size)
-  claim if must_include is not none or is_highest(network.scores, is_taken, highest) {
-    not has_rival(network, is_taken, must_include, result.upper_bound)
+  claim if must_include is not none or is_highest(network.scores, is_excluded, highest) {
+    not has_rival(network, is_excluded, must_include, result.upper_bound)
   }
 
   claim result.score >= network.scores[must_include else highest]
@@ -65,7 +65,7 @@ pub fn propose(
 
   // With nothing to gain and nothing required, every further node only takes away.
   if must_include is none and start_score <= 0 {
-    proof losses_only_take_away(network, is_taken, start)
+    proof losses_only_take_away(network, is_excluded, start)
     return Proposal { nodes: [start], score: start_score, upper_bound: start_score }
   }
 
@@ -75,7 +75,7 @@ pub fn propose(
     budget: Budget.new(max_steps),
   }
 
-  search.run(Problem.of(network, taken_or_ruinous(network, is_taken, start), must_include))
+  search.run(Problem.of(network, excluded_or_ruinous(network, is_excluded, start), must_include))
 
   Solution { nodes, score } = trimmed(network, search.best.nodes, must_include)
   Proposal { nodes, score: max(score, search.best.score), upper_bound: search.upper_bound() }
@@ -449,7 +449,7 @@ fn Search.offer(edit self, take bundles: List<Int>, score: Int) {
 }
 
 // No free node scores more than this one.
-pub spec fn is_highest(scores: [Int], is_taken: [Bool], highest: Int) -> Bool {
+pub spec fn is_highest(scores: [Int], is_excluded: [Bool], highest: Int) -> Bool {
   0 <= highest < scores.size
-    and every node, score in scores { is_taken.get(node) != false or score <= scores[highest] }
+    and every node, score in scores { is_excluded.get(node) != false or score <= scores[highest] }
 }

@@ -55,7 +55,7 @@ proof fn node_is_paid_for(capped: Capped, node: Int) {
 
 proof fn rivals_fit(
   network: Network,
-  is_taken: [Bool],
+  is_excluded: [Bool],
   must_include: Int?,
   max_cost: Int,
   costs: [Int],
@@ -71,7 +71,7 @@ proof fn rivals_fit(
 
   claim every floor: Int {
     every rival: List<Int> {
-      if is_rival(network, is_taken, must_include, rival, floor)
+      if is_rival(network, is_excluded, must_include, rival, floor)
           and total(network.costs, rival) <= max_cost {
         amount(costs, set_of(rival, network.scores.size)) <= room
       }

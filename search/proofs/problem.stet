@@ -339,14 +339,14 @@ spec fn stand_for(nodes: [Node], links: Links, network: Network, must_include: I
 
 proof fn rival_wins(
   network: Network,
-  is_taken: [Bool],
+  is_excluded: [Bool],
   must_include: Int?,
   rival: [Int],
   floor: Int,
   nodes: [Node],
   links: Links,
 ) {
-  require is_rival(network, is_taken, must_include, rival, floor),
+  require is_rival(network, is_excluded, must_include, rival, floor),
     stand_for(nodes, links, network, must_include)
   require floor >= 0 or must_include is not none
 
@@ -589,28 +589,28 @@ proof fn winning_part_wins(
 
 proof fn rivals_win(
   network: Network,
-  is_taken: [Bool],
+  is_excluded: [Bool],
   must_include: Int?,
   nodes: [Node],
   links: Links,
   is_free: [Bool],
 ) {
   require stand_for(nodes, links, network, must_include),
-    is_free == is_taken.map(taken => not taken)
+    is_free == is_excluded.map(excluded => not excluded)
   claim every floor: Int {
     every rival: List<Int> {
-      if is_rival(network, is_taken, must_include, rival, floor)
+      if is_rival(network, is_excluded, must_include, rival, floor)
           and (floor >= 0 or must_include is not none) {
         wins(nodes, links, set_of(rival, nodes.size), floor)
           and is_within(set_of(rival, nodes.size), nodes.size, is_free)
       }
     }
   } by {
-    rival_wins(network, is_taken, must_include, rival, floor, nodes, links)
+    rival_wins(network, is_excluded, must_include, rival, floor, nodes, links)
   }
 
   claim every floor: Int {
-    if has_rival(network, is_taken, must_include, floor)
+    if has_rival(network, is_excluded, must_include, floor)
         and (floor >= 0 or must_include is not none) {
       beats_within(nodes, links, is_free, floor)
     }
