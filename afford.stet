@@ -3,12 +3,12 @@
 
 import ./network { Network, has_rival, has_rival_within, is_rival }
 import ./patch { Patch, mark, excludes_just }
-import ./rules { is_node_set, needs_its_zeros, score_of, sums_as_set, total }
+import ./rules { is_node_set, needs_its_zeros, amount_of, sums_as_set, total }
 import ./search/search { wrong_proposal }
 
 // Spreads from the seed through the free nodes that are proposed, and then through the gains that
 // still fit, and excludes them. It leaves out any that scores 0 and joins nothing.
-internal fn grow(
+internal fn grow_within(
   network: Network,
   seed: Int,
   is_proposed: [Bool],
@@ -41,7 +41,8 @@ internal fn grow(
   claim terminates
 
   is_gain = network.scores.map(score => score > 0)
-  proposed = spread(network, [seed], is_proposed, is_excluded, max_cost - network.costs[seed])
+  proposed =
+    spread_within(network, [seed], is_proposed, is_excluded, max_cost - network.costs[seed])
   var found = pared(network, seed, proposed, is_excluded, max_cost, upper_bound)
 
   // A new gain can make a neutral node needless, and dropping that can make room for another gain.
@@ -56,7 +57,7 @@ internal fn grow(
 
     decreases upper_bound - found.score
 
-    nodes = spread(network, found.nodes, is_gain, is_excluded, max_cost - found.cost)
+    nodes = spread_within(network, found.nodes, is_gain, is_excluded, max_cost - found.cost)
     if nodes.size == found.nodes.size { break }
     richer = pared(network, seed, nodes, is_excluded, max_cost, upper_bound)
     if richer.score <= found.score { wrong_proposal() }
@@ -68,7 +69,7 @@ internal fn grow(
 }
 
 // Adds each free node that's welcome and touches the others, if there's still room for its cost.
-fn spread(
+fn spread_within(
   network: Network,
   start: [Int],
   is_welcome: [Bool],
@@ -154,7 +155,7 @@ fn pared(
   mark(nodes, edit is_outside, false)
   is_inside = is_outside.map(outside => not outside)
   prove every part: List<Int> {
-    if is_node_set(network.scores, part) and every node in part { nodes.has(node) } {
+    if is_node_set(part, network.scores.size) and every node in part { nodes.has(node) } {
       total(network.costs, part) <= max_cost
     }
   } by {
@@ -177,12 +178,12 @@ spec fn are_passed_over(
     nodes.has(node)
       or is_welcome.get(node) != true
       or is_excluded.get(node) != false
-      or score_of(network.costs, node) > room
+      or amount_of(network.costs, node) > room
   }
 }
 
 proof fn part_costs_no_more(costs: [Int], part: [Int], nodes: [Int]) {
-  require is_node_set(costs, part),
+  require is_node_set(part, costs.size),
     every node in part { nodes.has(node) },
     every cost in costs { cost >= 0 }
   decreases part.size

@@ -2,7 +2,7 @@ fn grown(network: Network, seed: Int, proposed: [Int], max_cost: Int) -> List<In
   count = network.scores.size
   var is_excluded = List.filled(count, false)
   is_proposed = List.filled_by(count, node => proposed.has(node))
-  found = grow(network, seed, is_proposed, edit is_excluded, max_cost, 1000)
+  found = grow_within(network, seed, is_proposed, edit is_excluded, max_cost, 1000)
   expect is_excluded == List.filled_by(count, node => found.nodes.has(node))
   found.nodes
 }

@@ -5,10 +5,10 @@ pub module
 
 import ./afford
 import ./multiples { rounds_alike, spendable }
-import ./network { has_rival, has_rival_within, is_rival, magnitude, total_fits }
+import ./network { has_rival, has_rival_within, is_rival, magnitude, total_is_within_magnitude }
 import ./patch
 import ./rules {
-  is_connected, is_node_set, needs_its_zeros, score_of, total, touches_no_gain,
+  is_connected, is_node_set, needs_its_zeros, amount_of, total, touches_no_gain,
   touches_no_gain_within,
 }
 import ./search/limited
@@ -53,7 +53,7 @@ pub fn find_patch(graph: Network, options: Options = Options {}) -> Patch? fails
   claim fails == names_no_node(graph, options)
   claim if succeeds { (result is none) == not has_choice(graph, options, none) }
   claim if succeeds and result is some(first) {
-    first.is_sound(graph) and is_fit_to_lead(graph, options, first, none)
+    first.is_sound(graph) and is_valid_first(graph, options, first, none)
   }
 
   // The search adds no barrier.
@@ -86,9 +86,9 @@ pub fn find_patches(graph: Network, count: Int, options: Options = Options {}) -
     fails NoSuchNode {
   claim fails == names_no_node(graph, options)
   claim if succeeds { are_sound(graph, result) and are_apart(result) }
-  claim if succeeds and result.size > 0 { is_fit_to_lead(graph, options, result[0], none) }
+  claim if succeeds and result.size > 0 { is_valid_first(graph, options, result[0], none) }
   claim if succeeds {
-    every at in 1..result.size { is_fit_to_follow(graph, result[at]) }
+    every at in 1..result.size { is_valid_further(graph, result[at]) }
   }
 
   claim if succeeds { avoid_barriers(graph, options, result) }
@@ -121,7 +121,7 @@ pub fn find_patch_within(graph: Network, max_cost: Int, options: Options = Optio
   claim if succeeds and result is some(first) {
     first.is_sound(graph)
       and first.cost <= max_cost
-      and is_fit_to_lead(graph, options, first, max_cost)
+      and is_valid_first(graph, options, first, max_cost)
   }
 
   // The search adds no barrier.
@@ -169,9 +169,9 @@ pub fn find_patches_within(
   }
 
   // No gain that would still fit is left touching the first patch.
-  claim if succeeds and result.size > 0 { is_fit_to_lead(graph, options, result[0], max_cost) }
+  claim if succeeds and result.size > 0 { is_valid_first(graph, options, result[0], max_cost) }
   claim if succeeds {
-    every at in 1..result.size { is_fit_to_follow(graph, result[at]) }
+    every at in 1..result.size { is_valid_further(graph, result[at]) }
   }
 
   claim if succeeds { avoid_barriers(graph, options, result) }
@@ -206,9 +206,9 @@ pub fn find_patches_within(
 
   // A limit that the whole network fits rules nothing out, so the quicker search will do.
   prove every nodes: List<Int> {
-    if is_node_set(graph.scores, nodes) { total(graph.costs, nodes) <= graph.costs.sum() }
+    if is_node_set(nodes, graph.scores.size) { total(graph.costs, nodes) <= graph.costs.sum() }
   } by {
-    total_fits(graph.costs, nodes)
+    total_is_within_magnitude(graph.costs, nodes)
   }
 
   limit: Int? = if graph.costs.sum() > max_cost { spendable(graph.costs, max_cost) } else { none }
@@ -277,8 +277,8 @@ fn list_patches(graph: Network, count: Int, options: Options, max_cost: Int?) ->
 
   claim are_sound(graph, result) and are_apart(result)
   claim every found in result { fits(found.cost, max_cost) }
-  claim if result.size > 0 { is_fit_to_lead(graph, options, result[0], max_cost) }
-  claim every at in 1..result.size { is_fit_to_follow(graph, result[at]) }
+  claim if result.size > 0 { is_valid_first(graph, options, result[0], max_cost) }
+  claim every at in 1..result.size { is_valid_further(graph, result[at]) }
   claim avoid_barriers(graph, options, result)
   claim are_bounded(graph, options, result, max_cost)
   claim result.size <= max(count, 0)
@@ -303,8 +303,8 @@ fn list_patches(graph: Network, count: Int, options: Options, max_cost: Int?) ->
           == (is_in_any(patches, node) or not may_choose(graph, options, node, max_cost))
       }
 
-    invariant if patches.size > 0 { is_fit_to_lead(graph, options, patches[0], max_cost) }
-    invariant every at in 1..patches.size { is_fit_to_follow(graph, patches[at]) }
+    invariant if patches.size > 0 { is_valid_first(graph, options, patches[0], max_cost) }
+    invariant every at in 1..patches.size { is_valid_further(graph, patches[at]) }
     invariant are_bounded(graph, options, patches, max_cost)
 
     // A patch has only free nodes, and the one barrier that starts free goes to the first patch.
@@ -432,7 +432,7 @@ fn take_patch(
   }
 
   grown = if max_cost is some(limit) {
-    afford.grow(graph, seed, is_proposed, edit is_excluded, limit, proposal.upper_bound)
+    afford.grow_within(graph, seed, is_proposed, edit is_excluded, limit, proposal.upper_bound)
   } else {
     patch.grow(graph, seed, is_proposed, edit is_excluded, proposal.upper_bound)
   }
@@ -456,7 +456,7 @@ spec fn fits(cost: Int, max_cost: Int?) -> Bool {
 }
 
 spec fn is_barrier(graph: Network, options: Options, node: Int) -> Bool {
-  score = score_of(graph.scores, node)
+  score = amount_of(graph.scores, node)
   options.max_node_loss is some(most) and score < 0 and -score > most
 }
 
@@ -478,7 +478,7 @@ spec fn avoid_barriers(graph: Network, options: Options, patches: [Patch]) -> Bo
 
 // The node fits by itself, and isn't a barrier unless it must be included.
 spec fn may_choose(graph: Network, options: Options, node: Int, max_cost: Int?) -> Bool {
-  fits(score_of(graph.costs, node), max_cost)
+  fits(amount_of(graph.costs, node), max_cost)
     and (options.must_include == node or not is_barrier(graph, options, node))
 }
 
@@ -494,13 +494,13 @@ spec fn leaves_no_gain(graph: Network, found: Patch, max_cost: Int?) -> Bool {
   }
 }
 
-spec fn is_fit_to_lead(graph: Network, options: Options, first: Patch, max_cost: Int?) -> Bool {
+spec fn is_valid_first(graph: Network, options: Options, first: Patch, max_cost: Int?) -> Bool {
   leaves_no_gain(graph, first, max_cost)
     and needs_its_zeros(graph.scores, graph.edges, first.nodes, options.must_include)
     and if options.must_include is some(node) { first.nodes.has(node) }
 }
 
-spec fn is_fit_to_follow(graph: Network, further: Patch) -> Bool {
+spec fn is_valid_further(graph: Network, further: Patch) -> Bool {
   further.score > 0 and needs_its_zeros(graph.scores, graph.edges, further.nodes, none)
 }
 
@@ -515,7 +515,7 @@ spec fn is_bound(
   max_cost: Int?,
 ) -> Bool {
   every nodes: List<Int> {
-    if is_node_set(graph.scores, nodes)
+    if is_node_set(nodes, graph.scores.size)
         and is_connected(graph.edges, nodes)
         and fits(total(graph.costs, nodes), max_cost)
         and (if must_include is some(node) { nodes.has(node) })

@@ -1,7 +1,7 @@
 // If every cost is a multiple of some amount, so is every total, and the rest of a limit can't be
 // spent. A bound that counted on it would never meet the best score.
 
-import ./rules { score_of, total }
+import ./rules { amount_of, total }
 
 // The limit, rounded down to a multiple of the largest amount that divides every cost.
 internal fn spendable(costs: [Int], limit: Int) -> Int {
@@ -11,8 +11,8 @@ internal fn spendable(costs: [Int], limit: Int) -> Int {
   // A node that's too much to add under the rounded limit is too much under the limit itself.
   claim every nodes: List<Int> {
     every added: Int {
-      if total(costs, nodes) + score_of(costs, added) > result {
-        total(costs, nodes) + score_of(costs, added) > limit
+      if total(costs, nodes) + amount_of(costs, added) > result {
+        total(costs, nodes) + amount_of(costs, added) > limit
       }
     }
   }

@@ -1,6 +1,6 @@
 // The caller's graph, checked once so that the rest of the package can rely on it.
 
-import ./rules { are_joined, is_connected, is_node_set, score_of, sums_as_set, total }
+import ./rules { are_joined, is_connected, is_node_set, amount_of, sums_as_set, total }
 
 // The search keeps each node's number in 32 bits.
 pub const max_nodes = 1 << 30
@@ -72,7 +72,7 @@ pub fn Network.new(take scores: List<Int>, take edges: List<(Int, Int)>) -> Netw
 
   if scores.size > max_nodes { fail :too_many_nodes }
   if edges.size > max_edges { fail :too_many_edges }
-  if not magnitudes_fit(scores) { fail :scores_too_large }
+  if not are_summable(scores) { fail :scores_too_large }
 
   var neighbors = List.filled(scores.size, List<Int>())
   for position, (a, b) in edges {
@@ -106,26 +106,26 @@ pub fn Network.with_costs(take self, take costs: List<Int>) -> Network fails Cos
 
   if costs.size != @scores.size { fail :wrong_count }
   if costs.find_where(cost => cost < 0) is some(node) { fail :negative_cost(node) }
-  if not magnitudes_fit(costs) { fail :costs_too_large }
+  if not are_summable(costs) { fail :costs_too_large }
   Network { ..self, costs }
 }
 
-// If this holds, then any total of scores fits in an Int, as does the gap between two totals.
-fn magnitudes_fit(scores: [Int]) -> Bool {
-  claim result == (magnitude(scores) <= Int.max_value())
+// If this holds, then no total of these scores or costs overflows, nor does the gap between two.
+fn are_summable(amounts: [Int]) -> Bool {
+  claim result == (magnitude(amounts) <= Int.max_value())
 
   var room = Int.max_value()
-  for at, score in scores {
-    invariant 0 <= room == Int.max_value() - magnitude(scores[..at])
+  for at, amount in amounts {
+    invariant 0 <= room == Int.max_value() - magnitude(amounts[..at])
 
-    if score > room or score < -room { return false }
-    room -= score.abs()
+    if amount > room or amount < -room { return false }
+    room -= amount.abs()
   }
 
   true
 }
 
-pub spec fn magnitude(scores: [Int]) -> Int { scores.sum(score => max(score, -score)) }
+pub spec fn magnitude(amounts: [Int]) -> Int { amounts.sum(amount => max(amount, -amount)) }
 
 spec fn is_stray(edge: (Int, Int), node_count: Int) -> Bool {
   min(edge.0, edge.1) < 0 or max(edge.0, edge.1) >= node_count
@@ -163,7 +163,7 @@ pub spec fn is_rival(
   nodes: [Int],
   floor: Int,
 ) -> Bool {
-  is_node_set(network.scores, nodes)
+  is_node_set(nodes, network.scores.size)
     and is_connected(network.edges, nodes)
     and (every node in nodes { is_excluded.get(node) == false })
     and (if must_include is some(node) { nodes.has(node) })
@@ -194,10 +194,10 @@ pub spec fn has_rival_within(
 }
 
 // The amounts are a network's scores or its costs.
-internal proof fn total_fits(amounts: [Int], nodes: [Int]) {
-  require is_node_set(amounts, nodes)
+internal proof fn total_is_within_magnitude(amounts: [Int], nodes: [Int]) {
+  require is_node_set(nodes, amounts.size)
   claim -magnitude(amounts) <= total(amounts, nodes) <= magnitude(amounts)
 
-  sums_as_set(nodes, amounts.size, node => score_of(amounts, node))
+  sums_as_set(nodes, amounts.size, node => amount_of(amounts, node))
   prove total(amounts, nodes) <= magnitude(amounts), total(amounts, nodes) + magnitude(amounts) >= 0
 }

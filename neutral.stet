@@ -6,8 +6,8 @@ import graph { UnionFind }
 import ./network { Network, has_two_way_lists, is_two_way }
 import ./rules { NodeSet, holds_together, needs_its_zeros, nodes_where }
 
-// The connected groups of the nodes that have been kept so far.
-type Groups {
+// The connected pieces of the nodes that have been kept so far.
+type Pieces {
   sets: UnionFind,
   // For the root of each set, the earliest position of a node that the set touches. A set's
   // root is its lowest member.
@@ -16,7 +16,7 @@ type Groups {
 
 // Flags the nodes to keep. Each node but the first has to touch an earlier one, and the first is
 // always kept. They're judged last to first, so the earlier ones are still connected, and a neutral
-// node is needed only if some group of later ones touches none of those.
+// node is needed only if some piece of later ones touches none of those.
 internal fn needed_nodes(network: Network, nodes: [Int]) -> List<Bool> {
   proved require nodes.size > 0, every node in nodes { 0 <= node < network.scores.size }
   proved require every j in 0..nodes.size {
@@ -46,13 +46,13 @@ internal fn needed_nodes(network: Network, nodes: [Int]) -> List<Bool> {
   }
 
   var is_kept = List.filled(count, false)
-  var groups = Groups { sets: UnionFind.new(), reaches: List.filled(count, Int(nodes.size)) }
+  var pieces = Pieces { sets: UnionFind.new(), reaches: List.filled(count, Int(nodes.size)) }
   for at, node in reverse nodes {
     invariant every other in 0..count {
       if is_kept[other] { at <= positions[other] < nodes.size }
     }
 
-    invariant groups.is_right(network.neighbors, is_kept, positions)
+    invariant pieces.is_right(network.neighbors, is_kept, positions)
     invariant every i in max(at, 1)..nodes.size {
       if is_kept[nodes[i]] and network.scores[nodes[i]] == 0 {
         strands_some(network.neighbors, is_kept, positions, nodes[i])
@@ -60,25 +60,25 @@ internal fn needed_nodes(network: Network, nodes: [Int]) -> List<Bool> {
     }
 
     neighbors = network.neighbors[node]
-    if at > 0 and network.scores[node] == 0 and not groups.has_stranded(neighbors, is_kept, at) {
+    if at > 0 and network.scores[node] == 0 and not pieces.has_stranded(neighbors, is_kept, at) {
       continue
     }
 
     prove if at > 0 and network.scores[node] == 0 {
       strands_some(network.neighbors, is_kept, positions, node)
     } by {
-      finds_stranded(groups, network.neighbors, is_kept, positions, node)
+      finds_stranded(pieces, network.neighbors, is_kept, positions, node)
     }
 
-    groups.add(node, neighbors, is_kept, positions)
+    pieces.add(node, neighbors, is_kept, positions)
     is_kept[node] = true
   }
 
   is_kept
 }
 
-// Whether one of these nodes is kept, in a group that touches nothing before this position.
-fn Groups.has_stranded(edit self, nodes: [Int], is_kept: [Bool], position: Int) -> Bool {
+// Whether one of these nodes is kept, in a piece that touches nothing before this position.
+fn Pieces.has_stranded(edit self, nodes: [Int], is_kept: [Bool], position: Int) -> Bool {
   proved require is_kept.size == @reaches.size, every node in nodes { 0 <= node < is_kept.size }
   claim @reaches == old @reaches,
     every node: Int {
@@ -96,8 +96,8 @@ fn Groups.has_stranded(edit self, nodes: [Int], is_kept: [Bool], position: Int) 
   false
 }
 
-// Keeps a node, which joins the groups of its neighbors that are kept.
-fn Groups.add(edit self, node: Int, neighbors: [Int], is_kept: [Bool], positions: [Int]) {
+// Keeps a node, which joins the pieces of its neighbors that are kept.
+fn Pieces.add(edit self, node: Int, neighbors: [Int], is_kept: [Bool], positions: [Int]) {
   proved require is_kept.size == @reaches.size == positions.size, 0 <= node < is_kept.size
   proved require every other in neighbors { 0 <= other < is_kept.size }
   claim @extends(old self)
@@ -109,7 +109,7 @@ fn Groups.add(edit self, node: Int, neighbors: [Int], is_kept: [Bool], positions
   }
 }
 
-fn Groups.touch(edit self, node: Int, position: Int) {
+fn Pieces.touch(edit self, node: Int, position: Int) {
   proved require 0 <= node < @reaches.size
   claim @extends(old self), @reach_of(node) <= position
 
@@ -117,7 +117,7 @@ fn Groups.touch(edit self, node: Int, position: Int) {
   @reaches[root] = min(@reaches[root], position)
 }
 
-fn Groups.join(edit self, a: Int, b: Int) {
+fn Pieces.join(edit self, a: Int, b: Int) {
   proved require 0 <= a < @reaches.size, 0 <= b < @reaches.size
   claim @extends(old self), @are_together(a, b)
 

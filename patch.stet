@@ -2,11 +2,11 @@
 // proposal along the caller's own edges, so it's connected and rightly scored whatever was
 // proposed.
 
-import ./network { Network, has_rival, magnitude, total_fits }
+import ./network { Network, has_rival, magnitude, total_is_within_magnitude }
 import ./neutral { kept_zeros_are_needed, needed_nodes }
 import ./rules {
   is_connected, is_node_set, joining_keeps_connected, needs_its_zeros, reordering_keeps_connected,
-  reordering_keeps_zeros_needed, score_of, total, touches_no_gain,
+  reordering_keeps_zeros_needed, amount_of, total, touches_no_gain,
 }
 
 pub type Patch {
@@ -28,7 +28,7 @@ pub fn Patch.is_best(self) -> Bool {
 
 // The patch is a connected set of the network's nodes, and has the sums of their scores and costs.
 pub spec fn Patch.is_sound(self, network: Network) -> Bool {
-  is_node_set(network.scores, @nodes)
+  is_node_set(@nodes, network.scores.size)
     and is_connected(network.edges, @nodes)
     and @score == total(network.scores, @nodes)
     and @cost == total(network.costs, @nodes)
@@ -83,7 +83,7 @@ internal fn grow(
 }
 
 fn sum_over(amounts: [Int], nodes: [Int]) -> Int {
-  proved require is_node_set(amounts, nodes), magnitude(amounts) <= Int.max_value()
+  proved require is_node_set(nodes, amounts.size), magnitude(amounts) <= Int.max_value()
   claim result == total(amounts, nodes)
   claim never panics
 
@@ -91,7 +91,7 @@ fn sum_over(amounts: [Int], nodes: [Int]) -> Int {
   for at, node in nodes {
     invariant sum == total(amounts, nodes[..at])
 
-    proof total_fits(amounts, nodes[..at + 1])
+    proof total_is_within_magnitude(amounts, nodes[..at + 1])
     sum += amounts[node]
   }
 
@@ -169,7 +169,7 @@ internal spec fn excludes_just(nodes: [Int], before: [Bool], after: [Bool]) -> B
 }
 
 spec fn is_welcome(scores: [Int], is_proposed: [Bool], node: Int) -> Bool {
-  is_proposed.get(node) == true or score_of(scores, node) > 0
+  is_proposed.get(node) == true or amount_of(scores, node) > 0
 }
 
 spec fn are_welcome_excluded(

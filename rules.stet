@@ -38,21 +38,24 @@ pub spec fn is_crossed(edges: [(Int, Int)], nodes: [Int], side: NodeSet) -> Bool
 }
 
 // The nodes are all in the network, in ascending order, and none is there twice.
-pub spec fn is_node_set(scores: [Int], nodes: [Int]) -> Bool {
-  (every node in nodes { 0 <= node < scores.size }) and every j in 0..nodes.size {
+pub spec fn is_node_set(nodes: [Int], node_count: Int) -> Bool {
+  (every node in nodes { 0 <= node < node_count }) and every j in 0..nodes.size {
     every i in 0..j { nodes[i] < nodes[j] }
   }
 }
 
-pub spec fn score_of(scores: [Int], node: Int) -> Int { scores.get(node) else 0 }
+// The amounts are a network's scores or its costs.
+pub spec fn amount_of(amounts: [Int], node: Int) -> Int { amounts.get(node) else 0 }
 
-pub spec fn total(scores: [Int], nodes: [Int]) -> Int { nodes.sum(node => score_of(scores, node)) }
+pub spec fn total(amounts: [Int], nodes: [Int]) -> Int {
+  nodes.sum(node => amount_of(amounts, node))
+}
 
 // No edge leads from one of the nodes to a gain that isn't one of them.
 pub spec fn touches_no_gain(scores: [Int], edges: [(Int, Int)], nodes: [Int]) -> Bool {
   every (a, b) in edges {
-    (if nodes.has(a) and score_of(scores, b) > 0 { nodes.has(b) })
-      and (if nodes.has(b) and score_of(scores, a) > 0 { nodes.has(a) })
+    (if nodes.has(a) and amount_of(scores, b) > 0 { nodes.has(b) })
+      and (if nodes.has(b) and amount_of(scores, a) > 0 { nodes.has(a) })
   }
 }
 
@@ -67,7 +70,7 @@ pub spec fn touches_no_gain_within(
   every a in nodes {
     every b in 0..scores.size {
       if are_joined(edges, a, b) and scores[b] > 0 {
-        nodes.has(b) or total(costs, nodes) + score_of(costs, b) > max_cost
+        nodes.has(b) or total(costs, nodes) + amount_of(costs, b) > max_cost
       }
     }
   }
@@ -86,7 +89,7 @@ pub spec fn needs_its_zeros(
   excused: Int?,
 ) -> Bool {
   every node in nodes {
-    if score_of(scores, node) == 0 and excused != node { holds_together(edges, nodes, node) }
+    if amount_of(scores, node) == 0 and excused != node { holds_together(edges, nodes, node) }
   }
 }
 

@@ -24,14 +24,14 @@ spec fn strands_some(neighbors: [List<Int>], is_kept: [Bool], positions: [Int], 
   any side: NodeSet { strands(neighbors, is_kept, positions, node, side) }
 }
 
-spec fn Groups.reach_of(self, node: Int) -> Int { @reaches.get(@sets.smallest_in_set(node)) else 0 }
+spec fn Pieces.reach_of(self, node: Int) -> Int { @reaches.get(@sets.smallest_in_set(node)) else 0 }
 
-spec fn Groups.are_together(self, a: Int, b: Int) -> Bool {
+spec fn Pieces.are_together(self, a: Int, b: Int) -> Bool {
   @sets.smallest_in_set(a) == @sets.smallest_in_set(b)
 }
 
-// Groups only merge, and reach further back.
-spec fn Groups.extends(self, earlier: Groups) -> Bool {
+// Pieces only merge, and reach further back.
+spec fn Pieces.extends(self, earlier: Pieces) -> Bool {
   @reaches.size == earlier.reaches.size and every a in 0..@reaches.size {
     @reach_of(a) <= earlier.reach_of(a) and every b in 0..@reaches.size {
       if earlier.are_together(a, b) { @are_together(a, b) }
@@ -39,13 +39,13 @@ spec fn Groups.extends(self, earlier: Groups) -> Bool {
   }
 }
 
-spec fn Groups.covers(self, a: Int, b: Int, is_kept: [Bool], positions: [Int]) -> Bool {
+spec fn Pieces.covers(self, a: Int, b: Int, is_kept: [Bool], positions: [Int]) -> Bool {
   0 <= b < min(positions.size, is_kept.size)
     and @reach_of(a) <= positions[b]
     and if is_kept[b] { @are_together(a, b) }
 }
 
-spec fn Groups.is_right(self, neighbors: [List<Int>], is_kept: [Bool], positions: [Int]) -> Bool {
+spec fn Pieces.is_right(self, neighbors: [List<Int>], is_kept: [Bool], positions: [Int]) -> Bool {
   every a in 0..neighbors.size {
     every b in neighbors[a] {
       if is_kept.get(a) == true { @covers(a, b, is_kept, positions) }
@@ -54,7 +54,7 @@ spec fn Groups.is_right(self, neighbors: [List<Int>], is_kept: [Bool], positions
 }
 
 proof fn finds_stranded(
-  groups: Groups,
+  pieces: Pieces,
   neighbors: [List<Int>],
   is_kept: [Bool],
   positions: [Int],
@@ -63,7 +63,7 @@ proof fn finds_stranded(
   require neighbors.size == is_kept.size == positions.size,
     0 <= node < neighbors.size,
     is_two_way(neighbors)
-  require groups.is_right(neighbors, is_kept, positions)
+  require pieces.is_right(neighbors, is_kept, positions)
   require every other in 0..is_kept.size {
     if is_kept[other] { positions[other] > positions[node] }
   }
@@ -73,17 +73,17 @@ proof fn finds_stranded(
   }
 
   require any other in neighbors[node] {
-    is_kept[other] and groups.reach_of(other) >= positions[node]
+    is_kept[other] and pieces.reach_of(other) >= positions[node]
   }
 
   claim strands_some(neighbors, is_kept, positions, node)
 
   if neighbors[node].first_where(
-    other => is_kept[other] and groups.reach_of(other) >= positions[node]
+    other => is_kept[other] and pieces.reach_of(other) >= positions[node]
   ) is some(member) {
     side = nodes_where(
       neighbors.size,
-      other => is_kept.get(other) == true and groups.are_together(other, member),
+      other => is_kept.get(other) == true and pieces.are_together(other, member),
     )
     prove strands(neighbors, is_kept, positions, node, side)
   }

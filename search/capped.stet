@@ -5,7 +5,7 @@ part proofs/capped
 
 import ../multiples { fit_alike, spendable }
 import ../network { Network, has_rival_within, is_rival }
-import ../rules { NodeSet, score_of, sums_as_set, total }
+import ../rules { NodeSet, amount_of, sums_as_set, total }
 import ./budget { Budget }
 import ./choices { root_of }
 import ./links { Links, targets_are_nodes }
@@ -75,7 +75,7 @@ internal fn Capped.parts_of(
   for at, problem in take problems {
     invariant every higher: Int {
       every sources: NodeSet {
-        if amount(costs, sources) <= room
+        if total_over(costs, sources) <= room
             and any i in 0..at { all[i].is_won_among(sources, higher) } {
           any part in parts { part.beats(higher) }
         }
@@ -111,7 +111,7 @@ fn traced(take problem: Problem, costs: [Int], names: [Int], room: Int) -> Cappe
   claim every name in result.names { names.has(name) }
   claim every floor: Int {
     every sources: NodeSet {
-      if (old problem).is_won_among(sources, floor) and amount(costs, sources) <= room {
+      if (old problem).is_won_among(sources, floor) and total_over(costs, sources) <= room {
         result.beats(floor)
       }
     }

@@ -6,7 +6,7 @@ import ./budget { Budget }
 import ./capped { Capped }
 import ./trees { are_below }
 
-pub data Growth { nodes: List<Int>, score: F64 }
+pub data Filling { nodes: List<Int>, score: F64 }
 
 // The set with what's worth adding to it, or no nodes if it doesn't fit.
 internal fn filled(capped: Capped, nodes: [Int], edit budget: Budget) -> List<Int> {
@@ -16,21 +16,21 @@ internal fn filled(capped: Capped, nodes: [Int], edit budget: Budget) -> List<In
   claim terminates
 
   var met_by = List<Int?>.filled(capped.costs.size, none)
-  grow(capped, nodes, 0, edit met_by, edit budget)?.nodes else []
+  fill(capped, nodes, 0, edit met_by, edit budget)?.nodes else []
 }
 
 // Adds neighbors until none fits, and keeps them up to where the score was highest. It's none if
 // the set doesn't fit to begin with. Each node that it meets gets its mark, which has to be a new
-// one, so that many growths can share a list.
-internal fn grow(
+// one, so that many fillings can share a list.
+internal fn fill(
   capped: Capped,
   take nodes: List<Int>,
   mark: Int,
   edit met_by: [Int?],
   edit budget: Budget,
-) -> Growth? {
+) -> Filling? {
   proved require are_below(nodes, capped.costs.size), met_by.size == capped.costs.size
-  claim if result is some(growth) { are_below(growth.nodes, capped.costs.size) }
+  claim if result is some(filling) { are_below(filling.nodes, capped.costs.size) }
   claim budget.is_after(old budget)
   claim never panics
   claim terminates
@@ -73,13 +73,13 @@ internal fn grow(
   }
 
   nodes.truncate(best_size)
-  Growth { nodes, score: best_score }
+  Filling { nodes, score: best_score }
 }
 
 fn is_richer(a: (F64, Int), b: (F64, Int)) -> Bool { a.0 > b.0 }
 
-// A loss is as rich as it would be with the gains that it opens up, which are those that its growth
-// hasn't met.
+// A loss is as rich as it would be with the gains that it opens up, which are those that its
+// filling hasn't met.
 fn appeal(capped: Capped, node: Int, room: Int, met_by: [Int?], edit budget: Budget) -> F64 {
   proved require 0 <= node < met_by.size == capped.costs.size
   claim budget.is_after(old budget)

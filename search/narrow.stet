@@ -7,7 +7,9 @@ import ../rules { nodes_where }
 import ./ascent { Ascent, are_costs, are_mirrored, costs_are_not_negative, missed, winner_has_tree }
 import ./frontier { Frontier }
 import ./links { Links }
-import ./problem { Problem, has_bundles_of, is_as_strict, same_scores_fit, win_carries_over }
+import ./problem {
+  Problem, has_bundles_of, is_as_strict, same_scores_are_summable, win_carries_over,
+}
 import ./spanning { Spanning, descent_is_covered, has_branches, tree_is_joined_up }
 
 // Returns a problem that has a best solution of this one, if that scores more than `floor`.
@@ -50,13 +52,13 @@ internal fn narrowed(problem: Problem, ascent: Ascent, floor: Int) -> Problem {
     if gain >= lead { nodes[at].is_required = true }
   }
 
-  proof same_scores_fit(nodes, problem.nodes)
+  proof same_scores_are_summable(nodes, problem.nodes)
   narrower = Problem.new(nodes, links)
   proof wins_survive_narrowing(paths, problem, narrower, floor)
   narrower
 }
 
-// The three parts of a path may overlap, so their total may not fit in an Int.
+// The three parts of a path may overlap, so their total may be more than an Int holds.
 fn is_below(limit: i128, before: Int, arc: Int, after: Int) -> Bool {
   i128(before) + i128(arc) + i128(after) < limit
 }

@@ -4,7 +4,7 @@
 part proofs/problem, proofs/sizes
 
 import ../network { Network, has_rival, is_rival }
-import ../rules { NodeSet, are_joined, is_crossed, nodes_where, score_of, sums_as_set, total }
+import ../rules { NodeSet, are_joined, is_crossed, nodes_where, amount_of, sums_as_set, total }
 import ./bundles { Bundles }
 import ./connected {
   changed, is_joined_up, is_on_one_side, is_sealed, may_take_neighbor, needs_only_its_edges,
@@ -55,10 +55,10 @@ internal fn Node.absorb(edit self, other: Node, edit bundles: Bundles) {
 
 pub type Problem { pub readonly nodes: List<Node>, pub readonly links: Links }
   where nodes.size == links.node_count()
-  claim @links.is_simple(), fit(@nodes)
+  claim @links.is_simple(), has_summable_scores(@nodes)
 
 internal inline fn Problem.new(take nodes: List<Node>, take links: Links) -> Problem {
-  proved require links.is_simple(), fit(nodes), nodes.size == links.node_count()
+  proved require links.is_simple(), has_summable_scores(nodes), nodes.size == links.node_count()
   claim result.nodes == old nodes, identical(result.links, old links)
 
   Problem { nodes, links }
@@ -154,7 +154,7 @@ internal fn Problem.restricted(self, is_kept: [Bool]) -> Problem {
 }
 
 fn restrict(nodes: [Node], links: Links, is_kept: [Bool]) -> Problem {
-  proved require fit(nodes), is_kept.size == nodes.size
+  proved require has_summable_scores(nodes), is_kept.size == nodes.size
   proved require links.is_two_way(), links.node_count() == nodes.size
   claim are_bundled(result.nodes, nodes.size), are_traced(result.nodes)
   claim keeps_winners(nodes, links, is_kept, result)
@@ -302,7 +302,7 @@ inline fn Problem.may_beat(self, members: [Int], required_count: Int, floor: Int
   for at, node in members {
     invariant ceiling == members[..at].sum(other => ceiling_at(@nodes, other))
 
-    proof part_fits(@nodes, members[..at + 1])
+    proof part_is_summable(@nodes, members[..at + 1])
     required += Int(@nodes[node].is_required)
     ceiling += @nodes[node].ceiling()
   }
@@ -336,7 +336,7 @@ fn Problem.part(self, members: [Int], edit positions: [Int]) -> Problem {
   }
 
   nodes = members.map(node => @nodes[node])
-  proof part_fits(@nodes, members)
+  proof part_is_summable(@nodes, members)
   part = Problem { nodes, links: @links.among(members, positions) }
   proof winning_parts_win(self, part, members, positions)
   part

@@ -2,7 +2,7 @@
 // that's a hub would stall the search.
 
 import ../network { Network, is_rival, magnitude }
-import ../rules { score_of, sums_as_set, total }
+import ../rules { amount_of, sums_as_set, total }
 
 // Flags the nodes that are excluded or ruinous. `start` is the lone node that the search has to
 // beat.
@@ -49,7 +49,7 @@ internal fn excluded_or_ruinous(network: Network, is_excluded: [Bool], start: In
 }
 
 spec fn other_gain(scores: [Int], is_excluded: [Bool], start: Int, node: Int) -> Int {
-  if node != start and is_excluded.get(node) == false { max(score_of(scores, node), 0) } else { 0 }
+  if node != start and is_excluded.get(node) == false { max(amount_of(scores, node), 0) } else { 0 }
 }
 
 spec fn other_gains(scores: [Int], is_excluded: [Bool], start: Int, count: Int) -> Int {
@@ -72,7 +72,7 @@ proof fn gains_pay_for_node(
   require is_rival(network, is_excluded, must_include, nodes, floor), floor >= scores[start]
   require must_include == start or scores[start] >= 0
 
-  claim score_of(scores, node) + other_gains(scores, is_excluded, start, scores.size) > 0
+  claim amount_of(scores, node) + other_gains(scores, is_excluded, start, scores.size) > 0
 
   // Without that node, the set scores at most the start's score and all the other gains.
   all = range_list(0, scores.size)
@@ -83,11 +83,11 @@ proof fn gains_pay_for_node(
   })
 
   rest = all.map(at => if nodes.has(at) and at != node { scores[at] } else { 0 })
-  sums_as_set(nodes, scores.size, at => score_of(scores, at))
+  sums_as_set(nodes, scores.size, at => amount_of(scores, at))
   sum_differs_at(
     all,
     node,
-    at => if nodes.has(at) { score_of(scores, at) } else { 0 },
+    at => if nodes.has(at) { amount_of(scores, at) } else { 0 },
     at => rest[at],
   )
   sum_le(all, at => rest[at], at => most[at])

@@ -7,7 +7,7 @@ import ./budget { Budget }
 import ./capped { Capped }
 import ./choices { root_of }
 import ./frontier { Frontier }
-import ./greedy { Growth, gains_beside, grow, richness }
+import ./greedy { Filling, gains_beside, fill, richness }
 import ./tolls { Tolls }
 import ./trees { are_below }
 
@@ -27,11 +27,11 @@ internal fn scout(capped: Capped, price: F64, floor: Int, edit budget: Budget) -
   routes = routes_of(capped, price)
   budget.spend(capped.problem.size())
 
-  var best = Growth { nodes: [], score: -F64.infinity() }
+  var best = Filling { nodes: [], score: -F64.infinity() }
   if best_hub(capped, routes) is some(hub) {
     // Its marks are kept apart, since its route may cross a hot spot that deserves its own trial.
     var met_by_hub = List<Int?>.filled(routes.size, none)
-    best = grow(capped, nodes_to(hub, routes), hub, edit met_by_hub, edit budget) else best
+    best = fill(capped, nodes_to(hub, routes), hub, edit met_by_hub, edit budget) else best
   }
 
   var met_by = List<Int?>.filled(routes.size, none)
@@ -41,7 +41,7 @@ internal fn scout(capped: Capped, price: F64, floor: Int, edit budget: Budget) -
 
     // A trial that came this near has had its chance of what's here.
     if met_by[place] is not none { continue }
-    trial = grow(capped, nodes_to(place, routes), place, edit met_by, edit budget) else continue
+    trial = fill(capped, nodes_to(place, routes), place, edit met_by, edit budget) else continue
     if trial.score > best.score { best = trial }
   }
 

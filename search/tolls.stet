@@ -7,8 +7,8 @@
 part proofs/tolls
 
 import ../rules { NodeSet }
-import ./capped { Capped, amount }
-import ./problem { Node, Problem, are_bundled, fit, score, size_of }
+import ./capped { Capped, total_over }
+import ./problem { Node, Problem, are_bundled, has_summable_scores, score, size_of }
 
 // A toll is seldom a whole number, so scores are first multiplied by `span / stake`. Every rounding
 // is in a solution's favor.
@@ -76,7 +76,7 @@ internal fn Tolls.charge(self, capped: Capped) -> Problem {
     }
   })
 
-  proof charged_scores_fit(nodes, @span)
+  proof charged_scores_are_summable(nodes, @span)
   charged = Problem.new(nodes, capped.problem.links)
   proof winners_pay_no_more(self, capped, scores, tolls, charged)
   charged

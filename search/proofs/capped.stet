@@ -2,13 +2,13 @@
 
 part of capped
 
-pub spec fn amount(amounts: [Int], set: NodeSet) -> Int {
+pub spec fn total_over(amounts: [Int], set: NodeSet) -> Int {
   range_list(0, amounts.size).sum(at => if set.has(at) { amounts[at] } else { 0 })
 }
 
 // The set is a solution that fits, and scores more than the floor.
 pub spec fn Capped.is_won_by(self, set: NodeSet, floor: Int) -> Bool {
-  @problem.is_won_by(set, floor) and amount(@costs, set) <= @room
+  @problem.is_won_by(set, floor) and total_over(@costs, set) <= @room
 }
 
 pub spec fn Capped.beats(self, floor: Int) -> Bool {
@@ -35,8 +35,8 @@ pub proof fn ceiling_holds(capped: Capped) {
 // A set costs the same once a node of it is paid for, less that node's cost.
 proof fn paying_takes_off(costs: [Int], node: Int, set: NodeSet) {
   require 0 <= node < costs.size, set.has(node), every cost in costs { cost >= 0 }
-  claim amount(costs.with_item_at(node, 0), set) == amount(costs, set) - costs[node]
-  claim amount(costs, set) >= costs[node]
+  claim total_over(costs.with_item_at(node, 0), set) == total_over(costs, set) - costs[node]
+  claim total_over(costs, set) >= costs[node]
 }
 
 proof fn node_is_paid_for(capped: Capped, node: Int) {
@@ -45,8 +45,8 @@ proof fn node_is_paid_for(capped: Capped, node: Int) {
   spec costs = capped.costs
   claim every set: NodeSet {
     if set.has(node) {
-      amount(costs.with_item_at(node, 0), set) == amount(costs, set) - costs[node]
-        and amount(costs, set) >= costs[node]
+      total_over(costs.with_item_at(node, 0), set) == total_over(costs, set) - costs[node]
+        and total_over(costs, set) >= costs[node]
     }
   } by {
     paying_takes_off(costs, node, set)
@@ -73,12 +73,12 @@ proof fn rivals_fit(
     every rival: List<Int> {
       if is_rival(network, is_excluded, must_include, rival, floor)
           and total(network.costs, rival) <= max_cost {
-        amount(costs, set_of(rival, network.scores.size)) <= room
+        total_over(costs, set_of(rival, network.scores.size)) <= room
       }
     }
   } by {
     set = set_of(rival, network.scores.size)
-    sums_as_set(rival, costs.size, at => score_of(network.costs, at))
+    sums_as_set(rival, costs.size, at => amount_of(network.costs, at))
     if must_include is some(node) { paying_takes_off(network.costs, node, set) }
   }
 }
@@ -92,23 +92,23 @@ spec fn Capped.has_costs_from(self, costs: [Int]) -> Bool {
 
 proof fn costs_no_more_than_sources(capped: Capped, costs: [Int], set: NodeSet, sources: NodeSet) {
   require capped.has_costs_from(costs), comes_from(capped.problem.nodes, set, sources)
-  claim amount(capped.costs, set) <= amount(costs, sources)
+  claim total_over(capped.costs, set) <= total_over(costs, sources)
 
   members = capped.problem.nodes.map(node => node.bundle)
-  sums_as_set(members, costs.size, at => if sources.has(at) { score_of(costs, at) } else { 0 })
-  prove amount(capped.costs, set)
-    <= members.sum(at => if sources.has(at) { score_of(costs, at) } else { 0 })
+  sums_as_set(members, costs.size, at => if sources.has(at) { amount_of(costs, at) } else { 0 })
+  prove total_over(capped.costs, set)
+    <= members.sum(at => if sources.has(at) { amount_of(costs, at) } else { 0 })
 }
 
-proof fn amount_is_a_total(costs: [Int], set: NodeSet) {
-  claim amount(costs, set) == total(costs, range_list(0, costs.size).filter(at => set.has(at)))
+proof fn total_over_is_a_total(costs: [Int], set: NodeSet) {
+  claim total_over(costs, set) == total(costs, range_list(0, costs.size).filter(at => set.has(at)))
 }
 
 proof fn traced_winners_fit(capped: Capped, costs: [Int], room: Int) {
   require capped.has_costs_from(costs), fit_alike(capped.costs, room, capped.room)
   claim every floor: Int {
     every sources: NodeSet {
-      if capped.problem.is_won_among(sources, floor) and amount(costs, sources) <= room {
+      if capped.problem.is_won_among(sources, floor) and total_over(costs, sources) <= room {
         capped.beats(floor)
       }
     }
@@ -119,7 +119,7 @@ proof fn traced_winners_fit(capped: Capped, costs: [Int], room: Int) {
       }
     } by {
       costs_no_more_than_sources(capped, costs, set, sources)
-      amount_is_a_total(capped.costs, set)
+      total_over_is_a_total(capped.costs, set)
     }
   }
 }
@@ -145,7 +145,7 @@ proof fn tree_pays_for_distance(
     are_within_costs(links, costs, distances),
     every cost in costs { cost >= 0 }
   require tree.is_tree(links), 0 <= node < costs.size, tree.set.has(node)
-  claim distances[node] - distances[tree.root] <= amount(costs, tree.set)
+  claim distances[node] - distances[tree.root] <= total_over(costs, tree.set)
 
   all = range_list(0, costs.size)
   heights = all.map(at => -distances[at])

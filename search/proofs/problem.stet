@@ -365,7 +365,7 @@ proof fn rival_wins(
     prove not is_crossed(network.edges, rival, side)
   }
 
-  sums_as_set(rival, nodes.size, at => score_of(network.scores, at))
+  sums_as_set(rival, nodes.size, at => amount_of(network.scores, at))
   prove score(nodes, set) == total(network.scores, rival)
   prove if must_include is some(at) { nodes[at].is_required }
 }

@@ -5,7 +5,7 @@ part of problem
 pub spec fn size_of(nodes: [Node]) -> Int { nodes.sum(node => max(node.score, -node.score)) }
 
 // The scores, without their signs, add up to no more than an Int holds.
-pub spec fn fit(nodes: [Node]) -> Bool {
+pub spec fn has_summable_scores(nodes: [Node]) -> Bool {
   opaque
 
   claim if result {
@@ -19,19 +19,21 @@ pub spec fn ceiling_of(nodes: [Node]) -> Int {
   nodes.sum(node => if node.is_required { node.score } else { max(node.score, 0) })
 }
 
-pub proof fn same_scores_fit(after: [Node], before: [Node]) {
-  require fit(before),
+pub proof fn same_scores_are_summable(after: [Node], before: [Node]) {
+  require has_summable_scores(before),
     after.size == before.size,
     every at in 0..after.size { after[at].score == before[at].score }
-  claim fit(after)
+  claim has_summable_scores(after)
 }
 
 spec fn size_at(nodes: [Node], at: Int) -> Int {
   if nodes.get(at) is some(node) { max(node.score, -node.score) } else { 0 }
 }
 
-proof fn part_fits(nodes: [Node], members: [Int]) {
-  require fit(nodes), is_ascending(members), every at in members { 0 <= at < nodes.size }
+proof fn part_is_summable(nodes: [Node], members: [Int]) {
+  require has_summable_scores(nodes),
+    is_ascending(members),
+    every at in members { 0 <= at < nodes.size }
   claim members.sum(at => size_at(nodes, at)) <= Int.max_value()
   claim -Int.max_value() <= members.sum(at => ceiling_at(nodes, at)) <= Int.max_value()
 

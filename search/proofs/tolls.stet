@@ -15,18 +15,18 @@ pub spec fn Tolls.allow(self, total: Int, after_tolls: Int) -> Bool {
   @span * total <= @stake * (after_tolls + @full_toll)
 }
 
-proof fn charged_scores_fit(nodes: [Node], span: Int) {
+proof fn charged_scores_are_summable(nodes: [Node], span: Int) {
   require span * nodes.size <= 1 << 60,
     every node in nodes { -2 * span <= node.score <= span },
     span > 0
-  claim fit(nodes)
+  claim has_summable_scores(nodes)
 
   sum_bounds(nodes, node => max(node.score, -node.score), 0, 2 * span)
 }
 
-proof fn amounts_keep_ratio(a: Int, xs: [Int], b: Int, ys: [Int], set: NodeSet) {
+proof fn totals_keep_ratio(a: Int, xs: [Int], b: Int, ys: [Int], set: NodeSet) {
   require xs.size == ys.size, every at in 0..xs.size { a * xs[at] <= b * ys[at] }
-  claim a * amount(xs, set) <= b * amount(ys, set)
+  claim a * total_over(xs, set) <= b * total_over(ys, set)
 
   all = range_list(0, xs.size)
   sum_scaled(
@@ -72,23 +72,23 @@ proof fn set_pays_no_more(
   total: Int,
   after_tolls: Int,
 ) {
-  require rates.turn(capped, scores, tolls, charged), amount(capped.costs, set) <= capped.room
+  require rates.turn(capped, scores, tolls, charged), total_over(capped.costs, set) <= capped.room
   require total <= score(capped.problem.nodes, set), score(charged.nodes, set) <= after_tolls
   claim rates.allow(total, after_tolls)
 
   plain = capped.problem.nodes.map(node => node.score)
-  amounts_keep_ratio(rates.span, plain, rates.stake, scores, set)
-  amounts_keep_ratio(max(rates.room, 1), tolls, rates.full_toll, capped.costs, set)
-  prove amount(plain, set) == score(capped.problem.nodes, set)
-  prove score(charged.nodes, set) == amount(scores, set) - amount(tolls, set)
+  totals_keep_ratio(rates.span, plain, rates.stake, scores, set)
+  totals_keep_ratio(max(rates.room, 1), tolls, rates.full_toll, capped.costs, set)
+  prove total_over(plain, set) == score(capped.problem.nodes, set)
+  prove score(charged.nodes, set) == total_over(scores, set) - total_over(tolls, set)
 
   // The set fits, so its tolls come to no more than the full toll.
-  prove rates.full_toll * amount(capped.costs, set) <= rates.full_toll * max(rates.room, 1)
-  prove amount(tolls, set) <= rates.full_toll
+  prove rates.full_toll * total_over(capped.costs, set) <= rates.full_toll * max(rates.room, 1)
+  prove total_over(tolls, set) <= rates.full_toll
 
   // And its scaled scores are what it has left after them, plus what it paid.
-  prove rates.span * total <= rates.span * amount(plain, set)
-  prove rates.stake * amount(scores, set) <= rates.stake * (after_tolls + rates.full_toll)
+  prove rates.span * total <= rates.span * total_over(plain, set)
+  prove rates.stake * total_over(scores, set) <= rates.stake * (after_tolls + rates.full_toll)
 }
 
 proof fn winners_pay_no_more(
