@@ -34,6 +34,10 @@ pub type Capped {
 // A connected set of a problem's nodes that has the required ones, but may not fit.
 pub data Pick { nodes: List<Int>, score: Total, cost: Total }
 
+// Nodes by the caller's numbers, which mean the same in every problem. A plain list of nodes is in
+// one problem's own numbers.
+pub data CallerNodes { numbers: List<Int> }
+
 // Wide enough for a sum over any list.
 pub type Total = i128 where -(1 << 120) <= it <= 1 << 120
 
@@ -190,15 +194,15 @@ internal fn Capped.within_reach(self) -> Capped? {
   @restricted(is_near)
 }
 
-// The problem on a solution, given in the caller's numbers, and its surroundings. These are cut
+// The problem on a patch and its surroundings. These are cut
 // short at a quarter of the nodes, and it's none if even the nearest are too many.
-internal fn Capped.around(self, solution: [Int], edit budget: Budget) -> Capped? {
+internal fn Capped.around(self, patch: CallerNodes, edit budget: Budget) -> Capped? {
   claim if result is some(core) { core.has_names_of(self) }
   claim budget.is_after(old budget)
   claim never panics
   claim terminates
 
-  members = Set.of(solution)
+  members = Set.of(patch.numbers)
   var is_near = @names.map(name => members.has(name))
   for distance in 0..radius {
     invariant is_near.size == @costs.size, budget.is_after(old budget)
@@ -232,4 +236,11 @@ internal fn Capped.pick(self, take nodes: List<Int>) -> Pick {
   }
 
   Pick { nodes, score, cost }
+}
+
+internal fn Capped.to_caller(self, nodes: [Int]) -> CallerNodes {
+  proved require are_below(nodes, @names.size)
+  claim every number in result.numbers { @names.has(number) }
+
+  CallerNodes { numbers: nodes.map(node => @names[node]) }
 }

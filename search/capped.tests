@@ -18,11 +18,12 @@ test "there's no solution if the required nodes don't fit, or can't be joined" {
 test "a patch's surroundings reach four edges out, or as far as a quarter of the nodes" {
   var budget = Budget.new(0)
   large = capped_of(List.filled(99, 1), ring(99), List.filled(99, 1), max_cost: 5)
-  expect large.around([10, 11], edit budget)?.names == [6, 7, 8, 9, 10, 11, 12, 13, 14, 15]
+  expect large.around(CallerNodes { numbers: [10, 11] }, edit budget)?.names
+    == [6, 7, 8, 9, 10, 11, 12, 13, 14, 15]
 
   small = capped_of(List.filled(20, 1), ring(20), List.filled(20, 1), max_cost: 5)
-  expect small.around([10, 11], edit budget)?.names == [9, 10, 11, 12]
-  expect small.around([10, 11, 12, 13], edit budget) is none
+  expect small.around(CallerNodes { numbers: [10, 11] }, edit budget)?.names == [9, 10, 11, 12]
+  expect small.around(CallerNodes { numbers: [10, 11, 12, 13] }, edit budget) is none
 }
 
 test "a network's parts come richest first, without those that can't beat the floor" {

@@ -4,28 +4,21 @@
 // The branch with the highest bound goes first, so that the patch's bound falls as the steps go by.
 
 import ../network { Network, has_rival_within }
+import ./best { Best }
 import ./budget { Budget }
-import ./capped { Capped, Pick, ceiling_holds }
+import ./capped { Capped, ceiling_holds }
 import ./greedy { filled }
-import ./knapsack { best_fit }
 import ./prices { Haggle, first_price }
 import ./ruin { excluded_or_ruinous }
-import ./scout { scout }
 import ./search { Proposal, is_highest, wrong_proposal }
-import ./trees { Solution, are_below }
+import ./survey { survey }
+import ./trees { are_below }
 
 // The most prices that are tried on one visit to a branch.
 const max_rounds = 12
 
-// A patch is polished while it gets better, up to this many times, and each has this many steps for
-// each node and arc around it.
-const max_polishes = 4
-const polish_effort = 1000
-
 type Search {
-  node_count: Size,
-  // In the caller's numbers.
-  best: Solution,
+  best: Best,
   budget: Budget,
   // Every solution that beats the best so far is in one of these branches.
   open: Heap<Branch> = Heap(),
@@ -66,8 +59,7 @@ pub fn propose(
     return search.propose(network, is_excluded, none, highest, max_steps)
   }
 
-  best = Solution { nodes: [start], score: start_score }
-  var state = Search { node_count: is_excluded.size, best, budget: Budget.new(max_steps) }
+  var state = Search { best: Best.lone(network.scores, start), budget: Budget.new(max_steps) }
   is_set_aside = excluded_or_ruinous(network, is_excluded, start)
 
   // Each part is searched at its own price, since one that suits a rich part may hide a hot spot in
@@ -75,7 +67,7 @@ pub fn propose(
   parts = Capped.parts_of(network, is_set_aside, must_include, max_cost, start_score)
   for at, part in parts {
     invariant state.is_in_range(),
-      state.node_count == is_excluded.size,
+      state.best.node_count == is_excluded.size,
       state.best.score >= start_score
     invariant every floor: Int {
       if floor >= state.best.score and any i in 0..at { parts[i].beats(floor) } {
@@ -84,7 +76,7 @@ pub fn propose(
     }
 
     price = state.start(part) else continue
-    state.survey(part, price)
+    survey(part, price, edit state.best, edit state.budget)
   }
 
   state.run()
@@ -97,12 +89,26 @@ pub fn propose(
     upper_bound = max(upper_bound, branch.upper_bound)
   }
 
-  Proposal { nodes: state.best.nodes, score: state.best.score, upper_bound }
+  Proposal { nodes: state.best.nodes.numbers, score: state.best.score, upper_bound }
+}
+
+// Searches a problem only for a better patch, in steps of its own, and keeps no bound.
+internal fn improve(take capped: Capped, edit best: Best, max_steps: Int, edit budget: Budget) {
+  proved require are_below(capped.names, best.node_count)
+  claim best.is_after(old best), budget.is_after(old budget)
+  claim never panics except [wrong_proposal, "deep recursion"]
+  claim terminates
+
+  var state = Search { best, budget: Budget.new(max_steps) }
+  state.start(capped)
+  state.run()
+  budget.spend(state.budget.spent)
+  best = state.best
 }
 
 // Opens a problem's first branches, and returns their price. It's none if there's nothing to gain.
 fn Search.start(edit self, take capped: Capped) -> ignorable F64? {
-  proved require @is_in_range(), are_below(capped.names, @node_count)
+  proved require @is_in_range(), are_below(capped.names, @best.node_count)
   claim @is_in_range(), @is_after(old self)
   claim every floor: Int {
     if floor >= @best.score and ((old capped).beats(floor) or (old self).is_open(floor)) {
@@ -116,54 +122,6 @@ fn Search.start(edit self, take capped: Capped) -> ignorable F64? {
   proof ceiling_holds(capped)
   if capped.problem.ceiling() <= @best.score { return none }
   @explore(Branch { upper_bound: capped.problem.ceiling(), price: first_price(capped), capped })
-}
-
-// A price picks the gains that pay best in the long run, which may be too far off for the limit. So
-// this looks for patches in other ways, starting with a tree that reaches every gain.
-fn Search.survey(edit self, part: Capped, price: F64) {
-  proved require @is_in_range(), are_below(part.names, @node_count)
-  claim @is_in_range(), @is_after(old self), identical(@open, old @open)
-  claim never panics except [wrong_proposal, "deep recursion"]
-  claim terminates
-
-  near = part.within_reach() else return
-  @offer_best_fit(near, prices.join_every_gain(near, price, edit @budget), price)
-  @polish(part, @best.nodes)
-
-  // The best so far may have spent so much on its walk that poorer gains, if nearer, would beat it.
-  par = prices.par_price(near, @best.score)
-  if par < price {
-    joined = @offer_best_fit(near, prices.join_every_gain(near, par, edit @budget), par)
-    @polish(part, joined)
-  }
-
-  // A tree's way to one hot spot may wind through the others, so this goes straight to each.
-  scouted = scout(near, price, @best.score, edit @budget)
-  @offer(near, near.pick(scouted))
-  fitted = @offer_best_fit(near, scouted, price)
-  @polish(part, fitted)
-}
-
-// A short search of a patch's surroundings finds the price that suits them, and can afford many
-// more branches than one of the whole part. The patch is in the caller's numbers.
-fn Search.polish(edit self, part: Capped, take patch: List<Int>) {
-  proved require @is_in_range(), are_below(part.names, @node_count)
-  claim @is_in_range(), @is_after(old self), identical(@open, old @open)
-  claim never panics except [wrong_proposal, "deep recursion"]
-  claim terminates
-
-  for _ in 0..max_polishes {
-    if patch.is_empty() or @budget.is_spent() { return }
-    core = part.around(patch, edit @budget) else return
-    steps = @budget.allow(polish_effort, core.problem.size(), share: 4)
-    var local = Search { node_count: @node_count, best: @best, budget: Budget.new(steps) }
-    local.start(core)
-    local.run()
-    @budget.spend(local.budget.spent)
-    if local.best.score <= @best.score { return }
-    @best = local.best
-    patch = @best.nodes
-  }
 }
 
 fn Search.run(edit self) {
@@ -193,7 +151,7 @@ fn is_higher(a: Branch, b: Branch) -> Bool { a.upper_bound > b.upper_bound }
 
 // Bounds a branch. If it may still beat the best so far, this splits it and returns its price.
 fn Search.explore(edit self, branch: Branch) -> ignorable F64? {
-  proved require @is_in_range(), are_below(branch.capped.names, @node_count)
+  proved require @is_in_range(), are_below(branch.capped.names, @best.node_count)
   claim @is_in_range(), @is_after(old self)
   claim @budget.left() < (old @budget).left() or @budget.left() == 0
   claim every floor: Int {
@@ -222,8 +180,7 @@ fn Search.explore(edit self, branch: Branch) -> ignorable F64? {
   } else if haggle.pivot(narrower.capped) is some(pivot) {
     @split(narrower, pivot)
   } else {
-    // Every node is required and within reach, so together they're the one solution.
-    @best = Solution { nodes: narrower.capped.names, score: narrower.capped.problem.ceiling() }
+    @best.offer_whole(narrower.capped)
     return none
   }
 
@@ -232,7 +189,7 @@ fn Search.explore(edit self, branch: Branch) -> ignorable F64? {
 
 // Lowers a branch's bound by trying one price after another, and offers what those pick.
 fn Search.tighten(edit self, edit branch: Branch) -> Haggle {
-  proved require @is_in_range(), are_below(branch.capped.names, @node_count)
+  proved require @is_in_range(), are_below(branch.capped.names, @best.node_count)
   claim @is_in_range(), @is_after(old self), identical(@open, old @open)
   claim identical(branch.capped, old branch.capped), branch.upper_bound <= old branch.upper_bound
   claim result.is_within(branch.capped.costs.size)
@@ -250,7 +207,7 @@ fn Search.tighten(edit self, edit branch: Branch) -> Haggle {
 
     if branch.upper_bound <= @best.score or haggle.is_settled { break }
     quote = prices.quote(branch.capped, haggle.price, branch.effort, edit @budget)
-    @offer(branch.capped, quote.pick)
+    @best.offer(branch.capped, quote.pick)
     branch.upper_bound = Int(min(max(quote.upper_bound, @best.score), branch.upper_bound))
     haggle.note(quote, branch.capped.room, @best.score)
     if branch.effort == 0 and quote.stalling_hub(branch.capped) is some(hub) {
@@ -260,19 +217,22 @@ fn Search.tighten(edit self, edit branch: Branch) -> Haggle {
 
   branch.price = haggle.best_price
   if branch.upper_bound <= @best.score { return haggle }
-  if haggle.over is some(pick) { @offer_best_fit(branch.capped, pick.nodes, branch.price) }
+  if haggle.over is some(pick) {
+    @best.offer_best_fit(branch.capped, pick.nodes, branch.price, edit @budget)
+  }
+
   if haggle.under is some(pick) {
-    @offer_best_fit(branch.capped, pick.nodes, branch.price)
+    @best.offer_best_fit(branch.capped, pick.nodes, branch.price, edit @budget)
 
     // The best fit is rough where thousands of gains hang from one hub.
-    @offer(branch.capped, branch.capped.pick(filled(branch.capped, pick.nodes, edit @budget)))
+    @best.offer(branch.capped, branch.capped.pick(filled(branch.capped, pick.nodes, edit @budget)))
   }
 
   haggle
 }
 
 fn Search.split(edit self, take branch: Branch, pivot: Int) {
-  proved require @is_in_range(), are_below(branch.capped.names, @node_count)
+  proved require @is_in_range(), are_below(branch.capped.names, @best.node_count)
   proved require 0 <= pivot < branch.capped.costs.size
   claim @is_in_range(), identical(self, Search { ..old self, open: @open })
   claim every floor: Int {
@@ -288,7 +248,7 @@ fn Search.split(edit self, take branch: Branch, pivot: Int) {
 }
 
 fn Search.add(edit self, take branch: Branch) {
-  proved require @is_in_range(), are_below(branch.capped.names, @node_count)
+  proved require @is_in_range(), are_below(branch.capped.names, @best.node_count)
   claim @is_in_range(), identical(self, Search { ..old self, open: @open })
   claim every floor: Int {
     if (old branch).covers(floor) or (old self).is_open(floor) { @is_open(floor) }
@@ -300,36 +260,6 @@ fn Search.add(edit self, take branch: Branch) {
   @open.push(branch, is_higher)
 }
 
-// Returns what it offered, in the caller's numbers.
-fn Search.offer_best_fit(
-  edit self,
-  capped: Capped,
-  nodes: [Int],
-  price: F64,
-) -> ignorable List<Int> {
-  proved require @is_in_range(), are_below(capped.names, @node_count)
-  proved require are_below(nodes, capped.costs.size)
-  claim @is_in_range(), @is_after(old self), identical(@open, old @open)
-  claim never panics except [wrong_proposal]
-  claim terminates
-
-  fitted = best_fit(capped, nodes, price, edit @budget)
-  @offer(capped, capped.pick(fitted))
-  fitted.map(node => capped.names[node])
-}
-
-fn Search.offer(edit self, capped: Capped, pick: Pick) {
-  proved require @is_in_range(), are_below(capped.names, @node_count)
-  proved require are_below(pick.nodes, capped.costs.size)
-  claim @is_in_range(), @is_after(old self), identical(@open, old @open)
-  claim never panics except [wrong_proposal]
-  claim terminates
-
-  if pick.nodes.is_empty() or pick.cost > capped.room or pick.score <= @best.score { return }
-  score = Int.of(pick.score) else wrong_proposal()
-  @best = Solution { nodes: pick.nodes.map(node => capped.names[node]), score }
-}
-
 // The claims are written in these terms.
 
 spec fn Branch.covers(self, floor: Int) -> Bool { @capped.beats(floor) and floor < @upper_bound }
@@ -339,12 +269,9 @@ spec fn Search.is_open(self, floor: Int) -> Bool {
 }
 
 spec fn Search.is_in_range(self) -> Bool {
-  are_below(@best.nodes, @node_count)
-    and every branch in @open.items() { are_below(branch.capped.names, @node_count) }
+  every branch in @open.items() { are_below(branch.capped.names, @best.node_count) }
 }
 
 spec fn Search.is_after(self, earlier: Search) -> Bool {
-  @node_count == earlier.node_count
-    and @best.score >= earlier.best.score
-    and @budget.is_after(earlier.budget)
+  @best.is_after(earlier.best) and @budget.is_after(earlier.budget)
 }
