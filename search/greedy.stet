@@ -8,6 +8,35 @@ import ./trees { are_below }
 
 pub data Filling { nodes: List<Int>, score: F64 }
 
+// The nodes that the last filling met. Many fillings can share one, since it's cleared in no longer
+// than they took to add.
+pub type Met { is_met: List<Bool>, pub readonly nodes: List<Int> = [] }
+  claim are_below(@nodes, @is_met.size)
+
+pub fn Met.new(node_count: Size) -> Met {
+  claim result.node_count() == node_count
+
+  Met { is_met: List.filled(node_count, false) }
+}
+
+// Says whether the node is new.
+inline fn Met.add(edit self, node: Int) -> ignorable Bool {
+  proved require 0 <= node < @node_count()
+  claim @node_count() == (old self).node_count(), @left() == (old self).left() - Int(result)
+
+  if @is_met[node] { return false }
+  @is_met[node] = true
+  @nodes.push(node)
+  true
+}
+
+fn Met.clear(edit self) {
+  claim @node_count() == (old self).node_count()
+
+  for node in @nodes { @is_met[node] = false }
+  @nodes.clear()
+}
+
 // The set with what's worth adding to it, or no nodes if it doesn't fit.
 internal fn filled(capped: Capped, nodes: [Int], edit budget: Budget) -> List<Int> {
   proved require are_below(nodes, capped.costs.size)
@@ -15,50 +44,49 @@ internal fn filled(capped: Capped, nodes: [Int], edit budget: Budget) -> List<In
   claim never panics
   claim terminates
 
-  var met_by = List<Int?>.filled(capped.costs.size, none)
-  fill(capped, nodes, 0, edit met_by, edit budget)?.nodes else []
+  var met = Met.new(capped.costs.size)
+  fill(capped, nodes, edit met, edit budget)?.nodes else []
 }
 
 // Adds neighbors until none fits, and keeps them up to where the score was highest. It's none if
-// the set doesn't fit to begin with. Each node that it meets gets its mark, which has to be a new
-// one, so that many fillings can share a list.
+// the set doesn't fit to begin with.
 internal fn fill(
   capped: Capped,
   take nodes: List<Int>,
-  mark: Int,
-  edit met_by: [Int?],
+  edit met: Met,
   edit budget: Budget,
 ) -> Filling? {
-  proved require are_below(nodes, capped.costs.size), met_by.size == capped.costs.size
+  proved require are_below(nodes, capped.costs.size), met.node_count() == capped.costs.size
   claim if result is some(filling) { are_below(filling.nodes, capped.costs.size) }
-  claim budget.is_after(old budget)
+  claim met.node_count() == capped.costs.size, budget.is_after(old budget)
   claim never panics
   claim terminates
 
+  met.clear()
   var room = capped.room, score = 0.0
   for node in nodes {
     if capped.costs[node] > room { return none }
-    met_by[node] = mark
+    met.add(node)
     room -= capped.costs[node]
     score += F64(capped.problem.nodes[node].score)
   }
 
   var border = Heap<(F64, Int)>(), scanned = 0, best_score = score, best_size = nodes.size
   loop {
-    invariant are_below(nodes, met_by.size),
-      every entry in border.items() { 0 <= entry.1 < met_by.size }
-    decreases (met_by.count(by => by != mark) + border.size, nodes.size - scanned)
+    invariant met.node_count() == capped.costs.size,
+      are_below(nodes, capped.costs.size),
+      every entry in border.items() { 0 <= entry.1 < capped.costs.size }
+    decreases (met.left() + border.size, nodes.size - scanned)
 
     if nodes.get(scanned) is some(node) {
-      spec work = met_by.count(by => by != mark) + border.size
+      spec work = met.left() + border.size
       neighbors = capped.problem.links.successors(node)
       budget.spend(1 + neighbors.size)
       for other in neighbors {
-        invariant met_by.count(by => by != mark) + border.size == work
+        invariant met.left() + border.size == work
 
-        if met_by[other] == mark { continue }
-        met_by[other] = mark
-        border.push((appeal(capped, other, room, met_by, edit budget), other), is_richer)
+        if not met.add(other) { continue }
+        border.push((appeal(capped, other, room, met, edit budget), other), is_richer)
       }
 
       scanned += 1
@@ -80,8 +108,8 @@ fn is_richer(a: (F64, Int), b: (F64, Int)) -> Bool { a.0 > b.0 }
 
 // A loss is as rich as it would be with the gains that it opens up, which are those that its
 // filling hasn't met.
-fn appeal(capped: Capped, node: Int, room: Int, met_by: [Int?], edit budget: Budget) -> F64 {
-  proved require 0 <= node < met_by.size == capped.costs.size
+fn appeal(capped: Capped, node: Int, room: Int, met: Met, edit budget: Budget) -> F64 {
+  proved require 0 <= node < met.node_count() == capped.costs.size
   claim budget.is_after(old budget)
   claim never panics
   claim terminates
@@ -90,7 +118,7 @@ fn appeal(capped: Capped, node: Int, room: Int, met_by: [Int?], edit budget: Bud
   if score > 0.0 { return per_cost(score, cost) }
   budget.spend(capped.problem.links.successors(node).size)
   (more_score, more_cost) =
-    gains_beside(capped, node, F64(room) - cost, gain => met_by[gain] != met_by[node])
+    gains_beside(capped, node, F64(room) - cost, gain => not met.is_met[gain])
   per_cost(score + more_score, cost + more_cost)
 }
 
@@ -127,3 +155,7 @@ internal fn richness(capped: Capped, node: Int) -> F64 {
 
 // What's free counts as very cheap.
 fn per_cost(score: F64, cost: F64) -> F64 { score / max(cost, 0.001) }
+
+pub spec fn Met.node_count(self) -> Int { @is_met.size }
+
+spec fn Met.left(self) -> Int { @is_met.count(is_met => not is_met) }

@@ -15,3 +15,10 @@ test "a second hub is taken before a small loss that leads to nothing new" {
   edges = [(0, 2), (0, 3), (0, 4), (1, 4), (1, 5), (1, 6), (2, 7), (3, 7)]
   expect filled_from([0], [-5, -6, 4, 4, 4, 4, 4, -1], edges, 7) == [0, 1, 2, 3, 4, 5, 6]
 }
+
+test "a filling isn't held back by the nodes that an earlier one met" {
+  row = capped_of([1, 2, 3, 4], [(0, 1), (1, 2), (2, 3)], [1, 1, 1, 1], max_cost: 2)
+  var budget = Budget.new(0), met = Met.new(4)
+  expect fill(row, [0], edit met, edit budget)?.nodes == [0, 1] and met.nodes == [0, 1, 2]
+  expect fill(row, [3], edit met, edit budget)?.nodes == [3, 2] and met.nodes == [3, 2, 1]
+}

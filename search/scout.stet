@@ -7,7 +7,7 @@ import ./budget { Budget }
 import ./capped { Capped }
 import ./choices { root_of }
 import ./frontier { Frontier }
-import ./greedy { Filling, gains_beside, fill, richness }
+import ./greedy { Filling, Met, gains_beside, fill, richness }
 import ./tolls { Tolls }
 import ./trees { are_below }
 
@@ -27,22 +27,22 @@ internal fn scout(capped: Capped, price: F64, floor: Int, edit budget: Budget) -
   routes = routes_of(capped, price)
   budget.spend(capped.problem.size())
 
-  var best = Filling { nodes: [], score: -F64.infinity() }
+  // The hub's trial rules out no place, since its route may cross a hot spot that deserves its own.
+  var best = Filling { nodes: [], score: -F64.infinity() }, met = Met.new(routes.size)
   if best_hub(capped, routes) is some(hub) {
-    // Its marks are kept apart, since its route may cross a hot spot that deserves its own trial.
-    var met_by_hub = List<Int?>.filled(routes.size, none)
-    best = fill(capped, nodes_to(hub, routes), hub, edit met_by_hub, edit budget) else best
+    best = fill(capped, nodes_to(hub, routes), edit met, edit budget) else best
   }
 
-  var met_by = List<Int?>.filled(routes.size, none)
+  var is_tried = List.filled(routes.size, false)
   max_spent = budget.spent.saturating_add(max_effort * capped.problem.size())
   for (promise, place) in places_of(capped, routes, floor) {
     if promise <= best.score or budget.spent >= max_spent { break }
+    if is_tried[place] { continue }
+    trial = fill(capped, nodes_to(place, routes), edit met, edit budget)
 
-    // A trial that came this near has had its chance of what's here.
-    if met_by[place] is not none { continue }
-    trial = fill(capped, nodes_to(place, routes), place, edit met_by, edit budget) else continue
-    if trial.score > best.score { best = trial }
+    // A trial has had its chance of each place that it came near.
+    for node in met.nodes { is_tried[node] = true }
+    if trial is some(filling) and filling.score > best.score { best = filling }
   }
 
   best.nodes
