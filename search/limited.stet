@@ -17,6 +17,16 @@ import ./trees { are_below }
 // The most prices that are tried on one visit to a branch.
 const max_rounds = 12
 
+// The steps that a visit is charged for each node and arc. Finding what's within reach, choosing a
+// pivot and making two branches count no steps of their own.
+const visit_effort = 4
+
+// A branch's quotes start with only their first round. If that's what leaves its bound loose, they
+// get this many steps for each node and arc, and then this many times more on each visit. Growing
+// so fast keeps the earlier visits cheap beside the last.
+const first_quote_effort = 100
+const quote_effort_growth = 5
+
 type Search {
   best: Best,
   budget: Budget,
@@ -163,7 +173,7 @@ fn Search.explore(edit self, branch: Branch) -> ignorable F64? {
   claim never panics except [wrong_proposal, "deep recursion"]
   claim terminates
 
-  @budget.spend(4 * branch.capped.problem.size())
+  @budget.spend(visit_effort * branch.capped.problem.size())
   capped = try branch.capped.within_reach()
   proof ceiling_holds(capped)
   var narrower = Branch {
@@ -175,7 +185,7 @@ fn Search.explore(edit self, branch: Branch) -> ignorable F64? {
   haggle = @tighten(edit narrower)
   if narrower.upper_bound <= @best.score { return none }
   if haggle.needs_more_effort(@best.score) {
-    narrower.effort = max(narrower.effort.saturating_mul(5), 100)
+    narrower.effort = max(narrower.effort.saturating_mul(quote_effort_growth), first_quote_effort)
     @add(narrower)
   } else if haggle.pivot(narrower.capped) is some(pivot) {
     @split(narrower, pivot)

@@ -13,6 +13,22 @@ import ./trees { are_below, grow_tree }
 // A first round that takes more steps than this, for each node and arc, has probably stalled.
 const usual_effort = 32
 
+// The price first moves by this factor. It's small, since a branch starts from a price that's
+// usually close.
+const first_stride = 1.25
+
+// If the picks still leave room when the stride has grown past this, the limit may not matter at
+// all. Dividing would never reach a price of 0, so that's tried next.
+const max_stride = 4.0
+
+// No stride lifts a price of 0, so it goes to this share of the price at which its pick would break
+// even. That leaves the richer nodes of the pick worth having.
+const share_of_break_even = 0.25
+
+// A haggle is settled once no price can close more than this share of the gap between the bound and
+// the best so far. The rest of the gap needs a split or more effort.
+const negligible_share = 1.0 / 32.0
+
 // The best set that was found at one price, and the bound that the price gives.
 pub data Quote { pick: Pick, upper_bound: i128, is_cut_short: Bool, steps: Int }
 
@@ -115,7 +131,7 @@ pub type Haggle {
   // It's split on before any other node.
   pub readonly hub: Int? = none,
   // While every pick is on one side, the price moves by this factor, which grows.
-  stride: F64 = 1.25,
+  stride: F64 = first_stride,
 }
 
 pub fn Haggle.new(price: F64) -> Haggle { Haggle { price, best_price: price } }
@@ -140,18 +156,20 @@ pub fn Haggle.note(edit self, quote: Quote, room: Int, best_score: Int) {
     last_price = @price
     @price = max(F64(over.score - under.score) / F64(over.cost - under.cost), 0.0)
     least = worth_of(under, @price, room)
-    @is_settled = @price == last_price or @promise - least <= (@lowest - F64(best_score)) / 32.0
+    gap = @lowest - F64(best_score)
+    @is_settled = @price == last_price or @promise - least <= gap * negligible_share
   } else if pick.cost > room {
     @price = if @price > 0.0 {
       @price * @stride
     } else {
-      F64(pick.score).abs() / F64(pick.cost) / 4.0
+      F64(pick.score).abs() / F64(pick.cost) * share_of_break_even
     }
   } else {
     @is_settled = @price == 0.0 or pick.cost == room
-    @price = if @stride > 4.0 { 0.0 } else { @price / @stride }
+    @price = if @stride > max_stride { 0.0 } else { @price / @stride }
   }
 
+  // The stride grows faster and faster, so a price that's far out takes only a few rounds.
   @stride *= @stride.sqrt()
 }
 
@@ -170,6 +188,7 @@ fn worth_of(pick: Pick, price: F64, room: Int) -> F64 {
 }
 
 // Whether most of the gap is there because the searches stopped short, and not for the limit.
+// Scores are whole numbers, so half a point isn't worth more effort.
 pub fn Haggle.needs_more_effort(self, best_score: Int) -> Bool {
   @hub is none and @was_cut_short and @lowest - @promise > max(@promise - F64(best_score), 0.5)
 }
