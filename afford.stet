@@ -2,8 +2,8 @@
 // kept whatever was proposed.
 
 import ./network { Network, has_rival, has_rival_within, is_rival }
-import ./patch { Patch, mark, excludes_just }
-import ./rules { is_node_set, needs_its_zeros, amount_of, sums_as_set, total }
+import ./patch { Patch, excludes_just, mark }
+import ./rules { amount_of, is_node_set, needs_its_zeros, total }
 import ./search/search { wrong_proposal }
 
 // Spreads from the seed through the free nodes that are proposed, and then through the gains that

@@ -5,11 +5,12 @@ pub module
 
 import ./afford
 import ./multiples { rounds_alike, spendable }
-import ./network { has_rival, has_rival_within, is_rival, magnitude, total_is_within_magnitude }
+import ./network { has_rival, has_rival_within, is_rival, total_is_within_magnitude }
 import ./patch
 import ./rules {
-  is_connected, is_node_set, needs_its_zeros, amount_of, total, touches_no_gain,
-  touches_no_gain_within,
+  adds_no_barrier, are_apart, are_bounded, are_sound, avoid_barriers, fits, has_choice, is_barrier,
+  is_bound, is_in_any, is_node_set, is_too_costly, is_valid_first, is_valid_further, leaves_no_gain,
+  may_choose, names_no_node, needs_its_zeros, total,
 }
 import ./search/limited
 import ./search/search
@@ -439,118 +440,4 @@ fn take_patch(
 
   if grown.score < proposal.score { search.wrong_proposal() }
   grown
-}
-
-// The claims above are written in these terms, and those of rules.stet.
-
-spec fn names_no_node(graph: Network, options: Options) -> Bool {
-  options.must_include is some(node) and (node < 0 or node >= graph.scores.size)
-}
-
-spec fn is_too_costly(graph: Network, options: Options, max_cost: Int) -> Bool {
-  options.must_include is some(node) and graph.costs.get(node) is some(cost) and cost > max_cost
-}
-
-spec fn fits(cost: Int, max_cost: Int?) -> Bool {
-  if max_cost is some(limit) { cost <= limit }
-}
-
-spec fn is_barrier(graph: Network, options: Options, node: Int) -> Bool {
-  score = amount_of(graph.scores, node)
-  options.max_node_loss is some(most) and score < 0 and -score > most
-}
-
-spec fn adds_no_barrier(
-  graph: Network,
-  options: Options,
-  must_include: Int?,
-  nodes: [Int],
-) -> Bool {
-  every node in nodes { must_include == node or not is_barrier(graph, options, node) }
-}
-
-// The only barrier in any patch is the node that must be included, in the first.
-spec fn avoid_barriers(graph: Network, options: Options, patches: [Patch]) -> Bool {
-  every at, found in patches {
-    adds_no_barrier(graph, options, if at == 0 { options.must_include } else { none }, found.nodes)
-  }
-}
-
-// The node fits by itself, and isn't a barrier unless it must be included.
-spec fn may_choose(graph: Network, options: Options, node: Int, max_cost: Int?) -> Bool {
-  fits(amount_of(graph.costs, node), max_cost)
-    and (options.must_include == node or not is_barrier(graph, options, node))
-}
-
-spec fn has_choice(graph: Network, options: Options, max_cost: Int?) -> Bool {
-  any node in 0..graph.scores.size { may_choose(graph, options, node, max_cost) }
-}
-
-spec fn leaves_no_gain(graph: Network, found: Patch, max_cost: Int?) -> Bool {
-  if max_cost is some(limit) {
-    touches_no_gain_within(graph.scores, graph.costs, graph.edges, found.nodes, limit)
-  } else {
-    touches_no_gain(graph.scores, graph.edges, found.nodes)
-  }
-}
-
-spec fn is_valid_first(graph: Network, options: Options, first: Patch, max_cost: Int?) -> Bool {
-  leaves_no_gain(graph, first, max_cost)
-    and needs_its_zeros(graph.scores, graph.edges, first.nodes, options.must_include)
-    and if options.must_include is some(node) { first.nodes.has(node) }
-}
-
-spec fn is_valid_further(graph: Network, further: Patch) -> Bool {
-  further.score > 0 and needs_its_zeros(graph.scores, graph.edges, further.nodes, none)
-}
-
-// No connected set scores more, if it fits, has the node to include and no other barrier, and
-// avoids the earlier patches.
-spec fn is_bound(
-  graph: Network,
-  options: Options,
-  must_include: Int?,
-  earlier: [Patch],
-  bound: Int,
-  max_cost: Int?,
-) -> Bool {
-  every nodes: List<Int> {
-    if is_node_set(nodes, graph.scores.size)
-        and is_connected(graph.edges, nodes)
-        and fits(total(graph.costs, nodes), max_cost)
-        and (if must_include is some(node) { nodes.has(node) })
-        and adds_no_barrier(graph, options, must_include, nodes)
-        and (every node in nodes { not is_in_any(earlier, node) }) {
-      total(graph.scores, nodes) <= bound
-    }
-  }
-}
-
-spec fn are_bounded(graph: Network, options: Options, patches: [Patch], max_cost: Int?) -> Bool {
-  every at, found in patches {
-    is_bound(
-      graph,
-      options,
-      if at == 0 { options.must_include } else { none },
-      patches[..at],
-      found.upper_bound,
-      max_cost,
-    )
-  }
-}
-
-spec fn are_sound(graph: Network, patches: [Patch]) -> Bool {
-  every found in patches { found.is_sound(graph) }
-}
-
-spec fn are_apart(patches: [Patch]) -> Bool {
-  every j in 0..patches.size {
-    every i in 0..j {
-      every node in patches[j].nodes { not patches[i].nodes.has(node) }
-    }
-  }
-}
-
-spec fn is_in_any(patches: [Patch], node: Int) -> Bool {
-  any found in patches { found.nodes.has(node) }
 }

@@ -1,6 +1,8 @@
 // The caller's graph, checked once so that the rest of the package can rely on it.
 
-import ./rules { are_joined, is_connected, is_node_set, amount_of, sums_as_set, total }
+import ./rules {
+  amount_of, are_joined, is_connected, is_node_set, is_stray, magnitude, sums_as_set, total,
+}
 
 // The search keeps each node's number in 32 bits.
 pub const max_nodes = 1 << 30
@@ -123,12 +125,6 @@ fn are_summable(amounts: [Int]) -> Bool {
   }
 
   true
-}
-
-pub spec fn magnitude(amounts: [Int]) -> Int { amounts.sum(amount => max(amount, -amount)) }
-
-spec fn is_stray(edge: (Int, Int), node_count: Int) -> Bool {
-  min(edge.0, edge.1) < 0 or max(edge.0, edge.1) >= node_count
 }
 
 pub spec fn lists_only(neighbors: [List<Int>], edges: [(Int, Int)]) -> Bool {

@@ -4,7 +4,7 @@ part proofs/neutral
 
 import graph { UnionFind }
 import ./network { Network, has_two_way_lists, is_two_way }
-import ./rules { NodeSet, holds_together, needs_its_zeros, nodes_where }
+import ./rules { NodeSet, has_no_repeats, holds_together, needs_its_zeros, nodes_where }
 
 // The connected pieces of the nodes that have been kept so far.
 type Pieces {
@@ -19,10 +19,7 @@ type Pieces {
 // node is needed only if some piece of later ones touches none of those.
 internal fn needed_nodes(network: Network, nodes: [Int]) -> List<Bool> {
   proved require nodes.size > 0, every node in nodes { 0 <= node < network.scores.size }
-  proved require every j in 0..nodes.size {
-    every i in 0..j { nodes[i] != nodes[j] }
-  }
-
+  proved require has_no_repeats(nodes)
   claim result.size == network.scores.size, result[nodes[0]]
   claim every node in 0..result.size {
     if result[node] { nodes.has(node) }

@@ -2,11 +2,12 @@
 // proposal along the caller's own edges, so it's connected and rightly scored whatever was
 // proposed.
 
-import ./network { Network, has_rival, magnitude, total_is_within_magnitude }
+import ./network { Network, has_rival, total_is_within_magnitude }
 import ./neutral { kept_zeros_are_needed, needed_nodes }
 import ./rules {
-  is_connected, is_node_set, joining_keeps_connected, needs_its_zeros, reordering_keeps_connected,
-  reordering_keeps_zeros_needed, amount_of, total, touches_no_gain,
+  amount_of, has_no_repeats, is_connected, is_node_set, joining_keeps_connected, magnitude,
+  needs_its_zeros, reordering_keeps_connected, reordering_keeps_zeros_needed, total,
+  touches_no_gain,
 }
 
 pub type Patch {
@@ -210,11 +211,5 @@ spec fn is_within_every_closed(
     if closed.has(seed) and is_closed(network, is_proposed, is_excluded, closed) {
       every node in nodes { closed.has(node) }
     }
-  }
-}
-
-spec fn has_no_repeats(nodes: [Int]) -> Bool {
-  every j in 0..nodes.size {
-    every i in 0..j { nodes[i] != nodes[j] }
   }
 }

@@ -1,11 +1,11 @@
 // The best patch so far under a limit. The branch and bound and the survey both offer it what they
 // find, and it only keeps what fits and scores more.
 
+import ../rules { are_below }
 import ./budget { Budget }
 import ./capped { CallerNodes, Capped, Pick }
 import ./knapsack { best_fit }
 import ./search { wrong_proposal }
-import ./trees { are_below }
 
 pub type Best {
   // The number of nodes in the caller's network.

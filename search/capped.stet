@@ -5,7 +5,7 @@ part proofs/capped
 
 import ../multiples { fit_alike, spendable }
 import ../network { Network, has_rival_within, is_rival }
-import ../rules { NodeSet, amount_of, sums_as_set, total }
+import ../rules { NodeSet, amount_of, are_below, sums_as_set, total }
 import ./budget { Budget }
 import ./choices { root_of }
 import ./links { Links, targets_are_nodes }
@@ -14,7 +14,6 @@ import ./problem {
   Problem, are_bundled, are_traced, ceiling_of, comes_from, is_within, score, set_of,
 }
 import ./spanning { Spanning, descent_is_covered, has_spanning_tree }
-import ./trees { are_below }
 
 // How many edges away a patch's surroundings reach.
 const radius = 4

@@ -2,9 +2,9 @@
 //
 // Amounts are floats where they only guide the choice.
 
+import ../rules { are_below }
 import ./budget { Budget }
 import ./capped { Capped }
-import ./trees { are_below }
 
 pub data Filling { nodes: List<Int>, score: F64 }
 

@@ -1,5 +1,7 @@
 // Sorts nodes into numbered groups, and lists the members of each.
 
+import ../rules { is_ascending }
+
 pub type Groups {
   // The group of each node, if it has one.
   pub readonly labels: List<Int?>,
@@ -55,12 +57,6 @@ internal fn Groups.list_members(self, group: Int, edit members: List<Int>) {
     prove 0 <= node < @next.size, members.size <= node
     members.push(node)
     node = @next[node]
-  }
-}
-
-pub spec fn is_ascending(nodes: [Int]) -> Bool {
-  every j in 0..nodes.size {
-    every i in 0..j { nodes[i] < nodes[j] }
   }
 }
 

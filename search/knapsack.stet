@@ -4,11 +4,11 @@
 //
 // Scores are floats here, since they only guide the choice.
 
+import ../rules { are_below }
 import ./budget { Budget }
 import ./bundles { Bundles }
 import ./capped { Capped }
 import ./links { targets_are_nodes }
-import ./trees { are_below }
 
 // The most ways of taking a limb that are kept. Up to this many different costs, none is lost.
 const max_ways = 256

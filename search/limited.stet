@@ -4,6 +4,7 @@
 // The branch with the highest bound goes first, so that the patch's bound falls as the steps go by.
 
 import ../network { Network, has_rival_within }
+import ../rules { are_below }
 import ./best { Best }
 import ./budget { Budget }
 import ./capped { Capped, ceiling_holds }
@@ -12,7 +13,6 @@ import ./prices { Haggle, first_price }
 import ./ruin { excluded_or_ruinous }
 import ./search { Proposal, is_highest, wrong_proposal }
 import ./survey { survey }
-import ./trees { are_below }
 
 // The most prices that are tried on one visit to a branch.
 const max_rounds = 12

@@ -5,7 +5,8 @@ part proofs/links
 
 import graph { UnionFind }
 import ../network { max_nodes }
-import ./groups { Groups, ascending_list_is_short, is_ascending, is_label }
+import ../rules { is_ascending }
+import ./groups { Groups, ascending_list_is_short, is_label }
 
 // The arcs of node n lead to `targets[starts[n]..starts[n + 1]]`.
 pub type Links { starts: List<Size> = [0], pub readonly targets: List<u32> = [] }

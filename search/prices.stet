@@ -2,13 +2,14 @@
 // that passes the limit, and too high a one picks a set that leaves room, so it closes in between
 // the last of each.
 
+import ../rules { are_below }
 import ./budget { Budget }
 import ./capped { Capped, Pick }
 import ./choices { hub_of }
 import ./links { targets_are_nodes }
 import ./search { solve }
 import ./tolls { Tolls }
-import ./trees { are_below, grow_tree }
+import ./trees { grow_tree }
 
 // A first round that takes more steps than this, for each node and arc, has probably stalled.
 const usual_effort = 32

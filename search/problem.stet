@@ -4,12 +4,14 @@
 part proofs/problem, proofs/sizes
 
 import ../network { Network, has_rival, is_rival }
-import ../rules { NodeSet, are_joined, is_crossed, nodes_where, amount_of, sums_as_set, total }
+import ../rules {
+  NodeSet, amount_of, are_joined, is_ascending, is_crossed, nodes_where, sums_as_set, total,
+}
 import ./bundles { Bundles }
 import ./connected {
   changed, is_joined_up, is_on_one_side, is_sealed, may_take_neighbor, needs_only_its_edges,
 }
-import ./groups { Groups, are_members, is_ascending, is_label }
+import ./groups { Groups, are_members, is_label }
 import ./links { Links, is_renumbering }
 
 // The distance of a node that hasn't been reached. No total of a network's losses is larger.

@@ -1,8 +1,8 @@
 // Sets aside the nodes that lose as much as all the gains together. No good patch has one, but one
 // that's a hub would stall the search.
 
-import ../network { Network, is_rival, magnitude }
-import ../rules { amount_of, sums_as_set, total }
+import ../network { Network, is_rival }
+import ../rules { amount_of, magnitude, sums_as_set }
 
 // Flags the nodes that are excluded or ruinous. `start` is the lone node that the search has to
 // beat.

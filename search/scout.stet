@@ -3,13 +3,13 @@
 //
 // Amounts are floats where they only guide the choice.
 
+import ../rules { are_below }
 import ./budget { Budget }
 import ./capped { Capped }
 import ./choices { root_of }
 import ./frontier { Frontier }
-import ./greedy { Filling, Met, gains_beside, fill, richness }
+import ./greedy { Filling, Met, fill, gains_beside, richness }
 import ./tolls { Tolls }
-import ./trees { are_below }
 
 // The steps that the trials may take between them, for each node and arc.
 const max_effort = 8

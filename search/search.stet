@@ -6,7 +6,7 @@
 part proofs/search
 
 import ../network { Network, has_rival, is_rival }
-import ../rules { NodeSet }
+import ../rules { NodeSet, are_below }
 import ./ascent { Ascent, ascend, ascent_carries_over }
 import ./budget { Budget }
 import ./bundles { Bundles }
@@ -16,7 +16,7 @@ import ./narrow { narrowed }
 import ./problem { Problem, are_alike, are_bundled }
 import ./ruin { excluded_or_ruinous }
 import ./simplify { simplify }
-import ./trees { Solution, are_below, grow_solution }
+import ./trees { Solution, grow_solution }
 
 // The steps that a blend may take, for each of its nodes and arcs.
 const blend_effort = 40

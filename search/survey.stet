@@ -1,6 +1,7 @@
 // Guesses at good patches under a limit. A guess can only raise the best so far, so no bound
 // depends on what's here.
 
+import ../rules { are_below }
 import ./best { Best }
 import ./budget { Budget }
 import ./capped { CallerNodes, Capped }
@@ -8,7 +9,6 @@ import ./limited { improve }
 import ./prices { join_every_gain, par_price }
 import ./scout { scout }
 import ./search { wrong_proposal }
-import ./trees { are_below }
 
 // A patch is polished while it gets better, up to this many times. Each has this many steps for
 // each node and arc around it, but no more than one in so many of the steps that are left.

@@ -1,7 +1,7 @@
 // Finds a good solution quickly, which gives the bounds something to beat. It joins goals to a tree
 // one at a time by their cheapest paths, and then cuts off the limbs that don't pay for themselves.
 
-import ../network { magnitude }
+import ../rules { are_below, magnitude }
 import ./ascent { are_costs }
 import ./budget { Budget, Steps }
 import ./frontier { Frontier }
@@ -131,10 +131,6 @@ fn best_subtree(problem: Problem, tree: Tree) -> Solution {
   }
 
   Solution { nodes, score: limbs[top].score }
-}
-
-pub spec fn are_below(nodes: [Int], count: Int) -> Bool {
-  every node in nodes { 0 <= node < count }
 }
 
 spec fn Tree.is_within(self, count: Int) -> Bool {
