@@ -3,7 +3,7 @@
 
 part proofs/problem, proofs/sizes
 
-import ../network { Network, has_rival, is_rival }
+import ../network { Network, is_rival }
 import ../rules {
   NodeSet, amount_of, are_joined, is_ascending, is_crossed, nodes_where, sums_as_set, total,
 }
@@ -69,15 +69,7 @@ internal inline fn Problem.new(take nodes: List<Node>, take links: Links) -> Pro
 // The problem of finding a patch among the nodes that aren't excluded.
 internal fn Problem.of(network: Network, is_excluded: [Bool], must_include: Int?) -> Problem {
   proved require is_excluded.size == network.scores.size
-  claim are_bundled(result.nodes, network.scores.size)
-  claim every floor: Int {
-    if has_rival(network, is_excluded, must_include, floor)
-        and (floor >= 0 or must_include is not none) {
-      result.beats(floor)
-    }
-  }
-
-  claim are_traced(result.nodes)
+  claim are_bundled(result.nodes, network.scores.size), are_traced(result.nodes)
   claim every floor: Int {
     every rival: List<Int> {
       if is_rival(network, is_excluded, must_include, rival, floor)
@@ -160,10 +152,6 @@ fn restrict(nodes: [Node], links: Links, is_kept: [Bool]) -> Problem {
   proved require links.is_two_way(), links.node_count() == nodes.size
   claim are_bundled(result.nodes, nodes.size), are_traced(result.nodes)
   claim keeps_winners(nodes, links, is_kept, result)
-  claim every floor: Int {
-    if beats_within(nodes, links, is_kept, floor) { result.beats(floor) }
-  }
-
   claim never panics
   claim terminates
 
@@ -186,7 +174,6 @@ fn restrict(nodes: [Node], links: Links, is_kept: [Bool]) -> Problem {
 
   groups = Groups.new(labels, kept.size)
   problem = Problem { nodes: kept, links: links.contracted(groups) }
-  proof wins_survive_restricting(nodes, links, is_kept, problem, groups.labels)
   proof winners_are_traced(nodes, links, is_kept, problem, groups.labels)
   problem
 }
@@ -248,12 +235,6 @@ internal fn Problem.without(self, node: Int) -> Problem {
 // The connected parts that have all the required nodes, and enough gains to beat `floor`.
 pub fn Problem.parts_above(self, floor: Int) -> List<Problem> {
   claim every part in result { has_bundles_of(part.nodes, @nodes) }
-  claim every higher: Int {
-    if higher >= floor and @beats(higher) {
-      any part in result { part.beats(higher) }
-    }
-  }
-
   claim if are_traced(@nodes) {
     every part in result { are_traced(part.nodes) }
   }

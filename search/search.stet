@@ -13,7 +13,7 @@ import ./bundles { Bundles }
 import ./choices { hub_of, is_much_narrower, lengths_of, pivot_of, root_of }
 import ./links { targets_are_nodes }
 import ./narrow { narrowed }
-import ./problem { Problem, are_alike, are_bundled }
+import ./problem { Problem, are_alike, are_bundled, winners_have_sources }
 import ./ruin { excluded_or_ruinous }
 import ./simplify { simplify }
 import ./trees { Solution, grow_solution }
@@ -361,6 +361,7 @@ fn Search.parts_of(edit self, take problem: Problem) -> List<Problem> {
   simplified = simplify(problem, edit @bundles)
   if simplified.best_lone_node is some(node) { @offer([node.bundle], node.score) }
 
+  proof winners_have_sources(simplified.problem, @bundles.count())
   var parts = simplified.problem.parts_above(@best.score)
   spec before = self
   parts.sort_by_int(part => -part.ceiling())

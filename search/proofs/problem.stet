@@ -236,12 +236,6 @@ pub spec fn is_within(set: NodeSet, count: Int, is_kept: [Bool]) -> Bool {
   }
 }
 
-spec fn beats_within(nodes: [Node], links: Links, is_kept: [Bool], floor: Int) -> Bool {
-  any set: NodeSet {
-    wins(nodes, links, set, floor) and is_within(set, nodes.size, is_kept)
-  }
-}
-
 // Each kept node has a label of its own.
 spec fn labels_each(labels: [Int?], is_kept: [Bool], count: Int) -> Bool {
   every at, label in labels {
@@ -277,7 +271,19 @@ pub spec fn comes_from(nodes: [Node], set: NodeSet, sources: NodeSet) -> Bool {
 pub spec fn Problem.is_won_among(self, sources: NodeSet, floor: Int) -> Bool {
   opaque
 
+  claim if result { @beats(floor) }
+
   any set: NodeSet { @is_won_by(set, floor) and comes_from(@nodes, set, sources) }
+}
+
+// Every winner came from somewhere, so a claim that traces winners covers them all.
+pub proof fn winners_have_sources(problem: Problem, bundle_count: Int) {
+  require are_bundled(problem.nodes, bundle_count)
+
+  spec all = nodes_where(bundle_count, _ => true)
+  claim every floor: Int {
+    if problem.beats(floor) { problem.is_won_among(all, floor) }
+  }
 }
 
 pub spec fn keeps_winners(nodes: [Node], links: Links, is_kept: [Bool], after: Problem) -> Bool {
@@ -434,7 +440,6 @@ spec fn has_bundles_from(after: [Node], own: NodeSet, before: [Node], set: NodeS
 
 proof fn heir_wins(problem: Problem, part: Problem, set: NodeSet, floor: Int) {
   require part.inherits(problem.nodes, set, floor)
-  claim part.beats(floor)
   claim every sources: NodeSet {
     if comes_from(problem.nodes, set, sources) { part.is_won_among(sources, floor) }
   }
@@ -450,12 +455,6 @@ proof fn heirs_win(problem: Problem, parts: [Problem], floor: Int) {
   }
 
   claim every higher: Int {
-    if higher >= floor and problem.beats(higher) {
-      any part in parts { part.beats(higher) }
-    }
-  }
-
-  claim every higher: Int {
     every sources: NodeSet {
       if higher >= floor and problem.is_won_among(sources, higher) {
         any part in parts { part.is_won_among(sources, higher) }
@@ -467,7 +466,7 @@ proof fn heirs_win(problem: Problem, parts: [Problem], floor: Int) {
     every set: NodeSet {
       every part in parts {
         if part.inherits(problem.nodes, set, higher) {
-          part.beats(higher) and every sources: NodeSet {
+          every sources: NodeSet {
             if comes_from(problem.nodes, set, sources) { part.is_won_among(sources, higher) }
           }
         }
@@ -607,35 +606,6 @@ proof fn rivals_win(
     }
   } by {
     rival_wins(network, is_excluded, must_include, rival, floor, nodes, links)
-  }
-
-  claim every floor: Int {
-    if has_rival(network, is_excluded, must_include, floor)
-        and (floor >= 0 or must_include is not none) {
-      beats_within(nodes, links, is_free, floor)
-    }
-  }
-}
-
-proof fn wins_survive_restricting(
-  nodes: [Node],
-  links: Links,
-  is_kept: [Bool],
-  problem: Problem,
-  labels: [Int?],
-) {
-  require links.is_two_way(),
-    labels.size == nodes.size,
-    labels_each(labels, is_kept, problem.nodes.size)
-  require is_merger(problem.nodes, nodes, labels), links.maps_into(problem.links, labels)
-  claim every floor: Int {
-    every set: NodeSet {
-      if wins(nodes, links, set, floor) and is_within(set, nodes.size, is_kept) {
-        problem.beats(floor)
-      }
-    }
-  } by {
-    win_survives_merger(nodes, links, problem, labels, set, floor)
   }
 }
 
