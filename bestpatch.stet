@@ -5,7 +5,7 @@ pub module
 
 import ./afford
 import ./multiples { rounds_alike, spendable }
-import ./network { has_rival, has_rival_within, is_rival, total_is_within_magnitude }
+import ./network { has_rival, has_rival_within, total_is_within_magnitude }
 import ./patch
 import ./rules {
   adds_no_barrier, are_apart, are_bounded, are_sound, avoid_barriers, fits, has_choice, is_barrier,
@@ -304,9 +304,10 @@ fn list_patches(graph: Network, count: Int, options: Options, max_cost: Int?) ->
           == (is_in_any(patches, node) or not may_choose(graph, options, node, max_cost))
       }
 
-    invariant if patches.size > 0 { is_valid_first(graph, options, patches[0], max_cost) }
-    invariant every at in 1..patches.size { is_valid_further(graph, patches[at]) }
-    invariant are_bounded(graph, options, patches, max_cost)
+    // Each patch keeps its rules and its bound as more are added.
+    invariant (if patches.size > 0 { is_valid_first(graph, options, patches[0], max_cost) }),
+      (every at in 1..patches.size { is_valid_further(graph, patches[at]) }),
+      are_bounded(graph, options, patches, max_cost)
 
     // A patch has only free nodes, and the one barrier that starts free goes to the first patch.
     invariant avoid_barriers(graph, options, patches)
@@ -319,25 +320,15 @@ fn list_patches(graph: Network, count: Int, options: Options, max_cost: Int?) ->
       search.propose(graph, is_excluded, must_include, highest, options.max_steps)
     }
 
-    prove every nodes: List<Int> {
-      not (is_rival(graph, is_excluded, must_include, nodes, proposal.upper_bound)
-        and fits(total(graph.costs, nodes), max_cost))
-    }
-
+    // Any other choice for this patch has only free nodes, so the search's bound covers it.
     prove is_bound(graph, options, must_include, patches, proposal.upper_bound, max_cost)
 
     // A patch always keeps its seed, so that mustn't be a neutral node that it could do without.
     seed = must_include else first_free_gain(graph, is_excluded, proposal.nodes) else highest
     found = take_patch(graph, proposal, seed, edit is_excluded, max_cost)
-    prove if must_include is none and graph.scores[seed] == 0 {
-      every node in found.nodes { node == seed }
-    }
 
     prove needs_its_zeros(graph.scores, graph.edges, found.nodes, must_include)
-    spec earlier = patches
     patches.push(found)
-    prove every at in 0..earlier.size { patches[..at] == earlier[..at] },
-      patches[..earlier.size] == earlier
   }
 
   patches

@@ -1,8 +1,6 @@
 // The caller's graph, checked once so that the rest of the package can rely on it.
 
-import ./rules {
-  amount_of, are_joined, is_connected, is_node_set, is_stray, magnitude, sums_as_set, total,
-}
+import ./rules { amount_of, are_joined, is_connected, is_node_set, is_stray, magnitude, total }
 
 // The search keeps each node's number in 32 bits.
 pub const max_nodes = 1 << 30
@@ -193,7 +191,4 @@ pub spec fn has_rival_within(
 internal proof fn total_is_within_magnitude(amounts: [Int], nodes: [Int]) {
   require is_node_set(nodes, amounts.size)
   claim -magnitude(amounts) <= total(amounts, nodes) <= magnitude(amounts)
-
-  sums_as_set(nodes, amounts.size, node => amount_of(amounts, node))
-  prove total(amounts, nodes) <= magnitude(amounts), total(amounts, nodes) + magnitude(amounts) >= 0
 }

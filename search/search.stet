@@ -5,7 +5,7 @@
 
 part proofs/search
 
-import ../network { Network, has_rival, is_rival }
+import ../network { Network, has_rival }
 import ../rules { NodeSet, are_below }
 import ./ascent { Ascent, ascend, ascent_carries_over }
 import ./budget { Budget }
@@ -65,7 +65,6 @@ pub fn propose(
 
   // With nothing to gain and nothing required, every further node only takes away.
   if must_include is none and start_score <= 0 {
-    proof losses_only_take_away(network, is_excluded, start)
     return Proposal { nodes: [start], score: start_score, upper_bound: start_score }
   }
 

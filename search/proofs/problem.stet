@@ -317,11 +317,11 @@ proof fn winners_are_traced(
       }
     }
   } by {
-    // The winner is the set itself, in the new numbers.
-    groups = image(set, labels, after.nodes.size)
     image_is_joined_up(links, after.links, labels, set)
     image_scores_as_much(after.nodes, nodes, labels, set)
-    prove after.is_won_by(groups, floor), comes_from(after.nodes, groups, set)
+
+    // The winner is the set itself, in the new numbers.
+    prove after.is_won_by(image(set, labels, after.nodes.size), floor)
   }
 }
 
@@ -372,7 +372,6 @@ proof fn rival_wins(
   }
 
   sums_as_set(rival, nodes.size, at => amount_of(network.scores, at))
-  prove score(nodes, set) == total(network.scores, rival)
   prove if must_include is some(at) { nodes[at].is_required }
 }
 
@@ -438,13 +437,6 @@ spec fn has_bundles_from(after: [Node], own: NodeSet, before: [Node], set: NodeS
   }
 }
 
-proof fn heir_wins(problem: Problem, part: Problem, set: NodeSet, floor: Int) {
-  require part.inherits(problem.nodes, set, floor)
-  claim every sources: NodeSet {
-    if comes_from(problem.nodes, set, sources) { part.is_won_among(sources, floor) }
-  }
-}
-
 proof fn heirs_win(problem: Problem, parts: [Problem], floor: Int) {
   require every higher: Int {
     every set: NodeSet {
@@ -472,8 +464,6 @@ proof fn heirs_win(problem: Problem, parts: [Problem], floor: Int) {
         }
       }
     }
-  } by {
-    heir_wins(problem, part, set, higher)
   }
 }
 

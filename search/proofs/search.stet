@@ -52,14 +52,6 @@ proof fn hints_change_nothing(before: Problem, after: Problem) {
   }
 }
 
-// With no gain to be had, a set scores no more than any one of its nodes.
-proof fn losses_only_take_away(network: Network, is_excluded: [Bool], highest: Int) {
-  require 0 <= highest < network.scores.size, network.scores[highest] <= 0
-  claim if is_highest(network.scores, is_excluded, highest) {
-    not has_rival(network, is_excluded, none, network.scores[highest])
-  }
-}
-
 // ### Why it ends without a panic
 
 spec fn Branch.is_in_range(self, bundle_count: Int) -> Bool {

@@ -79,7 +79,6 @@ proof fn set_pays_no_more(
   plain = capped.problem.nodes.map(node => node.score)
   totals_keep_ratio(rates.span, plain, rates.stake, scores, set)
   totals_keep_ratio(max(rates.room, 1), tolls, rates.full_toll, capped.costs, set)
-  prove total_over(plain, set) == score(capped.problem.nodes, set)
   prove score(charged.nodes, set) == total_over(scores, set) - total_over(tolls, set)
 
   // The set fits, so its tolls come to no more than the full toll.
@@ -88,6 +87,8 @@ proof fn set_pays_no_more(
 
   // And its scaled scores are what it has left after them, plus what it paid.
   prove rates.span * total <= rates.span * total_over(plain, set)
+
+  // So the bound after tolls limits them.
   prove rates.stake * total_over(scores, set) <= rates.stake * (after_tolls + rates.full_toll)
 }
 
