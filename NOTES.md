@@ -20,9 +20,6 @@ None.
 - A `max_steps` below 0 works as 0.
 - A `count` of 0 or less gives no patches, but a bad limit or node to include still fails the call.
 - If several things are wrong, the failure names the first of these. For costs: their number, a negative one, their total. For a search: a negative limit, a node to include that isn't there, one that doesn't fit.
-- More steps usually give a better patch, but can give a worse one if neither is called best.
 - Under a limit, the first round tries up to twelve prices for a unit of cost and scouts the hot spots, in each connected part that may hold the best patch, so it takes several times as long.
-- The default steps don't grow with the network.
-- Scores are whole numbers, and callers scale fractions.
 - A patch needn't be the best on every network, so long as README.md says where it can be poor. The owner accepts a very poor patch from a million nodes with a costly hub, but not if that hub loses more than all the gains together.
 - `Options` may gain a field, so a pattern that lists every field needs `..`.
