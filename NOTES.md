@@ -11,7 +11,7 @@ None.
 5. No node with a positive score is left touching the first patch, unless adding it would pass the limit.
 6. A node that scores 0 is in a patch only because the others aren't connected without it, because it must be included, or because it's the whole patch. That holds even if it costs nothing.
 7. No set that could have been chosen in a patch's place scores more than its bound, however early the search stopped, and a patch is called best only when its score meets that bound. Such a set is connected, keeps rules 3 and 4, and avoids the earlier patches.
-8. What rules out no set changes no patch or bound. That goes for the costs when there's no limit or the whole network fits it, for a `max_node_loss` that makes no node a barrier, and for rounding the limit down to a multiple of an amount that divides every cost.
+8. None of these changes a patch or a bound: the costs, if there's no limit or the whole network fits it; a `max_node_loss` that makes no node a barrier; and rounding the limit down to a multiple of an amount that divides every cost.
 9. A valid network is never refused, and a search of one ends without a panic.
 
 ## Other rules
